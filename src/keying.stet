@@ -1,0 +1,90 @@
+// One clerk's work in progress. It holds nothing of the other pass.
+import ./form { Form }
+import ./passes { Sheet, Side }
+
+pub type Keying {
+  pub readonly form: Form,
+  pub readonly side: Side,
+  // This includes the sheet on the screen, even while that's blank.
+  pub readonly sheets: List<Sheet>,
+  pub readonly sheet: Size,
+  // The place after the last box is the end of the sheet.
+  pub readonly box: Size = 0,
+  // The current box as it's being typed, before it's tidied.
+  pub readonly typed: Text = "",
+  // Whether something was typed at the end of the sheet, where there's no box to hold it.
+  pub readonly has_overrun: Bool = false,
+  is_overrunning: Bool = false,
+  pub is_confirming: Bool = false,
+  pub is_finished: Bool = false,
+  pub is_unsaved: Bool = false,
+}
+
+// Carries on after the last value that was typed.
+pub fn Keying.new(take form: Form, side: Side, take sheets: List<Sheet>) -> Keying {
+  if sheets.is_empty() { sheets.push(blank_sheet(form)) }
+  last = sheets.size - 1
+  box = if sheets[last].find_last_where(value => not value.is_empty()) is some(at) {
+    at + 1
+  } else {
+    0
+  }
+
+  Keying { form, side, sheets, sheet: last, box }
+}
+
+fn blank_sheet(form: Form) -> Sheet { List.filled(form.fields.size, "") }
+
+pub fn Keying.is_at_end(self) -> Bool { @box == @form.fields.size }
+
+// The pass so far. A sheet with nothing on it isn't part of it.
+pub fn Keying.typed_sheets(self) -> List<Sheet> {
+  @sheets.filter(sheet => not passes.is_blank(sheet))
+}
+
+pub fn Keying.set_box(edit self, typed: Str) {
+  require not @is_at_end()
+
+  @typed = typed
+  @sheets[@sheet][@box] = passes.tidy(typed)
+  @is_unsaved = true
+}
+
+pub fn Keying.go_to(edit self, sheet: Size, box: Size) {
+  require sheet < @sheets.size and box <= @form.fields.size
+
+  (@sheet, @box) = (sheet, box)
+  @typed = if @is_at_end() { "" } else { @sheets[sheet][box] }
+  (@has_overrun, @is_overrunning) = (false, false)
+}
+
+pub fn Keying.overrun(edit self) { (@has_overrun, @is_overrunning) = (true, true) }
+
+// A clerk who is a box out reaches the end of the sheet with a value still to type. The Enter after
+// that value doesn't turn the sheet, or the mistake would run on through the rest of the stack.
+pub fn Keying.next_box(edit self) {
+  if not @is_at_end() {
+    @go_to(@sheet, @box + 1)
+  } else if @is_overrunning {
+    @is_overrunning = false
+  } else {
+    @next_sheet()
+  }
+}
+
+pub fn Keying.previous_box(edit self) {
+  if @box > 0 { @go_to(@sheet, @box - 1) }
+}
+
+pub fn Keying.next_sheet(edit self) {
+  if @sheet == @sheets.size - 1 {
+    if passes.is_blank(@sheets[@sheet]) { return @go_to(@sheet, 0) }
+    @sheets.push(blank_sheet(@form))
+  }
+
+  @go_to(@sheet + 1, 0)
+}
+
+pub fn Keying.previous_sheet(edit self) {
+  if @sheet > 0 { @go_to(@sheet - 1, 0) }
+}

@@ -1,0 +1,69 @@
+import ./form { Form }
+import ./passes { Sheet }
+
+const up = "\x1b[A"
+const page_up = "\x1b[5~"
+const page_down = "\x1b[6~"
+const control_d = "\x04"
+const control_u = "\x15"
+
+type Desk { keying: Keying, session: ui.Session }
+
+fn Desk.new(fields: [Text], take sheets: List<Sheet> = [], size: (Int, Int) = (80, 12)) -> Desk {
+  Desk { keying: Keying.new(Form.new(fields), :first, sheets), session: ui.Session.new(size) }
+}
+
+// Types the keys, and returns what's on the screen.
+fn Desk.press(edit self, keys: Str) -> Text {
+  @session.send_keys(keys)
+  @session.render((edit provider) => with ui.View = edit provider { show(edit @keying) }).text()
+}
+
+fn after_typing(keys: Str) -> List<Sheet> {
+  var desk = Desk.new(["Name", "Town"])
+  _ = desk.press(keys)
+  desk.keying.typed_sheets()
+}
+
+test "Enter goes through the boxes, and once more turns the sheet" {
+  expect after_typing("Ann\rLeeds\r\r Bo \r\r\r") == [["Ann", "Leeds"], ["Bo", ""]]
+}
+
+test "a clerk can go back to a box or a sheet" {
+  expect after_typing("An\rLeeds{up}n\t\t\rBo{page_up}\r{control_u}York{page_down}b")
+    == [["Ann", "York"], ["Bob", ""]]
+}
+
+test "blank sheets are left out" {
+  expect after_typing("\r\r\rAnn{page_down}{page_down}Bo{page_up}{control_u}") == [["Bo", ""]]
+}
+
+test "values that are a box too low don't run on to the next sheet" {
+  var desk = Desk.new(["Name", "Town"])
+  expect desk.press("\rAnn\rLeeds\r").contains("That wasn't kept")
+  expect not desk.press("\rBo\rYork").contains("That wasn't kept")
+  expect desk.keying.typed_sheets() == [["", "Ann"], ["Bo", "York"]]
+}
+
+test "a pass carries on after its last value" {
+  var desk = Desk.new(["Name", "Town"], [["Ann", "Leeds"], ["Bo", ""]])
+  expect desk.press("York").contains("First pass: sheet 2 of 2")
+  expect desk.keying.typed_sheets() == [["Ann", "Leeds"], ["Bo", "York"]]
+}
+
+test "finishing asks first, and an empty pass can't be finished" {
+  var desk = Desk.new(["Name"])
+  expect desk.press("{control_d}y").contains("Nothing has been typed")
+    and not desk.keying.is_finished
+  expect desk.press("nAn{control_d}").contains("It has 1 sheet.")
+  _ = desk.press("nn{control_d}y")
+  expect desk.keying.is_finished and desk.session.has_quit()
+  expect desk.keying.typed_sheets() == [["Ann"]]
+}
+
+test "no key is lost on a form that's longer than the screen" (rows: u8) {
+  values = List.filled_by(20, box => "v{box}")
+  var desk = Desk.new(values, size: (40, Int(rows) % 16))
+  _ = desk.press("{values.join("\r")}\r\r".repeat(2))
+  expect desk.keying.typed_sheets() == [values, values]
+}
