@@ -1,23 +1,90 @@
 // A batch's folder, which holds everything about one stack of paper.
 //
 //     form.json           the fields
+//     first.draft.json    a pass that's being typed
+//     first.json          that pass once it's finished, which is never written again
+//
+// The second pass has the same two files.
 import io
-import json
+import json { Json }
 import ./form { Form }
+import ./passes { Sheet, Side }
 
-pub type Refusal = already_a_batch
+pub type Refusal =
+  | already_a_batch
+  | not_a_batch
+  | in_use
+  | finished(Side)
+  | unfinished(Side)
+  | damaged(file: Text, reason: LogLine)
 
 pub Refusal is Shown {
   fn text(self) -> LogLine {
     match self {
       :already_a_batch => "that folder already holds a batch"
+      :not_a_batch => "that folder doesn't hold a batch"
+      :in_use => "someone else has this batch open"
+      :finished(side) => "the {side} pass is finished, so it can't be opened again"
+      :unfinished(side) => "the {side} pass has to be finished before this"
+      :damaged(file, reason) => "{file} is damaged: {reason}"
     }
   }
 }
+
+pub type Batch { folder: Path, pub readonly form: Form }
+
+data SavedPass { sheets: List<Sheet> }
+SavedPass is Json { is_saved = true }
 
 pub fn create(folder: Path, form: Form) {
   io.make_folders(folder)
   io.save_new("{folder}/form.json", json.encode(form)) catch io.Error { reason: :exists, .. } {
     fail Refusal.already_a_batch
   }
+}
+
+pub fn open(take folder: Path) -> Batch {
+  saved = io.read("{folder}/form.json") catch io.Error { reason: :missing, .. } {
+    fail Refusal.not_a_batch
+  }
+
+  form = json.decode_saved<Form>(saved) catch e { fail Refusal.damaged("form.json", "{e}") }
+  Batch { folder, form }
+}
+
+// Whoever changes the batch holds this for as long as their screen is open.
+pub fn Batch.lock(self) -> io.Lock {
+  io.lock("{@folder}/", 0s) catch io.Error { reason: :busy, .. } { fail Refusal.in_use }
+}
+
+fn draft_name(side: Side) -> Text { "{side.name}.draft.json" }
+fn finished_name(side: Side) -> Text { "{side.name}.json" }
+
+fn Batch.is_finished(self, side: Side) -> Bool { io.exists("{@folder}/{finished_name(side)}") }
+
+// Returns what this clerk has typed so far. The passes are typed one after the other, so by the
+// time that the second clerk can begin, the first pass can no longer be opened.
+pub fn Batch.resume(self, side: Side) -> List<Sheet> {
+  if @is_finished(side) { fail Refusal.finished(side) }
+  if side is :second and not @is_finished(:first) { fail Refusal.unfinished(:first) }
+  @read_sheets(draft_name(side)) catch io.Error { reason: :missing, .. } { List<Sheet>() }
+}
+
+fn Batch.read_sheets(self, name: Str) -> List<Sheet> {
+  bytes = io.read("{@folder}/{name}")
+  saved = json.decode_saved<SavedPass>(bytes) catch e { fail Refusal.damaged(name, "{e}") }
+  if saved.sheets.find_where(sheet => sheet.size != @form.fields.size) is some(at) {
+    fail Refusal.damaged(name, "sheet {at + 1} doesn't fit the form")
+  }
+
+  saved.sheets
+}
+
+pub fn Batch.save_draft(self, side: Side, take sheets: List<Sheet>) {
+  io.save("{@folder}/{draft_name(side)}", json.encode(SavedPass { sheets }))
+}
+
+// The saved draft becomes the finished pass in one step, which can't replace another.
+pub fn Batch.finish(self, side: Side) {
+  io.rename_new("{@folder}/{draft_name(side)}", "{@folder}/{finished_name(side)}")
 }

@@ -91,7 +91,7 @@ fn finish_dialog(edit keying: Keying) {
     }
 
     if ui.is_pressed(:escape, help: "keep typing") or ui.is_pressed(:char('n')) {
-      keying.is_confirming = false
+      (keying.is_confirming, keying.is_finished) = (false, false)
     }
 
     ui.key_help()

@@ -1,23 +1,64 @@
 // twice: keys a stack of paper forms twice, and compares the two passes.
 import cli
 import io
-import ./batch
+import extra/term_ui as ui
+import ./batch { Batch }
 import ./form { Form }
+import ./keying { Keying }
+import ./keying_page
+import ./passes { Side }
+import ./screen
 
 // Keys a stack of paper forms twice, and compares the two passes. BATCH is a folder.
 type Command =
   | new(batch: cli.File, field: List<Text>)  // start a batch, naming the form's boxes from the top
+  | first(batch: cli.File)                   // type the first pass
+  | second(batch: cli.File)                  // type the second pass
 
 Command is cli.Cli
 
-fn run(command: Command) {
+fn exit_code(ending: ui.Ending) -> u8 {
+  match ending {
+    :quit => 0
+    :interrupted => 130  // as a shell reports Ctrl-C
+  }
+}
+
+fn save_keying(opened: Batch, edit keying: Keying) {
+  if keying.is_unsaved {
+    opened.save_draft(keying.side, keying.typed_sheets())
+    keying.is_unsaved = false
+  }
+}
+
+fn key_pass(opened: Batch, side: Side) -> u8 {
+  _lock = opened.lock()
+  var keying = Keying.new(opened.form, side, opened.resume(side))
+  ending = screen.run(
+    edit keying,
+    (edit state, edit provider) => with ui.View = edit provider { keying_page.show(edit state) },
+    (edit state) => save_keying(opened, edit state),
+  )
+  if ending is :quit and keying.is_finished {
+    opened.finish(side)
+    Console.print("The {side.name} pass is finished.")
+  }
+
+  exit_code(ending)
+}
+
+fn run(command: Command) -> u8 {
   match command {
-    :new(folder, names) => batch.create(folder.path(), Form.new(names))
+    :new(folder, names) => {
+      batch.create(folder.path(), Form.new(names))
+      0
+    }
+    :first(folder) => key_pass(batch.open(folder.path()), :first)
+    :second(folder) => key_pass(batch.open(folder.path()), :second)
   }
 }
 
 fn main() -> u8 {
   command = cli.read<Command>("twice") catch e { return cli.report(e) }
-  run(command) catch e { return io.report(1, "twice: {e}") }
-  0
+  run(command) catch e { io.report(1, "twice: {e}") }
 }

@@ -1,5 +1,11 @@
 // These tests run the real main on a simulated machine.
-import server/scenarios { CommandResult, read_file, run_command }
+import extra/tui
+import server/scenarios {
+  CommandResult, HostProcess, becomes_true, power_loss, read_file, run_command, set_disk_fault,
+  start_command, wait, write_file,
+}
+
+const finish_keys = "\x04y"
 
 fn with_batch(scene: fn()) {
   scenarios.run(main, autostart: false, () => {
@@ -10,6 +16,30 @@ fn with_batch(scene: fn()) {
 
 fn refused(message: Str) -> CommandResult {
   CommandResult { exit_code: 1, stderr: "twice: {message}\n" }
+}
+
+fn screen_of(app: HostProcess) -> Text {
+  var pane = tui.Pane.new(80, 24, 0)
+  _ = pane.push(app.terminal_output().bytes)
+  pane.frame(0).text()
+}
+
+// Types the keys, and waits for the screen to show the text.
+fn press(app: HostProcess, keys: Str, expected: Str) {
+  app.type_text(keys)
+  expect becomes_true(2s, () => screen_of(app).contains(expected))
+}
+
+fn open_page(arguments: Str, expected: Str) -> HostProcess {
+  app = start_command(arguments, has_terminal: true)
+  expect becomes_true(2s, () => screen_of(app).contains(expected))
+  app
+}
+
+fn key_whole_pass(side: Side, keys: Str) {
+  clerk = open_page("{side.name} b", side.title)
+  clerk.type_text(keys + finish_keys)
+  expect clerk.wait_for_exit(2s) == 0
 }
 
 test "a new batch never replaces another" with scenarios {
@@ -24,5 +54,80 @@ test "a batch needs a usable form" with scenarios {
     expect run_command("new c") == refused("a form needs at least one field")
     expect run_command("new c Age Age") == refused("two fields are called Age")
     expect read_file("c/form.json") is none
+  })
+}
+
+test "the second clerk never sees the first pass" with scenarios {
+  with_batch(() => {
+    expect run_command("second b") == refused("the first pass has to be finished before this")
+    key_whole_pass(:first, "Ann\rLeeds")
+    expect run_command("first b")
+      == refused("the first pass is finished, so it can't be opened again")
+
+    clerk = open_page("second b", "Second pass: sheet 1 of 1")
+    press(clerk, "Bo\rYork\x1b[5~\x1b[6~\x04", "It has 1 sheet.")
+    expect not clerk.terminal_output().contains("Ann")
+    expect read_file("b/first.json") == `{"sheets":[["Ann","Leeds"]]}`
+  })
+}
+
+test "typing survives Esc, Ctrl-C, a signal and a power cut" with scenarios {
+  with_batch(() => {
+    escaped = open_page("first b", "sheet 1 of 1")
+    escaped.type_text("Ann\x1b")
+    expect escaped.wait_for_exit(2s) == 0
+
+    interrupted = open_page("first b", "Ann")
+    interrupted.type_text("Leeds\x03")
+    expect interrupted.wait_for_exit(2s) == 130
+
+    stopped = open_page("first b", "Leeds")
+    press(stopped, "\rBo", "Bo")
+    stopped.signal(:term)
+    _ = stopped.wait_for_exit(2s)
+
+    press(open_page("first b", "Bo"), "York", "York")
+    wait(1s)
+    power_loss()
+    expect read_file("b/first.draft.json") == `{"sheets":[["Ann","Leeds"],["Bo","York"]]}`
+  })
+}
+
+test "two clerks can't type over each other" with scenarios {
+  with_batch(() => {
+    clerk = open_page("first b", "sheet 1")
+    press(clerk, "Ann", "Ann")
+    expect run_command("first b") == refused("someone else has this batch open")
+    clerk.type_text(finish_keys)
+    expect clerk.wait_for_exit(2s) == 0
+    expect read_file("b/first.json") == `{"sheets":[["Ann",""]]}`
+  })
+}
+
+test "a full disk is shown until a save works, and stops a pass from finishing" with scenarios {
+  with_batch(() => {
+    clerk = open_page("first b", "sheet 1")
+    set_disk_fault(:full)
+    press(clerk, "Ann", "Not saved")
+    set_disk_fault(:ok)
+    expect becomes_true(2s, () => not screen_of(clerk).contains("Not saved"))
+
+    set_disk_fault(:full)
+    press(clerk, "e{finish_keys}", "Not saved")
+    expect clerk.exit_code() is none
+    clerk.type_text("\x03")
+    expect clerk.wait_for_exit(2s) == 1 and read_file("b/first.json") is none
+    expect read_file("b/first.draft.json") == `{"sheets":[["Ann",""]]}`
+  })
+}
+
+test "what can't be opened is refused, and left alone" with scenarios {
+  with_batch(() => {
+    expect run_command("first c") == refused("that folder doesn't hold a batch")
+    expect run_command("first b").stderr.contains("can't use the terminal")
+    write_file("b/first.draft.json", `{"sheets":[["Ann"]]}`)
+    expect run_command("first b")
+      == refused(`"first.draft.json" is damaged: sheet 1 doesn't fit the form`)
+    expect read_file("b/first.draft.json") == `{"sheets":[["Ann"]]}`
   })
 }
