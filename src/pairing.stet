@@ -1,0 +1,133 @@
+// Which sheets of the two passes are taken to be the same piece of paper. Sheets are numbered from
+// 0 in the order that they were typed.
+import ./passes { Side }
+
+pub data Pair { first: Size, second: Size }
+
+// One piece of paper: a pair of sheets, or a sheet that only one pass has.
+pub data Row { first: Size?, second: Size? }
+
+pub fn Pair.row(self) -> Row { Row { first: @first, second: @second } }
+
+pub fn Row.lone(side: Side, sheet: Size) -> Row {
+  match side {
+    :first => Row { first: sheet, second: none }
+    :second => Row { first: none, second: sheet }
+  }
+}
+
+pub fn Row.pair(self) -> Pair? { Pair { first: try @first, second: try @second } }
+
+pub fn Row.sheet(self, side: Side) -> Size? {
+  match side {
+    :first => @first
+    :second => @second
+  }
+}
+
+// Each sheet's partner in the other pass.
+pub type Pairing { pub readonly of_first: List<Size?>, pub readonly of_second: List<Size?> }
+  claim points_back(@of_first, @of_second) and points_back(@of_second, @of_first)
+
+spec fn points_back(partners: [Size?], others: [Size?]) -> Bool {
+  every sheet in 0..partners.size {
+    if partners[sheet] is some(partner) { partner < others.size and others[partner] == some(sheet) }
+  }
+}
+
+pub fn Pairing.new(first_count: Size, second_count: Size) -> Pairing {
+  Pairing { of_first: List.filled(first_count, none), of_second: List.filled(second_count, none) }
+}
+
+// Returns whether the row is one of the pieces of paper, as the sheets are paired now.
+pub fn Pairing.has(self, row: Row) -> Bool {
+  if row.first is some(first) {
+    return first < @of_first.size and @of_first[first] == row.second
+  }
+
+  row.second is some(second) and second < @of_second.size and @of_second[second] is none
+}
+
+// No sheet is in two rows, so none has two partners, and none is both paired and alone.
+pub proof fn no_sheet_is_in_two_rows(pairing: Pairing, a: Row, b: Row, side: Side) {
+  require pairing.has(a) and pairing.has(b)
+  require a.sheet(side) is not none and a.sheet(side) == b.sheet(side)
+
+  claim a == b
+}
+
+pub fn Pairing.can_join(self, pair: Pair) -> Bool {
+  @has(Row.lone(:first, pair.first)) and @has(Row.lone(:second, pair.second))
+}
+
+pub fn Pairing.join(edit self, pair: Pair) {
+  require @can_join(pair)
+
+  claim @has(pair.row())
+  claim @of_first.size == old @of_first.size and @of_second.size == old @of_second.size
+
+  @of_first[pair.first] = pair.second
+  @of_second[pair.second] = pair.first
+}
+
+pub fn Pairing.split(edit self, pair: Pair) {
+  require @has(pair.row())
+
+  claim @can_join(pair)
+  claim @of_first.size == old @of_first.size and @of_second.size == old @of_second.size
+
+  @of_first[pair.first] = none
+  @of_second[pair.second] = none
+}
+
+// Lists the rows in the order of the first pass. A sheet that the first pass missed comes after the
+// one that was typed before it.
+pub fn Pairing.rows(self) -> List<Row> {
+  claim every row in result { @has(row) }
+  claim every sheet in 0..@of_first.size { result.count(row => row.first == some(sheet)) == 1 }
+  claim every sheet in 0..@of_second.size { result.count(row => row.second == some(sheet)) == 1 }
+
+  var rows = List<Row>()
+  for first, second in @of_first { rows.push(Row { first, second }) }
+  for second, first in @of_second {
+    if first is none { rows.push(Row { first, second }) }
+  }
+
+  places = places_in_first(@of_second)
+  rows.sort_by(row => if row.first is some(first) {
+    Int(first)
+  } else {
+    places[row.second else panic("every row has a sheet")]
+  })
+
+  rows
+}
+
+// For each sheet of the second pass, the partner of the latest one up to there that has a partner.
+fn places_in_first(of_second: [Size?]) -> List<Int> {
+  var places = List<Int>(), place = -1
+  for partner in of_second {
+    place = partner else place
+    places.push(place)
+  }
+
+  places
+}
+
+test "a missed sheet is listed where it belongs" {
+  var pairing = Pairing.new(3, 4)
+  pairing.join(Pair { first: 0, second: 1 })
+  pairing.join(Pair { first: 2, second: 3 })
+  expect pairing.rows().map(row => (row.first, row.second))
+    == [(none, 0), (0, 1), (none, 2), (1, none), (2, 3)]
+}
+
+test "a sheet can be paired again only after it's split" {
+  var pairing = Pairing.new(2, 2)
+  pairing.join(Pair { first: 0, second: 1 })
+  expect not pairing.can_join(Pair { first: 0, second: 0 })
+  expect not pairing.can_join(Pair { first: 1, second: 1 })
+  expect not pairing.can_join(Pair { first: 1, second: 2 })
+  pairing.split(Pair { first: 0, second: 1 })
+  expect pairing.can_join(Pair { first: 1, second: 1 })
+}
