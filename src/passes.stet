@@ -9,6 +9,17 @@ pub table Side | title: Str {
   second       | "Second pass"
 }
 
+// Both passes, once they're finished.
+pub data Passes { box_count: Size, first: List<Sheet>, second: List<Sheet> }
+  where first.all(sheet => sheet.size == box_count), second.all(sheet => sheet.size == box_count)
+
+pub fn Passes.sheets(self, side: Side) -> [Sheet] {
+  match side {
+    :first => @first
+    :second => @second
+  }
+}
+
 // Takes out the differences that nobody could see on a screen, so that they aren't reported.
 pub fn tidy(typed: Str) -> Text { unicode.nfc(unicode.trim(typed)) }
 

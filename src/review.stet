@@ -1,0 +1,178 @@
+// The two passes, what the supervisor has decided about them, and which values that makes verified.
+// A review changes only by a Decision.
+import ./pairing { Pair, Pairing, Row }
+import ./passes { Passes, Side }
+
+// One box on one piece of paper. It names both sheets, so what's settled for one pairing never
+// applies to another.
+pub data Place { row: Row, box: Size }
+
+// What becomes of a sheet that only one pass has. `keep` settles its values as they were typed.
+pub type Ruling = keep | drop
+
+pub type Decision = join(List<Pair>) | split(Pair) | settle(Place, Text) | rule(Row, Ruling)
+
+// The decision is about a row or a box that isn't there, or would pair a sheet twice.
+pub data Misfit {}
+
+pub data Record { row: Row, values: List<Text> }
+
+pub type Review {
+  pub readonly passes: Passes,
+  pub readonly pairing: Pairing,
+  pub readonly settled: Map<Place, Text> = Map(),
+  pub readonly rulings: Map<Row, Ruling> = Map(),
+}
+  claim @pairing.of_first.size == @passes.first.size
+  claim @pairing.of_second.size == @passes.second.size
+
+  // Only a sheet that has no partner is ever kept on one clerk's word, or dropped.
+  claim every row, _ in @rulings { row.first is none or row.second is none }
+
+  // Both original passes are kept.
+  claim every method { identical(@passes, old @passes) }
+
+pub fn Review.new(take passes: Passes) -> Review {
+  claim identical(result.passes, old passes)
+  claim result.settled.is_empty() and result.rulings.is_empty()
+
+  Review { pairing: Pairing.new(passes.first.size, passes.second.size), passes }
+}
+
+pub fn Review.apply(edit self, decision: Decision) {
+  claim if fails { identical(self, old self) }
+
+  // Nothing is settled, kept, dropped or paired except by a decision that says so.
+  claim every place: Place {
+    @settled.get(place)
+      == if succeeds and decision is :settle(at, value) and at == place {
+        some(value)
+      } else {
+        (old @settled).get(place)
+      }
+  }
+
+  claim every row: Row {
+    @rulings.get(row)
+      == if succeeds and decision is :rule(at, ruling) and at == row {
+        some(ruling)
+      } else {
+        (old @rulings).get(row)
+      }
+  }
+
+  claim decision is :join(_) | :split(_) or identical(@pairing, old @pairing)
+
+  match decision {
+    :join(pairs) => {
+      var joined = copy @pairing
+      for pair in pairs {
+        if not joined.can_join(pair) { fail Misfit {} }
+        joined.join(pair)
+      }
+
+      @pairing = joined
+    }
+    :split(pair) => {
+      if not @pairing.has(pair.row()) { fail Misfit {} }
+      @pairing.split(pair)
+    }
+    :settle(place, value) => {
+      if not @has(place) { fail Misfit {} }
+      @settled[place] = value
+    }
+    :rule(row, ruling) => {
+      if not @pairing.has(row) or row.pair() is not none { fail Misfit {} }
+      @rulings[row] = ruling
+    }
+  }
+}
+
+pub fn Review.has(self, place: Place) -> Bool {
+  @pairing.has(place.row) and place.box < @passes.box_count
+}
+
+pub fn Review.is_dropped(self, row: Row) -> Bool { @rulings.get(row) == :drop }
+
+// What one pass has for a box, or none if it has no sheet there.
+pub fn Review.reading(self, place: Place, side: Side) -> Str? {
+  require @has(place)
+
+  @passes.sheets(side)[try place.row.sheet(side)][place.box]
+}
+
+pub fn Review.verified(self, place: Place) -> Str? {
+  require @has(place)
+
+  // What the supervisor has settled stands. Otherwise a pair's value is the one that both agree on.
+  claim if @settled.get(place) is some(value) {
+    result == value
+  } else if place.row.pair() is not none {
+    result
+      == if @reading(place, :first) == @reading(place, :second) {
+        @reading(place, :first)
+      } else {
+        none
+      }
+  } else {
+    typed = @reading(place, if place.row.first is none { :second } else { :first })
+    result == if @rulings.get(place.row) == :keep { typed } else { none }
+  }
+
+  if @settled.get(place) is some(value) { return value }
+  first = @reading(place, :first)
+  second = @reading(place, :second)
+  if @rulings.get(place.row) == :keep { return first else second }
+  if first == second { first } else { none }
+}
+
+// A value that the supervisor never vouched for was typed by both clerks, in that very box.
+pub proof fn both_clerks_typed_it(review: Review, place: Place) {
+  require review.has(place)
+  require not review.settled.has(place) and review.rulings.get(place.row) != :keep
+
+  claim if review.verified(place) is some(value) {
+    place.row.first is some(first)
+      and place.row.second is some(second)
+      and review.passes.first[first][place.box] == value
+      and review.passes.second[second][place.box] == value
+  }
+}
+
+pub fn Review.is_verified(self, row: Row) -> Bool {
+  require @pairing.has(row)
+
+  every box in 0..@passes.box_count { @verified(Place { row, box }) is not none }
+}
+
+// Returns a record for each row that wasn't dropped, and whose values are all verified.
+pub fn Review.records(self) -> List<Record> {
+  claim result.map(record => record.row) == @pairing.rows().filter(row => @has_record(row))
+  claim every record in result { @is_record(record) }
+
+  @pairing.rows().filter(row => @has_record(row)).map(row => @record(row))
+}
+
+pub fn Review.has_record(self, row: Row) -> Bool {
+  @pairing.has(row) and not @is_dropped(row) and @is_verified(row)
+}
+
+spec fn Review.is_record(self, record: Record) -> Bool {
+  @pairing.has(record.row)
+    and record.values.size == @passes.box_count
+    and every box in 0..record.values.size {
+      @verified(Place { row: record.row, box }) == record.values[box]
+    }
+}
+
+fn Review.record(self, row: Row) -> Record {
+  require @has_record(row)
+
+  claim result.row == row and @is_record(result)
+
+  values = List.filled_by(@passes.box_count, box => {
+    copy (@verified(Place { row, box }) else panic("every box is verified"))
+  })
+
+  Record { row, values }
+}

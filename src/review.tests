@@ -1,0 +1,51 @@
+import ./samples { pair, passes_of }
+
+fn review_of(first: Str, second: Str, pairs: [Pair]) -> Review {
+  var review = Review.new(passes_of(first, second))
+  review.apply(:join(copy pairs))
+  review
+}
+
+fn Review.lines(self) -> List<Text> { @records().map(record => record.values.join(",")) }
+
+test "a record is held back until its difference is settled" {
+  var review = review_of("Ann,Leeds Bo,York", "Ann,leeds Bo,York", [pair(0, 0), pair(1, 1)])
+  expect review.lines() == ["Bo,York"]
+  review.apply(:settle(Place { row: pair(0, 0).row(), box: 1 }, "Leek"))
+  expect review.lines() == ["Ann,Leek", "Bo,York"]
+}
+
+test "a sheet that only one pass has needs a ruling, even for its blank boxes" {
+  var review = review_of("Ann,", "Bo,York", [])
+  review.apply(:settle(Place { row: Row.lone(:first, 0), box: 0 }, "Anne"))
+  expect review.lines().is_empty()
+  review.apply(:rule(Row.lone(:first, 0), :keep))
+  review.apply(:rule(Row.lone(:second, 0), :keep))
+  expect review.lines() == ["Bo,York", "Anne,"]
+  review.apply(:rule(Row.lone(:first, 0), :drop))
+  expect review.lines() == ["Bo,York"]
+}
+
+test "what was settled or ruled doesn't follow a sheet to another partner" {
+  var review = review_of("Ann", "Anne Bo", [pair(0, 0)])
+  review.apply(:settle(Place { row: pair(0, 0).row(), box: 0 }, "Ann"))
+  review.apply(:rule(Row.lone(:second, 1), :keep))
+  review.apply(:split(pair(0, 0)))
+  review.apply(:join([pair(0, 1)]))
+  expect review.lines().is_empty()
+}
+
+test "a decision that doesn't fit is refused" {
+  var review = review_of("a b", "a b", [pair(0, 0)])
+  decision = each(
+    Decision.join([pair(1, 0)]),
+    Decision.join([pair(1, 1), pair(1, 1)]),
+    Decision.join([pair(2, 1)]),
+    Decision.split(pair(1, 1)),
+    Decision.settle(Place { row: pair(0, 0).row(), box: 1 }, "x"),
+    Decision.settle(Place { row: Row { first: none, second: none }, box: 0 }, "x"),
+    Decision.rule(pair(0, 0).row(), :drop),
+    Decision.rule(Row.lone(:first, 0), :keep),
+  )
+  expect review.apply(decision) fails Misfit {}
+}

@@ -1,0 +1,17 @@
+// Passes for tests, written as "Ann,Leeds Bo,York": sheets between spaces, and boxes between
+// commas.
+import ./pairing { Pair }
+import ./passes { Passes, Sheet }
+
+pub fn sheet(text: Str) -> Sheet { text.split(',').map(value => copy value) }
+
+pub fn passes_of(first: Str, second: Str) -> Passes {
+  sheets = first.words().map(word => sheet(word))
+  Passes {
+    box_count: sheets[0].size,
+    first: sheets,
+    second: second.words().map(word => sheet(word)),
+  }
+}
+
+pub fn pair(first: Size, second: Size) -> Pair { Pair { first, second } }
