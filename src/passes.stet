@@ -9,6 +9,10 @@ pub table Side | title: Str {
   second       | "Second pass"
 }
 
+pub fn Side.other(self) -> Side {
+  if self is :first { :second } else { :first }
+}
+
 // Both passes, once they're finished.
 pub data Passes { box_count: Size, first: List<Sheet>, second: List<Sheet> }
   where first.all(sheet => sheet.size == box_count), second.all(sheet => sheet.size == box_count)

@@ -1,0 +1,52 @@
+import ./samples { sheet }
+
+// Returns each shift's from, to and count.
+fn found(first: Str, second: Str) -> List<(Size, Size, Size)> {
+  find(sheet(first), sheet(second)).map(shift => (shift.from, shift.to, shift.count))
+}
+
+test "a run that's a box too low or too high is one shift" {
+  expect found("a,b,c,d,e", "a,,b,c,d") == [(2, 1, 3)]
+  expect found("a,b,c,d,e", "a,c,d,e,") == [(1, 2, 3)]
+  expect found("a,b,c,,e", "a,,b,c,e") == [(2, 1, 2)]
+  expect found("Y,N,Y,Y", "Y,Y,N,Y") == [(1, 0, 3)]  // The first Y was typed twice.
+  expect found("a,b,c,d,e", ",,a,b,c") == [(2, 0, 3)]
+}
+
+test "a run is still one shift with a slip, a blank or a repeated value in it" {
+  expect found("Ann,Leeds,42,x", ",Ann,Leds,42") == [(1, 0, 3)]
+  expect found("a,,b,c,x", ",a,,b,c") == [(1, 0, 4)]
+  expect found("a,b,Y,Y,x", ",a,b,Y,Y") == [(1, 0, 4)]
+}
+
+test "two skipped boxes are two shifts" {
+  expect found("a,b,c,d,e,f,g", ",a,b,c,,d,e") == [(1, 0, 3), (5, 3, 2)]
+}
+
+test "one value is a shift only between blank boxes" {
+  expect found("a,b,,c", "a,,b,c") == [(2, 1, 1)]
+  expect found("a,b,c,d", "a,x,b,d") == []
+}
+
+test "slips and agreement aren't shifts" {
+  expect found("Ann,Leeds,42", "Anne,Leds,24") == []
+  expect found("Y,Y,Y,Y", "Y,N,Y,Y") == []
+  expect found("a,a,,", "a,a,,") == []
+}
+
+type Mark = blank | a | b | c
+
+test "the shifts of a sheet can all be accepted, each either way" (boxes: List<(Mark, Mark)>) {
+  shifts = find(boxes.map(box => box.0.text()), boxes.map(box => box.1.text()))
+  for at, shift in shifts {
+    expect shift.fits(boxes.size)
+    for other in shifts[..at] {
+      expect not shift.clashes_with(other)
+      expect not shift.other_way().clashes_with(other.other_way())
+    }
+  }
+}
+
+fn Mark.text(self) -> Text {
+  if self is :blank { "" } else { @name }
+}
