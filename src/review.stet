@@ -2,6 +2,7 @@
 // A review changes only by a Decision.
 import ./pairing { Pair, Pairing, Row }
 import ./passes { Passes, Side }
+import ./shifts { Shift }
 
 // One box on one piece of paper. It names both sheets, so what's settled for one pairing never
 // applies to another.
@@ -10,9 +11,14 @@ pub data Place { row: Row, box: Size }
 // What becomes of a sheet that only one pass has. `keep` settles its values as they were typed.
 pub type Ruling = keep | drop
 
-pub type Decision = join(List<Pair>) | split(Pair) | settle(Place, Text) | rule(Row, Ruling)
+pub type Decision =
+  | join(List<Pair>)
+  | split(Pair)
+  | shift(Pair, Shift)
+  | settle(Place, Text)
+  | rule(Row, Ruling)
 
-// The decision is about a row or a box that isn't there, or would pair a sheet twice.
+// The decision is about a row or a box that isn't there, or would use a sheet or a value twice.
 pub data Misfit {}
 
 pub data Record { row: Row, values: List<Text> }
@@ -20,6 +26,7 @@ pub data Record { row: Row, values: List<Text> }
 pub type Review {
   pub readonly passes: Passes,
   pub readonly pairing: Pairing,
+  pub readonly shifts: Map<Row, List<Shift>> = Map(),
   pub readonly settled: Map<Place, Text> = Map(),
   pub readonly rulings: Map<Row, Ruling> = Map(),
 }
@@ -34,7 +41,7 @@ pub type Review {
 
 pub fn Review.new(take passes: Passes) -> Review {
   claim identical(result.passes, old passes)
-  claim result.settled.is_empty() and result.rulings.is_empty()
+  claim result.settled.is_empty() and result.rulings.is_empty() and result.shifts.is_empty()
 
   Review { pairing: Pairing.new(passes.first.size, passes.second.size), passes }
 }
@@ -42,7 +49,7 @@ pub fn Review.new(take passes: Passes) -> Review {
 pub fn Review.apply(edit self, decision: Decision) {
   claim if fails { identical(self, old self) }
 
-  // Nothing is settled, kept, dropped or paired except by a decision that says so.
+  // Nothing is settled, kept, dropped, moved or paired except by a decision that says so.
   claim every place: Place {
     @settled.get(place)
       == if succeeds and decision is :settle(at, value) and at == place {
@@ -61,6 +68,14 @@ pub fn Review.apply(edit self, decision: Decision) {
       }
   }
 
+  claim every row: Row {
+    if succeeds and decision is :shift(pair, shift) and pair.row() == row {
+      @shifts_on(row) == (old self).shifts_on(row) + [shift]
+    } else {
+      @shifts_on(row) == (old self).shifts_on(row)
+    }
+  }
+
   claim decision is :join(_) | :split(_) or identical(@pairing, old @pairing)
 
   match decision {
@@ -76,6 +91,10 @@ pub fn Review.apply(edit self, decision: Decision) {
     :split(pair) => {
       if not @pairing.has(pair.row()) { fail Misfit {} }
       @pairing.split(pair)
+    }
+    :shift(pair, shift) => {
+      if not @can_shift(pair.row(), shift) { fail Misfit {} }
+      @shifts.get_or_insert(pair.row(), []).push(shift)
     }
     :settle(place, value) => {
       if not @has(place) { fail Misfit {} }
@@ -94,11 +113,23 @@ pub fn Review.has(self, place: Place) -> Bool {
 
 pub fn Review.is_dropped(self, row: Row) -> Bool { @rulings.get(row) == :drop }
 
-// What one pass has for a box, or none if it has no sheet there.
+pub fn Review.shifts_on(self, row: Row) -> [Shift] {
+  if @shifts.get(row) is some(accepted) { accepted } else { [] }
+}
+
+fn Review.can_shift(self, row: Row, shift: Shift) -> Bool {
+  @pairing.has(row)
+    and shift.fits(@passes.box_count)
+    and not @shifts_on(row).any(accepted => accepted.clashes_with(shift))
+}
+
+// What one pass has for a box, after the shifts that were accepted. It's none if the pass has no
+// sheet there, or if the box's value was moved away. That isn't a blank, since nobody typed it.
 pub fn Review.reading(self, place: Place, side: Side) -> Str? {
   require @has(place)
 
-  @passes.sheets(side)[try place.row.sheet(side)][place.box]
+  sheet = @passes.sheets(side)[try place.row.sheet(side)]
+  sheet[try shifts.source(@shifts_on(place.row), side, place.box)]
 }
 
 pub fn Review.verified(self, place: Place) -> Str? {
@@ -126,16 +157,20 @@ pub fn Review.verified(self, place: Place) -> Str? {
   if first == second { first } else { none }
 }
 
-// A value that the supervisor never vouched for was typed by both clerks, in that very box.
-pub proof fn both_clerks_typed_it(review: Review, place: Place) {
+// A value that the supervisor never vouched for was typed by both clerks. It was in that very box,
+// unless an accepted shift has filled the box.
+pub proof fn both_clerks_typed_it(review: Review, place: Place, side: Side) {
   require review.has(place)
   require not review.settled.has(place) and review.rulings.get(place.row) != :keep
 
   claim if review.verified(place) is some(value) {
-    place.row.first is some(first)
-      and place.row.second is some(second)
-      and review.passes.first[first][place.box] == value
-      and review.passes.second[second][place.box] == value
+    place.row.sheet(side) is some(sheet)
+      and if review.shifts_on(place.row)
+          .any(shift => shift.side == side and shift.fills(place.box)) {
+            review.passes.sheets(side)[sheet].any(typed => typed == value)
+          } else {
+            review.passes.sheets(side)[sheet][place.box] == value
+          }
   }
 }
 

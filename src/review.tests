@@ -35,12 +35,24 @@ test "what was settled or ruled doesn't follow a sheet to another partner" {
   expect review.lines().is_empty()
 }
 
+test "a shift verifies what it lines up, but not the box that it empties" {
+  var review = review_of("a,b,c,", "a,,b,c", [pair(0, 0)])
+  shift = Shift { side: :second, from: 2, to: 1, count: 2 }
+  (accepted, emptied, line) = each((shift, 3, "a,b,c,x"), (shift.other_way(), 1, "a,x,b,c"))
+  review.apply(:shift(pair(0, 0), accepted))
+  expect review.lines().is_empty()
+  expect review.apply(:shift(pair(0, 0), accepted)) fails Misfit {}
+  review.apply(:settle(Place { row: pair(0, 0).row(), box: emptied }, "x"))
+  expect review.lines() == [line]
+}
+
 test "a decision that doesn't fit is refused" {
   var review = review_of("a b", "a b", [pair(0, 0)])
   decision = each(
     Decision.join([pair(1, 0)]),
     Decision.join([pair(1, 1), pair(1, 1)]),
     Decision.join([pair(2, 1)]),
+    Decision.shift(pair(0, 0), Shift { side: :first, from: 0, to: 1, count: 1 }),
     Decision.split(pair(1, 1)),
     Decision.settle(Place { row: pair(0, 0).row(), box: 1 }, "x"),
     Decision.settle(Place { row: Row { first: none, second: none }, box: 0 }, "x"),

@@ -27,6 +27,15 @@ pub fn Shift.clashes_with(self, other: Shift) -> Bool {
     and (@takes(other.from) or other.takes(@from) or @fills(other.to) or other.fills(@to))
 }
 
+// Returns the box in which a pass typed what now stands in `box`, or none if a shift left it empty.
+pub fn source(accepted: [Shift], side: Side, box: Size) -> Size? {
+  if accepted.first_where(shift => shift.side == side and shift.fills(box)) is some(shift) {
+    return box - shift.to + shift.from
+  }
+
+  if accepted.any(shift => shift.side == side and shift.takes(box)) { none } else { box }
+}
+
 // The first pass's boxes `start..end` go with the second's that are `offset` lower. `gain` is how
 // many more values that lines up than leaving them where they are.
 data Run { start: Int, end: Int, offset: Int, gain: Int }
