@@ -1,0 +1,82 @@
+// How alike two sheets are, allowing for slips and for a run of values in the wrong boxes.
+import ./pairing { Pair }
+import ./passes { Passes, Sheet }
+import ./shifts
+import ./slips { Spelling }
+
+// Values that differ only in case have the same id.
+pub type ValueId = Size
+
+pub type Likeness {
+  pub readonly first: List<List<ValueId>>,
+  pub readonly second: List<List<ValueId>>,
+  spellings: List<Spelling>,
+  // A rare value says more about which sheet it's on than a common one, and a blank says nothing.
+  weights: List<Int>,
+}
+
+pub fn Likeness.new(passes: Passes) -> Likeness {
+  var ids = Map<Spelling, ValueId>()
+  first = numbered(passes.first, edit ids)
+  second = numbered(passes.second, edit ids)
+  spellings = ids.keys()
+
+  var sheet_counts = List.filled(spellings.size, 0)
+  for sheet in first + second {
+    for id in Set.of(sheet) { sheet_counts[id] += 1 }
+  }
+
+  weights = List.filled_by(spellings.size, id => {
+    if spellings[id].is_empty() {
+      0
+    } else {
+      binary_digits((first.size + second.size) / sheet_counts[id])
+    }
+  })
+
+  Likeness { first, second, spellings, weights }
+}
+
+fn numbered(sheets: [Sheet], edit ids: Map<Spelling, ValueId>) -> List<List<ValueId>> {
+  sheets.map(sheet => sheet.map(value => ids.get_or_insert(slips.spelling(value), ids.size)))
+}
+
+fn binary_digits(number: Int) -> Int { number.to_radix(2, 0).size }
+
+// Returns how much of what's written on the two sheets lines up, from 0 to 100.
+pub fn Likeness.percent(self, pair: Pair) -> Int {
+  (a, b) = (@first[pair.first][..], @second[pair.second][..])
+  if a == b { return 100 }
+
+  total = a.sum(id => @weights[id]) + b.sum(id => @weights[id])
+  in_place = List.filled_by(a.size, box => @credit(a[box], b[box]))
+  var best_gain = 0
+  for offset in shifts.offsets {
+    var gain = 0
+    for box in max(0, -offset)..min(a.size, a.size - offset) {
+      shifted = @credit(a[box], b[box + offset])
+      is_in_run = shifted > 0 or a[box] == b[box + offset]
+      gain = if is_in_run { max(gain + shifted - in_place[box], 0) } else { 0 }
+      best_gain = max(best_gain, gain)
+    }
+  }
+
+  // A value at the end of a run can earn credit both in place and shifted, so the sum can pass the
+  // total. Only equal sheets get 100.
+  min(100 * (in_place.sum() + best_gain) / total, 99)
+}
+
+fn Likeness.credit(self, a: ValueId, b: ValueId) -> Int {
+  if a == b { return 2 * @weights[a] }
+  if slips.are_alike(@spellings[a], @spellings[b]) {
+    (@weights[a] + @weights[b]) * 2 / 3
+  } else {
+    0
+  }
+}
+
+pub fn Likeness.differ_in_one_box_at_most(self, pair: Pair) -> Bool {
+  var differences = 0
+  for box, id in @first[pair.first] { differences += Int(id != @second[pair.second][box]) }
+  differences <= 1
+}
