@@ -51,19 +51,30 @@ pub fn Likeness.percent(self, pair: Pair) -> Int {
   total = a.sum(id => @weights[id]) + b.sum(id => @weights[id])
   in_place = List.filled_by(a.size, box => @credit(a[box], b[box]))
   var best_gain = 0
-  for offset in shifts.offsets {
-    var gain = 0
-    for box in max(0, -offset)..min(a.size, a.size - offset) {
-      shifted = @credit(a[box], b[box + offset])
-      is_in_run = shifted > 0 or a[box] == b[box + offset]
-      gain = if is_in_run { max(gain + shifted - in_place[box], 0) } else { 0 }
-      best_gain = max(best_gain, gain)
+  for drop in 1..=shifts.farthest {
+    best_gain =
+      max(best_gain, max(@run_gain(a, b, drop, in_place), @run_gain(b, a, drop, in_place)))
+  }
+
+  100 * (in_place.sum() + best_gain) / total
+}
+
+// Returns the most credit to be gained from one run of values that's `drop` boxes lower on one
+// sheet.
+fn Likeness.run_gain(self, high: [ValueId], low: [ValueId], drop: Int, in_place: [Int]) -> Int {
+  var gain = 0, best = 0
+  for box in 0..high.size - drop {
+    shifted = @credit(high[box], low[box + drop])
+    is_in_run = shifted > 0 or high[box] == low[box + drop]
+    gain = if is_in_run { max(gain + shifted - in_place[box], 0) } else { 0 }
+
+    // The run also uses the boxes just below its end, which can't earn their credit in place too.
+    if gain > best {
+      best = max(best, gain - in_place[box + 1..box + 1 + drop].sum())
     }
   }
 
-  // A value at the end of a run can earn credit both in place and shifted, so the sum can pass the
-  // total. Only equal sheets get 100.
-  min(100 * (in_place.sum() + best_gain) / total, 99)
+  best
 }
 
 fn Likeness.credit(self, a: ValueId, b: ValueId) -> Int {

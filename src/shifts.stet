@@ -2,8 +2,11 @@
 import ./passes { Side }
 import ./slips { Spelling }
 
-// How many boxes out a run is looked for. The nearest come first, so that they win a tie.
-pub const offsets = [1, -1, 2, -2, 3, -3]
+// How many boxes out a run is looked for.
+pub const farthest = 3
+
+// The nearest come first, so that they win a tie.
+const offsets: List<Int> = List.filled_by(farthest, at => at + 1).flat_map(boxes => [boxes, -boxes])
 
 // On one pass's sheet, the `count` values that begin in box `from` belong in the boxes from `to`.
 pub data Shift { side: Side, from: Size, to: Size, count: Size }

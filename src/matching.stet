@@ -1,0 +1,142 @@
+// Works out which sheets of the two passes are copies of the same piece of paper. Sure matches are
+// made first, and then say where to look for the rest, so that no sheet is compared with all
+// others.
+import ./chains { Link }
+import ./likeness { Likeness, ValueId }
+import ./pairing { Pair, Pairing }
+import ./passes { Passes }
+
+// Sheets that are this alike, in percent, are a pair wherever they are.
+const sure = 60
+
+// Sheets that are this alike are a pair if they're in the same part of both stacks.
+const plausible = 35
+
+// How many unmatched sheets are tried on each side of where a partner is expected.
+const reach = 40
+
+type Matcher { likeness: Likeness, pairing: Pairing }
+
+// Returns the likeliest pairs, in the order of the first pass. No sheet is in two of them.
+pub fn pairs(passes: Passes) -> List<Pair> {
+  var matcher = Matcher {
+    likeness: Likeness.new(passes),
+    pairing: Pairing.new(passes.first.size, passes.second.size),
+  }
+
+  matcher.join_best_first(matcher.sure_links(matcher.share_something_unique()))
+  leftovers = matcher.sure_links(matcher.nearby_leftovers())
+  matcher.join_in_order(sure, rivals: leftovers)
+  matcher.join_best_first(leftovers)
+  matcher.join_in_order(plausible, rivals: [])
+  matcher.pairs()
+}
+
+fn Matcher.pairs(self) -> List<Pair> { @pairing.rows().filter_map(row => row.pair()) }
+
+// Each link's weight is how alike its sheets are.
+fn Matcher.sure_links(self, candidates: [Pair]) -> List<Link> {
+  candidates.filter_map(pair => {
+    weight = @likeness.percent(pair)
+    if weight >= sure { Link { pair, weight } } else { none }
+  })
+}
+
+fn Matcher.join_best_first(edit self, links: [Link]) {
+  for link in links.sorted_by(link => -link.weight) {
+    if @pairing.can_join(link.pair) { @pairing.join(link.pair) }
+  }
+}
+
+// Returns the pairs that have a value, or all of their values, in common with no other sheet.
+fn Matcher.share_something_unique(self) -> List<Pair> {
+  in_second = sole_holders(@likeness.second)
+  var found = Set<Pair>()
+  for clue, holder in sole_holders(@likeness.first) {
+    if holder is some(first) and in_second.get(clue) is some(some(second)) {
+      found.add(Pair { first, second })
+    }
+  }
+
+  found.keys()
+}
+
+type Clue = value(ValueId) | sheet(List<ValueId>)
+
+// Gives the sheet that has each clue, or none if several have it.
+fn sole_holders(sheets: [List<ValueId>]) -> Map<Clue, Size?> {
+  var holders = Map<Clue, Size?>()
+  for at, sheet in sheets {
+    for clue in sheet.map(id => Clue.value(id)) + [Clue.sheet(sheet)] {
+      edit holder = holders.get_or_insert(clue, at)
+      if holder != at { holder = none }
+    }
+  }
+
+  holders
+}
+
+// Pairs the free sheets between each two pairs that are in order, without crossing. A chance
+// likeness mustn't take a sheet from its real partner, so a pair has to be as good as its `rivals`.
+fn Matcher.join_in_order(edit self, threshold: Int, rivals: [Link]) {
+  var needed_by_first = List.filled(@pairing.of_first.size, threshold)
+  var needed_by_second = List.filled(@pairing.of_second.size, threshold)
+  for rival in rivals {
+    Pair { first, second } = rival.pair
+    needed_by_first[first] = max(needed_by_first[first], rival.weight)
+    needed_by_second[second] = max(needed_by_second[second], rival.weight)
+  }
+
+  end = Pair { first: @pairing.of_first.size, second: @pairing.of_second.size }
+  var links = List<Link>(), from = Pair { first: 0, second: 0 }
+  for to in chains.longest(@pairs()) + [end] {
+    firsts = free_sheets(@pairing.of_first, from.first, to.first)
+    seconds = free_sheets(@pairing.of_second, from.second, to.second)
+    for at, first in firsts {
+      for second in around(seconds, at * seconds.size / firsts.size) {
+        needed = max(needed_by_first[first], needed_by_second[second])
+        if @link(Pair { first, second }, needed) is some(link) { links.push(link) }
+      }
+    }
+
+    from = to
+  }
+
+  for pair in chains.heaviest(links) { @pairing.join(pair) }
+}
+
+// One difference is less trouble than two lone sheets, however unlike the values are. The weight is
+// a square so that one good pair beats two poor ones.
+fn Matcher.link(self, pair: Pair, threshold: Int) -> Link? {
+  percent = @likeness.percent(pair)
+  if percent < threshold and not @likeness.differ_in_one_box_at_most(pair) { return none }
+  Link { pair, weight: percent * percent + 1 }
+}
+
+// Proposes, for each free sheet, the free ones near the partner of the sheet before it.
+fn Matcher.nearby_leftovers(self) -> List<Pair> {
+  seconds = free_sheets(@pairing.of_second, 0, @pairing.of_second.size)
+  var candidates = List<Pair>(), expected = 0
+  for first, partner in @pairing.of_first {
+    if partner is some(second) {
+      expected = seconds.partition_point(free => free < second)
+    } else {
+      for second in around(seconds, expected) { candidates.push(Pair { first, second }) }
+    }
+  }
+
+  candidates
+}
+
+fn free_sheets(partners: [Size?], start: Size, end: Size) -> List<Size> {
+  var free = List<Size>()
+  for sheet in start..end {
+    if partners[sheet] is none { free.push(sheet) }
+  }
+
+  free
+}
+
+fn around(sheets: [Size], middle: Int) -> [Size] {
+  sheets[max(middle - reach, 0)..min(middle + reach + 1, sheets.size)]
+}

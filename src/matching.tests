@@ -1,0 +1,76 @@
+import random
+import ./passes { Sheet }
+import ./samples { passes_of }
+
+fn matched(first: Str, second: Str) -> List<(Size, Size)> {
+  pairs(passes_of(first, second)).map(pair => (pair.first, pair.second))
+}
+
+const stack = "Ann,Leeds,42 Bo,York,57 Cy,Hull,19"
+
+test "sheets are found whether they're mistyped, shifted, missed or swapped" {
+  expect matched(stack, "Anne,Leds,42 ,Bo,York Cy,Hull,19") == [(0, 0), (1, 1), (2, 2)]
+  expect matched(stack, "Ann,Leeds,42 Cy,Hull,91") == [(0, 0), (2, 1)]
+  expect matched(stack, "Cy,Hul,19 Bo,York,57 Ann,Leeds,42") == [(0, 2), (1, 1), (2, 0)]
+  expect matched(stack, "") == []
+}
+
+test "two different sheets in the same place aren't a pair" {
+  expect matched(stack, "Ann,Leeds,42 Di,Bath,63 Cy,Hull,19") == [(0, 0), (2, 2)]
+}
+
+test "of a sheet that was typed twice, the later copy is left over" {
+  expect matched(stack, "Ann,Leeds,42 {stack}") == [(0, 0), (1, 2), (2, 3)]
+}
+
+test "on a form with one box, a wrong value is a difference" {
+  expect matched("1 2 2 3", "1 1 2 3") == [(0, 0), (1, 1), (2, 2), (3, 3)]
+  expect matched("Y Y Y Y", "Y N Y Y") == [(0, 0), (1, 1), (2, 2), (3, 3)]
+}
+
+type Paper = register | survey
+
+// A survey's answers are all digits from 1 to 5, so no value says which sheet it's on.
+fn Paper.value(self, edit rng: random.Rng) -> Text {
+  if self is :survey { "{rng.below(5) + 1}" } else { "{rng.below(1_000_000)}" }
+}
+
+test "every sheet's copy is found in a pass that's full of mistakes" (
+  seed: u16,
+  paper: Paper,
+  is_reversed: Bool,
+) {
+  expect_every_copy_found(seed, paper, is_reversed)
+}
+
+test "a chance likeness doesn't beat a real one in a reversed survey" {
+  expect_every_copy_found(each(1, 17243, 33947), :survey, true)
+}
+
+fn expect_every_copy_found(seed: u16, paper: Paper, is_reversed: Bool) {
+  var rng = random.new(seed)
+  first: List<Sheet> = List.filled_by(60, _ => List.filled_by(12, _ => paper.value(edit rng)))
+
+  // These are the papers that the second clerk types, in order.
+  var order = List.filled_by(60, at => at)
+  for _ in 0..3 { _ = order.remove(rng.below(order.size)) }
+  for _ in 0..2 { order.swap(rng.below(order.size), rng.below(order.size)) }
+  if is_reversed { order.reverse() }
+
+  second = order.map(at => {
+    var sheet = copy first[at]
+    match rng.below(8) {
+      0 | 1 => sheet[rng.below(12)] = paper.value(edit rng)
+      2 => {
+        sheet.insert(rng.below(12), "")
+        sheet.truncate(12)
+      }
+      else => {}
+    }
+
+    sheet
+  })
+
+  found = pairs(Passes { box_count: 12, first, second })
+  expect found.sorted_by(pair => pair.second).map(pair => pair.first) == order
+}
