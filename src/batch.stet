@@ -3,12 +3,15 @@
 //     form.json           the fields
 //     first.draft.json    a pass that's being typed
 //     first.json          that pass once it's finished, which is never written again
-//
-// The second pass has the same two files.
+//     second.*            the same for the second pass
+//     review.json         the supervisor's decisions
+import codec
 import io
 import json { Json }
+import sha256
 import ./form { Form }
-import ./passes { Sheet, Side }
+import ./history { History }
+import ./passes { Passes, Sheet, Side }
 
 pub type Refusal =
   | already_a_batch
@@ -16,6 +19,7 @@ pub type Refusal =
   | in_use
   | finished(Side)
   | unfinished(Side)
+  | passes_changed
   | damaged(file: Text, reason: LogLine)
 
 pub Refusal is Shown {
@@ -26,6 +30,8 @@ pub Refusal is Shown {
       :in_use => "someone else has this batch open"
       :finished(side) => "the {side} pass is finished, so it can't be opened again"
       :unfinished(side) => "the {side} pass has to be finished before this"
+      :passes_changed =>
+        "the passes have changed since review.json was begun; move it away to start again"
       :damaged(file, reason) => "{file} is damaged: {reason}"
     }
   }
@@ -35,6 +41,10 @@ pub type Batch { folder: Path, pub readonly form: Form }
 
 data SavedPass { sheets: List<Sheet> }
 SavedPass is Json { is_saved = true }
+
+// `passes` is a fingerprint of the passes that the decisions were about.
+data SavedReview { passes: Text, history: History }
+SavedReview is Json { is_saved = true }
 
 pub fn create(folder: Path, form: Form) {
   io.make_folders(folder)
@@ -87,4 +97,39 @@ pub fn Batch.save_draft(self, side: Side, take sheets: List<Sheet>) {
 // The saved draft becomes the finished pass in one step, which can't replace another.
 pub fn Batch.finish(self, side: Side) {
   io.rename_new("{@folder}/{draft_name(side)}", "{@folder}/{finished_name(side)}")
+}
+
+// Nobody sees the passes side by side until neither can change.
+pub fn Batch.passes(self) -> Passes {
+  for side in Side.all {
+    if not @is_finished(side) { fail Refusal.unfinished(side) }
+  }
+
+  Passes {
+    box_count: @form.fields.size,
+    first: @read_sheets(finished_name(:first)),
+    second: @read_sheets(finished_name(:second)),
+  }
+}
+
+// Tells these passes from any others, such as a second pass that was deleted and typed again.
+pub type Fingerprint { digest: Text }
+
+pub fn Fingerprint.new(passes: Passes) -> Fingerprint {
+  Fingerprint { digest: codec.hex(sha256.sha256(json.encode([passes.first, passes.second]))) }
+}
+
+// Returns none if nothing has been decided yet.
+pub fn Batch.history(self, passes: Fingerprint) -> History? {
+  bytes = io.read("{@folder}/review.json") catch io.Error { reason: :missing, .. } { return none }
+  saved = json.decode_saved<SavedReview>(bytes) catch e {
+    fail Refusal.damaged("review.json", "{e}")
+  }
+
+  if saved.passes != passes.digest { fail Refusal.passes_changed }
+  saved.history
+}
+
+pub fn Batch.save_history(self, passes: Fingerprint, take history: History) {
+  io.save("{@folder}/review.json", json.encode(SavedReview { passes: passes.digest, history }))
 }

@@ -13,8 +13,8 @@ pub type Cause =
 
 pub data Realignment { cause: Cause, pairs: List<Pair> } where pairs.size > 0
 
-// `in_place` has the pairs that need no realignment.
-pub data Plan { in_place: List<Pair> = [], realignments: List<Realignment> = [] }
+// `in_place` has the sheets that need no realignment, since their partner has the same number.
+pub data Plan { in_place: List<Size> = [], realignments: List<Realignment> = [] }
 
 // The pairs have to be in the order of the first pass. Each ends up in the plan exactly once.
 pub fn plan(pairs: [Pair]) -> Plan {
@@ -62,7 +62,7 @@ fn Plan.add_in_order(edit self, in_order: [Pair], matched: [Pair]) {
   for run in runs(in_order, (a, b) => b.second - b.first == a.second - a.first) {
     to = run[0]
     if to.first == to.second {
-      @in_place.extend(run)
+      @in_place.append(run.map(pair => pair.first))
     } else {
       var missed = List<Row>()
       for sheet in from.first..to.first {

@@ -10,7 +10,7 @@ fn causes(order: [Size]) -> List<(Cause, Size)> {
 }
 
 test "sheets that are in place need no suggestion" {
-  expect plan_for([0, 1]) == Plan { in_place: [pair(0, 0), pair(1, 1)] }
+  expect plan_for([0, 1]) == Plan { in_place: [0, 1] }
 }
 
 test "each mistake is one suggestion, however many sheets it displaces" {
@@ -34,7 +34,7 @@ type Sheet = Size where it < 12
 test "every pair is planned once, and only equal numbers skip the supervisor" (drawn: List<Sheet>) {
   order = Set.of(drawn.map(sheet => Size(sheet))).keys()
   found = plan_for(order)
-  planned = found.in_place + found.realignments.flat_map(realignment => realignment.pairs)
+  planned = found.in_place.map(sheet => pair(sheet, sheet))
+    + found.realignments.flat_map(realignment => realignment.pairs)
   expect planned.sorted_by(each_pair => each_pair.second).map(each_pair => each_pair.first) == order
-  expect found.in_place.all(placed => placed.first == placed.second)
 }

@@ -17,6 +17,9 @@ pub type Decision =
   | shift(Pair, Shift)
   | settle(Place, Text)
   | rule(Row, Ruling)
+  // These are kept only so that the suggestion isn't made again.
+  | reject_join(List<Pair>)
+  | reject_shift(Pair, Shift)
 
 // The decision is about a row or a box that isn't there, or would use a sheet or a value twice.
 pub data Misfit {}
@@ -39,15 +42,31 @@ pub type Review {
   // Both original passes are kept.
   claim every method { identical(@passes, old @passes) }
 
-pub fn Review.new(take passes: Passes) -> Review {
-  claim identical(result.passes, old passes)
-  claim result.settled.is_empty() and result.rulings.is_empty() and result.shifts.is_empty()
+// Pairs each sheet in `in_place` with the one that has the same number.
+pub fn Review.new(take passes: Passes, in_place: [Size] = []) -> Review {
+  claim if succeeds { identical(result.passes, old passes) and is_as_typed(result) }
 
-  Review { pairing: Pairing.new(passes.first.size, passes.second.size), passes }
+  var pairing = Pairing.new(passes.first.size, passes.second.size)
+  for sheet in in_place {
+    pair = Pair { first: sheet, second: sheet }
+    if not pairing.can_join(pair) { fail Misfit {} }
+    pairing.join(pair)
+  }
+
+  Review { passes, pairing }
+}
+
+pub spec fn is_as_typed(review: Review) -> Bool {
+  review.settled.is_empty()
+    and review.rulings.is_empty()
+    and review.shifts.is_empty()
+    and every sheet, partner in review.pairing.of_first {
+      partner is none or partner == some(sheet)
+    }
 }
 
 pub fn Review.apply(edit self, decision: Decision) {
-  claim if fails { identical(self, old self) }
+  claim if fails or decision is :reject_join(_) | :reject_shift(_, _) { identical(self, old self) }
 
   // Nothing is settled, kept, dropped, moved or paired except by a decision that says so.
   claim every place: Place {
@@ -104,6 +123,7 @@ pub fn Review.apply(edit self, decision: Decision) {
       if not @pairing.has(row) or row.pair() is not none { fail Misfit {} }
       @rulings[row] = ruling
     }
+    :reject_join(_) | :reject_shift(_, _) => {}
   }
 }
 

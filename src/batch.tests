@@ -1,0 +1,43 @@
+import system { FakeDisk }
+import ./review { Decision, Place }
+import ./samples { pair }
+
+with Fs, Disk, FileInfo, FileControl = FakeDisk.new()
+
+fn keyed(first: Str, second: Str) -> Batch {
+  create("b", Form.new(["Name"]))
+  opened = open("b")
+  for (side, value) in [(Side.first, first), (Side.second, second)] {
+    expect opened.passes() fails Refusal.unfinished(_)
+    opened.save_draft(side, [[copy value]])
+    opened.finish(side)
+  }
+
+  opened
+}
+
+test "any history reads back as it was saved" (history: History) {
+  opened = keyed("Ann", "Anne")
+  fingerprint = Fingerprint.new(opened.passes())
+  expect opened.history(fingerprint) is none
+  opened.save_history(fingerprint, history)
+  expect opened.history(fingerprint) == history
+}
+
+test "decisions apply only to the passes that they were about" {
+  opened = keyed("Ann", "Anne")
+  decision = Decision.settle(Place { row: pair(0, 0).row(), box: 0 }, "Ann")
+  history = History { in_place: [0], decisions: [decision] }
+  opened.save_history(Fingerprint.new(opened.passes()), history)
+  expect history.replay(opened.passes()).records()[0].values == ["Ann"]
+
+  io.save("b/second.json", `{"sheets":[["Bo"]]}`)
+  expect opened.history(Fingerprint.new(opened.passes())) fails Refusal.passes_changed
+}
+
+test "a finished pass is never replaced" {
+  opened = keyed("Ann", "Anne")
+  opened.save_draft(:first, [["Bo"]])
+  expect opened.finish(:first) fails io.Error { reason: :exists, .. }
+  expect opened.passes().first == [["Ann"]]
+}
