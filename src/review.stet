@@ -200,6 +200,17 @@ pub fn Review.is_verified(self, row: Row) -> Bool {
   every box in 0..@passes.box_count { @verified(Place { row, box }) is not none }
 }
 
+pub fn Review.open_boxes(self, row: Row) -> List<Size> {
+  require @pairing.has(row)
+
+  var open = List<Size>()
+  for box in 0..@passes.box_count {
+    if @verified(Place { row, box }) is none { open.push(box) }
+  }
+
+  open
+}
+
 // Returns a record for each row that wasn't dropped, and whose values are all verified.
 pub fn Review.records(self) -> List<Record> {
   claim result.map(record => record.row) == @pairing.rows().filter(row => @has_record(row))

@@ -1,0 +1,95 @@
+// What the supervisor is shown: one finding for each suggestion, and one for each other piece of
+// paper. A suggestion stands in for all the mismatches that it would explain.
+import ./habits { Habits }
+import ./matching
+import ./pairing { Pair, Row }
+import ./passes { Passes }
+import ./realignments { Plan, Realignment }
+import ./review { Decision, Review }
+import ./shifts { Shift }
+
+pub type Finding =
+  | realign(Realignment)
+  | shift(Pair, Shift)
+  // A pair of sheets, and how many of its boxes aren't verified.
+  | differences(Pair, Int)
+  | lone(Row)
+  | verified(Row)
+  | dropped(Row)
+
+pub fn Finding.is_open(self) -> Bool { self is not :verified(_) | :dropped(_) }
+
+// The piece of paper that it's about, or the first of them.
+pub fn Finding.row(self) -> Row {
+  match self {
+    :realign(realignment) => realignment.pairs[0].row()
+    :shift(pair, _) | :differences(pair, _) => pair.row()
+    :lone(row) | :verified(row) | :dropped(row) => row
+  }
+}
+
+// What can be worked out once, from the passes alone.
+pub type Advice { pub readonly plan: Plan, habits: Habits }
+
+pub fn Advice.new(passes: Passes) -> Advice {
+  Advice { plan: realignments.plan(matching.pairs(passes)), habits: Habits.new(passes) }
+}
+
+// What the supervisor has turned down or already dealt with, and so isn't suggested again.
+type Answered { pairs: Set<Pair> = Set(), shifts: Set<(Pair, Shift)> = Set() }
+
+fn Answered.new(decisions: [Decision]) -> Answered {
+  var answered = Answered {}
+  for decision in decisions {
+    match decision {
+      :reject_join(pairs) => answered.pairs.extend(pairs)
+      :split(pair) => answered.pairs.add(pair)
+      :shift(pair, shift) | :reject_shift(pair, shift) => {
+        answered.shifts.extend([(pair, shift), (pair, shift.other_way())])
+      }
+      :join(_) | :settle(_, _) | :rule(_, _) => {}
+    }
+  }
+
+  answered
+}
+
+// `decisions` are the ones that led to this review.
+pub fn Advice.findings(self, review: Review, decisions: [Decision]) -> List<Finding> {
+  answered = Answered.new(decisions)
+  var leaders = Map<Row, Finding>(), covered = Set<Row>()
+  for realignment in @plan.realignments {
+    if realignment.pairs.any(
+      pair => answered.pairs.has(pair) or not review.pairing.can_join(pair)
+    ) {
+      continue
+    }
+
+    leaders[Row.lone(:first, realignment.pairs[0].first)] = :realign(realignment)
+    for pair in realignment.pairs {
+      covered.extend([Row.lone(:first, pair.first), Row.lone(:second, pair.second)])
+    }
+  }
+
+  var found = List<Finding>()
+  for row in review.pairing.rows() {
+    if leaders.get(row) is some(leader) { found.push(leader) }
+    if not covered.has(row) { found.push(@about(review, row, answered)) }
+  }
+
+  found
+}
+
+fn Advice.about(self, review: Review, row: Row, answered: Answered) -> Finding {
+  if review.is_dropped(row) { return :dropped(row) }
+  if review.is_verified(row) { return :verified(row) }
+  pair = row.pair() else return :lone(row)
+
+  for shift in shifts.find(review.passes.first[pair.first], review.passes.second[pair.second]) {
+    if not answered.shifts.has((pair, shift)) {
+      return :shift(pair, @habits.likelier(review.passes, pair, shift))
+    }
+  }
+
+  :differences(pair, review.open_boxes(row).size)
+}
