@@ -2,11 +2,15 @@
 import cli
 import io
 import extra/term_ui as ui
-import ./batch { Batch }
+import ./batch { Batch, Fingerprint }
+import ./findings { Advice }
 import ./form { Form }
+import ./history { History }
 import ./keying { Keying }
 import ./keying_page
 import ./passes { Side }
+import ./reports
+import ./review { Review }
 import ./screen
 
 // Keys a stack of paper forms twice, and compares the two passes. BATCH is a folder.
@@ -14,8 +18,13 @@ type Command =
   | new(batch: cli.File, field: List<Text>)  // start a batch, naming the form's boxes from the top
   | first(batch: cli.File)                   // type the first pass
   | second(batch: cli.File)                  // type the second pass
+  | records(batch: cli.File)                 // print the verified records as CSV
+  | tally(batch: cli.File)                   // print the most troublesome fields as CSV
 
 Command is cli.Cli
+
+// The exit code of a report that's printed while the supervisor still has work to do.
+const incomplete = 3
 
 fn exit_code(ending: ui.Ending) -> u8 {
   match ending {
@@ -47,6 +56,16 @@ fn key_pass(opened: Batch, side: Side) -> u8 {
   exit_code(ending)
 }
 
+fn print_report(opened: Batch, report: fn(Form, Review) -> Text) -> u8 {
+  passes = opened.passes()
+  history = opened.history(Fingerprint.new(passes))
+    else History { in_place: Advice.new(passes).plan.in_place }
+  review = history.replay(passes)
+  io.write_stdout(report(opened.form, review))
+  if review.waiting_count() == 0 { return 0 }
+  io.report(incomplete, "twice: this leaves out sheets that the supervisor hasn't settled yet")
+}
+
 fn run(command: Command) -> u8 {
   match command {
     :new(folder, names) => {
@@ -55,6 +74,8 @@ fn run(command: Command) -> u8 {
     }
     :first(folder) => key_pass(batch.open(folder.path()), :first)
     :second(folder) => key_pass(batch.open(folder.path()), :second)
+    :records(folder) => print_report(batch.open(folder.path()), reports.records_csv)
+    :tally(folder) => print_report(batch.open(folder.path()), reports.tally_csv)
   }
 }
 

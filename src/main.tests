@@ -131,3 +131,37 @@ test "what can't be opened is refused, and left alone" with scenarios {
     expect read_file("b/first.draft.json") == `{"sheets":[["Ann"]]}`
   })
 }
+
+fn write_passes(first: Str, second: Str) {
+  write_file("b/first.json", `{"sheets":` + first + "}")
+  write_file("b/second.json", `{"sheets":` + second + "}")
+}
+
+test "no report shows a pass before both are finished" with scenarios {
+  with_batch(() => {
+    key_whole_pass(:first, "Ann\rLeeds")
+    expect run_command("{each("records", "tally")} b")
+      == refused("the second pass has to be finished before this")
+  })
+}
+
+test "passes that agree need no supervisor" with scenarios {
+  with_batch(() => {
+    for side in Side.all { key_whole_pass(side, "Lee, Ann\rLeeds") }
+    expect run_command("records b") == CommandResult { stdout: "Name,Town\n\"Lee, Ann\",Leeds\n" }
+  })
+}
+
+test "records leave out differences and unaccepted realignments, and say so" with scenarios {
+  with_batch(() => {
+    write_passes(
+      `[["Ann","Leeds"],["Bo","York"],["Cy","Hull"],["Di","Bath"]]`,
+      `[["Ann","Leeds"],["Bo","Yrok"],["Di","Bath"],["Cy","Hull"]]`,
+    )
+    expect run_command("records b") == CommandResult {
+      exit_code: 3,
+      stdout: "Name,Town\nAnn,Leeds\n",
+      stderr: "twice: this leaves out sheets that the supervisor hasn't settled yet\n",
+    }
+  })
+}

@@ -24,6 +24,10 @@ pub type Decision =
 // The decision is about a row or a box that isn't there, or would use a sheet or a value twice.
 pub data Misfit {}
 
+pub Misfit is Shown {
+  fn text(self) -> LogLine { "the supervisor's decisions don't fit these passes" }
+}
+
 pub data Record { row: Row, values: List<Text> }
 
 pub type Review {
@@ -221,6 +225,11 @@ pub fn Review.records(self) -> List<Record> {
 
 pub fn Review.has_record(self, row: Row) -> Bool {
   @pairing.has(row) and not @is_dropped(row) and @is_verified(row)
+}
+
+// How many sheets or pairs of sheets are neither a record nor dropped.
+pub fn Review.waiting_count(self) -> Size {
+  @pairing.rows().count(row => not @has_record(row) and not @is_dropped(row))
 }
 
 spec fn Review.is_record(self, record: Record) -> Bool {
