@@ -25,6 +25,10 @@ pub fn Row.sheet(self, side: Side) -> Size? {
   }
 }
 
+pub fn Row.shares_sheet(self, other: Row) -> Bool {
+  Side.all.any(side => @sheet(side) is not none and @sheet(side) == other.sheet(side))
+}
+
 // Each sheet's partner in the other pass.
 pub type Pairing { pub readonly of_first: List<Size?>, pub readonly of_second: List<Size?> }
   claim points_back(@of_first, @of_second) and points_back(@of_second, @of_first)

@@ -1,0 +1,107 @@
+// The supervisor's work in progress: the review, and which finding and box they're looking at.
+import ./findings { Advice, Finding }
+import ./form { Form }
+import ./history { History }
+import ./pairing { Row }
+import ./passes { Passes }
+import ./review { Decision, Place, Review }
+
+pub type Comparison {
+  pub readonly form: Form,
+  advice: Advice,
+  pub readonly history: History,
+  pub readonly review: Review,
+  pub readonly findings: List<Finding> = [],
+  // Whether `findings` also has the sheets that need nothing more.
+  pub readonly lists_all: Bool = false,
+  pub readonly open_count: Size = 0,
+  pub readonly record_count: Size = 0,
+  pub readonly selected: Size = 0,
+  pub box: Size = 0,
+  // Whether the selected shift is being shown the other way round from how it was suggested.
+  pub is_flipped: Bool = false,
+  // Which pair of the selected realignment is being shown.
+  pub shown_pair: Size = 0,
+  pub is_unsaved: Bool = false,
+}
+
+// `saved` is none for a batch that hasn't been reviewed yet.
+pub fn Comparison.new(take form: Form, take passes: Passes, take saved: History?) -> Comparison {
+  advice = Advice.new(passes)
+  history = saved else History { in_place: advice.plan.in_place }
+  var comparison = Comparison { form, review: history.replay(passes), advice, history }
+  comparison.refresh(none)
+  comparison
+}
+
+// Returns the selected finding as it's shown, or none if the list is empty.
+pub fn Comparison.current(self) -> Finding? {
+  finding = try @findings.get(@selected)
+  if @is_flipped and finding is :shift(pair, shift) {
+    :shift(pair, shift.other_way())
+  } else {
+    finding
+  }
+}
+
+// Starts at the first box that needs a look.
+pub fn Comparison.select(edit self, position: Size) {
+  (@selected, @is_flipped, @shown_pair) = (position, false, 0)
+  @box = match @findings.get(position) {
+    some(:shift(_, shift)) => min(shift.from, shift.to)
+    some(:differences(pair, _)) => @review.open_boxes(pair.row())[0]
+    else => 0
+  }
+}
+
+pub fn Comparison.list_all(edit self, lists_all: Bool) {
+  @lists_all = lists_all
+  @refresh(@current()?.row())
+}
+
+// The page offers only decisions that fit the selected finding.
+pub fn Comparison.decide(edit self, take decision: Decision) {
+  @review.apply(decision) catch _ { panic("the page offered a decision that doesn't fit") }
+  row = subject(decision)
+  @history.decisions.push(decision)
+  @is_unsaved = true
+  @refresh(row)
+}
+
+// Settles the selected box of this row, and goes on down the sheet.
+pub fn Comparison.settle(edit self, row: Row, take value: Text) {
+  box = @box
+  @decide(:settle(Place { row, box }, value))
+  if @current()?.row() == row {
+    open = @review.open_boxes(row)
+    @box = open.first_where(later => later > box) else open.first() else box
+  }
+}
+
+pub fn Comparison.undo(edit self) {
+  undone = @history.decisions.pop() else return
+  @review = @history.replay(@review.passes) catch _ { panic("these decisions fitted before") }
+  @is_unsaved = true
+  @refresh(subject(undone))
+  if undone is :settle(place, _) { @box = place.box }
+}
+
+fn subject(decision: Decision) -> Row? {
+  match decision {
+    :join(pairs) | :reject_join(pairs) => pairs.first()?.row()
+    :split(pair) | :shift(pair, _) | :reject_shift(pair, _) => pair.row()
+    :settle(place, _) => place.row
+    :rule(row, _) => row
+  }
+}
+
+// Selects the finding about `wanted`, or if that's gone, the one that has taken its place.
+fn Comparison.refresh(edit self, wanted: Row?) {
+  all = @advice.findings(@review, @history.decisions)
+  @open_count = all.count(finding => finding.is_open())
+  @record_count = all.count(finding => finding is :verified(_))
+  @findings = if @lists_all { all } else { all.filter(finding => finding.is_open()) }
+
+  found = @findings.find_where(finding => wanted is some(row) and finding.row().shares_sheet(row))
+  @select(found else min(@selected, max(@findings.size - 1, 0)))
+}
