@@ -42,7 +42,7 @@ pub fn Habits.likelier(self, passes: Passes, pair: Pair, shift: Shift) -> Shift 
 
 // How usual the values that this shift would move are, in the boxes where they were typed.
 fn Habits.fit(self, passes: Passes, pair: Pair, shift: Shift) -> Int {
-  sheet = passes.sheets(shift.side)[if shift.side is :first { pair.first } else { pair.second }]
+  sheet = passes.sheets(shift.side)[pair.sheet(shift.side)]
   var total = 0
   for box in shift.from..shift.from + shift.count {
     total += @values[(box, sheet[box])] + @shapes[(box, shape(sheet[box]))]

@@ -9,6 +9,10 @@ pub data Row { first: Size?, second: Size? }
 
 pub fn Pair.row(self) -> Row { Row { first: @first, second: @second } }
 
+pub fn Pair.sheet(self, side: Side) -> Size {
+  if side is :first { @first } else { @second }
+}
+
 pub fn Row.lone(side: Side, sheet: Size) -> Row {
   match side {
     :first => Row { first: sheet, second: none }

@@ -1,0 +1,96 @@
+// Findings in a supervisor's words. On the screen, sheets are numbered from 1.
+import ./findings { Finding }
+import ./form { Form }
+import ./pairing { Row }
+import ./passes { Passes, Side }
+import ./realignments { Realignment }
+import ./shifts { Shift }
+
+// The finding's sheets in one pass, such as "7", "5-40" or "3, 9".
+pub fn sheet_numbers(finding: Finding, side: Side) -> Text {
+  :realign(realignment) = finding else {
+    return if finding.row().sheet(side) is some(sheet) { "{sheet + 1}" } else { "-" }
+  }
+
+  numbers = realignment.pairs.map(pair => pair.sheet(side) + 1)
+  if numbers.size <= 2 { return numbers.map(number => "{number}").join(", ") }
+  "{numbers[0]}-{numbers[numbers.size - 1]}"
+}
+
+pub fn headline(finding: Finding, form: Form, passes: Passes) -> Text {
+  match finding {
+    :realign(realignment) => {
+      count = realignment.pairs.size.with_noun("sheet", "sheets")
+      match realignment.cause {
+        :swapped => "Swapped sheets"
+        :reversed => "{count} in reverse order"
+        :moved => "{count} out of order"
+        :out_of_step(_) => "{count} out of step"
+      }
+    }
+    :shift(_, shift) => {
+      start = form.fields[min(shift.from, shift.to)]
+      "{shift.count.with_noun("value", "values")} {displacement(shift)}, from {start}"
+    }
+    :differences(_, count) => "{count.with_noun("box", "boxes")} to settle"
+    :lone(row) => if is_repeat(passes, row) {
+      "Typed twice in the {holder(row).name} pass?"
+    } else {
+      "Missed by the {holder(row).other().name} pass"
+    }
+    :verified(_) => "Verified"
+    :dropped(_) => "Dropped"
+  }
+}
+
+pub fn explanation(finding: Finding, passes: Passes) -> Text {
+  match finding {
+    :realign(realignment) => {
+      first = sheet_numbers(finding, :first)
+      second = sheet_numbers(finding, :second)
+      "{cause(realignment)} Pair the first pass's {first} with the second's {second}?"
+    }
+    :shift(_, shift) => {
+      direction = if shift.from > shift.to { "up" } else { "down" }
+      "The {shift.side.name} pass's marked values look {displacement(shift)}. Move them {direction}? "
+        + "Check the paper, since it may be the {shift.side.other().name} pass that's out."
+    }
+    :differences(_, _) => "Check the paper, and settle each box that's marked with a ?."
+    :lone(row) => if is_repeat(passes, row) {
+      "This is the same as the sheet before it. Drop it unless the paper has both."
+    } else {
+      "Only the {holder(row).name} pass has this sheet. Check every box against the paper before you keep it."
+    }
+    :verified(_) => "This sheet is in the records."
+    :dropped(_) => "This sheet is left out of the records."
+  }
+}
+
+fn cause(realignment: Realignment) -> Text {
+  match realignment.cause {
+    :swapped => "These two sheets changed places."
+    :reversed => "One clerk typed these from the back of the stack."
+    :moved => "The clerks typed this at different points in the stack."
+    :out_of_step([]) => "A sheet that's out of order has changed the numbering."
+    :out_of_step([row]) => {
+      side = holder(row)
+      "The {side.other().name} pass has no copy of the {side.name}'s sheet {sheet_numbers(:lone(row), side)}."
+    }
+    :out_of_step(rows) => "{rows.size} sheets before these are in one pass only."
+  }
+}
+
+fn displacement(shift: Shift) -> Text {
+  boxes = (shift.from - shift.to).abs().with_noun("box", "boxes")
+  "{boxes} too {if shift.from > shift.to { "low" } else { "high" }}"
+}
+
+// The pass that has a lone sheet.
+fn holder(row: Row) -> Side {
+  if row.first is none { :second } else { :first }
+}
+
+fn is_repeat(passes: Passes, row: Row) -> Bool {
+  sheets = passes.sheets(holder(row))
+  row.sheet(holder(row)) is some(sheet) and sheet > 0 and sheets[sheet] == sheets[sheet - 1]
+}
