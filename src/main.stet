@@ -3,6 +3,8 @@ import cli
 import io
 import extra/term_ui as ui
 import ./batch { Batch, Fingerprint }
+import ./comparison { Comparison }
+import ./comparison_page { Page }
 import ./findings { Advice }
 import ./form { Form }
 import ./history { History }
@@ -18,6 +20,7 @@ type Command =
   | new(batch: cli.File, field: List<Text>)  // start a batch, naming the form's boxes from the top
   | first(batch: cli.File)                   // type the first pass
   | second(batch: cli.File)                  // type the second pass
+  | compare(batch: cli.File)                 // settle the differences between the passes
   | records(batch: cli.File)                 // print the verified records as CSV
   | tally(batch: cli.File)                   // print the most troublesome fields as CSV
 
@@ -56,6 +59,28 @@ fn key_pass(opened: Batch, side: Side) -> u8 {
   exit_code(ending)
 }
 
+fn save_comparison(opened: Batch, fingerprint: Fingerprint, edit comparison: Comparison) {
+  if comparison.is_unsaved {
+    opened.save_history(fingerprint, comparison.history)
+    comparison.is_unsaved = false
+  }
+}
+
+fn compare(opened: Batch) -> u8 {
+  _lock = opened.lock()
+  passes = opened.passes()
+  fingerprint = Fingerprint.new(passes)
+  var page = Page.new(Comparison.new(opened.form, passes, opened.history(fingerprint)))
+  ending = screen.run(
+    edit page,
+    (edit state, edit provider) => with ui.View = edit provider {
+      comparison_page.show(edit state)
+    },
+    (edit state) => save_comparison(opened, fingerprint, edit state.comparison),
+  )
+  exit_code(ending)
+}
+
 fn print_report(opened: Batch, report: fn(Form, Review) -> Text) -> u8 {
   passes = opened.passes()
   history = opened.history(Fingerprint.new(passes))
@@ -74,6 +99,7 @@ fn run(command: Command) -> u8 {
     }
     :first(folder) => key_pass(batch.open(folder.path()), :first)
     :second(folder) => key_pass(batch.open(folder.path()), :second)
+    :compare(folder) => compare(batch.open(folder.path()))
     :records(folder) => print_report(batch.open(folder.path()), reports.records_csv)
     :tally(folder) => print_report(batch.open(folder.path()), reports.tally_csv)
   }

@@ -137,10 +137,10 @@ fn write_passes(first: Str, second: Str) {
   write_file("b/second.json", `{"sheets":` + second + "}")
 }
 
-test "no report shows a pass before both are finished" with scenarios {
+test "nothing shows a pass before both are finished" with scenarios {
   with_batch(() => {
     key_whole_pass(:first, "Ann\rLeeds")
-    expect run_command("{each("records", "tally")} b")
+    expect run_command("{each("compare", "records", "tally")} b")
       == refused("the second pass has to be finished before this")
   })
 }
@@ -163,5 +163,25 @@ test "records leave out differences and unaccepted realignments, and say so" wit
       stdout: "Name,Town\nAnn,Leeds\n",
       stderr: "twice: this leaves out sheets that the supervisor hasn't settled yet\n",
     }
+  })
+}
+
+test "one supervisor at a time settles differences, which outlast a power cut" with scenarios {
+  with_batch(() => {
+    write_passes(`[["Ann","Leeds"],["Bo","York"]]`, `[["Ann","Leds"],["Bo","Yrok"]]`)
+    originals = (read_file("b/first.json"), read_file("b/second.json"))
+    press(open_page("compare b", "2 to do"), "1", "1 to do")
+    expect run_command("compare b") == refused("someone else has this batch open")
+    wait(1s)
+    expect run_command("records b").stdout == "Name,Town\nAnn,Leeds\n"
+    power_loss()
+
+    supervisor = open_page("compare b", "1 to do")
+    supervisor.type_text("1q")
+    expect supervisor.wait_for_exit(2s) == 0
+    expect run_command("records b") == CommandResult { stdout: "Name,Town\nAnn,Leeds\nBo,York\n" }
+    expect run_command("tally b").stdout
+      == "Field,Trouble,First wrong,Second wrong,Shifts\nTown,2,0,2,0\nName,0,0,0,0\n"
+    expect (read_file("b/first.json"), read_file("b/second.json")) == originals
   })
 }

@@ -1,0 +1,145 @@
+// The page on which the supervisor goes through the findings.
+import extra/term_ui as ui
+import extra/tui { Color, Style }
+import ./comparison { Comparison }
+import ./findings { Finding }
+import ./pairing { Row }
+import ./passes { Side }
+import ./review { Place }
+import ./sheet_table
+import ./wording
+
+type Dialog = closed | typing(Text)
+
+pub type Page { pub comparison: Comparison, dialog: Dialog = :closed, shows_as_typed: Bool = false }
+
+pub fn Page.new(take comparison: Comparison) -> Page { Page { comparison } }
+
+const finding_columns = [
+  ui.TableColumn { title: "First", width: :fixed(12) },
+  ui.TableColumn { title: "Second", width: :fixed(12) },
+  ui.TableColumn { title: "Finding" },
+]
+
+pub fn show(edit page: Page) {
+  // The keys come before the lists, which would otherwise take the arrows.
+  if page.comparison.current() is some(finding) {
+    finding_keys(edit page, finding)
+    movement_keys(edit page.comparison)
+  }
+
+  if not page.comparison.history.decisions.is_empty() and ui.is_pressed(:char('u'), help: "undo") {
+    page.comparison.undo()
+  }
+
+  if ui.is_pressed(:char('q'), help: "quit") { ui.quit() }
+
+  progress(page.comparison)
+  findings(edit page)
+  ui.key_help()
+  dialog(edit page)
+}
+
+fn progress(comparison: Comparison) {
+  records = comparison.record_count.with_noun("record", "records")
+  ui.label("{records} verified, {comparison.open_count} to do", align: :right)
+}
+
+fn findings(edit page: Page) {
+  if page.comparison.findings.is_empty() {
+    return ui.panel("Done", height: :fill, padding: (1, 0), () => {
+      ui.text("Every sheet is verified or dropped. Print the records with: twice records BATCH")
+    })
+  }
+
+  finding_list(edit page.comparison)
+  finding = page.comparison.current() else panic("the list isn't empty")
+  ui.panel(headline(page.comparison, finding), height: :fill, padding: (1, 0), () => {
+    ui.text(wording.explanation(finding, page.comparison.review.passes))
+    ui.separator()
+    sheet_table.show(edit page.comparison, finding, page.shows_as_typed)
+  })
+}
+
+fn headline(comparison: Comparison, finding: Finding) -> Text {
+  wording.headline(finding, comparison.form, comparison.review.passes)
+}
+
+table color(finding: Finding) -> Color {
+  :realign(_) or :shift(_, _)    => :cyan
+  :differences(_, _) or :lone(_) => :yellow
+  :verified(_) or :dropped(_)    => :usual
+}
+
+fn finding_list(edit comparison: Comparison) {
+  selected = ui.table_list(
+    "findings",
+    finding_columns,
+    comparison.findings.size,
+    comparison.selected,
+    takes_focus: false,
+    height: :percent(28),
+    (row, column) => {
+      finding = comparison.findings[row]
+      text = match column {
+        0 => wording.sheet_numbers(finding, :first)
+        1 => wording.sheet_numbers(finding, :second)
+        else => headline(comparison, finding)
+      }
+
+      ui.label(text, style: Style { color: color(finding) })
+    },
+  )
+  if selected != comparison.selected { comparison.select(selected) }
+}
+
+fn movement_keys(edit comparison: Comparison) {
+  (selected, box) = (comparison.selected, comparison.box)
+  if ui.is_pressed(:left) and selected > 0 { comparison.select(selected - 1) }
+  if ui.is_pressed(:right, help: "next finding") and selected + 1 < comparison.findings.size {
+    comparison.select(selected + 1)
+  }
+
+  if ui.is_pressed(:up) and box > 0 { comparison.box = box - 1 }
+  if ui.is_pressed(:down, help: "next box") and box + 1 < comparison.form.fields.size {
+    comparison.box = box + 1
+  }
+}
+
+fn finding_keys(edit page: Page, finding: Finding) {
+  match finding {
+    :differences(_, _) | :lone(_) | :verified(_) => box_keys(edit page, finding.row())
+    :realign(_) | :shift(_, _) | :dropped(_) => {}
+  }
+}
+
+fn box_keys(edit page: Page, row: Row) {
+  place = Place { row, box: page.comparison.box }
+  for (key, side) in [('1', Side.first), ('2', Side.second)] {
+    if page.comparison.review.reading(place, side) is some(value)
+        and ui.is_pressed(:char(key), help: "{side.name} is right") {
+      return page.comparison.settle(row, value)
+    }
+  }
+
+  if ui.is_pressed(:char('e'), help: "type it") { page.dialog = :typing("") }
+}
+
+fn dialog(edit page: Page) {
+  row = page.comparison.current()?.row() else return
+  match page.dialog {
+    :closed => {}
+    :typing(value) => value_dialog(edit page, row, value)
+  }
+}
+
+fn value_dialog(edit page: Page, row: Row, take value: Text) {
+  field = page.comparison.form.fields[page.comparison.box]
+  ui.dialog("value", "What does the paper say for {field}?", gap: 1, () => {
+    is_entered = ui.text_input("value", edit value, placeholder: "(blank)")
+    page.dialog = :typing(value)
+    if is_entered { page.comparison.settle(row, passes.tidy(value)) }
+    if is_entered or ui.is_pressed(:escape) { page.dialog = :closed }
+    ui.label("Enter settle  Esc cancel", style: ui.theme().muted)
+  })
+}

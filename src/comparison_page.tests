@@ -1,0 +1,58 @@
+import ./form { Form }
+import ./samples { passes_of }
+
+const up = "\x1b[A"
+const down = "\x1b[B"
+const right = "\x1b[C"
+const escape = "\x1b"
+
+const ann = "Ann,42,Leeds"
+const bo = "Bo,57,York"
+const cy = "Cy,19,Hull"
+
+type Desk { page: Page, session: ui.Session }
+
+// The first pass is always the same, and has no mistakes.
+fn Desk.new(second: Str, size: (Int, Int) = (80, 24)) -> Desk {
+  form = Form.new(["Name", "Age", "Town"])
+  comparison = Comparison.new(form, passes_of("{ann} {bo} {cy}", second), none)
+  Desk { page: Page.new(comparison), session: ui.Session.new(size) }
+}
+
+// Types the keys, and returns what's on the screen, with single spaces between its words.
+fn Desk.press(edit self, keys: Str) -> Text {
+  @session.send_keys(keys, uses_alt: false)
+  frame = @session.render((edit provider) => with ui.View = edit provider { show(edit @page) })
+  frame.text().words().list().join(" ")
+}
+
+fn Desk.records(self) -> Text {
+  @page.comparison.review.records().map(record => record.values.join(",")).join(" ")
+}
+
+test "a difference is settled by choosing a pass or typing the value" {
+  var desk = Desk.new("Anne,24,Leeds {bo} Cy,19,Hul")
+  screen = desk.press("")
+  expect screen.contains("1 record verified, 2 to do") and screen.contains("> Name Ann Anne ?")
+  expect desk.press("2").contains("Name Ann Anne Anne (settled)")
+  expect desk.records() == bo
+  expect desk.press("1e q1 \r").contains("Every sheet is verified")
+  expect desk.records() == "Anne,42,Leeds {bo} Cy,19,q1"
+}
+
+test "a value that both clerks got wrong can be corrected" {
+  var desk = Desk.new("Ann,24,Leeds {bo} {cy}")
+  _ = desk.press("{up}eAmy\r1")
+  expect desk.records() == "Amy,42,Leeds {bo} {cy}"
+}
+
+test "canceling or undoing leaves a difference open" {
+  var desk = Desk.new("Ann,24,Leeds {bo} Cy,91,Hull")
+  expect desk.press("{right}ex{escape}").contains("> Age 19 91 ?")
+  expect desk.press("1u").contains("> Age 19 91 ?") and desk.records() == bo
+}
+
+test "a long value is wrapped, so a difference at its end can be seen" {
+  var desk = Desk.new("Ann,42,Leeds-by-the-long-and-winding-road-END {bo} {cy}")
+  expect desk.press(down).contains("END")
+}

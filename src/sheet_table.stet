@@ -1,0 +1,122 @@
+// One piece of paper, with the two passes side by side.
+import unicode
+import extra/term_ui as ui
+import extra/tui { Run, Style }
+import ./comparison { Comparison }
+import ./findings { Finding }
+import ./pairing { Pair, Row }
+import ./passes { Side }
+import ./review { Place, Review }
+import ./shifts { Shift }
+import ./slips
+
+const widest_label = 20
+const muted = Style { dim: true }
+const differing = Style { color: :red, bold: true, underline: true }
+const suggested = Style { color: :cyan }
+
+// With `as_typed`, the passes are shown without the shifts that were accepted.
+pub fn show(edit comparison: Comparison, finding: Finding, as_typed: Bool) {
+  row = if finding is :realign(realignment) {
+    realignment.pairs[comparison.shown_pair].row()
+  } else {
+    finding.row()
+  }
+
+  fields = comparison.form.fields
+  widest = fields.map(field => unicode.display_width(field)).max() else 0
+  label_width: ui.Length = :fixed(min(widest, widest_label) + 2)
+  ui.row(gap: 1, style: Style { bold: true }, () => {
+    ui.label("", width: label_width)
+    for side in Side.all { ui.label(column_title(row, side), width: :fill) }
+    ui.label(
+      if finding is :realign(_) | :shift(_, _) { "If accepted" } else { "Verified" },
+      width: :fill,
+    )
+  })
+
+  review = comparison.review
+  box = ui.list("boxes", fields.size, comparison.box, takes_focus: false, at => {
+    place = Place { row, box: at }
+    values = Side.all.map(
+      side => value(review, place, side, if as_typed { [] } else { review.shifts_on(row) })
+    )
+
+    // The list would reverse the whole of its selected item, which hides the colors in it.
+    ui.row(gap: 1, () => {
+      ui.label("{if at == comparison.box { ">" } else { " " }} {fields[at]}", width: label_width)
+      for side in Side.all {
+        runs = if finding is :shift(_, shift) and shift.side == side and shift.takes(at) {
+          moving(values[Int(side)], shift)
+        } else {
+          compared(
+            values[Int(side)],
+            if finding is :shift(_, _) { none } else { values[Int(side.other())] },
+          )
+        }
+
+        ui.styled_text(if row.sheet(side) is none { [] } else { runs }, width: :fill)
+      }
+
+      ui.styled_text(outcome(review, finding, place), width: :fill)
+    })
+  })
+
+  comparison.box = box
+}
+
+fn column_title(row: Row, side: Side) -> Text {
+  if row.sheet(side) is some(sheet) { "{side.title} #{sheet + 1}" } else { "{side.title}: none" }
+}
+
+// What a pass has in a box after these shifts. Its sheets needn't be paired yet.
+fn value(review: Review, place: Place, side: Side, accepted: [Shift]) -> Text? {
+  sheet = review.passes.sheets(side)[try place.row.sheet(side)]
+  sheet[try shifts.source(accepted, side, place.box)]
+}
+
+fn plain(text: Str?, style: Style = Style {}) -> List<Run> {
+  match text {
+    none => [Run { text: "(not typed)", style: muted }]
+    some("") => [Run { text: "(blank)", style: muted }]
+    some(typed) => [Run { text: typed, style }]
+  }
+}
+
+fn moving(text: Str?, shift: Shift) -> List<Run> {
+  arrow = Run { text: if shift.from > shift.to { "↑ " } else { "↓ " }, style: suggested }
+  [arrow] + plain(text, suggested)
+}
+
+// Marks the part of a value that differs from the other pass's.
+fn compared(text: Str?, other: Str?) -> List<Run> {
+  (some(ours), some(theirs)) = (text, other) else return plain(text)
+  if ours.is_empty() { return plain(text) }
+
+  letters = unicode.graphemes(ours).list()
+  (start, end) = slips.common_ends(letters, unicode.graphemes(theirs).list())
+  [
+    Run { text: letters[..start].join("") },
+    Run { text: letters[start..letters.size - end].join(""), style: differing },
+    Run { text: letters[letters.size - end..].join("") },
+  ]
+}
+
+// The verified value, or for a suggestion, what the passes would then agree on.
+fn outcome(review: Review, finding: Finding, place: Place) -> List<Run> {
+  open: List<Run> = [Run { text: "?", style: Style { color: :yellow, bold: true } }]
+  if finding is :dropped(_) { return [Run { text: "(dropped)", style: muted }] }
+  if review.settled.get(place) is some(settled) {
+    return plain(settled, Style { color: :green, bold: true })
+      + [Run { text: " (settled)", style: muted }]
+  }
+
+  if finding is not :realign(_) | :shift(_, _) {
+    return plain(review.verified(place) else return open, Style { color: :green })
+  }
+
+  var accepted = copy review.shifts_on(place.row)
+  if finding is :shift(_, shift) { accepted.push(shift) }
+  agreed = value(review, place, :first, accepted) else return open
+  if value(review, place, :second, accepted) == agreed { plain(agreed, suggested) } else { open }
+}
