@@ -22,6 +22,8 @@ pub type Comparison {
   pub is_flipped: Bool = false,
   // Which pair of the selected realignment is being shown.
   pub shown_pair: Size = 0,
+  // Whether the selected sheets are shown without the shifts that were accepted.
+  pub shows_as_typed: Bool = false,
   pub is_unsaved: Bool = false,
 }
 
@@ -46,7 +48,7 @@ pub fn Comparison.current(self) -> Finding? {
 
 // Starts at the first box that needs a look.
 pub fn Comparison.select(edit self, position: Size) {
-  (@selected, @is_flipped, @shown_pair) = (position, false, 0)
+  (@selected, @shown_pair, @is_flipped, @shows_as_typed) = (position, 0, false, false)
   @box = match @findings.get(position) {
     some(:shift(_, shift)) => min(shift.from, shift.to)
     some(:differences(pair, _)) => @review.open_boxes(pair.row())[0]

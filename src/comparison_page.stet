@@ -3,15 +3,16 @@ import extra/term_ui as ui
 import extra/tui { Color, Style }
 import ./comparison { Comparison }
 import ./findings { Finding }
-import ./pairing { Row }
+import ./pairing { Pair, Row }
 import ./passes { Side }
 import ./review { Place }
 import ./sheet_table
+import ./shifts { Shift }
 import ./wording
 
 type Dialog = closed | typing(Text)
 
-pub type Page { pub comparison: Comparison, dialog: Dialog = :closed, shows_as_typed: Bool = false }
+pub type Page { pub comparison: Comparison, dialog: Dialog = :closed }
 
 pub fn Page.new(take comparison: Comparison) -> Page { Page { comparison } }
 
@@ -57,7 +58,7 @@ fn findings(edit page: Page) {
   ui.panel(headline(page.comparison, finding), height: :fill, padding: (1, 0), () => {
     ui.text(wording.explanation(finding, page.comparison.review.passes))
     ui.separator()
-    sheet_table.show(edit page.comparison, finding, page.shows_as_typed)
+    sheet_table.show(edit page.comparison, finding)
   })
 }
 
@@ -108,15 +109,43 @@ fn movement_keys(edit comparison: Comparison) {
 
 fn finding_keys(edit page: Page, finding: Finding) {
   match finding {
+    :realign(realignment) => realignment_keys(edit page.comparison, realignment.pairs)
+    :shift(pair, shift) => shift_keys(edit page.comparison, pair, shift)
     :differences(_, _) | :lone(_) | :verified(_) => box_keys(edit page, finding.row())
-    :realign(_) | :shift(_, _) | :dropped(_) => {}
+    :dropped(_) => {}
+  }
+
+  edit comparison = page.comparison
+  if not comparison.review.shifts_on(finding.row()).is_empty() {
+    help = if comparison.shows_as_typed { "show as moved" } else { "show as typed" }
+    if ui.is_pressed(:char('t'), help: help) {
+      comparison.shows_as_typed = not comparison.shows_as_typed
+    }
+  }
+}
+
+fn realignment_keys(edit comparison: Comparison, pairs: [Pair]) {
+  if ui.is_pressed(:char('y'), help: "accept") { comparison.decide(:join(pairs)) }
+  if ui.is_pressed(:char('n'), help: "reject") { comparison.decide(:reject_join(pairs)) }
+  if pairs.size > 1 and ui.is_pressed(:char(' '), help: "next pair") {
+    comparison.shown_pair = (comparison.shown_pair + 1) % pairs.size
+  }
+}
+
+fn shift_keys(edit comparison: Comparison, pair: Pair, shift: Shift) {
+  if ui.is_pressed(:char('y'), help: "accept") { comparison.decide(:shift(pair, shift)) }
+  if ui.is_pressed(:char('n'), help: "reject") { comparison.decide(:reject_shift(pair, shift)) }
+  if ui.is_pressed(:char('o'), help: "move the other pass") {
+    comparison.is_flipped = not comparison.is_flipped
   }
 }
 
 fn box_keys(edit page: Page, row: Row) {
   place = Place { row, box: page.comparison.box }
   for (key, side) in [('1', Side.first), ('2', Side.second)] {
-    if page.comparison.review.reading(place, side) is some(value)
+    // These keys choose a value as it's been moved, so they're off while that isn't what's shown.
+    if not page.comparison.shows_as_typed
+        and page.comparison.review.reading(place, side) is some(value)
         and ui.is_pressed(:char(key), help: "{side.name} is right") {
       return page.comparison.settle(row, value)
     }

@@ -23,7 +23,7 @@ fn Desk.new(second: Str, size: (Int, Int) = (80, 24)) -> Desk {
 fn Desk.press(edit self, keys: Str) -> Text {
   @session.send_keys(keys, uses_alt: false)
   frame = @session.render((edit provider) => with ui.View = edit provider { show(edit @page) })
-  frame.text().words().list().join(" ")
+  frame.text().replace("│", "").words().list().join(" ")
 }
 
 fn Desk.records(self) -> Text {
@@ -55,4 +55,30 @@ test "canceling or undoing leaves a difference open" {
 test "a long value is wrapped, so a difference at its end can be seen" {
   var desk = Desk.new("Ann,42,Leeds-by-the-long-and-winding-road-END {bo} {cy}")
   expect desk.press(down).contains("END")
+}
+
+test "swapped sheets can be looked over, and stay out of the records until accepted" {
+  var desk = Desk.new("{bo} {ann} {cy}")
+  expect desk.press("").contains("First pass #1 Second pass #2 If accepted > Name Ann Ann Ann")
+  expect desk.press(" 12").contains("First pass #2 Second pass #1") and desk.records() == cy
+  _ = desk.press("y")
+  expect desk.records() == "{ann} {bo} {cy}"
+  expect desk.press("un").contains("4 to do") and desk.records() == cy
+}
+
+test "a shift is previewed, accepted and then shown as it was typed" {
+  var desk = Desk.new("{ann} ,Bo,57 {cy}")
+  expect desk.press("").contains("> Name Bo (blank) Bo Age 57 ↑ Bo 57 Town York ↑ 57 ?")
+  expect desk.press("y").contains("Name Bo Bo Bo Age 57 57 57 > Town York (not typed) ?")
+  expect desk.press("2t12").contains("Name Bo (blank) Bo Age 57 Bo 57 > Town York 57 ?")
+  _ = desk.press("t1")
+  expect desk.records() == "{ann} {bo} {cy}"
+}
+
+test "a shift can be taken the other way, or rejected" {
+  var desk = Desk.new("{ann} ,Bo,57 {cy}")
+  expect desk.press("o").contains("The first pass's marked values look 1 box too high")
+  _ = desk.press("y2")
+  expect desk.records() == "{ann} ,Bo,57 {cy}"
+  expect desk.press("uun").contains("3 boxes to settle")
 }

@@ -15,8 +15,7 @@ const muted = Style { dim: true }
 const differing = Style { color: :red, bold: true, underline: true }
 const suggested = Style { color: :cyan }
 
-// With `as_typed`, the passes are shown without the shifts that were accepted.
-pub fn show(edit comparison: Comparison, finding: Finding, as_typed: Bool) {
+pub fn show(edit comparison: Comparison, finding: Finding) {
   row = if finding is :realign(realignment) {
     realignment.pairs[comparison.shown_pair].row()
   } else {
@@ -39,7 +38,12 @@ pub fn show(edit comparison: Comparison, finding: Finding, as_typed: Bool) {
   box = ui.list("boxes", fields.size, comparison.box, takes_focus: false, at => {
     place = Place { row, box: at }
     values = Side.all.map(
-      side => value(review, place, side, if as_typed { [] } else { review.shifts_on(row) })
+      side => value(
+        review,
+        place,
+        side,
+        if comparison.shows_as_typed { [] } else { review.shifts_on(row) },
+      )
     )
 
     // The list would reverse the whole of its selected item, which hides the colors in it.
