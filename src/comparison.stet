@@ -2,7 +2,7 @@
 import ./findings { Advice, Finding }
 import ./form { Form }
 import ./history { History }
-import ./pairing { Row }
+import ./pairing { Pair, Row }
 import ./passes { Passes }
 import ./review { Decision, Place, Review }
 
@@ -78,6 +78,19 @@ pub fn Comparison.settle(edit self, row: Row, take value: Text) {
     open = @review.open_boxes(row)
     @box = open.first_where(later => later > box) else open.first() else box
   }
+}
+
+// Pairs this lone sheet with each lone one of the other pass, those with most in common first.
+pub fn Comparison.possible_pairs(self, row: Row) -> List<Pair> {
+  pairs = @review.pairing.rows().filter_map(other => {
+    if other.pair() is not none { return none }
+    Row { first: row.first else other.first, second: row.second else other.second }.pair()
+  })
+
+  pairs.sorted_by(pair => {
+    values = @review.passes.second[pair.second]
+    -@review.passes.first[pair.first].count(value => not value.is_empty() and values.has(value))
+  })
 }
 
 pub fn Comparison.undo(edit self) {

@@ -10,7 +10,7 @@ import ./sheet_table
 import ./shifts { Shift }
 import ./wording
 
-type Dialog = closed | typing(Text)
+type Dialog = closed | typing(Text) | pairing(candidates: List<Pair>, selected: Size)
 
 pub type Page { pub comparison: Comparison, dialog: Dialog = :closed }
 
@@ -115,6 +115,8 @@ fn finding_keys(edit page: Page, finding: Finding) {
     :dropped(_) => {}
   }
 
+  if finding is not :realign(_) { sheet_keys(edit page, finding) }
+
   edit comparison = page.comparison
   if not comparison.review.shifts_on(finding.row()).is_empty() {
     help = if comparison.shows_as_typed { "show as moved" } else { "show as typed" }
@@ -140,6 +142,26 @@ fn shift_keys(edit comparison: Comparison, pair: Pair, shift: Shift) {
   }
 }
 
+fn sheet_keys(edit page: Page, finding: Finding) {
+  row = finding.row()
+  if row.pair() is some(pair) {
+    if ui.is_pressed(:char('s'), help: "split pair") { page.comparison.decide(:split(pair)) }
+    return
+  }
+
+  if finding is not :verified(_) and ui.is_pressed(:char('k'), help: "keep sheet") {
+    page.comparison.decide(:rule(row, :keep))
+  }
+
+  if finding is not :dropped(_) and ui.is_pressed(:char('d'), help: "drop sheet") {
+    page.comparison.decide(:rule(row, :drop))
+  }
+
+  if ui.is_pressed(:char('p'), help: "pair it") {
+    page.dialog = :pairing(page.comparison.possible_pairs(row), 0)
+  }
+}
+
 fn box_keys(edit page: Page, row: Row) {
   place = Place { row, box: page.comparison.box }
   for (key, side) in [('1', Side.first), ('2', Side.second)] {
@@ -159,6 +181,7 @@ fn dialog(edit page: Page) {
   match page.dialog {
     :closed => {}
     :typing(value) => value_dialog(edit page, row, value)
+    :pairing(candidates, selected) => pairing_dialog(edit page, row, candidates, selected)
   }
 }
 
@@ -171,4 +194,29 @@ fn value_dialog(edit page: Page, row: Row, take value: Text) {
     if is_entered or ui.is_pressed(:escape) { page.dialog = :closed }
     ui.label("Enter settle  Esc cancel", style: ui.theme().muted)
   })
+}
+
+fn pairing_dialog(edit page: Page, row: Row, candidates: [Pair], selected: Size) {
+  side = row.holder().other()
+  sheets = page.comparison.review.passes.sheets(side)
+  title = "Pair it with which sheet of the {side.name} pass?"
+  var chosen = selected, is_entered = false, is_canceled = false
+  ui.dialog("pairing", title, width: :percent(80), gap: 1, () => {
+    if candidates.is_empty() {
+      ui.text("Every sheet there has a partner. Split one from it first.")
+    }
+
+    chosen = ui.list("sheets", candidates.size, selected, height: :at_most(10), at => {
+      sheet = candidates[at].sheet(side)
+      ui.label("#{sheet + 1}  {sheets[sheet].join(" | ")}")
+    })
+
+    is_entered = not candidates.is_empty() and ui.is_pressed(:enter, help: "pair")
+    is_canceled = ui.is_pressed(:escape, help: "cancel")
+    ui.key_help()
+  })
+
+  if chosen != selected { page.dialog = :pairing(candidates, chosen) }
+  if is_entered { page.comparison.decide(:join([candidates[chosen]])) }
+  if is_entered or is_canceled { page.dialog = :closed }
 }

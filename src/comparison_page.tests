@@ -82,3 +82,26 @@ test "a shift can be taken the other way, or rejected" {
   expect desk.records() == "{ann} ,Bo,57 {cy}"
   expect desk.press("uun").contains("3 boxes to settle")
 }
+
+test "a missed sheet is corrected and kept, and a repeated one is dropped" {
+  var desk = Desk.new("{ann} {ann} {cy}")
+  expect desk.press("").contains("Typed twice in the second pass?")
+  expect desk.press("d").contains("First pass #2 Second pass: none")
+  _ = desk.press("eBob\rk")
+  expect desk.records() == "{ann} Bob,57,York {cy}"
+}
+
+test "sheets can be split and paired by hand" {
+  var desk = Desk.new("Ann,24,Leeds Di,63,Bath {cy}")
+  expect desk.press("s").contains("4 to do")
+  expect desk.press("p{escape}").contains("4 to do")
+  expect desk.press("p").contains("#1 Ann | 42 | Leeds")
+  expect desk.press("{down}\r").contains("First pass #2 Second pass #1")
+  _ = desk.press("111")
+  expect desk.records() == "{bo} {cy}"
+}
+
+test "a sheet can't be paired with one that has a partner" {
+  var desk = Desk.new("{ann} {bo}")
+  expect desk.press("p\r").contains("Every sheet there has a partner")
+}

@@ -29,6 +29,11 @@ pub fn Row.sheet(self, side: Side) -> Size? {
   }
 }
 
+// The pass that has a lone sheet.
+pub fn Row.holder(self) -> Side {
+  if @first is none { :second } else { :first }
+}
+
 pub fn Row.shares_sheet(self, other: Row) -> Bool {
   Side.all.any(side => @sheet(side) is not none and @sheet(side) == other.sheet(side))
 }

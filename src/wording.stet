@@ -34,9 +34,9 @@ pub fn headline(finding: Finding, form: Form, passes: Passes) -> Text {
     }
     :differences(_, count) => "{count.with_noun("box", "boxes")} to settle"
     :lone(row) => if is_repeat(passes, row) {
-      "Typed twice in the {holder(row).name} pass?"
+      "Typed twice in the {row.holder().name} pass?"
     } else {
-      "Missed by the {holder(row).other().name} pass"
+      "Missed by the {row.holder().other().name} pass"
     }
     :verified(_) => "Verified"
     :dropped(_) => "Dropped"
@@ -59,7 +59,7 @@ pub fn explanation(finding: Finding, passes: Passes) -> Text {
     :lone(row) => if is_repeat(passes, row) {
       "This is the same as the sheet before it. Drop it unless the paper has both."
     } else {
-      "Only the {holder(row).name} pass has this sheet. Check every box against the paper before you keep it."
+      "Only the {row.holder().name} pass has this sheet. Check every box against the paper before you keep it."
     }
     :verified(_) => "This sheet is in the records."
     :dropped(_) => "This sheet is left out of the records."
@@ -73,7 +73,7 @@ fn cause(realignment: Realignment) -> Text {
     :moved => "The clerks typed this at different points in the stack."
     :out_of_step([]) => "A sheet that's out of order has changed the numbering."
     :out_of_step([row]) => {
-      side = holder(row)
+      side = row.holder()
       "The {side.other().name} pass has no copy of the {side.name}'s sheet {sheet_numbers(:lone(row), side)}."
     }
     :out_of_step(rows) => "{rows.size} sheets before these are in one pass only."
@@ -85,12 +85,7 @@ fn displacement(shift: Shift) -> Text {
   "{boxes} too {if shift.from > shift.to { "low" } else { "high" }}"
 }
 
-// The pass that has a lone sheet.
-fn holder(row: Row) -> Side {
-  if row.first is none { :second } else { :first }
-}
-
 fn is_repeat(passes: Passes, row: Row) -> Bool {
-  sheets = passes.sheets(holder(row))
-  row.sheet(holder(row)) is some(sheet) and sheet > 0 and sheets[sheet] == sheets[sheet - 1]
+  sheets = passes.sheets(row.holder())
+  row.sheet(row.holder()) is some(sheet) and sheet > 0 and sheets[sheet] == sheets[sheet - 1]
 }
