@@ -5,6 +5,7 @@ import ./comparison { Comparison }
 import ./findings { Finding }
 import ./pairing { Pair, Row }
 import ./passes { Side }
+import ./reports
 import ./review { Place }
 import ./sheet_table
 import ./shifts { Shift }
@@ -12,38 +13,85 @@ import ./wording
 
 type Dialog = closed | typing(Text) | pairing(candidates: List<Pair>, selected: Size)
 
-pub type Page { pub comparison: Comparison, dialog: Dialog = :closed }
+table Tab     | title: Str {
+  to_do       | "To do"
+  every_sheet | "All sheets"
+  tally       | "Tally"
+}
+
+pub type Page {
+  pub comparison: Comparison,
+  tab: Tab = :to_do,
+  dialog: Dialog = :closed,
+  tally_row: Size = 0,
+}
 
 pub fn Page.new(take comparison: Comparison) -> Page { Page { comparison } }
 
 const finding_columns = [
   ui.TableColumn { title: "First", width: :fixed(12) },
   ui.TableColumn { title: "Second", width: :fixed(12) },
-  ui.TableColumn { title: "Finding" },
+  ui.TableColumn { title: "Finding (← → to choose, ↑ ↓ for its boxes)" },
 ]
 
 pub fn show(edit page: Page) {
   // The keys come before the lists, which would otherwise take the arrows.
-  if page.comparison.current() is some(finding) {
-    finding_keys(edit page, finding)
-    movement_keys(edit page.comparison)
-  }
-
-  if not page.comparison.history.decisions.is_empty() and ui.is_pressed(:char('u'), help: "undo") {
-    page.comparison.undo()
-  }
-
+  if page.tab is not :tally { review_keys(edit page) }
+  if ui.is_pressed(:tab, help: "next view") { page.next_tab() }
   if ui.is_pressed(:char('q'), help: "quit") { ui.quit() }
 
-  progress(page.comparison)
-  findings(edit page)
+  header(page)
+  if page.tab is :tally { tally_table(edit page) } else { findings(edit page) }
   ui.key_help()
   dialog(edit page)
 }
 
-fn progress(comparison: Comparison) {
-  records = comparison.record_count.with_noun("record", "records")
-  ui.label("{records} verified, {comparison.open_count} to do", align: :right)
+fn Page.next_tab(edit self) {
+  @tab = Tab.all[(Int(@tab) + 1) % Tab.all.size]
+  @comparison.list_all(@tab is :every_sheet)
+}
+
+fn header(page: Page) {
+  ui.row(gap: 2, () => {
+    for tab in Tab.all {
+      if tab == page.tab {
+        ui.label("[{tab.title}]", style: Style { bold: true })
+      } else {
+        ui.label(" {tab.title} ", style: ui.theme().muted)
+      }
+    }
+
+    ui.spacer()
+    records = page.comparison.record_count.with_noun("record", "records")
+    ui.label("{records} verified, {page.comparison.open_count} to do")
+  })
+}
+
+fn tally_table(edit page: Page) {
+  rows = reports.tally_rows(page.comparison.form, page.comparison.review)
+  var columns = List<ui.TableColumn>()
+  for at, title in reports.tally_titles {
+    columns.push(ui.TableColumn {
+      title,
+      width: if at == 0 { :fill } else { :fit },
+      align: cell_align(at),
+    })
+  }
+
+  ui.panel("The most troublesome fields, in what's settled so far", padding: (1, 0), () => {
+    page.tally_row = ui.table_list(
+      "tally",
+      columns,
+      rows.size,
+      page.tally_row,
+      takes_focus: false,
+      (row, column) => { ui.label(rows[row][column], align: cell_align(column)) },
+    )
+  })
+}
+
+fn cell_align(column: Int) -> ui.Align {
+  if column == 0 { :left } else { :right }
 }
 
 fn findings(edit page: Page) {
@@ -94,17 +142,26 @@ fn finding_list(edit comparison: Comparison) {
   if selected != comparison.selected { comparison.select(selected) }
 }
 
+fn review_keys(edit page: Page) {
+  if page.comparison.current() is some(finding) {
+    finding_keys(edit page, finding)
+    movement_keys(edit page.comparison)
+  }
+
+  if not page.comparison.history.decisions.is_empty() and ui.is_pressed(:char('u'), help: "undo") {
+    page.comparison.undo()
+  }
+}
+
 fn movement_keys(edit comparison: Comparison) {
   (selected, box) = (comparison.selected, comparison.box)
   if ui.is_pressed(:left) and selected > 0 { comparison.select(selected - 1) }
-  if ui.is_pressed(:right, help: "next finding") and selected + 1 < comparison.findings.size {
+  if ui.is_pressed(:right) and selected + 1 < comparison.findings.size {
     comparison.select(selected + 1)
   }
 
   if ui.is_pressed(:up) and box > 0 { comparison.box = box - 1 }
-  if ui.is_pressed(:down, help: "next box") and box + 1 < comparison.form.fields.size {
-    comparison.box = box + 1
-  }
+  if ui.is_pressed(:down) and box + 1 < comparison.form.fields.size { comparison.box = box + 1 }
 }
 
 fn finding_keys(edit page: Page, finding: Finding) {
@@ -168,7 +225,7 @@ fn box_keys(edit page: Page, row: Row) {
     // These keys choose a value as it's been moved, so they're off while that isn't what's shown.
     if not page.comparison.shows_as_typed
         and page.comparison.review.reading(place, side) is some(value)
-        and ui.is_pressed(:char(key), help: "{side.name} is right") {
+        and ui.is_pressed(:char(key), help: "use {side.name}") {
       return page.comparison.settle(row, value)
     }
   }

@@ -105,3 +105,31 @@ test "a sheet can't be paired with one that has a partner" {
   var desk = Desk.new("{ann} {bo}")
   expect desk.press("p\r").contains("Every sheet there has a partner")
 }
+
+test "Tab goes to every sheet, and then to the tally" {
+  var desk = Desk.new("{ann} Bo,75,York {cy}")
+  expect desk.press("1\t").contains("1 1 Verified 2 2 Verified 3 3 Verified")
+  expect desk.press("{right}{down}{down}eYorke\r").contains("> Town York York Yorke (settled)")
+  expect desk.press("\tu").contains("Town 2 1 1 0 Age 1 0 1 0 Name 0 0 0 0")
+  expect desk.press("\t").contains("[To do]")
+}
+
+test "any keys on any screen leave a history that rebuilds the same review" (
+  choices: List<u8>,
+  columns: u8,
+  rows: u8,
+) {
+  var desk = Desk.new(",Cy,19 Bo,75,York Bo,75,York Di,63,Bath", (Int(columns), Int(rows) % 40))
+  originals = copy desk.page.comparison.review.passes
+  _ = desk.press("")
+  for choice in choices.first_items(60) {
+    events = desk.session.active_events().filter(event => event != :key(:char('q'), :plain))
+    desk.session.send_event(events[choice % events.size])
+    _ = desk.press("")
+  }
+
+  comparison = desk.page.comparison
+  expect comparison.history.replay(originals) == comparison.review
+  expect comparison.record_count == comparison.review.records().size
+  expect (comparison.open_count == 0) == (comparison.review.waiting_count() == 0)
+}

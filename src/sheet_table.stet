@@ -46,7 +46,6 @@ pub fn show(edit comparison: Comparison, finding: Finding) {
       )
     )
 
-    // The list would reverse the whole of its selected item, which hides the colors in it.
     ui.row(gap: 1, () => {
       ui.label("{if at == comparison.box { ">" } else { " " }} {fields[at]}", width: label_width)
       for side in Side.all {
