@@ -58,13 +58,8 @@ fn Answered.new(decisions: [Decision]) -> Answered {
 pub fn Advice.findings(self, review: Review, decisions: [Decision]) -> List<Finding> {
   answered = Answered.new(decisions)
   var leaders = Map<Row, Finding>(), covered = Set<Row>()
-  for realignment in @plan.realignments {
-    if realignment.pairs.any(
-      pair => answered.pairs.has(pair) or not review.pairing.can_join(pair)
-    ) {
-      continue
-    }
-
+  for planned in @plan.realignments {
+    realignment = what_is_left(planned, review, answered) else continue
     leaders[Row.lone(:first, realignment.pairs[0].first)] = :realign(realignment)
     for pair in realignment.pairs {
       covered.extend([Row.lone(:first, pair.first), Row.lone(:second, pair.second)])
@@ -78,6 +73,15 @@ pub fn Advice.findings(self, review: Review, decisions: [Decision]) -> List<Find
   }
 
   found
+}
+
+// Pairing one of its sheets by hand doesn't spoil the suggestion for the others.
+fn what_is_left(planned: Realignment, review: Review, answered: Answered) -> Realignment? {
+  pairs =
+    planned.pairs.filter(pair => review.pairing.can_join(pair) and not answered.pairs.has(pair))
+  if pairs.is_empty() { return none }
+  is_half_a_swap = planned.cause is :swapped and pairs.size == 1
+  Realignment { cause: if is_half_a_swap { :moved } else { planned.cause }, pairs }
 }
 
 fn Advice.about(self, review: Review, row: Row, answered: Answered) -> Finding {

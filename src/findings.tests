@@ -23,6 +23,12 @@ test "the sheets after a missed one are a single finding until that's answered" 
     == [true; 5]
 }
 
+test "a suggestion outlasts the pairing by hand of one of its sheets" {
+  expect open_after(stack, missed, [:join([pair(0, 0)])]).any(finding => {
+    finding is :realign(realignment) and realignment.pairs == [pair(2, 1)]
+  })
+}
+
 test "a pair that was split isn't suggested again" {
   decisions: List<Decision> = [:join([pair(1, 0)]), :split(pair(1, 0))]
   expect open_after("Ann,42 Bo,57", "Bo,57", decisions).all(finding => finding is :lone(_))
