@@ -75,6 +75,8 @@ fn Batch.is_finished(self, side: Side) -> Bool { io.exists("{@folder}/{finished_
 // Returns what this clerk has typed so far. The passes are typed one after the other, so by the
 // time that the second clerk can begin, the first pass can no longer be opened.
 pub fn Batch.resume(self, side: Side) -> List<Sheet> {
+  claim before Batch.read_sheets(_, name) { name == draft_name(side) }
+
   if @is_finished(side) { fail Refusal.finished(side) }
   if side is :second and not @is_finished(:first) { fail Refusal.unfinished(:first) }
   @read_sheets(draft_name(side)) catch io.Error { reason: :missing, .. } { List<Sheet>() }

@@ -26,9 +26,15 @@ pub type Comparison {
   pub shows_as_typed: Bool = false,
   pub is_unsaved: Bool = false,
 }
+  // Finding, listing and looking at suggestions changes nothing.
+  claim every method except [decide, settle, undo] {
+    identical(@review, old @review) and identical(@history, old @history)
+  }
 
 // `saved` is none for a batch that hasn't been reviewed yet.
 pub fn Comparison.new(take form: Form, take passes: Passes, take saved: History?) -> Comparison {
+  claim if succeeds and old saved is none { review.is_as_typed(result.review) }
+
   advice = Advice.new(passes)
   history = saved else History { in_place: advice.plan.in_place }
   var comparison = Comparison { form, review: history.replay(passes), advice, history }

@@ -1,3 +1,5 @@
+import random
+import ./passes { Sheet, Side }
 import ./samples { pair, passes_of }
 
 fn comparison_of(first: Str, second: Str) -> Comparison {
@@ -35,4 +37,71 @@ test "listing every sheet keeps the selection" {
   comparison.select(1)
   comparison.list_all(true)
   expect comparison.findings.size == 3 and comparison.selected == 2
+}
+
+// One clerk's pass over the paper: what was typed, and which paper each sheet came from.
+type Clerk { sheets: List<Sheet> = [], papers: List<Size> = [] }
+
+// The clerk makes mistakes only on every other paper, so that the two never make the same one.
+fn Clerk.new(paper: [Sheet], side: Side, edit rng: random.Rng) -> Clerk {
+  var clerk = Clerk {}
+  for at, original in paper {
+    var sheet = copy original, copies = 1
+    if at % 2 == Int(side) {
+      match rng.below(10) {
+        0 => copies = 0
+        1 => copies = 2
+        2 | 3 => sheet[rng.below(sheet.size)] += "x"
+        4 => {
+          sheet.insert(rng.below(sheet.size), "")
+          _ = sheet.pop()
+        }
+        5 => {
+          _ = sheet.remove(rng.below(sheet.size))
+          sheet.push("")
+        }
+        else => {}
+      }
+    }
+
+    clerk.sheets.grow_by(copies, sheet)
+    clerk.papers.grow_by(copies, at)
+  }
+
+  (a, b) = (rng.below(clerk.sheets.size), rng.below(clerk.sheets.size))
+  clerk.sheets.swap(a, b)
+  clerk.papers.swap(a, b)
+  clerk
+}
+
+// Deals with the selected finding by looking at the paper, and takes every realignment on trust.
+fn supervise(edit comparison: Comparison, finding: Finding, paper: [Sheet], clerks: [Clerk]) {
+  row = finding.row()
+  source = paper_of(row, clerks)
+  match finding {
+    :realign(realignment) => comparison.decide(:join(realignment.pairs))
+    :shift(sheets, shift) => {
+      is_wrong = clerks[Int(shift.side)].sheets[sheets.sheet(shift.side)] != paper[source]
+      comparison.decide(:shift(sheets, if is_wrong { shift } else { shift.other_way() }))
+    }
+    :lone(_) if clerks[Int(row.holder().other())].papers.has(source) => {
+      comparison.decide(:rule(row, :drop))
+    }
+    :lone(_) => comparison.decide(:rule(row, :keep))
+    else => comparison.settle(row, paper[source][comparison.box])
+  }
+}
+
+fn paper_of(row: Row, clerks: [Clerk]) -> Size {
+  clerks[Int(row.holder())].papers[row.sheet(row.holder()) else panic("every row has a sheet")]
+}
+
+test "whatever the clerks get wrong, the records end up the same as the paper" (seed: u16) {
+  var rng = random.new(seed)
+  paper: List<Sheet> = List.filled_by(30, _ => List.filled_by(6, _ => "{rng.below(1_000_000_000)}"))
+  clerks = Side.all.map(side => Clerk.new(paper, side, edit rng))
+  passes = Passes { box_count: 6, first: clerks[0].sheets, second: clerks[1].sheets }
+  var comparison = Comparison.new(Form.new(["a", "b", "c", "d", "e", "f"]), passes, none)
+  while comparison.current() is some(finding) { supervise(edit comparison, finding, paper, clerks) }
+  expect comparison.review.records().map(record => record.values).sorted() == paper.sorted()
 }

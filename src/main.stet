@@ -44,6 +44,10 @@ fn save_keying(opened: Batch, edit keying: Keying) {
 }
 
 fn key_pass(opened: Batch, side: Side) -> u8 {
+  // A clerk's screen reads only that clerk's own draft.
+  claim never uses files except [Batch.lock, Batch.resume, Batch.save_draft, Batch.finish]
+  claim before Batch.resume(_, resumed) { resumed == side }
+
   _lock = opened.lock()
   var keying = Keying.new(opened.form, side, opened.resume(side))
   ending = screen.run(
@@ -67,6 +71,9 @@ fn save_comparison(opened: Batch, fingerprint: Fingerprint, edit comparison: Com
 }
 
 fn compare(opened: Batch) -> u8 {
+  // The supervisor's screen writes nothing but the history.
+  claim never uses files except [files.read, Batch.lock, Batch.save_history]
+
   _lock = opened.lock()
   passes = opened.passes()
   fingerprint = Fingerprint.new(passes)

@@ -100,6 +100,13 @@ pub fn Review.apply(edit self, decision: Decision) {
   }
 
   claim decision is :join(_) | :split(_) or identical(@pairing, old @pairing)
+  claim every pair: Pair {
+    @pairing.has(pair.row()) == match decision {
+      :join(pairs) if succeeds and pairs.has(pair) => true
+      :split(parted) if succeeds and parted == pair => false
+      else => (old @pairing).has(pair.row())
+    }
+  }
 
   match decision {
     :join(pairs) => {
