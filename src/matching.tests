@@ -47,6 +47,8 @@ test "a chance likeness doesn't beat a real one in a reversed survey" {
   expect_every_copy_found(each(1, 17243, 33947), :survey, true)
 }
 
+test "twin papers are still all paired" { expect_every_copy_found(3488, :survey, true) }
+
 fn expect_every_copy_found(seed: u16, paper: Paper, is_reversed: Bool) {
   var rng = random.new(seed)
   first: List<Sheet> = List.filled_by(60, _ => List.filled_by(12, _ => paper.value(edit rng)))
@@ -72,5 +74,14 @@ fn expect_every_copy_found(seed: u16, paper: Paper, is_reversed: Bool) {
   })
 
   found = pairs(Passes { box_count: 12, first, second })
-  expect found.sorted_by(pair => pair.second).map(pair => pair.first) == order
+  expect found.size == order.size
+  for pair in found {
+    source = order[pair.second]
+    expect pair.first == source or are_twins(first[pair.first], first[source])
+  }
+}
+
+// If two papers differ in just two boxes, one slip can leave a copy exactly as like both of them.
+fn are_twins(a: [Text], b: [Text]) -> Bool {
+  List.filled_by(a.size, box => box).count(box => a[box] != b[box]) <= 2
 }
