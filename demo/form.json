@@ -1,0 +1,1 @@
+{"fields": ["Surname", "First name", "Born", "Town", "Postcode", "Phone", "Plot"]}

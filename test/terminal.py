@@ -1,0 +1,52 @@
+"""Runs the built program on a pseudo-terminal, for the scripts beside this file."""
+import fcntl
+import os
+import pty
+import re
+import select
+import struct
+import subprocess
+import termios
+import time
+
+PROGRAM = os.environ["PROGRAM"]
+
+
+def run(*arguments):
+    return subprocess.run([PROGRAM, *arguments], capture_output=True, encoding="utf-8", timeout=120)
+
+
+def words(drawn):
+    """The program moves the cursor in place of some spaces, so every escape sequence counts as one."""
+    return " ".join(re.sub(r"\x1b\[[0-9;?]*[A-Za-z]", " ", drawn.decode(errors="replace")).split())
+
+
+def type_into(arguments, keys, first_shown):
+    """Types the keys once the page is up. They have to make it quit. Returns all that it drew."""
+    ours, theirs = pty.openpty()
+    fcntl.ioctl(theirs, termios.TIOCSWINSZ, struct.pack("HHHH", 24, 80, 0, 0))
+    child = subprocess.Popen([PROGRAM, *arguments], stdin=theirs, stdout=theirs, stderr=theirs)
+    os.close(theirs)
+    os.set_blocking(ours, False)
+    unsent, drawn, is_up = keys.encode(), bytearray(), False
+    deadline = time.monotonic() + 120
+    try:
+        while True:
+            assert time.monotonic() < deadline, f"it didn't quit: {words(drawn)[-2000:]}"
+            is_up = is_up or first_shown in words(drawn)
+            readable, writable, _ = select.select([ours], [ours] if is_up and unsent else [], [], 1)
+            if writable:
+                unsent = unsent[os.write(ours, unsent[:1024]):]
+            if readable:
+                try:
+                    output = os.read(ours, 65536)
+                except OSError:  # This is how Linux reports the end.
+                    break
+                if not output:
+                    break
+                drawn += output
+        assert child.wait(10) == 0, words(drawn)[-2000:]
+    finally:
+        child.kill()
+        os.close(ours)
+    return words(drawn)

@@ -1,0 +1,28 @@
+#!/usr/bin/env python3
+"""Two clerks and a supervisor use the built program, and then the README's demo is worked through."""
+import pathlib
+import shutil
+
+from terminal import run, type_into
+
+FINISH = "\x04y"
+
+assert run("new", "b", "Name", "Age", "Town").returncode == 0
+first = "Ann\r42\rLeeds\r\rBo\r57\rYork\r\rZoë\r19\rHull\r\rDi\r63\rBath"
+type_into(["first", "b"], first + FINISH, "First pass")
+
+# The second clerk makes a slip, skips a box and then misses a sheet.
+second = "Ann\r24\rLeeds\r\r\rBo\r57\rYork\r\rDi\r63\rBath"
+assert "Zoë" not in type_into(["second", "b"], second + FINISH, "Second pass")
+assert run("records", "b").returncode == 3
+
+type_into(["compare", "b"], "1" "y1" "k" "y" "q", "4 to do")
+records = run("records", "b")
+assert records.returncode == 0
+assert records.stdout == "Name,Age,Town\nAnn,42,Leeds\nBo,57,York\nZoë,19,Hull\nDi,63,Bath\n"
+assert run("tally", "b").stdout.splitlines()[1:] == ["Name,1,0,0,1", "Age,1,0,1,0", "Town,0,0,0,0"]
+
+shutil.copytree(pathlib.Path(__file__).parent.parent / "demo", "try")
+type_into(["compare", "try"], "21" "y1" "k" "y" "y" "1" "q", "5 to do")
+records = run("records", "try")
+assert records.returncode == 0 and len(records.stdout.splitlines()) == 13, records
