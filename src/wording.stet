@@ -33,7 +33,7 @@ pub fn headline(finding: Finding, form: Form, passes: Passes) -> Text {
       "{shift.count.with_noun("value", "values")} {displacement(shift)}, from {start}"
     }
     :differences(_, count) => "{count.with_noun("box", "boxes")} to settle"
-    :lone(row) => if is_repeat(passes, row) {
+    :lone(row) => if twin(passes, row) is not none {
       "Typed twice in the {row.holder().name} pass?"
     } else {
       "Missed by the {row.holder().other().name} pass"
@@ -56,8 +56,8 @@ pub fn explanation(finding: Finding, passes: Passes) -> Text {
         + "Check the paper, since it may be the {shift.side.other().name} pass that's out."
     }
     :differences(_, _) => "Check the paper, and settle each box that's marked with a ?."
-    :lone(row) => if is_repeat(passes, row) {
-      "This is the same as the sheet before it. Drop it unless the paper has both."
+    :lone(row) => if twin(passes, row) is some(sheet) {
+      "This looks like a copy of sheet {sheet + 1} in the same pass. Drop it unless the paper has both."
     } else {
       "Only the {row.holder().name} pass has this sheet. Check every box against the paper before you keep it."
     }
@@ -85,7 +85,18 @@ fn displacement(shift: Shift) -> Text {
   "{boxes} too {if shift.from > shift.to { "low" } else { "high" }}"
 }
 
-fn is_repeat(passes: Passes, row: Row) -> Bool {
+// Returns another sheet of the same pass that this lone one looks like a second copy of.
+fn twin(passes: Passes, row: Row) -> Size? {
   sheets = passes.sheets(row.holder())
-  row.sheet(row.holder()) is some(sheet) and sheet > 0 and sheets[sheet] == sheets[sheet - 1]
+  lone = try row.sheet(row.holder())
+
+  // One box may differ by a slip, provided that enough of the others say that it's the same sheet.
+  slips_allowed = if sheets[lone].count(value => not value.is_empty()) > 3 { 1 } else { 0 }
+  for at, other in sheets {
+    var differences = 0
+    for box, value in other { differences += Int(value != sheets[lone][box]) }
+    if at != lone and differences <= slips_allowed { return at }
+  }
+
+  none
 }

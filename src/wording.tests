@@ -35,3 +35,8 @@ test "a realignment says what caused it" {
     == "The second pass has no copy of the first's sheet 2. "
       + "Pair the first pass's 3, 4 with the second's 2, 3?"
 }
+
+test "a sheet that was typed again later, with a slip, isn't called missed" {
+  passes = passes_of("a,b,c,d e,f,g,h", "a,b,c,d e,f,g,h a,b,c,x")
+  expect explanation(:lone(Row.lone(:second, 2)), passes).contains("a copy of sheet 1")
+}
