@@ -35,7 +35,7 @@ pub fn Advice.new(passes: Passes) -> Advice {
   Advice { plan: realignments.plan(matching.pairs(passes)), habits: Habits.new(passes) }
 }
 
-// What the supervisor has turned down or already dealt with, and so isn't suggested again.
+// What the supervisor has turned down, and so isn't suggested again.
 type Answered { pairs: Set<Pair> = Set(), shifts: Set<(Pair, Shift)> = Set() }
 
 fn Answered.new(decisions: [Decision]) -> Answered {
@@ -44,10 +44,10 @@ fn Answered.new(decisions: [Decision]) -> Answered {
     match decision {
       :reject_join(pairs) => answered.pairs.extend(pairs)
       :split(pair) => answered.pairs.add(pair)
-      :shift(pair, shift) | :reject_shift(pair, shift) => {
+      :reject_shift(pair, shift) => {
         answered.shifts.extend([(pair, shift), (pair, shift.other_way())])
       }
-      :join(_) | :settle(_, _) | :rule(_, _) => {}
+      :join(_) | :shift(_, _) | :settle(_, _) | :rule(_, _) => {}
     }
   }
 
@@ -90,7 +90,9 @@ fn Advice.about(self, review: Review, row: Row, answered: Answered) -> Finding {
   pair = row.pair() else return :lone(row)
 
   for shift in shifts.find(review.passes.first[pair.first], review.passes.second[pair.second]) {
-    if not answered.shifts.has((pair, shift)) {
+    // One that has been accepted, either way, clashes with itself.
+    can_accept = review.can_shift(row, shift) and review.can_shift(row, shift.other_way())
+    if can_accept and not answered.shifts.has((pair, shift)) {
       return :shift(pair, @habits.likelier(review.passes, pair, shift))
     }
   }

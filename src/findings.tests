@@ -41,6 +41,11 @@ test "a shifted run is a single finding until that's answered" {
   expect open_after(stack, shifted, [:reject_shift(sheets, too_low)]) == [:differences(sheets, 4)]
 }
 
+test "a shift isn't offered if it clashes with one that was accepted" {
+  accepted = Decision.shift(pair(1, 1), Shift { ..too_low, count: 1 })
+  expect open_after(stack, shifted, [accepted]) == [:differences(pair(1, 1), 3)]
+}
+
 test "the pass whose values look out of place is the one to move" {
   expect open_after(shifted, stack, []) == [:shift(pair(1, 1), Shift { ..too_low, side: :first })]
 }

@@ -148,7 +148,7 @@ pub fn Review.shifts_on(self, row: Row) -> [Shift] {
   if @shifts.get(row) is some(accepted) { accepted } else { [] }
 }
 
-fn Review.can_shift(self, row: Row, shift: Shift) -> Bool {
+pub fn Review.can_shift(self, row: Row, shift: Shift) -> Bool {
   @pairing.has(row)
     and shift.fits(@passes.box_count)
     and not @shifts_on(row).any(accepted => accepted.clashes_with(shift))
