@@ -13,3 +13,18 @@
 5. The second clerk can't see the first clerk's work.
 6. No sheet goes missing: each is in one record, is still waiting, or was dropped by the supervisor.
 7. Work that was typed or decided isn't lost without a warning.
+
+## Other rules
+- Values agree only if they're exactly equal, case included. Spaces at either end are taken off as a value is typed, and accents are stored in one form (NFC).
+- A sheet with every box blank isn't part of a pass, so clearing a sheet deletes it. A pass with no sheets can't be finished.
+- What's typed after a sheet's last box isn't kept. The clerk is warned, and the Enter that follows it doesn't turn the sheet.
+- Fields need names that differ by more than case. A batch's form can't be changed.
+- Only one screen can have a batch open at a time. `records` and `tally` work meanwhile, but only once both passes are finished.
+- While saving fails, a warning is shown, and only Ctrl-C or a signal closes the screen.
+- A shift is looked for up to three boxes either way. The pass whose values look less like what those boxes usually hold is the one suggested for moving, and in a tie it's the second.
+- A box that a shift empties has to be settled, even if the other pass left it blank.
+- Rejecting a realignment leaves its sheets without partners, to be paired by hand, kept or dropped.
+- The supervisor may overrule a value that both clerks agree on. What's settled for one pair of sheets doesn't apply if they get other partners.
+- Records are in the first pass's order. A sheet that only the second has follows the one typed before it.
+- A field's trouble is the number of typed values that the supervisor overruled, plus the accepted shifts that began there. Missed sheets and unsettled differences don't count.
+- If a finished pass is changed or replaced on disk, the decisions made about it are refused until review.json is moved away.
