@@ -1,10 +1,5 @@
 # Notes
 
-## Open questions
-- **Is pairing sheets of different numbers a "realignment"?** We take it to be. Only sheets that are alike and have the same number in both passes are paired without asking.
-- **May both clerks type at the same time?** We take it that they don't. The second pass begins when the first is finished, which is what lets the program keep the first out of sight.
-- **Who is the supervisor?** There are no accounts. Whoever opens the comparison page is, and it opens only when both passes are finished. Anyone who can read the batch's folder with another program can read the passes.
-
 ## Rules that must always hold
 1. A value is verified only when both passes agree on it or the supervisor has settled it.
 2. Each sheet is paired with at most one sheet of the other pass.
@@ -15,6 +10,9 @@
 7. Work that was typed or decided isn't lost without a warning.
 
 ## Other rules
+- Pairing sheets of different numbers is a realignment, so it has to be accepted. Only sheets that are alike and have the same number in both passes are paired without asking.
+- The passes are typed one after the other. The second begins when the first is finished, which is what lets the program keep the first out of sight.
+- There are no accounts. Whoever opens the comparison page is the supervisor, and it opens only when both passes are finished. Anyone who can read the batch's folder with another program can read the passes.
 - Values agree only if they're exactly equal, case included. Spaces at either end are taken off as a value is typed, and accents are stored in one form (NFC).
 - A sheet with every box blank isn't part of a pass, so clearing a sheet deletes it. A pass with no sheets can't be finished.
 - What's typed after a sheet's last box isn't kept. The clerk is warned, and the Enter that follows it doesn't turn the sheet.
