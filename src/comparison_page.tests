@@ -1,5 +1,5 @@
 import ./form { Form }
-import ./samples { passes_of }
+import ./samples { passes_of, sheet }
 
 const up = "\x1b[A"
 const down = "\x1b[B"
@@ -14,8 +14,11 @@ type Desk { page: Page, session: ui.Session }
 
 // The first pass is always the same, and has no mistakes.
 fn Desk.new(second: Str, size: (Int, Int) = (80, 24)) -> Desk {
-  form = Form.new(["Name", "Age", "Town"])
-  comparison = Comparison.new(form, passes_of("{ann} {bo} {cy}", second), none)
+  Desk.of("Name,Age,Town", "{ann} {bo} {cy}", second, size)
+}
+
+fn Desk.of(fields: Str, first: Str, second: Str, size: (Int, Int) = (80, 24)) -> Desk {
+  comparison = Comparison.new(Form.new(sheet(fields)), passes_of(first, second), none)
   Desk { page: Page.new(comparison), session: ui.Session.new(size) }
 }
 
@@ -81,6 +84,54 @@ test "a shift can be taken the other way, or rejected" {
   _ = desk.press("y2")
   expect desk.records() == "{ann} ,Bo,57 {cy}"
   expect desk.press("uun").contains("3 boxes to settle")
+}
+
+const rating_fields = "Id,Q1,Q2,Q3,Q4,Q5,Q6"
+const ratings = "101,3,4,2,5,1,3 102,4,1,5,2,3,4 103,2,5,3,1,4,2 104,5,2,4,3,5,1"
+
+fn ratings_with_a_skip() -> Text { ratings.replace("102,4,1,5,2,3,4", "102,4,,1,5,2,3") }
+
+test "the clerk who skipped a rating has their values moved up" {
+  (first, second, side, key) = each(
+    (ratings_with_a_skip(), copy ratings, "first", "2"),
+    (copy ratings, ratings_with_a_skip(), "second", "1"),
+  )
+  var desk = Desk.of(rating_fields, first, second)
+  screen = desk.press("")
+  expect screen.contains("1 to do") and screen.contains("4 values 1 box too low, from Q2")
+  expect screen.contains("The {side} pass's marked values look 1 box too low. Move them up?")
+  accepted = desk.press("y")
+  expect accepted.contains("1 box to settle") and accepted.contains("> Q6")
+  _ = desk.press(key)
+  expect desk.records() == ratings
+}
+
+test "the clerk who left a rating out has their values moved down" {
+  var desk = Desk.of(rating_fields, ratings, ratings.replace("103,2,5,3,1,4,2", "103,2,3,1,4,2,"))
+  screen = desk.press("")
+  expect screen.contains("1 to do") and screen.contains("4 values 1 box too high, from Q2")
+  expect screen.contains("The second pass's marked values look 1 box too high. Move them down?")
+  accepted = desk.press("y")
+  expect accepted.contains("1 box to settle") and accepted.contains("> Q2")
+  _ = desk.press("1")
+  expect desk.records() == ratings
+}
+
+test "the supervisor can say that a blank rating is on the paper" {
+  var desk = Desk.of(rating_fields, ratings_with_a_skip(), ratings)
+  expect desk.press("o")
+    .contains("second pass's marked values look 1 box too high. Move them down?")
+  _ = desk.press("y1")
+  expect desk.records() == ratings_with_a_skip()
+}
+
+test "a blank in a box that's usually blank isn't held against a clerk" {
+  paper = "101,3,4,2,5,1, 102,4,1,5,2,3, 103,2,5,3,1,4, 104,5,2,4,3,5,"
+  skipped = paper.replace("102,4,1,5,2,3,", "102,4,,1,5,2,3")
+  var desk = Desk.of("Id,Q1,Q2,Q3,Q4,Q5,Note", skipped, paper)
+  expect desk.press("").contains("The first pass's marked values look 1 box too low. Move them up?")
+  _ = desk.press("y2")
+  expect desk.records() == paper
 }
 
 test "a missed sheet is corrected and kept, and a repeated one is dropped" {
