@@ -1,4 +1,6 @@
+import random
 import ./history { History }
+import ./passes { Sheet, Side }
 import ./samples { pair, passes_of }
 
 fn open_after(first: Str, second: Str, take decisions: List<Decision>) -> List<Finding> {
@@ -48,4 +50,55 @@ test "a shift isn't offered if it clashes with one that was accepted" {
 
 test "the pass whose values look out of place is the one to move" {
   expect open_after(shifted, stack, []) == [:shift(pair(1, 1), Shift { ..too_low, side: :first })]
+}
+
+// Returns two passes over a few rating forms, on which each box is left blank never, sometimes or
+// mostly. On every sheet, one clerk or the other gets up to three boxes out of step.
+fn rating_passes(edit rng: random.Rng) -> Passes {
+  blank_odds = List.filled_by(10, _ => [0, 0, 2, 3][rng.below(4)])
+  var first = List<Sheet>(), second = List<Sheet>()
+  for number in 0..=rng.below(6) {
+    answers: Sheet = blank_odds.map(odds => if rng.below(4) < odds { "" } else { "{rng.below(5)}" })
+    at = rng.below(answers.size - 3)
+    blanks: Sheet = List.filled(rng.below(3) + 1, "")
+    slipped = if rng.below(2) == 0 {
+      answers[..at] + blanks + answers[at..answers.size - blanks.size]
+    } else {
+      answers[..at] + answers[at + blanks.size..] + blanks
+    }
+
+    id: Sheet = ["{number}".repeat(4)]
+    first.push(id + answers)
+    second.push(id + slipped)
+    if rng.below(2) == 0 { swap(edit first[number], edit second[number]) }
+  }
+
+  Passes { box_count: 11, first, second }
+}
+
+// The owner's rule, worked out the slow way.
+fn counted_blanks(passes: Passes, sheets: Pair, shift: Shift, side: Side) -> Int {
+  typed = passes.first + passes.second
+  run = List
+    .filled_by(passes.box_count, box => box)
+    .filter(box => shift.takes(box) or shift.fills(box))
+  var count = 0
+  for box in run[0]..=run[run.size - 1] {
+    if typed.count(sheet => sheet[box] == "") > typed.count(sheet => sheet[box] != "") { continue }
+    if passes.sheets(side)[sheets.sheet(side)][box] == "" { count += 1 }
+  }
+
+  count
+}
+
+test "the sheet suggested for moving never has fewer telling blanks than its partner" (seed: u16) {
+  var rng = random.new(seed)
+  passes = rating_passes(edit rng)
+  advice = Advice.new(passes)
+  review = Review.new(passes, List.filled_by(passes.first.size, at => at))
+  for finding in advice.findings(review, []) {
+    :shift(sheets, shift) = finding else continue
+    expect counted_blanks(passes, sheets, shift, shift.side)
+      >= counted_blanks(passes, sheets, shift, shift.side.other())
+  }
 }

@@ -40,6 +40,28 @@ pub fn Habits.likelier(self, passes: Passes, pair: Pair, shift: Shift) -> Shift 
   if @fit(passes, pair, other) < @fit(passes, pair, shift) { other } else { shift }
 }
 
+// Where just one sheet has a blank among a run's boxes, in a box that's usually filled, that sheet
+// is the one suggested for moving, whichever pass it's in.
+pub proof fn a_gap_decides(passes: Passes, pair: Pair, shift: Shift, side: Side) {
+  require pair.first < passes.first.size and pair.second < passes.second.size
+  require shift.fits(passes.box_count)
+  require has_gap(passes, pair, shift, side) and not has_gap(passes, pair, shift, side.other())
+
+  claim Habits.new(passes).likelier(passes, pair, shift)
+    == if shift.side == side { shift } else { shift.other_way() }
+}
+
+spec fn has_gap(passes: Passes, pair: Pair, shift: Shift, side: Side) -> Bool {
+  any box in min(shift.from, shift.to)..max(shift.from, shift.to) + shift.count {
+    passes.sheets(side)[pair.sheet(side)][box].is_empty() and is_usually_filled(passes, box)
+  }
+}
+
+spec fn is_usually_filled(passes: Passes, box: Size) -> Bool {
+  sheets = passes.first + passes.second
+  2 * sheets.count(sheet => sheet[box].is_empty()) <= sheets.size
+}
+
 // How usual the values that this shift would move are, in the boxes where they were typed.
 fn Habits.fit(self, passes: Passes, pair: Pair, shift: Shift) -> Int {
   sheet = passes.sheets(shift.side)[pair.sheet(shift.side)]
