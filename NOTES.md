@@ -8,6 +8,7 @@
 5. The second clerk can't see the first clerk's work.
 6. No sheet goes missing: each is in one record, is still waiting, or was dropped by the supervisor.
 7. Work that was typed or decided isn't lost without a warning.
+8. Where just one sheet of a shifted pair has a blank among the run's boxes, in a box that's usually filled, that sheet is the one suggested for moving, whichever pass it's in.
 
 ## Other rules
 - Pairing sheets of different numbers is a realignment, so it has to be accepted. Only sheets that are alike and have the same number in both passes are paired without asking.
@@ -19,7 +20,7 @@
 - Fields need names that differ by more than case. A batch's form can't be changed.
 - Only one screen can have a batch open at a time. `records` and `tally` work meanwhile, but only once both passes are finished.
 - While saving fails, a warning is shown, and only Ctrl-C or a signal closes the screen.
-- A shift is looked for up to three boxes either way. The pass whose values look less like what those boxes usually hold is the one suggested for moving, and in a tie it's the second.
+- A shift is looked for up to three boxes either way. README.md says how blanks choose the sheet that's suggested for moving. Where they don't, it's the one whose values look less like what those boxes usually hold, and in a tie it's the second pass's.
 - A box that a shift empties has to be settled, even if the other pass left it blank.
 - Rejecting a realignment leaves its sheets without partners, to be paired by hand, kept or dropped.
 - The supervisor may overrule a value that both clerks agree on. What's settled for one pair of sheets doesn't apply if they get other partners.

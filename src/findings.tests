@@ -52,6 +52,20 @@ test "the pass whose values look out of place is the one to move" {
   expect open_after(shifted, stack, []) == [:shift(pair(1, 1), Shift { ..too_low, side: :first })]
 }
 
+test "with as many blanks on each sheet, it's the pass whose values look out of place" {
+  repeated = "Ann,42,a@b,x Bo,Bo,57,c@d Cy,19,e@f,z"
+  expect open_after(stack, repeated, []) == [:shift(pair(1, 1), too_low)]
+  expect open_after(repeated, stack, []) == [:shift(pair(1, 1), Shift { ..too_low, side: :first })]
+}
+
+test "a blank counts in a box that's blank on half of the sheets, and not on more" {
+  (last, is_first_moved) = each(("202,9,9,9,9", true), ("202,,9,9,9", false))
+  first = "101,,1,2,3 303,,7,7,7 202,9,9,9,9"
+  second = "101,1,2,3,4 303,,7,7,7 {last}"
+  :shift(_, shift) = open_after(first, second, [])[0] else panic("the first sheets are out of step")
+  expect (shift.side == :first) == is_first_moved
+}
+
 // Returns two passes over a few rating forms, on which each box is left blank never, sometimes or
 // mostly. On every sheet, one clerk or the other gets up to three boxes out of step.
 fn rating_passes(edit rng: random.Rng) -> Passes {

@@ -5,11 +5,25 @@ import ./pairing { Pair }
 import ./passes { Passes, Side }
 import ./shifts { Shift }
 
-// How often each box has held each value, and each shape of value.
-pub type Habits { values: Map<(Size, Text), Int>, shapes: Map<(Size, Text), Int> }
+pub type Habits {
+  // How often each box has held each value, and each shape of value.
+  values: Map<(Size, Text), Int>,
+  shapes: Map<(Size, Text), Int>,
+  // Whether each box is blank on more than half of all the sheets, so that a blank there says
+  // nothing.
+  is_mostly_blank: List<Bool>,
+}
 
 pub fn Habits.new(passes: Passes) -> Habits {
-  var habits = Habits { values: Map(), shapes: Map() }
+  claim result.knows_the_blanks(passes)
+
+  is_mostly_blank = List.filled_by(passes.box_count, box => {
+    blanks = passes.first.count(sheet => sheet[box].is_empty())
+      + passes.second.count(sheet => sheet[box].is_empty())
+    2 * blanks > passes.first.size + passes.second.size
+  })
+
+  var habits = Habits { values: Map(), shapes: Map(), is_mostly_blank }
   for side in Side.all {
     for sheet in passes.sheets(side) {
       for box, value in sheet {
@@ -34,32 +48,33 @@ fn shape(value: Str) -> Text {
   found
 }
 
-// Returns the shift or its other way, whichever moves the values that look more out of place.
+// Returns the shift or its other way, whichever moves the sheet with more telling blanks. In a tie,
+// it's the one that moves the values that look more out of place.
 pub fn Habits.likelier(self, passes: Passes, pair: Pair, shift: Shift) -> Shift {
   other = shift.other_way()
+  lead = @telling_blanks(passes, pair, shift) - @telling_blanks(passes, pair, other)
+  if lead != 0 {
+    return if lead > 0 { shift } else { other }
+  }
+
   if @fit(passes, pair, other) < @fit(passes, pair, shift) { other } else { shift }
 }
 
-// Where just one sheet has a blank among a run's boxes, in a box that's usually filled, that sheet
-// is the one suggested for moving, whichever pass it's in.
-pub proof fn a_gap_decides(passes: Passes, pair: Pair, shift: Shift, side: Side) {
+// Counts the blanks in usually filled boxes on the sheet that this shift would move, as it was
+// typed, from the run's highest box on either sheet to its lowest.
+fn Habits.telling_blanks(self, passes: Passes, pair: Pair, shift: Shift) -> Size {
   require pair.first < passes.first.size and pair.second < passes.second.size
   require shift.fits(passes.box_count)
-  require has_gap(passes, pair, shift, side) and not has_gap(passes, pair, shift, side.other())
 
-  claim Habits.new(passes).likelier(passes, pair, shift)
-    == if shift.side == side { shift } else { shift.other_way() }
-}
+  claim if @knows_the_blanks(passes) { (result > 0) == has_gap(passes, pair, shift, shift.side) }
 
-spec fn has_gap(passes: Passes, pair: Pair, shift: Shift, side: Side) -> Bool {
-  any box in min(shift.from, shift.to)..max(shift.from, shift.to) + shift.count {
-    passes.sheets(side)[pair.sheet(side)][box].is_empty() and is_usually_filled(passes, box)
+  sheet = passes.sheets(shift.side)[pair.sheet(shift.side)]
+  var count = 0
+  for box in min(shift.from, shift.to)..max(shift.from, shift.to) + shift.count {
+    if sheet[box].is_empty() and not @is_mostly_blank[box] { count += 1 }
   }
-}
 
-spec fn is_usually_filled(passes: Passes, box: Size) -> Bool {
-  sheets = passes.first + passes.second
-  2 * sheets.count(sheet => sheet[box].is_empty()) <= sheets.size
+  count
 }
 
 // How usual the values that this shift would move are, in the boxes where they were typed.
@@ -71,6 +86,36 @@ fn Habits.fit(self, passes: Passes, pair: Pair, shift: Shift) -> Int {
   }
 
   total
+}
+
+// Where just one sheet has a blank among a run's boxes, in a box that's usually filled, that sheet
+// is the one suggested for moving, whichever pass it's in.
+pub proof fn a_gap_decides(passes: Passes, pair: Pair, shift: Shift, side: Side) {
+  require pair.first < passes.first.size and pair.second < passes.second.size
+  require shift.fits(passes.box_count)
+  require has_gap(passes, pair, shift, side) and not has_gap(passes, pair, shift, side.other())
+
+  claim if Habits.new(passes) returns habits {
+    if habits.likelier(passes, pair, shift) returns suggested {
+      suggested == if shift.side == side { shift } else { shift.other_way() }
+    }
+  }
+}
+
+spec fn has_gap(passes: Passes, pair: Pair, shift: Shift, side: Side) -> Bool {
+  any box in min(shift.from, shift.to)..max(shift.from, shift.to) + shift.count {
+    passes.sheets(side)[pair.sheet(side)][box].is_empty() and is_usually_filled(passes, box)
+  }
+}
+
+spec fn Habits.knows_the_blanks(self, passes: Passes) -> Bool {
+  @is_mostly_blank.size == passes.box_count
+    and every box in 0..passes.box_count { @is_mostly_blank[box] != is_usually_filled(passes, box) }
+}
+
+spec fn is_usually_filled(passes: Passes, box: Size) -> Bool {
+  sheets = passes.first + passes.second
+  2 * sheets.count(sheet => sheet[box].is_empty()) <= sheets.size
 }
 
 expect shape("Zoë Ng, 2027-01-06") == "a a, 9-9-9"
