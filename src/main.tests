@@ -185,3 +185,30 @@ test "one supervisor at a time settles differences, which outlast a power cut" w
     expect (read_file("b/first.json"), read_file("b/second.json")) == originals
   })
 }
+
+// This review moves the second pass's values, though it's the first's that would be suggested.
+const saved_review = `{"passes":"d4401a47c9cbf764887079edd6b38e4fb74f6ead4eab3588f4e5b2d5826bd5ac",`
+  + `"history":{"in_place":[0,1,2,3],"decisions":[`
+  + `{"shift":[{"first":1,"second":1},{"side":"second","from":2,"to":3,"count":4}]},`
+  + `{"settle":[{"row":{"first":1,"second":1},"box":2},""]}]}}`
+
+test "a saved review gives the records that were decided, whatever would be suggested"
+    with scenarios {
+  with_batch(() => {
+    write_file("b/form.json", `{"fields":["Id","Q1","Q2","Q3","Q4","Q5","Q6"]}`)
+    write_passes(
+      `[["101","3","4","2","5","1","3"],["102","4","","1","5","2","3"],`
+        + `["103","2","5","3","1","4","2"],["104","5","2","4","3","5","1"]]`,
+      `[["101","3","4","2","5","1","3"],["102","4","1","5","2","3","4"],`
+        + `["103","2","5","3","1","4","2"],["104","5","2","4","3","5","1"]]`,
+    )
+    write_file("b/review.json", saved_review)
+    supervisor = open_page("compare b", "4 records verified, 0 to do")
+    supervisor.type_text("q")
+    expect supervisor.wait_for_exit(2s) == 0 and read_file("b/review.json") == saved_review
+    expect run_command("records b") == CommandResult {
+      stdout: "Id,Q1,Q2,Q3,Q4,Q5,Q6\n"
+        + "101,3,4,2,5,1,3\n102,4,,1,5,2,3\n103,2,5,3,1,4,2\n104,5,2,4,3,5,1\n",
+    }
+  })
+}
