@@ -142,6 +142,38 @@ test "a missed sheet is corrected and kept, and a repeated one is dropped" {
   expect desk.records() == "{ann} Bob,57,York {cy}"
 }
 
+const symptom_fields = "Name,Fever,Cough,Rash,Nausea"
+const okafor = "Okafor,N,N,N,N"
+const symptoms = "Smith,N,N,N,N Patel,Y,N,N,Y {okafor} Chen,N,Y,N,N"
+
+test "a missed sheet with someone else's answers isn't called a copy" {
+  var desk = Desk.of(symptom_fields, symptoms, symptoms.replace(okafor, ""))
+  screen = desk.press("")
+  expect screen.contains("3 - Missed, or typed twice?")
+  expect screen.contains(`sheet 1 in the same pass, but Name is "Smith" there and "Okafor" here.`)
+  expect screen.contains("Check the paper") and not screen.contains("Drop it")
+  _ = desk.press("ky")
+  expect desk.records() == symptoms
+}
+
+test "a repeated sheet is a copy of its equal, and not of an earlier one that's nearly equal" {
+  var desk = Desk.of(symptom_fields, symptoms.replace(okafor, "{okafor} {okafor}"), symptoms)
+  screen = desk.press("")
+  expect screen.contains("4 - Typed twice in the first pass?")
+  expect screen.contains("This looks like a copy of sheet 3 in the same pass. Drop it unless")
+  _ = desk.press("dy")
+  expect desk.records() == symptoms
+}
+
+test "a sheet that was repeated with a slip can still be dropped" {
+  var desk = Desk.of(symptom_fields, symptoms.replace(okafor, "Patle,Y,N,N,Y {okafor}"), symptoms)
+  screen = desk.press("")
+  expect screen.contains("3 - Missed, or typed twice?")
+  expect screen.contains(`sheet 2 in the same pass, but Name is "Patel" there and "Patle" here.`)
+  _ = desk.press("dy")
+  expect desk.records() == symptoms
+}
+
 test "sheets can be split and paired by hand" {
   var desk = Desk.new("Ann,24,Leeds Di,63,Bath {cy}")
   expect desk.press("s").contains("4 to do")
