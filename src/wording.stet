@@ -87,6 +87,14 @@ fn displacement(shift: Shift) -> Text {
 
 // Returns another sheet of the same pass that this lone one looks like a second copy of.
 fn twin(passes: Passes, row: Row) -> Size? {
+  // Nothing is called a copy but a sheet that equals another in every box, and the earliest is
+  // named.
+  claim if row.sheet(row.holder()) is some(lone) {
+    sheets = passes.sheets(row.holder())
+    (if result is some(at) { at != lone and sheets[at] == sheets[lone] })
+      and every at in 0..(result else sheets.size) { at == lone or sheets[at] != sheets[lone] }
+  }
+
   sheets = passes.sheets(row.holder())
   lone = try row.sheet(row.holder())
 

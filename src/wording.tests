@@ -1,4 +1,6 @@
+import random
 import ./comparison { Comparison }
+import ./passes { Sheet }
 import ./samples { passes_of }
 
 // Returns a line for each finding, when the first pass is always the same.
@@ -39,4 +41,50 @@ test "a realignment says what caused it" {
 test "a sheet that was typed again later, with a slip, isn't called missed" {
   passes = passes_of("a,b,c,d e,f,g,h", "a,b,c,d e,f,g,h a,b,c,x")
   expect explanation(:lone(Row.lone(:second, 2)), passes).contains("a copy of sheet 1")
+}
+
+// Returns a few sheets that have most of their answers in common.
+fn similar_sheets(edit rng: random.Rng) -> List<Sheet> {
+  marks: List<Text> = ["", "y", "Y", "N"]
+  usual: Sheet = List.filled_by(5, _ => copy marks[rng.below(marks.size)])
+  List.filled_by(rng.below(6) + 1, _ => {
+    usual.map(value => copy if rng.below(6) == 0 { marks[rng.below(marks.size)] } else { value })
+  })
+}
+
+test "only a sheet that equals another in its own pass is called a copy, or advised dropped" (
+  seed: u16,
+  side: Side,
+) {
+  var rng = random.new(seed)
+  form = Form.new(["A", "B", "C", "D", "E"])
+  ours = similar_sheets(edit rng)
+  theirs = ours.reversed() + ours
+  (first, second) = if side is :first { (ours, theirs) } else { (theirs, ours) }
+  passes = Passes { box_count: 5, first, second }
+  for lone, sheet in ours {
+    finding = Finding.lone(Row.lone(side, lone))
+    (heading, advice) = (headline(finding, form, passes), explanation(finding, passes))
+    others = List.filled_by(ours.size, at => at).filter(at => at != lone)
+    if others.first_where(at => ours[at] == sheet) is some(equal) {
+      expect heading == "Typed twice in the {side.name} pass?"
+      expect advice.contains("a copy of sheet {equal + 1} in")
+      continue
+    }
+
+    words = "{heading} {advice}".lower_ascii()
+    expect not words.contains("copy") and not words.contains("drop")
+    if sheet.count(value => value != "") > 3
+        and others.first_where(at => differing(ours[at], sheet).size == 1) is some(near) {
+      field = form.fields[differing(ours[near], sheet)[0]]
+      expect heading == "Missed, or typed twice?"
+      expect advice.contains("sheet {near + 1} in the same pass, but {field} is")
+    } else {
+      expect heading == "Missed by the {side.other().name} pass"
+    }
+  }
+}
+
+fn differing(a: [Text], b: [Text]) -> List<Int> {
+  List.filled_by(a.size, box => box).filter(box => a[box] != b[box])
 }
