@@ -9,6 +9,8 @@
 6. No sheet goes missing: each is in one record, is still waiting, or was dropped by the supervisor.
 7. Work that was typed or decided isn't lost without a warning.
 8. Where just one sheet of a shifted pair has a blank among the run's boxes, in a box that's usually filled, that sheet is the one suggested for moving, whichever pass it's in.
+9. The page never calls a sheet a copy, or advises dropping it, unless every box equals another sheet's in the same pass.
+10. Advice changes no pair, value or record until the supervisor decides, and a saved review gives the same records whatever would be advised now.
 
 ## Other rules
 - Pairing sheets of different numbers is a realignment, so it has to be accepted. Only sheets that are alike and have the same number in both passes are paired without asking.
@@ -23,6 +25,8 @@
 - A shift is looked for up to three boxes either way. README.md says how blanks choose the sheet that's suggested for moving. Where they don't, it's the one whose values look less like what those boxes usually hold, and in a tie it's the second pass's.
 - A box that a shift empties has to be settled, even if the other pass left it blank.
 - Rejecting a realignment leaves its sheets without partners, to be paired by hand, kept or dropped.
+- A lone sheet that equals another in its pass is headed "Typed twice", and the earliest such sheet is named.
+- Any other lone sheet that has more than three boxes filled, and differs from a sheet of its pass in just one box, is headed "Missed, or typed twice?". The earliest such sheet is named, with the field and both values.
 - The supervisor may overrule a value that both clerks agree on. What's settled for one pair of sheets doesn't apply if they get other partners.
 - Records are in the first pass's order. A sheet that only the second has follows the one typed before it.
 - A field's trouble is the number of typed values that the supervisor overruled, plus the accepted shifts that began there. Missed sheets and unsettled differences don't count.

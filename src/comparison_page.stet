@@ -104,7 +104,7 @@ fn findings(edit page: Page) {
   finding_list(edit page.comparison)
   finding = page.comparison.current() else panic("the list isn't empty")
   ui.panel(headline(page.comparison, finding), height: :fill, padding: (1, 0), () => {
-    ui.text(wording.explanation(finding, page.comparison.review.passes))
+    ui.text(wording.explanation(finding, page.comparison.form, page.comparison.review.passes))
     ui.separator()
     sheet_table.show(edit page.comparison, finding)
   })

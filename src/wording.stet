@@ -5,6 +5,7 @@ import ./pairing { Row }
 import ./passes { Passes, Side }
 import ./realignments { Realignment }
 import ./shifts { Shift }
+import ./slips
 
 // The finding's sheets in one pass, such as "7", "5-40" or "3, 9".
 pub fn sheet_numbers(finding: Finding, side: Side) -> Text {
@@ -35,6 +36,8 @@ pub fn headline(finding: Finding, form: Form, passes: Passes) -> Text {
     :differences(_, count) => "{count.with_noun("box", "boxes")} to settle"
     :lone(row) => if twin(passes, row) is not none {
       "Typed twice in the {row.holder().name} pass?"
+    } else if near_twin(passes, row) is not none {
+      "Missed, or typed twice?"
     } else {
       "Missed by the {row.holder().other().name} pass"
     }
@@ -43,7 +46,7 @@ pub fn headline(finding: Finding, form: Form, passes: Passes) -> Text {
   }
 }
 
-pub fn explanation(finding: Finding, passes: Passes) -> Text {
+pub fn explanation(finding: Finding, form: Form, passes: Passes) -> Text {
   match finding {
     :realign(realignment) => {
       first = sheet_numbers(finding, :first)
@@ -58,6 +61,9 @@ pub fn explanation(finding: Finding, passes: Passes) -> Text {
     :differences(_, _) => "Check the paper, and settle each box that's marked with a ?."
     :lone(row) => if twin(passes, row) is some(sheet) {
       "This looks like a copy of sheet {sheet + 1} in the same pass. Drop it unless the paper has both."
+    } else if near_twin(passes, row) is some(near) {
+      "Check the paper. This matches sheet {near.sheet + 1} in the same pass, "
+        + "but {form.fields[near.box]} is {quoted(near.there)} there and {quoted(near.here)} here."
     } else {
       "Only the {row.holder().name} pass has this sheet. Check every box against the paper before you keep it."
     }
@@ -85,7 +91,11 @@ fn displacement(shift: Shift) -> Text {
   "{boxes} too {if shift.from > shift.to { "low" } else { "high" }}"
 }
 
-// Returns another sheet of the same pass that this lone one looks like a second copy of.
+fn quoted(value: Str) -> Text {
+  if value.is_empty() { "blank" } else { "\"{value}\"" }
+}
+
+// Returns the sheet of the same pass that this lone one is called a copy of.
 fn twin(passes: Passes, row: Row) -> Size? {
   // Nothing is called a copy but a sheet that equals another in every box, and the earliest is
   // named.
@@ -97,13 +107,29 @@ fn twin(passes: Passes, row: Row) -> Size? {
 
   sheets = passes.sheets(row.holder())
   lone = try row.sheet(row.holder())
-
-  // One box may differ by a slip, provided that enough of the others say that it's the same sheet.
-  slips_allowed = if sheets[lone].count(value => not value.is_empty()) > 3 { 1 } else { 0 }
   for at, other in sheets {
-    var differences = 0
-    for box, value in other { differences += Int(value != sheets[lone][box]) }
-    if at != lone and differences <= slips_allowed { return at }
+    if at != lone and other == sheets[lone] { return at }
+  }
+
+  none
+}
+
+// A sheet that differs from a lone one in just this box, which holds `there` in place of `here`.
+data NearTwin { sheet: Size, box: Size, there: Text, here: Text }
+
+// Returns the earliest in the same pass. The lone sheet may be a repeat of it with a slip, or
+// someone else's with the same answers.
+fn near_twin(passes: Passes, row: Row) -> NearTwin? {
+  sheets = passes.sheets(row.holder())
+  lone = sheets[try row.sheet(row.holder())]
+
+  // With so few values, it's no surprise that the others match.
+  if lone.count(value => not value.is_empty()) <= 3 { return none }
+  for sheet, other in sheets {
+    (box, matching_below) = slips.common_ends(other, lone)
+    if box + matching_below == lone.size - 1 {
+      return NearTwin { sheet, box, there: other[box], here: lone[box] }
+    }
   }
 
   none

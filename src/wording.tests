@@ -33,14 +33,29 @@ test "each kind of mistake is called by its name" {
 }
 
 test "a realignment says what caused it" {
-  expect worded("{ann} {cy} {di}", (finding, _, passes) => explanation(finding, passes))[1]
+  expect worded("{ann} {cy} {di}", explanation)[1]
     == "The second pass has no copy of the first's sheet 2. "
       + "Pair the first pass's 3, 4 with the second's 2, 3?"
 }
 
-test "a sheet that was typed again later, with a slip, isn't called missed" {
-  passes = passes_of("a,b,c,d e,f,g,h", "a,b,c,d e,f,g,h a,b,c,x")
-  expect explanation(:lone(Row.lone(:second, 2)), passes).contains("a copy of sheet 1")
+test "a sheet that may have been typed again later, with a slip, says what differs" {
+  (again, difference) = each(
+    ("a,b,c,x,", `D is "d" there and "x" here.`),
+    ("a,b,c,d,x", `E is blank there and "x" here.`),
+    ("e,f,,h,i", `C is "g" there and blank here.`),
+  )
+  form = Form.new(["A", "B", "C", "D", "E"])
+  passes = passes_of("a,b,c,d, e,f,g,h,i", "a,b,c,d, e,f,g,h,i {again}")
+  finding = Finding.lone(Row.lone(:second, 2))
+  expect headline(finding, form, passes) == "Missed, or typed twice?"
+  expect explanation(finding, form, passes).ends_with(difference)
+}
+
+test "a missed serial number isn't a copy of the one with the same results" {
+  form = Form.new(["Serial", "Fit", "Finish", "Seal"])
+  passes = passes_of("P101,ok,ok,ok P102,ok,no,no P103,ok,ok,ok", "P101,ok,ok,ok P102,ok,no,no")
+  expect explanation(:lone(Row.lone(:first, 2)), form, passes)
+    == `Check the paper. This matches sheet 1 in the same pass, but Serial is "P101" there and "P103" here.`
 }
 
 // Returns a few sheets that have most of their answers in common.
@@ -64,7 +79,7 @@ test "only a sheet that equals another in its own pass is called a copy, or advi
   passes = Passes { box_count: 5, first, second }
   for lone, sheet in ours {
     finding = Finding.lone(Row.lone(side, lone))
-    (heading, advice) = (headline(finding, form, passes), explanation(finding, passes))
+    (heading, advice) = (headline(finding, form, passes), explanation(finding, form, passes))
     others = List.filled_by(ours.size, at => at).filter(at => at != lone)
     if others.first_where(at => ours[at] == sheet) is some(equal) {
       expect heading == "Typed twice in the {side.name} pass?"
