@@ -1,5 +1,8 @@
 # Notes
 
+## Open questions
+- **Should a sheet be called a copy of one that was dropped?** We take it that it should, since the wording goes by the pass as it was typed. But if one clerk types a sheet twice and the other misses it, each is called a copy of the other even after one is dropped, and dropping both loses the record.
+
 ## Rules that must always hold
 1. A value is verified only when both passes agree on it or the supervisor has settled it.
 2. Each sheet is paired with at most one sheet of the other pass.
