@@ -43,6 +43,8 @@ pub type Review {
   // Only a sheet that has no partner is ever kept on one clerk's word, or dropped.
   claim every row, _ in @rulings { row.first is none or row.second is none }
 
+  claim every _, accepted in @shifts { shifts.can_stand_together(accepted, @passes.box_count) }
+
   // Both original passes are kept.
   claim every method { identical(@passes, old @passes) }
 
@@ -69,7 +71,26 @@ pub spec fn is_as_typed(review: Review) -> Bool {
     }
 }
 
+// Whether a decision is about a row and boxes that are there, and uses no sheet or value twice.
+pub spec fn Review.fits(self, decision: Decision) -> Bool {
+  match decision {
+    :join(pairs) => every at, pair in pairs {
+      @pairing.can_join(pair) and every earlier in 0..at {
+        pairs[earlier].first != pair.first and pairs[earlier].second != pair.second
+      }
+    }
+    :split(pair) => @pairing.has(pair.row())
+    :shift(pair, shift) => @pairing.has(pair.row())
+      and shifts.can_stand_together([shift], @passes.box_count)
+      and every accepted in @shifts_on(pair.row()) { shifts.are_apart(accepted, shift) }
+    :settle(place, _) => @has(place)
+    :rule(row, _) => @pairing.has(row) and (row.first is none or row.second is none)
+    :reject_join(_) | :reject_shift(_, _) => true
+  }
+}
+
 pub fn Review.apply(edit self, decision: Decision) {
+  claim succeeds == (old self).fits(decision)
   claim if fails or decision is :reject_join(_) | :reject_shift(_, _) { identical(self, old self) }
 
   // Nothing is settled, kept, dropped, moved or paired except by a decision that says so.
@@ -159,8 +180,34 @@ pub fn Review.can_shift(self, row: Row, shift: Shift) -> Bool {
 pub fn Review.reading(self, place: Place, side: Side) -> Str? {
   require @has(place)
 
+  claim if place.row.sheet(side) is some(at) {
+    (every box, typed in @passes.sheets(side)[at] {
+      if @carries(place, side, box) { result == typed }
+    }) and (result is none or any box in 0..@passes.box_count { @carries(place, side, box) })
+  } else {
+    result is none
+  }
+
   sheet = @passes.sheets(side)[try place.row.sheet(side)]
   sheet[try shifts.source(@shifts_on(place.row), side, place.box)]
+}
+
+// Whether the accepted shifts put what this pass typed in `box` at this place.
+pub spec fn Review.carries(self, place: Place, side: Side, box: Int) -> Bool {
+  shifts.carries(@shifts_on(place.row), side, box, place.box)
+}
+
+// However many shifts are accepted, no typed value counts for two boxes, and no box has two values.
+pub proof fn no_value_is_used_twice(review: Review, a: Place, b: Place, side: Side) {
+  require a.row == b.row
+
+  claim every from_a: Size {
+    every from_b: Size {
+      if review.carries(a, side, from_a) and review.carries(b, side, from_b) {
+        (from_a == from_b) == (a.box == b.box)
+      }
+    }
+  }
 }
 
 pub fn Review.verified(self, place: Place) -> Str? {
@@ -188,20 +235,21 @@ pub fn Review.verified(self, place: Place) -> Str? {
   if first == second { first } else { none }
 }
 
-// A value that the supervisor never vouched for was typed by both clerks. It was in that very box,
-// unless an accepted shift has filled the box.
+// A value that the supervisor never vouched for was typed by both clerks, each in the one box that
+// the accepted shifts carry to this place. With no shifts, that's the place's own box.
 pub proof fn both_clerks_typed_it(review: Review, place: Place, side: Side) {
   require review.has(place)
   require not review.settled.has(place) and review.rulings.get(place.row) != :keep
 
   claim if review.verified(place) is some(value) {
-    place.row.sheet(side) is some(sheet)
-      and if review.shifts_on(place.row)
-          .any(shift => shift.side == side and shift.fills(place.box)) {
-            review.passes.sheets(side)[sheet].any(typed => typed == value)
-          } else {
-            review.passes.sheets(side)[sheet][place.box] == value
-          }
+    place.row.sheet(side) is some(sheet) and any box, typed in review.passes.sheets(side)[sheet] {
+      review.carries(place, side, box) and typed == value
+    }
+  }
+
+  claim if review.verified(place) is some(value) and place.row.sheet(side) is some(sheet) {
+    review.shifts_on(place.row).any(shift => shift.side == side and shift.fills(place.box))
+      or review.passes.sheets(side)[sheet][place.box] == value
   }
 }
 

@@ -30,8 +30,42 @@ pub fn Shift.clashes_with(self, other: Shift) -> Bool {
     and (@takes(other.from) or other.takes(@from) or @fills(other.to) or other.fills(@to))
 }
 
+// Every run stays on the sheet, and no two move the same value or fill the same box.
+pub spec fn can_stand_together(accepted: [Shift], box_count: Int) -> Bool {
+  every at, shift in accepted {
+    shift.count > 0
+      and shift.from != shift.to
+      and shift.from + shift.count <= box_count
+      and shift.to + shift.count <= box_count
+      and every earlier in 0..at { are_apart(accepted[earlier], shift) }
+  }
+}
+
+pub spec fn are_apart(a: Shift, b: Shift) -> Bool {
+  a.side != b.side
+    or ((a.from + a.count <= b.from or b.from + b.count <= a.from)
+      and (a.to + a.count <= b.to or b.to + b.count <= a.to))
+}
+
+// Whether what a pass typed in one box stands in the other. A value in a run goes as far as the run
+// does, and any other stays where it is, unless a run lands on it.
+pub spec fn carries(accepted: [Shift], side: Side, typed_in: Int, box: Int) -> Bool {
+  (any shift in accepted {
+    shift.side == side
+      and shift.from <= typed_in < shift.from + shift.count
+      and box - typed_in == shift.to - shift.from
+  })
+    or (typed_in == box and every shift in accepted {
+      shift.side != side
+        or not (shift.from <= box < shift.from + shift.count
+          or shift.to <= box < shift.to + shift.count)
+    })
+}
+
 // Returns the box in which a pass typed what now stands in `box`, or none if a shift left it empty.
 pub fn source(accepted: [Shift], side: Side, box: Size) -> Size? {
+  claim if result is some(typed_in) { carries(accepted, side, typed_in, box) }
+
   if accepted.first_where(shift => shift.side == side and shift.fills(box)) is some(shift) {
     return box - shift.to + shift.from
   }
