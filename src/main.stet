@@ -88,17 +88,46 @@ fn compare(opened: Batch) -> u8 {
   exit_code(ending)
 }
 
-fn print_report(opened: Batch, report: fn(Form, Review) -> Text) -> u8 {
+// Returns the review as the supervisor left it.
+fn read_review(opened: Batch) -> Review {
+  claim before History.replay(history, passes) {
+    (last Batch.passes returned finished and passes == finished)
+      and last Batch.history returned saved
+      and if saved is some(decided) { history == decided } else { history.decisions.is_empty() }
+  }
+
+  claim if succeeds {
+    last History.replay returned review and identical(result, review)
+  }
+
   passes = opened.passes()
   history = opened.history(Fingerprint.new(passes))
     else History { in_place: Advice.new(passes).plan.in_place }
-  review = history.replay(passes)
+  history.replay(passes)
+}
+
+fn print_report(opened: Batch, report: fn(Form, Review) -> Text) -> u8 {
+  review = read_review(opened)
   io.write_stdout(report(opened.form, review))
   if review.waiting_count() == 0 { return 0 }
   io.report(incomplete, "twice: this leaves out sheets that the supervisor hasn't settled yet")
 }
 
 fn run(command: Command) -> u8 {
+  // A report prints its own CSV of the saved review and nothing else, and its exit code says
+  // whether any sheet is still waiting.
+  claim if succeeds and command is :records(_) | :tally(_) {
+    last batch.open returned opened
+      and last read_review returned review
+      and result == (if review.waiting_count() == 0 { 0 } else { 3 })
+      and io.printed()
+        == if command is :records(_) {
+          reports.records_csv(opened.form, review).bytes
+        } else {
+          reports.tally_csv(opened.form, review).bytes
+        }
+  }
+
   match command {
     :new(folder, names) => {
       batch.create(folder.path(), Form.new(names))

@@ -284,7 +284,23 @@ pub fn Review.has_record(self, row: Row) -> Bool {
 
 // How many sheets or pairs of sheets are neither a record nor dropped.
 pub fn Review.waiting_count(self) -> Size {
+  // No sheet goes missing: each piece of paper is a record, was dropped, or is counted here.
+  claim if @records() returns records {
+    result + records.size + @pairing.rows().count(row => @rulings.get(row) == :drop)
+      == @pairing.rows().size
+  }
+
+  proof each_row_has_one_fate(self, @pairing.rows())
   @pairing.rows().count(row => not @has_record(row) and not @is_dropped(row))
+}
+
+proof fn each_row_has_one_fate(review: Review, rows: [Row]) {
+  claim rows.count(row => not review.has_record(row) and not review.is_dropped(row))
+      + rows.count(row => review.has_record(row))
+      + rows.count(row => review.rulings.get(row) == :drop)
+    == rows.size
+
+  if rows.size > 0 { each_row_has_one_fate(review, rows[..rows.size - 1]) }
 }
 
 spec fn Review.is_record(self, record: Record) -> Bool {
