@@ -26,6 +26,9 @@ pub type Comparison {
   pub shows_as_typed: Bool = false,
   pub is_unsaved: Bool = false,
 }
+  // What's on the screen is what the saved history would give back.
+  claim @history.leads_to(@review)
+
   // Finding, listing and looking at suggestions changes nothing.
   claim every method except [decide, settle, undo] {
     identical(@review, old @review) and identical(@history, old @history)
@@ -34,6 +37,8 @@ pub type Comparison {
 // `saved` is none for a batch that hasn't been reviewed yet.
 pub fn Comparison.new(take form: Form, take passes: Passes, take saved: History?) -> Comparison {
   claim if succeeds and old saved is none { review.is_as_typed(result.review) }
+  claim if succeeds and old saved is some(decided) { result.history == decided }
+  claim if succeeds { identical(result.review.passes, old passes) }
 
   advice = Advice.new(passes)
   history = saved else History { in_place: advice.plan.in_place }
@@ -69,6 +74,8 @@ pub fn Comparison.list_all(edit self, lists_all: Bool) {
 
 // The page offers only decisions that fit the selected finding.
 pub fn Comparison.decide(edit self, take decision: Decision) {
+  claim @has_decided(old self, old decision)
+
   @review.apply(decision) catch _ { panic("the page offered a decision that doesn't fit") }
   row = subject(decision)
   @history.decisions.push(decision)
@@ -76,8 +83,19 @@ pub fn Comparison.decide(edit self, take decision: Decision) {
   @refresh(row)
 }
 
+// Whether just this decision has been made since `before`, and is waiting to be saved.
+pub spec fn Comparison.has_decided(self, before: Comparison, decision: Decision) -> Bool {
+  identical(history.applied(before.review, decision), some(@review))
+    and identical(@review.passes, before.review.passes)
+    and @history.in_place == before.history.in_place
+    and @history.decisions == before.history.decisions + [decision]
+    and @is_unsaved
+}
+
 // Settles the selected box of this row, and goes on down the sheet.
 pub fn Comparison.settle(edit self, row: Row, take value: Text) {
+  claim @has_decided(old self, :settle(Place { row, box: old @box }, old value))
+
   box = @box
   @decide(:settle(Place { row, box }, value))
   if @current()?.row() == row {
@@ -100,11 +118,38 @@ pub fn Comparison.possible_pairs(self, row: Row) -> List<Pair> {
 }
 
 pub fn Comparison.undo(edit self) {
+  claim @has_undone(old self)
+
   undone = @history.decisions.pop() else return
   @review = @history.replay(@review.passes) catch _ { panic("these decisions fitted before") }
   @is_unsaved = true
   @refresh(subject(undone))
   if undone is :settle(place, _) { @box = place.box }
+}
+
+// Whether the latest decision, if there was one, has been forgotten since `before`.
+pub spec fn Comparison.has_undone(self, before: Comparison) -> Bool {
+  made = before.history.decisions
+  identical(@review.passes, before.review.passes)
+    and @history.in_place == before.history.in_place
+    and @history.decisions == made[..max(made.size - 1, 0)]
+    and (made.is_empty() or @is_unsaved)
+}
+
+// Undoing gives back the review from before the decision, whatever was looked at in between, and
+// whatever was decided and undone, in this session or a later one.
+pub proof fn undo_gives_back(
+  before: Comparison,
+  decision: Decision,
+  decided: Comparison,
+  later: Comparison,
+  undone: Comparison,
+) {
+  require decided.has_decided(before, decision)
+  require later.history == decided.history and identical(later.review.passes, decided.review.passes)
+  require undone.has_undone(later)
+
+  claim identical(undone.review, before.review) and undone.history == before.history
 }
 
 fn subject(decision: Decision) -> Row? {
@@ -118,6 +163,8 @@ fn subject(decision: Decision) -> Row? {
 
 // Selects the finding about `wanted`, or if that's gone, the one that has taken its place.
 fn Comparison.refresh(edit self, wanted: Row?) {
+  claim @is_unsaved == old @is_unsaved
+
   all = @advice.findings(@review, @history.decisions)
   @open_count = all.count(finding => finding.is_open())
   @record_count = all.count(finding => finding is :verified(_))

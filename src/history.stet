@@ -15,7 +15,36 @@ pub fn History.replay(self, take passes: Passes) -> Review {
   // Until the supervisor decides something, nothing is realigned or settled.
   claim if succeeds and @decisions.is_empty() { review.is_as_typed(result) }
 
+  claim if succeeds { @leads_to(result) }
+
   var replayed = Review.new(passes, @in_place)
-  for decision in @decisions { replayed.apply(decision) }
+  for at, decision in @decisions {
+    invariant identical(outcome(old passes, @in_place, @decisions[..at]), some(replayed))
+
+    replayed.apply(decision)
+  }
+
   replayed
+}
+
+// Whether this is the review that these decisions make of its passes.
+pub spec fn History.leads_to(self, reached: Review) -> Bool {
+  identical(outcome(reached.passes, @in_place, @decisions), some(reached))
+}
+
+// It's none if one of the decisions doesn't fit.
+pub spec fn outcome(passes: Passes, in_place: [Size], decisions: [Decision]) -> Review? {
+  last = decisions.last() else return begun(passes, in_place)
+  applied(try outcome(passes, in_place, decisions[..decisions.size - 1]), last)
+}
+
+// Claims can't call what edits its argument, so these two stand for the steps of a replay.
+fn begun(passes: Passes, in_place: [Size]) -> Review? {
+  Review.new(passes, in_place) catch _ { return none }
+}
+
+pub fn applied(before: Review, decision: Decision) -> Review? {
+  var after = copy before
+  after.apply(decision) catch _ { return none }
+  after
 }
