@@ -49,8 +49,12 @@ pub fn Comparison.new(take form: Form, take passes: Passes, take saved: History?
 
 // Returns the selected finding as it's shown, or none if the list is empty.
 pub fn Comparison.current(self) -> Finding? {
-  finding = try @findings.get(@selected)
-  if @is_flipped and finding is :shift(pair, shift) {
+  if @selected < @findings.size { @shown(@selected) } else { none }
+}
+
+pub fn Comparison.shown(self, position: Size) -> Finding {
+  finding = @findings[position]
+  if @is_flipped and position == @selected and finding is :shift(pair, shift) {
     :shift(pair, shift.other_way())
   } else {
     finding

@@ -129,7 +129,7 @@ fn finding_list(edit comparison: Comparison) {
     takes_focus: false,
     height: :percent(28),
     (row, column) => {
-      finding = comparison.findings[row]
+      finding = comparison.shown(row)
       text = match column {
         0 => wording.sheet_numbers(finding, :first)
         1 => wording.sheet_numbers(finding, :second)

@@ -86,6 +86,18 @@ test "a shift can be taken the other way, or rejected" {
   expect desk.press("uun").contains("3 boxes to settle")
 }
 
+test "a second shift marks the values that it would move, and not those that the first put there" {
+  var desk = Desk.of("A,B,C,D,E,F,G", "a,b,c,d,e,f,g", ",a,b,c,,d,e")
+  expect desk.press("oyo").contains("C b b b > D ↓ d c c E ↓ e (blank) ? F f d d G g e e")
+  expect desk.press("y").contains("D c c c E (not typed) (blank) ? F d d d G e e e")
+}
+
+test "a shift that's turned round is described the same way in the list" {
+  var desk = Desk.new("{ann} ,Bo,57 {cy}")
+  screen = desk.press("o")
+  expect screen.contains("2 2 2 values 1 box too high") and not screen.contains("too low")
+}
+
 const rating_fields = "Id,Q1,Q2,Q3,Q4,Q5,Q6"
 const ratings = "101,3,4,2,5,1,3 102,4,1,5,2,3,4 103,2,5,3,1,4,2 104,5,2,4,3,5,1"
 

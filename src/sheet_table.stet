@@ -37,15 +37,7 @@ pub fn show(edit comparison: Comparison, finding: Finding) {
   review = comparison.review
   box = ui.list("boxes", fields.size, comparison.box, takes_focus: false, at => {
     place = Place { row, box: at }
-    values = Side.all.map(
-      side => value(
-        review,
-        place,
-        side,
-        if comparison.shows_as_typed { [] } else { review.shifts_on(row) },
-      )
-    )
-
+    values = Side.all.map(side => cell(comparison, finding, place, side))
     ui.row(gap: 1, () => {
       ui.label("{if at == comparison.box { ">" } else { " " }} {fields[at]}", width: label_width)
       for side in Side.all {
@@ -70,6 +62,19 @@ pub fn show(edit comparison: Comparison, finding: Finding) {
 
 fn column_title(row: Row, side: Side) -> Text {
   if row.sheet(side) is some(sheet) { "{side.title} #{sheet + 1}" } else { "{side.title}: none" }
+}
+
+// What one pass's column shows. A run that's marked for moving is shown as it was typed, since
+// those are the values that would move, even if an earlier shift has landed on their boxes.
+fn cell(comparison: Comparison, finding: Finding, place: Place, side: Side) -> Text? {
+  is_marked = finding is :shift(_, shift) and shift.side == side and shift.takes(place.box)
+  review = comparison.review
+  value(
+    review,
+    place,
+    side,
+    if comparison.shows_as_typed or is_marked { [] } else { review.shifts_on(place.row) },
+  )
 }
 
 // What a pass has in a box after these shifts. Its sheets needn't be paired yet.
