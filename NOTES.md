@@ -28,6 +28,7 @@
 - A shift is looked for up to three boxes either way. README.md says how blanks choose the sheet that's suggested for moving. Where they don't, it's the one whose values look less like what those boxes usually hold, and in a tie it's the second pass's.
 - A box that a shift empties has to be settled, even if the other pass left it blank.
 - Rejecting a realignment leaves its sheets without partners, to be paired by hand, kept or dropped.
+- A sheet that was kept or dropped stays so while it's suggested for a partner. A pair isn't suggested once neither of its sheets is waiting.
 - A lone sheet that equals another in its pass is headed "Typed twice", and the earliest such sheet is named.
 - Any other lone sheet that has more than three boxes filled, and differs from a sheet of its pass in just one box, is headed "Missed, or typed twice?". The earliest such sheet is named, with the field and both values.
 - The supervisor may overrule a value that both clerks agree on. What's settled for one pair of sheets doesn't apply if they get other partners.

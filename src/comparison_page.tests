@@ -196,6 +196,15 @@ test "sheets can be split and paired by hand" {
   expect desk.records() == "{bo} {cy}"
 }
 
+test "a kept sheet is counted as a record, even if it's then suggested for a partner" {
+  var desk = Desk.of("Name,Age,Town", "{ann} {bo}", bo)
+  screen = desk.press("p\r{right}ks")
+  expect screen.contains("1 record verified, 2 to do")
+    and screen.contains("2 1 1 sheet out of step")
+  expect desk.records() == bo
+  expect desk.press("\t").contains("2 1 1 sheet out of step 2 - Verified")
+}
+
 test "a sheet can't be paired with one that has a partner" {
   var desk = Desk.new("{ann} {bo}")
   expect desk.press("p\r").contains("Every sheet there has a partner")

@@ -3,7 +3,7 @@
 import ./habits { Habits }
 import ./matching
 import ./pairing { Pair, Row }
-import ./passes { Passes }
+import ./passes { Passes, Side }
 import ./realignments { Plan, Realignment }
 import ./review { Decision, Review }
 import ./shifts { Shift }
@@ -69,7 +69,8 @@ pub fn Advice.findings(self, review: Review, decisions: [Decision]) -> List<Find
   var found = List<Finding>()
   for row in review.pairing.rows() {
     if leaders.get(row) is some(leader) { found.push(leader) }
-    if not covered.has(row) { found.push(@about(review, row, answered)) }
+    finding = @about(review, row, answered)
+    if not (finding.is_open() and covered.has(row)) { found.push(finding) }
   }
 
   found
@@ -77,8 +78,12 @@ pub fn Advice.findings(self, review: Review, decisions: [Decision]) -> List<Find
 
 // Pairing one of its sheets by hand doesn't spoil the suggestion for the others.
 fn what_is_left(planned: Realignment, review: Review, answered: Answered) -> Realignment? {
-  pairs =
-    planned.pairs.filter(pair => review.pairing.can_join(pair) and not answered.pairs.has(pair))
+  pairs = planned.pairs.filter(pair => {
+    review.pairing.can_join(pair)
+      and not answered.pairs.has(pair)
+      and Side.all.any(side => review.is_waiting(Row.lone(side, pair.sheet(side))))
+  })
+
   if pairs.is_empty() { return none }
   is_half_a_swap = planned.cause is :swapped and pairs.size == 1
   Realignment { cause: if is_half_a_swap { :moved } else { planned.cause }, pairs }

@@ -1,6 +1,7 @@
 import random
 import ./history { History }
 import ./passes { Sheet, Side }
+import ./review { Ruling }
 import ./samples { pair, passes_of }
 
 fn open_after(first: Str, second: Str, take decisions: List<Decision>) -> List<Finding> {
@@ -34,6 +35,14 @@ test "a suggestion outlasts the pairing by hand of one of its sheets" {
 test "a pair that was split isn't suggested again" {
   decisions: List<Decision> = [:join([pair(1, 0)]), :split(pair(1, 0))]
   expect open_after("Ann,42 Bo,57", "Bo,57", decisions).all(finding => finding is :lone(_))
+}
+
+test "a pair isn't suggested once both of its sheets are kept or dropped" {
+  ruling = each(Ruling.all)
+  (first, second) = (Row.lone(:first, 1), Row.lone(:second, 0))
+  one: List<Decision> = [:rule(Row.lone(:first, 0), :keep), :rule(first, ruling)]
+  expect open_after("Ann,42 Bo,57", "Bo,57", one) is [:realign(_)]
+  expect open_after("Ann,42 Bo,57", "Bo,57", one + [:rule(second, :keep)]) == []
 }
 
 test "a shifted run is a single finding until that's answered" {

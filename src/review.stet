@@ -282,7 +282,9 @@ pub fn Review.has_record(self, row: Row) -> Bool {
   @pairing.has(row) and not @is_dropped(row) and @is_verified(row)
 }
 
-// How many sheets or pairs of sheets are neither a record nor dropped.
+// Whether a sheet or a pair of sheets is neither a record nor dropped.
+pub fn Review.is_waiting(self, row: Row) -> Bool { not @has_record(row) and not @is_dropped(row) }
+
 pub fn Review.waiting_count(self) -> Size {
   // No sheet goes missing: each piece of paper is a record, was dropped, or is counted here.
   claim if @records() returns records {
@@ -291,11 +293,11 @@ pub fn Review.waiting_count(self) -> Size {
   }
 
   proof each_row_has_one_fate(self, @pairing.rows())
-  @pairing.rows().count(row => not @has_record(row) and not @is_dropped(row))
+  @pairing.rows().count(row => @is_waiting(row))
 }
 
 proof fn each_row_has_one_fate(review: Review, rows: [Row]) {
-  claim rows.count(row => not review.has_record(row) and not review.is_dropped(row))
+  claim rows.count(row => review.is_waiting(row))
       + rows.count(row => review.has_record(row))
       + rows.count(row => review.rulings.get(row) == :drop)
     == rows.size
