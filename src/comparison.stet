@@ -29,6 +29,9 @@ pub type Comparison {
   // What's on the screen is what the saved history would give back.
   claim @history.leads_to(@review)
 
+  claim @advice.is_about(@review.passes)
+  claim every finding in @findings { finding.is_true_of(@review) }
+
   // Finding, listing and looking at suggestions changes nothing.
   claim every method except [decide, settle, undo] {
     identical(@review, old @review) and identical(@history, old @history)
@@ -83,6 +86,7 @@ pub fn Comparison.decide(edit self, take decision: Decision) {
   @review.apply(decision) catch _ { panic("the page offered a decision that doesn't fit") }
   row = subject(decision)
   @history.decisions.push(decision)
+  @findings.clear()
   @is_unsaved = true
   @refresh(row)
 }
@@ -126,6 +130,7 @@ pub fn Comparison.undo(edit self) {
 
   undone = @history.decisions.pop() else return
   @review = @history.replay(@review.passes) catch _ { panic("these decisions fitted before") }
+  @findings.clear()
   @is_unsaved = true
   @refresh(subject(undone))
   if undone is :settle(place, _) { @box = place.box }

@@ -28,10 +28,30 @@ pub fn Finding.row(self) -> Row {
   }
 }
 
+// Whether what the finding says is so. A shift can be accepted either way round, and is suggested
+// the way that the blanks choose.
+pub spec fn Finding.is_true_of(self, review: Review) -> Bool {
+  match self {
+    :realign(realignment) => every pair in realignment.pairs { review.pairing.can_join(pair) }
+    :shift(pair, shift) => review.is_waiting(pair.row())
+      and review.can_shift(pair.row(), shift)
+      and review.can_shift(pair.row(), shift.other_way())
+      and habits.follows_the_blanks(review.passes, pair, shift)
+    :differences(pair, _) => review.pairing.has(pair.row()) and review.is_waiting(pair.row())
+    :lone(row) => review.pairing.has(row) and row.pair() is none and review.is_waiting(row)
+    :verified(row) => review.has_record(row)
+    :dropped(row) => review.pairing.has(row) and review.is_dropped(row)
+  }
+}
+
 // What can be worked out once, from the passes alone.
 pub type Advice { pub readonly plan: Plan, habits: Habits }
 
+pub spec fn Advice.is_about(self, passes: Passes) -> Bool { @habits.knows_the_blanks(passes) }
+
 pub fn Advice.new(passes: Passes) -> Advice {
+  claim result.is_about(passes)
+
   Advice { plan: realignments.plan(matching.pairs(passes)), habits: Habits.new(passes) }
 }
 
@@ -56,9 +76,15 @@ fn Answered.new(decisions: [Decision]) -> Answered {
 
 // `decisions` are the ones that led to this review.
 pub fn Advice.findings(self, review: Review, decisions: [Decision]) -> List<Finding> {
+  claim if @is_about(review.passes) {
+    every finding in result { finding.is_true_of(review) }
+  }
+
   answered = Answered.new(decisions)
   var leaders = Map<Row, Finding>(), covered = Set<Row>()
   for planned in @plan.realignments {
+    invariant every _, leader in leaders { leader.is_true_of(review) }
+
     realignment = what_is_left(planned, review, answered) else continue
     leaders[Row.lone(:first, realignment.pairs[0].first)] = :realign(realignment)
     for pair in realignment.pairs {
@@ -68,6 +94,10 @@ pub fn Advice.findings(self, review: Review, decisions: [Decision]) -> List<Find
 
   var found = List<Finding>()
   for row in review.pairing.rows() {
+    invariant if @is_about(review.passes) {
+      every finding in found { finding.is_true_of(review) }
+    }
+
     if leaders.get(row) is some(leader) { found.push(leader) }
     finding = @about(review, row, answered)
     if not (finding.is_open() and covered.has(row)) { found.push(finding) }
@@ -90,6 +120,13 @@ fn what_is_left(planned: Realignment, review: Review, answered: Answered) -> Rea
 }
 
 fn Advice.about(self, review: Review, row: Row, answered: Answered) -> Finding {
+  require review.pairing.has(row)
+
+  claim result is not :realign(_) and result.row() == row
+  claim result.is_open() == review.is_waiting(row)
+    and (result is :verified(_)) == review.has_record(row)
+  claim if @is_about(review.passes) { result.is_true_of(review) }
+
   if review.is_dropped(row) { return :dropped(row) }
   if review.is_verified(row) { return :verified(row) }
   pair = row.pair() else return :lone(row)

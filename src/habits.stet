@@ -51,6 +51,12 @@ fn shape(value: Str) -> Text {
 // Returns the shift or its other way, whichever moves the sheet with more telling blanks. In a tie,
 // it's the one that moves the values that look more out of place.
 pub fn Habits.likelier(self, passes: Passes, pair: Pair, shift: Shift) -> Shift {
+  require pair.first < passes.first.size and pair.second < passes.second.size
+  require shift.fits(passes.box_count)
+
+  claim result == shift or result == shift.other_way()
+  claim if @knows_the_blanks(passes) { follows_the_blanks(passes, pair, result) }
+
   other = shift.other_way()
   lead = @telling_blanks(passes, pair, shift) - @telling_blanks(passes, pair, other)
   if lead != 0 {
@@ -66,7 +72,7 @@ fn Habits.telling_blanks(self, passes: Passes, pair: Pair, shift: Shift) -> Size
   require pair.first < passes.first.size and pair.second < passes.second.size
   require shift.fits(passes.box_count)
 
-  claim if @knows_the_blanks(passes) { (result > 0) == has_gap(passes, pair, shift, shift.side) }
+  claim if @knows_the_blanks(passes) { result == gap_count(passes, pair, shift, shift.side) }
 
   sheet = passes.sheets(shift.side)[pair.sheet(shift.side)]
   var count = 0
@@ -88,18 +94,53 @@ fn Habits.fit(self, passes: Passes, pair: Pair, shift: Shift) -> Int {
   total
 }
 
+// The sheet that this shift moves has at least as many telling blanks as its partner.
+pub spec fn follows_the_blanks(passes: Passes, pair: Pair, shift: Shift) -> Bool {
+  pair.first < passes.first.size
+    and pair.second < passes.second.size
+    and shift.fits(passes.box_count)
+    and gap_count(passes, pair, shift, shift.side)
+      >= gap_count(passes, pair, shift, shift.side.other())
+}
+
 // Where just one sheet has a blank among a run's boxes, in a box that's usually filled, that sheet
 // is the one suggested for moving, whichever pass it's in.
-pub proof fn a_gap_decides(passes: Passes, pair: Pair, shift: Shift, side: Side) {
+pub proof fn a_gap_decides(passes: Passes, pair: Pair, suggested: Shift, side: Side) {
+  require follows_the_blanks(passes, pair, suggested)
+  require has_gap(passes, pair, suggested, side)
+    and not has_gap(passes, pair, suggested, side.other())
+
+  claim suggested.side == side
+
+  gaps_are_counted(passes, pair, suggested, side)
+  gaps_are_counted(passes, pair, suggested, side.other())
+}
+
+proof fn gaps_are_counted(passes: Passes, pair: Pair, shift: Shift, side: Side) {
   require pair.first < passes.first.size and pair.second < passes.second.size
   require shift.fits(passes.box_count)
-  require has_gap(passes, pair, shift, side) and not has_gap(passes, pair, shift, side.other())
 
-  claim if Habits.new(passes) returns habits {
-    if habits.likelier(passes, pair, shift) returns suggested {
-      suggested == if shift.side == side { shift } else { shift.other_way() }
+  claim has_gap(passes, pair, shift, side) == (gap_count(passes, pair, shift, side) > 0)
+
+  (start, end) = (min(shift.from, shift.to), max(shift.from, shift.to) + shift.count)
+  sheet = passes.sheets(side)[pair.sheet(side)]
+  prove every box in start..end {
+    if sheet[box].is_empty() and is_usually_filled(passes, box) {
+      gap_count(passes, pair, shift, side) > 0
     }
+  } by {
+    prove range_list(start, end)[box - start] == box
+    count_range(
+      range_list(start, end),
+      at => sheet[at].is_empty() and is_usually_filled(passes, at),
+    )
   }
+}
+
+spec fn gap_count(passes: Passes, pair: Pair, shift: Shift, side: Side) -> Int {
+  range_list(min(shift.from, shift.to), max(shift.from, shift.to) + shift.count).count(box => {
+    passes.sheets(side)[pair.sheet(side)][box].is_empty() and is_usually_filled(passes, box)
+  })
 }
 
 spec fn has_gap(passes: Passes, pair: Pair, shift: Shift, side: Side) -> Bool {
@@ -108,7 +149,7 @@ spec fn has_gap(passes: Passes, pair: Pair, shift: Shift, side: Side) -> Bool {
   }
 }
 
-spec fn Habits.knows_the_blanks(self, passes: Passes) -> Bool {
+pub spec fn Habits.knows_the_blanks(self, passes: Passes) -> Bool {
   @is_mostly_blank.size == passes.box_count
     and every box in 0..passes.box_count { @is_mostly_blank[box] != is_usually_filled(passes, box) }
 }
