@@ -31,11 +31,20 @@ pub type Comparison {
 
   claim @advice.is_about(@review.passes)
   claim every finding in @findings { finding.is_true_of(@review) }
+  claim is_counted(@review, @findings, @open_count, @record_count)
 
   // Finding, listing and looking at suggestions changes nothing.
   claim every method except [decide, settle, undo] {
     identical(@review, old @review) and identical(@history, old @history)
   }
+
+// The header's count of records is right, and the page says that all is done only if it is.
+spec fn is_counted(review: Review, found: [Finding], open_count: Int, record_count: Int) -> Bool {
+  record_count == review.pairing.rows().count(row => review.has_record(row))
+    and if open_count == 0 or found.is_empty() {
+      every row in review.pairing.rows() { not review.is_waiting(row) }
+    }
+}
 
 // `saved` is none for a batch that hasn't been reviewed yet.
 pub fn Comparison.new(take form: Form, take passes: Passes, take saved: History?) -> Comparison {
@@ -45,8 +54,19 @@ pub fn Comparison.new(take form: Form, take passes: Passes, take saved: History?
 
   advice = Advice.new(passes)
   history = saved else History { in_place: advice.plan.in_place }
-  var comparison = Comparison { form, review: history.replay(passes), advice, history }
-  comparison.refresh(none)
+  replayed = history.replay(passes)
+  (found, open_count, record_count) = listing(advice, replayed, history, false)
+  var comparison = Comparison {
+    form,
+    advice,
+    history,
+    review: replayed,
+    findings: found,
+    open_count,
+    record_count,
+  }
+
+  comparison.select(0)
   comparison
 }
 
@@ -75,8 +95,10 @@ pub fn Comparison.select(edit self, position: Size) {
 }
 
 pub fn Comparison.list_all(edit self, lists_all: Bool) {
+  row = @current()?.row()
   @lists_all = lists_all
-  @refresh(@current()?.row())
+  (@findings, @open_count, @record_count) = listing(@advice, @review, @history, @lists_all)
+  @follow(row)
 }
 
 // The page offers only decisions that fit the selected finding.
@@ -86,9 +108,9 @@ pub fn Comparison.decide(edit self, take decision: Decision) {
   @review.apply(decision) catch _ { panic("the page offered a decision that doesn't fit") }
   row = subject(decision)
   @history.decisions.push(decision)
-  @findings.clear()
   @is_unsaved = true
-  @refresh(row)
+  (@findings, @open_count, @record_count) = listing(@advice, @review, @history, @lists_all)
+  @follow(row)
 }
 
 // Whether just this decision has been made since `before`, and is waiting to be saved.
@@ -130,9 +152,9 @@ pub fn Comparison.undo(edit self) {
 
   undone = @history.decisions.pop() else return
   @review = @history.replay(@review.passes) catch _ { panic("these decisions fitted before") }
-  @findings.clear()
   @is_unsaved = true
-  @refresh(subject(undone))
+  (@findings, @open_count, @record_count) = listing(@advice, @review, @history, @lists_all)
+  @follow(subject(undone))
   if undone is :settle(place, _) { @box = place.box }
 }
 
@@ -170,14 +192,28 @@ fn subject(decision: Decision) -> Row? {
   }
 }
 
-// Selects the finding about `wanted`, or if that's gone, the one that has taken its place.
-fn Comparison.refresh(edit self, wanted: Row?) {
-  claim @is_unsaved == old @is_unsaved
+// Returns the findings to list, how many are open, and how many records there are.
+fn listing(
+  advice: Advice,
+  review: Review,
+  history: History,
+  lists_all: Bool,
+) -> (List<Finding>, Size, Size) {
+  claim if advice.is_about(review.passes) {
+    every finding in result.0 { finding.is_true_of(review) }
+  }
 
-  all = @advice.findings(@review, @history.decisions)
-  @open_count = all.count(finding => finding.is_open())
-  @record_count = all.count(finding => finding is :verified(_))
-  @findings = if @lists_all { all } else { all.filter(finding => finding.is_open()) }
+  claim is_counted(review, result.0, result.1, result.2)
+
+  all = advice.findings(review, history.decisions)
+  open_count = all.count(finding => finding.is_open())
+  record_count = all.count(finding => finding is :verified(_))
+  (if lists_all { all } else { all.filter(finding => finding.is_open()) }, open_count, record_count)
+}
+
+// Selects the finding about `wanted`, or if that's gone, the one that has taken its place.
+fn Comparison.follow(edit self, wanted: Row?) {
+  claim @is_unsaved == old @is_unsaved
 
   found = @findings.find_where(finding => wanted is some(row) and finding.row().shares_sheet(row))
   @select(found else min(@selected, max(@findings.size - 1, 0)))

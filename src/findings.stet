@@ -80,10 +80,24 @@ pub fn Advice.findings(self, review: Review, decisions: [Decision]) -> List<Find
     every finding in result { finding.is_true_of(review) }
   }
 
+  claim result.count(finding => finding is :verified(_))
+    == review.pairing.rows().count(row => review.has_record(row))
+
+  // A suggestion may stand in for a sheet that's waiting, but can't make it seem that all is done.
+  claim result.any(finding => finding.is_open())
+    or every row in review.pairing.rows() { not review.is_waiting(row) }
+
   answered = Answered.new(decisions)
   var leaders = Map<Row, Finding>(), covered = Set<Row>()
   for planned in @plan.realignments {
-    invariant every _, leader in leaders { leader.is_true_of(review) }
+    invariant every row, leader in leaders {
+      leader is :realign(_)
+        and leader.is_true_of(review)
+        and row.first is not none
+        and review.pairing.has(row)
+    }
+
+    invariant covered.is_empty() or not leaders.is_empty()
 
     realignment = what_is_left(planned, review, answered) else continue
     leaders[Row.lone(:first, realignment.pairs[0].first)] = :realign(realignment)
@@ -93,7 +107,14 @@ pub fn Advice.findings(self, review: Review, decisions: [Decision]) -> List<Find
   }
 
   var found = List<Finding>()
-  for row in review.pairing.rows() {
+  rows = review.pairing.rows()
+  for at, row in rows {
+    invariant found.count(finding => finding is :verified(_))
+      == rows[..at].count(done => review.has_record(done))
+    invariant found.any(finding => finding.is_open()) or every done in rows[..at] {
+      not leaders.has(done) and (covered.has(done) or not review.is_waiting(done))
+    }
+
     invariant if @is_about(review.passes) {
       every finding in found { finding.is_true_of(review) }
     }
@@ -103,6 +124,7 @@ pub fn Advice.findings(self, review: Review, decisions: [Decision]) -> List<Find
     if not (finding.is_open() and covered.has(row)) { found.push(finding) }
   }
 
+  prove every row, _ in leaders { rows.has(row) }
   found
 }
 

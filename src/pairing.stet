@@ -97,6 +97,10 @@ pub fn Pairing.split(edit self, pair: Pair) {
 // one that was typed before it.
 pub fn Pairing.rows(self) -> List<Row> {
   claim every row in result { @has(row) }
+  claim every row: Row {
+    if @has(row) { result.has(row) }
+  }
+
   claim every sheet in 0..@of_first.size { result.count(row => row.first == some(sheet)) == 1 }
   claim every sheet in 0..@of_second.size { result.count(row => row.second == some(sheet)) == 1 }
 
