@@ -102,11 +102,28 @@ fn findings(edit page: Page) {
   }
 
   finding_list(edit page.comparison)
-  finding = page.comparison.current() else panic("the list isn't empty")
-  ui.panel(headline(page.comparison, finding), height: :fill, padding: (1, 0), () => {
-    ui.text(wording.explanation(finding, page.comparison.form, page.comparison.review.passes))
+  finding_panel(edit page.comparison)
+}
+
+fn finding_panel(edit comparison: Comparison) {
+  // The heading, the advice and the boxes are all about the finding that the keys act on.
+  claim before ui.panel(title: title) {
+    (old comparison).current() is some(finding)
+      and title == wording.headline(finding, old comparison.form, old comparison.review.passes)
+  }
+
+  claim before ui.text(advice) {
+    (old comparison).current() is some(finding)
+      and advice == wording.explanation(finding, old comparison.form, old comparison.review.passes)
+  }
+
+  claim before sheet_table.show(_, finding) { (old comparison).current() == finding }
+
+  finding = comparison.current() else panic("the list isn't empty")
+  ui.panel(headline(comparison, finding), height: :fill, padding: (1, 0), () => {
+    ui.text(wording.explanation(finding, comparison.form, comparison.review.passes))
     ui.separator()
-    sheet_table.show(edit page.comparison, finding)
+    sheet_table.show(edit comparison, finding)
   })
 }
 

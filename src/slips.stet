@@ -6,6 +6,11 @@ const longest_slip = 2
 
 // Returns how many items the two have in common at the start, and how many more at the end.
 pub fn common_ends<T: Equal>(a: [T], b: [T]) -> (Size, Size) {
+  claim result.0 + result.1 <= min(a.size, b.size)
+  claim every at in 0..result.0 { a[at] == b[at] }
+  claim every at in a.size - result.1..a.size { a[at] == b[at - a.size + b.size] }
+  claim result.0 == min(a.size, b.size) or a[result.0] != b[result.0]
+
   shorter = min(a.size, b.size)
   var start: Size = 0, end: Size = 0
   while start < shorter and a[start] == b[start] { start += 1 }

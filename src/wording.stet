@@ -19,6 +19,8 @@ pub fn sheet_numbers(finding: Finding, side: Side) -> Text {
 }
 
 pub fn headline(finding: Finding, form: Form, passes: Passes) -> Text {
+  claim result.starts_with("Typed twice") == is_repeat(finding, passes)
+
   match finding {
     :realign(realignment) => {
       count = realignment.pairs.size.with_noun("sheet", "sheets")
@@ -47,6 +49,31 @@ pub fn headline(finding: Finding, form: Form, passes: Passes) -> Text {
 }
 
 pub fn explanation(finding: Finding, form: Form, passes: Passes) -> Text {
+  claim result.starts_with("This looks like a copy") == is_repeat(finding, passes)
+  claim if finding is :lone(row) and twin(passes, row) is some(sheet) {
+    result.starts_with("This looks like a copy of sheet {sheet + 1} in")
+  }
+
+  // The advice for any other lone sheet is only ever to check the paper.
+  claim if finding is :lone(row) and not is_repeat(finding, passes) {
+    if near_twin(passes, row) is some(near) {
+      result
+        == "Check the paper. This matches sheet {near.sheet + 1} in the same pass, "
+          + "but {form.fields[near.box]} is {quoted(near.there)} there and {quoted(near.here)} here."
+    } else {
+      not result.contains("copy") and not result.contains("Drop") and not result.contains("drop")
+    }
+  }
+
+  // The question names the pass whose values would move, and which way.
+  claim if finding is :shift(_, shift) {
+    mover = if shift.side is :first { "first" } else { "second" }
+    way = if shift.to < shift.from { "up" } else { "down" }
+    result.starts_with(
+      "The {mover} pass's marked values look {displacement(shift)}. Move them {way}?"
+    )
+  }
+
   match finding {
     :realign(realignment) => {
       first = sheet_numbers(finding, :first)
@@ -72,7 +99,17 @@ pub fn explanation(finding: Finding, form: Form, passes: Passes) -> Text {
   }
 }
 
+// Whether the finding is a lone sheet that equals another of its own pass in every box.
+pub spec fn is_repeat(finding: Finding, passes: Passes) -> Bool {
+  :lone(row) = finding else return false
+  sheets = if row.first is none { passes.second } else { passes.first }
+  lone = (row.first else row.second) else return false
+  lone < sheets.size and any at, other in sheets { at != lone and other == sheets[lone] }
+}
+
 fn cause(realignment: Realignment) -> Text {
+  claim result.size >= 4 and not result.starts_with("This")
+
   match realignment.cause {
     :swapped => "These two sheets changed places."
     :reversed => "One clerk typed these from the back of the stack."
@@ -87,6 +124,8 @@ fn cause(realignment: Realignment) -> Text {
 }
 
 fn displacement(shift: Shift) -> Text {
+  claim result.ends_with(if shift.to < shift.from { " too low" } else { " too high" })
+
   boxes = (shift.from - shift.to).abs().with_noun("box", "boxes")
   "{boxes} too {if shift.from > shift.to { "low" } else { "high" }}"
 }
@@ -120,6 +159,16 @@ data NearTwin { sheet: Size, box: Size, there: Text, here: Text }
 // Returns the earliest in the same pass. The lone sheet may be a repeat of it with a slip, or
 // someone else's with the same answers.
 fn near_twin(passes: Passes, row: Row) -> NearTwin? {
+  claim if result is some(near) {
+    sheets = passes.sheets(row.holder())
+    row.sheet(row.holder()) is some(lone)
+      and near.there == sheets[near.sheet][near.box]
+      and near.here == sheets[lone][near.box]
+      and every box, value in sheets[lone] {
+        (sheets[near.sheet][box] != value) == (box == near.box)
+      }
+  }
+
   sheets = passes.sheets(row.holder())
   lone = sheets[try row.sheet(row.holder())]
 
