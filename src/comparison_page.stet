@@ -3,12 +3,12 @@ import extra/term_ui as ui
 import extra/tui { Color, Style }
 import ./comparison { Comparison }
 import ./findings { Finding }
+import ./keys
 import ./pairing { Pair, Row }
 import ./passes { Side }
 import ./reports
 import ./review { Place }
 import ./sheet_table
-import ./shifts { Shift }
 import ./wording
 
 type Dialog = closed | typing(Text) | pairing(candidates: List<Pair>, selected: Size)
@@ -160,13 +160,31 @@ fn finding_list(edit comparison: Comparison) {
 }
 
 fn review_keys(edit page: Page) {
-  if page.comparison.current() is some(finding) {
-    finding_keys(edit page, finding)
-    movement_keys(edit page.comparison)
+  if pressed_key(page.comparison) is some(key) { page.press(key) }
+  if page.comparison.current() is not none { movement_keys(edit page.comparison) }
+}
+
+// Lists the keys that work here, and returns the one that was pressed.
+fn pressed_key(comparison: Comparison) -> Char? {
+  for key in keys.all {
+    offer = keys.offer(comparison, key) else continue
+    if ui.is_pressed(:char(key), help: offer.help) { return key }
   }
 
-  if not page.comparison.history.decisions.is_empty() and ui.is_pressed(:char('u'), help: "undo") {
-    page.comparison.undo()
+  none
+}
+
+fn Page.press(edit self, key: Char) {
+  offer = keys.offer(@comparison, key) else return
+  match take offer.action {
+    :decide(decision) => @comparison.decide(decision)
+    :settle(row, value) => @comparison.settle(row, value)
+    :undo => @comparison.undo()
+    :show_pair(position) => @comparison.shown_pair = position
+    :turn_round => @comparison.is_flipped = not @comparison.is_flipped
+    :show_as_typed(is_shown) => @comparison.shows_as_typed = is_shown
+    :ask_for_value => @dialog = :typing("")
+    :ask_for_partner(row) => @dialog = :pairing(@comparison.possible_pairs(row), 0)
   }
 }
 
@@ -179,75 +197,6 @@ fn movement_keys(edit comparison: Comparison) {
 
   if ui.is_pressed(:up) and box > 0 { comparison.box = box - 1 }
   if ui.is_pressed(:down) and box + 1 < comparison.form.fields.size { comparison.box = box + 1 }
-}
-
-fn finding_keys(edit page: Page, finding: Finding) {
-  match finding {
-    :realign(realignment) => realignment_keys(edit page.comparison, realignment.pairs)
-    :shift(pair, shift) => shift_keys(edit page.comparison, pair, shift)
-    :differences(_, _) | :lone(_) | :verified(_) => box_keys(edit page, finding.row())
-    :dropped(_) => {}
-  }
-
-  if finding is not :realign(_) { sheet_keys(edit page, finding) }
-
-  edit comparison = page.comparison
-  if not comparison.review.shifts_on(finding.row()).is_empty() {
-    help = if comparison.shows_as_typed { "show as moved" } else { "show as typed" }
-    if ui.is_pressed(:char('t'), help: help) {
-      comparison.shows_as_typed = not comparison.shows_as_typed
-    }
-  }
-}
-
-fn realignment_keys(edit comparison: Comparison, pairs: [Pair]) {
-  if ui.is_pressed(:char('y'), help: "accept") { comparison.decide(:join(pairs)) }
-  if ui.is_pressed(:char('n'), help: "reject") { comparison.decide(:reject_join(pairs)) }
-  if pairs.size > 1 and ui.is_pressed(:char(' '), help: "next pair") {
-    comparison.shown_pair = (comparison.shown_pair + 1) % pairs.size
-  }
-}
-
-fn shift_keys(edit comparison: Comparison, pair: Pair, shift: Shift) {
-  if ui.is_pressed(:char('y'), help: "accept") { comparison.decide(:shift(pair, shift)) }
-  if ui.is_pressed(:char('n'), help: "reject") { comparison.decide(:reject_shift(pair, shift)) }
-  if ui.is_pressed(:char('o'), help: "move the other pass") {
-    comparison.is_flipped = not comparison.is_flipped
-  }
-}
-
-fn sheet_keys(edit page: Page, finding: Finding) {
-  row = finding.row()
-  if row.pair() is some(pair) {
-    if ui.is_pressed(:char('s'), help: "split pair") { page.comparison.decide(:split(pair)) }
-    return
-  }
-
-  if finding is not :verified(_) and ui.is_pressed(:char('k'), help: "keep sheet") {
-    page.comparison.decide(:rule(row, :keep))
-  }
-
-  if finding is not :dropped(_) and ui.is_pressed(:char('d'), help: "drop sheet") {
-    page.comparison.decide(:rule(row, :drop))
-  }
-
-  if ui.is_pressed(:char('p'), help: "pair it") {
-    page.dialog = :pairing(page.comparison.possible_pairs(row), 0)
-  }
-}
-
-fn box_keys(edit page: Page, row: Row) {
-  place = Place { row, box: page.comparison.box }
-  for (key, side) in [('1', Side.first), ('2', Side.second)] {
-    // These keys choose a value as it's been moved, so they're off while that isn't what's shown.
-    if not page.comparison.shows_as_typed
-        and page.comparison.review.reading(place, side) is some(value)
-        and ui.is_pressed(:char(key), help: "use {side.name}") {
-      return page.comparison.settle(row, value)
-    }
-  }
-
-  if ui.is_pressed(:char('e'), help: "type it") { page.dialog = :typing("") }
 }
 
 fn dialog(edit page: Page) {

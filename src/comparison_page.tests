@@ -210,6 +210,22 @@ test "a sheet can't be paired with one that has a partner" {
   expect desk.press("p\r").contains("Every sheet there has a partner")
 }
 
+test "each kind of finding lists just the keys that work on it" {
+  (second, keys, listed) = each(
+    ("{bo} {ann} {cy}", "", "y accept n reject space next pair"),
+    ("{ann} ,Bo,57 {cy}", "", "y accept n reject o move the other pass s split pair"),
+    ("{ann} ,Bo,57 {cy}", "y", "1 use first e type it s split pair t show as typed u undo"),
+    ("{ann} ,Bo,57 {cy}", "yt", "e type it s split pair t show as moved u undo"),
+    ("{ann} {bo} Cy,91,Hull", "", "1 use first 2 use second e type it s split pair"),
+    ("{ann} {bo}", "", "1 use first e type it k keep sheet d drop sheet p pair it"),
+    ("{ann} {bo}", "k\t{right}{right}", "1 use first e type it d drop sheet p pair it u undo"),
+    ("{ann} {bo}", "d\t{right}{right}", "k keep sheet p pair it u undo"),
+    ("{ann} {bo}", "d", "u undo"),
+  )
+  var desk = Desk.new(second, (120, 24))
+  expect desk.press(keys).cut_text("╯ ").1 == "{listed} tab next view q quit"
+}
+
 test "Tab goes to every sheet, and then to the tally" {
   var desk = Desk.new("{ann} Bo,75,York {cy}")
   expect desk.press("1\t").contains("1 1 Verified 2 2 Verified 3 3 Verified")
