@@ -136,6 +136,12 @@ pub fn Comparison.settle(edit self, row: Row, take value: Text) {
 
 // Pairs this lone sheet with each lone one of the other pass, those with most in common first.
 pub fn Comparison.possible_pairs(self, row: Row) -> List<Pair> {
+  claim if @review.pairing.has(row) and row.pair() is none {
+    every pair in result {
+      pair.row().shares_sheet(row) and @review.pairing.can_join(pair)
+    }
+  }
+
   pairs = @review.pairing.rows().filter_map(other => {
     if other.pair() is not none { return none }
     Row { first: row.first else other.first, second: row.second else other.second }.pair()

@@ -7,7 +7,7 @@ import ./keys
 import ./pairing { Pair, Row }
 import ./passes { Side }
 import ./reports
-import ./review { Place }
+import ./review { Decision, Place }
 import ./sheet_table
 import ./wording
 
@@ -35,6 +35,14 @@ const finding_columns = [
 ]
 
 pub fn show(edit page: Page) {
+  // Only a key or a dialog decides anything.
+  claim if not (Page.press called or Comparison.decide called) {
+    identical(page.comparison.review, old page.comparison.review)
+      and page.comparison.history == old page.comparison.history
+  }
+
+  claim never uses Comparison.decide except [Page.press, value_dialog, pairing_dialog]
+
   // The keys come before the lists, which would otherwise take the arrows.
   if page.tab is not :tally { review_keys(edit page) }
   if ui.is_pressed(:tab, help: "next view") { page.next_tab() }
@@ -160,12 +168,24 @@ fn finding_list(edit comparison: Comparison) {
 }
 
 fn review_keys(edit page: Page) {
+  claim before Page.press(shown, key) {
+    identical(shown, old page) and last pressed_key returned some(pressed) and pressed == key
+  }
+
+  claim if pressed_key returned some(_) { Page.press.calls.size == 1 }
+
   if pressed_key(page.comparison) is some(key) { page.press(key) }
   if page.comparison.current() is not none { movement_keys(edit page.comparison) }
 }
 
 // Lists the keys that work here, and returns the one that was pressed.
 fn pressed_key(comparison: Comparison) -> Char? {
+  claim if result is some(key) {
+    last ui.is_pressed(pressed, _, _) returned true and pressed == :char(key)
+  }
+
+  claim if result is none { ui.is_pressed never returned true }
+
   for key in keys.all {
     offer = keys.offer(comparison, key) else continue
     if ui.is_pressed(:char(key), help: offer.help) { return key }
@@ -175,6 +195,26 @@ fn pressed_key(comparison: Comparison) -> Char? {
 }
 
 fn Page.press(edit self, key: Char) {
+  spec before = old @comparison
+  claim if shown_decision(before, key) is some(decision) {
+    @comparison.has_decided(before, decision)
+  } else if key == 'u' {
+    @comparison.has_undone(before)
+  } else {
+    identical(@comparison.review, before.review) and @comparison.history == before.history
+  }
+
+  claim if key == 'o' and before.current() is some(:shift(pair, shift)) {
+    @comparison.current() is some(:shift(same, turned))
+      and same == pair
+      and turned.side != shift.side
+      and (turned.from, turned.to, turned.count) == (shift.to, shift.from, shift.count)
+  }
+
+  claim if key is 't' | ' ' {
+    @comparison.current() == before.current() and @comparison.box == before.box
+  }
+
   offer = keys.offer(@comparison, key) else return
   match take offer.action {
     :decide(decision) => @comparison.decide(decision)
@@ -185,6 +225,39 @@ fn Page.press(edit self, key: Char) {
     :show_as_typed(is_shown) => @comparison.shows_as_typed = is_shown
     :ask_for_value => @dialog = :typing("")
     :ask_for_partner(row) => @dialog = :pairing(@comparison.possible_pairs(row), 0)
+  }
+}
+
+// The decision that a key stands for, going by the finding and the values that are on the page.
+spec fn shown_decision(comparison: Comparison, key: Char) -> Decision? {
+  finding = try comparison.current()
+  place = Place { row: finding.row(), box: comparison.box }
+  match (key, finding) {
+    ('y', :realign(realignment)) => :join(realignment.pairs)
+    ('n', :realign(realignment)) => :reject_join(realignment.pairs)
+    ('y', :shift(pair, shift)) => :shift(pair, shift)
+    ('n', :shift(pair, shift)) => :reject_shift(pair, shift)
+    ('1', :differences(_, _) | :lone(_) | :verified(_)) if not comparison.shows_as_typed => {
+      :settle(place, try sheet_table.cell(comparison, finding, place, :first))
+    }
+    ('2', :differences(_, _) | :lone(_) | :verified(_)) if not comparison.shows_as_typed => {
+      :settle(place, try sheet_table.cell(comparison, finding, place, :second))
+    }
+    ('s', :shift(pair, _) | :differences(pair, _)) => :split(pair)
+    ('s', :verified(row)) => :split(try row.pair())
+    ('k', :lone(row) | :dropped(row)) => :rule(row, :keep)
+    ('d', :lone(row) | :verified(row)) if row.pair() is none => :rule(row, :drop)
+    else => none
+  }
+}
+
+// No key stands for a decision that would be refused. That leaves out accepting a realignment,
+// since it's only tested that one names each sheet once.
+pub proof fn shown_decisions_fit(comparison: Comparison, key: Char) {
+  require comparison.box < comparison.review.passes.box_count
+
+  claim if shown_decision(comparison, key) is some(decision) {
+    decision is :join(_) or comparison.review.fits(decision)
   }
 }
 
@@ -200,6 +273,13 @@ fn movement_keys(edit comparison: Comparison) {
 }
 
 fn dialog(edit page: Page) {
+  // A typed value settles the selected box, and only at Enter.
+  claim before Comparison.settle(comparison, row, _) {
+    last ui.text_input returned true
+      and (old page.comparison).current()?.row() == row
+      and comparison.box == old page.comparison.box
+  }
+
   row = page.comparison.current()?.row() else return
   match page.dialog {
     :closed => {}
@@ -220,6 +300,10 @@ fn value_dialog(edit page: Page, row: Row, take value: Text) {
 }
 
 fn pairing_dialog(edit page: Page, row: Row, candidates: [Pair], selected: Size) {
+  claim before Comparison.decide(_, decision) {
+    ui.is_pressed(:enter) returned true and decision is :join([pair]) and candidates.has(pair)
+  }
+
   side = row.holder().other()
   sheets = page.comparison.review.passes.sheets(side)
   title = "Pair it with which sheet of the {side.name} pass?"

@@ -1,9 +1,11 @@
+import random
 import ./form { Form }
 import ./samples { passes_of, sheet }
 
 const up = "\x1b[A"
 const down = "\x1b[B"
 const right = "\x1b[C"
+const left = "\x1b[D"
 const escape = "\x1b"
 
 const ann = "Ann,42,Leeds"
@@ -252,4 +254,84 @@ test "any keys on any screen leave a history that rebuilds the same review" (
   expect comparison.history.replay(originals) == comparison.review
   expect comparison.record_count == comparison.review.records().size
   expect (comparison.open_count == 0) == (comparison.review.waiting_count() == 0)
+}
+
+// Returns the selected line's two values and what's beside them, each of which has to be one word.
+fn selected_cells(screen: Str) -> List<Text> {
+  line =
+    screen.replace("(not typed)", "(moved)").replace("↑ ", "").replace("↓ ", "").cut_text("> ").1
+  (line else panic("a box is selected")).words()
+    .map(word => if word == "(blank)" { "" } else { copy word })[1..4]
+}
+
+const explored_keys: List<Text> = [
+  "y",
+  "y",
+  "n",
+  "o",
+  "t",
+  "1",
+  "2",
+  "s",
+  "k",
+  "d",
+  "u",
+  "p\r",
+  up,
+  down,
+  right,
+  left,
+]
+
+test "a key decides what the screen shows, and undo retraces every review" (seed: u16) {
+  var rng = random.new(seed)
+  var desk = Desk.of(
+    "A,B,C,D,E,F,G",
+    "a,b,c,d,e,f,g h,i,j,k,l,m,n o,p,q,r,s,t,u",
+    ",a,b,c,,d,e o,p,q,r,s,t,x",
+  )
+  var earlier = List<review.Review>(), screen = desk.press("")
+  for _ in 0..40 {
+    key = explored_keys[rng.below(explored_keys.size)]
+    (before, shown) = (copy desk.page.comparison, copy screen)
+    screen = desk.press(key)
+    if desk.page.dialog is not :closed { screen = desk.press(escape) }
+    after = desk.page.comparison
+    made =
+      after.history.decisions[min(before.history.decisions.size, after.history.decisions.size)..]
+    if key == "u" and earlier.pop() is some(previous) {
+      expect after.review == previous
+    } else if made is [decision] {
+      earlier.push(before.review)
+      expect_shown(shown, key, decision, before, after)
+    } else {
+      expect after.review == before.review and after.history == before.history
+    }
+  }
+}
+
+fn expect_shown(screen: Str, key: Str, decision: Decision, before: Comparison, after: Comparison) {
+  match decision {
+    :settle(place, value) => {
+      expect screen.contains("> {before.form.fields[place.box]} ")
+      expect value == selected_cells(screen)[if key == "1" { 0 } else { 1 }]
+    }
+    :shift(pair, shift) => {
+      expect key == "y" and screen.contains("The {shift.side.name} pass's marked values")
+      expect screen.contains(
+        if shift.to < shift.from { "Move them up?" } else { "Move them down?" }
+      )
+      typed = before.review.passes.sheets(shift.side)[pair.sheet(shift.side)]
+      arrow = if shift.to < shift.from { "↑" } else { "↓" }
+      expect typed[shift.from..shift.from + shift.count].all(
+        value => screen.contains("{arrow} {value} ")
+      )
+      verified = after.review.verified(Place { row: pair.row(), box: before.box })
+      expect selected_cells(screen)[2] == (verified else "?")
+    }
+    :rule(_, ruling) => expect screen.contains("{key} {ruling.name} sheet")
+    :split(_) => expect key == "s"
+    :join(_) => expect key == "p\r" or (key == "y" and screen.contains("Pair the first pass's"))
+    :reject_join(_) | :reject_shift(_, _) => expect key == "n" and after.review == before.review
+  }
 }

@@ -4,9 +4,10 @@ import extra/term_ui as ui
 import extra/tui { Run, Style }
 import ./comparison { Comparison }
 import ./findings { Finding }
+import ./history
 import ./pairing { Pair, Row }
 import ./passes { Side }
-import ./review { Place, Review }
+import ./review { Decision, Place, Review }
 import ./shifts { Shift }
 import ./slips
 
@@ -66,7 +67,18 @@ fn column_title(row: Row, side: Side) -> Text {
 
 // What one pass's column shows. A run that's marked for moving is shown as it was typed, since
 // those are the values that would move, even if an earlier shift has landed on their boxes.
-fn cell(comparison: Comparison, finding: Finding, place: Place, side: Side) -> Text? {
+pub fn cell(comparison: Comparison, finding: Finding, place: Place, side: Side) -> Text? {
+  claim if place.row.sheet(side) is some(sheet) and comparison.review.has(place) {
+    if comparison.shows_as_typed
+        or (finding is :shift(_, shift)
+          and shift.side == side
+          and shift.from <= place.box < shift.from + shift.count) {
+      result == comparison.review.passes.sheets(side)[sheet][place.box]
+    } else {
+      result == comparison.review.reading(place, side)
+    }
+  }
+
   is_marked = finding is :shift(_, shift) and shift.side == side and shift.takes(place.box)
   review = comparison.review
   value(
@@ -123,8 +135,33 @@ fn outcome(review: Review, finding: Finding, place: Place) -> List<Run> {
     return plain(review.verified(place) else return open, Style { color: :green })
   }
 
+  plain(would_agree(review, finding, place) else return open, suggested)
+}
+
+fn would_agree(review: Review, finding: Finding, place: Place) -> Text? {
   var accepted = copy review.shifts_on(place.row)
   if finding is :shift(_, shift) { accepted.push(shift) }
-  agreed = value(review, place, :first, accepted) else return open
-  if value(review, place, :second, accepted) == agreed { plain(agreed, suggested) } else { open }
+  agreed = try value(review, place, :first, accepted)
+  if value(review, place, :second, accepted) == agreed { agreed } else { none }
+}
+
+// What's shown under "If accepted" is what accepting verifies, in a box that isn't settled already.
+pub proof fn the_preview_comes_true(
+  review: Review,
+  finding: Finding,
+  decision: Decision,
+  pair: Pair,
+  box: Size,
+) {
+  require box < review.passes.box_count
+  require match finding {
+    :shift(sheets, shift) => pair == sheets and decision == :shift(sheets, shift)
+    :realign(realignment) => realignment.pairs.has(pair) and decision == :join(realignment.pairs)
+    else => false
+  }
+
+  spec place = Place { row: pair.row(), box }
+  claim if history.applied(review, decision) is some(after) and not review.settled.has(place) {
+    if would_agree(review, finding, place) returns previewed { after.verified(place) == previewed }
+  }
 }
