@@ -76,6 +76,10 @@ fn Batch.is_finished(self, side: Side) -> Bool { io.exists("{@folder}/{finished_
 // time that the second clerk can begin, the first pass can no longer be opened.
 pub fn Batch.resume(self, side: Side) -> List<Sheet> {
   claim before Batch.read_sheets(_, name) { name == draft_name(side) }
+  claim if succeeds {
+    Batch.is_finished(side: side) returned false
+      and (side is :first or Batch.is_finished(side: Side.first) returned true)
+  }
 
   if @is_finished(side) { fail Refusal.finished(side) }
   if side is :second and not @is_finished(:first) { fail Refusal.unfinished(:first) }
@@ -98,11 +102,28 @@ pub fn Batch.save_draft(self, side: Side, take sheets: List<Sheet>) {
 
 // The saved draft becomes the finished pass in one step, which can't replace another.
 pub fn Batch.finish(self, side: Side) {
+  claim never uses files except [io.rename_new]
+
   io.rename_new("{@folder}/{draft_name(side)}", "{@folder}/{finished_name(side)}")
 }
 
 // Nobody sees the passes side by side until neither can change.
 pub fn Batch.passes(self) -> Passes {
+  claim before Batch.read_sheets(_, _) {
+    Batch.is_finished(side: Side.first) returned true
+      and Batch.is_finished(side: Side.second) returned true
+  }
+
+  claim if succeeds {
+    result.box_count == @form.fields.size
+      and (any Batch.read_sheets(_, name) returned sheets {
+        name == "first.json" and sheets == result.first
+      })
+      and any Batch.read_sheets(_, name) returned sheets {
+        name == "second.json" and sheets == result.second
+      }
+  }
+
   for side in Side.all {
     if not @is_finished(side) { fail Refusal.unfinished(side) }
   }

@@ -19,9 +19,17 @@ pub type Keying {
   pub is_finished: Bool = false,
   pub is_unsaved: Bool = false,
 }
+  // Moving among the boxes and sheets loses nothing that was typed.
+  claim every method except [set_box] { typed_in(@sheets) == typed_in(old @sheets) }
+
+pub spec fn typed_in(sheets: [Sheet]) -> [Sheet] {
+  sheets.filter(sheet => any value in sheet { value != "" })
+}
 
 // Carries on after the last value that was typed.
 pub fn Keying.new(take form: Form, side: Side, take sheets: List<Sheet>) -> Keying {
+  claim result.side == side and typed_in(result.sheets) == typed_in(old sheets)
+
   if sheets.is_empty() { sheets.push(blank_sheet(form)) }
   last = sheets.size - 1
   box = if sheets[last].find_last_where(value => not value.is_empty()) is some(at) {
@@ -39,11 +47,18 @@ pub fn Keying.is_at_end(self) -> Bool { @box == @form.fields.size }
 
 // The pass so far. A sheet with nothing on it isn't part of it.
 pub fn Keying.typed_sheets(self) -> List<Sheet> {
+  claim result == typed_in(@sheets)
+
   @sheets.filter(sheet => not passes.is_blank(sheet))
 }
 
 pub fn Keying.set_box(edit self, typed: Str) {
   require not @is_at_end()
+
+  claim @is_unsaved and @sheets.size == old @sheets.size
+  claim every at, sheet in old @sheets {
+    @sheets[at] == if at == @sheet { sheet.with_item_at(@box, passes.tidy(typed)) } else { sheet }
+  }
 
   @typed = typed
   @sheets[@sheet][@box] = passes.tidy(typed)

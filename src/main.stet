@@ -37,6 +37,13 @@ fn exit_code(ending: ui.Ending) -> u8 {
 }
 
 fn save_keying(opened: Batch, edit keying: Keying) {
+  // Work counts as saved only once all of it has been written.
+  claim if old keying.is_unsaved and (succeeds or not keying.is_unsaved) {
+    any Batch.save_draft(_, side, sheets) returned _ {
+      side == keying.side and sheets == keying.typed_sheets()
+    }
+  }
+
   if keying.is_unsaved {
     opened.save_draft(keying.side, keying.typed_sheets())
     keying.is_unsaved = false
@@ -47,6 +54,7 @@ fn key_pass(opened: Batch, side: Side) -> u8 {
   // A clerk's screen reads only that clerk's own draft.
   claim never uses files except [Batch.lock, Batch.resume, Batch.save_draft, Batch.finish]
   claim before Batch.resume(_, resumed) { resumed == side }
+  claim before Batch.finish(_, finished) { finished == side and last save_keying returned _ }
 
   _lock = opened.lock()
   var keying = Keying.new(opened.form, side, opened.resume(side))
@@ -64,6 +72,10 @@ fn key_pass(opened: Batch, side: Side) -> u8 {
 }
 
 fn save_comparison(opened: Batch, fingerprint: Fingerprint, edit comparison: Comparison) {
+  claim if old comparison.is_unsaved and (succeeds or not comparison.is_unsaved) {
+    any Batch.save_history(_, _, history) returned _ { history == comparison.history }
+  }
+
   if comparison.is_unsaved {
     opened.save_history(fingerprint, comparison.history)
     comparison.is_unsaved = false
