@@ -1,3 +1,4 @@
+import sim
 import system { FakeDisk }
 import ./review { Decision, Place }
 import ./samples { pair }
@@ -40,4 +41,29 @@ test "a finished pass is never replaced" {
   opened.save_draft(:first, [["Bo"]])
   expect opened.finish(:first) fails io.Error { reason: :exists, .. }
   expect opened.passes().first == [["Ann"]]
+}
+
+test "a crash, a failing disk or a power cut while a pass is finished never loses it" {
+  create("b", Form.new(["Name"]))
+  opened = open("b")
+  (earlier, whole): (List<Sheet>, List<Sheet>) = ([["Ann"]], [["Ann"], ["Bo"]])
+  opened.save_draft(:first, earlier)
+  is_finished = simulate(() => sim.with_crashes(() => {
+    {
+      _ = opened.resume(:first)
+      opened.save_draft(:first, whole)
+      opened.finish(:first)
+    } catch _ {
+      return false
+    }
+
+    true
+  }))
+
+  Disk.restart(Sim.below(9))
+  if opened.is_finished(:first) {
+    expect opened.read_sheets("first.json") == whole
+  } else {
+    expect not is_finished and [earlier, whole].has(opened.resume(:first))
+  }
 }

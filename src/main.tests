@@ -186,6 +186,64 @@ test "one supervisor at a time settles differences, which outlast a power cut" w
   })
 }
 
+// Leaves a batch whose one difference has been settled with the first pass's value.
+fn settle_one_difference() {
+  write_passes(`[["Ann","Leeds"]]`, `[["Ann","Leds"]]`)
+  supervisor = open_page("compare b", "1 to do")
+  supervisor.type_text("1q")
+  expect supervisor.wait_for_exit(2s) == 0
+  expect run_command("records b") == CommandResult { stdout: "Name,Town\nAnn,Leeds\n" }
+}
+
+test "a decision can be undone in a later session, and that's saved too" with scenarios {
+  with_batch(() => {
+    settle_one_difference()
+    supervisor = open_page("compare b", "0 to do")
+    press(supervisor, "u", "1 to do")
+    supervisor.type_text("q")
+    expect supervisor.wait_for_exit(2s) == 0
+    records = run_command("records b")
+    expect records.exit_code == 3 and records.stdout == "Name,Town\n"
+  })
+}
+
+test "a supervisor can't quit while a decision is unsaved" with scenarios {
+  with_batch(() => {
+    write_passes(`[["Ann","Leeds"]]`, `[["Ann","Leds"]]`)
+    supervisor = open_page("compare b", "1 to do")
+    set_disk_fault(:full)
+    press(supervisor, "2q", "Not saved")
+    wait(2s)
+    expect supervisor.exit_code() is none
+    set_disk_fault(:ok)
+    supervisor.type_text("q")
+    expect supervisor.wait_for_exit(2s) == 0
+    expect run_command("records b") == CommandResult { stdout: "Name,Town\nAnn,Leds\n" }
+  })
+}
+
+test "decisions that can't be trusted are refused, and left alone" with scenarios {
+  with_batch(() => {
+    settle_one_difference()
+    saved = read_file("b/review.json") else panic("the decision was saved")
+    misfit = "twice: the supervisor's decisions don't fit these passes"
+    (file, contents, message) = each(
+      ("b/second.json", copy `{"sheets":[["Bo","York"]]}`, "twice: the passes have changed"),
+      ("b/review.json", copy saved[..saved.size - 1], `twice: "review.json" is damaged`),
+      ("b/review.json", saved.replace(`"box":1`, `"box":2`), misfit),
+      ("b/review.json", saved.replace(`"in_place":[0]`, `"in_place":[0,0]`), misfit),
+    )
+    write_file(file, contents)
+    before = read_file("b/review.json")
+    for command in ["compare", "records", "tally"] {
+      ended = run_command("{command} b")
+      expect ended.exit_code == 1 and ended.stdout == "" and ended.stderr.starts_with(message)
+    }
+
+    expect read_file("b/review.json") == before
+  })
+}
+
 // This review moves the second pass's values, though it's the first's that would be suggested.
 const saved_review = `{"passes":"d4401a47c9cbf764887079edd6b38e4fb74f6ead4eab3588f4e5b2d5826bd5ac",`
   + `"history":{"in_place":[0,1,2,3],"decisions":[`
