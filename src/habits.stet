@@ -113,7 +113,6 @@ pub proof fn a_gap_decides(passes: Passes, pair: Pair, suggested: Shift, side: S
   claim suggested.side == side
 
   gaps_are_counted(passes, pair, suggested, side)
-  gaps_are_counted(passes, pair, suggested, side.other())
 }
 
 proof fn gaps_are_counted(passes: Passes, pair: Pair, shift: Shift, side: Side) {
@@ -130,10 +129,6 @@ proof fn gaps_are_counted(passes: Passes, pair: Pair, shift: Shift, side: Side) 
     }
   } by {
     prove range_list(start, end)[box - start] == box
-    count_range(
-      range_list(start, end),
-      at => sheet[at].is_empty() and is_usually_filled(passes, at),
-    )
   }
 }
 

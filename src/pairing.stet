@@ -105,8 +105,23 @@ pub fn Pairing.rows(self) -> List<Row> {
   claim every sheet in 0..@of_second.size { result.count(row => row.second == some(sheet)) == 1 }
 
   var rows = List<Row>()
-  for first, second in @of_first { rows.push(Row { first, second }) }
+  for first, second in @of_first {
+    // A sheet of the second pass is listed along with its partner.
+    invariant every sheet in 0..@of_second.size {
+      rows.count(row => row.second == some(sheet))
+        == Int(@of_second[sheet] is some(partner) and partner < first)
+    }
+
+    rows.push(Row { first, second })
+  }
+
   for second, first in @of_second {
+    // The lone ones are added in order.
+    invariant every sheet in 0..@of_second.size {
+      rows.count(row => row.second == some(sheet))
+        == Int(sheet < second or @of_second[sheet] is not none)
+    }
+
     if first is none { rows.push(Row { first, second }) }
   }
 

@@ -56,6 +56,8 @@ fn csv_of(titles: [Text], rows: [List<Text>]) -> Text {
     invariant not writer.escapes_formulas()
       and writer.separator_byte() == ','
       and writer.is_between_rows()
+
+    // What has been written so far reads back as the titles and the earlier rows.
     invariant csv.is_written_table(writer.pending_text(), all[..at + 1], ',', false)
 
     spec before = writer.pending_text()
