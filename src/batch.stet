@@ -67,7 +67,12 @@ pub fn Batch.lock(self) -> io.Lock {
   io.lock("{@folder}/", 0s) catch io.Error { reason: :busy, .. } { fail Refusal.in_use }
 }
 
-fn draft_name(side: Side) -> Text { "{side.name}.draft.json" }
+fn draft_name(side: Side) -> Text {
+  claim result == if side is :first { "first.draft.json" } else { "second.draft.json" }
+
+  "{side.name}.draft.json"
+}
+
 fn finished_name(side: Side) -> Text { "{side.name}.json" }
 
 fn Batch.is_finished(self, side: Side) -> Bool { io.exists("{@folder}/{finished_name(side)}") }
@@ -75,6 +80,7 @@ fn Batch.is_finished(self, side: Side) -> Bool { io.exists("{@folder}/{finished_
 // Returns what this clerk has typed so far. The passes are typed one after the other, so by the
 // time that the second clerk can begin, the first pass can no longer be opened.
 pub fn Batch.resume(self, side: Side) -> List<Sheet> {
+  claim never uses files except [Batch.is_finished, Batch.read_sheets]
   claim before Batch.read_sheets(_, name) { name == draft_name(side) }
   claim if succeeds {
     Batch.is_finished(side: side) returned false

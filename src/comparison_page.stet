@@ -41,7 +41,10 @@ pub fn show(edit page: Page) {
       and page.comparison.history == old page.comparison.history
   }
 
-  claim never uses Comparison.decide except [Page.press, value_dialog, pairing_dialog]
+  claim never uses Comparison.decide except [Page.press, Comparison.settle, pairing_dialog]
+  claim never uses Comparison.settle except [Page.press, value_dialog]
+  claim never uses Comparison.undo except [Page.press]
+  claim never uses Page.press except [review_keys]
 
   // The keys come before the lists, which would otherwise take the arrows.
   if page.tab is not :tally { review_keys(edit page) }

@@ -20,6 +20,7 @@ pub fn sheet_numbers(finding: Finding, side: Side) -> Text {
 
 pub fn headline(finding: Finding, form: Form, passes: Passes) -> Text {
   claim result.starts_with("Typed twice") == is_repeat(finding, passes)
+  claim if finding is :lone(_) and not is_repeat(finding, passes) { result.starts_with("Missed") }
 
   match finding {
     :realign(realignment) => {
