@@ -14,6 +14,8 @@
 8. Where just one sheet of a shifted pair has a blank among the run's boxes, in a box that's usually filled, that sheet is the one suggested for moving, whichever pass it's in.
 9. The page never calls a sheet a copy, or advises dropping it, unless every box equals another sheet's in the same pass.
 10. Advice changes no pair, value or record until the supervisor decides, and a saved review gives the same records whatever would be advised now.
+11. A key makes just the decision that the page shows, and undo gives back the review from before it.
+12. The printed records and tally, and the page's count of records, follow from the review.
 
 ## Other rules
 - Pairing sheets of different numbers is a realignment, so it has to be accepted. Only sheets that are alike and have the same number in both passes are paired without asking.
@@ -27,6 +29,7 @@
 - While saving fails, a warning is shown, and only Ctrl-C or a signal closes the screen.
 - A shift is looked for up to three boxes either way. README.md says how blanks choose the sheet that's suggested for moving. Where they don't, it's the one whose values look less like what those boxes usually hold, and in a tie it's the second pass's.
 - A box that a shift empties has to be settled, even if the other pass left it blank.
+- The values that a suggested shift marks are shown as they were typed, even where an accepted shift has landed on their boxes.
 - Rejecting a realignment leaves its sheets without partners, to be paired by hand, kept or dropped.
 - A sheet that was kept or dropped stays so while it's suggested for a partner. A pair isn't suggested once neither of its sheets is waiting.
 - A lone sheet that equals another in its pass is headed "Typed twice", and the earliest such sheet is named.
