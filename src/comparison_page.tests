@@ -260,8 +260,15 @@ test "any keys on any screen leave a history that rebuilds the same review" (
 fn selected_cells(screen: Str) -> List<Text> {
   line =
     screen.replace("(not typed)", "(moved)").replace("↑ ", "").replace("↓ ", "").cut_text("> ").1
-  (line else panic("a box is selected")).words()
-    .map(word => if word == "(blank)" { "" } else { copy word })[1..4]
+  var cells: List<Text> = (line else panic("a box is selected")).words()
+    .map(word => if word == "(blank)" { "" } else { copy word })
+
+  // The column of a pass that has no sheet is empty.
+  for side in Side.all {
+    if screen.contains("{side.title}: none") { cells.insert(Int(side) + 1, "(no sheet)") }
+  }
+
+  cells[1..4]
 }
 
 const explored_keys: List<Text> = [
