@@ -19,6 +19,15 @@ test "a run is still one shift with a slip, a blank or a repeated value in it" {
   expect found("a,b,Y,Y,x", ",a,b,Y,Y") == [(1, 0, 4)]
 }
 
+test "a skipped box is one shift among readings that are all alike" {
+  expect found("36.5,36.8,36.6,36.9,36.7", "36.5,,36.8,36.6,36.9") == [(2, 1, 3)]
+}
+
+test "a shift leaves alone the values that agree beside it, even if they're alike" {
+  expect found("a,b,101,102,103", ",a,b,102,103") == [(1, 0, 2)]
+  expect found("101,102,a,b,c", "101,a,b,c,") == [(1, 2, 3)]
+}
+
 test "two skipped boxes are two shifts" {
   expect found("a,b,c,d,e,f,g", ",a,b,c,,d,e") == [(1, 0, 3), (5, 3, 2)]
 }
