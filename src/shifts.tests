@@ -1,3 +1,4 @@
+import random
 import ./samples { sheet }
 
 // Returns each shift's from, to and count.
@@ -41,6 +42,30 @@ test "slips and agreement aren't shifts" {
   expect found("Ann,Leeds,42", "Anne,Leds,24") == []
   expect found("Y,Y,Y,Y", "Y,N,Y,Y") == []
   expect found("a,a,,", "a,a,,") == []
+}
+
+// Any two of these could be taken for a slip of each other, or none could.
+type Values = alike | unlike
+
+test "a run that's out of step is found exactly, however alike the sheet's values are" (
+  seed: u16,
+  values: Values,
+) {
+  var rng = random.new(seed)
+  var paper: List<Text> =
+    List.filled_by(10, at => if values is :alike { "36.{at}" } else { "{at}" })
+  rng.shuffle(edit paper)
+
+  distance = rng.below(3) + 1
+  count = rng.below(paper.size - distance - 1) + 2
+  top = rng.below(paper.size - distance - count + 1)
+  (from, to) = if rng.below(2) == 0 { (top + distance, top) } else { (top, top + distance) }
+  var typed = copy paper
+  for at in 0..count { typed[to + at] = "" }
+  for at in 0..count { typed[from + at] = paper[to + at] }
+
+  expect find(paper, typed) == [Shift { side: :second, from, to, count }]
+  expect find(typed, paper) == [Shift { side: :second, from: to, to: from, count }]
 }
 
 type Mark = blank | a | b | c
