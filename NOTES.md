@@ -28,6 +28,7 @@
 - Only one screen can have a batch open at a time. `records` and `tally` work meanwhile, but only once both passes are finished.
 - While saving fails, a warning is shown, and only Ctrl-C or a signal closes the screen.
 - A shift is looked for up to three boxes either way. README.md says how blanks choose the sheet that's suggested for moving. Where they don't, it's the one whose values look less like what those boxes usually hold, and in a tie it's the second pass's.
+- A shifted run may have slips in it. Two values that are alike aren't taken for a slip if either has its equal within three boxes on the other sheet.
 - A box that a shift empties has to be settled, even if the other pass left it blank.
 - The values that a suggested shift marks are shown as they were typed, even where an accepted shift has landed on their boxes.
 - Rejecting a realignment leaves its sheets without partners, to be paired by hand, kept or dropped.

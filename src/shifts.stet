@@ -112,12 +112,21 @@ fn Search.is_free(self, box: Int, offset: Int) -> Bool {
   @first.get(box) is some(some(_)) and @second.get(box + offset) is some(some(_))
 }
 
-// Two blank boxes are no evidence of anything.
+// Two blank boxes are no evidence of anything. Nor is a mere likeness if either value has its equal
+// nearby, since on a form of readings or dates, each value is like its neighbors.
 fn Search.lines_up(self, box: Int, offset: Int) -> Bool {
   @first.get(box) is some(some(a))
     and @second.get(box + offset) is some(some(b))
     and not a.is_empty()
-    and slips.are_alike(a, b)
+    and (a == b
+      or (slips.are_alike(a, b)
+        and not is_near(a, box, @second)
+        and not is_near(b, box + offset, @first)))
+}
+
+// Whether the sheet has this value within a shift's reach of the box.
+fn is_near(value: Spelling, box: Int, sheet: [Spelling?]) -> Bool {
+  sheet[max(box - farthest, 0)..min(box + farthest + 1, sheet.size)].any(other => other == value)
 }
 
 fn Search.best_run(self) -> Run? {
