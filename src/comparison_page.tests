@@ -188,6 +188,21 @@ test "a sheet that was repeated with a slip can still be dropped" {
   expect desk.records() == symptoms
 }
 
+test "a sheet that one clerk repeated and the other missed isn't a copy once its equal is dropped" {
+  var desk = Desk.of("Name,Age,Town", "{ann} {bo} {bo}", ann)
+  expect desk.press("").contains("This looks like a copy of sheet 3 in the same pass. Drop it")
+  screen = desk.press("d")
+  expect screen.contains("3 - Missed by the second pass") and not screen.contains("Drop it")
+  _ = desk.press("k")
+  expect desk.records() == "{ann} {bo}"
+}
+
+test "a sheet isn't suspected of repeating one that was dropped for its slip" {
+  var desk = Desk.of(symptom_fields, "Chen,N,Y,N,N Okafro,N,N,N,N {okafor}", "Chen,N,Y,N,N")
+  expect desk.press("").contains("2 - Missed, or typed twice?")
+  expect desk.press("d").contains("3 - Missed by the second pass")
+}
+
 test "sheets can be split and paired by hand" {
   var desk = Desk.new("Ann,24,Leeds Di,63,Bath {cy}")
   expect desk.press("s").contains("4 to do")
