@@ -120,26 +120,26 @@ fn finding_panel(edit comparison: Comparison) {
   // The heading, the advice and the boxes are all about the finding that the keys act on.
   claim before ui.panel(title: title) {
     (old comparison).current() is some(finding)
-      and title == wording.headline(finding, old comparison.form, old comparison.review.passes)
+      and title == wording.headline(finding, old comparison.form, old comparison.review)
   }
 
   claim before ui.text(advice) {
     (old comparison).current() is some(finding)
-      and advice == wording.explanation(finding, old comparison.form, old comparison.review.passes)
+      and advice == wording.explanation(finding, old comparison.form, old comparison.review)
   }
 
   claim before sheet_table.show(_, finding) { (old comparison).current() == finding }
 
   finding = comparison.current() else panic("the list isn't empty")
   ui.panel(headline(comparison, finding), height: :fill, padding: (1, 0), () => {
-    ui.text(wording.explanation(finding, comparison.form, comparison.review.passes))
+    ui.text(wording.explanation(finding, comparison.form, comparison.review))
     ui.separator()
     sheet_table.show(edit comparison, finding)
   })
 }
 
 fn headline(comparison: Comparison, finding: Finding) -> Text {
-  wording.headline(finding, comparison.form, comparison.review.passes)
+  wording.headline(finding, comparison.form, comparison.review)
 }
 
 table color(finding: Finding) -> Color {

@@ -165,6 +165,11 @@ pub fn Review.has(self, place: Place) -> Bool {
 
 pub fn Review.is_dropped(self, row: Row) -> Bool { @rulings.get(row) == :drop }
 
+// A sheet that was dropped and then given a partner is back in the records.
+pub fn Review.has_dropped(self, side: Side, sheet: Size) -> Bool {
+  @pairing.has(Row.lone(side, sheet)) and @is_dropped(Row.lone(side, sheet))
+}
+
 pub fn Review.shifts_on(self, row: Row) -> [Shift] {
   if @shifts.get(row) is some(accepted) { accepted } else { [] }
 }

@@ -2,8 +2,9 @@
 import ./findings { Finding }
 import ./form { Form }
 import ./pairing { Row }
-import ./passes { Passes, Side }
+import ./passes { Side }
 import ./realignments { Realignment }
+import ./review { Review }
 import ./shifts { Shift }
 import ./slips
 
@@ -18,9 +19,9 @@ pub fn sheet_numbers(finding: Finding, side: Side) -> Text {
   "{numbers[0]}-{numbers[numbers.size - 1]}"
 }
 
-pub fn headline(finding: Finding, form: Form, passes: Passes) -> Text {
-  claim result.starts_with("Typed twice") == is_repeat(finding, passes)
-  claim if finding is :lone(_) and not is_repeat(finding, passes) { result.starts_with("Missed") }
+pub fn headline(finding: Finding, form: Form, review: Review) -> Text {
+  claim result.starts_with("Typed twice") == is_repeat(finding, review)
+  claim if finding is :lone(_) and not is_repeat(finding, review) { result.starts_with("Missed") }
 
   match finding {
     :realign(realignment) => {
@@ -37,9 +38,9 @@ pub fn headline(finding: Finding, form: Form, passes: Passes) -> Text {
       "{shift.count.with_noun("value", "values")} {displacement(shift)}, from {start}"
     }
     :differences(_, count) => "{count.with_noun("box", "boxes")} to settle"
-    :lone(row) => if twin(passes, row) is not none {
+    :lone(row) => if twin(review, row) is not none {
       "Typed twice in the {row.holder().name} pass?"
-    } else if near_twin(passes, row) is not none {
+    } else if near_twin(review, row) is not none {
       "Missed, or typed twice?"
     } else {
       "Missed by the {row.holder().other().name} pass"
@@ -49,15 +50,23 @@ pub fn headline(finding: Finding, form: Form, passes: Passes) -> Text {
   }
 }
 
-pub fn explanation(finding: Finding, form: Form, passes: Passes) -> Text {
-  claim result.starts_with("This looks like a copy") == is_repeat(finding, passes)
-  claim if finding is :lone(row) and twin(passes, row) is some(sheet) {
+pub fn explanation(finding: Finding, form: Form, review: Review) -> Text {
+  claim result.starts_with("This looks like a copy") == is_repeat(finding, review)
+  claim if finding is :lone(row) and twin(review, row) is some(sheet) {
     result.starts_with("This looks like a copy of sheet {sheet + 1} in")
   }
 
+  // Taking the advice to drop a sheet never loses the last copy of it.
+  claim if finding is :lone(row) and result.starts_with("This looks like a copy") {
+    sheets = review.passes.sheets(row.holder())
+    row.sheet(row.holder()) is some(lone) and any at, other in sheets {
+      at != lone and other == sheets[lone] and not review.has_dropped(row.holder(), at)
+    }
+  }
+
   // The advice for any other lone sheet is only ever to check the paper.
-  claim if finding is :lone(row) and not is_repeat(finding, passes) {
-    if near_twin(passes, row) is some(near) {
+  claim if finding is :lone(row) and not is_repeat(finding, review) {
+    if near_twin(review, row) is some(near) {
       result
         == "Check the paper. This matches sheet {near.sheet + 1} in the same pass, "
           + "but {form.fields[near.box]} is {quoted(near.there)} there and {quoted(near.here)} here."
@@ -87,9 +96,9 @@ pub fn explanation(finding: Finding, form: Form, passes: Passes) -> Text {
         + "Check the paper, since it may be the {shift.side.other().name} pass that's out."
     }
     :differences(_, _) => "Check the paper, and settle each box that's marked with a ?."
-    :lone(row) => if twin(passes, row) is some(sheet) {
+    :lone(row) => if twin(review, row) is some(sheet) {
       "This looks like a copy of sheet {sheet + 1} in the same pass. Drop it unless the paper has both."
-    } else if near_twin(passes, row) is some(near) {
+    } else if near_twin(review, row) is some(near) {
       "Check the paper. This matches sheet {near.sheet + 1} in the same pass, "
         + "but {form.fields[near.box]} is {quoted(near.there)} there and {quoted(near.here)} here."
     } else {
@@ -101,9 +110,9 @@ pub fn explanation(finding: Finding, form: Form, passes: Passes) -> Text {
 }
 
 // Whether the finding is a lone sheet that equals another of its own pass in every box.
-pub spec fn is_repeat(finding: Finding, passes: Passes) -> Bool {
+pub spec fn is_repeat(finding: Finding, review: Review) -> Bool {
   :lone(row) = finding else return false
-  sheets = if row.first is none { passes.second } else { passes.first }
+  sheets = if row.first is none { review.passes.second } else { review.passes.first }
   lone = (row.first else row.second) else return false
   lone < sheets.size and any at, other in sheets { at != lone and other == sheets[lone] }
 }
@@ -136,16 +145,16 @@ fn quoted(value: Str) -> Text {
 }
 
 // Returns the sheet of the same pass that this lone one is called a copy of.
-fn twin(passes: Passes, row: Row) -> Size? {
+fn twin(review: Review, row: Row) -> Size? {
   // Nothing is called a copy but a sheet that equals another in every box, and the earliest is
   // named.
   claim if row.sheet(row.holder()) is some(lone) {
-    sheets = passes.sheets(row.holder())
+    sheets = review.passes.sheets(row.holder())
     (if result is some(at) { at != lone and sheets[at] == sheets[lone] })
       and every at in 0..(result else sheets.size) { at == lone or sheets[at] != sheets[lone] }
   }
 
-  sheets = passes.sheets(row.holder())
+  sheets = review.passes.sheets(row.holder())
   lone = try row.sheet(row.holder())
   for at, other in sheets {
     if at != lone and other == sheets[lone] { return at }
@@ -159,9 +168,9 @@ data NearTwin { sheet: Size, box: Size, there: Text, here: Text }
 
 // Returns the earliest in the same pass. The lone sheet may be a repeat of it with a slip, or
 // someone else's with the same answers.
-fn near_twin(passes: Passes, row: Row) -> NearTwin? {
+fn near_twin(review: Review, row: Row) -> NearTwin? {
   claim if result is some(near) {
-    sheets = passes.sheets(row.holder())
+    sheets = review.passes.sheets(row.holder())
     row.sheet(row.holder()) is some(lone)
       and near.there == sheets[near.sheet][near.box]
       and near.here == sheets[lone][near.box]
@@ -170,7 +179,7 @@ fn near_twin(passes: Passes, row: Row) -> NearTwin? {
       }
   }
 
-  sheets = passes.sheets(row.holder())
+  sheets = review.passes.sheets(row.holder())
   lone = sheets[try row.sheet(row.holder())]
 
   // With so few values, it's no surprise that the others match.

@@ -1,18 +1,19 @@
 import random
 import ./comparison { Comparison }
-import ./passes { Sheet }
+import ./passes { Passes, Sheet }
 import ./samples { passes_of }
 
 // Returns a line for each finding, when the first pass is always the same.
-fn worded(second: Str, words: fn(Finding, Form, Passes) -> Text) -> List<Text> {
+fn worded(second: Str, words: fn(Finding, Form, Review) -> Text) -> List<Text> {
   (form, passes) = (Form.new(["Name", "Age", "Town"]), passes_of("{ann} {bo} {cy} {di}", second))
-  Comparison.new(form, passes, none).findings.map(finding => words(finding, form, passes))
+  comparison = Comparison.new(form, passes, none)
+  comparison.findings.map(finding => words(finding, form, comparison.review))
 }
 
 fn listed(second: Str) -> List<Text> {
-  worded(second, (finding, form, passes) => {
+  worded(second, (finding, form, review) => {
     numbers = Side.all.map(side => sheet_numbers(finding, side)).join(" | ")
-    "{numbers} | {headline(finding, form, passes)}"
+    "{numbers} | {headline(finding, form, review)}"
   })
 }
 
@@ -45,16 +46,16 @@ test "a sheet that may have been typed again later, with a slip, says what diffe
     ("e,f,,h,i", `C is "g" there and blank here.`),
   )
   form = Form.new(["A", "B", "C", "D", "E"])
-  passes = passes_of("a,b,c,d, e,f,g,h,i", "a,b,c,d, e,f,g,h,i {again}")
+  review = Review.new(passes_of("a,b,c,d, e,f,g,h,i", "a,b,c,d, e,f,g,h,i {again}"))
   finding = Finding.lone(Row.lone(:second, 2))
-  expect headline(finding, form, passes) == "Missed, or typed twice?"
-  expect explanation(finding, form, passes).ends_with(difference)
+  expect headline(finding, form, review) == "Missed, or typed twice?"
+  expect explanation(finding, form, review).ends_with(difference)
 }
 
 test "a missed serial number isn't a copy of the one with the same results" {
   form = Form.new(["Serial", "Fit", "Finish", "Seal"])
   passes = passes_of("P101,ok,ok,ok P102,ok,no,no P103,ok,ok,ok", "P101,ok,ok,ok P102,ok,no,no")
-  expect explanation(:lone(Row.lone(:first, 2)), form, passes)
+  expect explanation(:lone(Row.lone(:first, 2)), form, Review.new(passes))
     == `Check the paper. This matches sheet 1 in the same pass, but Serial is "P101" there and "P103" here.`
 }
 
@@ -76,10 +77,10 @@ test "only a sheet that equals another in its own pass is called a copy, or advi
   ours = similar_sheets(edit rng)
   theirs = ours.reversed() + ours
   (first, second) = if side is :first { (ours, theirs) } else { (theirs, ours) }
-  passes = Passes { box_count: 5, first, second }
+  review = Review.new(Passes { box_count: 5, first, second })
   for lone, sheet in ours {
     finding = Finding.lone(Row.lone(side, lone))
-    (heading, advice) = (headline(finding, form, passes), explanation(finding, form, passes))
+    (heading, advice) = (headline(finding, form, review), explanation(finding, form, review))
     others = List.filled_by(ours.size, at => at).filter(at => at != lone)
     if others.first_where(at => ours[at] == sheet) is some(equal) {
       expect heading == "Typed twice in the {side.name} pass?"
@@ -98,6 +99,29 @@ test "only a sheet that equals another in its own pass is called a copy, or advi
       expect heading == "Missed by the {side.other().name} pass"
     }
   }
+}
+
+test "dropping each sheet that's said to be typed twice never loses the last of them" (
+  seed: u16,
+  side: Side,
+) {
+  var rng = random.new(seed)
+  form = Form.new(["A", "B", "C", "D", "E"])
+  ours = similar_sheets(edit rng)
+  (first, second) = if side is :first { (ours, List<Sheet>()) } else { (List<Sheet>(), ours) }
+  var review = Review.new(Passes { box_count: 5, first, second }), rows = review.pairing.rows()
+  drops_near_matches = rng.below(2) == 0
+  rng.shuffle(edit rows)
+  for row in rows {
+    heading = headline(:lone(row), form, review)
+    is_dropped = heading.starts_with("Typed twice")
+      or (drops_near_matches and heading == "Missed, or typed twice?")
+    review.apply(:rule(row, if is_dropped { :drop } else { :keep }))
+  }
+
+  kept = review.records().map(record => record.values)
+  expect not kept.is_empty()
+  if not drops_near_matches { expect kept.sorted() == Set.of(ours).keys().sorted() }
 }
 
 fn differing(a: [Text], b: [Text]) -> List<Int> {
