@@ -1,7 +1,7 @@
 # Notes
 
 ## Open questions
-- **Should a sheet be called a copy of one that was dropped?** We take it that it should, since the wording goes by the pass as it was typed. But if one clerk types a sheet twice and the other misses it, each is called a copy of the other even after one is dropped, and dropping both loses the record.
+None.
 
 ## Rules that must always hold
 1. A value is verified only when both passes agree on it or the supervisor has settled it.
@@ -12,7 +12,7 @@
 6. No sheet goes missing: each is in one record, is still waiting, or was dropped by the supervisor.
 7. Work that was typed or decided isn't lost without a warning.
 8. Where just one sheet of a shifted pair has a blank among the run's boxes, in a box that's usually filled, that sheet is the one suggested for moving, whichever pass it's in.
-9. The page never calls a sheet a copy, or advises dropping it, unless every box equals another sheet's in the same pass.
+9. The page never calls a sheet a copy, or advises dropping it, unless every box equals another sheet's in the same pass, and that sheet hasn't been dropped.
 10. Advice changes no pair, value or record until the supervisor decides, and a saved review gives the same records whatever would be advised now.
 11. A key makes just the decision that the page shows, and undo gives back the review from before it.
 12. The printed records and tally, and the page's count of records, follow from the review.
@@ -35,6 +35,7 @@
 - A sheet that was kept or dropped stays so while it's suggested for a partner. A pair isn't suggested once neither of its sheets is waiting.
 - A lone sheet that equals another in its pass is headed "Typed twice", and the earliest such sheet is named.
 - Any other lone sheet that has more than three boxes filled, and differs from a sheet of its pass in just one box, is headed "Missed, or typed twice?". The earliest such sheet is named, with the field and both values.
+- Neither of those headings goes by a sheet that has been dropped.
 - The supervisor may overrule a value that both clerks agree on. What's settled for one pair of sheets doesn't apply if they get other partners.
 - Records are in the first pass's order. A sheet that only the second has follows the one typed before it.
 - A field's trouble is the number of typed values that the supervisor overruled, plus the accepted shifts that began there. Missed sheets and unsettled differences don't count.

@@ -109,12 +109,15 @@ pub fn explanation(finding: Finding, form: Form, review: Review) -> Text {
   }
 }
 
-// Whether the finding is a lone sheet that equals another of its own pass in every box.
+// Whether the finding is a lone sheet that equals another of its own pass in every box, and that
+// one hasn't been dropped.
 pub spec fn is_repeat(finding: Finding, review: Review) -> Bool {
   :lone(row) = finding else return false
   sheets = if row.first is none { review.passes.second } else { review.passes.first }
   lone = (row.first else row.second) else return false
-  lone < sheets.size and any at, other in sheets { at != lone and other == sheets[lone] }
+  lone < sheets.size and any at, other in sheets {
+    at != lone and other == sheets[lone] and not review.has_dropped(row.holder(), at)
+  }
 }
 
 fn cause(realignment: Realignment) -> Text {
@@ -146,18 +149,24 @@ fn quoted(value: Str) -> Text {
 
 // Returns the sheet of the same pass that this lone one is called a copy of.
 fn twin(review: Review, row: Row) -> Size? {
-  // Nothing is called a copy but a sheet that equals another in every box, and the earliest is
-  // named.
+  // Nothing is called a copy but a sheet that equals another in every box, and the earliest that
+  // hasn't been dropped is named.
   claim if row.sheet(row.holder()) is some(lone) {
     sheets = review.passes.sheets(row.holder())
-    (if result is some(at) { at != lone and sheets[at] == sheets[lone] })
-      and every at in 0..(result else sheets.size) { at == lone or sheets[at] != sheets[lone] }
+    (if result is some(at) {
+      at != lone and sheets[at] == sheets[lone] and not review.has_dropped(row.holder(), at)
+    })
+      and every at in 0..(result else sheets.size) {
+        at == lone or sheets[at] != sheets[lone] or review.has_dropped(row.holder(), at)
+      }
   }
 
   sheets = review.passes.sheets(row.holder())
   lone = try row.sheet(row.holder())
   for at, other in sheets {
-    if at != lone and other == sheets[lone] { return at }
+    if at != lone and other == sheets[lone] and not review.has_dropped(row.holder(), at) {
+      return at
+    }
   }
 
   none
@@ -166,12 +175,13 @@ fn twin(review: Review, row: Row) -> Size? {
 // A sheet that differs from a lone one in just this box, which holds `there` in place of `here`.
 data NearTwin { sheet: Size, box: Size, there: Text, here: Text }
 
-// Returns the earliest in the same pass. The lone sheet may be a repeat of it with a slip, or
-// someone else's with the same answers.
+// Returns the earliest in the same pass that hasn't been dropped. The lone sheet may be a repeat of
+// it with a slip, or someone else's with the same answers.
 fn near_twin(review: Review, row: Row) -> NearTwin? {
   claim if result is some(near) {
     sheets = review.passes.sheets(row.holder())
     row.sheet(row.holder()) is some(lone)
+      and not review.has_dropped(row.holder(), near.sheet)
       and near.there == sheets[near.sheet][near.box]
       and near.here == sheets[lone][near.box]
       and every box, value in sheets[lone] {
@@ -186,7 +196,7 @@ fn near_twin(review: Review, row: Row) -> NearTwin? {
   if lone.count(value => not value.is_empty()) <= 3 { return none }
   for sheet, other in sheets {
     (box, matching_below) = slips.common_ends(other, lone)
-    if box + matching_below == lone.size - 1 {
+    if box + matching_below == lone.size - 1 and not review.has_dropped(row.holder(), sheet) {
       return NearTwin { sheet, box, there: other[box], here: lone[box] }
     }
   }

@@ -1,7 +1,7 @@
 import random
 import ./comparison { Comparison }
 import ./passes { Passes, Sheet }
-import ./samples { passes_of }
+import ./samples { pair, passes_of }
 
 // Returns a line for each finding, when the first pass is always the same.
 fn worded(second: Str, words: fn(Finding, Form, Review) -> Text) -> List<Text> {
@@ -57,6 +57,14 @@ test "a missed serial number isn't a copy of the one with the same results" {
   passes = passes_of("P101,ok,ok,ok P102,ok,no,no P103,ok,ok,ok", "P101,ok,ok,ok P102,ok,no,no")
   expect explanation(:lone(Row.lone(:first, 2)), form, Review.new(passes))
     == `Check the paper. This matches sheet 1 in the same pass, but Serial is "P101" there and "P103" here.`
+}
+
+test "a sheet that was dropped and then paired can have a copy again" {
+  var review = Review.new(passes_of("{ann} {ann}", ann))
+  review.apply(:rule(Row.lone(:first, 0), :drop))
+  review.apply(:join([pair(0, 0)]))
+  expect headline(:lone(Row.lone(:first, 1)), Form.new(["Name", "Age", "Town"]), review)
+    == "Typed twice in the first pass?"
 }
 
 // Returns a few sheets that have most of their answers in common.
