@@ -62,6 +62,13 @@ test "a long value is wrapped, so a difference at its end can be seen" {
   expect desk.press(down).contains("END")
 }
 
+test "questions that begin with the same words can be told apart" {
+  question = "How satisfied were you with the"
+  var desk = Desk.of("Name,{question} price,{question} service", "Ann,1,2", "Ann,1,4")
+  screen = desk.press("")
+  expect screen.contains("price") and screen.contains("service")
+}
+
 test "swapped sheets can be looked over, and stay out of the records until accepted" {
   var desk = Desk.new("{bo} {ann} {cy}")
   expect desk.press("").contains("First pass #1 Second pass #2 If accepted > Name Ann Ann Ann")

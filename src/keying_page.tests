@@ -67,3 +67,9 @@ test "no key is lost on a form that's longer than the screen" (rows: u8) {
   _ = desk.press("{values.join("\r")}\r\r".repeat(2))
   expect desk.keying.typed_sheets() == [values, values]
 }
+
+test "questions that begin with the same words can be told apart" {
+  var desk = Desk.new(["price", "service"].map(end => "How satisfied were you with the {end}"))
+  screen = desk.press("")
+  expect screen.contains("price") and screen.contains("service")
+}
