@@ -1,6 +1,6 @@
 import random
 import ./form { Form }
-import ./samples { passes_of, sheet }
+import ./samples { numbered_words, passes_of, sheet }
 
 const up = "\x1b[A"
 const down = "\x1b[B"
@@ -67,6 +67,13 @@ test "questions that begin with the same words can be told apart" {
   var desk = Desk.of("Name,{question} price,{question} service", "Ann,1,2", "Ann,1,4")
   screen = desk.press("")
   expect screen.contains("price") and screen.contains("service")
+}
+
+test "the whole of a field's name is shown beside its values, above a typed one and in the tally" {
+  words = numbered_words("n", each(1..=30))
+  var desk = Desk.of("Name,{words.join(" ")}", "Ann,1", "Ann,2")
+  screen = desk.press(each("", "e", "\t\t"))
+  expect words.all(word => screen.contains(word))
 }
 
 test "swapped sheets can be looked over, and stay out of the records until accepted" {

@@ -1,5 +1,6 @@
 import ./form { Form }
 import ./passes { Sheet }
+import ./samples { numbered_words }
 
 const up = "\x1b[A"
 const page_up = "\x1b[5~"
@@ -72,4 +73,11 @@ test "questions that begin with the same words can be told apart" {
   var desk = Desk.new(["price", "service"].map(end => "How satisfied were you with the {end}"))
   screen = desk.press("")
   expect screen.contains("price") and screen.contains("service")
+}
+
+test "the whole of the current box's name is shown" {
+  words = numbered_words("n", each(1..=30))
+  var desk = Desk.new(["Name", words.join(" ")])
+  screen = desk.press("\r")
+  expect words.all(word => screen.contains(word))
 }

@@ -15,3 +15,8 @@ pub fn passes_of(first: Str, second: Str) -> Passes {
 }
 
 pub fn pair(first: Size, second: Size) -> Pair { Pair { first, second } }
+
+// Words that are all different, and of which none is part of another.
+pub fn numbered_words(letter: Str, count: Size) -> List<Text> {
+  List.filled_by(count, at => "{letter}{at}{letter}")
+}
