@@ -96,7 +96,7 @@ fn tally_table(edit page: Page) {
       rows.size,
       page.tally_row,
       takes_focus: false,
-      (row, column) => { ui.label(rows[row][column], align: cell_align(column)) },
+      (row, column) => { ui.text(rows[row][column], align: cell_align(column)) },
     )
   })
 }
@@ -293,7 +293,8 @@ fn dialog(edit page: Page) {
 
 fn value_dialog(edit page: Page, row: Row, take value: Text) {
   field = page.comparison.form.fields[page.comparison.box]
-  ui.dialog("value", "What does the paper say for {field}?", gap: 1, () => {
+  ui.dialog("value", "What does the paper say?", gap: 1, () => {
+    ui.text(field)
     is_entered = ui.text_input("value", edit value, placeholder: "(blank)")
     page.dialog = :typing(value)
     if is_entered { page.comparison.settle(row, passes.tidy(value)) }

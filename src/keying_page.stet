@@ -5,6 +5,7 @@ import extra/tui { Event, Style }
 import ./keying { Keying }
 import ./passes
 
+// A longer name wraps.
 const widest_label = 30
 
 pub fn show(edit keying: Keying) {
@@ -50,7 +51,7 @@ fn boxes(edit keying: Keying) {
   selected = ui.list("boxes", count + 1, keying.box, takes_focus: false, box => {
     if box == count { return end_of_sheet(keying) }
     ui.row(gap: 2, () => {
-      ui.label(keying.form.fields[box], align: :right, width: :fixed(label_width))
+      ui.text(keying.form.fields[box], align: :right, width: :fixed(label_width))
       if box == keying.box {
         input(edit keying)
       } else {

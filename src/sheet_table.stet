@@ -11,7 +11,9 @@ import ./review { Decision, Place, Review }
 import ./shifts { Shift }
 import ./slips
 
+// A longer name wraps.
 const widest_label = 20
+
 const muted = Style { dim: true }
 const differing = Style { color: :red, bold: true, underline: true }
 const suggested = Style { color: :cyan }
@@ -25,8 +27,9 @@ pub fn show(edit comparison: Comparison, finding: Finding) {
 
   fields = comparison.form.fields
   widest = fields.map(field => unicode.display_width(field)).max() else 0
-  label_width: ui.Length = :fixed(min(widest, widest_label) + 2)
+  label_width: ui.Length = :fixed(min(widest, widest_label))
   ui.row(gap: 1, style: Style { bold: true }, () => {
+    ui.label("", width: :fixed(1))
     ui.label("", width: label_width)
     for side in Side.all { ui.label(column_title(row, side), width: :fill) }
     ui.label(
@@ -40,7 +43,8 @@ pub fn show(edit comparison: Comparison, finding: Finding) {
     place = Place { row, box: at }
     values = Side.all.map(side => cell(comparison, finding, place, side))
     ui.row(gap: 1, () => {
-      ui.label("{if at == comparison.box { ">" } else { " " }} {fields[at]}", width: label_width)
+      ui.label(if at == comparison.box { ">" } else { "" }, width: :fixed(1))
+      ui.styled_text([Run { text: fields[at] }], width: label_width)
       for side in Side.all {
         runs = if finding is :shift(_, shift) and shift.side == side and shift.takes(at) {
           moving(values[Int(side)], shift)
