@@ -62,6 +62,13 @@ test "a long value is wrapped, so a difference at its end can be seen" {
   expect desk.press(down).contains("END")
 }
 
+test "a difference at the end of a value that's taller than the page can be seen" {
+  comment = "the-quick-brown-fox-".repeat(15)
+  var desk = Desk.of("Name,Comment", "Ann,{comment}-100", "Ann,{comment}-900")
+  screen = desk.press("v")
+  expect screen.contains("100") and screen.contains("900")
+}
+
 test "questions that begin with the same words can be told apart" {
   question = "How satisfied were you with the"
   var desk = Desk.of("Name,{question} price,{question} service", "Ann,1,2", "Ann,1,4")
