@@ -1,5 +1,6 @@
 import random
 import ./form { Form }
+import ./passes { Passes }
 import ./samples { numbered_words, passes_of, sheet }
 
 const up = "\x1b[A"
@@ -67,6 +68,22 @@ test "a difference at the end of a value that's taller than the page can be seen
   var desk = Desk.of("Name,Comment", "Ann,{comment}-100", "Ann,{comment}-900")
   screen = desk.press("v")
   expect screen.contains("100") and screen.contains("900")
+}
+
+test "every word of a box can be read, however long it is and however small the screen" {
+  count = each(1, 60, 200)
+  (first, second) = (numbered_words("a", count), numbered_words("b", count))
+  typed = Passes {
+    box_count: 2,
+    first: [["Ann", first.join(" ")]],
+    second: [["Ann", second.join(" ")]],
+  }
+
+  comparison = Comparison.new(Form.new(["Name", "Comment"]), typed, none)
+  var desk = Desk { page: Page.new(comparison), session: ui.Session.new(each((80, 24), (50, 14))) }
+  var seen = desk.press("v")
+  for _ in 0..count / 3 { seen += desk.press(down) }
+  expect (first + second).all(word => seen.contains(word))
 }
 
 test "questions that begin with the same words can be told apart" {
