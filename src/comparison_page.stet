@@ -11,7 +11,7 @@ import ./review { Decision, Place }
 import ./sheet_table
 import ./wording
 
-type Dialog = closed | typing(Text) | pairing(candidates: List<Pair>, selected: Size)
+type Dialog = closed | viewing | typing(Text) | pairing(candidates: List<Pair>, selected: Size)
 
 table Tab     | title: Str {
   to_do       | "To do"
@@ -214,7 +214,7 @@ fn Page.press(edit self, key: Char) {
       and (turned.from, turned.to, turned.count) == (shift.to, shift.from, shift.count)
   }
 
-  claim if key is 't' | ' ' {
+  claim if key is 't' | 'v' | ' ' {
     @comparison.current() == before.current() and @comparison.box == before.box
   }
 
@@ -226,6 +226,7 @@ fn Page.press(edit self, key: Char) {
     :show_pair(position) => @comparison.shown_pair = position
     :turn_round => @comparison.is_flipped = not @comparison.is_flipped
     :show_as_typed(is_shown) => @comparison.shows_as_typed = is_shown
+    :show_in_full => @dialog = :viewing
     :ask_for_value => @dialog = :typing("")
     :ask_for_partner(row) => @dialog = :pairing(@comparison.possible_pairs(row), 0)
   }
@@ -283,12 +284,22 @@ fn dialog(edit page: Page) {
       and comparison.box == old page.comparison.box
   }
 
-  row = page.comparison.current()?.row() else return
+  finding = page.comparison.current() else return
+  row = finding.row()
   match page.dialog {
     :closed => {}
+    :viewing => box_dialog(edit page, finding)
     :typing(value) => value_dialog(edit page, row, value)
     :pairing(candidates, selected) => pairing_dialog(edit page, row, candidates, selected)
   }
+}
+
+fn box_dialog(edit page: Page, finding: Finding) {
+  ui.dialog("box", "The whole box", width: :percent(100), height: :percent(100), () => {
+    ui.scroll("values", () => sheet_table.show_box(page.comparison, finding))
+    if ui.is_pressed(:escape) { page.dialog = :closed }
+    ui.label("↑ ↓ scroll  Esc close", style: ui.theme().muted)
+  })
 }
 
 fn value_dialog(edit page: Page, row: Row, take value: Text) {

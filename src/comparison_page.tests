@@ -86,6 +86,12 @@ test "every word of a box can be read, however long it is and however small the 
   expect (first + second).all(word => seen.contains(word))
 }
 
+test "viewing a box decides nothing, whatever is pressed meanwhile" {
+  var desk = Desk.new("{bo} {ann} {cy}")
+  expect desk.press(" {down}v").contains("Age First pass #2 57 Second pass #1 57 If accepted 57")
+  expect desk.press("y\r{escape}").contains("> Age 57 57 57") and desk.records() == cy
+}
+
 test "questions that begin with the same words can be told apart" {
   question = "How satisfied were you with the"
   var desk = Desk.of("Name,{question} price,{question} service", "Ann,1,2", "Ann,1,4")
@@ -267,14 +273,22 @@ test "a sheet can't be paired with one that has a partner" {
 
 test "each kind of finding lists just the keys that work on it" {
   (second, keys, listed) = each(
-    ("{bo} {ann} {cy}", "", "y accept n reject space next pair"),
-    ("{ann} ,Bo,57 {cy}", "", "y accept n reject o move the other pass s split pair"),
-    ("{ann} ,Bo,57 {cy}", "y", "1 use first e type it s split pair t show as typed u undo"),
-    ("{ann} ,Bo,57 {cy}", "yt", "e type it s split pair t show as moved u undo"),
-    ("{ann} {bo} Cy,91,Hull", "", "1 use first 2 use second e type it s split pair"),
-    ("{ann} {bo}", "", "1 use first e type it k keep sheet d drop sheet p pair it"),
-    ("{ann} {bo}", "k\t{right}{right}", "1 use first e type it d drop sheet p pair it u undo"),
-    ("{ann} {bo}", "d\t{right}{right}", "k keep sheet p pair it u undo"),
+    ("{bo} {ann} {cy}", "", "y accept n reject space next pair v view box"),
+    ("{ann} ,Bo,57 {cy}", "", "y accept n reject o move the other pass s split pair v view box"),
+    (
+      "{ann} ,Bo,57 {cy}",
+      "y",
+      "1 use first e type it s split pair t show as typed v view box u undo",
+    ),
+    ("{ann} ,Bo,57 {cy}", "yt", "e type it s split pair t show as moved v view box u undo"),
+    ("{ann} {bo} Cy,91,Hull", "", "1 use first 2 use second e type it s split pair v view box"),
+    ("{ann} {bo}", "", "1 use first e type it k keep sheet d drop sheet p pair it v view box"),
+    (
+      "{ann} {bo}",
+      "k\t{right}{right}",
+      "1 use first e type it d drop sheet p pair it v view box u undo",
+    ),
+    ("{ann} {bo}", "d\t{right}{right}", "k keep sheet p pair it v view box u undo"),
     ("{ann} {bo}", "d", "u undo"),
   )
   var desk = Desk.new(second, (120, 24))

@@ -6,7 +6,7 @@ import ./passes { Side }
 import ./review { Decision, Place }
 
 // In the order that they're listed on the page.
-pub const all: List<Char> = ['y', 'n', ' ', 'o', '1', '2', 'e', 's', 'k', 'd', 'p', 't', 'u']
+pub const all: List<Char> = ['y', 'n', ' ', 'o', '1', '2', 'e', 's', 'k', 'd', 'p', 't', 'v', 'u']
 
 pub type Action =
   | decide(Decision)
@@ -15,6 +15,7 @@ pub type Action =
   | show_pair(Size)
   | turn_round
   | show_as_typed(Bool)
+  | show_in_full
   | ask_for_value
   | ask_for_partner(Row)
 
@@ -32,6 +33,7 @@ pub fn offer(comparison: Comparison, key: Char) -> Offer? {
       help = if comparison.shows_as_typed { "show as moved" } else { "show as typed" }
       Offer(help, :show_as_typed(not comparison.shows_as_typed))
     }
+    'v' => Offer("view box", :show_in_full)
     else => none
   }
 }

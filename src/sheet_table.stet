@@ -19,12 +19,7 @@ const differing = Style { color: :red, bold: true, underline: true }
 const suggested = Style { color: :cyan }
 
 pub fn show(edit comparison: Comparison, finding: Finding) {
-  row = if finding is :realign(realignment) {
-    realignment.pairs[comparison.shown_pair].row()
-  } else {
-    finding.row()
-  }
-
+  row = shown_row(comparison, finding)
   fields = comparison.form.fields
   widest = fields.map(field => unicode.display_width(field)).max() else 0
   label_width: ui.Length = :fixed(min(widest, widest_label))
@@ -32,30 +27,17 @@ pub fn show(edit comparison: Comparison, finding: Finding) {
     ui.label("", width: :fixed(1))
     ui.label("", width: label_width)
     for side in Side.all { ui.label(column_title(row, side), width: :fill) }
-    ui.label(
-      if finding is :realign(_) | :shift(_, _) { "If accepted" } else { "Verified" },
-      width: :fill,
-    )
+    ui.label(outcome_title(finding), width: :fill)
   })
 
   review = comparison.review
   box = ui.list("boxes", fields.size, comparison.box, takes_focus: false, at => {
     place = Place { row, box: at }
-    values = Side.all.map(side => cell(comparison, finding, place, side))
     ui.row(gap: 1, () => {
       ui.label(if at == comparison.box { ">" } else { "" }, width: :fixed(1))
       ui.styled_text([Run { text: fields[at] }], width: label_width)
       for side in Side.all {
-        runs = if finding is :shift(_, shift) and shift.side == side and shift.takes(at) {
-          moving(values[Int(side)], shift)
-        } else {
-          compared(
-            values[Int(side)],
-            if finding is :shift(_, _) { none } else { values[Int(side.other())] },
-          )
-        }
-
-        ui.styled_text(if row.sheet(side) is none { [] } else { runs }, width: :fill)
+        ui.styled_text(marked(comparison, finding, place, side), width: :fill)
       }
 
       ui.styled_text(outcome(review, finding, place), width: :fill)
@@ -65,8 +47,40 @@ pub fn show(edit comparison: Comparison, finding: Finding) {
   comparison.box = box
 }
 
+// The selected box with one column below another, for values that are too long for the table.
+pub fn show_box(comparison: Comparison, finding: Finding) {
+  place = Place { row: shown_row(comparison, finding), box: comparison.box }
+  ui.text(comparison.form.fields[place.box], style: Style { bold: true })
+  for side in Side.all {
+    ui.label(column_title(place.row, side), style: muted)
+    ui.styled_text(marked(comparison, finding, place, side))
+  }
+
+  ui.label(outcome_title(finding), style: muted)
+  ui.styled_text(outcome(comparison.review, finding, place))
+}
+
+fn shown_row(comparison: Comparison, finding: Finding) -> Row {
+  :realign(realignment) = finding else return finding.row()
+  realignment.pairs[comparison.shown_pair].row()
+}
+
+fn outcome_title(finding: Finding) -> Text {
+  if finding is :realign(_) | :shift(_, _) { "If accepted" } else { "Verified" }
+}
+
 fn column_title(row: Row, side: Side) -> Text {
   if row.sheet(side) is some(sheet) { "{side.title} #{sheet + 1}" } else { "{side.title}: none" }
+}
+
+// A cell, marked where it would move or where it differs from the other pass's.
+fn marked(comparison: Comparison, finding: Finding, place: Place, side: Side) -> List<Run> {
+  if place.row.sheet(side) is none { return [] }
+  text = cell(comparison, finding, place, side)
+  :shift(_, shift) =
+    finding else return compared(text, cell(comparison, finding, place, side.other()))
+
+  if shift.side == side and shift.takes(place.box) { moving(text, shift) } else { plain(text) }
 }
 
 // What one pass's column shows. A run that's marked for moving is shown as it was typed, since
