@@ -32,6 +32,18 @@ test "undoing goes back to the box that was settled" {
   expect comparison.review == with_slips().review
 }
 
+test "undoing a correction on a sheet that isn't listed leaves another sheet's open box selected" {
+  var comparison = with_slips()
+  comparison.list_all(true)
+  comparison.select(1)
+  comparison.box = 1
+  comparison.settle(pair(1, 1).row(), "Yorke")
+  comparison.list_all(false)
+  comparison.select(0)
+  comparison.undo()
+  expect comparison.current() == :differences(pair(0, 0), 2) and comparison.box == 0
+}
+
 test "listing every sheet keeps the selection" {
   var comparison = with_slips()
   comparison.select(1)
