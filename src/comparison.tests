@@ -44,6 +44,26 @@ test "undoing a correction on a sheet that isn't listed leaves another sheet's o
   expect comparison.current() == :differences(pair(0, 0), 2) and comparison.box == 0
 }
 
+test "undo selects the box that was settled, or else one that's waiting" (seed: u16) {
+  var rng = random.new(seed), comparison = with_slips(), places = List<Place>()
+  comparison.list_all(true)
+  for _ in 0..4 {
+    (sheet, box) = (rng.below(3), rng.below(3))
+    comparison.select(sheet)
+    comparison.box = box
+    comparison.settle(pair(sheet, sheet).row(), "x")
+    places.push(Place { row: pair(sheet, sheet).row(), box })
+  }
+
+  for undone in places.reversed() {
+    comparison.list_all(rng.below(2) == 0)
+    comparison.undo()
+    finding = comparison.current() else continue
+    selected = Place { row: finding.row(), box: comparison.box }
+    expect selected == undone or comparison.review.verified(selected) is none
+  }
+}
+
 test "listing every sheet keeps the selection" {
   var comparison = with_slips()
   comparison.select(1)
