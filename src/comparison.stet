@@ -161,7 +161,7 @@ pub fn Comparison.undo(edit self) {
   @is_unsaved = true
   (@findings, @open_count, @record_count) = listing(@advice, @review, @history, @lists_all)
   @follow(subject(undone))
-  if undone is :settle(place, _) { @box = place.box }
+  if undone is :settle(place, _) and @current()?.row() == place.row { @box = place.box }
 }
 
 // Whether the latest decision, if there was one, has been forgotten since `before`.
