@@ -24,7 +24,7 @@ pub type Comparison {
   pub shown_pair: Size = 0,
   // Whether the selected sheets are shown without the shifts that were accepted.
   pub shows_as_typed: Bool = false,
-  pub is_unsaved: Bool = false,
+  pub readonly is_unsaved: Bool = false,
 }
   // What's on the screen is what the saved history would give back.
   claim @history.leads_to(@review)
@@ -36,6 +36,11 @@ pub type Comparison {
   // Finding, listing and looking at suggestions changes nothing.
   claim every method except [decide, settle, undo] {
     identical(@review, old @review) and identical(@history, old @history)
+  }
+
+  // Only a save makes a decision count as saved.
+  claim every method except [mark_saved] {
+    if old @is_unsaved { @is_unsaved }
   }
 
 // The header's count of records is right, and the page says that all is done only if it is.
@@ -121,6 +126,8 @@ pub spec fn Comparison.has_decided(self, before: Comparison, decision: Decision)
     and @history.decisions == before.history.decisions + [decision]
     and @is_unsaved
 }
+
+pub fn Comparison.mark_saved(edit self) { @is_unsaved = false }
 
 // Settles the selected box of this row, and goes on down the sheet.
 pub fn Comparison.settle(edit self, row: Row, take value: Text) {

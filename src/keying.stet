@@ -17,10 +17,15 @@ pub type Keying {
   is_overrunning: Bool = false,
   pub is_confirming: Bool = false,
   pub is_finished: Bool = false,
-  pub is_unsaved: Bool = false,
+  pub readonly is_unsaved: Bool = false,
 }
   // Moving among the boxes and sheets loses nothing that was typed.
   claim every method except [set_box] { typed_in(@sheets) == typed_in(old @sheets) }
+
+  // Nor does it make typed work count as saved.
+  claim every method except [mark_saved] {
+    if old @is_unsaved { @is_unsaved }
+  }
 
 pub spec fn typed_in(sheets: [Sheet]) -> [Sheet] {
   sheets.filter(sheet => any value in sheet { value != "" })
@@ -64,6 +69,8 @@ pub fn Keying.set_box(edit self, typed: Str) {
   @sheets[@sheet][@box] = passes.tidy(typed)
   @is_unsaved = true
 }
+
+pub fn Keying.mark_saved(edit self) { @is_unsaved = false }
 
 pub fn Keying.go_to(edit self, sheet: Size, box: Size) {
   require sheet < @sheets.size and box <= @form.fields.size

@@ -46,7 +46,7 @@ fn save_keying(opened: Batch, edit keying: Keying) {
 
   if keying.is_unsaved {
     opened.save_draft(keying.side, keying.typed_sheets())
-    keying.is_unsaved = false
+    keying.mark_saved()
   }
 }
 
@@ -55,6 +55,8 @@ fn key_pass(opened: Batch, side: Side) -> u8 {
   claim never uses files except [Batch.lock, Batch.resume, Batch.save_draft, Batch.finish]
   claim before Batch.resume(_, resumed) { resumed == side }
   claim before Batch.finish(_, finished) { finished == side and last save_keying returned _ }
+
+  claim never uses Keying.mark_saved except [save_keying]
 
   _lock = opened.lock()
   var keying = Keying.new(opened.form, side, opened.resume(side))
@@ -78,13 +80,15 @@ fn save_comparison(opened: Batch, fingerprint: Fingerprint, edit comparison: Com
 
   if comparison.is_unsaved {
     opened.save_history(fingerprint, comparison.history)
-    comparison.is_unsaved = false
+    comparison.mark_saved()
   }
 }
 
 fn compare(opened: Batch) -> u8 {
   // The supervisor's screen writes nothing but the history.
   claim never uses files except [files.read, Batch.lock, Batch.save_history]
+
+  claim never uses Comparison.mark_saved except [save_comparison]
 
   _lock = opened.lock()
   passes = opened.passes()
