@@ -1,7 +1,7 @@
 # Notes
 
 ## Open questions
-None.
+- **Should undo say what it undid?** It goes to the sheet that it changed if that's listed. But from To do, undoing a correction on a sheet that's still verified changes a record and shows nothing. The alternative is to switch to All sheets, or to show a line that names the decision.
 
 ## Rules that must always hold
 1. A value is verified only when both passes agree on it or the supervisor has settled it.
