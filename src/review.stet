@@ -167,6 +167,10 @@ pub fn Review.is_dropped(self, row: Row) -> Bool { @rulings.get(row) == :drop }
 
 // A sheet that was dropped and then given a partner is back in the records.
 pub fn Review.has_dropped(self, side: Side, sheet: Size) -> Bool {
+  claim every row: Row {
+    if @pairing.has(row) and row.sheet(side) == sheet { result == (@rulings.get(row) == :drop) }
+  }
+
   @pairing.has(Row.lone(side, sheet)) and @is_dropped(Row.lone(side, sheet))
 }
 
