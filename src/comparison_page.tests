@@ -27,9 +27,21 @@ fn Desk.of(fields: Str, first: Str, second: Str, size: (Int, Int) = (80, 24)) ->
 
 // Types the keys, and returns what's on the screen, with single spaces between its words.
 fn Desk.press(edit self, keys: Str) -> Text {
+  @screen_after(keys).replace("│", "").words().list().join(" ")
+}
+
+fn Desk.screen_after(edit self, keys: Str) -> Text {
   @session.send_keys(keys, uses_alt: false)
-  frame = @session.render((edit provider) => with ui.View = edit provider { show(edit @page) })
-  frame.text().replace("│", "").words().list().join(" ")
+  @session.render((edit provider) => with ui.View = edit provider { show(edit @page) }).text()
+}
+
+// Types the keys, and returns the notice as one line, which is empty if there's none.
+fn Desk.notice_after(edit self, keys: Str) -> Text { notice_lines(@screen_after(keys)).join(" ") }
+
+fn notice_lines(screen: Str) -> List<Text> {
+  above_panel = screen.cut_text("╭").0.lines()
+  start = above_panel.find_where(line => line.starts_with("Undid")) else return []
+  above_panel[start..].map(line => copy line.trim())
 }
 
 fn Desk.records(self) -> Text {
@@ -408,4 +420,35 @@ fn expect_shown(screen: Str, key: Str, decision: Decision, before: Comparison, a
     :join(_) => expect key == "p\r" or (key == "y" and screen.contains("Pair the first pass's"))
     :reject_join(_) | :reject_shift(_, _) => expect key == "n" and after.review == before.review
   }
+}
+
+const plot_fields = "Name,Town,Plot,Rent,Year"
+const lindqvist = "Lindqvist,Otley,3,50,2021"
+const haddad = "Haddad,Hull,27,42,1998"
+const whitlock = "Whitlock,York,8,66,2005"
+const plots = "Okafor,Leeds,14,35,2019 {lindqvist} {haddad} {whitlock}"
+
+// Both passes have the plots, except that the second has `typed` in place of `written`.
+fn Desk.of_plots(written: Str, typed: Str, size: (Int, Int) = (80, 24)) -> Desk {
+  Desk.of(plot_fields, plots, plots.replace(written, typed), size)
+}
+
+test "undoing a correction on a sheet that isn't listed says what became of the box" {
+  var desk = Desk.of_plots("Lindqvist", "Lindquist")
+  said = "Undid settling Town on the first pass's sheet 1 and the second's sheet 1. "
+    + `"Bath" was taken back, and "Leeds" is verified now.`
+  expect desk.notice_after("\t{left}{down}eBath\r\t\tu") == said
+  expect desk.press("").contains("> Name Lindqvist Lindquist ?")
+  expect desk.records().starts_with("Okafor,Leeds,")
+  for key in [down, up, "\t"] { expect desk.notice_after(key) == said }
+  expect desk.notice_after("1") == "" and desk.records() == plots
+}
+
+test "undoing a drop says that the sheet is back, even when nothing is left to do" {
+  var desk = Desk.of_plots(whitlock, "")
+  expect desk.notice_after("k\t{right}{right}{right}d\t\tu")
+    == "Undid dropping the first pass's sheet 4. It's now kept."
+  expect desk.press("").contains("Done") and desk.records() == plots
+  expect desk.notice_after("u") == "Undid keeping the first pass's sheet 4. It's now waiting."
+  expect desk.records() == plots.replace(" {whitlock}", "")
 }
