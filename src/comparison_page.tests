@@ -452,3 +452,98 @@ test "undoing a drop says that the sheet is back, even when nothing is left to d
   expect desk.notice_after("u") == "Undid keeping the first pass's sheet 4. It's now waiting."
   expect desk.records() == plots.replace(" {whitlock}", "")
 }
+
+test "every undo is announced, and the notice is true until a new decision removes it" (seed: u16) {
+  var rng = random.new(seed)
+  var desk = Desk.of(
+    "Name,Age,Town",
+    "{ann} {bo} {cy} Di,63,Bath Ed,71,Ely",
+    ",Ann,42 Cy,91,Hull {bo} Di,63,Bath Flo,,Ripon",
+  )
+  choices = explored_keys + ["u", "u", "\t", "eOdd\r", "e\r", "ex", "v", "p"]
+  var undone: Decision? = none
+  for _ in 0..40 {
+    made = copy desk.page.comparison.history.decisions
+    var said = desk.notice_after(choices[rng.below(choices.size)])
+    if desk.page.dialog is not :closed { said = desk.notice_after(escape) }
+    count = desk.page.comparison.history.decisions.size
+    if count < made.size { undone = made[count] }
+    if count > made.size { undone = none }
+    if undone is some(decision) {
+      expect_announced(said, decision, desk.page.comparison)
+    } else {
+      expect said == ""
+    }
+  }
+}
+
+fn expect_announced(said: Str, undone: Decision, now: Comparison) {
+  (kind, row) = match undone {
+    :settle(place, _) => ("settling", place.row)
+    :rule(lone, :keep) => ("keeping", lone)
+    :rule(lone, :drop) => ("dropping", lone)
+    :split(pair) => ("splitting", pair.row())
+    :join(pairs) => ("pairing", pairs[0].row())
+    :reject_join(pairs) => ("rejecting a pairing", pairs[0].row())
+    :shift(pair, _) => ("accepting a shift", pair.row())
+    :reject_shift(pair, _) => ("rejecting a shift", pair.row())
+  }
+
+  expect said.starts_with("Undid {kind} ")
+  for side in Side.all {
+    expect named_sheet(said, side) == row.sheet(side).map(at => at + 1)
+  }
+
+  match undone {
+    :settle(place, value) => {
+      expect said.contains(" {now.form.fields[place.box]} ")
+      plain = said.replace("(blank)", `""`)
+      expect plain.contains(" \"{value}\" was taken back")
+      if now.review.verified(place) is some(verified) {
+        expect plain.ends_with(" \"{verified}\" is verified now.")
+      } else {
+        expect plain.ends_with("the box is waiting again.")
+      }
+    }
+    :rule(_, _) => {
+      is_a_record = now.review.records().any(record => record.row == row)
+      expect said.ends_with("now kept.") == is_a_record
+      expect said.ends_with("now dropped.") == now.review.is_dropped(row)
+      expect said.ends_with("now waiting.") == now.review.is_waiting(row)
+    }
+    :join(pairs) | :reject_join(pairs) => {
+      expect said.contains(" {pairs.size} pairs") == (pairs.size > 1)
+    }
+    else => {}
+  }
+}
+
+fn named_sheet(said: Str, side: Side) -> Int? {
+  plain = said.replace(" pass's", "'s").replace(".", "")
+  rest = try plain.cut_text("the {side.name}'s sheet ").1
+  rest.cut(' ').0.to_int()
+}
+
+test "a notice shortens only names and values, and takes no room from the boxes or the keys" {
+  long = each("w", "two words ", "漢", "a\n\tb").repeat(each(1, 7, 45, 250)) + "end"
+  size = each((80, 24), (40, 24), (80, 13), (200, 50))
+
+  // The advice quotes the long value, so the boxes have little room to begin with.
+  original: List<Text> = ["x", "b", "c", "d"]
+  typed = Passes { box_count: 4, first: [original, [long, "b", "c", "d"]], second: [original] }
+  var comparison = Comparison.new(Form.new([long, "B", "C", "D"]), typed, none)
+  lone = Row.lone(:first, 1)
+  comparison.settle(lone, long)
+  var desk = Desk { page: Page.new(comparison), session: ui.Session.new(size) }
+  before = desk.screen_after(up)
+  desk.page.comparison.settle(lone, "not {long}")
+  after = desk.screen_after("u")
+  expect after.cut_text("╭").1 == before.cut_text("╭").1
+
+  lines = notice_lines(after)
+  said = lines.join(" ")
+  expect said.starts_with("Undid settling ") and said.contains(" on the first pass's sheet 2. ")
+  expect said.contains(`" was taken back, and "`) and said.ends_with(`" is verified now.`)
+  expect said.count("end") + said.count("…") == 3
+  if size.0 >= 80 { expect lines.size <= 3 }
+}
