@@ -1,7 +1,7 @@
 # Notes
 
 ## Open questions
-- **Should undo say what it undid?** It goes to the sheet that it changed if that's listed. But from To do, undoing a correction on a sheet that's still verified changes a record and shows nothing. The alternative is to switch to All sheets, or to show a line that names the decision.
+None.
 
 ## Rules that must always hold
 1. A value is verified only when both passes agree on it or the supervisor has settled it.
@@ -16,6 +16,8 @@
 10. Advice changes no pair, value or record until the supervisor decides, and a saved review gives the same records whatever would be advised now.
 11. A key makes just the decision that the page shows, and undo gives back the review from before it.
 12. The printed records and tally, and the page's count of records, follow from the review.
+13. Every undo is announced, and the notice is about the very decision that was taken back.
+14. Whatever a notice says that a box or a sheet is now, it is, for as long as the notice is shown.
 
 ## Other rules
 - Pairing sheets of different numbers is a realignment, so it has to be accepted. Only sheets that are alike and have the same number in both passes are paired without asking.
@@ -37,6 +39,9 @@
 - Any other lone sheet that has more than three boxes filled, and differs from a sheet of its pass in just one box, is headed "Missed, or typed twice?". The earliest such sheet is named, with the field and both values.
 - Neither of those headings goes by a sheet that has been dropped.
 - The supervisor may overrule a value that both clerks agree on. What's settled for one pair of sheets doesn't apply if they get other partners.
+- An undo's notice calls a lone sheet kept whenever it's in the records, even if that's because each of its boxes was settled.
+- The notice is shown on the tally too. It takes its lines from the list of findings, and never from the boxes, the keys or the warning that saving has failed. So on a screen too small for that list to have room, the notice is cut.
+- At 80 by 24 the notice takes three lines at most, and only field names and values are shortened. Their line breaks and tabs are shown as spaces.
 - Records are in the first pass's order. A sheet that only the second has follows the one typed before it.
 - A field's trouble is the number of typed values that the supervisor overruled, plus the accepted shifts that began there. Missed sheets and unsettled differences don't count.
 - If a finished pass is changed or replaced on disk, the decisions made about it are refused until review.json is moved away.

@@ -25,6 +25,8 @@ pub type Comparison {
   // Whether the selected sheets are shown without the shifts that were accepted.
   pub shows_as_typed: Bool = false,
   pub readonly is_unsaved: Bool = false,
+  // The decision that was last taken back, until another is made. It isn't saved.
+  pub readonly undone: Decision? = none,
 }
   // What's on the screen is what the saved history would give back.
   claim @history.leads_to(@review)
@@ -113,6 +115,7 @@ pub fn Comparison.decide(edit self, take decision: Decision) {
   @review.apply(decision) catch _ { panic("the page offered a decision that doesn't fit") }
   row = subject(decision)
   @history.decisions.push(decision)
+  @undone = none
   @is_unsaved = true
   (@findings, @open_count, @record_count) = listing(@advice, @review, @history, @lists_all)
   @follow(row)
@@ -169,6 +172,7 @@ pub fn Comparison.undo(edit self) {
   (@findings, @open_count, @record_count) = listing(@advice, @review, @history, @lists_all)
   @follow(subject(undone))
   if undone is :settle(place, _) and @current()?.row() == place.row { @box = place.box }
+  @undone = undone
 }
 
 // Whether the latest decision, if there was one, has been forgotten since `before`.

@@ -9,6 +9,7 @@ import ./passes { Side }
 import ./reports
 import ./review { Decision, Place }
 import ./sheet_table
+import ./undo_notice
 import ./wording
 
 type Dialog = closed | viewing | typing(Text) | pairing(candidates: List<Pair>, selected: Size)
@@ -52,7 +53,7 @@ pub fn show(edit page: Page) {
   if ui.is_pressed(:char('q'), help: "quit") { ui.quit() }
 
   header(page)
-  if page.tab is :tally { tally_table(edit page) } else { findings(edit page) }
+  body(edit page)
   ui.key_help()
   dialog(edit page)
 }
@@ -76,6 +77,27 @@ fn header(page: Page) {
     records = page.comparison.record_count.with_noun("record", "records")
     ui.label("{records} verified, {page.comparison.open_count} to do")
   })
+}
+
+fn body(edit page: Page) {
+  if page.tab is :tally or page.comparison.findings.is_empty() {
+    notice(page.comparison)
+    return if page.tab is :tally { tally_table(edit page) } else { done_panel() }
+  }
+
+  // The notice takes its rows from the list, so that it never crowds out a box. Inside `with_size`,
+  // the list gives up even its titles.
+  ui.column(height: :percent(28), () => {
+    ui.with_size((_, _) => finding_list(edit page.comparison))
+    notice(page.comparison)
+  })
+
+  finding_panel(edit page.comparison)
+}
+
+fn notice(comparison: Comparison) {
+  undone = comparison.undone else return
+  undo_notice.show(undone, comparison.form, comparison.review)
 }
 
 fn tally_table(edit page: Page) {
@@ -105,15 +127,10 @@ fn cell_align(column: Int) -> ui.Align {
   if column == 0 { :left } else { :right }
 }
 
-fn findings(edit page: Page) {
-  if page.comparison.findings.is_empty() {
-    return ui.panel("Done", height: :fill, padding: (1, 0), () => {
-      ui.text("Every sheet is verified or dropped. Print the records with: twice records BATCH")
-    })
-  }
-
-  finding_list(edit page.comparison)
-  finding_panel(edit page.comparison)
+fn done_panel() {
+  ui.panel("Done", height: :fill, padding: (1, 0), () => {
+    ui.text("Every sheet is verified or dropped. Print the records with: twice records BATCH")
+  })
 }
 
 fn finding_panel(edit comparison: Comparison) {
@@ -155,7 +172,6 @@ fn finding_list(edit comparison: Comparison) {
     comparison.findings.size,
     comparison.selected,
     takes_focus: false,
-    height: :percent(28),
     (row, column) => {
       finding = comparison.shown(row)
       text = match column {

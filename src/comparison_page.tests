@@ -453,6 +453,54 @@ test "undoing a drop says that the sheet is back, even when nothing is left to d
   expect desk.records() == plots.replace(" {whitlock}", "")
 }
 
+test "a value that's taken back may be blank, or too long to show" {
+  var desk = Desk.of(plot_fields, plots, plots)
+  start = "Undid settling Rent on the first pass's sheet 3 and the second's sheet 3."
+  end = `was taken back, and "42" is verified now.`
+  expect desk.notice_after("\t{right}{right}{down}{down}{down}e\ru") == "{start} (blank) {end}"
+  said = desk.notice_after("e{"x".repeat(500)}\ru")
+  expect said.starts_with("{start} \"xxx") and said.ends_with("x…\" {end}")
+  expect notice_lines(desk.screen_after("")).size <= 3
+}
+
+test "undoing says that a pairing was accepted or rejected" {
+  var desk = Desk.of_plots("{lindqvist} {haddad}", "{haddad} {lindqvist}")
+  pairs = "2 pairs, starting with the first pass's sheet 2 and the second's sheet 3"
+  expect desk.notice_after("yu") == "Undid pairing {pairs}."
+  expect desk.notice_after("n") == ""
+  expect desk.notice_after("p\ru")
+    == "Undid pairing the first pass's sheet 2 and the second's sheet 3."
+  expect desk.notice_after("u") == "Undid rejecting a pairing of {pairs}."
+}
+
+test "undoing says that a shift was accepted or rejected, or its sheets split" {
+  var desk = Desk.of_plots(haddad, "Haddad,,Hull,27,42")
+  sheets = "the first pass's sheet 3 and the second's sheet 3"
+  expect desk.notice_after("yu") == "Undid accepting a shift on {sheets}."
+  expect desk.notice_after("nu") == "Undid rejecting a shift on {sheets}."
+  expect desk.notice_after("su") == "Undid splitting {sheets}."
+}
+
+test "a sheet may be dropped again by an undo, or kept because each of its boxes was settled" {
+  (keys, said) = each(
+    ("d\t{right}ku", "Undid keeping the second pass's sheet 2. It's now dropped."),
+    ("222\t{right}du", "Undid dropping the second pass's sheet 2. It's now kept."),
+    ("22du", "Undid dropping the second pass's sheet 2. It's now waiting."),
+  )
+  var desk = Desk.of("Name,Age,Town", ann, "{ann} {bo}")
+  expect desk.notice_after(keys) == said
+}
+
+test "saved decisions that no key makes are announced too" {
+  var desk = Desk.of_plots(whitlock, "")
+  lone = Row.lone(:first, 3)
+  desk.page.comparison.decide(:rule(lone, :drop))
+  desk.page.comparison.settle(lone, "Whit")
+  desk.page.comparison.decide(:join([]))
+  expect desk.notice_after("u") == "Undid pairing no sheets."
+  expect desk.notice_after("u").ends_with(`"Whit" was taken back, and the sheet is dropped.`)
+}
+
 test "every undo is announced, and the notice is true until a new decision removes it" (seed: u16) {
   var rng = random.new(seed)
   var desk = Desk.of(

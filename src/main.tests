@@ -207,6 +207,58 @@ test "a decision can be undone in a later session, and that's saved too" with sc
   })
 }
 
+// Types the keys, and waits for the screen to show these words, however they're wrapped.
+fn press_and_read(app: HostProcess, keys: Str, expected: Str) {
+  app.type_text(keys)
+  expect becomes_true(2s, () => screen_of(app).words().list().join(" ").contains(expected))
+}
+
+// The second pass has a slip in one name.
+fn write_plots() {
+  write_file("b/form.json", `{"fields":["Name","Town","Plot","Rent","Year"]}`)
+  paper = `[["Okafor","Leeds","14","35","2019"],["Lindqvist","Otley","3","50","2021"],`
+    + `["Haddad","Hull","27","42","1998"],["Whitlock","York","8","66","2005"]]`
+  write_passes(paper, paper.replace("Lindqvist", "Lindquist"))
+}
+
+test "undoing an earlier session's work is announced, and a new page has no notice" with scenarios {
+  with_batch(() => {
+    write_plots()
+    earlier = open_page("compare b", "1 to do")
+    earlier.type_text("2\t\x1b[C1q")
+    expect earlier.wait_for_exit(2s) == 0
+
+    supervisor = open_page("compare b", "Done")
+    expect not screen_of(supervisor).contains("Undid")
+    press_and_read(supervisor, "u", `"Lindqvist" was taken back, and "Lindquist" is verified now.`)
+    expect screen_of(supervisor).contains("Done")
+    press_and_read(supervisor, "u", `"Lindquist" was taken back, and the box is waiting again.`)
+    shown = screen_of(supervisor)
+    supervisor.type_text("u")
+    wait(2s)
+    expect screen_of(supervisor) == shown and run_command("records b").exit_code == 3
+    supervisor.type_text("q")
+    expect supervisor.wait_for_exit(2s) == 0
+    expect not screen_of(open_page("compare b", "1 to do")).contains("Undid")
+  })
+}
+
+test "a notice is shown along with the warning that saving has failed" with scenarios {
+  with_batch(() => {
+    write_plots()
+    supervisor = open_page("compare b", "1 to do")
+    set_disk_fault(:full)
+    press(supervisor, "e{"x".repeat(500)}\ru", "Not saved")
+    for part in ["Undid settling Name", "waiting again.", "> Name", "1 use first", "without it."] {
+      press_and_read(supervisor, "", part)
+    }
+
+    set_disk_fault(:ok)
+    expect becomes_true(2s, () => not screen_of(supervisor).contains("Not saved"))
+    expect screen_of(supervisor).contains("Undid settling Name")
+  })
+}
+
 test "a supervisor can't quit while a decision is unsaved" with scenarios {
   with_batch(() => {
     write_passes(`[["Ann","Leeds"]]`, `[["Ann","Leds"]]`)

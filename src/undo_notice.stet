@@ -1,0 +1,98 @@
+// Says which decision an undo took back. It's worded afresh from the review whenever it's drawn.
+import extra/term_ui as ui
+import extra/tui { Run, Style }
+import ./form { Form }
+import ./pairing { Pair, Row }
+import ./review { Decision, Place, Review }
+
+const usual_lines = 3
+
+// A name or a value isn't shortened to fewer columns than this, even if that takes more lines.
+const narrowest_value = 12
+
+pub fn show(undone: Decision, form: Form, review: Review) {
+  ui.with_size(height: :fit, (columns, _) => {
+    notice = words(undone, form, review, value_width(undone, form, review, columns))
+    ui.text(notice, style: Style { color: :magenta, bold: true })
+  })
+}
+
+// Returns how many columns each name and value can have, on a screen this wide.
+fn value_width(undone: Decision, form: Form, review: Review, columns: Size) -> Size {
+  lines = max(usual_lines, line_count(words(undone, form, review, narrowest_value), columns))
+  var width = lines * columns
+  while width > narrowest_value {
+    if line_count(words(undone, form, review, width), columns) <= lines { return width }
+    width = width * 9 / 10
+  }
+
+  narrowest_value
+}
+
+fn line_count(text: Str, columns: Size) -> Size { tui.wrap([Run { text }], columns).size }
+
+// `review` is the one that the undo gave back. Names and values are shortened to `width` columns.
+fn words(undone: Decision, form: Form, review: Review, width: Size) -> Text {
+  match undone {
+    :settle(place, value) => {
+      "Undid settling {shortened(form.fields[place.box], width)} on {sheets(place.row)}. "
+        + "{quoted(value, width)} was taken back, and {box_state(review, place, width)}."
+    }
+    :rule(row, :keep) => "Undid keeping {sheets(row)}. It's now {sheet_state(review, row)}."
+    :rule(row, :drop) => "Undid dropping {sheets(row)}. It's now {sheet_state(review, row)}."
+    :split(pair) => "Undid splitting {sheets(pair.row())}."
+    :join(pairs) => "Undid pairing {paired_sheets(pairs)}."
+    :reject_join(pairs) => "Undid rejecting a pairing of {paired_sheets(pairs)}."
+    :shift(pair, _) => "Undid accepting a shift on {sheets(pair.row())}."
+    :reject_shift(pair, _) => "Undid rejecting a shift on {sheets(pair.row())}."
+  }
+}
+
+fn box_state(review: Review, place: Place, width: Size) -> Text {
+  // No key settles a box of a dropped sheet, but a saved review may.
+  if review.is_dropped(place.row) { return "the sheet is dropped" }
+  value = review.verified(place) else return "the box is waiting again"
+  "{quoted(value, width)} is verified now"
+}
+
+// A lone sheet whose boxes were all settled one by one is kept too.
+fn sheet_state(review: Review, row: Row) -> Text {
+  if review.is_dropped(row) {
+    "dropped"
+  } else if review.has_record(row) {
+    "kept"
+  } else {
+    "waiting"
+  }
+}
+
+fn sheets(row: Row) -> Text {
+  if row.pair() is some(pair) {
+    return "the first pass's sheet {pair.first + 1} and the second's sheet {pair.second + 1}"
+  }
+
+  sheet = row.sheet(row.holder()) else panic("every row has a sheet")
+  "the {row.holder().name} pass's sheet {sheet + 1}"
+}
+
+fn paired_sheets(pairs: [Pair]) -> Text {
+  match pairs {
+    [] => "no sheets"
+    [pair] => sheets(pair.row())
+    [pair, ..] => "{pairs.size} pairs, starting with {sheets(pair.row())}"
+  }
+}
+
+fn quoted(value: Str, width: Size) -> Text {
+  if value.is_empty() { "(blank)" } else { "\"{shortened(value, width)}\"" }
+}
+
+// Line breaks and tabs become spaces, so that they take no more room than their width.
+fn shortened(text: Str, width: Size) -> Text {
+  var line = ""
+  for char in tui.truncate(text, width).chars {
+    line.push_char(if char.is_space() { ' ' } else { char })
+  }
+
+  line
+}
