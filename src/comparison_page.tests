@@ -595,3 +595,11 @@ test "a notice shortens only names and values, and takes no room from the boxes 
   expect said.count("end") + said.count("…") == 3
   if size.0 >= 80 { expect lines.size <= 3 }
 }
+
+test "no key of a lone sheet is parted from its words" {
+  var desk = Desk.of(plot_fields, plots, plots, (each(80, 40), 24))
+  screen = desk.screen_after("\ts")
+  listed = "2 use second,e type it,k keep sheet,d drop sheet,p pair it,v view box,u undo,"
+    + "tab next view,q quit"
+  for key in listed.split(',') { expect screen.contains(key) }
+}
