@@ -603,3 +603,22 @@ test "no key of a lone sheet is parted from its words" {
     + "tab next view,q quit"
   for key in listed.split(',') { expect screen.contains(key) }
 }
+
+test "each key of the page and its dialogs is whole, at every width that has room for it" {
+  (keys, narrowest, listed) = each(
+    ("", 21, "y accept,n reject,o move the other pass,s split pair,v view box,q quit"),
+    ("y", 15, "1 use first,e type it,t show as typed,u undo,tab next view,q quit"),
+    ("{right}", 13, "k keep sheet,d drop sheet,p pair it,v view box,tab next view,q quit"),
+    ("\t\t", 13, "tab next view,q quit"),
+    ("v", 14, "↑ ↓ scroll,Esc close"),
+    ("ye", 16, "Enter settle,Esc cancel"),
+    ("sp", 22, "enter pair,escape cancel"),
+  )
+  var desk = Desk.new("{ann} ,Bo,57")
+  _ = desk.press(keys)
+  for columns in narrowest..=110 {
+    desk.session.resize((columns, 24))
+    screen = desk.screen_after("")
+    for key in listed.split(',') { expect screen.contains(key) }
+  }
+}

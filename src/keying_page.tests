@@ -81,3 +81,15 @@ test "the whole of the current box's name is shown" {
   screen = desk.press("\r")
   expect words.all(word => screen.contains(word))
 }
+
+test "each of a clerk's keys is whole, at every width that has room for it" {
+  (keys, narrowest, listed) = each(
+    ("", 18, "Enter next box,↑↓ box,PgUp PgDn sheet,Ctrl-D finish pass,Esc save and leave"),
+    ("A{control_d}", 22, "y finish,escape keep typing"),
+  )
+  for columns in narrowest..=90 {
+    var desk = Desk.new(["Name"], size: (columns, 24))
+    screen = desk.press(keys)
+    for key in listed.split(',') { expect screen.contains(key) }
+  }
+}
