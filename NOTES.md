@@ -28,6 +28,7 @@ None.
 - What's typed after a sheet's last box isn't kept. The clerk is warned, and the Enter that follows it doesn't turn the sheet.
 - Fields need names that differ by more than case. A batch's form can't be changed.
 - Only one screen can have a batch open at a time. `records` and `tally` work meanwhile, but only once both passes are finished.
+- Every list of keys keeps each key on one line with its words, if the screen, or the dialog that lists it, is wide enough for that key.
 - While saving fails, a warning is shown, and only Ctrl-C or a signal closes the screen.
 - A shift is looked for up to three boxes either way. README.md says how blanks choose the sheet that's suggested for moving. Where they don't, it's the one whose values look less like what those boxes usually hold, and in a tie it's the second pass's.
 - A shifted run may have slips in it. Two values that are alike aren't taken for a slip if either has its equal within three boxes on the other sheet.

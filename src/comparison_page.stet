@@ -3,6 +3,7 @@ import extra/term_ui as ui
 import extra/tui { Color, Style }
 import ./comparison { Comparison }
 import ./findings { Finding }
+import ./key_list
 import ./keys
 import ./pairing { Pair, Row }
 import ./passes { Side }
@@ -49,13 +50,21 @@ pub fn show(edit page: Page) {
 
   // The keys come before the lists, which would otherwise take the arrows.
   if page.tab is not :tally { review_keys(edit page) }
-  if ui.is_pressed(:tab, help: "next view") { page.next_tab() }
-  if ui.is_pressed(:char('q'), help: "quit") { ui.quit() }
+  if ui.is_pressed(:tab) { page.next_tab() }
+  if ui.is_pressed(:char('q')) { ui.quit() }
 
   header(page)
   body(edit page)
-  ui.key_help()
+  key_list.show(listed_keys(page))
   dialog(edit page)
+}
+
+fn listed_keys(page: Page) -> List<key_list.Entry> {
+  // A dialog takes every key, and lists its own.
+  if page.dialog is not :closed { return [] }
+
+  views: List<key_list.Entry> = [("tab", "next view"), ("q", "quit")]
+  if page.tab is :tally { views } else { keys.listed(page.comparison) + views }
 }
 
 fn Page.next_tab(edit self) {
@@ -197,7 +206,7 @@ fn review_keys(edit page: Page) {
   if page.comparison.current() is not none { movement_keys(edit page.comparison) }
 }
 
-// Lists the keys that work here, and returns the one that was pressed.
+// Returns the key that was pressed, if it works here.
 fn pressed_key(comparison: Comparison) -> Char? {
   claim if result is some(key) {
     last ui.is_pressed(pressed, _, _) returned true and pressed == :char(key)
@@ -206,8 +215,7 @@ fn pressed_key(comparison: Comparison) -> Char? {
   claim if result is none { ui.is_pressed never returned true }
 
   for key in keys.all {
-    offer = keys.offer(comparison, key) else continue
-    if ui.is_pressed(:char(key), help: offer.help) { return key }
+    if keys.offer(comparison, key) is not none and ui.is_pressed(:char(key)) { return key }
   }
 
   none
@@ -314,7 +322,7 @@ fn box_dialog(edit page: Page, finding: Finding) {
   ui.dialog("box", "The whole box", width: :percent(100), height: :percent(100), () => {
     ui.scroll("values", () => sheet_table.show_box(page.comparison, finding))
     if ui.is_pressed(:escape) { page.dialog = :closed }
-    ui.label("↑ ↓ scroll  Esc close", style: ui.theme().muted)
+    key_list.show([("↑ ↓", "scroll"), ("Esc", "close")])
   })
 }
 
@@ -326,7 +334,7 @@ fn value_dialog(edit page: Page, row: Row, take value: Text) {
     page.dialog = :typing(value)
     if is_entered { page.comparison.settle(row, passes.tidy(value)) }
     if is_entered or ui.is_pressed(:escape) { page.dialog = :closed }
-    ui.label("Enter settle  Esc cancel", style: ui.theme().muted)
+    key_list.show([("Enter", "settle"), ("Esc", "cancel")])
   })
 }
 
@@ -349,9 +357,11 @@ fn pairing_dialog(edit page: Page, row: Row, candidates: [Pair], selected: Size)
       ui.label("#{sheet + 1}  {sheets[sheet].join(" | ")}")
     })
 
-    is_entered = not candidates.is_empty() and ui.is_pressed(:enter, help: "pair")
-    is_canceled = ui.is_pressed(:escape, help: "cancel")
-    ui.key_help()
+    is_entered = not candidates.is_empty() and ui.is_pressed(:enter)
+    is_canceled = ui.is_pressed(:escape)
+    var listed: List<key_list.Entry> = [("escape", "cancel")]
+    if not candidates.is_empty() { listed.insert(0, ("enter", "pair")) }
+    key_list.show(listed)
   })
 
   if chosen != selected { page.dialog = :pairing(candidates, chosen) }

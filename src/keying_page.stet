@@ -2,6 +2,7 @@
 import unicode
 import extra/term_ui as ui
 import extra/tui { Event, Style }
+import ./key_list
 import ./keying { Keying }
 import ./passes
 
@@ -20,10 +21,13 @@ pub fn show(edit keying: Keying) {
     )
   }
 
-  ui.text(
-    "Enter next box  ↑↓ box  PgUp PgDn sheet  Ctrl-D finish pass  Esc save and leave",
-    style: ui.theme().muted,
-  )
+  key_list.show([
+    ("Enter", "next box"),
+    ("↑↓", "box"),
+    ("PgUp PgDn", "sheet"),
+    ("Ctrl-D", "finish pass"),
+    ("Esc", "save and leave"),
+  ])
   if keying.is_confirming { finish_dialog(edit keying) }
 }
 
@@ -85,16 +89,18 @@ fn finish_dialog(edit keying: Keying) {
       ui.text(
         "It has {count.with_noun("sheet", "sheets")}. You won't be able to see or change it again."
       )
-      if ui.is_pressed(:char('y'), help: "finish") {
+      if ui.is_pressed(:char('y')) {
         keying.is_finished = true
         ui.quit()
       }
     }
 
-    if ui.is_pressed(:escape, help: "keep typing") or ui.is_pressed(:char('n')) {
+    if ui.is_pressed(:escape) or ui.is_pressed(:char('n')) {
       (keying.is_confirming, keying.is_finished) = (false, false)
     }
 
-    ui.key_help()
+    var listed: List<key_list.Entry> = [("escape", "keep typing")]
+    if count > 0 { listed.insert(0, ("y", "finish")) }
+    key_list.show(listed)
   })
 }

@@ -21,6 +21,14 @@ pub type Action =
 
 pub data Offer { help: Text, action: Action }
 
+// Returns the name and the help of each key that works here.
+pub fn listed(comparison: Comparison) -> List<(Text, Text)> {
+  all.filter_map(key => {
+    name: Text = if key == ' ' { "space" } else { "{key}" }
+    (name, (try offer(comparison, key)).help)
+  })
+}
+
 // Returns none if the key does nothing here.
 pub fn offer(comparison: Comparison, key: Char) -> Offer? {
   if key == 'u' and not comparison.history.decisions.is_empty() { return Offer("undo", :undo) }
