@@ -40,6 +40,10 @@ pub type Comparison {
     identical(@review, old @review) and identical(@history, old @history)
   }
 
+  // An undo's notice is about sheets and boxes that are there, and stays until the next change.
+  claim if @undone is some(decision) { @review.fits(decision) }
+  claim every method except [decide, settle, undo] { @undone == old @undone }
+
   // Only a save makes a decision count as saved.
   claim every method except [mark_saved] {
     if old @is_unsaved { @is_unsaved }
@@ -58,6 +62,7 @@ pub fn Comparison.new(take form: Form, take passes: Passes, take saved: History?
   claim if succeeds and old saved is none { review.is_as_typed(result.review) }
   claim if succeeds and old saved is some(decided) { result.history == decided }
   claim if succeeds { identical(result.review.passes, old passes) }
+  claim if succeeds { result.undone is none }
 
   advice = Advice.new(passes)
   history = saved else History { in_place: advice.plan.in_place }
@@ -128,6 +133,7 @@ pub spec fn Comparison.has_decided(self, before: Comparison, decision: Decision)
     and @history.in_place == before.history.in_place
     and @history.decisions == before.history.decisions + [decision]
     and @is_unsaved
+    and @undone is none
 }
 
 pub fn Comparison.mark_saved(edit self) { @is_unsaved = false }
@@ -166,22 +172,27 @@ pub fn Comparison.possible_pairs(self, row: Row) -> List<Pair> {
 pub fn Comparison.undo(edit self) {
   claim @has_undone(old self)
 
+  proof history.latest_fits(@history, @review)
   undone = @history.decisions.pop() else return
   @review = @history.replay(@review.passes) catch _ { panic("these decisions fitted before") }
+  prove identical(history.applied(@review, undone), some(old @review))
+  prove @review.fits(undone)
+  @undone = undone
   @is_unsaved = true
   (@findings, @open_count, @record_count) = listing(@advice, @review, @history, @lists_all)
   @follow(subject(undone))
   if undone is :settle(place, _) and @current()?.row() == place.row { @box = place.box }
-  @undone = undone
 }
 
-// Whether the latest decision, if there was one, has been forgotten since `before`.
+// Whether the latest decision, if there was one, has been forgotten since `before`, and is the one
+// that's announced.
 pub spec fn Comparison.has_undone(self, before: Comparison) -> Bool {
   made = before.history.decisions
   identical(@review.passes, before.review.passes)
     and @history.in_place == before.history.in_place
     and @history.decisions == made[..max(made.size - 1, 0)]
     and (made.is_empty() or @is_unsaved)
+    and if made.is_empty() { @undone == before.undone } else { @undone == made[made.size - 1] }
 }
 
 // Undoing gives back the review from before the decision, whatever was looked at in between, and
@@ -198,6 +209,7 @@ pub proof fn undo_gives_back(
   require undone.has_undone(later)
 
   claim identical(undone.review, before.review) and undone.history == before.history
+  claim undone.undone == decision
 }
 
 fn subject(decision: Decision) -> Row? {

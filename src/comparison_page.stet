@@ -41,6 +41,7 @@ pub fn show(edit page: Page) {
   claim if not (Page.press called or Comparison.decide called) {
     identical(page.comparison.review, old page.comparison.review)
       and page.comparison.history == old page.comparison.history
+      and page.comparison.undone == old page.comparison.undone
   }
 
   claim never uses Comparison.decide except [Page.press, Comparison.settle, pairing_dialog]
@@ -105,6 +106,12 @@ fn body(edit page: Page) {
 }
 
 fn notice(comparison: Comparison) {
+  claim before undo_notice.show(decision, form, review) {
+    comparison.undone == decision
+      and form == comparison.form
+      and identical(review, comparison.review)
+  }
+
   undone = comparison.undone else return
   undo_notice.show(undone, comparison.form, comparison.review)
 }
@@ -228,7 +235,9 @@ fn Page.press(edit self, key: Char) {
   } else if key == 'u' {
     @comparison.has_undone(before)
   } else {
-    identical(@comparison.review, before.review) and @comparison.history == before.history
+    identical(@comparison.review, before.review)
+      and @comparison.history == before.history
+      and @comparison.undone == before.undone
   }
 
   claim if key == 'o' and before.current() is some(:shift(pair, shift)) {

@@ -33,6 +33,13 @@ fn line_count(text: Str, columns: Size) -> Size { tui.wrap([Run { text }], colum
 
 // `review` is the one that the undo gave back. Names and values are shortened to `width` columns.
 fn words(undone: Decision, form: Form, review: Review, width: Size) -> Text {
+  // What it says of a lone sheet is what the records have.
+  claim if undone is :rule(row, _) {
+    result.ends_with("now kept.") == review.has_record(row)
+      and result.ends_with("now dropped.") == review.is_dropped(row)
+      and result.ends_with("now waiting.") == review.is_waiting(row)
+  }
+
   match undone {
     :settle(place, value) => {
       "Undid settling {shortened(form.fields[place.box], width)} on {sheets(place.row)}. "
