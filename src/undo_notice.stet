@@ -40,6 +40,15 @@ fn words(undone: Decision, form: Form, review: Review, width: Size) -> Text {
       and result.ends_with("now waiting.") == review.is_waiting(row)
   }
 
+  // It gives a box's verified value, and says that it's waiting only if it has none.
+  claim if undone is :settle(place, _) and review.has(place) and not review.is_dropped(place.row) {
+    if review.verified(place) is some(value) {
+      result.ends_with(" and {quoted(value, width)} is verified now.")
+    } else {
+      result.ends_with(" and the box is waiting again.")
+    }
+  }
+
   match undone {
     :settle(place, value) => {
       "Undid settling {shortened(form.fields[place.box], width)} on {sheets(place.row)}. "
