@@ -48,6 +48,10 @@ assert records.returncode == 0
 assert [line.split(",") for line in records.stdout.splitlines()[1:]] == paper
 assert run("tally", "b").stdout.splitlines()[1] == "Box 3,100,0,100,0"
 
+# This leaves only the decision to keep the first sheet.
+timed("undo 101 decisions", lambda: type_into(["compare", "b"], "u" * 101 + "q", "0 to do"))
+assert run("records", "b").stdout.splitlines()[1:] == [",".join(paper[0])]
+
 # With nothing in common to go by, the search for partners is at its widest.
 save("unrelated/first.json", paper)
 save("unrelated/second.json", stack())
