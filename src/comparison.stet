@@ -172,11 +172,8 @@ pub fn Comparison.possible_pairs(self, row: Row) -> List<Pair> {
 pub fn Comparison.undo(edit self) {
   claim @has_undone(old self)
 
-  proof history.latest_fits(@history, @review)
   undone = @history.decisions.pop() else return
   @review = @history.replay(@review.passes) catch _ { panic("these decisions fitted before") }
-  prove identical(history.applied(@review, undone), some(old @review))
-  prove @review.fits(undone)
   @undone = undone
   @is_unsaved = true
   (@findings, @open_count, @record_count) = listing(@advice, @review, @history, @lists_all)

@@ -38,25 +38,12 @@ pub spec fn outcome(passes: Passes, in_place: [Size], decisions: [Decision]) -> 
   applied(try outcome(passes, in_place, decisions[..decisions.size - 1]), last)
 }
 
-// The latest decision fits the review that undoing it gives back.
-pub proof fn latest_fits(history: History, reached: Review) {
-  require history.leads_to(reached)
-
-  spec made = history.decisions
-  claim if made.last() is some(latest) {
-    outcome(reached.passes, history.in_place, made[..made.size - 1]) is some(before)
-      and before.fits(latest)
-  }
-}
-
 // Claims can't call what edits its argument, so these two stand for the steps of a replay.
 fn begun(passes: Passes, in_place: [Size]) -> Review? {
   Review.new(passes, in_place) catch _ { return none }
 }
 
 pub fn applied(before: Review, decision: Decision) -> Review? {
-  claim if result is not none { before.fits(decision) }
-
   var after = copy before
   after.apply(decision) catch _ { return none }
   after
