@@ -91,19 +91,23 @@ fn header(page: Page) {
 
 fn body(edit page: Page) {
   if page.tab is :tally or page.comparison.findings.is_empty() {
-    notice(page.comparison)
-    return if page.tab is :tally { tally_table(edit page) } else { done_panel() }
+    return in_spare_rows(() => {
+      notice(page.comparison)
+      if page.tab is :tally { tally_table(edit page) } else { done_panel() }
+    })
   }
 
-  // The notice takes its rows from the list, so that it never crowds out a box. Inside `with_size`,
-  // the list gives up even its titles.
+  // The notice takes its rows from the list, so that it never crowds out a box.
   ui.column(height: :percent(28), () => {
-    ui.with_size((_, _) => finding_list(edit page.comparison))
+    in_spare_rows(() => finding_list(edit page.comparison))
     notice(page.comparison)
   })
 
   finding_panel(edit page.comparison)
 }
+
+// Draws in the rows that the rest of the column leaves, however few those are.
+fn in_spare_rows(draw: fn()) { ui.with_size((_, _) => draw()) }
 
 fn notice(comparison: Comparison) {
   claim before undo_notice.show(decision, form, review) {

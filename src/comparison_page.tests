@@ -596,6 +596,12 @@ test "a notice shortens only names and values, and takes no room from the boxes 
   if size.0 >= 80 { expect lines.size <= 3 }
 }
 
+test "a notice leaves the keys on a short screen that says Done, or shows the tally" {
+  var desk = Desk.of(plot_fields, plots, plots, (80, each(3..=8)))
+  screen = desk.press("\te{"x".repeat(300)}\r\t\tu{each("", "\t\t")}")
+  expect screen.ends_with("tab next view q quit")
+}
+
 test "no key of a lone sheet is parted from its words" {
   var desk = Desk.of(plot_fields, plots, plots, (each(80, 40), 24))
   screen = desk.screen_after("\ts")
