@@ -1,0 +1,38 @@
+// What a field's values have to be like.
+import time
+import ./numbers { Number }
+
+// A limit, as it was written.
+pub type Limit = Text where numbers.parse(it) is not none
+
+pub type Rule = required | number(low: Limit, high: Limit) | date | choice(List<Text>) | unique
+
+pub fn number_of(limit: Limit) -> Number { numbers.parse(limit) else panic("a limit is a number") }
+
+// The word for it in a rules file.
+pub fn Rule.kind(self) -> Str {
+  match self {
+    :required => "required"
+    :number(_, _) => "number"
+    :date => "date"
+    :choice(_) => "choice"
+    :unique => "unique"
+  }
+}
+
+// `is_shared` says whether another sheet has this value in the same field.
+pub fn Rule.is_broken_by(self, value: Str, is_shared: Bool) -> Bool {
+  claim if value.is_empty() { result == (self is :required) }
+
+  if value.is_empty() { return self is :required }
+  match self {
+    :required => false
+    :number(low, high) => {
+      number = numbers.parse(value) else return true
+      not (number_of(low).is_at_most(number) and number.is_at_most(number_of(high)))
+    }
+    :date => not (time.Date.parse(value) is some(date) and date.year > 0)
+    :choice(choices) => not choices.has(value)
+    :unique => is_shared
+  }
+}
