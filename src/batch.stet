@@ -1,6 +1,7 @@
 // A batch's folder, which holds everything about one stack of paper.
 //
 //     form.json           the fields
+//     rules.json          the fields' rules, if any have been set
 //     first.draft.json    a pass that's being typed
 //     first.json          that pass once it's finished, which is never written again
 //     second.*            the same for the second pass
@@ -12,6 +13,7 @@ import sha256
 import ./form { Form }
 import ./history { History }
 import ./passes { Passes, Sheet, Side }
+import ./rules { Rules }
 
 pub type Refusal =
   | already_a_batch
@@ -46,6 +48,9 @@ SavedPass is Json { is_saved = true }
 data SavedReview { passes: Text, history: History }
 SavedReview is Json { is_saved = true }
 
+data SavedRules { rules: Rules }
+SavedRules is Json { is_saved = true }
+
 pub fn create(folder: Path, form: Form) {
   io.make_folders(folder)
   io.save_new("{folder}/form.json", json.encode(form)) catch io.Error { reason: :exists, .. } {
@@ -62,9 +67,28 @@ pub fn open(take folder: Path) -> Batch {
   Batch { folder, form }
 }
 
-// Whoever changes the batch holds this for as long as their screen is open.
+// Whoever changes the batch holds this, for as long as their screen is open if they have one.
 pub fn Batch.lock(self) -> io.Lock {
   io.lock("{@folder}/", 0s) catch io.Error { reason: :busy, .. } { fail Refusal.in_use }
+}
+
+pub fn Batch.rules(self) -> Rules {
+  bytes = io.read("{@folder}/rules.json") catch io.Error { reason: :missing, .. } {
+    return Rules {}
+  }
+
+  saved = json.decode_saved<SavedRules>(bytes) catch e { fail Refusal.damaged("rules.json", "{e}") }
+  if saved.rules.by_box.size != @form.fields.size {
+    fail Refusal.damaged("rules.json", "it doesn't fit the form")
+  }
+
+  saved.rules
+}
+
+pub fn Batch.save_rules(self, take rules: Rules) {
+  require rules.by_box.size == @form.fields.size
+
+  io.save("{@folder}/rules.json", json.encode(SavedRules { rules }))
 }
 
 fn draft_name(side: Side) -> Text {

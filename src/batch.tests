@@ -1,6 +1,7 @@
 import sim
 import system { FakeDisk }
 import ./review { Decision, Place }
+import ./rules_file
 import ./samples { pair }
 
 with Fs, Disk, FileInfo, FileControl = FakeDisk.new()
@@ -23,6 +24,18 @@ test "any history reads back as it was saved" (history: History) {
   expect opened.history(fingerprint) is none
   opened.save_history(fingerprint, history)
   expect opened.history(fingerprint) == history
+}
+
+test "rules read back as they were saved, and damaged ones are refused" {
+  opened = keyed("Ann", "Anne")
+  expect opened.rules().is_empty()
+  lines = "Name,unique\nName,number,-1,02.50\nName,choice,b,a\nName,date\nName,required"
+  opened.save_rules(rules_file.parse(lines, opened.form))
+  expect opened.rules() == rules_file.parse(lines, opened.form)
+
+  (good, bad) = each(("02.50", "2,5"), ("unique", "time"), ("[[", "[[],["))
+  io.save("b/rules.json", io.read_text("b/rules.json").replace(good, bad))
+  expect opened.rules() fails Refusal.damaged("rules.json", _)
 }
 
 test "decisions apply only to the passes that they were about" {

@@ -13,11 +13,13 @@ import ./keying_page
 import ./passes { Side }
 import ./reports
 import ./review { Review }
+import ./rules_file
 import ./screen
 
 // Keys a stack of paper forms twice, and compares the two passes. BATCH is a folder.
 type Command =
   | new(batch: cli.File, field: List<Text>)  // start a batch, naming the form's boxes from the top
+  | rules(batch: cli.File, file: cli.File)   // replace the fields' rules with those in a CSV file
   | first(batch: cli.File)                   // type the first pass
   | second(batch: cli.File)                  // type the second pass
   | compare(batch: cli.File)                 // settle the differences between the passes
@@ -34,6 +36,18 @@ fn exit_code(ending: ui.Ending) -> u8 {
     :quit => 0
     :interrupted => 130  // as a shell reports Ctrl-C
   }
+}
+
+fn set_rules(opened: Batch, file: Path) {
+  // Nothing but the rules is written, and only if no screen is open and every line is good.
+  claim never uses files except [files.read, Batch.lock, Batch.save_rules]
+  claim before Batch.save_rules(_, saved) {
+    Batch.lock returned _ and last rules_file.parse returned parsed and saved == parsed
+  }
+
+  rules = rules_file.parse(io.read_text(file), opened.form)
+  _lock = opened.lock()
+  opened.save_rules(rules)
 }
 
 fn save_keying(opened: Batch, edit keying: Keying) {
@@ -147,6 +161,10 @@ fn run(command: Command) -> u8 {
   match command {
     :new(folder, names) => {
       batch.create(folder.path(), Form.new(names))
+      0
+    }
+    :rules(folder, file) => {
+      set_rules(batch.open(folder.path()), file.path())
       0
     }
     :first(folder) => key_pass(batch.open(folder.path()), :first)

@@ -322,3 +322,24 @@ test "a saved review gives the records that were decided, whatever would be sugg
     }
   })
 }
+
+fn run_rules(lines: Str) -> CommandResult {
+  write_file("rules.csv", lines)
+  run_command("rules b rules.csv")
+}
+
+test "rules aren't replaced by a file with a bad line, or while a screen is open" with scenarios {
+  with_batch(() => {
+    expect run_rules("Name,required") == CommandResult {}
+    saved = read_file("b/rules.json")
+    expect run_rules("Town,required\nWeight,required")
+      == refused("line 2: the form has no field called Weight")
+    expect run_command("rules b missing.csv").exit_code == 1
+
+    (command, shown) = each(("first", "sheet 1"), ("compare", "Done"))
+    if command == "compare" { write_passes(`[["Ann","Leeds"]]`, `[["Ann","Leeds"]]`) }
+    _page = open_page("{command} b", shown)
+    expect run_rules("Town,required") == refused("someone else has this batch open")
+    expect saved is not none and read_file("b/rules.json") == saved
+  })
+}

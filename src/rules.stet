@@ -7,6 +7,16 @@ pub type Limit = Text where numbers.parse(it) is not none
 
 pub type Rule = required | number(low: Limit, high: Limit) | date | choice(List<Text>) | unique
 
+// Each box's rules, in the order that they were written. A batch that was never given any has no
+// lists at all.
+pub data Rules { by_box: List<List<Rule>> = [] }
+
+pub fn Rules.on(self, box: Size) -> [Rule] {
+  if box < @by_box.size { @by_box[box] } else { [] }
+}
+
+pub fn Rules.is_empty(self) -> Bool { @by_box.all(listed => listed.is_empty()) }
+
 pub fn number_of(limit: Limit) -> Number { numbers.parse(limit) else panic("a limit is a number") }
 
 // The word for it in a rules file.

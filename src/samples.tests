@@ -20,3 +20,8 @@ pub fn pair(first: Size, second: Size) -> Pair { Pair { first, second } }
 pub fn numbered_words(letter: Str, count: Size) -> List<Text> {
   List.filled_by(count, at => "{letter}{at}{letter}")
 }
+
+pub const visit_fields = "Id,Name,Seen,Pulse,Smoker"
+
+pub const visit_rules =
+  "Id,required\nPulse,number,30,220\nSeen,date\nSmoker,choice,Y,N\nId,unique\n"
