@@ -25,6 +25,7 @@ type Command =
   | compare(batch: cli.File)                 // settle the differences between the passes
   | records(batch: cli.File)                 // print the verified records as CSV
   | tally(batch: cli.File)                   // print the most troublesome fields as CSV
+  | queries(batch: cli.File)                 // print the values that break rules as CSV
 
 Command is cli.Cli
 
@@ -120,8 +121,9 @@ fn compare(opened: Batch) -> u8 {
 
 // Returns the review as the supervisor left it.
 fn read_review(opened: Batch) -> Review {
-  claim before History.replay(history, passes) {
+  claim before History.replay(history, passes, rules) {
     (last Batch.passes returned finished and passes == finished)
+      and (last Batch.rules returned present and rules == present)
       and last Batch.history returned saved
       and if saved is some(decided) { history == decided } else { history.decisions.is_empty() }
   }
@@ -133,29 +135,31 @@ fn read_review(opened: Batch) -> Review {
   passes = opened.passes()
   history = opened.history(Fingerprint.new(passes))
     else History { in_place: Advice.new(passes).plan.in_place }
-  history.replay(passes)
+  history.replay(passes, opened.rules())
 }
 
-fn print_report(opened: Batch, report: fn(Form, Review) -> Text) -> u8 {
+const left_out: LogLine = "twice: this leaves out sheets that the supervisor hasn't settled yet"
+const still_waiting: LogLine = "twice: there are sheets that the supervisor hasn't settled yet"
+
+fn print_report(opened: Batch, report: fn(Form, Review) -> Text, warning: LogLine) -> u8 {
   review = read_review(opened)
   io.write_stdout(report(opened.form, review))
   if review.waiting_count() == 0 { return 0 }
-  io.report(incomplete, "twice: this leaves out sheets that the supervisor hasn't settled yet")
+  io.report(incomplete, warning)
 }
 
 fn run(command: Command) -> u8 {
   // A report prints its own CSV of the saved review and nothing else, and its exit code says
   // whether any sheet is still waiting.
-  claim if succeeds and command is :records(_) | :tally(_) {
+  claim if succeeds and command is :records(_) | :tally(_) | :queries(_) {
     last batch.open returned opened
       and last read_review returned review
       and result == (if review.waiting_count() == 0 { 0 } else { 3 })
-      and io.printed()
-        == if command is :records(_) {
-          reports.records_csv(opened.form, review).bytes
-        } else {
-          reports.tally_csv(opened.form, review).bytes
-        }
+      and io.printed() == match command {
+        :records(_) => reports.records_csv(opened.form, review).bytes
+        :tally(_) => reports.tally_csv(opened.form, review).bytes
+        else => reports.queries_csv(opened.form, review).bytes
+      }
   }
 
   match command {
@@ -170,8 +174,9 @@ fn run(command: Command) -> u8 {
     :first(folder) => key_pass(batch.open(folder.path()), :first)
     :second(folder) => key_pass(batch.open(folder.path()), :second)
     :compare(folder) => compare(batch.open(folder.path()))
-    :records(folder) => print_report(batch.open(folder.path()), reports.records_csv)
-    :tally(folder) => print_report(batch.open(folder.path()), reports.tally_csv)
+    :records(folder) => print_report(batch.open(folder.path()), reports.records_csv, left_out)
+    :tally(folder) => print_report(batch.open(folder.path()), reports.tally_csv, left_out)
+    :queries(folder) => print_report(batch.open(folder.path()), reports.queries_csv, still_waiting)
   }
 }
 

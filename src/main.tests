@@ -1,9 +1,11 @@
 // These tests run the real main on a simulated machine.
+import json
 import extra/tui
 import server/scenarios {
   CommandResult, HostProcess, becomes_true, power_loss, read_file, run_command, set_disk_fault,
   start_command, wait, write_file,
 }
+import ./samples { last_visit, passes_of, visit_fields, visit_rules, visits }
 
 const finish_keys = "\x04y"
 
@@ -140,7 +142,7 @@ fn write_passes(first: Str, second: Str) {
 test "nothing shows a pass before both are finished" with scenarios {
   with_batch(() => {
     key_whole_pass(:first, "Ann\rLeeds")
-    expect run_command("{each("compare", "records", "tally")} b")
+    expect run_command("{each("compare", "records", "tally", "queries")} b")
       == refused("the second pass has to be finished before this")
   })
 }
@@ -287,7 +289,7 @@ test "decisions that can't be trusted are refused, and left alone" with scenario
     )
     write_file(file, contents)
     before = read_file("b/review.json")
-    for command in ["compare", "records", "tally"] {
+    for command in ["compare", "records", "tally", "queries"] {
       ended = run_command("{command} b")
       expect ended.exit_code == 1 and ended.stdout == "" and ended.stderr.starts_with(message)
     }
@@ -341,5 +343,58 @@ test "rules aren't replaced by a file with a bad line, or while a screen is open
     _page = open_page("{command} b", shown)
     expect run_rules("Town,required") == refused("someone else has this batch open")
     expect saved is not none and read_file("b/rules.json") == saved
+  })
+}
+
+fn write_visits(first: Str, second: Str) {
+  write_file("b/form.json", json.encode(Form.new(samples.sheet(visit_fields))))
+  typed = passes_of(first, second)
+  write_passes(json.encode(typed.first), json.encode(typed.second))
+}
+
+const low_pulse = visits.replace(",64,", ",27,")
+
+// Returns the exit code that the reports share, the number of records, and the queries.
+fn reported() -> (Int, Int, List<Text>) {
+  (records, queries) = (run_command("records b"), run_command("queries b"))
+  expect queries.exit_code == records.exit_code
+  expect run_command("tally b").exit_code == records.exit_code
+  lines = queries.stdout.lines().map(line => copy line)
+  expect lines[0] == "First,Second,Field,Value,Rule,State"
+  (records.exit_code, records.stdout.lines().size - 1, lines[1..])
+}
+
+test "a value that breaks a rule holds its sheet back, until the rule is removed" with scenarios {
+  with_batch(() => {
+    write_visits(low_pulse, low_pulse)
+    expect reported() == (0, 4, [])
+    expect run_rules(visit_rules) == CommandResult {}
+    expect reported() == (3, 3, ["2,2,Pulse,27,number,open"])
+
+    // The batch has its own copy of the file that this overwrites.
+    expect run_rules("{visit_rules}Id,unique")
+      == refused("line 6: there's already a unique rule for Id")
+    expect reported() == (3, 3, ["2,2,Pulse,27,number,open"])
+    expect run_rules("") == CommandResult {}
+    expect reported() == (0, 4, [])
+  })
+}
+
+test "queries go by sheet, then by box, and then in the file's order" with scenarios {
+  with_batch(() => {
+    paper = ",Okafor,,,N S2,Lindqvist,2026-02-30,27,y ,Haddad,,88, S2,Whitlock,2026-06-23,95,Y"
+    write_visits(paper, paper)
+    _ = run_rules("{visit_rules}Id,choice,S1")
+    expect reported().2 == [
+      "1,1,Id,,required,open",
+      "2,2,Id,S2,unique,open",
+      "2,2,Id,S2,choice,open",
+      "2,2,Seen,2026-02-30,date,open",
+      "2,2,Pulse,27,number,open",
+      "2,2,Smoker,y,choice,open",
+      "3,3,Id,,required,open",
+      "4,4,Id,S2,unique,open",
+      "4,4,Id,S2,choice,open",
+    ]
   })
 }

@@ -1,7 +1,7 @@
-// The records and the tally, as CSV.
+// The records, the tally and the queries, as CSV.
 import csv
 import ./form { Form }
-import ./review { Review }
+import ./review { Query, Review }
 import ./tally
 
 pub fn records_csv(form: Form, review: Review) -> Text {
@@ -40,6 +40,32 @@ pub fn tally_csv(form: Form, review: Review) -> Text {
   claim csv.rows(result, ',') == [tally_titles] + tally_rows(form, review)
 
   csv_of(tally_titles, tally_rows(form, review))
+}
+
+const query_titles: List<Text> = ["First", "Second", "Field", "Value", "Rule", "State"]
+
+pub fn queries_csv(form: Form, review: Review) -> Text {
+  require form.fields.size == review.passes.box_count
+
+  claim csv.rows(result, ',')
+    == [query_titles] + review.queries().map(query => query_row(form, query))
+
+  csv_of(query_titles, review.queries().map(query => query_row(form, query)))
+}
+
+fn query_row(form: Form, query: Query) -> List<Text> {
+  [
+    sheet_number(query.place.row.first),
+    sheet_number(query.place.row.second),
+    form.fields[query.place.box],
+    query.value,
+    query.rule.kind(),
+    "open",
+  ]
+}
+
+fn sheet_number(sheet: Size?) -> Text {
+  if sheet is some(at) { "{at + 1}" } else { "" }
 }
 
 // The values are written exactly as they are, with nothing added for a spreadsheet.

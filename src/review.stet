@@ -1,7 +1,10 @@
 // The two passes, what the supervisor has decided about them, and which values that makes verified.
 // A review changes only by a Decision.
+part queries
+
 import ./pairing { Pair, Pairing, Row }
 import ./passes { Passes, Side }
+import ./rules { Rule, Rules }
 import ./shifts { Shift }
 
 // One box on one piece of paper. It names both sheets, so what's settled for one pairing never
@@ -32,6 +35,7 @@ pub data Record { row: Row, values: List<Text> }
 
 pub type Review {
   pub readonly passes: Passes,
+  pub readonly rules: Rules,
   pub readonly pairing: Pairing,
   pub readonly shifts: Map<Row, List<Shift>> = Map(),
   pub readonly settled: Map<Place, Text> = Map(),
@@ -47,10 +51,16 @@ pub type Review {
 
   // Both original passes are kept.
   claim every method { identical(@passes, old @passes) }
+  claim every method { @rules == old @rules }
 
 // Pairs each sheet in `in_place` with the one that has the same number.
-pub fn Review.new(take passes: Passes, in_place: [Size] = []) -> Review {
+pub fn Review.new(
+  take passes: Passes,
+  in_place: [Size] = [],
+  take rules: Rules = Rules {},
+) -> Review {
   claim if succeeds { identical(result.passes, old passes) and is_as_typed(result) }
+  claim if succeeds { result.rules == old rules }
 
   var pairing = Pairing.new(passes.first.size, passes.second.size)
   for sheet in in_place {
@@ -59,7 +69,7 @@ pub fn Review.new(take passes: Passes, in_place: [Size] = []) -> Review {
     pairing.join(pair)
   }
 
-  Review { passes, pairing }
+  Review { passes, rules, pairing }
 }
 
 pub spec fn is_as_typed(review: Review) -> Bool {
@@ -219,7 +229,8 @@ pub proof fn no_value_is_used_twice(review: Review, a: Place, b: Place, side: Si
   }
 }
 
-pub fn Review.verified(self, place: Place) -> Str? {
+// What a box ends up with, whatever the rules say of it.
+pub fn Review.value(self, place: Place) -> Str? {
   require @has(place)
 
   // What the supervisor has settled stands. Otherwise a pair's value is the one that both agree on.
@@ -244,6 +255,12 @@ pub fn Review.verified(self, place: Place) -> Str? {
   if first == second { first } else { none }
 }
 
+pub fn Review.verified(self, place: Place) -> Str? {
+  require @has(place)
+
+  if @is_queried(place) { none } else { @value(place) }
+}
+
 // A value that the supervisor never vouched for was typed by both clerks, each in the one box that
 // the accepted shifts carry to this place. With no shifts, that's the place's own box.
 pub proof fn both_clerks_typed_it(review: Review, place: Place, side: Side) {
@@ -260,6 +277,13 @@ pub proof fn both_clerks_typed_it(review: Review, place: Place, side: Side) {
     review.shifts_on(place.row).any(shift => shift.side == side and shift.fills(place.box))
       or review.passes.sheets(side)[sheet][place.box] == value
   }
+}
+
+// Whether every box has a value, though some may be queried.
+pub fn Review.is_complete(self, row: Row) -> Bool {
+  require @pairing.has(row)
+
+  every box in 0..@passes.box_count { @value(Place { row, box }) is not none }
 }
 
 pub fn Review.is_verified(self, row: Row) -> Bool {
@@ -284,7 +308,20 @@ pub fn Review.records(self) -> List<Record> {
   claim result.map(record => record.row) == @pairing.rows().filter(row => @has_record(row))
   claim every record in result { @is_record(record) }
 
-  @pairing.rows().filter(row => @has_record(row)).map(row => @record(row))
+  queried = @queried_rows()
+  @pairing.rows()
+    .filter(row => not @is_dropped(row) and not @is_held_back(row, queried))
+    .map(row => @record(row))
+}
+
+// This is `is_waiting`, for a caller that has the `queried_rows`.
+fn Review.is_held_back(self, row: Row, queried: Set<Row>) -> Bool {
+  @lacks_values(row) or queried.has(row)
+}
+
+// Whether a row would be waiting even if the batch had no rules.
+pub fn Review.lacks_values(self, row: Row) -> Bool {
+  not @is_dropped(row) and not (@pairing.has(row) and @is_complete(row))
 }
 
 pub fn Review.has_record(self, row: Row) -> Bool {
@@ -302,7 +339,8 @@ pub fn Review.waiting_count(self) -> Size {
   }
 
   proof each_row_has_one_fate(self, @pairing.rows())
-  @pairing.rows().count(row => @is_waiting(row))
+  queried = @queried_rows()
+  @pairing.rows().count(row => @is_held_back(row, queried))
 }
 
 proof fn each_row_has_one_fate(review: Review, rows: [Row]) {
@@ -323,12 +361,12 @@ spec fn Review.is_record(self, record: Record) -> Bool {
 }
 
 fn Review.record(self, row: Row) -> Record {
-  require @has_record(row)
+  proved require @has_record(row)
 
   claim result.row == row and @is_record(result)
 
   values = List.filled_by(@passes.box_count, box => {
-    copy (@verified(Place { row, box }) else panic("every box is verified"))
+    copy (@value(Place { row, box }) else panic("every box is verified"))
   })
 
   Record { row, values }

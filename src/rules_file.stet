@@ -30,7 +30,7 @@ fn reason(problem: Problem) -> LogLine {
     :needs_limits => "number needs two limits, written like 30 or -2.5"
     :reversed_limits => "the lower limit has to come first"
     :needs_choices => "choice needs one or more choices, and none can be blank"
-    :repeated(field, kind) => "{field} already has a {kind} rule"
+    :repeated(field, kind) => "there's already a {kind} rule for {field}"
   }
 }
 

@@ -25,3 +25,8 @@ pub const visit_fields = "Id,Name,Seen,Pulse,Smoker"
 
 pub const visit_rules =
   "Id,required\nPulse,number,30,220\nSeen,date\nSmoker,choice,Y,N\nId,unique\n"
+
+pub const last_visit = "S4,Whitlock,2026-06-23,95,Y"
+
+pub const visits = "S1,Okafor,2026-03-02,72,N S2,Lindqvist,2026-04-11,64,Y "
+  + "S3,Haddad,2026-05-19,88,N {last_visit}"
