@@ -5,6 +5,7 @@ import ./history { History }
 import ./pairing { Pair, Row }
 import ./passes { Passes }
 import ./review { Decision, Place, Review }
+import ./rules { Rules }
 
 pub type Comparison {
   pub readonly form: Form,
@@ -40,6 +41,8 @@ pub type Comparison {
     identical(@review, old @review) and identical(@history, old @history)
   }
 
+  claim every method { @review.rules == old @review.rules }
+
   // An undo's notice is about sheets and boxes that are there, and stays until the next change.
   claim if @undone is some(decision) { @review.fits(decision) }
   claim every method except [decide, settle, undo] { @undone == old @undone }
@@ -58,15 +61,23 @@ spec fn is_counted(review: Review, found: [Finding], open_count: Int, record_cou
 }
 
 // `saved` is none for a batch that hasn't been reviewed yet.
-pub fn Comparison.new(take form: Form, take passes: Passes, take saved: History?) -> Comparison {
+pub fn Comparison.new(
+  take form: Form,
+  take passes: Passes,
+  take saved: History?,
+  take rules: Rules = Rules {},
+) -> Comparison {
   claim if succeeds and old saved is none { review.is_as_typed(result.review) }
   claim if succeeds and old saved is some(decided) { result.history == decided }
-  claim if succeeds { identical(result.review.passes, old passes) }
+  claim if succeeds {
+    identical(result.review.passes, old passes) and result.review.rules == old rules
+  }
+
   claim if succeeds { result.undone is none }
 
   advice = Advice.new(passes)
   history = saved else History { in_place: advice.plan.in_place }
-  replayed = history.replay(passes)
+  replayed = history.replay(passes, rules)
   (found, open_count, record_count) = listing(advice, replayed, history, false)
   var comparison = Comparison {
     form,
@@ -102,6 +113,7 @@ pub fn Comparison.select(edit self, position: Size) {
   @box = match @findings.get(position) {
     some(:shift(_, shift)) => min(shift.from, shift.to)
     some(:differences(pair, _)) => @review.open_boxes(pair.row())[0]
+    some(:queried(row)) => @review.open_boxes(row)[0]
     else => 0
   }
 }
@@ -130,6 +142,7 @@ pub fn Comparison.decide(edit self, take decision: Decision) {
 pub spec fn Comparison.has_decided(self, before: Comparison, decision: Decision) -> Bool {
   identical(history.applied(before.review, decision), some(@review))
     and identical(@review.passes, before.review.passes)
+    and @review.rules == before.review.rules
     and @history.in_place == before.history.in_place
     and @history.decisions == before.history.decisions + [decision]
     and @is_unsaved
@@ -173,7 +186,10 @@ pub fn Comparison.undo(edit self) {
   claim @has_undone(old self)
 
   undone = @history.decisions.pop() else return
-  @review = @history.replay(@review.passes) catch _ { panic("these decisions fitted before") }
+  @review = @history.replay(@review.passes, @review.rules) catch _ {
+    panic("these decisions fitted before")
+  }
+
   @undone = undone
   @is_unsaved = true
   (@findings, @open_count, @record_count) = listing(@advice, @review, @history, @lists_all)
@@ -186,6 +202,7 @@ pub fn Comparison.undo(edit self) {
 pub spec fn Comparison.has_undone(self, before: Comparison) -> Bool {
   made = before.history.decisions
   identical(@review.passes, before.review.passes)
+    and @review.rules == before.review.rules
     and @history.in_place == before.history.in_place
     and @history.decisions == made[..max(made.size - 1, 0)]
     and (made.is_empty() or @is_unsaved)
@@ -203,6 +220,7 @@ pub proof fn undo_gives_back(
 ) {
   require decided.has_decided(before, decision)
   require later.history == decided.history and identical(later.review.passes, decided.review.passes)
+  require later.review.rules == decided.review.rules
   require undone.has_undone(later)
 
   claim identical(undone.review, before.review) and undone.history == before.history
@@ -241,6 +259,8 @@ fn listing(
 fn Comparison.follow(edit self, wanted: Row?) {
   claim @is_unsaved == old @is_unsaved
 
-  found = @findings.find_where(finding => wanted is some(row) and finding.row().shares_sheet(row))
+  // A kept sheet's queries come before a suggestion that it's part of.
+  found = @findings.find_where(finding => finding is :queried(row) and wanted == row)
+    else @findings.find_where(finding => wanted is some(row) and finding.row().shares_sheet(row))
   @select(found else min(@selected, max(@findings.size - 1, 0)))
 }

@@ -182,6 +182,7 @@ fn headline(comparison: Comparison, finding: Finding) -> Text {
 table color(finding: Finding) -> Color {
   :realign(_) or :shift(_, _)    => :cyan
   :differences(_, _) or :lone(_) => :yellow
+  :queried(_)                    => :red
   :verified(_) or :dropped(_)    => :usual
 }
 
@@ -278,16 +279,18 @@ spec fn shown_decision(comparison: Comparison, key: Char) -> Decision? {
     ('n', :realign(realignment)) => :reject_join(realignment.pairs)
     ('y', :shift(pair, shift)) => :shift(pair, shift)
     ('n', :shift(pair, shift)) => :reject_shift(pair, shift)
-    ('1', :differences(_, _) | :lone(_) | :verified(_)) if not comparison.shows_as_typed => {
+    ('1', :differences(_, _) | :lone(_) | :queried(_) | :verified(_))
+        if not comparison.shows_as_typed => {
       :settle(place, try sheet_table.cell(comparison, finding, place, :first))
     }
-    ('2', :differences(_, _) | :lone(_) | :verified(_)) if not comparison.shows_as_typed => {
+    ('2', :differences(_, _) | :lone(_) | :queried(_) | :verified(_))
+        if not comparison.shows_as_typed => {
       :settle(place, try sheet_table.cell(comparison, finding, place, :second))
     }
     ('s', :shift(pair, _) | :differences(pair, _)) => :split(pair)
-    ('s', :verified(row)) => :split(try row.pair())
+    ('s', :queried(row) | :verified(row)) => :split(try row.pair())
     ('k', :lone(row) | :dropped(row)) => :rule(row, :keep)
-    ('d', :lone(row) | :verified(row)) if row.pair() is none => :rule(row, :drop)
+    ('d', :lone(row) | :queried(row) | :verified(row)) if row.pair() is none => :rule(row, :drop)
     else => none
   }
 }

@@ -1,7 +1,10 @@
 import random
 import ./form { Form }
 import ./passes { Passes }
-import ./samples { numbered_words, passes_of, sheet }
+import ./rules_file
+import ./samples {
+  last_visit, low_pulse, numbered_words, passes_of, sheet, visit_fields, visit_rules, visits,
+}
 
 const up = "\x1b[A"
 const down = "\x1b[B"
@@ -627,4 +630,68 @@ test "each key of the page and its dialogs is whole, at every width that has roo
     screen = desk.screen_after("")
     for key in listed.split(',') { expect screen.contains(key) }
   }
+}
+
+fn Desk.of_visits(first: Str, second: Str, lines: Str = visit_rules) -> Desk {
+  form = Form.new(sheet(visit_fields))
+  comparison = Comparison.new(form, passes_of(first, second), none, rules_file.parse(lines, form))
+  Desk { page: Page.new(comparison), session: ui.Session.new((80, 24)) }
+}
+
+fn Desk.queries(self) -> Text {
+  reports.queries_csv(@page.comparison.form, @page.comparison.review).lines()[1..].join(" ")
+}
+
+test "a queried box says what its rule wants, until it's settled with a value that passes" {
+  var desk = Desk.of_visits(low_pulse, low_pulse)
+  marked = "> Pulse 27 27 27 (queried) ! must be a number from 30 to 220"
+  expect desk.press("").contains(marked) and desk.press("").contains("2 2 1 box queried")
+  expect desk.press("1").contains(marked) and desk.queries() == "2,2,Pulse,27,number,open"
+  expect desk.press("e57\r").contains("4 records verified, 0 to do") and desk.queries() == ""
+  expect desk.press("\t\t").contains("Shifts Pulse 2 1 1 0")
+  expect desk.notice_after("\tu")
+    .ends_with(`"57" was taken back, and the box is queried, with "27" in it.`)
+}
+
+const repeated_id = visits.replace("S3", "S1")
+
+test "sheets that share a unique value name each other, and come and go together" {
+  var desk = Desk.of_visits(repeated_id, repeated_id)
+  marked = "> Id S1 S1 S1 (queried) ! must be unique, but the first pass's sheet"
+  expect desk.press("").contains("{marked} 3 has it too")
+  expect desk.press(right).contains("{marked} 1 has it too")
+  expect desk.press("eS3\r").contains("Done") and desk.records() == visits
+  expect desk.press("u").contains("2 records verified, 2 to do")
+  expect desk.queries() == "1,1,Id,S1,unique,open 3,3,Id,S1,unique,open"
+  _ = desk.press("eS4\r")
+  expect desk.queries() == "3,3,Id,S4,unique,open 4,4,Id,S4,unique,open"
+}
+
+test "a lone sheet counts for `unique` only while it's kept" {
+  var desk = Desk.of_visits("{visits} {last_visit}", visits)
+  expect desk.records() == visits and desk.queries() == ""
+  expect desk.press("k").contains("3 records verified, 2 to do")
+  expect desk.queries() == "4,4,Id,S4,unique,open 5,,Id,S4,unique,open"
+
+  // What was settled on a sheet doesn't count once it's dropped, either.
+  expect desk.press(each("d", "1d")).contains("Done")
+  expect desk.records() == visits and desk.queries() == ""
+}
+
+test "a kept sheet that's queried is listed beside its suggestion, and doesn't keep that alive" {
+  odd = "S2,Lindqvist,2026-04-11,27,y"
+  var desk = Desk.of_visits("{last_visit} {odd}", odd)
+  expect desk.press("p\r{right}k{left}s").contains("2 1 1 sheet out of step 2 - 2 boxes queried")
+  expect desk.press("{right}{right}e57\r").contains("> Smoker y y (queried)")
+  desk.page.comparison.decide(:rule(Row.lone(:second, 0), :drop))
+  expect not desk.press("").contains("out of step")
+}
+
+test "a long list of choices leaves room for the boxes, and can be viewed whole" {
+  choices = numbered_words("c", 100)
+  var desk = Desk.of_visits(visits, visits, "Id,choice,{choices.join(",")}")
+  screen = desk.press("")
+  expect screen.contains(`! must be a choice of "c0c", "c1c"`) and screen.contains("Smoker N N N")
+  whole = desk.press("v")
+  expect choices.all(choice => whole.contains(choice))
 }

@@ -11,9 +11,11 @@ import ./shifts { Shift }
 pub type Finding =
   | realign(Realignment)
   | shift(Pair, Shift)
-  // A pair of sheets, and how many of its boxes aren't verified.
+  // A pair of sheets, and how many of its boxes have no value yet.
   | differences(Pair, Int)
   | lone(Row)
+  // Every box has a value, but some are queried.
+  | queried(Row)
   | verified(Row)
   | dropped(Row)
 
@@ -24,7 +26,7 @@ pub fn Finding.row(self) -> Row {
   match self {
     :realign(realignment) => realignment.pairs[0].row()
     :shift(pair, _) | :differences(pair, _) => pair.row()
-    :lone(row) | :verified(row) | :dropped(row) => row
+    :lone(row) | :queried(row) | :verified(row) | :dropped(row) => row
   }
 }
 
@@ -39,6 +41,7 @@ pub spec fn Finding.is_true_of(self, review: Review) -> Bool {
       and habits.follows_the_blanks(review.passes, pair, shift)
     :differences(pair, _) => review.pairing.has(pair.row()) and review.is_waiting(pair.row())
     :lone(row) => review.pairing.has(row) and row.pair() is none and review.is_waiting(row)
+    :queried(row) => review.pairing.has(row) and review.is_complete(row) and review.is_waiting(row)
     :verified(row) => review.has_record(row)
     :dropped(row) => review.pairing.has(row) and review.is_dropped(row)
   }
@@ -108,6 +111,7 @@ pub fn Advice.findings(self, review: Review, decisions: [Decision]) -> List<Find
 
   var found = List<Finding>()
   rows = review.pairing.rows()
+  queried = review.queried_rows()
   for at, row in rows {
     invariant found.count(finding => finding is :verified(_))
       == rows[..at].count(done => review.has_record(done))
@@ -120,8 +124,8 @@ pub fn Advice.findings(self, review: Review, decisions: [Decision]) -> List<Find
     }
 
     if leaders.get(row) is some(leader) { found.push(leader) }
-    finding = @about(review, row, answered)
-    if not (finding.is_open() and covered.has(row)) { found.push(finding) }
+    finding = @about(review, row, answered, queried.has(row))
+    if not (finding is :lone(_) and covered.has(row)) { found.push(finding) }
   }
 
   prove every row, _ in leaders { rows.has(row) }
@@ -133,7 +137,7 @@ fn what_is_left(planned: Realignment, review: Review, answered: Answered) -> Rea
   pairs = planned.pairs.filter(pair => {
     review.pairing.can_join(pair)
       and not answered.pairs.has(pair)
-      and Side.all.any(side => review.is_waiting(Row.lone(side, pair.sheet(side))))
+      and Side.all.any(side => review.lacks_values(Row.lone(side, pair.sheet(side))))
   })
 
   if pairs.is_empty() { return none }
@@ -141,7 +145,7 @@ fn what_is_left(planned: Realignment, review: Review, answered: Answered) -> Rea
   Realignment { cause: if is_half_a_swap { :moved } else { planned.cause }, pairs }
 }
 
-fn Advice.about(self, review: Review, row: Row, answered: Answered) -> Finding {
+fn Advice.about(self, review: Review, row: Row, answered: Answered, is_queried: Bool) -> Finding {
   require review.pairing.has(row)
 
   claim result is not :realign(_) and result.row() == row
@@ -150,7 +154,10 @@ fn Advice.about(self, review: Review, row: Row, answered: Answered) -> Finding {
   claim if @is_about(review.passes) { result.is_true_of(review) }
 
   if review.is_dropped(row) { return :dropped(row) }
-  if review.is_verified(row) { return :verified(row) }
+  if review.is_complete(row) {
+    return if is_queried { :queried(row) } else { :verified(row) }
+  }
+
   pair = row.pair() else return :lone(row)
 
   for shift in shifts.find(review.passes.first[pair.first], review.passes.second[pair.second]) {
@@ -161,5 +168,5 @@ fn Advice.about(self, review: Review, row: Row, answered: Answered) -> Finding {
     }
   }
 
-  :differences(pair, review.open_boxes(row).size)
+  :differences(pair, review.unsettled_count(row))
 }

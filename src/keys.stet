@@ -63,7 +63,7 @@ fn for_suggestion(comparison: Comparison, finding: Finding, key: Char) -> Offer?
 }
 
 fn for_box(comparison: Comparison, finding: Finding, key: Char) -> Offer? {
-  if finding is not :differences(_, _) | :lone(_) | :verified(_) { return none }
+  if finding is not :differences(_, _) | :lone(_) | :queried(_) | :verified(_) { return none }
   if key == 'e' { return Offer("type it", :ask_for_value) }
 
   // These keys choose a value as it's been moved, so they're off while that isn't what's shown.
@@ -78,7 +78,8 @@ fn for_sheet(finding: Finding, key: Char) -> Offer? {
   row = finding.row()
   match (row.pair(), key) {
     (some(pair), 's') => Offer("split pair", :decide(:split(pair)))
-    (none, 'k') if finding is not :verified(_) => Offer("keep sheet", :decide(:rule(row, :keep)))
+    (none, 'k') if finding is not :queried(_) | :verified(_) =>
+      Offer("keep sheet", :decide(:rule(row, :keep)))
     (none, 'd') if finding is not :dropped(_) => Offer("drop sheet", :decide(:rule(row, :drop)))
     (none, 'p') => Offer("pair it", :ask_for_partner(row))
     else => none

@@ -108,7 +108,8 @@ fn compare(opened: Batch) -> u8 {
   _lock = opened.lock()
   passes = opened.passes()
   fingerprint = Fingerprint.new(passes)
-  var page = Page.new(Comparison.new(opened.form, passes, opened.history(fingerprint)))
+  var page =
+    Page.new(Comparison.new(opened.form, passes, opened.history(fingerprint), opened.rules()))
   ending = screen.run(
     edit page,
     (edit state, edit provider) => with ui.View = edit provider {

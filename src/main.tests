@@ -5,7 +5,7 @@ import server/scenarios {
   CommandResult, HostProcess, becomes_true, power_loss, read_file, run_command, set_disk_fault,
   start_command, wait, write_file,
 }
-import ./samples { last_visit, passes_of, visit_fields, visit_rules, visits }
+import ./samples { low_pulse, last_visit, passes_of, visit_fields, visit_rules, visits }
 
 const finish_keys = "\x04y"
 
@@ -352,8 +352,6 @@ fn write_visits(first: Str, second: Str) {
   write_passes(json.encode(typed.first), json.encode(typed.second))
 }
 
-const low_pulse = visits.replace(",64,", ",27,")
-
 // Returns the exit code that the reports share, the number of records, and the queries.
 fn reported() -> (Int, Int, List<Text>) {
   (records, queries) = (run_command("records b"), run_command("queries b"))
@@ -396,5 +394,21 @@ test "queries go by sheet, then by box, and then in the file's order" with scena
       "4,4,Id,S2,unique,open",
       "4,4,Id,S2,choice,open",
     ]
+  })
+}
+
+fn decide_and_quit(keys: Str) {
+  supervisor = open_page("compare b", "to do")
+  supervisor.type_text("{keys}q")
+  expect supervisor.wait_for_exit(2s) == 0
+}
+
+test "a queried value that's corrected counts against both clerks" with scenarios {
+  with_batch(() => {
+    write_visits(low_pulse, low_pulse)
+    _ = run_rules(visit_rules)
+    decide_and_quit("1e57\r")
+    expect reported() == (0, 4, [])
+    expect run_command("tally b").stdout.lines()[1] == "Pulse,2,1,1,0"
   })
 }

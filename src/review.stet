@@ -292,6 +292,15 @@ pub fn Review.is_verified(self, row: Row) -> Bool {
   every box in 0..@passes.box_count { @verified(Place { row, box }) is not none }
 }
 
+pub fn Review.unsettled_count(self, row: Row) -> Int {
+  require @pairing.has(row)
+
+  var count = 0
+  for box in 0..@passes.box_count { count += Int(@value(Place { row, box }) is none) }
+  count
+}
+
+// Returns the boxes that have no value yet, or are queried.
 pub fn Review.open_boxes(self, row: Row) -> List<Size> {
   require @pairing.has(row)
 

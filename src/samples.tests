@@ -30,3 +30,5 @@ pub const last_visit = "S4,Whitlock,2026-06-23,95,Y"
 
 pub const visits = "S1,Okafor,2026-03-02,72,N S2,Lindqvist,2026-04-11,64,Y "
   + "S3,Haddad,2026-05-19,88,N {last_visit}"
+
+pub const low_pulse = visits.replace(",64,", ",27,")

@@ -8,8 +8,10 @@ import ./history
 import ./pairing { Pair, Row }
 import ./passes { Side }
 import ./review { Decision, Place, Review }
+import ./rule_marks
 import ./shifts { Shift }
 import ./slips
+import ./wording
 
 // A longer name wraps.
 const widest_label = 20
@@ -42,6 +44,10 @@ pub fn show(edit comparison: Comparison, finding: Finding) {
 
       ui.styled_text(outcome(review, finding, place), width: :fill)
     })
+
+    for words in complaints(review, finding, place) {
+      ui.column(padding: (2, 0), () => rule_marks.show(words))
+    }
   })
 
   comparison.box = box
@@ -58,6 +64,9 @@ pub fn show_box(comparison: Comparison, finding: Finding) {
 
   ui.label(outcome_title(finding), style: muted)
   ui.styled_text(outcome(comparison.review, finding, place))
+  for words in complaints(comparison.review, finding, place) {
+    ui.text(words, style: rule_marks.style)
+  }
 }
 
 fn shown_row(comparison: Comparison, finding: Finding) -> Row {
@@ -144,6 +153,11 @@ fn compared(text: Str?, other: Str?) -> List<Run> {
 fn outcome(review: Review, finding: Finding, place: Place) -> List<Run> {
   open: List<Run> = [Run { text: "?", style: Style { color: :yellow, bold: true } }]
   if finding is :dropped(_) { return [Run { text: "(dropped)", style: muted }] }
+  if finding is not :realign(_) | :shift(_, _) and review.is_queried(place) {
+    return plain(review.value(place), rule_marks.style)
+      + [Run { text: " (queried)", style: rule_marks.style }]
+  }
+
   if review.settled.get(place) is some(settled) {
     return plain(settled, Style { color: :green, bold: true })
       + [Run { text: " (settled)", style: muted }]
@@ -156,6 +170,11 @@ fn outcome(review: Review, finding: Finding, place: Place) -> List<Run> {
   plain(would_agree(review, finding, place) else return open, suggested)
 }
 
+fn complaints(review: Review, finding: Finding, place: Place) -> List<Text> {
+  if finding is :realign(_) | :shift(_, _) { return [] }
+  review.queries_at(place).map(query => wording.complaint(query, review))
+}
+
 fn would_agree(review: Review, finding: Finding, place: Place) -> Text? {
   var accepted = copy review.shifts_on(place.row)
   if finding is :shift(_, shift) { accepted.push(shift) }
@@ -163,7 +182,7 @@ fn would_agree(review: Review, finding: Finding, place: Place) -> Text? {
   if value(review, place, :second, accepted) == agreed { agreed } else { none }
 }
 
-// What's shown under "If accepted" is what accepting verifies, in a box that isn't settled already.
+// What's shown under "If accepted" is what accepting gives, in a box that isn't settled already.
 pub proof fn the_preview_comes_true(
   review: Review,
   finding: Finding,
@@ -180,6 +199,6 @@ pub proof fn the_preview_comes_true(
 
   spec place = Place { row: pair.row(), box }
   claim if history.applied(review, decision) is some(after) and not review.settled.has(place) {
-    if would_agree(review, finding, place) returns previewed { after.verified(place) == previewed }
+    if would_agree(review, finding, place) returns previewed { after.value(place) == previewed }
   }
 }

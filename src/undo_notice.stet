@@ -40,10 +40,12 @@ fn words(undone: Decision, form: Form, review: Review, width: Size) -> Text {
       and result.ends_with("now waiting.") == review.is_waiting(row)
   }
 
-  // It gives a box's verified value, and says that it's waiting only if it has none.
+  // It gives a box's value as verified or queried, and says that it's waiting only if it has none.
   claim if undone is :settle(place, _) and review.has(place) and not review.is_dropped(place.row) {
     if review.verified(place) is some(value) {
       result.ends_with(" and {quoted(value, width)} is verified now.")
+    } else if review.value(place) is some(value) {
+      result.ends_with(" and the box is queried, with {quoted(value, width)} in it.")
     } else {
       result.ends_with(" and the box is waiting again.")
     }
@@ -67,7 +69,11 @@ fn words(undone: Decision, form: Form, review: Review, width: Size) -> Text {
 fn box_state(review: Review, place: Place, width: Size) -> Text {
   // No key settles a box of a dropped sheet, but a saved review may.
   if review.is_dropped(place.row) { return "the sheet is dropped" }
-  value = review.verified(place) else return "the box is waiting again"
+  value = review.value(place) else return "the box is waiting again"
+  if review.is_queried(place) {
+    return "the box is queried, with {quoted(value, width)} in it"
+  }
+
   "{quoted(value, width)} is verified now"
 }
 

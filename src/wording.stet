@@ -4,7 +4,8 @@ import ./form { Form }
 import ./pairing { Row }
 import ./passes { Side }
 import ./realignments { Realignment }
-import ./review { Review }
+import ./review { Query, Review }
+import ./rule_marks
 import ./shifts { Shift }
 import ./slips
 
@@ -45,6 +46,7 @@ pub fn headline(finding: Finding, form: Form, review: Review) -> Text {
     } else {
       "Missed by the {row.holder().other().name} pass"
     }
+    :queried(row) => "{review.open_boxes(row).size.with_noun("box", "boxes")} queried"
     :verified(_) => "Verified"
     :dropped(_) => "Dropped"
   }
@@ -104,9 +106,19 @@ pub fn explanation(finding: Finding, form: Form, review: Review) -> Text {
     } else {
       "Only the {row.holder().name} pass has this sheet. Check every box against the paper before you keep it."
     }
+    :queried(_) => "Check the paper, and correct each queried box."
     :verified(_) => "This sheet is in the records."
     :dropped(_) => "This sheet is left out of the records."
   }
+}
+
+// What the rule wants, and for `unique`, another sheet that has the value.
+pub fn complaint(query: Query, review: Review) -> Text {
+  wanted = rule_marks.wants(query.rule)
+  if query.rule is not :unique { return wanted }
+  other = review.other_holder(query.place) else panic("the value is shared")
+  side = other.holder()
+  "{wanted}, but the {side.name} pass's sheet {sheet_numbers(:queried(other), side)} has it too"
 }
 
 // Whether the finding is a lone sheet that equals another of its own pass in every box, and that
