@@ -4,7 +4,7 @@ import ./form { Form }
 import ./history { History }
 import ./pairing { Pair, Row }
 import ./passes { Passes }
-import ./review { Decision, Place, Review }
+import ./review { Allowance, Decision, Place, Review }
 import ./rules { Rules }
 
 pub type Comparison {
@@ -37,7 +37,7 @@ pub type Comparison {
   claim is_counted(@review, @findings, @open_count, @record_count)
 
   // Finding, listing and looking at suggestions changes nothing.
-  claim every method except [decide, settle, undo] {
+  claim every method except [decide, settle, allow, undo] {
     identical(@review, old @review) and identical(@history, old @history)
   }
 
@@ -45,7 +45,7 @@ pub type Comparison {
 
   // An undo's notice is about sheets and boxes that are there, and stays until the next change.
   claim if @undone is some(decision) { @review.fits(decision) }
-  claim every method except [decide, settle, undo] { @undone == old @undone }
+  claim every method except [decide, settle, allow, undo] { @undone == old @undone }
 
   // Only a save makes a decision count as saved.
   claim every method except [mark_saved] {
@@ -155,11 +155,23 @@ pub fn Comparison.mark_saved(edit self) { @is_unsaved = false }
 pub fn Comparison.settle(edit self, row: Row, take value: Text) {
   claim @has_decided(old self, :settle(Place { row, box: old @box }, old value))
 
-  box = @box
-  @decide(:settle(Place { row, box }, value))
-  if @current()?.row() == row {
-    open = @review.open_boxes(row)
-    @box = open.first_where(later => later > box) else open.first() else box
+  place = Place { row, box: @box }
+  @decide(:settle(place, value))
+  @go_on_from(place)
+}
+
+pub fn Comparison.allow(edit self, place: Place, take allowance: Allowance) {
+  claim @has_decided(old self, :allow(place, old allowance))
+
+  @decide(:allow(place, allowance))
+  @go_on_from(place)
+}
+
+// Selects the next box that needs a look, if the sheet is still shown.
+fn Comparison.go_on_from(edit self, place: Place) {
+  if @current()?.row() == place.row {
+    open = @review.open_boxes(place.row)
+    @box = open.first_where(later => later > place.box) else open.first() else place.box
   }
 }
 
@@ -194,7 +206,9 @@ pub fn Comparison.undo(edit self) {
   @is_unsaved = true
   (@findings, @open_count, @record_count) = listing(@advice, @review, @history, @lists_all)
   @follow(subject(undone))
-  if undone is :settle(place, _) and @current()?.row() == place.row { @box = place.box }
+  if undone is :settle(place, _) | :allow(place, _) and @current()?.row() == place.row {
+    @box = place.box
+  }
 }
 
 // Whether the latest decision, if there was one, has been forgotten since `before`, and is the one
@@ -231,7 +245,7 @@ fn subject(decision: Decision) -> Row? {
   match decision {
     :join(pairs) | :reject_join(pairs) => pairs.first()?.row()
     :split(pair) | :shift(pair, _) | :reject_shift(pair, _) => pair.row()
-    :settle(place, _) => place.row
+    :settle(place, _) | :allow(place, _) => place.row
     :rule(row, _) => row
   }
 }

@@ -44,8 +44,14 @@ pub fn show(edit page: Page) {
       and page.comparison.undone == old page.comparison.undone
   }
 
-  claim never uses Comparison.decide except [Page.press, Comparison.settle, pairing_dialog]
+  claim never uses Comparison.decide except [
+    Page.press,
+    Comparison.settle,
+    Comparison.allow,
+    pairing_dialog,
+  ]
   claim never uses Comparison.settle except [Page.press, value_dialog]
+  claim never uses Comparison.allow except [Page.press]
   claim never uses Comparison.undo except [Page.press]
   claim never uses Page.press except [review_keys]
 
@@ -260,6 +266,7 @@ fn Page.press(edit self, key: Char) {
   match take offer.action {
     :decide(decision) => @comparison.decide(decision)
     :settle(row, value) => @comparison.settle(row, value)
+    :allow(place, allowance) => @comparison.allow(place, allowance)
     :undo => @comparison.undo()
     :show_pair(position) => @comparison.shown_pair = position
     :turn_round => @comparison.is_flipped = not @comparison.is_flipped
@@ -286,6 +293,9 @@ spec fn shown_decision(comparison: Comparison, key: Char) -> Decision? {
     ('2', :differences(_, _) | :lone(_) | :queried(_) | :verified(_))
         if not comparison.shows_as_typed => {
       :settle(place, try sheet_table.cell(comparison, finding, place, :second))
+    }
+    ('a', :differences(_, _) | :lone(_) | :queried(_) | :verified(_)) => {
+      :allow(place, try comparison.review.needed_allowance(place))
     }
     ('s', :shift(pair, _) | :differences(pair, _)) => :split(pair)
     ('s', :queried(row) | :verified(row)) => :split(try row.pair())

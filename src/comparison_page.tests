@@ -23,8 +23,15 @@ fn Desk.new(second: Str, size: (Int, Int) = (80, 24)) -> Desk {
   Desk.of("Name,Age,Town", "{ann} {bo} {cy}", second, size)
 }
 
-fn Desk.of(fields: Str, first: Str, second: Str, size: (Int, Int) = (80, 24)) -> Desk {
-  comparison = Comparison.new(Form.new(sheet(fields)), passes_of(first, second), none)
+fn Desk.of(
+  fields: Str,
+  first: Str,
+  second: Str,
+  size: (Int, Int) = (80, 24),
+  rules: Str = "",
+) -> Desk {
+  form = Form.new(sheet(fields))
+  comparison = Comparison.new(form, passes_of(first, second), none, rules_file.parse(rules, form))
   Desk { page: Page.new(comparison), session: ui.Session.new(size) }
 }
 
@@ -323,7 +330,13 @@ test "any keys on any screen leave a history that rebuilds the same review" (
   columns: u8,
   rows: u8,
 ) {
-  var desk = Desk.new(",Cy,19 Bo,75,York Bo,75,York Di,63,Bath", (Int(columns), Int(rows) % 40))
+  var desk = Desk.of(
+    "Name,Age,Town",
+    "{ann} {bo} {cy}",
+    ",Cy,19 Bo,75,York Bo,75,York Di,63,Bath",
+    (Int(columns), Int(rows) % 40),
+    each("", "Name,unique\nName,required\nAge,number,20,60\nTown,choice,Leeds"),
+  )
   originals = copy desk.page.comparison.review.passes
   _ = desk.press("")
   for choice in choices.first_items(60) {
@@ -333,7 +346,7 @@ test "any keys on any screen leave a history that rebuilds the same review" (
   }
 
   comparison = desk.page.comparison
-  expect comparison.history.replay(originals) == comparison.review
+  expect comparison.history.replay(originals, comparison.review.rules) == comparison.review
   expect comparison.record_count == comparison.review.records().size
   expect (comparison.open_count == 0) == (comparison.review.waiting_count() == 0)
 }
@@ -361,6 +374,7 @@ const explored_keys: List<Text> = [
   "t",
   "1",
   "2",
+  "a",
   "s",
   "k",
   "d",
@@ -378,6 +392,7 @@ test "a key decides what the screen shows, and undo retraces every review" (seed
     "A,B,C,D,E,F,G",
     "a,b,c,d,e,f,g h,i,j,k,l,m,n o,p,q,r,s,t,u",
     ",a,b,c,,d,e o,p,q,r,s,t,x",
+    rules: each("", "A,date\nB,unique\nG,choice,u"),
   )
   var earlier = List<review.Review>(), screen = desk.press("")
   for _ in 0..40 {
@@ -415,8 +430,13 @@ fn expect_shown(screen: Str, key: Str, decision: Decision, before: Comparison, a
       expect typed[shift.from..shift.from + shift.count].all(
         value => screen.contains("{arrow} {value} ")
       )
-      verified = after.review.verified(Place { row: pair.row(), box: before.box })
-      expect selected_cells(screen)[2] == (verified else "?")
+      value = after.review.value(Place { row: pair.row(), box: before.box })
+      expect selected_cells(screen)[2] == (value else "?")
+    }
+    :allow(place, allowance) => {
+      expect key == "a" and screen.contains("> {before.form.fields[place.box]} ")
+      expect allowance.value == selected_cells(screen)[2] and screen.contains("a allow it")
+      expect before.review.is_queried(place) and after.review.verified(place) == allowance.value
     }
     :rule(_, ruling) => expect screen.contains("{key} {ruling.name} sheet")
     :split(_) => expect key == "s"
@@ -510,6 +530,7 @@ test "every undo is announced, and the notice is true until a new decision remov
     "Name,Age,Town",
     "{ann} {bo} {cy} Di,63,Bath Ed,71,Ely",
     ",Ann,42 Cy,91,Hull {bo} Di,63,Bath Flo,,Ripon",
+    rules: each("", "Name,unique\nName,choice,Ann,Bo,Cy\nAge,number,20,60\nAge,required"),
   )
   choices = explored_keys + ["u", "u", "\t", "eOdd\r", "e\r", "ex", "v", "p"]
   var undone: Decision? = none
@@ -531,6 +552,7 @@ test "every undo is announced, and the notice is true until a new decision remov
 fn expect_announced(said: Str, undone: Decision, now: Comparison) {
   (kind, row) = match undone {
     :settle(place, _) => ("settling", place.row)
+    :allow(place, _) => ("allowing", place.row)
     :rule(lone, :keep) => ("keeping", lone)
     :rule(lone, :drop) => ("dropping", lone)
     :split(pair) => ("splitting", pair.row())
@@ -546,12 +568,14 @@ fn expect_announced(said: Str, undone: Decision, now: Comparison) {
   }
 
   match undone {
-    :settle(place, value) => {
+    :settle(place, value) | :allow(place, review.Allowance { value, .. }) => {
       expect said.contains(" {now.form.fields[place.box]} ")
       plain = said.replace("(blank)", `""`)
       expect plain.contains(" \"{value}\" was taken back")
       if now.review.verified(place) is some(verified) {
         expect plain.ends_with(" \"{verified}\" is verified now.")
+      } else if now.review.value(place) is some(queried) {
+        expect plain.ends_with("the box is queried, with \"{queried}\" in it.")
       } else {
         expect plain.ends_with("the box is waiting again.")
       }
@@ -632,10 +656,8 @@ test "each key of the page and its dialogs is whole, at every width that has roo
   }
 }
 
-fn Desk.of_visits(first: Str, second: Str, lines: Str = visit_rules) -> Desk {
-  form = Form.new(sheet(visit_fields))
-  comparison = Comparison.new(form, passes_of(first, second), none, rules_file.parse(lines, form))
-  Desk { page: Page.new(comparison), session: ui.Session.new((80, 24)) }
+fn Desk.of_visits(first: Str, second: Str, rules: Str = visit_rules) -> Desk {
+  Desk.of(visit_fields, first, second, rules: rules)
 }
 
 fn Desk.queries(self) -> Text {
@@ -694,4 +716,34 @@ test "a long list of choices leaves room for the boxes, and can be viewed whole"
   expect screen.contains(`! must be a choice of "c0c", "c1c"`) and screen.contains("Smoker N N N")
   whole = desk.press("v")
   expect choices.all(choice => whole.contains(choice))
+}
+
+test "allowing a shared value lets just that sheet through" {
+  var desk = Desk.of_visits(repeated_id, repeated_id)
+  expect desk.press("a").contains("3 records verified, 1 to do")
+  expect desk.queries() == "1,1,Id,S1,unique,allowed 3,3,Id,S1,unique,open"
+  screen = desk.press("\t{left}{left}a")
+  expect screen.contains("> Id S1 S1 S1 (allowed) Name") and not screen.contains("a allow it")
+  expect desk.press("u").contains("2 records verified, 2 to do")
+}
+
+test "allowing goes on to the next box that needs a look, and undo comes back" {
+  paper = visits.replace("2026-04-11,64,Y", "2026-02-30,27,y")
+  var desk = Desk.of_visits(paper, paper)
+  expect desk.press("{down}a").contains("27 (allowed) > Smoker")
+  expect desk.press("u").contains("> Pulse 27 27 27 (queried)")
+}
+
+test "an allowance doesn't cover another value, or the sheet without its partner" {
+  (keys, query) = each(("e28\r", "2,2,Pulse,28,number,open"), ("sk", ",2,Pulse,27,number,open"))
+  var desk = Desk.of_visits(low_pulse, low_pulse)
+  _ = desk.press("\ta{keys}")
+  expect desk.queries() == query
+}
+
+test "an allowance doesn't cover a rule that's broken only later" {
+  var desk = Desk.of_visits(visits, visits, "Id,unique\nId,choice,S2,S3,S4")
+  _ = desk.press("\ta{right}eS1\r")
+  expect desk.queries().starts_with("1,1,Id,S1,unique,open 1,1,Id,S1,choice,allowed ")
+  expect desk.press("a{left}a").contains("4 records verified, 0 to do")
 }

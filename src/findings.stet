@@ -70,7 +70,7 @@ fn Answered.new(decisions: [Decision]) -> Answered {
       :reject_shift(pair, shift) => {
         answered.shifts.extend([(pair, shift), (pair, shift.other_way())])
       }
-      :join(_) | :shift(_, _) | :settle(_, _) | :rule(_, _) => {}
+      :join(_) | :shift(_, _) | :settle(_, _) | :rule(_, _) | :allow(_, _) => {}
     }
   }
 

@@ -3,14 +3,17 @@ import ./comparison { Comparison }
 import ./findings { Finding }
 import ./pairing { Row }
 import ./passes { Side }
-import ./review { Decision, Place }
+import ./review { Allowance, Decision, Place }
 
 // In the order that they're listed on the page.
-pub const all: List<Char> = ['y', 'n', ' ', 'o', '1', '2', 'e', 's', 'k', 'd', 'p', 't', 'v', 'u']
+pub const all: List<Char> = [
+  'y', 'n', ' ', 'o', '1', '2', 'e', 'a', 's', 'k', 'd', 'p', 't', 'v', 'u',
+]
 
 pub type Action =
   | decide(Decision)
   | settle(Row, Text)
+  | allow(Place, Allowance)
   | undo
   | show_pair(Size)
   | turn_round
@@ -35,7 +38,7 @@ pub fn offer(comparison: Comparison, key: Char) -> Offer? {
   finding = try comparison.current()
   match key {
     'y' | 'n' | ' ' | 'o' => for_suggestion(comparison, finding, key)
-    '1' | '2' | 'e' => for_box(comparison, finding, key)
+    '1' | '2' | 'e' | 'a' => for_box(comparison, finding, key)
     's' | 'k' | 'd' | 'p' => for_sheet(finding, key)
     't' if not comparison.review.shifts_on(finding.row()).is_empty() => {
       help = if comparison.shows_as_typed { "show as moved" } else { "show as typed" }
@@ -65,11 +68,15 @@ fn for_suggestion(comparison: Comparison, finding: Finding, key: Char) -> Offer?
 fn for_box(comparison: Comparison, finding: Finding, key: Char) -> Offer? {
   if finding is not :differences(_, _) | :lone(_) | :queried(_) | :verified(_) { return none }
   if key == 'e' { return Offer("type it", :ask_for_value) }
+  place = Place { row: finding.row(), box: comparison.box }
+  if key == 'a' {
+    return Offer("allow it", :allow(place, try comparison.review.needed_allowance(place)))
+  }
 
   // These keys choose a value as it's been moved, so they're off while that isn't what's shown.
   if comparison.shows_as_typed { return none }
   side = if key == '1' { Side.first } else { Side.second }
-  value = try comparison.review.reading(Place { row: finding.row(), box: comparison.box }, side)
+  value = try comparison.review.reading(place, side)
   Offer("use {side.name}", :settle(finding.row(), value))
 }
 

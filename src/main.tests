@@ -412,3 +412,26 @@ test "a queried value that's corrected counts against both clerks" with scenario
     expect run_command("tally b").stdout.lines()[1] == "Pulse,2,1,1,0"
   })
 }
+
+test "an allowance is saved, and stands for as long as its rule is the same" with scenarios {
+  with_batch(() => {
+    write_visits(low_pulse, low_pulse)
+    _ = run_rules(visit_rules)
+    decide_and_quit("a")
+    allowed = reported()
+    expect allowed == (0, 4, ["2,2,Pulse,27,number,allowed"])
+    expect run_command("records b").stdout.contains("S2,Lindqvist,2026-04-11,27,Y")
+    expect run_command("tally b").stdout.count(",0,0,0,0\n") == 5
+
+    expect run_rules(visit_rules.lines().reversed().join("\n")) == CommandResult {}
+    expect reported() == allowed
+    _ = run_rules(visit_rules.replace("30,220", "40,220"))
+    expect reported() == (3, 3, ["2,2,Pulse,27,number,open"])
+    _ = run_rules(visit_rules)
+    expect reported() == allowed
+
+    said = "Undid allowing Pulse on the first pass's sheet 2 and the second's sheet 2. "
+      + `The allowance for "27" was taken back, and the box is queried, with "27" in it.`
+    press_and_read(open_page("compare b", "Done"), "u", said)
+  })
+}

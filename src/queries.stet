@@ -4,8 +4,8 @@
 // uses `queried_rows` or `queries`, which take that look just once.
 part of review
 
-// A rule that a box's value breaks.
-pub data Query { place: Place, value: Str, rule: read Rule }
+// A rule that a box's value breaks. It's open unless the supervisor has allowed that.
+pub data Query { place: Place, value: Str, rule: read Rule, is_open: Bool }
 
 // Returns the value that the rules judge. A dropped sheet has none.
 pub fn Review.judged(self, place: Place) -> Str? {
@@ -55,11 +55,27 @@ pub fn Review.queries_at(self, place: Place) -> List<Query> {
 fn Review.queries_given(self, place: Place, is_shared: Bool) -> List<Query> {
   @rules.on(place.box).filter_map(rule => {
     value = try @judged(place)
-    if rule.is_broken_by(value, is_shared) { Query { place, value, rule } } else { none }
+    if not rule.is_broken_by(value, is_shared) { return none }
+    Query { place, value, rule, is_open: not @allows(place, value, rule) }
   })
 }
 
-pub fn Review.is_queried(self, place: Place) -> Bool { not @queries_at(place).is_empty() }
+fn Review.allows(self, place: Place, value: Str, rule: Rule) -> Bool {
+  @allowances_at(place).any(made => {
+    made.value == value and made.rules.any(allowed => allowed.is_same_as(rule))
+  })
+}
+
+// Returns what would let a queried box through, or none if it isn't queried.
+pub fn Review.needed_allowance(self, place: Place) -> Allowance? {
+  found = @queries_at(place)
+  open = try found.first_where(query => query.is_open)
+  Allowance { value: open.value, rules: found.map(query => copy query.rule) }
+}
+
+pub fn Review.is_queried(self, place: Place) -> Bool {
+  @queries_at(place).any(query => query.is_open)
+}
 
 // Lists every query, by sheet as the records go, and then by box.
 pub fn Review.queries(self) -> List<Query> {
@@ -76,4 +92,6 @@ pub fn Review.queries(self) -> List<Query> {
   found
 }
 
-pub fn Review.queried_rows(self) -> Set<Row> { Set.of(@queries().map(query => query.place.row)) }
+pub fn Review.queried_rows(self) -> Set<Row> {
+  Set.of(@queries().filter(query => query.is_open).map(query => query.place.row))
+}

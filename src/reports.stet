@@ -60,7 +60,7 @@ fn query_row(form: Form, query: Query) -> List<Text> {
     form.fields[query.place.box],
     query.value,
     query.rule.kind(),
-    "open",
+    if query.is_open { "open" } else { "allowed" },
   ]
 }
 

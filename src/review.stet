@@ -14,12 +14,16 @@ pub data Place { row: Row, box: Size }
 // What becomes of a sheet that only one pass has. `keep` settles its values as they were typed.
 pub type Ruling = keep | drop
 
+// The paper really has this value, though it breaks these rules.
+pub data Allowance { value: Text, rules: List<Rule> }
+
 pub type Decision =
   | join(List<Pair>)
   | split(Pair)
   | shift(Pair, Shift)
   | settle(Place, Text)
   | rule(Row, Ruling)
+  | allow(Place, Allowance)
   // These are kept only so that the suggestion isn't made again.
   | reject_join(List<Pair>)
   | reject_shift(Pair, Shift)
@@ -40,6 +44,7 @@ pub type Review {
   pub readonly shifts: Map<Row, List<Shift>> = Map(),
   pub readonly settled: Map<Place, Text> = Map(),
   pub readonly rulings: Map<Row, Ruling> = Map(),
+  pub readonly allowances: Map<Place, List<Allowance>> = Map(),
 }
   claim @pairing.of_first.size == @passes.first.size
   claim @pairing.of_second.size == @passes.second.size
@@ -76,6 +81,7 @@ pub spec fn is_as_typed(review: Review) -> Bool {
   review.settled.is_empty()
     and review.rulings.is_empty()
     and review.shifts.is_empty()
+    and review.allowances.is_empty()
     and every sheet, partner in review.pairing.of_first {
       partner is none or partner == some(sheet)
     }
@@ -93,7 +99,7 @@ pub spec fn Review.fits(self, decision: Decision) -> Bool {
     :shift(pair, shift) => @pairing.has(pair.row())
       and shifts.can_stand_together([shift], @passes.box_count)
       and every accepted in @shifts_on(pair.row()) { shifts.are_apart(accepted, shift) }
-    :settle(place, _) => @has(place)
+    :settle(place, _) | :allow(place, _) => @has(place)
     :rule(row, _) => @pairing.has(row) and (row.first is none or row.second is none)
     :reject_join(_) | :reject_shift(_, _) => true
   }
@@ -103,7 +109,7 @@ pub fn Review.apply(edit self, decision: Decision) {
   claim succeeds == (old self).fits(decision)
   claim if fails or decision is :reject_join(_) | :reject_shift(_, _) { identical(self, old self) }
 
-  // Nothing is settled, kept, dropped, moved or paired except by a decision that says so.
+  // Nothing is settled, allowed, kept, dropped, moved or paired except by a decision that says so.
   claim every place: Place {
     @settled.get(place)
       == if succeeds and decision is :settle(at, value) and at == place {
@@ -127,6 +133,14 @@ pub fn Review.apply(edit self, decision: Decision) {
       @shifts_on(row) == (old self).shifts_on(row) + [shift]
     } else {
       @shifts_on(row) == (old self).shifts_on(row)
+    }
+  }
+
+  claim every place: Place {
+    if succeeds and decision is :allow(at, allowance) and at == place {
+      @allowances_at(place) == (old self).allowances_at(place) + [allowance]
+    } else {
+      @allowances_at(place) == (old self).allowances_at(place)
     }
   }
 
@@ -165,6 +179,10 @@ pub fn Review.apply(edit self, decision: Decision) {
       if not @pairing.has(row) or row.pair() is not none { fail Misfit {} }
       @rulings[row] = ruling
     }
+    :allow(place, allowance) => {
+      if not @has(place) { fail Misfit {} }
+      @allowances.get_or_insert(place, []).push(allowance)
+    }
     :reject_join(_) | :reject_shift(_, _) => {}
   }
 }
@@ -186,6 +204,10 @@ pub fn Review.has_dropped(self, side: Side, sheet: Size) -> Bool {
 
 pub fn Review.shifts_on(self, row: Row) -> [Shift] {
   if @shifts.get(row) is some(accepted) { accepted } else { [] }
+}
+
+pub fn Review.allowances_at(self, place: Place) -> [Allowance] {
+  if @allowances.get(place) is some(made) { made } else { [] }
 }
 
 pub fn Review.can_shift(self, row: Row, shift: Shift) -> Bool {

@@ -46,3 +46,15 @@ pub fn Rule.is_broken_by(self, value: Str, is_shared: Bool) -> Bool {
     :unique => is_shared
   }
 }
+
+// A rule is the same however its limits are spelled, and in whatever order its choices come.
+pub fn Rule.is_same_as(self, other: Rule) -> Bool {
+  if self == other { return true }
+  match (self, other) {
+    (:number(low, high), :number(other_low, other_high)) => {
+      number_of(low) == number_of(other_low) and number_of(high) == number_of(other_high)
+    }
+    (:choice(ours), :choice(theirs)) => Set.of(ours) == Set.of(theirs)
+    else => false
+  }
+}

@@ -27,3 +27,10 @@ test "a blank breaks only `required`, and a shared value only `unique`" {
   expect rule.is_broken_by("5", true) == (rule is :unique)
   expect not rule.is_broken_by("5", false) and not Rule.date.is_broken_by("", true)
 }
+
+test "a rule with other limits or choices is another rule" {
+  (pulse, smoker) = (Rule.number("30", "220"), Rule.choice(["Y", "N"]))
+  expect pulse.is_same_as(:number("030", "220.0")) and smoker.is_same_as(:choice(["N", "Y", "N"]))
+  expect not pulse.is_same_as(each(Rule.number("3", "220"), Rule.number("30", "22"), Rule.date))
+  expect not smoker.is_same_as(each(Rule.choice(["Y"]), Rule.choice(["Y", "N", "?"])))
+}

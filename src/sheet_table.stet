@@ -158,6 +158,11 @@ fn outcome(review: Review, finding: Finding, place: Place) -> List<Run> {
       + [Run { text: " (queried)", style: rule_marks.style }]
   }
 
+  if finding is not :realign(_) | :shift(_, _) and not review.queries_at(place).is_empty() {
+    return plain(review.value(place), Style { color: :green, bold: true })
+      + [Run { text: " (allowed)", style: muted }]
+  }
+
   if review.settled.get(place) is some(settled) {
     return plain(settled, Style { color: :green, bold: true })
       + [Run { text: " (settled)", style: muted }]
@@ -172,7 +177,9 @@ fn outcome(review: Review, finding: Finding, place: Place) -> List<Run> {
 
 fn complaints(review: Review, finding: Finding, place: Place) -> List<Text> {
   if finding is :realign(_) | :shift(_, _) { return [] }
-  review.queries_at(place).map(query => wording.complaint(query, review))
+  review.queries_at(place)
+    .filter(query => query.is_open)
+    .map(query => wording.complaint(query, review))
 }
 
 fn would_agree(review: Review, finding: Finding, place: Place) -> Text? {

@@ -41,7 +41,9 @@ fn words(undone: Decision, form: Form, review: Review, width: Size) -> Text {
   }
 
   // It gives a box's value as verified or queried, and says that it's waiting only if it has none.
-  claim if undone is :settle(place, _) and review.has(place) and not review.is_dropped(place.row) {
+  claim if undone is :settle(place, _) | :allow(place, _)
+      and review.has(place)
+      and not review.is_dropped(place.row) {
     if review.verified(place) is some(value) {
       result.ends_with(" and {quoted(value, width)} is verified now.")
     } else if review.value(place) is some(value) {
@@ -55,6 +57,10 @@ fn words(undone: Decision, form: Form, review: Review, width: Size) -> Text {
     :settle(place, value) => {
       "Undid settling {shortened(form.fields[place.box], width)} on {sheets(place.row)}. "
         + "{quoted(value, width)} was taken back, and {box_state(review, place, width)}."
+    }
+    :allow(place, allowance) => {
+      "Undid allowing {shortened(form.fields[place.box], width)} on {sheets(place.row)}. "
+        + "The allowance for {quoted(allowance.value, width)} was taken back, and {box_state(review, place, width)}."
     }
     :rule(row, :keep) => "Undid keeping {sheets(row)}. It's now {sheet_state(review, row)}."
     :rule(row, :drop) => "Undid dropping {sheets(row)}. It's now {sheet_state(review, row)}."

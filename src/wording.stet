@@ -106,7 +106,7 @@ pub fn explanation(finding: Finding, form: Form, review: Review) -> Text {
     } else {
       "Only the {row.holder().name} pass has this sheet. Check every box against the paper before you keep it."
     }
-    :queried(_) => "Check the paper, and correct each queried box."
+    :queried(_) => "Correct each queried box, or allow its value if the paper really says so."
     :verified(_) => "This sheet is in the records."
     :dropped(_) => "This sheet is left out of the records."
   }
