@@ -430,8 +430,11 @@ fn expect_shown(screen: Str, key: Str, decision: Decision, before: Comparison, a
       expect typed[shift.from..shift.from + shift.count].all(
         value => screen.contains("{arrow} {value} ")
       )
-      value = after.review.value(Place { row: pair.row(), box: before.box })
+      place = Place { row: pair.row(), box: before.box }
+      value = after.review.value(place)
       expect selected_cells(screen)[2] == (value else "?")
+      line = screen.split_text("> ").get(1)?.cut('\n').0 else panic("a box is selected")
+      expect line.contains("(queried)") == after.review.is_queried(place)
     }
     :allow(place, allowance) => {
       expect key == "a" and screen.contains("> {before.form.fields[place.box]} ")
@@ -746,4 +749,37 @@ test "an allowance doesn't cover a rule that's broken only later" {
   _ = desk.press("\ta{right}eS1\r")
   expect desk.queries().starts_with("1,1,Id,S1,unique,open 1,1,Id,S1,choice,allowed ")
   expect desk.press("a{left}a").contains("4 records verified, 0 to do")
+}
+
+test "a value that a shift would line up is marked, but isn't queried until that's accepted" {
+  paper = visits.replace("88", "27")
+  shifted = paper.replace("Haddad,2026-05-19,27,N", ",Haddad,2026-05-19,27")
+  var desk = Desk.of_visits(paper, shifted)
+  expect desk.page.comparison.findings
+    == Desk.of_visits(paper, shifted, "").page.comparison.findings
+  var screen = desk.press("{down}{down}a")
+  expect screen.contains("> Pulse 27 ↑ 2026-05-19 27 (queried) ! must be a number from 30 to 220")
+  expect desk.press("v").contains("If accepted 27 (queried)") and desk.queries() == ""
+  _ = desk.press(escape)
+
+  screen = desk.press("y{down}")
+  expect screen.contains("> Smoker N (not typed) ?") and desk.press("a") == screen
+  expect desk.queries() == "3,3,Pulse,27,number,open"
+  expect desk.press("1").contains("> Pulse")
+  expect desk.press("a").contains("Done") and desk.records() == paper
+}
+
+test "a pairing's preview marks a value that it would share, even with another of its pairs" {
+  (id, other) = each(("S1", 1), ("S3", 3))
+  paper = visits.replace("S2", id).words().list()
+  var desk = Desk.of_visits(paper.join(" "), [paper[0], paper[2], paper[1], paper[3]].join(" "))
+  expect desk.press("")
+    .contains("{id} (queried) ! must be unique, but the first pass's sheet {other} has it too")
+  expect desk.queries() == ""
+}
+
+test "a pairing's preview doesn't hold a kept sheet's values against that very sheet" {
+  var desk = Desk.of("Name,Age,Town", "{ann} {bo}", bo, rules: "Name,unique")
+  screen = desk.press("p\r{right}ks{right}")
+  expect screen.contains("If accepted > Name Bo Bo Bo Age") and desk.records() == bo
 }

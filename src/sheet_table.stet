@@ -7,7 +7,7 @@ import ./findings { Finding }
 import ./history
 import ./pairing { Pair, Row }
 import ./passes { Side }
-import ./review { Decision, Place, Review }
+import ./review { Decision, Place, Query, Review }
 import ./rule_marks
 import ./shifts { Shift }
 import ./slips
@@ -33,8 +33,11 @@ pub fn show(edit comparison: Comparison, finding: Finding) {
   })
 
   review = comparison.review
+  accepted = preview(review, finding)
+  judged = accepted else review
   box = ui.list("boxes", fields.size, comparison.box, takes_focus: false, at => {
     place = Place { row, box: at }
+    queries = judged.queries_at(place)
     ui.row(gap: 1, () => {
       ui.label(if at == comparison.box { ">" } else { "" }, width: :fixed(1))
       ui.styled_text([Run { text: fields[at] }], width: label_width)
@@ -42,10 +45,10 @@ pub fn show(edit comparison: Comparison, finding: Finding) {
         ui.styled_text(marked(comparison, finding, place, side), width: :fill)
       }
 
-      ui.styled_text(outcome(review, finding, place), width: :fill)
+      ui.styled_text(outcome(review, finding, place, queries), width: :fill)
     })
 
-    for words in complaints(review, finding, place) {
+    for words in complaints(queries, judged) {
       ui.column(padding: (2, 0), () => rule_marks.show(words))
     }
   })
@@ -62,11 +65,12 @@ pub fn show_box(comparison: Comparison, finding: Finding) {
     ui.styled_text(marked(comparison, finding, place, side))
   }
 
+  accepted = preview(comparison.review, finding)
+  judged = accepted else comparison.review
+  queries = judged.queries_at(place)
   ui.label(outcome_title(finding), style: muted)
-  ui.styled_text(outcome(comparison.review, finding, place))
-  for words in complaints(comparison.review, finding, place) {
-    ui.text(words, style: rule_marks.style)
-  }
+  ui.styled_text(outcome(comparison.review, finding, place, queries))
+  for words in complaints(queries, judged) { ui.text(words, style: rule_marks.style) }
 }
 
 fn shown_row(comparison: Comparison, finding: Finding) -> Row {
@@ -149,25 +153,17 @@ fn compared(text: Str?, other: Str?) -> List<Run> {
   ]
 }
 
-// The verified value, or for a suggestion, what the passes would then agree on.
-fn outcome(review: Review, finding: Finding, place: Place) -> List<Run> {
+// The box's value, or for a suggestion, what the passes would then agree on.
+fn outcome(review: Review, finding: Finding, place: Place, queries: [Query]) -> List<Run> {
   open: List<Run> = [Run { text: "?", style: Style { color: :yellow, bold: true } }]
   if finding is :dropped(_) { return [Run { text: "(dropped)", style: muted }] }
-  if finding is not :realign(_) | :shift(_, _) and review.is_queried(place) {
-    return plain(review.value(place), rule_marks.style)
+  if queries.first_where(query => query.is_open) is some(query) {
+    return plain(query.value, rule_marks.style)
       + [Run { text: " (queried)", style: rule_marks.style }]
   }
 
-  if finding is not :realign(_) | :shift(_, _) and not review.queries_at(place).is_empty() {
-    return plain(review.value(place), Style { color: :green, bold: true })
-      + [Run { text: " (allowed)", style: muted }]
-  }
-
-  if review.settled.get(place) is some(settled) {
-    return plain(settled, Style { color: :green, bold: true })
-      + [Run { text: " (settled)", style: muted }]
-  }
-
+  if queries.first() is some(query) { return vouched_for(query.value, "allowed") }
+  if review.settled.get(place) is some(settled) { return vouched_for(settled, "settled") }
   if finding is not :realign(_) | :shift(_, _) {
     return plain(review.verified(place) else return open, Style { color: :green })
   }
@@ -175,11 +171,23 @@ fn outcome(review: Review, finding: Finding, place: Place) -> List<Run> {
   plain(would_agree(review, finding, place) else return open, suggested)
 }
 
-fn complaints(review: Review, finding: Finding, place: Place) -> List<Text> {
-  if finding is :realign(_) | :shift(_, _) { return [] }
-  review.queries_at(place)
-    .filter(query => query.is_open)
-    .map(query => wording.complaint(query, review))
+fn vouched_for(text: Str, how: Str) -> List<Run> {
+  plain(text, Style { color: :green, bold: true }) + [Run { text: " ({how})", style: muted }]
+}
+
+// A suggestion's boxes are judged in a copy of the review that has accepted it. Returns none if the
+// review itself will do.
+fn preview(review: Review, finding: Finding) -> Review? {
+  if review.rules.is_empty() { return none }
+  match finding {
+    :realign(realignment) => history.applied(review, :join(realignment.pairs))
+    :shift(pair, shift) => history.applied(review, :shift(pair, shift))
+    else => none
+  }
+}
+
+fn complaints(queries: [Query], review: Review) -> List<Text> {
+  queries.filter(query => query.is_open).map(query => wording.complaint(query, review))
 }
 
 fn would_agree(review: Review, finding: Finding, place: Place) -> Text? {
