@@ -72,10 +72,14 @@ pub fn Batch.lock(self) -> io.Lock {
   io.lock("{@folder}/", 0s) catch io.Error { reason: :busy, .. } { fail Refusal.in_use }
 }
 
+fn Batch.rules_path(self) -> Path { "{@folder}/rules.json" }
+
 pub fn Batch.rules(self) -> Rules {
-  bytes = io.read("{@folder}/rules.json") catch io.Error { reason: :missing, .. } {
-    return Rules {}
-  }
+  // A clerk's screen calls this, so it mustn't read a pass.
+  claim never uses files except [io.read]
+  claim before io.read(path, _) { path == @rules_path() }
+
+  bytes = io.read(@rules_path()) catch io.Error { reason: :missing, .. } { return Rules {} }
 
   saved = json.decode_saved<SavedRules>(bytes) catch e { fail Refusal.damaged("rules.json", "{e}") }
   if saved.rules.by_box.size != @form.fields.size {
@@ -88,7 +92,7 @@ pub fn Batch.rules(self) -> Rules {
 pub fn Batch.save_rules(self, take rules: Rules) {
   require rules.by_box.size == @form.fields.size
 
-  io.save("{@folder}/rules.json", json.encode(SavedRules { rules }))
+  io.save(@rules_path(), json.encode(SavedRules { rules }))
 }
 
 fn draft_name(side: Side) -> Text {

@@ -1,9 +1,11 @@
 // One clerk's work in progress. It holds nothing of the other pass.
 import ./form { Form }
 import ./passes { Sheet, Side }
+import ./rules { Rule, Rules }
 
 pub type Keying {
   pub readonly form: Form,
+  rules: Rules,
   pub readonly side: Side,
   // This includes the sheet on the screen, even while that's blank.
   pub readonly sheets: List<Sheet>,
@@ -12,6 +14,10 @@ pub type Keying {
   pub readonly box: Size = 0,
   // The current box as it's being typed, before it's tidied.
   pub readonly typed: Text = "",
+  // Whether the current box has been changed since the clerk came to it.
+  is_typing: Bool = false,
+  // The furthest sheet and box that the clerk has been to.
+  furthest: (Size, Size),
   // Whether something was typed at the end of the sheet, where there's no box to hold it.
   pub readonly has_overrun: Bool = false,
   is_overrunning: Bool = false,
@@ -32,7 +38,12 @@ pub spec fn typed_in(sheets: [Sheet]) -> [Sheet] {
 }
 
 // Carries on after the last value that was typed.
-pub fn Keying.new(take form: Form, side: Side, take sheets: List<Sheet>) -> Keying {
+pub fn Keying.new(
+  take form: Form,
+  side: Side,
+  take sheets: List<Sheet>,
+  take rules: Rules,
+) -> Keying {
   claim result.side == side and typed_in(result.sheets) == typed_in(old sheets)
 
   if sheets.is_empty() { sheets.push(blank_sheet(form)) }
@@ -43,7 +54,7 @@ pub fn Keying.new(take form: Form, side: Side, take sheets: List<Sheet>) -> Keyi
     0
   }
 
-  Keying { form, side, sheets, sheet: last, box }
+  Keying { form, rules, side, sheets, sheet: last, box, furthest: (last, box) }
 }
 
 fn blank_sheet(form: Form) -> Sheet { List.filled(form.fields.size, "") }
@@ -67,7 +78,7 @@ pub fn Keying.set_box(edit self, typed: Str) {
 
   @typed = typed
   @sheets[@sheet][@box] = passes.tidy(typed)
-  @is_unsaved = true
+  (@is_typing, @is_unsaved) = (true, true)
 }
 
 pub fn Keying.mark_saved(edit self) { @is_unsaved = false }
@@ -77,7 +88,8 @@ pub fn Keying.go_to(edit self, sheet: Size, box: Size) {
 
   (@sheet, @box) = (sheet, box)
   @typed = if @is_at_end() { "" } else { @sheets[sheet][box] }
-  (@has_overrun, @is_overrunning) = (false, false)
+  (@is_typing, @has_overrun, @is_overrunning) = (false, false, false)
+  if (sheet, box) > @furthest { @furthest = (sheet, box) }
 }
 
 pub fn Keying.overrun(edit self) { (@has_overrun, @is_overrunning) = (true, true) }
@@ -109,4 +121,38 @@ pub fn Keying.next_sheet(edit self) {
 
 pub fn Keying.previous_sheet(edit self) {
   if @sheet > 0 { @go_to(@sheet - 1, 0) }
+}
+
+// Returns the rules that a box of the current sheet is marked with.
+pub fn Keying.marks(self, box: Size) -> List<Rule> {
+  if not @has_moved_past(box) { return [] }
+  value = @sheets[@sheet][box]
+  @rules.on(box).filter(rule => {
+    is_shared = rule is :unique and @sheets.count(sheet => sheet[box] == value) > 1
+    rule.is_broken_by(value, is_shared)
+  })
+}
+
+fn Keying.has_moved_past(self, box: Size) -> Bool {
+  if box == @box and @is_typing { return false }
+  (@sheet, box) < @furthest or not @sheets[@sheet][box].is_empty()
+}
+
+// Returns how many boxes on each sheet would break a rule, if the pass were finished now.
+pub fn Keying.broken_counts(self) -> List<Int> {
+  var counts = List.filled(@sheets.size, 0)
+  for box, listed in @rules.by_box {
+    var times_typed = Map<Text, Int>()
+    if listed.has(:unique) {
+      for sheet in @sheets { times_typed.increment(sheet[box]) }
+    }
+
+    for at, sheet in @sheets {
+      is_shared = times_typed.get(sheet[box]) is some(count) and count > 1
+      is_broken = listed.any(rule => rule.is_broken_by(sheet[box], is_shared))
+      if is_broken and not passes.is_blank(sheet) { counts[at] += 1 }
+    }
+  }
+
+  counts
 }

@@ -5,6 +5,7 @@ import extra/tui { Event, Style }
 import ./key_list
 import ./keying { Keying }
 import ./passes
+import ./rule_marks
 
 // A longer name wraps.
 const widest_label = 30
@@ -59,8 +60,10 @@ fn boxes(edit keying: Keying) {
       if box == keying.box {
         input(edit keying)
       } else {
-        ui.label(keying.sheets[keying.sheet][box])
+        ui.label(keying.sheets[keying.sheet][box], width: :fill)
       }
+
+      marks(keying, box)
     })
   })
 
@@ -73,6 +76,14 @@ fn input(edit keying: Keying) {
   _ = ui.text_input(name, edit typed)
   ui.autofocus(name)
   if typed != keying.typed { keying.set_box(typed) }
+}
+
+fn marks(keying: Keying, box: Size) {
+  broken = keying.marks(box)
+  if broken.is_empty() { return }
+  ui.column(width: :fill, () => {
+    for rule in broken { rule_marks.show(rule_marks.wants(rule)) }
+  })
 }
 
 fn end_of_sheet(keying: Keying) {
@@ -89,6 +100,7 @@ fn finish_dialog(edit keying: Keying) {
       ui.text(
         "It has {count.with_noun("sheet", "sheets")}. You won't be able to see or change it again."
       )
+      warn_of_broken_rules(keying)
       if ui.is_pressed(:char('y')) {
         keying.is_finished = true
         ui.quit()
@@ -103,4 +115,11 @@ fn finish_dialog(edit keying: Keying) {
     if count > 0 { listed.insert(0, ("y", "finish")) }
     key_list.show(listed)
   })
+}
+
+fn warn_of_broken_rules(keying: Keying) {
+  counts = keying.broken_counts()
+  first = counts.find_where(count => count > 0) else return
+  broken = counts.sum().with_noun("box breaks a rule", "boxes break rules")
+  ui.text("{broken}, first on sheet {first + 1}.", style: rule_marks.style)
 }

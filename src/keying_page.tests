@@ -1,6 +1,7 @@
 import ./form { Form }
 import ./passes { Sheet }
-import ./samples { numbered_words }
+import ./rules_file
+import ./samples { numbered_words, visit_fields, visit_rules }
 
 const up = "\x1b[A"
 const page_up = "\x1b[5~"
@@ -10,8 +11,15 @@ const control_u = "\x15"
 
 type Desk { keying: Keying, session: ui.Session }
 
-fn Desk.new(fields: [Text], take sheets: List<Sheet> = [], size: (Int, Int) = (80, 12)) -> Desk {
-  Desk { keying: Keying.new(Form.new(fields), :first, sheets), session: ui.Session.new(size) }
+fn Desk.new(
+  fields: [Text],
+  take sheets: List<Sheet> = [],
+  size: (Int, Int) = (80, 12),
+  rules: Str = "",
+) -> Desk {
+  form = Form.new(fields)
+  keying = Keying.new(form, :first, sheets, rules_file.parse(rules, form))
+  Desk { keying, session: ui.Session.new(size) }
 }
 
 // Types the keys, and returns what's on the screen.
@@ -92,4 +100,46 @@ test "each of a clerk's keys is whole, at every width that has room for it" {
     screen = desk.press(keys)
     for key in listed.split(',') { expect screen.contains(key) }
   }
+}
+
+fn Desk.of_visits(take sheets: List<Sheet> = []) -> Desk {
+  Desk.new(samples.sheet(visit_fields), sheets, (80, 24), visit_rules)
+}
+
+// Types the keys, and returns the lines that have a mark.
+fn Desk.marked_after(edit self, keys: Str) -> List<Text> {
+  screen = @press(keys).replace("│", "")
+  screen.lines().filter(line => line.contains("!")).map(line => line.words().list().join(" "))
+}
+
+test "a box is marked once it has been left, and not while it's being typed" {
+  var desk = Desk.of_visits()
+  (pulse, id) = ("Pulse 720 ! must be a number from 30 to 220", "Id S1 ! must be unique")
+  expect desk.marked_after("S1\rOkafor\r2026-03-02\r720") == []
+  expect desk.marked_after("\r") == [pulse]
+  expect desk.marked_after("N\r\rS1") == []
+  expect desk.marked_after("\r") == [id]
+  expect desk.marked_after(page_up) == [id, pulse]
+  expect desk.marked_after("\r\r\r{control_u}7") == [id]
+  expect desk.marked_after("2\r") == [id] and desk.keying.sheets[0][3] == "72"
+}
+
+test "a required box isn't marked until the clerk has been beyond it" {
+  var desk = Desk.new(["Name", "Town", "Age"], rules: "Town,required")
+  expect desk.marked_after("Ann\r") == [] and desk.marked_after(up) == []
+  expect desk.marked_after(each("\r\r{up}{up}", "{page_down}{page_up}"))
+    == ["Town ! a value is required"]
+}
+
+test "a pass that's carried on has its marks" {
+  var desk = Desk.of_visits([samples.sheet(",Okafor,,,")])
+  expect desk.marked_after("") == ["Id ! a value is required"]
+}
+
+test "finishing counts each box once, even the current one, but none on a blank sheet" {
+  var desk = Desk.new(["Id"], size: (80, 24), rules: "Id,required\nId,unique\nId,number,1,9")
+  expect not desk.press("1\r\r{control_d}").contains("rule")
+  expect desk.press("nx{control_d}").contains("1 box breaks a rule, first on sheet 2.")
+  expect desk.marked_after("n\r\rx\r").size == 2
+  expect desk.press(control_d).contains("2 boxes break rules, first on sheet 2.")
 }

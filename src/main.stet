@@ -66,15 +66,21 @@ fn save_keying(opened: Batch, edit keying: Keying) {
 }
 
 fn key_pass(opened: Batch, side: Side) -> u8 {
-  // A clerk's screen reads only that clerk's own draft.
-  claim never uses files except [Batch.lock, Batch.resume, Batch.save_draft, Batch.finish]
+  // A clerk's screen reads only the rules and that clerk's own draft.
+  claim never uses files except [
+    Batch.lock,
+    Batch.rules,
+    Batch.resume,
+    Batch.save_draft,
+    Batch.finish,
+  ]
   claim before Batch.resume(_, resumed) { resumed == side }
   claim before Batch.finish(_, finished) { finished == side and last save_keying returned _ }
 
   claim never uses Keying.mark_saved except [save_keying]
 
   _lock = opened.lock()
-  var keying = Keying.new(opened.form, side, opened.resume(side))
+  var keying = Keying.new(opened.form, side, opened.resume(side), opened.rules())
   ending = screen.run(
     edit keying,
     (edit state, edit provider) => with ui.View = edit provider { keying_page.show(edit state) },

@@ -435,3 +435,21 @@ test "an allowance is saved, and stands for as long as its rule is the same" wit
     press_and_read(open_page("compare b", "Done"), "u", said)
   })
 }
+
+test "a pass that breaks rules is kept as typed, and marks nothing in the other" with scenarios {
+  with_batch(() => {
+    write_file("b/form.json", json.encode(Form.new(samples.sheet(visit_fields))))
+    expect run_rules(visit_rules) == CommandResult {}
+    typed = "S1,Okafor,2026-03-02,720,N S1,Lindqvist,2026-04-11,64,Y"
+    keys = typed.replace(",", "\r").replace(" ", "\r\r")
+    first = open_page("first b", "First pass")
+    press(first, "{keys}\x04", "3 boxes break rules, first on sheet 1.")
+    first.type_text("y")
+    expect first.wait_for_exit(2s) == 0
+    expect read_file("b/first.json") == `{"sheets":` + json.encode(passes_of(typed, "").first) + "}"
+
+    second = open_page("second b", "Second pass")
+    press(second, "S1\rOkafor", "Okafor")
+    expect not second.terminal_output().contains("unique")
+  })
+}
