@@ -670,7 +670,7 @@ fn Desk.queries(self) -> Text {
 test "a queried box says what its rule wants, until it's settled with a value that passes" {
   var desk = Desk.of_visits(low_pulse, low_pulse)
   marked = "> Pulse 27 27 27 (queried) ! must be a number from 30 to 220"
-  expect desk.press("").contains(marked) and desk.press("").contains("2 2 1 box queried")
+  expect desk.press("").contains(marked) and desk.press("").contains("2 2 Queried")
   expect desk.press("1").contains(marked) and desk.queries() == "2,2,Pulse,27,number,open"
   expect desk.press("e57\r").contains("4 records verified, 0 to do") and desk.queries() == ""
   expect desk.press("\t\t").contains("Shifts Pulse 2 1 1 0")
@@ -706,7 +706,7 @@ test "a lone sheet counts for `unique` only while it's kept" {
 test "a kept sheet that's queried is listed beside its suggestion, and doesn't keep that alive" {
   odd = "S2,Lindqvist,2026-04-11,27,y"
   var desk = Desk.of_visits("{last_visit} {odd}", odd)
-  expect desk.press("p\r{right}k{left}s").contains("2 1 1 sheet out of step 2 - 2 boxes queried")
+  expect desk.press("p\r{right}k{left}s").contains("2 1 1 sheet out of step 2 - Queried")
   expect desk.press("{right}{right}e57\r").contains("> Smoker y y (queried)")
   desk.page.comparison.decide(:rule(Row.lone(:second, 0), :drop))
   expect not desk.press("").contains("out of step")

@@ -74,12 +74,15 @@ pub fn Review.needed_allowance(self, place: Place) -> Allowance? {
 }
 
 pub fn Review.is_queried(self, place: Place) -> Bool {
-  @queries_at(place).any(query => query.is_open)
+  @is_queried_given(place, @other_holder(place) is not none)
+}
+
+fn Review.is_queried_given(self, place: Place, is_shared: Bool) -> Bool {
+  @queries_given(place, is_shared).any(query => query.is_open)
 }
 
 // Lists every query, by sheet as the records go, and then by box.
 pub fn Review.queries(self) -> List<Query> {
-  if @rules.is_empty() { return [] }
   shared = @shared_places()
   var found = List<Query>()
   for row in @pairing.rows() {
@@ -93,5 +96,9 @@ pub fn Review.queries(self) -> List<Query> {
 }
 
 pub fn Review.queried_rows(self) -> Set<Row> {
-  Set.of(@queries().filter(query => query.is_open).map(query => query.place.row))
+  if @rules.is_empty() { return Set() }
+  shared = @shared_places()
+  Set.of(@pairing.rows().filter(row => any box in 0..@passes.box_count {
+    @is_queried_given(Place { row, box }, shared.has(Place { row, box }))
+  }))
 }

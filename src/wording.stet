@@ -46,7 +46,7 @@ pub fn headline(finding: Finding, form: Form, review: Review) -> Text {
     } else {
       "Missed by the {row.holder().other().name} pass"
     }
-    :queried(row) => "{review.open_boxes(row).size.with_noun("box", "boxes")} queried"
+    :queried(_) => "Queried"
     :verified(_) => "Verified"
     :dropped(_) => "Dropped"
   }

@@ -1,5 +1,6 @@
 #!/usr/bin/env python3
 """Runs every command on a batch of 10,000 sheets of 20 boxes, and prints how long each took."""
+import collections
 import json
 import pathlib
 import random
@@ -26,7 +27,7 @@ def timed(name, step):
     return result
 
 
-for batch in ["b", "unrelated"]:
+for batch in ["b", "unrelated", "same", "broken"]:
     assert run("new", batch, *[f"Box {n}" for n in range(BOXES)]).returncode == 0
 
 paper = stack()
@@ -56,3 +57,36 @@ assert run("records", "b").stdout.splitlines()[1:] == [",".join(paper[0])]
 save("unrelated/first.json", paper)
 save("unrelated/second.json", stack())
 timed("compare unrelated passes", lambda: type_into(["compare", "unrelated"], "q", "20000 to do"))
+
+
+def set_rules(batch, lines):
+    pathlib.Path("rules.csv").write_text("\n".join(lines))
+    assert run("rules", batch, "rules.csv").returncode == 0
+
+
+# Every sheet has the same value in a box that has to be unique.
+same = [["1"] + sheet[1:] for sheet in paper]
+save("same/first.json", same)
+save("same/second.json", same)
+set_rules("same", ["Box 0,unique"])
+timed("open 10,000 queries", lambda: type_into(["compare", "same"], "q", "10000 to do"))
+timed("allow 100 of them", lambda: type_into(["compare", "same"], "a" * 100 + "q", "10000 to do"))
+assert len(run("records", "same").stdout.splitlines()) == 1 + 100
+
+# Every box breaks three rules, and all but one of the sheets are in one suggestion.
+rules = ["unique", "date", "number,-9,-1", "choice,Y,N"]
+set_rules("broken", [f"Box {n},{rule}" for n in range(BOXES) for rule in rules])
+save("broken/first.draft.json", paper)
+timed("finish a broken pass", lambda: type_into(["first", "broken"], "\x04y", "First pass"))
+save("broken/second.json", paper[1:])
+keys = "k" "\x1b[C" + " " * 10 + "q"
+timed("preview 10 broken pairs", lambda: type_into(["compare", "broken"], keys, "2 to do"))
+keys = "\x1b[C" "y" + "a" * BOXES + "q"
+timed("allow 20 broken boxes", lambda: type_into(["compare", "broken"], keys, "2 to do"))
+queries = timed("print the queries", lambda: run("queries", "broken"))
+assert queries.returncode == 3 and queries.stdout.count(",allowed\n") == 3 * BOXES
+
+# A few of the random values are shared by chance, and so break the fourth rule too.
+times_typed = collections.Counter(cell for sheet in paper for cell in enumerate(sheet))
+shared = sum(count for count in times_typed.values() if count > 1)
+assert len(queries.stdout.splitlines()) == 1 + 3 * BOXES * SHEETS + shared

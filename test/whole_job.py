@@ -23,6 +23,8 @@ assert records.stdout == "Name,Age,Town\nAnn,42,Leeds\nBo,57,York\nZoë,19,Hull\
 assert run("tally", "b").stdout.splitlines()[1:] == ["Name,1,0,0,1", "Age,1,0,1,0", "Town,0,0,0,0"]
 
 shutil.copytree(pathlib.Path(__file__).parent.parent / "demo", "try")
-type_into(["compare", "try"], "21" "y1" "k" "y" "y" "1" "q", "5 to do")
+type_into(["compare", "try"], "21" "y1" "a" "k" "y" "ya" "1" "q", "6 to do")
 records = run("records", "try")
 assert records.returncode == 0 and len(records.stdout.splitlines()) == 13, records
+queries = run("queries", "try").stdout.splitlines()[1:]
+assert queries == ["4,4,Phone,,required,allowed", "9,7,Plot,40,number,allowed"], queries
