@@ -783,3 +783,13 @@ test "a pairing's preview doesn't hold a kept sheet's values against that very s
   screen = desk.press("p\r{right}ks{right}")
   expect screen.contains("If accepted > Name Bo Bo Bo Age") and desk.records() == bo
 }
+
+test "the page opens with what the rule wants in view, even at the end of a long form" {
+  words = numbered_words("w", 30).join(",")
+  var desk = Desk.of(words, words, words, rules: "w29w,date\nw29w,number,30,220")
+  expect desk.press("")
+    .replace(" ┃", "")
+    .contains(
+      "w29w (queried) ! must be a real date, as YYYY-MM-DD ! must be a number from 30 to 220"
+    )
+}
