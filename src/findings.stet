@@ -129,6 +129,8 @@ pub fn Advice.findings(self, review: Review, decisions: [Decision]) -> List<Find
   }
 
   prove every row, _ in leaders { rows.has(row) }
+  prove found.any(finding => finding.is_open()) or leaders.is_empty()
+  prove found.any(finding => finding.is_open()) or every row in rows { not review.is_waiting(row) }
   found
 }
 
@@ -147,6 +149,7 @@ fn what_is_left(planned: Realignment, review: Review, answered: Answered) -> Rea
 
 fn Advice.about(self, review: Review, row: Row, answered: Answered, is_queried: Bool) -> Finding {
   require review.pairing.has(row)
+  proved require is_queried == review.has_queried_box(row)
 
   claim result is not :realign(_) and result.row() == row
   claim result.is_open() == review.is_waiting(row)

@@ -9,8 +9,18 @@ pub fn parse(text: Str) -> Number? {
   if not is_digits(before) or (after is some(digits) and not is_digits(digits)) { return none }
 
   var whole = before, fraction = after else ""
-  while whole.strip_prefix("0") is some(rest) { whole = rest }
-  while fraction.strip_suffix("0") is some(rest) { fraction = rest }
+  while whole.strip_prefix("0") is some(rest) {
+    decreases whole.size
+
+    whole = rest
+  }
+
+  while fraction.strip_suffix("0") is some(rest) {
+    decreases fraction.size
+
+    fraction = rest
+  }
+
   is_zero = whole.is_empty() and fraction.is_empty()
   Number { is_negative: text.starts_with("-") and not is_zero, whole, fraction }
 }

@@ -135,6 +135,19 @@ pub fn Pairing.rows(self) -> List<Row> {
   rows
 }
 
+// Looks through the first pass's sheets in order, and then those that only the second has.
+pub fn Pairing.first_row_where(self, is_wanted: fn(Row) -> Bool) -> Row? {
+  for first, second in @of_first {
+    if is_wanted(Row { first, second }) { return Row { first, second } }
+  }
+
+  for second, first in @of_second {
+    if first is none and is_wanted(Row { first, second }) { return Row { first, second } }
+  }
+
+  none
+}
+
 // For each sheet of the second pass, the partner of the latest one up to there that has a partner.
 fn places_in_first(of_second: [Size?]) -> List<Int> {
   var places = List<Int>(), place = -1

@@ -19,27 +19,65 @@ fn Review.unique_value(self, place: Place) -> Str? {
   if value.is_empty() { none } else { value }
 }
 
+// Whether a box's value has to be unique, and another sheet has it.
+spec fn Review.is_shared(self, place: Place) -> Bool {
+  any row: Row { @shares(place, row) }
+}
+
+spec fn Review.shares(self, place: Place, row: Row) -> Bool {
+  @unique_value(place) is some(value)
+    and row != place.row
+    and @judged(Place { row, box: place.box }) == value
+}
+
 // Returns the earliest other row that has this box's value, if that has to be unique.
 pub fn Review.other_holder(self, place: Place) -> Row? {
+  claim never panics
+  claim terminates
+  claim (result is not none) == @is_shared(place)
+  claim if result is some(row) {
+    row != place.row and @judged(Place { row, box: place.box }) == @judged(place)
+  }
+
   value = try @unique_value(place)
-  @pairing.rows().first_where(row => {
+  @pairing.first_row_where(row => {
     row != place.row and @judged(Place { row, box: place.box }) == value
   })
 }
 
 // Returns each box that has an `other_holder`, with one of the rows that share its value.
 fn Review.shared_places(self) -> Map<Place, Row> {
+  claim every place: Place { result.has(place) == @is_shared(place) }
+
   var shared = Map<Place, Row>()
+  rows = @pairing.rows()
   for box in 0..@passes.box_count {
+    invariant every place, other in shared { @shares(place, other) }
+    invariant every place: Place {
+      if place.box < box and @is_shared(place) { shared.has(place) }
+    }
+
     if not @rules.on(box).has(:unique) { continue }
     var earliest = Map<Text, Row>()
-    for row in @pairing.rows() {
+    spec before = shared
+    for at, row in rows {
+      invariant every place, other in shared { @shares(place, other) }
+      invariant every place, _ in before { shared.has(place) }
+      invariant every held, holder in earliest { @unique_value(Place { row: holder, box }) == held }
+
+      invariant every done in rows[..at] {
+        if @unique_value(Place { row: done, box }) is some(held) {
+          earliest.get(held) is some(holder)
+            and (holder == done
+              or (shared.has(Place { row: done, box }) and shared.has(Place { row: holder, box })))
+        }
+      }
+
       value = @unique_value(Place { row, box }) else continue
-      if earliest.get(value) is some(other) {
+      other = earliest.get_or_insert(value, row)
+      if other != row {
         shared[Place { row, box }] = other
         shared[Place { row: other, box }] = row
-      } else {
-        earliest[value] = row
       }
     }
   }
@@ -49,10 +87,16 @@ fn Review.shared_places(self) -> Map<Place, Row> {
 
 // Returns the rules that a box breaks, in the order that they were written.
 pub fn Review.queries_at(self, place: Place) -> List<Query> {
+  claim result.any(query => query.is_open) == @is_queried(place)
+
   @queries_given(place, @other_holder(place) is not none)
 }
 
 fn Review.queries_given(self, place: Place, is_shared: Bool) -> List<Query> {
+  claim if is_shared == @is_shared(place) {
+    every query in result { @bears_out(query) }
+  }
+
   @rules.on(place.box).filter_map(rule => {
     value = try @judged(place)
     if not rule.is_broken_by(value, is_shared) { return none }
@@ -68,25 +112,51 @@ fn Review.allows(self, place: Place, value: Str, rule: Rule) -> Bool {
 
 // Returns what would let a queried box through, or none if it isn't queried.
 pub fn Review.needed_allowance(self, place: Place) -> Allowance? {
+  claim (result is not none) == @is_queried(place)
+  claim if result is some(needed) {
+    @judged(place) == needed.value and every rule: Rule {
+      needed.rules.has(rule)
+        == (@rules.on(place.box).has(rule) and rule.is_broken_by(needed.value, @is_shared(place)))
+    }
+  }
+
   found = @queries_at(place)
   open = try found.first_where(query => query.is_open)
   Allowance { value: open.value, rules: found.map(query => copy query.rule) }
 }
 
 pub fn Review.is_queried(self, place: Place) -> Bool {
+  claim never panics
+  claim terminates
+  claim result
+    == (@judged(place) is some(value) and any rule in @rules.on(place.box) {
+      rule.is_broken_by(value, @is_shared(place)) and not @allows(place, value, rule)
+    })
+
   @is_queried_given(place, @other_holder(place) is not none)
 }
 
 fn Review.is_queried_given(self, place: Place, is_shared: Bool) -> Bool {
-  @queries_given(place, is_shared).any(query => query.is_open)
+  claim never panics
+  claim terminates
+
+  value = @judged(place) else return false
+  @rules.on(place.box)
+    .any(rule => rule.is_broken_by(value, is_shared) and not @allows(place, value, rule))
 }
 
 // Lists every query, by sheet as the records go, and then by box.
 pub fn Review.queries(self) -> List<Query> {
+  claim every query in result { @bears_out(query) }
+
   shared = @shared_places()
   var found = List<Query>()
   for row in @pairing.rows() {
+    invariant every query in found { @bears_out(query) }
+
     for box in 0..@passes.box_count {
+      invariant every query in found { @bears_out(query) }
+
       place = Place { row, box }
       found.append(@queries_given(place, shared.has(place)))
     }
@@ -95,10 +165,90 @@ pub fn Review.queries(self) -> List<Query> {
   found
 }
 
+spec fn Review.bears_out(self, query: Query) -> Bool {
+  @judged(query.place) == query.value
+    and @rules.on(query.place.box).has(query.rule)
+    and query.rule.is_broken_by(query.value, @is_shared(query.place))
+    and query.is_open != @allows(query.place, query.value, query.rule)
+}
+
 pub fn Review.queried_rows(self) -> Set<Row> {
+  claim every row: Row { result.has(row) == @has_queried_box(row) }
+
   if @rules.is_empty() { return Set() }
   shared = @shared_places()
-  Set.of(@pairing.rows().filter(row => any box in 0..@passes.box_count {
+  var queried = Set<Row>()
+  rows = @pairing.rows()
+  for at, row in rows {
+    invariant every found in queried { @has_queried_box(found) }
+    invariant every done in rows[..at] { queried.has(done) == @has_queried_box(done) }
+
+    if @has_queried_box_given(row, shared) { queried.add(row) }
+  }
+
+  prove every row: Row {
+    if @has_queried_box(row) { @pairing.has(row) }
+  }
+
+  prove every row: Row {
+    if @has_queried_box(row) { rows.has(row) }
+  }
+
+  queried
+}
+
+fn Review.has_queried_box_given(self, row: Row, shared: Map<Place, Row>) -> Bool {
+  proved require every place: Place { shared.has(place) == @is_shared(place) }
+
+  claim result == @has_queried_box(row)
+
+  any box in 0..@passes.box_count {
     @is_queried_given(Place { row, box }, shared.has(Place { row, box }))
-  }))
+  }
+}
+
+pub fn Review.has_queried_box(self, row: Row) -> Bool {
+  claim never panics
+  claim terminates
+
+  any box in 0..@passes.box_count { @is_queried(Place { row, box }) }
+}
+
+// No record has a value that breaks a rule, unless that very value was allowed there against that
+// rule. For `unique`, it's enough that any other record has the value.
+pub proof fn no_record_breaks_a_rule(
+  review: Review,
+  record: Record,
+  other: Record,
+  box: Size,
+  rule: Rule,
+) {
+  require review.is_record(record) and review.has_record(record.row)
+  require review.is_record(other) and review.has_record(other.row)
+  require box < review.passes.box_count and review.rules.on(box).has(rule)
+
+  spec value = record.values[box]
+  claim if rule.is_broken_by(value, other.row != record.row and other.values[box] == value) {
+    any made in review.allowances_at(Place { row: record.row, box }) {
+      made.value == value and any allowed in made.rules { allowed.is_same_as(rule) }
+    }
+  }
+}
+
+// Whether two reviews differ in nothing but their rules and allowances.
+pub spec fn Review.is_like(self, other: Review) -> Bool {
+  identical(@passes, other.passes)
+    and identical(@pairing, other.pairing)
+    and identical(@shifts, other.shifts)
+    and identical(@settled, other.settled)
+    and identical(@rulings, other.rulings)
+}
+
+// Rules and allowances change no value. They only hold a sheet back or let it through.
+pub proof fn rules_only_hold_back(ruled: Review, plain: Review, place: Place) {
+  require ruled.is_like(plain) and plain.rules.is_empty() and plain.has(place)
+
+  claim ruled.value(place) == plain.verified(place)
+  claim ruled.has_record(place.row)
+    == (plain.has_record(place.row) and not ruled.has_queried_box(place.row))
 }

@@ -280,6 +280,9 @@ pub fn Review.value(self, place: Place) -> Str? {
 pub fn Review.verified(self, place: Place) -> Str? {
   require @has(place)
 
+  claim never panics
+  claim terminates
+
   if @is_queried(place) { none } else { @value(place) }
 }
 
@@ -310,6 +313,10 @@ pub fn Review.is_complete(self, row: Row) -> Bool {
 
 pub fn Review.is_verified(self, row: Row) -> Bool {
   require @pairing.has(row)
+
+  claim never panics
+  claim terminates
+  claim result == (@is_complete(row) and not @has_queried_box(row))
 
   every box in 0..@passes.box_count { @verified(Place { row, box }) is not none }
 }
@@ -347,6 +354,8 @@ pub fn Review.records(self) -> List<Record> {
 
 // This is `is_waiting`, for a caller that has the `queried_rows`.
 fn Review.is_held_back(self, row: Row, queried: Set<Row>) -> Bool {
+  claim if queried.has(row) == @has_queried_box(row) { result == @is_waiting(row) }
+
   @lacks_values(row) or queried.has(row)
 }
 
@@ -369,18 +378,22 @@ pub fn Review.waiting_count(self) -> Size {
       == @pairing.rows().size
   }
 
-  proof each_row_has_one_fate(self, @pairing.rows())
   queried = @queried_rows()
+  proof each_row_has_one_fate(self, @pairing.rows(), queried)
   @pairing.rows().count(row => @is_held_back(row, queried))
 }
 
-proof fn each_row_has_one_fate(review: Review, rows: [Row]) {
-  claim rows.count(row => review.is_waiting(row))
+proof fn each_row_has_one_fate(review: Review, rows: [Row], queried: Set<Row>) {
+  require every row: Row { queried.has(row) == review.has_queried_box(row) }
+
+  claim rows.count(row => review.is_held_back(row, queried))
       + rows.count(row => review.has_record(row))
       + rows.count(row => review.rulings.get(row) == :drop)
     == rows.size
 
-  if rows.size > 0 { each_row_has_one_fate(review, rows[..rows.size - 1]) }
+  if rows.size > 0 {
+    each_row_has_one_fate(review, rows[..rows.size - 1], queried)
+  }
 }
 
 spec fn Review.is_record(self, record: Record) -> Bool {

@@ -1,6 +1,6 @@
 // Says what a broken rule wants, in the same words to the clerks and the supervisor.
 import extra/term_ui as ui
-import extra/tui { Style }
+import extra/tui { Run, Style }
 import ./rules { Rule }
 
 pub const style = Style { color: :red, bold: true }
@@ -19,5 +19,5 @@ pub fn wants(rule: Rule) -> Text {
 }
 
 pub fn show(words: Str) {
-  ui.column(height: :at_most(most_lines), () => ui.text("! {words}", style: style))
+  ui.column(height: :at_most(most_lines), () => ui.styled_text([Run { text: "! {words}", style }]))
 }

@@ -32,7 +32,13 @@ pub fn Rule.kind(self) -> Str {
 
 // `is_shared` says whether another sheet has this value in the same field.
 pub fn Rule.is_broken_by(self, value: Str, is_shared: Bool) -> Bool {
+  claim never panics
+  claim terminates
   claim if value.is_empty() { result == (self is :required) }
+  claim if self is :unique { result == (is_shared and value != "") }
+  claim if self is :choice(listed) {
+    result == (value != "" and every choice in listed { choice != value })
+  }
 
   if value.is_empty() { return self is :required }
   match self {
@@ -49,12 +55,21 @@ pub fn Rule.is_broken_by(self, value: Str, is_shared: Bool) -> Bool {
 
 // A rule is the same however its limits are spelled, and in whatever order its choices come.
 pub fn Rule.is_same_as(self, other: Rule) -> Bool {
+  claim never panics
+  claim terminates
+
   if self == other { return true }
   match (self, other) {
     (:number(low, high), :number(other_low, other_high)) => {
       number_of(low) == number_of(other_low) and number_of(high) == number_of(other_high)
     }
-    (:choice(ours), :choice(theirs)) => Set.of(ours) == Set.of(theirs)
+    (:choice(ours), :choice(theirs)) => in_order(ours) == in_order(theirs)
     else => false
   }
+}
+
+fn in_order(choices: [Text]) -> List<Text> {
+  var sorted = choices.sorted()
+  sorted.dedup()
+  sorted
 }
