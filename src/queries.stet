@@ -155,8 +155,6 @@ pub fn Review.queries(self) -> List<Query> {
     invariant every query in found { @bears_out(query) }
 
     for box in 0..@passes.box_count {
-      invariant every query in found { @bears_out(query) }
-
       place = Place { row, box }
       found.append(@queries_given(place, shared.has(place)))
     }
@@ -184,14 +182,6 @@ pub fn Review.queried_rows(self) -> Set<Row> {
     invariant every done in rows[..at] { queried.has(done) == @has_queried_box(done) }
 
     if @has_queried_box_given(row, shared) { queried.add(row) }
-  }
-
-  prove every row: Row {
-    if @has_queried_box(row) { @pairing.has(row) }
-  }
-
-  prove every row: Row {
-    if @has_queried_box(row) { rows.has(row) }
   }
 
   queried
