@@ -25,7 +25,9 @@ spec fn Review.is_shared(self, place: Place) -> Bool {
 }
 
 spec fn Review.shares(self, place: Place, row: Row) -> Bool {
-  @unique_value(place) is some(value)
+  @rules.on(place.box).has(:unique)
+    and @judged(place) is some(value)
+    and value != ""
     and row != place.row
     and @judged(Place { row, box: place.box }) == value
 }
@@ -222,6 +224,15 @@ pub proof fn no_record_breaks_a_rule(
     any made in review.allowances_at(Place { row: record.row, box }) {
       made.value == value and any allowed in made.rules { allowed.is_same_as(rule) }
     }
+  }
+}
+
+// Allowing a queried box always verifies the value that it has.
+pub proof fn allowing_lets_it_through(review: Review, place: Place, allowance: Allowance) {
+  require review.has(place) and review.needed_allowance(place) == allowance
+
+  claim if history.applied(review, :allow(place, allowance)) is some(after) {
+    after.verified(place) == allowance.value
   }
 }
 

@@ -2,6 +2,7 @@
 // A review changes only by a Decision.
 part queries
 
+import ./history
 import ./pairing { Pair, Pairing, Row }
 import ./passes { Passes, Side }
 import ./rules { Rule, Rules }
