@@ -352,6 +352,7 @@ test "any keys on any screen leave a history that rebuilds the same review" (
 }
 
 // Returns the selected line's two values and what's beside them, each of which has to be one word.
+// Then comes the next word, which is the box's mark if it has one.
 fn selected_cells(screen: Str) -> List<Text> {
   line =
     screen.replace("(not typed)", "(moved)").replace("↑ ", "").replace("↓ ", "").cut_text("> ").1
@@ -363,7 +364,7 @@ fn selected_cells(screen: Str) -> List<Text> {
     if screen.contains("{side.title}: none") { cells.insert(Int(side) + 1, "(no sheet)") }
   }
 
-  cells[1..4]
+  cells[1..5]
 }
 
 const explored_keys: List<Text> = [
@@ -433,8 +434,7 @@ fn expect_shown(screen: Str, key: Str, decision: Decision, before: Comparison, a
       place = Place { row: pair.row(), box: before.box }
       value = after.review.value(place)
       expect selected_cells(screen)[2] == (value else "?")
-      line = screen.split_text("> ").get(1)?.cut('\n').0 else panic("a box is selected")
-      expect line.contains("(queried)") == after.review.is_queried(place)
+      expect (selected_cells(screen)[3] == "(queried)") == after.review.is_queried(place)
     }
     :allow(place, allowance) => {
       expect key == "a" and screen.contains("> {before.form.fields[place.box]} ")
