@@ -1,8 +1,7 @@
 # Notes
 
 ## Open questions
-- Should `a` work on a sheet while a shift or a pairing is suggested for it? For now it doesn't, just as `1`, `2` and `e` don't, since the page then shows what the boxes would hold and not what they do.
-- Is a rule another rule if it's only written differently, as `30.0` for `30`, or `N,Y` for `Y,N`? For now it's the same rule, so its allowances stand.
+None.
 
 ## Rules that must always hold
 1. A value is verified only when both passes agree on it or the supervisor has settled it, and it isn't queried.
@@ -21,6 +20,8 @@
 14. Whatever a notice says that a box or a sheet is now, it is, for as long as the notice is shown.
 15. No record has a value that breaks one of the batch's present rules, unless the supervisor allowed that very value there against that rule.
 16. Rules and allowances never change a value, a pass or a pair, or which pairings and shifts are suggested. They only hold a sheet back or let it through.
+17. `A` allows exactly the boxes that the list of keys counted, and no other field or value.
+18. After `A`, the records, the queries and the tally are those that allowing each of those boxes would give.
 
 ## Other rules
 - Pairing sheets of different numbers is a realignment, so it has to be accepted. Only sheets that are alike and have the same number in both passes are paired without asking.
@@ -55,4 +56,9 @@
 - The dialog for finishing counts every box of the pass, even one that the clerk hasn't left or reached, and counts it once however many rules it breaks. It numbers the sheet as the clerk's screen does.
 - For `unique`, the page names the earliest other sheet with the value, by its number in the first pass if it has one. A value that was allowed still counts against other sheets.
 - `a` allows a value against all the rules that it breaks. The allowance applies again whenever that value, pair or rule comes back.
+- A rule that's only written differently, as `30.0` for `30`, or `N,Y` for `Y,N`, is the same rule, so its allowances stand.
+- `a` and `A` do nothing while the page shows a suggestion.
+- `A` is one decision, so one undo takes it back on every sheet, and returns to the box where it was pressed. The notice counts the sheets, and says what that box is now.
+- `A` doesn't count a box that's already allowed, or a value that's only under "If accepted".
+- After a box is settled or allowed, or a sheet is dropped, the page stays on that sheet if it's still listed, even as the first pair of a suggestion. Otherwise it goes to the next finding after that sheet, or to the last if none follows.
 - What a rule wants is cut after three lines beside a box. The supervisor's `v` shows all of it.
