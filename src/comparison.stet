@@ -131,10 +131,14 @@ pub fn Comparison.decide(edit self, take decision: Decision) {
 
   @review.apply(decision) catch _ { panic("the page offered a decision that doesn't fit") }
   row = subject(decision)
+  goes_down_the_stack = decision is :settle(_, _) | :allow(_, _) | :rule(_, :drop)
   @history.decisions.push(decision)
   @undone = none
   @is_unsaved = true
   (@findings, @open_count, @record_count) = listing(@advice, @review, @history, @lists_all)
+
+  // Earlier sheets may have left the list too, so the old position can't be relied on.
+  if goes_down_the_stack and row is some(decided) { @selected = @position_after(decided) }
   @follow(row)
 }
 
@@ -277,4 +281,12 @@ fn Comparison.follow(edit self, wanted: Row?) {
   found = @findings.find_where(finding => finding is :queried(row) and wanted == row)
     else @findings.find_where(finding => wanted is some(row) and finding.row().shares_sheet(row))
   @select(found else min(@selected, max(@findings.size - 1, 0)))
+}
+
+// Returns where the findings after this row begin, which is the list's end if there are none.
+fn Comparison.position_after(self, row: Row) -> Size {
+  rows = @review.pairing.rows()
+  at = rows.find(row) else panic("the row is one of the review's")
+  passed = Set.of(rows[..at + 1])
+  @findings.partition_point(finding => passed.has(finding.listed_at()))
 }

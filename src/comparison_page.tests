@@ -3,7 +3,8 @@ import ./form { Form }
 import ./passes { Passes }
 import ./rules_file
 import ./samples {
-  last_visit, low_pulse, numbered_words, passes_of, sheet, visit_fields, visit_rules, visits,
+  last_visit, low_pulse, numbered_words, passes_of, sheet, visit_fields, visit_rules, visits, ward,
+  ward_fields, ward_rules,
 }
 
 const up = "\x1b[A"
@@ -792,4 +793,36 @@ test "the page opens with what the rule wants in view, even at the end of a long
     .contains(
       "w29w (queried) ! must be a real date, as YYYY-MM-DD ! must be a number from 30 to 220"
     )
+}
+
+fn Desk.of_ward(first: Str = ward, second: Str = ward) -> Desk {
+  Desk.of(ward_fields, first, second, rules: ward_rules)
+}
+
+const ward_with_repeated_id =
+  ward.replace("Okafor,ND", "Okafor,72").replace("S3,Haddad,ND", "S1,Haddad,72")
+
+test "a correction that also clears an earlier sheet goes on to the next finding" {
+  var desk = Desk.of_ward(ward_with_repeated_id, ward_with_repeated_id)
+  screen = desk.press("{right}{right}eS3\r")
+  expect screen.contains("3 to do") and screen.contains("2 2 Queried 4 4 Queried 5 5 Queried")
+  expect screen.contains("First pass #4")
+}
+
+test "a drop that also clears an earlier sheet goes on to the next finding, or else the last" {
+  (rest, next) = each(("{cy} Di,63,Bath", 4), (copy "", 2))
+  var desk = Desk.of("Name,Age,Town", "{ann} {bo} {ann} {rest}", ann, rules: "Name,unique")
+  expect desk.press("{right}k").contains("1 1 Queried")
+  expect desk.press("d").contains("First pass #{next} ")
+}
+
+test "the next finding may be a suggestion, or a sheet that only the second pass has" {
+  (start, di, ed) = ("{ann} Ann,57,York", "Di,63,Bath", "Ed,71,Ely")
+  (rest, next) = each(
+    ("{di} {cy}", "First pass #3 Second pass #4"),
+    ("Flo,88,Ripon {di}", "First pass: none Second pass #3"),
+  )
+  var desk =
+    Desk.of("Name,Age,Town", "{start} {cy} {di} {ed}", "{start} {rest}", rules: "Name,unique")
+  expect desk.press("{right}eBo\r").contains(next)
 }

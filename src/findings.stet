@@ -30,6 +30,11 @@ pub fn Finding.row(self) -> Row {
   }
 }
 
+// The row that gives it its place in the list. A realignment's sheets aren't paired yet.
+pub fn Finding.listed_at(self) -> Row {
+  if self is :realign(realignment) { Row.lone(:first, realignment.pairs[0].first) } else { @row() }
+}
+
 // Whether what the finding says is so. A shift can be accepted either way round, and is suggested
 // the way that the blanks choose.
 pub spec fn Finding.is_true_of(self, review: Review) -> Bool {

@@ -32,3 +32,11 @@ pub const visits = "S1,Okafor,2026-03-02,72,N S2,Lindqvist,2026-04-11,64,Y "
   + "S3,Haddad,2026-05-19,88,N {last_visit}"
 
 pub const low_pulse = visits.replace(",64,", ",27,")
+
+pub const ward_fields = "Id,Name,Pulse,Temp"
+
+pub const ward_rules = "Id,unique\nName,required\nPulse,number,30,220\nTemp,number,34,42\n"
+
+// Nurses write ND for "not done".
+pub const ward = "S1,Okafor,ND,36.5 S2,Lindqvist,27,36.8 S3,Haddad,ND,37.1 "
+  + "S4,Whitlock,nd,36.2 S5,Brandt,ND,ND S6,Moreau,72,36.9"
