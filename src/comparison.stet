@@ -37,7 +37,7 @@ pub type Comparison {
   claim is_counted(@review, @findings, @open_count, @record_count)
 
   // Finding, listing and looking at suggestions changes nothing.
-  claim every method except [decide, settle, allow, undo] {
+  claim every method except [decide, settle, allow, allow_all, undo] {
     identical(@review, old @review) and identical(@history, old @history)
   }
 
@@ -45,7 +45,7 @@ pub type Comparison {
 
   // An undo's notice is about sheets and boxes that are there, and stays until the next change.
   claim if @undone is some(decision) { @review.fits(decision) }
-  claim every method except [decide, settle, allow, undo] { @undone == old @undone }
+  claim every method except [decide, settle, allow, allow_all, undo] { @undone == old @undone }
 
   // Only a save makes a decision count as saved.
   claim every method except [mark_saved] {
@@ -131,7 +131,8 @@ pub fn Comparison.decide(edit self, take decision: Decision) {
 
   @review.apply(decision) catch _ { panic("the page offered a decision that doesn't fit") }
   row = subject(decision)
-  goes_down_the_stack = decision is :settle(_, _) | :allow(_, _) | :rule(_, :drop)
+  goes_down_the_stack =
+    decision is :settle(_, _) | :allow(_, _) | :allow_all(_, _, _) | :rule(_, :drop)
   @history.decisions.push(decision)
   @undone = none
   @is_unsaved = true
@@ -168,6 +169,18 @@ pub fn Comparison.allow(edit self, place: Place, take allowance: Allowance) {
   claim @has_decided(old self, :allow(place, old allowance))
 
   @decide(:allow(place, allowance))
+  @go_on_from(place)
+}
+
+pub fn Comparison.allow_all(
+  edit self,
+  place: Place,
+  take rows: List<Row>,
+  take allowance: Allowance,
+) {
+  claim @has_decided(old self, :allow_all(place, old rows, old allowance))
+
+  @decide(:allow_all(place, rows, allowance))
   @go_on_from(place)
 }
 
@@ -210,7 +223,8 @@ pub fn Comparison.undo(edit self) {
   @is_unsaved = true
   (@findings, @open_count, @record_count) = listing(@advice, @review, @history, @lists_all)
   @follow(subject(undone))
-  if undone is :settle(place, _) | :allow(place, _) and @current()?.row() == place.row {
+  if undone is :settle(place, _) | :allow(place, _) | :allow_all(place, _, _)
+      and @current()?.row() == place.row {
     @box = place.box
   }
 }
@@ -249,7 +263,7 @@ fn subject(decision: Decision) -> Row? {
   match decision {
     :join(pairs) | :reject_join(pairs) => pairs.first()?.row()
     :split(pair) | :shift(pair, _) | :reject_shift(pair, _) => pair.row()
-    :settle(place, _) | :allow(place, _) => place.row
+    :settle(place, _) | :allow(place, _) | :allow_all(place, _, _) => place.row
     :rule(row, _) => row
   }
 }

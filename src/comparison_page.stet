@@ -48,10 +48,12 @@ pub fn show(edit page: Page) {
     Page.press,
     Comparison.settle,
     Comparison.allow,
+    Comparison.allow_all,
     pairing_dialog,
   ]
   claim never uses Comparison.settle except [Page.press, value_dialog]
   claim never uses Comparison.allow except [Page.press]
+  claim never uses Comparison.allow_all except [Page.press]
   claim never uses Comparison.undo except [Page.press]
   claim never uses Page.press except [review_keys]
 
@@ -267,6 +269,7 @@ fn Page.press(edit self, key: Char) {
     :decide(decision) => @comparison.decide(decision)
     :settle(row, value) => @comparison.settle(row, value)
     :allow(place, allowance) => @comparison.allow(place, allowance)
+    :allow_all(place, rows, allowance) => @comparison.allow_all(place, rows, allowance)
     :undo => @comparison.undo()
     :show_pair(position) => @comparison.shown_pair = position
     :turn_round => @comparison.is_flipped = not @comparison.is_flipped
@@ -296,6 +299,11 @@ spec fn shown_decision(comparison: Comparison, key: Char) -> Decision? {
     }
     ('a', :differences(_, _) | :lone(_) | :queried(_) | :verified(_)) => {
       :allow(place, try comparison.review.needed_allowance(place))
+    }
+    ('A', :differences(_, _) | :lone(_) | :queried(_) | :verified(_)) => {
+      rows = comparison.review.queried_alike(place)
+      if rows.size < 2 { return none }
+      :allow_all(place, rows, try comparison.review.needed_allowance(place))
     }
     ('s', :shift(pair, _) | :differences(pair, _)) => :split(pair)
     ('s', :queried(row) | :verified(row)) => :split(try row.pair())

@@ -377,6 +377,7 @@ const explored_keys: List<Text> = [
   "1",
   "2",
   "a",
+  "A",
   "s",
   "k",
   "d",
@@ -390,11 +391,13 @@ const explored_keys: List<Text> = [
 
 test "a key decides what the screen shows, and undo retraces every review" (seed: u16) {
   var rng = random.new(seed)
+  some_rules = "A,date\nB,unique\nG,choice,u"
+  (alike, rules) = each(("", ""), ("", some_rules), ("a,b,1,2,3,4,5 a,b,6,7,8,9,0", some_rules))
   var desk = Desk.of(
     "A,B,C,D,E,F,G",
-    "a,b,c,d,e,f,g h,i,j,k,l,m,n o,p,q,r,s,t,u",
-    ",a,b,c,,d,e o,p,q,r,s,t,x",
-    rules: each("", "A,date\nB,unique\nG,choice,u"),
+    "{alike} a,b,c,d,e,f,g h,i,j,k,l,m,n o,p,q,r,s,t,u",
+    "{alike} ,a,b,c,,d,e o,p,q,r,s,t,x",
+    rules: rules,
   )
   var earlier = List<review.Review>(), screen = desk.press("")
   for _ in 0..40 {
@@ -441,6 +444,15 @@ fn expect_shown(screen: Str, key: Str, decision: Decision, before: Comparison, a
       expect key == "a" and screen.contains("> {before.form.fields[place.box]} ")
       expect allowance.value == selected_cells(screen)[2] and screen.contains("a allow it")
       expect before.review.is_queried(place) and after.review.verified(place) == allowance.value
+    }
+    :allow_all(place, rows, allowance) => {
+      expect key == "A" and screen.contains("> {before.form.fields[place.box]} ")
+      expect allowance.value == selected_cells(screen)[2]
+      expect screen.contains("A allow all {rows.size} ") and rows.has(place.row)
+      for row in rows {
+        alike = Place { row, box: place.box }
+        expect before.review.is_queried(alike) and after.review.verified(alike) == allowance.value
+      }
     }
     :rule(_, ruling) => expect screen.contains("{key} {ruling.name} sheet")
     :split(_) => expect key == "s"
@@ -556,7 +568,7 @@ test "every undo is announced, and the notice is true until a new decision remov
 fn expect_announced(said: Str, undone: Decision, now: Comparison) {
   (kind, row) = match undone {
     :settle(place, _) => ("settling", place.row)
-    :allow(place, _) => ("allowing", place.row)
+    :allow(place, _) | :allow_all(place, _, _) => ("allowing", place.row)
     :rule(lone, :keep) => ("keeping", lone)
     :rule(lone, :drop) => ("dropping", lone)
     :split(pair) => ("splitting", pair.row())
@@ -572,7 +584,9 @@ fn expect_announced(said: Str, undone: Decision, now: Comparison) {
   }
 
   match undone {
-    :settle(place, value) | :allow(place, review.Allowance { value, .. }) => {
+    :settle(place, value)
+        | :allow(place, review.Allowance { value, .. })
+        | :allow_all(place, _, review.Allowance { value, .. }) => {
       expect said.contains(" {now.form.fields[place.box]} ")
       plain = said.replace("(blank)", `""`)
       expect plain.contains(" \"{value}\" was taken back")
@@ -825,4 +839,93 @@ test "the next finding may be a suggestion, or a sheet that only the second pass
   var desk =
     Desk.of("Name,Age,Town", "{start} {cy} {di} {ed}", "{start} {rest}", rules: "Name,unique")
   expect desk.press("{right}eBo\r").contains(next)
+}
+
+fn Desk.ids(self) -> Text {
+  @page.comparison.review.records().map(record => record.values[0]).join(" ")
+}
+
+test "`A` allows a value all the way down its field, and goes on from the selected sheet" {
+  (moves, sheet, box) = each((0, 2, "Pulse"), (2, 4, "Pulse"), (4, 5, "Temp"))
+  var desk = Desk.of_ward()
+  before = desk.press(right.repeat(moves))
+  expect before.contains("1 record verified, 5 to do") and before.contains("> Pulse ND")
+  expect before.contains("a allow it A allow all 3 s split pair")
+  after = desk.press("A")
+  expect after.contains("3 records verified, 3 to do") and desk.ids() == "S1 S3 S6"
+  expect after.contains("First pass #{sheet}") and after.contains("> {box} ")
+}
+
+test "`A` goes to the last finding if none follows, and stays put among all sheets" {
+  paper = ward.replace("ND,ND", "ND,36.0")
+  (view, sheet) = each(("", 4), ("\t", 5))
+  var desk = Desk.of_ward(paper, paper)
+  expect desk.press("{view}{right.repeat(4)}A").contains("First pass #{sheet}")
+  expect desk.ids() == "S1 S3 S5 S6"
+}
+
+test "`A` needs another sheet that's queried with the same value in the same field" {
+  var desk = Desk.of_ward()
+  screen = desk.press(each(copy right, right.repeat(4) + down, copy up, "a{right}a{right}", "\ta"))
+  expect not screen.contains("allow all") and desk.press("A") == screen
+}
+
+test "`A` doesn't count a box that's already allowed, and its undo leaves that allowed" {
+  var desk = Desk.of_ward()
+  expect desk.press("a{right}").contains("A allow all 2 ")
+  _ = desk.press("Au")
+  expect desk.ids() == "S1 S6"
+}
+
+test "a box that gets the value after `A` is queried as usual" {
+  var desk = Desk.of_ward(second: ward.replace("Haddad,ND", "Haddad,NO"))
+  expect desk.press("").contains("A allow all 2 ")
+  expect desk.press("A{right}1").contains("> Pulse ND NO ND (queried)") and desk.ids() == "S1 S6"
+}
+
+test "`A` reaches a sheet that has a box to settle" {
+  var desk = Desk.of_ward(second: ward.replace("Haddad", "Hadad"))
+  expect desk.press("").contains("A allow all 3 ")
+  expect desk.press("A").contains("2 records verified")
+  expect desk.press("{right}1").contains("3 records verified")
+}
+
+test "`A` reaches a sheet that has a suggestion waiting, but does nothing while that's shown" {
+  var desk = Desk.of("A,B,C,D", "x,a,b,c x,d,e,f", "x,a,b,c x,,d,e", rules: "A,date")
+  suggestion = desk.press("{right}{up}")
+  expect suggestion.contains("> A x x x (queried)") and suggestion.contains("y accept")
+  expect not suggestion.contains("allow all") and desk.press("A") == suggestion
+  expect desk.press(left).contains("A allow all 2 ") and desk.press("A").contains("y accept")
+  expect desk.queries() == "1,1,A,x,date,allowed 2,2,A,x,date,allowed"
+}
+
+test "`A` doesn't reach a value that a pairing would give" {
+  first = "x,a,b,c x,d,e,f x,g,h,i x,j,k,l"
+  var desk = Desk.of("A,B,C,D", first, "x,a,b,c x,d,e,f x,j,k,l x,g,h,i", rules: "A,date")
+  expect desk.press("").contains("A allow all 2 ")
+  expect desk.press("Ay").contains("2 records verified, 2 to do")
+}
+
+test "`A` allows a value that has to be unique" {
+  var desk = Desk.of_ward(ward_with_repeated_id, ward_with_repeated_id)
+  screen = desk.press(right.repeat(each(0, 2)))
+  expect screen.contains("> Id S1") and screen.contains("A allow all 2 ")
+  expect desk.press("A").contains("3 records verified") and desk.ids() == "S1 S1 S6"
+}
+
+test "`A` allows a blank" {
+  paper = ward.replace("Okafor", "").replace("Moreau", "")
+  var desk = Desk.of_ward(paper, paper)
+  expect desk.press("").contains("A allow all 2 ")
+  expect desk.press("A").contains("(allowed) > Pulse") and desk.ids() == "S6"
+}
+
+test "one undo takes back all that `A` allowed, and returns to where it was pressed" {
+  var desk = Desk.of_ward()
+  expect desk.notice_after("{right}{right}Au")
+    == `Undid allowing Pulse on 3 sheets. The allowance for "ND" was taken back from each. `
+      + `On the first pass's sheet 3 and the second's sheet 3, the box is queried, with "ND" in it.`
+  screen = desk.press("")
+  expect screen.contains("First pass #3") and screen.contains("> Pulse")
+  expect desk.page.comparison.review == Desk.of_ward().page.comparison.review
 }

@@ -75,7 +75,12 @@ fn Answered.new(decisions: [Decision]) -> Answered {
       :reject_shift(pair, shift) => {
         answered.shifts.extend([(pair, shift), (pair, shift.other_way())])
       }
-      :join(_) | :shift(_, _) | :settle(_, _) | :rule(_, _) | :allow(_, _) => {}
+      :join(_)
+        | :shift(_, _)
+        | :settle(_, _)
+        | :rule(_, _)
+        | :allow(_, _)
+        | :allow_all(_, _, _) => {}
     }
   }
 

@@ -7,13 +7,14 @@ import ./review { Allowance, Decision, Place }
 
 // In the order that they're listed on the page.
 pub const all: List<Char> = [
-  'y', 'n', ' ', 'o', '1', '2', 'e', 'a', 's', 'k', 'd', 'p', 't', 'v', 'u',
+  'y', 'n', ' ', 'o', '1', '2', 'e', 'a', 'A', 's', 'k', 'd', 'p', 't', 'v', 'u',
 ]
 
 pub type Action =
   | decide(Decision)
   | settle(Row, Text)
   | allow(Place, Allowance)
+  | allow_all(Place, List<Row>, Allowance)
   | undo
   | show_pair(Size)
   | turn_round
@@ -38,7 +39,7 @@ pub fn offer(comparison: Comparison, key: Char) -> Offer? {
   finding = try comparison.current()
   match key {
     'y' | 'n' | ' ' | 'o' => for_suggestion(comparison, finding, key)
-    '1' | '2' | 'e' | 'a' => for_box(comparison, finding, key)
+    '1' | '2' | 'e' | 'a' | 'A' => for_box(comparison, finding, key)
     's' | 'k' | 'd' | 'p' => for_sheet(finding, key)
     't' if not comparison.review.shifts_on(finding.row()).is_empty() => {
       help = if comparison.shows_as_typed { "show as moved" } else { "show as typed" }
@@ -71,6 +72,13 @@ fn for_box(comparison: Comparison, finding: Finding, key: Char) -> Offer? {
   place = Place { row: finding.row(), box: comparison.box }
   if key == 'a' {
     return Offer("allow it", :allow(place, try comparison.review.needed_allowance(place)))
+  }
+
+  if key == 'A' {
+    allowance = try comparison.review.needed_allowance(place)
+    rows = comparison.review.queried_alike(place)
+    if rows.size < 2 { return none }
+    return Offer("allow all {rows.size}", :allow_all(place, rows, allowance))
   }
 
   // These keys choose a value as it's been moved, so they're off while that isn't what's shown.

@@ -5,7 +5,10 @@ import server/scenarios {
   CommandResult, HostProcess, becomes_true, power_loss, read_file, run_command, set_disk_fault,
   start_command, wait, write_file,
 }
-import ./samples { low_pulse, last_visit, passes_of, visit_fields, visit_rules, visits }
+import ./samples {
+  low_pulse, last_visit, passes_of, visit_fields, visit_rules, visits, ward, ward_fields,
+  ward_rules,
+}
 
 const finish_keys = "\x04y"
 
@@ -346,8 +349,8 @@ test "rules aren't replaced by a file with a bad line, or while a screen is open
   })
 }
 
-fn write_visits(first: Str, second: Str) {
-  write_file("b/form.json", json.encode(Form.new(samples.sheet(visit_fields))))
+fn write_visits(first: Str, second: Str, fields: Str = visit_fields) {
+  write_file("b/form.json", json.encode(Form.new(samples.sheet(fields))))
   typed = passes_of(first, second)
   write_passes(json.encode(typed.first), json.encode(typed.second))
 }
@@ -432,6 +435,35 @@ test "an allowance is saved, and stands for as long as its rule is the same" wit
 
     said = "Undid allowing Pulse on the first pass's sheet 2 and the second's sheet 2. "
       + `The allowance for "27" was taken back, and the box is queried, with "27" in it.`
+    press_and_read(open_page("compare b", "Done"), "u", said)
+  })
+}
+
+test "what `A` allowed is saved, and stands for as long as its rule is the same" with scenarios {
+  with_batch(() => {
+    write_visits(ward, ward, ward_fields)
+    _ = run_rules(ward_rules)
+    decide_and_quit("A")
+    queries: List<Text> = [
+      "1,1,Pulse,ND,number,allowed",
+      "2,2,Pulse,27,number,open",
+      "3,3,Pulse,ND,number,allowed",
+      "4,4,Pulse,nd,number,open",
+      "5,5,Pulse,ND,number,allowed",
+      "5,5,Temp,ND,number,open",
+    ]
+    expect reported() == (3, 3, queries)
+    expect run_command("records b").stdout
+      == "{ward_fields}\nS1,Okafor,ND,36.5\nS3,Haddad,ND,37.1\nS6,Moreau,72,36.9\n"
+    expect run_command("tally b").stdout.count(",0,0,0,0\n") == 4
+
+    _ = run_rules(ward_rules.replace("30,220", "40,220"))
+    expect reported() == (3, 1, queries.map(line => line.replace("allowed", "open")))
+
+    // Without the rule, undoing doesn't bring the queries back.
+    _ = run_rules("")
+    said = `Undid allowing Pulse on 3 sheets. The allowance for "ND" was taken back from each. `
+      + `On the first pass's sheet 1 and the second's sheet 1, "ND" is verified now.`
     press_and_read(open_page("compare b", "Done"), "u", said)
   })
 }

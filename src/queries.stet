@@ -127,6 +127,18 @@ pub fn Review.needed_allowance(self, place: Place) -> Allowance? {
   Allowance { value: open.value, rules: found.map(query => copy query.rule) }
 }
 
+// Returns each row that's queried with this box's value in the same field, in the records' order.
+pub fn Review.queried_alike(self, place: Place) -> List<Row> {
+  value = @judged(place) else return []
+
+  // The sheets that have one value all share it, or there's only the one.
+  is_shared = @other_holder(place) is not none
+  @pairing.rows().filter(row => {
+    alike = Place { row, box: place.box }
+    @judged(alike) == value and @is_queried_given(alike, is_shared)
+  })
+}
+
 pub fn Review.is_queried(self, place: Place) -> Bool {
   claim never panics
   claim terminates

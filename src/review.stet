@@ -25,6 +25,8 @@ pub type Decision =
   | settle(Place, Text)
   | rule(Row, Ruling)
   | allow(Place, Allowance)
+  // The box that was selected, and every row on which that field's value is allowed.
+  | allow_all(Place, List<Row>, Allowance)
   // These are kept only so that the suggestion isn't made again.
   | reject_join(List<Pair>)
   | reject_shift(Pair, Shift)
@@ -101,6 +103,7 @@ pub spec fn Review.fits(self, decision: Decision) -> Bool {
       and shifts.can_stand_together([shift], @passes.box_count)
       and every accepted in @shifts_on(pair.row()) { shifts.are_apart(accepted, shift) }
     :settle(place, _) | :allow(place, _) => @has(place)
+    :allow_all(place, rows, _) => @has(place) and every row in rows { @pairing.has(row) }
     :rule(row, _) => @pairing.has(row) and (row.first is none or row.second is none)
     :reject_join(_) | :reject_shift(_, _) => true
   }
@@ -139,6 +142,12 @@ pub fn Review.apply(edit self, decision: Decision) {
 
   claim every place: Place {
     if succeeds and decision is :allow(at, allowance) and at == place {
+      @allowances_at(place) == (old self).allowances_at(place) + [allowance]
+    } else if succeeds
+        and decision is :allow_all(at, rows, allowance)
+        and at.box == place.box
+        and rows.has(place.row)
+        and not (old self).allowances_at(place).has(allowance) {
       @allowances_at(place) == (old self).allowances_at(place) + [allowance]
     } else {
       @allowances_at(place) == (old self).allowances_at(place)
@@ -183,6 +192,12 @@ pub fn Review.apply(edit self, decision: Decision) {
     :allow(place, allowance) => {
       if not @has(place) { fail Misfit {} }
       @allowances.get_or_insert(place, []).push(allowance)
+    }
+    :allow_all(place, rows, allowance) => {
+      if not @has(place) or not rows.all(row => @pairing.has(row)) { fail Misfit {} }
+      for row in rows {
+        @allowances.get_or_insert(Place { row, box: place.box }, []).push_unique(allowance)
+      }
     }
     :reject_join(_) | :reject_shift(_, _) => {}
   }

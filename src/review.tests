@@ -48,6 +48,7 @@ test "a shift verifies what it lines up, but not the box that it empties" {
 
 test "a decision that doesn't fit is refused" {
   var review = review_of("a b", "a b", [pair(0, 0)])
+  allowance = Allowance { value: "a", rules: [:date] }
   decision = each(
     Decision.join([pair(1, 0)]),
     Decision.join([pair(1, 1), pair(1, 1)]),
@@ -56,6 +57,12 @@ test "a decision that doesn't fit is refused" {
     Decision.split(pair(1, 1)),
     Decision.settle(Place { row: pair(0, 0).row(), box: 1 }, "x"),
     Decision.settle(Place { row: Row { first: none, second: none }, box: 0 }, "x"),
+    Decision.allow_all(Place { row: pair(0, 0).row(), box: 1 }, [pair(0, 0).row()], allowance),
+    Decision.allow_all(
+      Place { row: pair(0, 0).row(), box: 0 },
+      [pair(0, 0).row(), pair(1, 1).row()],
+      allowance,
+    ),
     Decision.rule(pair(0, 0).row(), :drop),
     Decision.rule(Row.lone(:first, 0), :keep),
   )

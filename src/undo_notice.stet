@@ -62,6 +62,11 @@ fn words(undone: Decision, form: Form, review: Review, width: Size) -> Text {
       "Undid allowing {shortened(form.fields[place.box], width)} on {sheets(place.row)}. "
         + "The allowance for {quoted(allowance.value, width)} was taken back, and {box_state(review, place, width)}."
     }
+    :allow_all(place, rows, allowance) => {
+      "Undid allowing {shortened(form.fields[place.box], width)} on {rows.size.with_noun("sheet", "sheets")}. "
+        + "The allowance for {quoted(allowance.value, width)} was taken back from each. "
+        + "On {sheets(place.row)}, {box_state(review, place, width)}."
+    }
     :rule(row, :keep) => "Undid keeping {sheets(row)}. It's now {sheet_state(review, row)}."
     :rule(row, :drop) => "Undid dropping {sheets(row)}. It's now {sheet_state(review, row)}."
     :split(pair) => "Undid splitting {sheets(pair.row())}."
