@@ -929,3 +929,43 @@ test "one undo takes back all that `A` allowed, and returns to where it was pres
   expect screen.contains("First pass #3") and screen.contains("> Pulse")
   expect desk.page.comparison.review == Desk.of_ward().page.comparison.review
 }
+
+test "`A` gives the review that `a` on each of the counted boxes would" (seed: u16) {
+  var rng = random.new(seed)
+  var desk = Desk.of(
+    "A,B,C,D,E",
+    "x,,a,b,c x,,d,e,f x,y,g,h,i y,y,j,k,l x,,m,n,o",
+    "x,,a,b,c x,,d,e,z x,y,,g,h y,y,j,k,l",
+    rules: "A,date\nA,unique\nB,required\nB,unique",
+  )
+  choices = explored_keys + ["\t", "ex\r", "ey\r", "e\r"]
+  for _ in 0..20 {
+    var screen = desk.press(choices[rng.below(choices.size)])
+    if desk.page.dialog is not :closed { screen = desk.press(escape) }
+    var expected = copy desk.page.comparison.review
+    if screen.contains("allow all") {
+      finding = desk.page.comparison.current() else panic("a box is selected")
+      count =
+        allow_one_by_one(edit expected, Place { row: finding.row(), box: desk.page.comparison.box })
+      expect count > 1 and screen.contains("A allow all {count} ")
+    }
+
+    _ = desk.press("A")
+    expect desk.page.comparison.review == expected
+    if screen.contains("allow all") and rng.below(3) > 0 { _ = desk.press("u") }
+  }
+}
+
+// Returns how many boxes it allowed.
+fn allow_one_by_one(edit reviewed: review.Review, selected: Place) -> Int {
+  var count = 0
+  for row in reviewed.pairing.rows() {
+    place = Place { row, box: selected.box }
+    allowance = reviewed.needed_allowance(place) else continue
+    if reviewed.value(selected) != allowance.value { continue }
+    reviewed.apply(:allow(place, allowance))
+    count += 1
+  }
+
+  count
+}

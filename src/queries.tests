@@ -99,8 +99,24 @@ test "rules only hold back the sheets that a slow model says, whatever is decide
     rows = plain.pairing.rows()
     place = Place { row: rows[rng.below(rows.size)], box: rng.below(3) }
     if ruled.needed_allowance(place) is some(allowance) and rng.below(3) > 0 {
-      history.decisions.push(:allow(place, allowance))
-      allowed.extend(broken.filter(breach => breach.0 == place))
+      // `A` reaches each box that has an open query on this value in this field.
+      var places = broken
+        .filter(
+          breach => breach.0.box == place.box
+            and breach.1 == allowance.value
+            and not allowed.has(breach)
+        )
+        .map(breach => breach.0)
+      places.dedup()
+      expect ruled.queried_alike(place) == places.map(alike => alike.row)
+      if rng.below(2) == 0 {
+        history.decisions.push(:allow_all(place, ruled.queried_alike(place), allowance))
+      } else {
+        history.decisions.push(:allow(place, allowance))
+        places = [place]
+      }
+
+      allowed.extend(broken.filter(breach => places.has(breach.0)))
     } else {
       decision = some_decision(place, edit rng)
       plain.apply(decision) catch _ { continue }

@@ -73,6 +73,24 @@ timed("open 10,000 queries", lambda: type_into(["compare", "same"], "q", "10000 
 timed("allow 100 of them", lambda: type_into(["compare", "same"], "a" * 100 + "q", "10000 to do"))
 assert len(run("records", "same").stdout.splitlines()) == 1 + 100
 
+timed("allow the rest at once", lambda: type_into(["compare", "same"], "Aq", "A allow all 9900"))
+assert len(run("records", "same").stdout.splitlines()) == 1 + SHEETS
+
+# Every pulse is "not done".
+assert run("new", "ward", "Id", "Name", "Pulse", "Temp").returncode == 0
+ward = [[f"S{n}", sheet[0], "ND", "36.5"] for n, sheet in enumerate(paper)]
+save("ward/first.json", ward)
+save("ward/second.json", ward)
+set_rules("ward", ["Id,unique", "Name,required", "Pulse,number,30,220", "Temp,number,34,42"])
+listed = "A allow all 10000"
+timed("allow 10,000 pulses", lambda: type_into(["compare", "ward"], "A", listed, done_within=1))
+timed("open them again", lambda: type_into(["compare", "ward"], "", "", done_within=5))
+records = run("records", "ward")
+assert records.returncode == 0
+assert [line.split(",") for line in records.stdout.splitlines()[1:]] == ward
+timed("undo them", lambda: type_into(["compare", "ward"], "uq", "Done"))
+assert run("queries", "ward").stdout.count(",open\n") == SHEETS
+
 # Every box breaks three rules, and all but one of the sheets are in one suggestion.
 rules = ["unique", "date", "number,-9,-1", "choice,Y,N"]
 set_rules("broken", [f"Box {n},{rule}" for n in range(BOXES) for rule in rules])

@@ -21,8 +21,11 @@ def words(drawn):
     return " ".join(re.sub(r"\x1b\[[0-9;?]*[A-Za-z]", " ", drawn.decode(errors="replace")).split())
 
 
-def type_into(arguments, keys, first_shown):
-    """Types the keys once the page is up. They have to make it quit. Returns all that it drew."""
+def type_into(arguments, keys, first_shown, done_within=None):
+    """Types the keys once the page is up. Returns all that it drew.
+
+    The keys have to make it quit, or else say Done within `done_within` seconds, and then it's quit.
+    """
     ours, theirs = pty.openpty()
     fcntl.ioctl(theirs, termios.TIOCSWINSZ, struct.pack("HHHH", 24, 80, 0, 0))
     child = subprocess.Popen([PROGRAM, *arguments], stdin=theirs, stdout=theirs, stderr=theirs)
@@ -33,7 +36,11 @@ def type_into(arguments, keys, first_shown):
     try:
         while True:
             assert time.monotonic() < deadline, f"it didn't quit: {words(drawn)[-2000:]}"
-            is_up = is_up or first_shown in words(drawn)
+            if not is_up and first_shown in words(drawn):
+                is_up, up_since = True, time.monotonic()
+            if is_up and done_within and "Done" in words(drawn):
+                assert time.monotonic() - up_since < done_within, "it took too long to say Done"
+                unsent, done_within = unsent + b"q", None
             readable, writable, _ = select.select([ours], [ours] if is_up and unsent else [], [], 1)
             if writable:
                 unsent = unsent[os.write(ours, unsent[:1024]):]
