@@ -131,11 +131,12 @@ pub fn Review.needed_allowance(self, place: Place) -> Allowance? {
 pub fn Review.queried_alike(self, place: Place) -> List<Row> {
   value = @judged(place) else return []
 
-  // The sheets that have one value all share it, or there's only the one.
+  // A value breaks the same rules on every sheet that has it, even `unique`.
   is_shared = @other_holder(place) is not none
+  broken = @rules.on(place.box).filter(rule => rule.is_broken_by(value, is_shared))
   @pairing.rows().filter(row => {
     alike = Place { row, box: place.box }
-    @judged(alike) == value and @is_queried_given(alike, is_shared)
+    @judged(alike) == value and broken.any(rule => not @allows(alike, value, rule))
   })
 }
 
