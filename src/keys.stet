@@ -35,6 +35,11 @@ pub fn listed(comparison: Comparison) -> List<(Text, Text)> {
 
 // Returns none if the key does nothing here.
 pub fn offer(comparison: Comparison, key: Char) -> Offer? {
+  // The count that's listed is of the very rows that would be allowed.
+  claim if result is some(offered) and offered.action is :allow_all(place, rows, _) {
+    offered.help == "allow all {rows.size}" and rows == comparison.review.queried_alike(place)
+  }
+
   if key == 'u' and not comparison.history.decisions.is_empty() { return Offer("undo", :undo) }
   finding = try comparison.current()
   match key {

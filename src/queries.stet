@@ -115,29 +115,60 @@ fn Review.allows(self, place: Place, value: Str, rule: Rule) -> Bool {
 // Returns what would let a queried box through, or none if it isn't queried.
 pub fn Review.needed_allowance(self, place: Place) -> Allowance? {
   claim (result is not none) == @is_queried(place)
-  claim if result is some(needed) {
-    @judged(place) == needed.value and every rule: Rule {
-      needed.rules.has(rule)
-        == (@rules.on(place.box).has(rule) and rule.is_broken_by(needed.value, @is_shared(place)))
-    }
-  }
+  claim if result is some(needed) { @is_needed(place, needed) }
 
   found = @queries_at(place)
   open = try found.first_where(query => query.is_open)
   Allowance { value: open.value, rules: found.map(query => copy query.rule) }
 }
 
+// Whether an allowance is for a box's value, against just the rules that it breaks there.
+pub spec fn Review.is_needed(self, place: Place, needed: Allowance) -> Bool {
+  @judged(place) == needed.value and every rule: Rule {
+    needed.rules.has(rule)
+      == (@rules.on(place.box).has(rule) and rule.is_broken_by(needed.value, @is_shared(place)))
+  }
+}
+
 // Returns each row that's queried with this box's value in the same field, in the records' order.
 pub fn Review.queried_alike(self, place: Place) -> List<Row> {
+  claim result
+    == @pairing.rows().filter(row => @is_queried_like(Place { row, box: place.box }, place))
+  claim every row: Row {
+    result.has(row) == @is_queried_like(Place { row, box: place.box }, place)
+  }
+
   value = @judged(place) else return []
 
   // A value breaks the same rules on every sheet that has it, even `unique`.
   is_shared = @other_holder(place) is not none
   broken = @rules.on(place.box).filter(rule => rule.is_broken_by(value, is_shared))
+  prove every row in @pairing.rows() {
+    @is_queried_like(Place { row, box: place.box }, place)
+      == (@judged(Place { row, box: place.box }) == value
+        and broken.any(rule => not @allows(Place { row, box: place.box }, value, rule)))
+  } by {
+    equal_values_are_shared_alike(self, Place { row, box: place.box }, place)
+  }
+
   @pairing.rows().filter(row => {
     alike = Place { row, box: place.box }
     @judged(alike) == value and broken.any(rule => not @allows(alike, value, rule))
   })
+}
+
+pub spec fn Review.is_queried_like(self, place: Place, selected: Place) -> Bool {
+  place.box == selected.box and @judged(place) == @judged(selected) and @is_queried(place)
+}
+
+proof fn equal_values_are_shared_alike(review: Review, a: Place, b: Place) {
+  claim if a.box == b.box and review.judged(a) == review.judged(b) {
+    review.is_shared(a) == review.is_shared(b)
+  }
+
+  prove if a.box == b.box and review.judged(a) == review.judged(b) {
+    review.shares(a, b.row) == review.shares(b, a.row)
+  }
 }
 
 pub fn Review.is_queried(self, place: Place) -> Bool {
@@ -247,6 +278,59 @@ pub proof fn allowing_lets_it_through(review: Review, place: Place, allowance: A
   claim if history.applied(review, :allow(place, allowance)) is some(after) {
     after.verified(place) == allowance.value
   }
+}
+
+// Allowing all gives each box that's queried alike the allowance that `a` would.
+// It leaves every other box as it was, and changes nothing but allowances.
+pub proof fn allowing_all_allows_each(
+  review: Review,
+  selected: Place,
+  allowance: Allowance,
+  after: Review,
+  place: Place,
+) {
+  require review.has(selected) and review.needed_allowance(selected) == allowance
+  require identical(
+    history.applied(review, :allow_all(selected, review.queried_alike(selected), allowance)),
+    some(after),
+  )
+
+  claim after.is_like(review)
+  claim if review.is_queried_like(place, selected) {
+    after.allowances_at(place) == review.allowances_at(place) + [allowance]
+      and review.is_needed(place, allowance)
+  } else {
+    after.allowances_at(place) == review.allowances_at(place)
+  }
+
+  // No other field, and no other value, gets into the records on the strength of it.
+  claim if review.has(place) and after.verified(place) != review.verified(place) {
+    place.box == selected.box and after.verified(place) == review.value(selected)
+  }
+
+  // None of the boxes that were counted is still queried.
+  claim if review.is_queried_like(place, selected) { after.verified(place) == allowance.value }
+
+  spec rows = review.queried_alike(selected)
+  prove (place.box == selected.box and rows.has(place.row))
+    == review.is_queried_like(place, selected)
+  if review.is_queried_like(place, selected) {
+    alike_boxes_need_one_allowance(review, selected, allowance, place)
+  }
+}
+
+proof fn alike_boxes_need_one_allowance(
+  review: Review,
+  selected: Place,
+  allowance: Allowance,
+  place: Place,
+) {
+  require review.needed_allowance(selected) == allowance and review.is_queried_like(place, selected)
+
+  claim not review.allowances_at(place).has(allowance)
+  claim review.is_needed(place, allowance)
+
+  equal_values_are_shared_alike(review, place, selected)
 }
 
 // Whether two reviews differ in nothing but their rules and allowances.

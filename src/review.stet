@@ -154,6 +154,8 @@ pub fn Review.apply(edit self, decision: Decision) {
     }
   }
 
+  claim if decision is :allow(_, _) | :allow_all(_, _, _) { @is_like(old self) }
+
   claim decision is :join(_) | :split(_) or identical(@pairing, old @pairing)
   claim every pair: Pair {
     @pairing.has(pair.row()) == match decision {

@@ -41,15 +41,16 @@ fn words(undone: Decision, form: Form, review: Review, width: Size) -> Text {
   }
 
   // It gives a box's value as verified or queried, and says that it's waiting only if it has none.
-  claim if undone is :settle(place, _) | :allow(place, _)
+  spec lead = if undone is :allow_all(_, _, _) { ", " } else { " and " }
+  claim if undone is :settle(place, _) | :allow(place, _) | :allow_all(place, _, _)
       and review.has(place)
       and not review.is_dropped(place.row) {
     if review.verified(place) is some(value) {
-      result.ends_with(" and {quoted(value, width)} is verified now.")
+      result.ends_with("{lead}{quoted(value, width)} is verified now.")
     } else if review.value(place) is some(value) {
-      result.ends_with(" and the box is queried, with {quoted(value, width)} in it.")
+      result.ends_with("{lead}the box is queried, with {quoted(value, width)} in it.")
     } else {
-      result.ends_with(" and the box is waiting again.")
+      result.ends_with("{lead}the box is waiting again.")
     }
   }
 
