@@ -166,6 +166,7 @@ proof fn equal_values_are_shared_alike(review: Review, a: Place, b: Place) {
     review.is_shared(a) == review.is_shared(b)
   }
 
+  // If they're on different sheets, each is the other's reason for being shared.
   prove if a.box == b.box and review.judged(a) == review.judged(b) {
     review.shares(a, b.row) == review.shares(b, a.row)
   }

@@ -79,10 +79,6 @@ fn csv_of(titles: [Text], rows: [List<Text>]) -> Text {
   writer.write_row(titles)
   proof csv.written_table_grows(writer.pending_text(), "", all, 0, writer)
   for at, row in rows {
-    invariant not writer.escapes_formulas()
-      and writer.separator_byte() == ','
-      and writer.is_between_rows()
-
     // What has been written so far reads back as the titles and the earlier rows.
     invariant csv.is_written_table(writer.pending_text(), all[..at + 1], ',', false)
 
