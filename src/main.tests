@@ -1,4 +1,5 @@
 // These tests run the real main on a simulated machine.
+import file_details
 import json
 import extra/tui
 import server/scenarios {
@@ -13,7 +14,7 @@ import ./samples {
 const finish_keys = "\x04y"
 
 fn with_batch(scene: fn()) {
-  scenarios.run(main, autostart: false, () => {
+  scenarios.run(main, autostart: false, other_programs: file_tools, () => {
     expect run_command("new b Name Town") == CommandResult {}
     scene()
   })
@@ -198,6 +199,81 @@ fn settle_one_difference() {
   supervisor.type_text("1q")
   expect supervisor.wait_for_exit(2s) == 0
   expect run_command("records b") == CommandResult { stdout: "Name,Town\nAnn,Leeds\n" }
+}
+
+// The simulated machine's `mv` and `ln`, which makes a symbolic link.
+fn file_tools(name: Str) -> u8 {
+  [from, to] = Env.args() else return 2
+  {
+    if name == "mv" {
+      io.rename("{from}", "{to}")
+    } else {
+      file_details.make_symlink("{from}", "{to}")
+    }
+  } catch _ {
+    return 1
+  }
+
+  0
+}
+
+fn rename(from: Str, to: Str) {
+  expect run_command("{from} {to}", program: "mv").exit_code == 0
+}
+
+// Points the link `current` at a batch.
+fn point_at(batch: Str) {
+  expect run_command("{batch} link", program: "ln").exit_code == 0
+  rename("link", "current")
+}
+
+test "a clerk goes on saving to a batch that's renamed, and not to the next" with scenarios {
+  with_batch(() => {
+    earlier = open_page("first b", "sheet 1")
+    press(earlier, "Ann\rLeeds", "Leeds")
+    wait(1s)
+    rename("b", "b2")
+    expect run_command("new b Name Town") == CommandResult {}
+    later = open_page("first b", "sheet 1")
+    later.type_text("Bo\rYork\r\rCy\rHull\x1b")
+    expect later.wait_for_exit(2s) == 0
+
+    earlier.type_text("\r\rDi\rBath\x1b")
+    expect earlier.wait_for_exit(2s) == 0
+    expect read_file("b/first.draft.json") == `{"sheets":[["Bo","York"],["Cy","Hull"]]}`
+    expect read_file("b2/first.draft.json") == `{"sheets":[["Ann","Leeds"],["Di","Bath"]]}`
+  })
+}
+
+test "a clerk finishes the batch that a link led to when it was opened" with scenarios {
+  with_batch(() => {
+    expect run_command("new c Name Town") == CommandResult {}
+    write_file("c/first.draft.json", `{"sheets":[["Bo","York"]]}`)
+    point_at("b")
+    clerk = open_page("first current", "sheet 1")
+    point_at("c")
+    clerk.type_text("Ann\rLeeds{finish_keys}")
+    expect clerk.wait_for_exit(2s) == 0
+    expect read_file("c/first.json") is none
+    expect read_file("c/first.draft.json") == `{"sheets":[["Bo","York"]]}`
+    expect read_file("b/first.json") == `{"sheets":[["Ann","Leeds"]]}`
+  })
+}
+
+test "a supervisor decides about the batch that a link led to when it was opened" with scenarios {
+  with_batch(() => {
+    settle_one_difference()
+    rename("b", "c")
+    expect run_command("new b Name Town") == CommandResult {}
+    write_passes(`[["Bo","York"]]`, `[["Bo","Yrok"]]`)
+    point_at("b")
+    supervisor = open_page("compare current", "1 to do")
+    point_at("c")
+    supervisor.type_text("1q")
+    expect supervisor.wait_for_exit(2s) == 0
+    expect run_command("records c") == CommandResult { stdout: "Name,Town\nAnn,Leeds\n" }
+    expect run_command("records b") == CommandResult { stdout: "Name,Town\nBo,York\n" }
+  })
 }
 
 test "a decision can be undone in a later session, and that's saved too" with scenarios {
