@@ -1,3 +1,4 @@
+import file_details
 import sim
 import system { FakeDisk }
 import ./review { Decision, Place }
@@ -79,4 +80,63 @@ test "a crash, a failing disk or a power cut while a pass is finished never lose
   } else {
     expect not is_finished and [earlier, whole].has(opened.resume(:first))
   }
+}
+
+type Replacement = folder_renamed | folder_removed | link_repointed | folder_emptied
+
+// Makes "current" the name of another batch, which is in the folder that's returned.
+fn replace_batch(how: Replacement) -> Path {
+  match how {
+    :folder_renamed => io.rename("b", "earlier")
+    :folder_removed => io.remove_tree("b")
+    :link_repointed => {
+      io.remove("current")
+      file_details.make_symlink("c", "current")
+    }
+    :folder_emptied => for name in io.list_names("b") { io.remove("b/{name}") }
+  }
+
+  folder: Path = if how is :link_repointed { "c" } else { "b" }
+  create(folder, Form.new(["Name"]))
+  open(folder).save_draft(:first, [["Bo"]])
+  folder
+}
+
+fn contents(folder: Path) -> List<(Text, Text)> {
+  io.list_names(folder).map(name => (copy name, io.read_text("{folder}/{name}")))
+}
+
+type Change = draft | finish | rules | history
+
+fn Batch.make(self, change: Change) {
+  match change {
+    :draft => @save_draft(:first, [["Di"]])
+    :finish => @finish(:first)
+    :rules => @save_rules(rules_file.parse("Name,required", @form))
+    :history => {
+      @save_history(Fingerprint.new(samples.passes_of("Ann", "Ann")), History { in_place: [0] })
+    }
+  }
+}
+
+test "no change reaches a batch that has taken the place of the one that was opened" {
+  create("b", Form.new(["Name"]))
+  file_details.make_symlink("b", "current")
+  opened = open("current")
+  _lock = opened.lock()
+  opened.save_draft(:first, [["Ann"]])
+  own_before = contents("b")
+
+  (how, change) = (each(Replacement.all), each(Change.all))
+  other = replace_batch(how)
+  before = contents(other)
+  match how {
+    :folder_renamed | :link_repointed => {
+      opened.make(change)
+      expect contents(if how is :folder_renamed { "earlier" } else { "b" }) != own_before
+    }
+    :folder_removed | :folder_emptied => expect opened.make(change) fails _
+  }
+
+  expect contents(other) == before
 }

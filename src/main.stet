@@ -29,6 +29,16 @@ type Command =
 
 Command is cli.Cli
 
+// A name can come to mean another batch, so an open batch is only ever changed through its folder.
+claim never uses files except [
+  files.read,
+  batch.create,
+  batch.open,
+  io.Folder.lock,
+  io.Folder.save,
+  io.Folder.rename_new,
+]
+
 // The exit code of a report that's printed while the supervisor still has work to do.
 const incomplete = 3
 
