@@ -22,6 +22,7 @@ None.
 16. Rules and allowances never change a value, a pass or a pair, or which pairings and shifts are suggested. They only hold a sheet back or let it through.
 17. `A` allows exactly the boxes that the list of keys counted, and no other field or value.
 18. After `A`, the records, the queries and the tally are those that allowing each of those boxes would give.
+19. A screen never changes any batch but the one that it opened.
 
 ## Other rules
 - Pairing sheets of different numbers is a realignment, so it has to be accepted. Only sheets that are alike and have the same number in both passes are paired without asking.
@@ -32,6 +33,7 @@ None.
 - What's typed after a sheet's last box isn't kept. The clerk is warned, and the Enter that follows it doesn't turn the sheet.
 - Fields need names that differ by more than case. A batch's form can't be changed.
 - Only one screen can have a batch open at a time. `records`, `tally` and `queries` work meanwhile, but only once both passes are finished.
+- A batch's folder may be reached through a link, but the files in it can't be links.
 - Every list of keys keeps each key on one line with its words, if the screen, or the dialog that lists it, is wide enough for that key.
 - While saving fails, a warning is shown, and only Ctrl-C or a signal closes the screen.
 - A shift is looked for up to three boxes either way. README.md says how blanks choose the sheet that's suggested for moving. Where they don't, it's the one whose values look less like what those boxes usually hold, and in a tie it's the second pass's.

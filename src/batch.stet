@@ -19,6 +19,7 @@ pub type Refusal =
   | already_a_batch
   | not_a_batch
   | in_use
+  | replaced
   | finished(Side)
   | unfinished(Side)
   | passes_changed
@@ -30,6 +31,7 @@ pub Refusal is Shown {
       :already_a_batch => "that folder already holds a batch"
       :not_a_batch => "that folder doesn't hold a batch"
       :in_use => "someone else has this batch open"
+      :replaced => "the batch is no longer in its folder"
       :finished(side) => "the {side} pass is finished, so it can't be opened again"
       :unfinished(side) => "the {side} pass has to be finished before this"
       :passes_changed =>
@@ -39,7 +41,9 @@ pub Refusal is Shown {
   }
 }
 
-pub type Batch { folder: Path, pub readonly form: Form }
+// The folder is held open, so it's the same one whatever becomes of its name. So is form.json,
+// which tells this batch from another that's put in the same folder.
+pub type Batch { folder: io.Folder, form_file: io.File, pub readonly form: Form }
 
 data SavedPass { sheets: List<Sheet> }
 SavedPass is Json { is_saved = true }
@@ -58,28 +62,41 @@ pub fn create(folder: Path, form: Form) {
   }
 }
 
-pub fn open(take folder: Path) -> Batch {
-  saved = io.read("{folder}/form.json") catch io.Error { reason: :missing, .. } {
+pub fn open(path: Path) -> Batch {
+  (folder, form_file) = {
+    found = io.Folder.open_to_edit(path)
+    file = found.open("form.json")
+    (found, file)
+  } catch io.Error { reason: :missing, .. } {
     fail Refusal.not_a_batch
   }
 
+  saved = form_file.read_all()
   form = json.decode_saved<Form>(saved) catch e { fail Refusal.damaged("form.json", "{e}") }
-  Batch { folder, form }
+  Batch { folder, form_file, form }
+}
+
+fn Batch.check_not_replaced(self) {
+  present = @folder.stat("form.json") else fail Refusal.replaced
+  if not present.is_same_file(@form_file.stat()) { fail Refusal.replaced }
+}
+
+fn Batch.save(self, name: Str, contents: [u8]) {
+  @check_not_replaced()
+  @folder.save(name, contents)
 }
 
 // Whoever changes the batch holds this, for as long as their screen is open if they have one.
 pub fn Batch.lock(self) -> io.Lock {
-  io.lock("{@folder}/", 0s) catch io.Error { reason: :busy, .. } { fail Refusal.in_use }
+  @folder.lock(0s) catch io.Error { reason: :busy, .. } { fail Refusal.in_use }
 }
-
-fn Batch.rules_path(self) -> Path { "{@folder}/rules.json" }
 
 pub fn Batch.rules(self) -> Rules {
   // A clerk's screen calls this, so it mustn't read a pass.
-  claim never uses files except [io.read]
-  claim before io.read(path, _) { path == @rules_path() }
+  claim never uses files except [io.Folder.read]
+  claim before io.Folder.read(_, name, _) { name == "rules.json" }
 
-  bytes = io.read(@rules_path()) catch io.Error { reason: :missing, .. } { return Rules {} }
+  bytes = @folder.read("rules.json") catch io.Error { reason: :missing, .. } { return Rules {} }
 
   saved = json.decode_saved<SavedRules>(bytes) catch e { fail Refusal.damaged("rules.json", "{e}") }
   if saved.rules.by_box.size != @form.fields.size {
@@ -92,7 +109,7 @@ pub fn Batch.rules(self) -> Rules {
 pub fn Batch.save_rules(self, take rules: Rules) {
   require rules.by_box.size == @form.fields.size
 
-  io.save(@rules_path(), json.encode(SavedRules { rules }))
+  @save("rules.json", json.encode(SavedRules { rules }))
 }
 
 fn draft_name(side: Side) -> Text {
@@ -103,7 +120,7 @@ fn draft_name(side: Side) -> Text {
 
 fn finished_name(side: Side) -> Text { "{side.name}.json" }
 
-fn Batch.is_finished(self, side: Side) -> Bool { io.exists("{@folder}/{finished_name(side)}") }
+fn Batch.is_finished(self, side: Side) -> Bool { @folder.exists(finished_name(side)) }
 
 // Returns what this clerk has typed so far. The passes are typed one after the other, so by the
 // time that the second clerk can begin, the first pass can no longer be opened.
@@ -121,7 +138,7 @@ pub fn Batch.resume(self, side: Side) -> List<Sheet> {
 }
 
 fn Batch.read_sheets(self, name: Str) -> List<Sheet> {
-  bytes = io.read("{@folder}/{name}")
+  bytes = @folder.read(name)
   saved = json.decode_saved<SavedPass>(bytes) catch e { fail Refusal.damaged(name, "{e}") }
   if saved.sheets.find_where(sheet => sheet.size != @form.fields.size) is some(at) {
     fail Refusal.damaged(name, "sheet {at + 1} doesn't fit the form")
@@ -131,14 +148,15 @@ fn Batch.read_sheets(self, name: Str) -> List<Sheet> {
 }
 
 pub fn Batch.save_draft(self, side: Side, take sheets: List<Sheet>) {
-  io.save("{@folder}/{draft_name(side)}", json.encode(SavedPass { sheets }))
+  @save(draft_name(side), json.encode(SavedPass { sheets }))
 }
 
 // The saved draft becomes the finished pass in one step, which can't replace another.
 pub fn Batch.finish(self, side: Side) {
-  claim never uses files except [io.rename_new]
+  claim never uses files except [Batch.check_not_replaced, io.Folder.rename_new]
 
-  io.rename_new("{@folder}/{draft_name(side)}", "{@folder}/{finished_name(side)}")
+  @check_not_replaced()
+  @folder.rename_new(draft_name(side), finished_name(side))
 }
 
 // Nobody sees the passes side by side until neither can change.
@@ -178,7 +196,7 @@ pub fn Fingerprint.new(passes: Passes) -> Fingerprint {
 
 // Returns none if nothing has been decided yet.
 pub fn Batch.history(self, passes: Fingerprint) -> History? {
-  bytes = io.read("{@folder}/review.json") catch io.Error { reason: :missing, .. } { return none }
+  bytes = @folder.read("review.json") catch io.Error { reason: :missing, .. } { return none }
   saved = json.decode_saved<SavedReview>(bytes) catch e {
     fail Refusal.damaged("review.json", "{e}")
   }
@@ -188,5 +206,5 @@ pub fn Batch.history(self, passes: Fingerprint) -> History? {
 }
 
 pub fn Batch.save_history(self, passes: Fingerprint, take history: History) {
-  io.save("{@folder}/review.json", json.encode(SavedReview { passes: passes.digest, history }))
+  @save("review.json", json.encode(SavedReview { passes: passes.digest, history }))
 }

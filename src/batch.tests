@@ -59,11 +59,11 @@ test "a finished pass is never replaced" {
 
 test "a crash, a failing disk or a power cut while a pass is finished never loses it" {
   create("b", Form.new(["Name"]))
-  opened = open("b")
   (earlier, whole): (List<Sheet>, List<Sheet>) = ([["Ann"]], [["Ann"], ["Bo"]])
-  opened.save_draft(:first, earlier)
+  open("b").save_draft(:first, earlier)
   is_finished = simulate(() => sim.with_crashes(() => {
     {
+      opened = open("b")
       _ = opened.resume(:first)
       opened.save_draft(:first, whole)
       opened.finish(:first)
@@ -75,6 +75,7 @@ test "a crash, a failing disk or a power cut while a pass is finished never lose
   }))
 
   Disk.restart(Sim.below(9))
+  opened = open("b")
   if opened.is_finished(:first) {
     expect opened.read_sheets("first.json") == whole
   } else {
@@ -135,7 +136,7 @@ test "no change reaches a batch that has taken the place of the one that was ope
       opened.make(change)
       expect contents(if how is :folder_renamed { "earlier" } else { "b" }) != own_before
     }
-    :folder_removed | :folder_emptied => expect opened.make(change) fails _
+    :folder_removed | :folder_emptied => expect opened.make(change) fails Refusal.replaced
   }
 
   expect contents(other) == before

@@ -166,17 +166,20 @@ fn print_report(opened: Batch, report: fn(Form, Review) -> Text, warning: LogLin
 }
 
 fn run(command: Command) -> u8 {
+  claim batch.open.calls.size <= 1
+
   // A report prints its own CSV of the saved review and nothing else, and its exit code says
   // whether any sheet is still waiting.
   claim if succeeds and command is :records(_) | :tally(_) | :queries(_) {
-    last batch.open returned opened
-      and last read_review returned review
-      and result == (if review.waiting_count() == 0 { 0 } else { 3 })
-      and io.printed() == match command {
-        :records(_) => reports.records_csv(opened.form, review).bytes
-        :tally(_) => reports.tally_csv(opened.form, review).bytes
-        else => reports.queries_csv(opened.form, review).bytes
-      }
+    any batch.open returned opened {
+      last read_review returned review
+        and result == (if review.waiting_count() == 0 { 0 } else { 3 })
+        and io.printed() == match command {
+          :records(_) => reports.records_csv(opened.form, review).bytes
+          :tally(_) => reports.tally_csv(opened.form, review).bytes
+          else => reports.queries_csv(opened.form, review).bytes
+        }
+    }
   }
 
   match command {

@@ -21,8 +21,8 @@ def words(drawn):
     return " ".join(re.sub(r"\x1b\[[0-9;?]*[A-Za-z]", " ", drawn.decode(errors="replace")).split())
 
 
-def type_into(arguments, keys, first_shown, done_within=None):
-    """Types the keys once the page is up. Returns all that it drew.
+def type_into(arguments, keys, first_shown, done_within=None, meanwhile=lambda: None):
+    """Once the page is up, calls `meanwhile` and types the keys. Returns all that it drew.
 
     The keys have to make it quit, or else say Done within `done_within` seconds, and then it's quit.
     """
@@ -37,6 +37,7 @@ def type_into(arguments, keys, first_shown, done_within=None):
         while True:
             assert time.monotonic() < deadline, f"it didn't quit: {words(drawn)[-2000:]}"
             if not is_up and first_shown in words(drawn):
+                meanwhile()
                 is_up, up_since = True, time.monotonic()
             if is_up and done_within and "Done" in words(drawn):
                 assert time.monotonic() - up_since < done_within, "it took too long to say Done"
