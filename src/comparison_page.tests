@@ -3,8 +3,8 @@ import ./form { Form }
 import ./passes { Passes }
 import ./rules_file
 import ./samples {
-  last_visit, low_pulse, numbered_words, passes_of, sheet, visit_fields, visit_rules, visits, ward,
-  ward_fields, ward_rules,
+  last_visit, low_pulse, numbered_words, passes_of, sheet, trial, trial_fields, written,
+  visit_fields, visit_rules, visits, ward, ward_fields, ward_rules,
 }
 
 const up = "\x1b[A"
@@ -57,6 +57,14 @@ fn notice_lines(screen: Str) -> List<Text> {
 
 fn Desk.records(self) -> Text {
   @page.comparison.review.records().map(record => record.values.join(",")).join(" ")
+}
+
+// Returns a line for each finding, with its sheets in each pass and its heading.
+fn Desk.listed(self) -> List<Text> {
+  @page.comparison.findings.map(finding => {
+    numbers = Side.all.map(side => wording.sheet_numbers(finding, side)).join(" | ")
+    "{numbers} | {headline(@page.comparison, finding)}"
+  })
 }
 
 test "a difference is settled by choosing a pass or typing the value" {
@@ -136,6 +144,33 @@ test "swapped sheets can be looked over, and stay out of the records until accep
   _ = desk.press("y")
   expect desk.records() == "{ann} {bo} {cy}"
   expect desk.press("un").contains("4 to do") and desk.records() == cy
+}
+
+test "the same slip by each clerk, on different sheets, isn't a swap" {
+  var first = trial(20), second = trial(20)
+  (first[1][4], second[13][4]) = ("366", "366")
+  var desk = Desk.of(trial_fields, written(first), written(second))
+  expect desk.press("").contains("18 records verified")
+  expect desk.listed() == ["2 | 2 | 1 box to settle", "14 | 14 | 1 box to settle"]
+  expect desk.press("21").contains("Done") and desk.records() == written(trial(20))
+  expect reports.tally_csv(desk.page.comparison.form, desk.page.comparison.review).lines()[1..]
+    == ["Temp,2,1,1,0", "Subject,0,0,0,0", "Visit,0,0,0,0", "Date,0,0,0,0", "Pulse,0,0,0,0"]
+}
+
+test "a swap of sheets that are much alike is found, even with a slip" {
+  has_slip = each(false, true)
+  var first = trial(20), second = trial(20)
+  second.swap(1, 13)
+  if has_slip { first[1][4] = "366" }
+  var desk = Desk.of(trial_fields, written(first), written(second))
+  expect desk.listed() == ["2, 14 | 14, 2 | Swapped sheets"]
+  _ = desk.press("y")
+  if has_slip {
+    expect desk.listed() == ["2 | 14 | 1 box to settle"] and desk.press("").contains("> Temp")
+    _ = desk.press("2")
+  }
+
+  expect desk.listed() == [] and desk.records() == written(trial(20))
 }
 
 test "a shift is previewed, accepted and then shown as it was typed" {

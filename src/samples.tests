@@ -40,3 +40,16 @@ pub const ward_rules = "Id,unique\nName,required\nPulse,number,30,220\nTemp,numb
 // Nurses write ND for "not done".
 pub const ward = "S1,Okafor,ND,36.5 S2,Lindqvist,27,36.8 S3,Haddad,ND,37.1 "
   + "S4,Whitlock,nd,36.2 S5,Brandt,ND,ND S6,Moreau,72,36.9"
+
+pub const trial_fields = "Subject,Visit,Date,Pulse,Temp"
+
+// Each subject has four visits, so no one value says which sheet it's on.
+pub fn trial(count: Size) -> List<Sheet> {
+  List.filled_by(count, at => {
+    day = (1 + 7 * (at % 4)).zero_pad(2)
+    sheet("S{101 + at / 4},{1 + at % 4},2026-11-{day},{60 + at % 7},36.{5 + at % 3}")
+  })
+}
+
+// The opposite of `passes_of`, for one pass.
+pub fn written(sheets: [Sheet]) -> Text { sheets.map(typed => typed.join(",")).join(" ") }
