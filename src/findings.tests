@@ -2,7 +2,7 @@ import random
 import ./history { History }
 import ./passes { Sheet, Side }
 import ./review { Ruling }
-import ./samples { pair, passes_of }
+import ./samples { pair, passes_of, trial }
 
 fn open_after(first: Str, second: Str, take decisions: List<Decision>) -> List<Finding> {
   passes = passes_of(first, second)
@@ -123,5 +123,61 @@ test "the sheet suggested for moving never has fewer telling blanks than its par
     :shift(sheets, shift) = finding else continue
     expect counted_blanks(passes, sheets, shift, shift.side)
       >= counted_blanks(passes, sheets, shift, shift.side.other())
+  }
+}
+
+test "slips never move a sheet, even where both clerks are prone to the same ones" (seed: u16) {
+  var rng = random.new(seed)
+  var first = trial(rng.between(5, 60)), second = copy first
+  for at in 0..first.size {
+    if rng.below(4) > 0 { continue }
+    edit sheet = if rng.below(2) == 0 { first[at] } else { second[at] }
+    sheet[rng.below(5)] += "0"
+  }
+
+  plan = Advice.new(Passes { box_count: 5, first, second }).plan
+  expect plan.realignments == [] and plan.in_place.size == first.size
+}
+
+// Returns two passes over a form that has few possible answers, so that sheets are often alike by
+// chance. No two boxes can hold the same value, so nothing looks shifted.
+fn muddled_passes(edit rng: random.Rng) -> Passes {
+  (box_count, choices) = (rng.between(1, 6), rng.between(2, 4))
+  paper: List<Sheet> = List.filled_by(rng.between(2, 40), _ => {
+    List.filled_by(box_count, box => "{box * 10 + rng.below(choices)}")
+  })
+
+  typed = List.filled_by(2, _ => {
+    var sheets = copy paper
+    for _ in 0..rng.below(6) {
+      (at, other, box) = (rng.below(sheets.size), rng.below(sheets.size), rng.below(box_count))
+      match rng.below(5) {
+        0 => sheets.swap(at, other)
+        1 if sheets.size > 1 => _ = sheets.remove(at)
+        2 => sheets.insert(at, copy sheets[other])
+        else => sheets[at][box] = "{box * 10 + rng.below(choices + 1)}"
+      }
+    }
+
+    sheets
+  })
+
+  Passes { box_count, first: typed[0], second: typed[1] }
+}
+
+fn differences(passes: Passes, first: Size, second: Size) -> Int {
+  List
+    .filled_by(passes.box_count, box => box)
+    .count(box => passes.first[first][box] != passes.second[second][box])
+}
+
+test "a swap is suggested only if the sheets agree better exchanged" (seed: u16) {
+  var rng = random.new(seed)
+  passes = muddled_passes(edit rng)
+  for realignment in Advice.new(passes).plan.realignments {
+    if realignment.cause is not :swapped { continue }
+    [a, b] = realignment.pairs else panic("a swap has two pairs")
+    expect differences(passes, a.first, a.second) + differences(passes, b.first, b.second)
+      < differences(passes, a.first, b.second) + differences(passes, b.first, a.second)
   }
 }
