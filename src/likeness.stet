@@ -91,3 +91,31 @@ pub fn Likeness.differ_in_one_box_at_most(self, pair: Pair) -> Bool {
   for box, id in @first[pair.first] { differences += Int(id != @second[pair.second][box]) }
   differences <= 1
 }
+
+// Counts the boxes in which two sheets differ. A shifted run counts as one, plus the boxes that
+// it's out by, wherever that makes the count less.
+pub fn Likeness.differences(self, pair: Pair) -> Int {
+  (a, b) = (@first[pair.first][..], @second[pair.second][..])
+
+  // `above[box]` is the count for the boxes above this one. Each run has the count for the boxes
+  // down to this one, if that's in a run which is so many boxes lower on that sheet.
+  var above = List.filled_by(a.size + 1, box => box)
+  var runs = List.filled(2 * shifts.farthest, Int(a.size))
+  for box in 0..a.size {
+    above[box + 1] = min(above[box + 1], above[box] + Int(a[box] != b[box]))
+    for at, edit run in runs {
+      drop = at / 2 + 1
+      if box + drop >= a.size { break }
+      is_equal = if at % 2 == 0 { a[box] == b[box + drop] } else { a[box + drop] == b[box] }
+      run = min(run, above[box] + 1 + drop) + Int(not is_equal)
+      above[box + drop + 1] = min(above[box + drop + 1], run)
+    }
+  }
+
+  above[a.size]
+}
+
+// Returns how many fewer differences two pairs would have if they exchanged partners.
+pub fn Likeness.gain_by_exchange(self, a: Pair, b: Pair) -> Int {
+  @differences(a) + @differences(b) - a.exchanged(b).sum(pair => @differences(pair))
+}

@@ -18,3 +18,17 @@ test "blank sheets can be compared" {
   likeness = Likeness.new(passes_of(",", ", a,"))
   expect likeness.percent(pair(0, 0)) == 100 and likeness.percent(pair(0, 1)) == 0
 }
+
+test "a shifted run is one difference, plus the boxes that it's out by" {
+  (typed, count) = each(
+    ("a,b,c,d,e,f,g,h", 0),
+    ("a,x,c,d,e,f,g,y", 2),
+    ("a,,b,c,d,e,f,g", 2),
+    ("a,c,d,x,f,g,h,", 3),
+    (",,,a,b,c,d,e", 4),
+    (",a,b,d,f,g,h,", 4),
+    ("s,t,u,v,w,x,y,z", 8),
+  )
+  expect Likeness.new(passes_of("a,b,c,d,e,f,g,h", typed)).differences(pair(0, 0)) == count
+  expect Likeness.new(passes_of(typed, "a,b,c,d,e,f,g,h")).differences(pair(0, 0)) == count
+}

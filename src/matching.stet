@@ -3,8 +3,10 @@
 // others.
 import ./chains { Link }
 import ./likeness { Likeness, ValueId }
+import ./lineup { Lineup }
 import ./pairing { Pair, Pairing }
 import ./passes { Passes }
+import ./realignments
 
 // Sheets that are this alike, in percent, are a pair wherever they are.
 const sure = 60
@@ -24,15 +26,56 @@ pub fn pairs(passes: Passes) -> List<Pair> {
     pairing: Pairing.new(passes.first.size, passes.second.size),
   }
 
-  matcher.join_best_first(matcher.sure_links(matcher.share_something_unique()))
+  matcher.join_by_clues()
   leftovers = matcher.sure_links(matcher.nearby_leftovers())
   matcher.join_in_order(sure, rivals: leftovers)
   matcher.join_best_first(leftovers)
   matcher.join_in_order(plausible, rivals: [])
-  matcher.pairs()
+  matcher.undo_needless_swaps()
+  matcher.pairing.pairs()
 }
 
-fn Matcher.pairs(self) -> List<Pair> { @pairing.rows().filter_map(row => row.pair()) }
+fn Matcher.join_by_clues(edit self) {
+  links = @sure_links(@share_something_unique())
+  lineup = Lineup.new(@pairing, links.map(link => link.pair))
+  @join_best_first(links.filter(link => not @is_coincidence(link.pair, lineup)))
+}
+
+// Each clerk can make the same slip on a different sheet. Those two sheets then share something
+// unique, but agree just as well with the ones that stand in their places.
+fn Matcher.is_coincidence(self, pair: Pair, lineup: Lineup) -> Bool {
+  (ours, theirs) = (lineup.places(:first, pair.first), lineup.places(:second, pair.second))
+  if ours.has(pair) or theirs.has(pair) { return false }
+  ours.any(a => theirs.any(b => {
+    @pairing.can_join(a) and @pairing.can_join(b) and @likeness.gain_by_exchange(a, b) <= 0
+  }))
+}
+
+// A swap stands only if its sheets agree better exchanged. Putting one back can leave others that
+// look swapped, but each time fewer pairs cross.
+fn Matcher.undo_needless_swaps(edit self) {
+  var is_done = false
+  while not is_done {
+    is_done = true
+    for suggested in realignments.plan(@pairing.pairs()).realignments {
+      if suggested.cause is :swapped
+          and suggested.pairs is [a, b]
+          and @likeness.gain_by_exchange(a, b) >= 0 {
+        @join_instead(a.exchanged(b))
+        is_done = false
+      }
+    }
+  }
+}
+
+// Takes these sheets from any partners that they have.
+fn Matcher.join_instead(edit self, wanted: [Pair]) {
+  for pair in wanted {
+    if @pairing.of_first[pair.first] is some(second) { @pairing.split(Pair { ..pair, second }) }
+    if @pairing.of_second[pair.second] is some(first) { @pairing.split(Pair { ..pair, first }) }
+    @pairing.join(pair)
+  }
+}
 
 // Each link's weight is how alike its sheets are.
 fn Matcher.sure_links(self, candidates: [Pair]) -> List<Link> {
@@ -89,7 +132,7 @@ fn Matcher.join_in_order(edit self, threshold: Int, rivals: [Link]) {
 
   end = Pair { first: @pairing.of_first.size, second: @pairing.of_second.size }
   var links = List<Link>(), from = Pair { first: 0, second: 0 }
-  for to in chains.longest(@pairs()) + [end] {
+  for to in chains.longest(@pairing.pairs()) + [end] {
     firsts = free_sheets(@pairing.of_first, from.first, to.first)
     seconds = free_sheets(@pairing.of_second, from.second, to.second)
     for at, first in firsts {

@@ -13,6 +13,11 @@ pub fn Pair.sheet(self, side: Side) -> Size {
   if side is :first { @first } else { @second }
 }
 
+// Returns the two pairs that these become if they exchange partners.
+pub fn Pair.exchanged(self, other: Pair) -> [Pair; 2] {
+  [Pair { first: @first, second: other.second }, Pair { first: other.first, second: @second }]
+}
+
 pub fn Row.lone(side: Side, sheet: Size) -> Row {
   match side {
     :first => Row { first: sheet, second: none }
@@ -133,6 +138,16 @@ pub fn Pairing.rows(self) -> List<Row> {
   })
 
   rows
+}
+
+// In the order of the first pass.
+pub fn Pairing.pairs(self) -> List<Pair> {
+  var pairs = List<Pair>()
+  for first, partner in @of_first {
+    if partner is some(second) { pairs.push(Pair { first, second }) }
+  }
+
+  pairs
 }
 
 // Looks through the first pass's sheets in order, and then those that only the second has.
