@@ -27,6 +27,7 @@ None.
 ## Other rules
 - Pairing sheets of different numbers is a realignment, so it has to be accepted. Only sheets that are alike and have the same number in both passes are paired without asking.
 - A swap is suggested only if its sheets have fewer differences exchanged than where they are. A shifted run counts as one difference, plus the boxes that it's out by, and case is ignored.
+- A saved review keeps the pairs that it began with. Sheets that a new review would pair without asking, and that it didn't, are suggested as "to pair".
 - The passes are typed one after the other. The second begins when the first is finished, which is what lets the program keep the first out of sight.
 - There are no accounts. Whoever opens the comparison page is the supervisor, and it opens only when both passes are finished. Anyone who can read the batch's folder with another program can read the passes.
 - Values agree only if they're exactly equal, case included. Spaces at either end are taken off as a value is typed, and accents are stored in one form (NFC).

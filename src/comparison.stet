@@ -75,7 +75,7 @@ pub fn Comparison.new(
 
   claim if succeeds { result.undone is none }
 
-  advice = Advice.new(passes)
+  advice = Advice.new(passes, saved?.in_place)
   history = saved else History { in_place: advice.plan.in_place }
   replayed = history.replay(passes, rules)
   (found, open_count, record_count) = listing(advice, replayed, history, false)

@@ -1,5 +1,6 @@
 import random
 import ./form { Form }
+import ./history { History }
 import ./passes { Passes }
 import ./rules_file
 import ./samples {
@@ -155,6 +156,18 @@ test "the same slip by each clerk, on different sheets, isn't a swap" {
   expect desk.press("21").contains("Done") and desk.records() == written(trial(20))
   expect reports.tally_csv(desk.page.comparison.form, desk.page.comparison.review).lines()[1..]
     == ["Temp,2,1,1,0", "Subject,0,0,0,0", "Visit,0,0,0,0", "Date,0,0,0,0", "Pulse,0,0,0,0"]
+}
+
+test "a review that was saved with such sheets unpaired is asked about them" {
+  var first = trial(20), second = trial(20)
+  (first[1][4], second[13][4]) = ("366", "366")
+  saved = History { in_place: List.filled_by(20, at => Size(at)).filter(at => at is not 1 | 13) }
+  comparison =
+    Comparison.new(Form.new(sheet(trial_fields)), Passes { box_count: 5, first, second }, saved)
+  var desk = Desk { page: Page.new(comparison), session: ui.Session.new((80, 24)) }
+  expect desk.listed() == ["2 | 2 | 1 sheet to pair", "14 | 14 | 1 sheet to pair"]
+  expect desk.press("").contains("same number in both passes. Pair the first pass's 2 with")
+  expect desk.press("y2y1").contains("Done") and desk.records() == written(trial(20))
 }
 
 test "a swap of sheets that are much alike is found, even with a slip" {

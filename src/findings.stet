@@ -57,10 +57,11 @@ pub type Advice { pub readonly plan: Plan, habits: Habits }
 
 pub spec fn Advice.is_about(self, passes: Passes) -> Bool { @habits.knows_the_blanks(passes) }
 
-pub fn Advice.new(passes: Passes) -> Advice {
+// `saved` has the sheets that a saved review began with paired.
+pub fn Advice.new(passes: Passes, saved: [Size]? = none) -> Advice {
   claim result.is_about(passes)
 
-  Advice { plan: realignments.plan(matching.pairs(passes)), habits: Habits.new(passes) }
+  Advice { plan: matching.plan(passes, saved), habits: Habits.new(passes) }
 }
 
 // What the supervisor has turned down, and so isn't suggested again.

@@ -181,3 +181,29 @@ test "a swap is suggested only if the sheets agree better exchanged" (seed: u16)
       < differences(passes, a.first, b.second) + differences(passes, b.first, a.second)
   }
 }
+
+// Returns the sheets that some earlier version might have begun a review with.
+fn any_in_place(passes: Passes, edit rng: random.Rng) -> List<Size> {
+  List
+    .filled_by(min(passes.first.size, passes.second.size), at => Size(at))
+    .filter(_ => rng.below(2) == 0)
+}
+
+test "a saved review keeps its pairs, and is offered every other that's left free" (seed: u16) {
+  var rng = random.new(seed)
+  passes = muddled_passes(edit rng)
+  fresh = Advice.new(passes).plan
+  expect Advice.new(passes, fresh.in_place).plan == fresh
+
+  saved = any_in_place(passes, edit rng)
+  review = Review.new(passes, saved)
+  offered = Advice.new(passes, saved).findings(review, []).flat_map(finding => {
+    if finding is :realign(realignment) { realignment.pairs } else { [] }
+  })
+
+  wanted =
+    fresh.in_place.map(at => pair(at, at)) + fresh.realignments.flat_map(each_one => each_one.pairs)
+  for sheets in wanted {
+    expect offered.has(sheets) or not review.pairing.can_join(sheets)
+  }
+}

@@ -365,6 +365,7 @@ test "decisions that can't be trusted are refused, and left alone" with scenario
       ("b/review.json", copy saved[..saved.size - 1], `twice: "review.json" is damaged`),
       ("b/review.json", saved.replace(`"box":1`, `"box":2`), misfit),
       ("b/review.json", saved.replace(`"in_place":[0]`, `"in_place":[0,0]`), misfit),
+      ("b/review.json", saved.replace(`"in_place":[0]`, `"in_place":[0,1]`), misfit),
     )
     write_file(file, contents)
     before = read_file("b/review.json")

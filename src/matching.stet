@@ -6,7 +6,7 @@ import ./likeness { Likeness, ValueId }
 import ./lineup { Lineup }
 import ./pairing { Pair, Pairing }
 import ./passes { Passes }
-import ./realignments
+import ./realignments { Plan }
 
 // Sheets that are this alike, in percent, are a pair wherever they are.
 const sure = 60
@@ -19,8 +19,21 @@ const reach = 40
 
 type Matcher { likeness: Likeness, pairing: Pairing }
 
-// Returns the likeliest pairs, in the order of the first pass. No sheet is in two of them.
-pub fn pairs(passes: Passes) -> List<Pair> {
+// Returns the likeliest pairs. No sheet is in two of them. `saved` has the sheets that a saved
+// review began with paired, which stay so even if they wouldn't be paired today.
+pub fn plan(passes: Passes, saved: [Size]?) -> Plan {
+  var matcher = Matcher.new(passes)
+  in_place = saved else return realignments.plan(matcher.pairing.pairs())
+
+  // A review that names a sheet which isn't there is refused when it's replayed.
+  fitting = in_place.filter(sheet => sheet < min(passes.first.size, passes.second.size))
+  matcher.join_instead(fitting.map(sheet => Pair { first: sheet, second: sheet }))
+  var found = realignments.plan(matcher.pairing.pairs())
+  found.begin_with(fitting)
+  found
+}
+
+fn Matcher.new(passes: Passes) -> Matcher {
   var matcher = Matcher {
     likeness: Likeness.new(passes),
     pairing: Pairing.new(passes.first.size, passes.second.size),
@@ -32,7 +45,7 @@ pub fn pairs(passes: Passes) -> List<Pair> {
   matcher.join_best_first(leftovers)
   matcher.join_in_order(plausible, rivals: [])
   matcher.undo_needless_swaps()
-  matcher.pairing.pairs()
+  matcher
 }
 
 fn Matcher.join_by_clues(edit self) {

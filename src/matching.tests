@@ -2,6 +2,8 @@ import random
 import ./passes { Sheet }
 import ./samples { passes_of }
 
+fn pairs(passes: Passes) -> List<Pair> { Matcher.new(passes).pairing.pairs() }
+
 fn matched(first: Str, second: Str) -> List<(Size, Size)> {
   pairs(passes_of(first, second)).map(pair => (pair.first, pair.second))
 }

@@ -7,6 +7,8 @@ pub type Cause =
   | swapped
   | reversed
   | moved
+  // These sheets have the same number in both passes, but the review didn't begin with them paired.
+  | unpaired
   // These sheets are in order, but numbered differently. The rows are the sheets just before them
   // that only one pass has, and there are none if it's because of a sheet that was moved.
   | out_of_step(List<Row>)
@@ -33,6 +35,14 @@ pub fn plan(pairs: [Pair]) -> Plan {
   plan.add_in_order(in_order, pairs)
   plan.realignments.sort_by(realignment => realignment.pairs[0].first)
   plan
+}
+
+// Makes the plan fit a review that begins with just these sheets paired.
+pub fn Plan.begin_with(edit self, take in_place: List<Size>) {
+  paired = Set.of(in_place)
+  rest = @in_place.filter(sheet => not paired.has(sheet)).map(at => Pair { first: at, second: at })
+  for run in runs(rest, (a, b) => b.first == a.first + 1) { @suggest(:unpaired, run) }
+  @in_place = in_place
 }
 
 fn Plan.suggest(edit self, take cause: Cause, take pairs: List<Pair>) {

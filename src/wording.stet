@@ -31,6 +31,7 @@ pub fn headline(finding: Finding, form: Form, review: Review) -> Text {
         :swapped => "Swapped sheets"
         :reversed => "{count} in reverse order"
         :moved => "{count} out of order"
+        :unpaired => "{count} to pair"
         :out_of_step(_) => "{count} out of step"
       }
     }
@@ -139,6 +140,7 @@ fn cause(realignment: Realignment) -> Text {
     :swapped => "These two sheets changed places."
     :reversed => "One clerk typed these from the back of the stack."
     :moved => "The clerks typed this at different points in the stack."
+    :unpaired => "These have the same number in both passes."
     :out_of_step([]) => "A sheet that's out of order has changed the numbering."
     :out_of_step([row]) => {
       side = row.holder()
