@@ -1,0 +1,86 @@
+#!/usr/bin/env python3
+"""The owner's stacks of paper, whose values come from hashes, are compared by the built program."""
+import hashlib
+import itertools
+import json
+import pathlib
+
+from terminal import run, type_into
+
+RIGHT = "\x1b[C"
+batch_numbers = itertools.count()
+
+
+def answers(n, count):
+    digits = hashlib.sha1(str(n).encode()).hexdigest()
+    return ["NY"[int(digit, 16) % 2] for digit in digits[:count]]
+
+
+def questions(count):
+    return [f"Q{k}" for k in range(1, count + 1)]
+
+
+class Batch:
+    def __init__(self, fields, first, second):
+        self.name = f"b{next(batch_numbers)}"
+        assert run("new", self.name, *fields).returncode == 0
+        for side, sheets in [("first", first), ("second", second)]:
+            pathlib.Path(self.name, f"{side}.json").write_text(json.dumps({"sheets": sheets}))
+
+    def opens_with(self, *parts):
+        shown = type_into(["compare", self.name], "q", "to do")
+        assert all(part in shown for part in parts), shown
+
+    def press(self, keys):
+        type_into(["compare", self.name], keys + "q", "to do")
+
+    def gives(self, paper):
+        records = run("records", self.name)
+        assert records.returncode == 0
+        assert [line.split(",") for line in records.stdout.splitlines()[1:]] == paper
+
+
+def without(paper, first, last=None):
+    """Leaves out the sheets with these numbers, which count from 1."""
+    return paper[: first - 1] + paper[last or first :]
+
+
+def flipped(sheet, *boxes):
+    return [{"Y": "N", "N": "Y"}[value] if box in boxes else value for box, value in enumerate(sheet)]
+
+
+def numbered_questionnaire():
+    fields = ["Id"] + questions(40)
+    paper = [[str(1000 + n)] + answers(n, 40) for n in range(1, 101)]
+
+    batch = Batch(fields, without(paper, 10), without(paper, 11))
+    batch.opens_with(
+        "98 records verified, 2 to do",
+        "- 10 Missed by the first pass 10 - Missed by the second pass",
+    )
+    batch.press("kk")
+    batch.gives(paper)
+    assert run("tally", batch.name).stdout.count(",0,0,0,0\n") == len(fields)
+
+    batch = Batch(fields, paper, paper[:10] + [paper[9]] + paper[11:])
+    batch.opens_with(
+        "99 records verified, 2 to do",
+        "- 11 Typed twice in the second pass? 11 - Missed by the second pass",
+    )
+    batch.press("dk")
+    batch.gives(paper)
+
+    second = list(paper)
+    second[19] = ["1002"] + paper[19][1:]
+    second[29] = paper[29][:5] + [""] + paper[29][5:-1]
+    second[39] = flipped(paper[39], 1, 20, 40)
+    batch = Batch(fields, paper, second)
+    batch.opens_with(
+        "97 records verified, 3 to do",
+        "20 20 1 box to settle 30 30 35 values 1 box too low, from Q5 40 40 3 boxes to settle",
+    )
+    batch.press("1" "y1" "111")
+    batch.gives(paper)
+
+
+numbered_questionnaire()
