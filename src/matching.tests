@@ -87,3 +87,56 @@ fn expect_every_copy_found(seed: u16, paper: Paper, is_reversed: Bool) {
 fn are_twins(a: [Text], b: [Text]) -> Bool {
   List.filled_by(a.size, box => box).count(box => a[box] != b[box]) <= 2
 }
+
+table Questionnaire | box_count: Size | choices: Str {
+  long              | 40              | "Y,N"
+  short             | 12              | "Y,N"
+  ratings           | 10              | "1,2,3,4,5"
+  tick_boxes        | 12              | "X,,,"
+}
+
+// Each sheet has an Id, and then its answers.
+fn Questionnaire.filled_in(self, edit rng: random.Rng) -> List<Sheet> {
+  choices = samples.sheet(@choices)
+  lowest = [1, 95, 1001][rng.below(3)]
+  List.filled_by(60, at => {
+    id: Sheet = ["{lowest + at}"]
+    id + List.filled_by(@box_count, _ => copy choices[rng.below(choices.size)])
+  })
+}
+
+test "two people's sheets aren't paired, unless they're almost identical" (
+  seed: u16,
+  form: Questionnaire,
+  is_out_of_step: Bool,
+  is_retyped: Bool,
+) {
+  var rng = random.new(seed)
+  paper = form.filled_in(edit rng)
+  at = rng.between(1, 50)
+  other = at + [1, 1, 2, 9][rng.below(4)]
+  var first = copy paper, second = copy paper
+  if is_retyped {
+    second[other] = paper[at]
+  } else {
+    _ = first.remove(at)
+    _ = second.remove(other)
+  }
+
+  if is_out_of_step { _ = second.remove(0) }
+  for pair in pairs(Passes { box_count: form.box_count + 1, first, second }) {
+    (a, b) = (first[pair.first], second[pair.second])
+    expect a == b or are_twins(a, b)
+  }
+}
+
+test "a numbered sheet that's badly typed is still paired" (seed: u16, form: Questionnaire) {
+  var rng = random.new(seed)
+  first = form.filled_in(edit rng)
+  var second = copy first
+  for box in 1..=form.box_count / 2 { second[10][box] = first[0][box] }
+  second[20][0] += "00"
+  second[30].insert(rng.below(form.box_count), "")
+  _ = second[30].pop()
+  expect plan(Passes { box_count: form.box_count + 1, first, second }, none).in_place.size == 60
+}
