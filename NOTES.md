@@ -25,7 +25,7 @@ None.
 19. A screen never changes any batch but the one that it opened.
 
 ## Other rules
-- Pairing sheets of different numbers is a realignment, so it has to be accepted. Only sheets that are alike and have the same number in both passes are paired without asking.
+- Pairing sheets of different numbers is a realignment, so it has to be accepted. README.md gives the rule for which sheets are paired without asking. The sheets also have to differ in just one box, or have about a third of what's written on them line up.
 - A swap is suggested only if its sheets have fewer differences exchanged than where they are. A shifted run counts as one difference, plus the boxes that it's out by, and case is ignored.
 - A saved review keeps the pairs that it began with. Sheets that a new review would pair without asking, and that it didn't, are suggested as "to pair".
 - The passes are typed one after the other. The second begins when the first is finished, which is what lets the program keep the first out of sight.

@@ -79,12 +79,20 @@ fn Likeness.run_gain(self, high: [ValueId], low: [ValueId], drop: Int, in_place:
 
 fn Likeness.credit(self, a: ValueId, b: ValueId) -> Int {
   if a == b { return 2 * @weights[a] }
-  if slips.are_alike(@spellings[a], @spellings[b]) {
-    (@weights[a] + @weights[b]) * 2 / 3
-  } else {
-    0
-  }
+  if @are_alike(a, b) { (@weights[a] + @weights[b]) * 2 / 3 } else { 0 }
 }
+
+pub fn Likeness.are_alike(self, a: ValueId, b: ValueId) -> Bool {
+  slips.are_alike(@spellings[a], @spellings[b])
+}
+
+// Whether they differ only in their last two characters, as nearby serial numbers do.
+pub fn Likeness.are_in_a_series(self, a: ValueId, b: ValueId) -> Bool {
+  size = @spellings[a].size
+  @spellings[b].size == size and @spellings[a].common_prefix(@spellings[b]).size >= size - 2
+}
+
+pub fn Likeness.is_blank(self, id: ValueId) -> Bool { @spellings[id].is_empty() }
 
 pub fn Likeness.differ_in_one_box_at_most(self, pair: Pair) -> Bool {
   var differences = 0

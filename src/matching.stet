@@ -7,6 +7,7 @@ import ./lineup { Lineup }
 import ./pairing { Pair, Pairing }
 import ./passes { Passes }
 import ./realignments { Plan }
+import ./strangers { Names }
 
 // Sheets that are this alike, in percent, are a pair wherever they are.
 const sure = 60
@@ -17,25 +18,36 @@ const plausible = 35
 // How many unmatched sheets are tried on each side of where a partner is expected.
 const reach = 40
 
-type Matcher { likeness: Likeness, pairing: Pairing }
+type Matcher { likeness: Likeness, names: Names, pairing: Pairing }
 
 // Returns the likeliest pairs. No sheet is in two of them. `saved` has the sheets that a saved
 // review began with paired, which stay so even if they wouldn't be paired today.
 pub fn plan(passes: Passes, saved: [Size]?) -> Plan {
   var matcher = Matcher.new(passes)
-  in_place = saved else return realignments.plan(matcher.pairing.pairs())
 
   // A review that names a sheet which isn't there is refused when it's replayed.
-  fitting = in_place.filter(sheet => sheet < min(passes.first.size, passes.second.size))
-  matcher.join_instead(fitting.map(sheet => Pair { first: sheet, second: sheet }))
+  in_place = (saved else matcher.sure_in_place()).filter(
+    sheet => sheet < min(passes.first.size, passes.second.size)
+  )
+  matcher.join_instead(in_place.map(sheet => Pair { first: sheet, second: sheet }))
   var found = realignments.plan(matcher.pairing.pairs())
-  found.begin_with(fitting)
+  found.begin_with(in_place)
   found
 }
 
+// Returns the sheets that are paired without asking. Putting a swap back can join strangers.
+fn Matcher.sure_in_place(self) -> List<Size> {
+  realignments.plan(@pairing.pairs()).in_place
+    .filter(sheet => not @are_strangers(Pair { first: sheet, second: sheet }))
+}
+
+fn Matcher.are_strangers(self, pair: Pair) -> Bool { @names.are_strangers(@likeness, pair) }
+
 fn Matcher.new(passes: Passes) -> Matcher {
+  likeness = Likeness.new(passes)
   var matcher = Matcher {
-    likeness: Likeness.new(passes),
+    names: Names.new(likeness),
+    likeness,
     pairing: Pairing.new(passes.first.size, passes.second.size),
   }
 
@@ -94,7 +106,7 @@ fn Matcher.join_instead(edit self, wanted: [Pair]) {
 fn Matcher.sure_links(self, candidates: [Pair]) -> List<Link> {
   candidates.filter_map(pair => {
     weight = @likeness.percent(pair)
-    if weight >= sure { Link { pair, weight } } else { none }
+    if weight >= sure and not @are_strangers(pair) { Link { pair, weight } } else { none }
   })
 }
 
@@ -166,6 +178,7 @@ fn Matcher.join_in_order(edit self, threshold: Int, rivals: [Link]) {
 fn Matcher.link(self, pair: Pair, threshold: Int) -> Link? {
   percent = @likeness.percent(pair)
   if percent < threshold and not @likeness.differ_in_one_box_at_most(pair) { return none }
+  if @are_strangers(pair) { return none }
   Link { pair, weight: percent * percent + 1 }
 }
 

@@ -140,3 +140,8 @@ test "a numbered sheet that's badly typed is still paired" (seed: u16, form: Que
   _ = second[30].pop()
   expect plan(Passes { box_count: form.box_count + 1, first, second }, none).in_place.size == 60
 }
+
+test "sheet 41 isn't sheet 1 with a slip in its number" {
+  expect matched("1,Y,Y,N,N 2,N,N,N,Y 40,N,Y,Y,Y", "2,N,N,N,Y 40,N,Y,Y,Y 41,Y,Y,N,Y")
+    == [(1, 0), (2, 1)]
+}
