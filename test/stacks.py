@@ -7,7 +7,6 @@ import pathlib
 
 from terminal import run, type_into
 
-RIGHT = "\x1b[C"
 batch_numbers = itertools.count()
 
 
@@ -83,4 +82,42 @@ def numbered_questionnaire():
     batch.gives(paper)
 
 
+def missed_bundle():
+    paper = [answers(n, 5) for n in range(1, 1001)]
+    batch = Batch(questions(5), paper, without(paper, 21, 80))
+    batch.opens_with("20 records verified, 61 to do", "21 - Typed twice in the first pass?")
+    batch.press("k" * 60)
+    batch.opens_with("80 records verified, 1 to do", "81-1000 21-940 920 sheets out of step")
+    batch.press("y")
+    batch.gives(paper)
+
+
+def coded(count):
+    return [[str(1000 + n), hashlib.md5(str(n).encode()).hexdigest()[:8]] for n in range(1, count + 1)]
+
+
+def stack_started_again():
+    fields, paper = ["Id", "Code"], coded(200)
+    batch = Batch(fields, paper, paper[:100] + paper)
+    batch.opens_with("100 records verified, 101 to do", "- 101 Typed twice in the second pass?")
+    batch.press("d" * 100 + "y")
+    batch.gives(paper)
+
+    second = paper[:100] + paper
+    second[279] = ["1180", paper[179][1][:-1]]
+    batch = Batch(fields, paper, second)
+    batch.press("d" * 100 + "y")
+    batch.opens_with("199 records verified, 1 to do", "180 280 1 box to settle", "> Code")
+    batch.press("1")
+    batch.gives(paper)
+
+    paper = coded(1000)
+    batch = Batch(fields, paper[:500] + paper, paper)
+    batch.opens_with("500 records verified, 501 to do", "501 - Typed twice in the first pass?")
+    batch.press("d" * 500 + "y")
+    batch.gives(paper)
+
+
 numbered_questionnaire()
+stack_started_again()
+missed_bundle()
