@@ -1,5 +1,6 @@
 import random
 import ./passes { Sheet }
+import ./realignments { Realignment }
 import ./samples { passes_of }
 
 fn pairs(passes: Passes) -> List<Pair> { Matcher.new(passes).pairing.pairs() }
@@ -144,4 +145,36 @@ test "a numbered sheet that's badly typed is still paired" (seed: u16, form: Que
 test "sheet 41 isn't sheet 1 with a slip in its number" {
   expect matched("1,Y,Y,N,N 2,N,N,N,Y 40,N,Y,Y,Y", "2,N,N,N,Y 40,N,Y,Y,Y 41,Y,Y,N,Y")
     == [(1, 0), (2, 1)]
+}
+
+type Bundle = missed | typed_again | started_again
+
+test "a bundle of any size that's missed or typed again is one realignment" (
+  seed: u16,
+  bundle: Bundle,
+  is_numbered: Bool,
+  is_first: Bool,
+) {
+  var rng = random.new(seed)
+  paper: List<Sheet> = List.filled_by(300, at => List.filled_by(5, box => {
+    if is_numbered and box == 0 { "{at}" } else { "{rng.below(2)}" }
+  }))
+
+  size = rng.between(1, 200)
+  start = if bundle is :started_again { 0 } else { rng.below(paper.size - size - 20) }
+  var typed = if bundle is :missed {
+    paper[..start] + paper[start + size..]
+  } else {
+    paper[..start + size] + paper[start..]
+  }
+
+  // A slip further on mustn't hide it.
+  typed[typed.size - 10][4] = "2"
+
+  (first, second) = if is_first { (typed, paper) } else { (paper, typed) }
+  passes = Passes { box_count: 5, first, second }
+  found = pairs(passes)
+  expect found.size == min(first.size, second.size)
+  expect found.count(pair => first[pair.first] != second[pair.second]) == 1
+  expect plan(passes, none).realignments is [Realignment { cause: :out_of_step(_), .. }]
 }
