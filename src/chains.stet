@@ -7,19 +7,30 @@ pub data Link { pair: Pair, weight: Int }
 data Tip { total: Int, link: Size }
 
 // Returns the pairs with the greatest total weight whose sheets rise in both passes, in that order.
-// Every weight has to be positive.
-pub fn heaviest(take links: List<Link>) -> List<Pair> {
+// Every weight has to be positive. Each pair that directly follows another in both passes earns the
+// `bonus` too.
+pub fn heaviest(take links: List<Link>, bonus: Size = 0) -> List<Pair> {
   // Links that share a first sheet come last to first, so that one can't follow another.
   links.sort_by(link => (link.pair.first, -link.pair.second))
   end = (links.map(link => link.pair.second).max() else return []) + 1
 
   // This is a Fenwick tree, in which a chain is filed under its last second sheet, plus 1.
   var tips: List<Tip?> = List.filled(end + 1, none), previous = List<Size?>()
+
+  // The chain that ends with the latest link to each second sheet, filed in the same way.
+  var latest = copy tips
   for at, link in links {
-    before = best_before(tips, links, link.pair.second)
+    var before = best_before(tips, links, link.pair.second)
+    if latest[link.pair.second] is some(beside)
+        and links[beside.link].pair.first + 1 == link.pair.first {
+      unbroken = Tip { ..beside, total: beside.total + bonus }
+      if is_better(unbroken, before, links) { before = unbroken }
+    }
+
     previous.push(before?.link)
     tip = Tip { total: (before?.total else 0) + link.weight, link: at }
     var node = link.pair.second + 1
+    latest[node] = tip
     while node < tips.size {
       if is_better(tip, tips[node], links) { tips[node] = tip }
       node += node & -node

@@ -7,9 +7,14 @@ import ./slips { Spelling }
 // Values that differ only in case have the same id.
 pub type ValueId = Size
 
+// Sheets that have the same ids in every box are of the same kind.
+pub type Kind = Size
+
 pub type Likeness {
   pub readonly first: List<List<ValueId>>,
   pub readonly second: List<List<ValueId>>,
+  pub readonly first_kinds: List<Kind>,
+  pub readonly second_kinds: List<Kind>,
   spellings: List<Spelling>,
   // A rare value says more about which sheet it's on than a common one, and a blank says nothing.
   weights: List<Int>,
@@ -20,6 +25,10 @@ pub fn Likeness.new(passes: Passes) -> Likeness {
   first = numbered(passes.first, edit ids)
   second = numbered(passes.second, edit ids)
   spellings = ids.keys()
+
+  var kinds = Map<List<ValueId>, Kind>()
+  first_kinds = first.map(sheet => kinds.get_or_insert(sheet, kinds.size))
+  second_kinds = second.map(sheet => kinds.get_or_insert(sheet, kinds.size))
 
   var sheet_counts = List.filled(spellings.size, 0)
   for sheet in first + second {
@@ -34,7 +43,7 @@ pub fn Likeness.new(passes: Passes) -> Likeness {
     }
   })
 
-  Likeness { first, second, spellings, weights }
+  Likeness { first, second, first_kinds, second_kinds, spellings, weights }
 }
 
 fn numbered(sheets: [Sheet], edit ids: Map<Spelling, ValueId>) -> List<List<ValueId>> {

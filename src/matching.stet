@@ -2,12 +2,13 @@
 // made first, and then say where to look for the rest, so that no sheet is compared with all
 // others.
 import ./chains { Link }
-import ./likeness { Likeness, ValueId }
+import ./likeness { Kind, Likeness, ValueId }
 import ./lineup { Lineup }
 import ./pairing { Pair, Pairing }
 import ./passes { Passes }
 import ./realignments { Plan }
 import ./strangers { Names }
+import ./stretches
 
 // Sheets that are this alike, in percent, are a pair wherever they are.
 const sure = 60
@@ -17,6 +18,9 @@ const plausible = 35
 
 // How many unmatched sheets are tried on each side of where a partner is expected.
 const reach = 40
+
+// This is too little to outweigh a difference. It only keeps a run of pairs in one piece.
+const unbroken_bonus = 1
 
 type Matcher { likeness: Likeness, names: Names, pairing: Pairing }
 
@@ -51,6 +55,7 @@ fn Matcher.new(passes: Passes) -> Matcher {
     pairing: Pairing.new(passes.first.size, passes.second.size),
   }
 
+  matcher.join_stretches()
   matcher.join_by_clues()
   leftovers = matcher.sure_links(matcher.nearby_leftovers())
   matcher.join_in_order(sure, rivals: leftovers)
@@ -60,8 +65,22 @@ fn Matcher.new(passes: Passes) -> Matcher {
   matcher
 }
 
+// The sheets at the top come first, so that if a clerk starts again, the later copies are left
+// over.
+fn Matcher.join_stretches(edit self) {
+  for at in 0..@likeness.first_kinds.common_prefix(@likeness.second_kinds).size {
+    @pairing.join(Pair { first: at, second: at })
+  }
+
+  links = stretches.pairs(@likeness).filter_map(pair => {
+    if @pairing.can_join(pair) { @link(pair, sure) } else { none }
+  })
+
+  for pair in chains.heaviest(links, unbroken_bonus) { @pairing.join(pair) }
+}
+
 fn Matcher.join_by_clues(edit self) {
-  links = @sure_links(@share_something_unique())
+  links = @sure_links(@share_something_unique().filter(pair => @pairing.can_join(pair)))
   lineup = Lineup.new(@pairing, links.map(link => link.pair))
   @join_best_first(links.filter(link => not @is_coincidence(link.pair, lineup)))
 }
@@ -161,7 +180,7 @@ fn Matcher.join_in_order(edit self, threshold: Int, rivals: [Link]) {
     firsts = free_sheets(@pairing.of_first, from.first, to.first)
     seconds = free_sheets(@pairing.of_second, from.second, to.second)
     for at, first in firsts {
-      for second in around(seconds, at * seconds.size / firsts.size) {
+      for second in worth_trying(seconds, at, firsts.size) {
         needed = max(needed_by_first[first], needed_by_second[second])
         if @link(Pair { first, second }, needed) is some(link) { links.push(link) }
       }
@@ -170,7 +189,7 @@ fn Matcher.join_in_order(edit self, threshold: Int, rivals: [Link]) {
     from = to
   }
 
-  for pair in chains.heaviest(links) { @pairing.join(pair) }
+  for pair in chains.heaviest(links, unbroken_bonus) { @pairing.join(pair) }
 }
 
 // One difference is less trouble than two lone sheets, however unlike the values are. The weight is
@@ -179,11 +198,22 @@ fn Matcher.link(self, pair: Pair, threshold: Int) -> Link? {
   percent = @likeness.percent(pair)
   if percent < threshold and not @likeness.differ_in_one_box_at_most(pair) { return none }
   if @are_strangers(pair) { return none }
-  Link { pair, weight: percent * percent + 1 }
+  Link { pair, weight: percent * percent + 1 + unbroken_bonus * @joined_neighbors(pair) }
+}
+
+// Counts the pairs that this one would directly follow or precede, or else the ends of the stacks.
+fn Matcher.joined_neighbors(self, pair: Pair) -> Int {
+  [-1, 1].count(step => match @pairing.of_first.get(pair.first + step) {
+    some(partner) => partner is some(second) and second == pair.second + step
+    none => @pairing.of_second.get(pair.second + step) is none
+  })
 }
 
 // Proposes, for each free sheet, the free ones near the partner of the sheet before it.
 fn Matcher.nearby_leftovers(self) -> List<Pair> {
+  // Where most papers have equals, any sheet is like many others, which is no reason to move it.
+  if mostly_repeat(@likeness.first_kinds) and mostly_repeat(@likeness.second_kinds) { return [] }
+
   seconds = free_sheets(@pairing.of_second, 0, @pairing.of_second.size)
   var candidates = List<Pair>(), expected = 0
   for first, partner in @pairing.of_first {
@@ -197,6 +227,12 @@ fn Matcher.nearby_leftovers(self) -> List<Pair> {
   candidates
 }
 
+fn mostly_repeat(kinds: [Kind]) -> Bool {
+  var counts = Map<Kind, Int>()
+  for kind in kinds { counts.increment(kind) }
+  2 * kinds.count(kind => counts[kind] > 1) > kinds.size
+}
+
 fn free_sheets(partners: [Size?], start: Size, end: Size) -> List<Size> {
   var free = List<Size>()
   for sheet in start..end {
@@ -204,6 +240,14 @@ fn free_sheets(partners: [Size?], start: Size, end: Size) -> List<Size> {
   }
 
   free
+}
+
+// Returns the likely partners for the one at `at` among `count` free sheets. The passes may drift
+// apart evenly, or stay in step with either end of the gap because a whole bundle was missed.
+fn worth_trying(seconds: [Size], at: Size, count: Size) -> List<Size> {
+  evenly = at * seconds.size / count
+  in_step = [at, at + seconds.size - count].filter(other => (other - evenly).abs() > reach)
+  around(seconds, evenly) + in_step.filter_map(other => seconds.get(other))
 }
 
 fn around(sheets: [Size], middle: Int) -> [Size] {
