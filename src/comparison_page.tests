@@ -1,7 +1,7 @@
 import random
 import ./form { Form }
 import ./history { History }
-import ./passes { Passes }
+import ./passes { Passes, Sheet }
 import ./rules_file
 import ./samples {
   last_visit, low_pulse, numbered_words, passes_of, sheet, trial, trial_fields, written,
@@ -184,6 +184,23 @@ test "a swap of sheets that are much alike is found, even with a slip" {
   }
 
   expect desk.listed() == [] and desk.records() == written(trial(20))
+}
+
+test "on a form with no name or number, a swap is one finding" {
+  paper: List<Sheet> = List.filled_by(100, at => List.filled_by(5, bit => {
+    if ((at + 1) >> bit) % 2 == 1 { "Y" } else { "N" }
+  }))
+
+  has_slip = each(false, true)
+  var second = copy paper
+  second.swap(9, 84)
+  if has_slip { second[49][2] = "Y" }
+  var desk = Desk.of("Q1,Q2,Q3,Q4,Q5", written(paper), written(second))
+  expect desk.listed()[0] == "10, 85 | 85, 10 | Swapped sheets"
+  expect desk.listed()[1..] == if has_slip { ["50 | 50 | 1 box to settle"] } else { [] }
+  expect desk.press("").contains("{if has_slip { 97 } else { 98 }} records verified")
+  _ = desk.press(if has_slip { "y{right}1" } else { "y" })
+  expect desk.listed() == [] and desk.records() == written(paper)
 }
 
 test "a shift is previewed, accepted and then shown as it was typed" {
