@@ -207,3 +207,58 @@ test "a saved review keeps its pairs, and is offered every other that's left fre
     expect offered.has(sheets) or not review.pairing.can_join(sheets)
   }
 }
+
+test "a sheet is never listed alone while its equal is listed alone in the other pass" (
+  seed: u16,
+  is_saved: Bool,
+  is_shuffled: Bool,
+) {
+  var rng = random.new(seed)
+  var passes = muddled_passes(edit rng)
+  if is_shuffled {
+    var second = copy passes.second
+    rng.shuffle(edit second)
+    passes = Passes { ..passes, second }
+  }
+
+  saved = any_in_place(passes, edit rng)
+  advice = if is_saved { Advice.new(passes, saved) } else { Advice.new(passes) }
+  found = advice.findings(Review.new(passes, advice.plan.in_place), [])
+  lone = Side.all.map(side => found.filter_map(finding => {
+    :lone(row) = finding else return none
+    copy passes.sheets(side)[try row.sheet(side)]
+  }))
+
+  expect not lone[0].any(sheet => lone[1].has(sheet))
+}
+
+fn yes_or_no(count: Size, edit rng: random.Rng) -> List<Sheet> {
+  List.filled_by(count, _ => List.filled_by(5, _ => if rng.below(2) == 0 { "Y" } else { "N" }))
+}
+
+test "any two different sheets of a yes-or-no form that are swapped are one finding" (seed: u16) {
+  var rng = random.new(seed)
+  first = yes_or_no(rng.between(50, 300), edit rng)
+  a = rng.below(first.size - 3)
+  b = rng.between(a + 3, first.size - 1)
+  var second = copy first
+  second.swap(a, b)
+  plan = Advice.new(Passes { box_count: 5, first, second }).plan
+  if first[a] == first[b] {
+    expect plan.realignments == []
+  } else {
+    expect plan.realignments == [Realignment { cause: :swapped, pairs: [pair(a, b), pair(b, a)] }]
+  }
+}
+
+test "among many slips on a yes-or-no form, two that mirror each other aren't a swap" (seed: u16) {
+  var rng = random.new(seed)
+  first = yes_or_no(300, edit rng)
+  var second = copy first
+  for at in 0..300 by 10 {
+    edit value = second[at][rng.below(5)]
+    value = if value == "Y" { "N" } else { "Y" }
+  }
+
+  expect Advice.new(Passes { box_count: 5, first, second }).plan.in_place.size == 300
+}
