@@ -236,19 +236,43 @@ fn yes_or_no(count: Size, edit rng: random.Rng) -> List<Sheet> {
   List.filled_by(count, _ => List.filled_by(5, _ => if rng.below(2) == 0 { "Y" } else { "N" }))
 }
 
-test "any two different sheets of a yes-or-no form that are swapped are one finding" (seed: u16) {
-  var rng = random.new(seed)
-  first = yes_or_no(rng.between(50, 300), edit rng)
-  a = rng.below(first.size - 3)
-  b = rng.between(a + 3, first.size - 1)
+fn expect_swap_found(first: [Sheet], a: Size, b: Size) {
   var second = copy first
   second.swap(a, b)
   plan = Advice.new(Passes { box_count: 5, first, second }).plan
+  paired = plan.in_place.map(at => pair(at, at)) + plan.realignments.flat_map(found => found.pairs)
+  expect paired.count(sheets => first[sheets.first] == second[sheets.second]) == first.size
+
   if first[a] == first[b] {
     expect plan.realignments == []
-  } else {
-    expect plan.realignments == [Realignment { cause: :swapped, pairs: [pair(a, b), pair(b, a)] }]
+    return
   }
+
+  // Moving one sheet past a row of equal ones gives the very same passes, so either name will do.
+  if b > a + 1 and [a, b].any(end => first[a + 1..b].all(sheet => sheet == first[end])) { return }
+  expect plan.realignments
+    == if b == a + 2 {
+      [Realignment { cause: :reversed, pairs: [pair(a, b), pair(a + 1, a + 1), pair(b, a)] }]
+    } else {
+      [Realignment { cause: :swapped, pairs: [pair(a, b), pair(b, a)] }]
+    }
+}
+
+test "any two different sheets of a yes-or-no form that are swapped are one finding" (seed: u16) {
+  var rng = random.new(seed)
+  first = yes_or_no(rng.between(50, 300), edit rng)
+  a = rng.below(first.size - 1)
+  expect_swap_found(first, a, rng.between(a + 1, first.size - 1))
+}
+
+test "a swap leaves the sheets between in place, even if one equals a swapped sheet" {
+  (seed, a, b) = each((5401, 67, 71), (442, 59, 64))
+  var rng = random.new(seed)
+  expect_swap_found(yes_or_no(rng.between(50, 300), edit rng), a, b)
+}
+
+test "a sheet that's swapped with the last of a row of equal ones is paired with its equal" {
+  expect_swap_found(passes_of("Y,Y,Y,Y,Y {"N,N,N,N,N ".repeat(3)}", "").first, 0, 3)
 }
 
 test "among many slips on a yes-or-no form, two that mirror each other aren't a swap" (seed: u16) {

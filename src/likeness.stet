@@ -103,6 +103,10 @@ pub fn Likeness.are_in_a_series(self, a: ValueId, b: ValueId) -> Bool {
 
 pub fn Likeness.is_blank(self, id: ValueId) -> Bool { @spellings[id].is_empty() }
 
+pub fn Likeness.are_equal(self, pair: Pair) -> Bool {
+  @first_kinds[pair.first] == @second_kinds[pair.second]
+}
+
 pub fn Likeness.differ_in_one_box_at_most(self, pair: Pair) -> Bool {
   var differences = 0
   for box, id in @first[pair.first] { differences += Int(id != @second[pair.second][box]) }

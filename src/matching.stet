@@ -9,6 +9,7 @@ import ./passes { Passes }
 import ./realignments { Plan }
 import ./strangers { Names }
 import ./stretches
+import ./swaps
 
 // Sheets that are this alike, in percent, are a pair wherever they are.
 const sure = 60
@@ -34,6 +35,7 @@ pub fn plan(passes: Passes, saved: [Size]?) -> Plan {
     sheet => sheet < min(passes.first.size, passes.second.size)
   )
   matcher.join_instead(in_place.map(sheet => Pair { first: sheet, second: sheet }))
+  matcher.join_equals()
   var found = realignments.plan(matcher.pairing.pairs())
   found.begin_with(in_place)
   found
@@ -56,11 +58,14 @@ fn Matcher.new(passes: Passes) -> Matcher {
   }
 
   matcher.join_stretches()
+  matcher.join_around_swaps()
   matcher.join_by_clues()
   leftovers = matcher.sure_links(matcher.nearby_leftovers())
   matcher.join_in_order(sure, rivals: leftovers)
   matcher.join_best_first(leftovers)
   matcher.join_in_order(plausible, rivals: [])
+  matcher.join_swaps()
+  matcher.join_equals()
   matcher.undo_needless_swaps()
   matcher
 }
@@ -79,6 +84,17 @@ fn Matcher.join_stretches(edit self) {
   for pair in chains.heaviest(links, unbroken_bonus) { @pairing.join(pair) }
 }
 
+// If a gap's sheets are equal in all but two places, at worst those two were swapped. The rest stay
+// where they are, even if a swapped sheet has an equal among them.
+fn Matcher.join_around_swaps(edit self) {
+  for Gap { firsts, seconds } in @gaps() {
+    if firsts.size != seconds.size { continue }
+    places = List.filled_by(firsts.size, at => Pair { first: firsts[at], second: seconds[at] })
+    equal = places.filter(pair => @likeness.are_equal(pair))
+    if places.size - equal.size <= 2 { @join_instead(equal) }
+  }
+}
+
 fn Matcher.join_by_clues(edit self) {
   links = @sure_links(@share_something_unique().filter(pair => @pairing.can_join(pair)))
   lineup = Lineup.new(@pairing, links.map(link => link.pair))
@@ -93,6 +109,27 @@ fn Matcher.is_coincidence(self, pair: Pair, lineup: Lineup) -> Bool {
   ours.any(a => theirs.any(b => {
     @pairing.can_join(a) and @pairing.can_join(b) and @likeness.gain_by_exchange(a, b) <= 0
   }))
+}
+
+fn Matcher.join_swaps(edit self) {
+  for swap in swaps.find(@likeness, @pairing) {
+    exchanged = swap.places[0].exchanged(swap.places[1])
+    if swap.places.all(place => swaps.is_open(@pairing, place))
+        and exchanged.all(pair => @link(pair, plausible) is not none) {
+      @join_instead(exchanged)
+    }
+  }
+}
+
+// Leaves no sheet alone while its equal is alone in the other pass.
+fn Matcher.join_equals(edit self) {
+  var waiting = free_sheets(@pairing.of_second, 0, @pairing.of_second.size)
+    .reversed()
+    .group_by(second => @likeness.second_kinds[second])
+  for first in free_sheets(@pairing.of_first, 0, @pairing.of_first.size) {
+    edit equals = waiting.get(@likeness.first_kinds[first]) else continue
+    if equals.pop() is some(second) { @pairing.join(Pair { first, second }) }
+  }
 }
 
 // A swap stands only if its sheets agree better exchanged. Putting one back can leave others that
@@ -174,22 +211,35 @@ fn Matcher.join_in_order(edit self, threshold: Int, rivals: [Link]) {
     needed_by_second[second] = max(needed_by_second[second], rival.weight)
   }
 
-  end = Pair { first: @pairing.of_first.size, second: @pairing.of_second.size }
-  var links = List<Link>(), from = Pair { first: 0, second: 0 }
-  for to in chains.longest(@pairing.pairs()) + [end] {
-    firsts = free_sheets(@pairing.of_first, from.first, to.first)
-    seconds = free_sheets(@pairing.of_second, from.second, to.second)
+  var links = List<Link>()
+  for Gap { firsts, seconds } in @gaps() {
     for at, first in firsts {
       for second in worth_trying(seconds, at, firsts.size) {
         needed = max(needed_by_first[first], needed_by_second[second])
         if @link(Pair { first, second }, needed) is some(link) { links.push(link) }
       }
     }
+  }
+
+  for pair in chains.heaviest(links, unbroken_bonus) { @pairing.join(pair) }
+}
+
+// The free sheets between two pairs that are in order.
+data Gap { firsts: List<Size>, seconds: List<Size> }
+
+fn Matcher.gaps(self) -> List<Gap> {
+  end = Pair { first: @pairing.of_first.size, second: @pairing.of_second.size }
+  var gaps = List<Gap>(), from = Pair { first: 0, second: 0 }
+  for to in chains.longest(@pairing.pairs()) + [end] {
+    gaps.push(Gap {
+      firsts: free_sheets(@pairing.of_first, from.first, to.first),
+      seconds: free_sheets(@pairing.of_second, from.second, to.second),
+    })
 
     from = to
   }
 
-  for pair in chains.heaviest(links, unbroken_bonus) { @pairing.join(pair) }
+  gaps
 }
 
 // One difference is less trouble than two lone sheets, however unlike the values are. The weight is
