@@ -142,6 +142,11 @@ test "a numbered sheet that's badly typed is still paired" (seed: u16, form: Que
   expect plan(Passes { box_count: form.box_count + 1, first, second }, none).in_place.size == 60
 }
 
+test "a copy that's typed far from its place isn't a slip for another number" {
+  rest = "96,N,N,N,N 99,Y,Y,N,Y 106,N,Y,Y,Y"
+  expect matched("95,Y,Y,N,N {rest}", "{rest} 99,Y,Y,N,Y") == [(1, 0), (2, 1), (3, 2)]
+}
+
 test "sheet 41 isn't sheet 1 with a slip in its number" {
   expect matched("1,Y,Y,N,N 2,N,N,N,Y 40,N,Y,Y,Y", "2,N,N,N,Y 40,N,Y,Y,Y 41,Y,Y,N,Y")
     == [(1, 0), (2, 1)]

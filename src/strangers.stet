@@ -68,13 +68,13 @@ fn looks_like_a_slip(likeness: Likeness, pair: Pair, box: Size) -> Bool {
   (a, b) = (likeness.first[pair.first][..], likeness.second[pair.second][..])
   if a.has(b[box]) or b.has(a[box]) { return true }
 
-  likeness.are_alike(a[box], b[box])
-    and not (is_serial(likeness, likeness.first, pair.first, box)
-      and is_serial(likeness, likeness.second, pair.second, box))
-}
+  beside = [-1, 1].flat_map(step => {
+    [likeness.first.get(pair.first + step), likeness.second.get(pair.second + step)].filter_map(
+      sheet => (try sheet)[box]
+    )
+  })
 
-fn is_serial(likeness: Likeness, sheets: [List<ValueId>], at: Size, box: Size) -> Bool {
-  [at - 1, at + 1].any(beside => {
-    sheets.get(beside) is some(other) and likeness.are_in_a_series(sheets[at][box], other[box])
+  likeness.are_alike(a[box], b[box]) and [a[box], b[box]].any(name => {
+    not beside.any(other => likeness.are_in_a_series(name, other))
   })
 }
