@@ -1,7 +1,7 @@
 import random
 import ./form { Form }
 import ./history { History }
-import ./passes { Passes, Sheet }
+import ./passes { Passes }
 import ./rules_file
 import ./samples {
   last_visit, low_pulse, numbered_words, passes_of, sheet, trial, trial_fields, written,
@@ -187,10 +187,7 @@ test "a swap of sheets that are much alike is found, even with a slip" {
 }
 
 test "on a form with no name or number, a swap is one finding" {
-  paper: List<Sheet> = List.filled_by(100, at => List.filled_by(5, bit => {
-    if ((at + 1) >> bit) % 2 == 1 { "Y" } else { "N" }
-  }))
-
+  paper = samples.low_bits(100)
   has_slip = each(false, true)
   var second = copy paper
   second.swap(9, 84)

@@ -286,3 +286,29 @@ test "among many slips on a yes-or-no form, two that mirror each other aren't a 
 
   expect Advice.new(Passes { box_count: 5, first, second }).plan.in_place.size == 300
 }
+
+test "slips don't put the passes out of step on paper that repeats" (seed: u16) {
+  expect_repeating_paper_in_place(seed)
+}
+
+test "nor do slips that spoil most of the repeats" { expect_repeating_paper_in_place(21467) }
+
+fn expect_repeating_paper_in_place(seed: u16) {
+  var rng = random.new(seed)
+  var first = samples.low_bits(rng.between(70, 200)), second = copy first
+  for at in 0..first.size by 2 {
+    if rng.below(5) > 0 { continue }
+
+    // Slips in the same box of two equal papers would really agree better exchanged.
+    box = rng.below(5)
+    if box < 2 { first[at][box] = "?" } else { second[at][box] = "?" }
+  }
+
+  expect Advice.new(Passes { box_count: 5, first, second }).plan.in_place.size == first.size
+}
+
+test "the only unusual sheet doesn't put the passes out of step by being swapped" {
+  var paper = samples.low_bits(100)
+  paper[9][0] = ""
+  expect_swap_found(paper, 9, 84)
+}

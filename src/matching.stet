@@ -60,9 +60,16 @@ fn Matcher.new(passes: Passes) -> Matcher {
   matcher.join_stretches()
   matcher.join_around_swaps()
   matcher.join_by_clues()
-  leftovers = matcher.sure_links(matcher.nearby_leftovers())
-  matcher.join_in_order(sure, rivals: leftovers)
-  matcher.join_best_first(leftovers)
+  if has_many_equals(matcher.likeness.first_kinds)
+      and has_many_equals(matcher.likeness.second_kinds) {
+    // Any sheet is like many others, so only equal sheets are sure, and only if they're in order.
+    matcher.join_in_order(100, rivals: [])
+  } else {
+    leftovers = matcher.sure_links(matcher.nearby_leftovers())
+    matcher.join_in_order(sure, rivals: leftovers)
+    matcher.join_best_first(leftovers)
+  }
+
   matcher.join_in_order(plausible, rivals: [])
   matcher.join_swaps()
   matcher.join_equals()
@@ -77,11 +84,21 @@ fn Matcher.join_stretches(edit self) {
     @pairing.join(Pair { first: at, second: at })
   }
 
-  links = stretches.pairs(@likeness).filter_map(pair => {
-    if @pairing.can_join(pair) { @link(pair, sure) } else { none }
+  // If the paper repeats, a stretch can turn up in the wrong place. So it has to outweigh the
+  // sheets that are equal where they stand, though one of those proves nothing by itself.
+  found = stretches.pairs(@likeness)
+  var candidates = copy found
+  for at in 0..min(@pairing.of_first.size, @pairing.of_second.size) {
+    candidates.add(Pair { first: at, second: at })
+  }
+
+  links = candidates.filter_map(pair => {
+    if @pairing.can_join(pair) and @likeness.are_equal(pair) { @link(pair, sure) } else { none }
   })
 
-  for pair in chains.heaviest(links, unbroken_bonus) { @pairing.join(pair) }
+  for pair in chains.heaviest(links, unbroken_bonus) {
+    if found.has(pair) { @pairing.join(pair) }
+  }
 }
 
 // If a gap's sheets are equal in all but two places, at worst those two were swapped. The rest stay
@@ -261,9 +278,6 @@ fn Matcher.joined_neighbors(self, pair: Pair) -> Int {
 
 // Proposes, for each free sheet, the free ones near the partner of the sheet before it.
 fn Matcher.nearby_leftovers(self) -> List<Pair> {
-  // Where most papers have equals, any sheet is like many others, which is no reason to move it.
-  if mostly_repeat(@likeness.first_kinds) and mostly_repeat(@likeness.second_kinds) { return [] }
-
   seconds = free_sheets(@pairing.of_second, 0, @pairing.of_second.size)
   var candidates = List<Pair>(), expected = 0
   for first, partner in @pairing.of_first {
@@ -277,10 +291,11 @@ fn Matcher.nearby_leftovers(self) -> List<Pair> {
   candidates
 }
 
-fn mostly_repeat(kinds: [Kind]) -> Bool {
+// Whether over a third of the sheets have an equal in their own pass, and that's more than a few.
+fn has_many_equals(kinds: [Kind]) -> Bool {
   var counts = Map<Kind, Int>()
   for kind in kinds { counts.increment(kind) }
-  2 * kinds.count(kind => counts[kind] > 1) > kinds.size
+  kinds.count(kind => counts[kind] > 1) > max(kinds.size / 3, reach)
 }
 
 fn free_sheets(partners: [Size?], start: Size, end: Size) -> List<Size> {

@@ -51,5 +51,14 @@ pub fn trial(count: Size) -> List<Sheet> {
   })
 }
 
+// Each sheet has the lowest five bits of its number, so the paper repeats every 32 sheets.
+pub fn low_bits(count: Size) -> List<Sheet> {
+  List.filled_by(count, at => List.filled_by(5, bit => if ((at + 1) >> bit) % 2 == 1 {
+    "Y"
+  } else {
+    "N"
+  }))
+}
+
 // The opposite of `passes_of`, for one pass.
 pub fn written(sheets: [Sheet]) -> Text { sheets.map(typed => typed.join(",")).join(" ") }
