@@ -312,3 +312,16 @@ test "the only unusual sheet doesn't put the passes out of step by being swapped
   paper[9][0] = ""
   expect_swap_found(paper, 9, 84)
 }
+
+test "a swap of two quite different sheets is found even if one has a slip" {
+  var rng = random.new(1)
+  var first = yes_or_no(200, edit rng)
+  (a, b) = (10, each(11, 150))
+  first[a] = samples.sheet(each("Y,Y,Y,Y,Y", "Y,Y,Y,Y,unsure"))
+  first[b] = samples.sheet("N,N,N,N,N")
+  var second = copy first
+  second.swap(a, b)
+  second[a][0] = "Y"
+  expect Advice.new(Passes { box_count: 5, first, second }).plan.realignments
+    == [Realignment { cause: :swapped, pairs: [pair(a, b), pair(b, a)] }]
+}

@@ -64,6 +64,9 @@ fn Matcher.new(passes: Passes) -> Matcher {
       and has_many_equals(matcher.likeness.second_kinds) {
     // Any sheet is like many others, so only equal sheets are sure, and only if they're in order.
     matcher.join_in_order(100, rivals: [])
+    matcher.join_best_first(
+      matcher.sure_links(swaps.other_halves(matcher.likeness, matcher.pairing))
+    )
   } else {
     leftovers = matcher.sure_links(matcher.nearby_leftovers())
     matcher.join_in_order(sure, rivals: leftovers)

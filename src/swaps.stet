@@ -39,6 +39,21 @@ pub fn find(likeness: Likeness, pairing: Pairing) -> List<Swap> {
   found.sorted_by(swap => -swap.gain)
 }
 
+// For each pair that may be half of a swap, returns the other half if it has one slip at most.
+pub fn other_halves(likeness: Likeness, pairing: Pairing) -> List<Pair> {
+  lineup = Lineup.new(pairing)
+  var halves = List<Pair>()
+  for pair in pairing.pairs() {
+    for here in lineup.places(:first, pair.first) {
+      for there in lineup.places(:second, pair.second) {
+        halves.push(Pair { first: there.first, second: here.second })
+      }
+    }
+  }
+
+  halves.filter(half => pairing.can_join(half) and likeness.differ_in_one_box_at_most(half))
+}
+
 // Whether these sheets are still each other's partners, or have none.
 pub fn is_open(pairing: Pairing, place: Pair) -> Bool {
   pairing.has(place.row()) or pairing.can_join(place)
