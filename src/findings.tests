@@ -171,10 +171,19 @@ fn differences(passes: Passes, first: Size, second: Size) -> Int {
     .count(box => passes.first[first][box] != passes.second[second][box])
 }
 
-test "a swap is suggested only if the sheets agree better exchanged" (seed: u16) {
+test "a swap is suggested only if the sheets agree better exchanged" (seed: u16, is_saved: Bool) {
+  expect_swaps_agree_better(seed, is_saved)
+}
+
+test "a saved review's pairs don't leave equal sheets looking swapped" {
+  expect_swaps_agree_better(26286, true)
+}
+
+fn expect_swaps_agree_better(seed: u16, is_saved: Bool) {
   var rng = random.new(seed)
   passes = muddled_passes(edit rng)
-  for realignment in Advice.new(passes).plan.realignments {
+  for finding in opening_findings(passes, is_saved, edit rng) {
+    :realign(realignment) = finding else continue
     if realignment.cause is not :swapped { continue }
     [a, b] = realignment.pairs else panic("a swap has two pairs")
     expect differences(passes, a.first, a.second) + differences(passes, b.first, b.second)
@@ -187,6 +196,12 @@ fn any_in_place(passes: Passes, edit rng: random.Rng) -> List<Size> {
   List
     .filled_by(min(passes.first.size, passes.second.size), at => Size(at))
     .filter(_ => rng.below(2) == 0)
+}
+
+fn opening_findings(passes: Passes, is_saved: Bool, edit rng: random.Rng) -> List<Finding> {
+  saved = any_in_place(passes, edit rng)
+  advice = if is_saved { Advice.new(passes, saved) } else { Advice.new(passes) }
+  advice.findings(Review.new(passes, advice.plan.in_place), [])
 }
 
 test "a saved review keeps its pairs, and is offered every other that's left free" (seed: u16) {
@@ -221,9 +236,7 @@ test "a sheet is never listed alone while its equal is listed alone in the other
     passes = Passes { ..passes, second }
   }
 
-  saved = any_in_place(passes, edit rng)
-  advice = if is_saved { Advice.new(passes, saved) } else { Advice.new(passes) }
-  found = advice.findings(Review.new(passes, advice.plan.in_place), [])
+  found = opening_findings(passes, is_saved, edit rng)
   lone = Side.all.map(side => found.filter_map(finding => {
     :lone(row) = finding else return none
     copy passes.sheets(side)[try row.sheet(side)]

@@ -31,11 +31,9 @@ pub fn plan(passes: Passes, saved: [Size]?) -> Plan {
   var matcher = Matcher.new(passes)
 
   // A review that names a sheet which isn't there is refused when it's replayed.
-  in_place = (saved else matcher.sure_in_place()).filter(
-    sheet => sheet < min(passes.first.size, passes.second.size)
-  )
-  matcher.join_instead(in_place.map(sheet => Pair { first: sheet, second: sheet }))
-  matcher.join_equals()
+  shorter = min(passes.first.size, passes.second.size)
+  in_place = (saved else matcher.sure_in_place()).filter(sheet => sheet < shorter)
+  matcher.tidy_around(in_place.map(sheet => Pair { first: sheet, second: sheet }))
   var found = realignments.plan(matcher.pairing.pairs())
   found.begin_with(in_place)
   found
@@ -57,27 +55,34 @@ fn Matcher.new(passes: Passes) -> Matcher {
     pairing: Pairing.new(passes.first.size, passes.second.size),
   }
 
-  matcher.join_stretches()
-  matcher.join_around_swaps()
-  matcher.join_by_clues()
-  if has_many_equals(matcher.likeness.first_kinds)
-      and has_many_equals(matcher.likeness.second_kinds) {
-    // Any sheet is like many others, so only equal sheets are sure, and only if they're in order.
-    matcher.join_in_order(100, rivals: [])
-    matcher.join_best_first(
-      matcher.sure_links(swaps.other_halves(matcher.likeness, matcher.pairing))
-    )
+  matcher.join_all()
+  matcher
+}
+
+fn Matcher.join_all(edit self) {
+  @join_stretches()
+  @join_around_swaps()
+  @join_by_clues()
+  if has_many_equals(@likeness.first_kinds) and has_many_equals(@likeness.second_kinds) {
+    // Any sheet is like many others, so likeness alone isn't enough to move one.
+    @join_in_order(100, rivals: [])
+    @join_best_first(@sure_links(swaps.other_halves(@likeness, @pairing)))
   } else {
-    leftovers = matcher.sure_links(matcher.nearby_leftovers())
-    matcher.join_in_order(sure, rivals: leftovers)
-    matcher.join_best_first(leftovers)
+    leftovers = @sure_links(@nearby_leftovers())
+    @join_in_order(sure, rivals: leftovers)
+    @join_best_first(leftovers)
   }
 
-  matcher.join_in_order(plausible, rivals: [])
-  matcher.join_swaps()
-  matcher.join_equals()
-  matcher.undo_needless_swaps()
-  matcher
+  @join_in_order(plausible, rivals: [])
+  @join_swaps()
+  @tidy_around([])
+}
+
+// Joins the `fixed` pairs, and then puts right what must never be suggested for the others.
+fn Matcher.tidy_around(edit self, fixed: [Pair]) {
+  @join_instead(fixed)
+  @join_equals()
+  @undo_needless_swaps(Set.of(fixed))
 }
 
 // The sheets at the top come first, so that if a clerk starts again, the later copies are left
@@ -154,13 +159,14 @@ fn Matcher.join_equals(edit self) {
 
 // A swap stands only if its sheets agree better exchanged. Putting one back can leave others that
 // look swapped, but each time fewer pairs cross.
-fn Matcher.undo_needless_swaps(edit self) {
+fn Matcher.undo_needless_swaps(edit self, fixed: Set<Pair>) {
   var is_done = false
   while not is_done {
     is_done = true
     for suggested in realignments.plan(@pairing.pairs()).realignments {
       if suggested.cause is :swapped
           and suggested.pairs is [a, b]
+          and not (fixed.has(a) or fixed.has(b))
           and @likeness.gain_by_exchange(a, b) >= 0 {
         @join_instead(a.exchanged(b))
         is_done = false
