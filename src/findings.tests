@@ -127,6 +127,12 @@ test "the sheet suggested for moving never has fewer telling blanks than its par
 }
 
 test "slips never move a sheet, even where both clerks are prone to the same ones" (seed: u16) {
+  expect_slips_in_place(seed)
+}
+
+test "two such coincidences in a row don't vouch for each other" { expect_slips_in_place(45715) }
+
+fn expect_slips_in_place(seed: u16) {
   var rng = random.new(seed)
   var first = trial(rng.between(5, 60)), second = copy first
   for at in 0..first.size {
@@ -204,7 +210,7 @@ fn opening_findings(passes: Passes, is_saved: Bool, edit rng: random.Rng) -> Lis
   advice.findings(Review.new(passes, advice.plan.in_place), [])
 }
 
-test "a saved review keeps its pairs, and is offered every other that's left free" (seed: u16) {
+test "a saved review keeps its pairs, and no sheet is left alone that needn't be" (seed: u16) {
   var rng = random.new(seed)
   passes = muddled_passes(edit rng)
   fresh = Advice.new(passes).plan
@@ -218,8 +224,8 @@ test "a saved review keeps its pairs, and is offered every other that's left fre
 
   wanted =
     fresh.in_place.map(at => pair(at, at)) + fresh.realignments.flat_map(each_one => each_one.pairs)
-  for sheets in wanted {
-    expect offered.has(sheets) or not review.pairing.can_join(sheets)
+  for sheets in wanted.filter(each_pair => review.pairing.can_join(each_pair)) {
+    expect Side.all.all(side => offered.any(other => other.sheet(side) == sheets.sheet(side)))
   }
 }
 

@@ -6,10 +6,9 @@ import ./passes { Side }
 // `end` is just past the last sheet of each pass.
 pub type Lineup { in_order: List<Pair>, end: Pair }
 
-// The `proposed` pairs count along with those that have been joined.
-pub fn Lineup.new(pairing: Pairing, proposed: [Pair] = []) -> Lineup {
+pub fn Lineup.new(pairing: Pairing) -> Lineup {
   Lineup {
-    in_order: chains.longest(pairing.pairs() + proposed),
+    in_order: chains.longest(pairing.pairs()),
     end: Pair { first: pairing.of_first.size, second: pairing.of_second.size },
   }
 }
@@ -35,7 +34,9 @@ pub fn Lineup.places(self, side: Side, sheet: Size) -> List<Pair> {
 }
 
 test "a sheet has two places if the numbering changes around it" {
-  lineup = Lineup.new(Pairing.new(6, 7), [Pair { first: 1, second: 1 }])
+  var pairing = Pairing.new(6, 7)
+  pairing.join(Pair { first: 1, second: 1 })
+  lineup = Lineup.new(pairing)
   expect lineup.places(:first, 0) == [Pair { first: 0, second: 0 }]
   expect lineup.places(:first, 3) == [Pair { first: 3, second: 3 }, Pair { first: 3, second: 4 }]
   expect lineup.places(:second, 6) == [Pair { first: 5, second: 6 }]

@@ -120,10 +120,15 @@ fn Matcher.join_around_swaps(edit self) {
   }
 }
 
+// Equal sheets come first, so that they can say where the others belong.
 fn Matcher.join_by_clues(edit self) {
   links = @sure_links(@share_something_unique().filter(pair => @pairing.can_join(pair)))
-  lineup = Lineup.new(@pairing, links.map(link => link.pair))
-  @join_best_first(links.filter(link => not @is_coincidence(link.pair, lineup)))
+  for are_equal in [true, false] {
+    lineup = Lineup.new(@pairing)
+    @join_best_first(links.filter(link => {
+      @likeness.are_equal(link.pair) == are_equal and not @is_coincidence(link.pair, lineup)
+    }))
+  }
 }
 
 // Each clerk can make the same slip on a different sheet. Those two sheets then share something
