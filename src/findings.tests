@@ -295,6 +295,12 @@ test "a sheet that's swapped with the last of a row of equal ones is paired with
 }
 
 test "among many slips on a yes-or-no form, two that mirror each other aren't a swap" (seed: u16) {
+  expect_no_swap_among_slips(seed)
+}
+
+test "nor are they if one happens to make a unique sheet" { expect_no_swap_among_slips(8608) }
+
+fn expect_no_swap_among_slips(seed: u16) {
   var rng = random.new(seed)
   first = yes_or_no(300, edit rng)
   var second = copy first

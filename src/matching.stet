@@ -23,7 +23,13 @@ const reach = 40
 // This is too little to outweigh a difference. It only keeps a run of pairs in one piece.
 const unbroken_bonus = 1
 
-type Matcher { likeness: Likeness, names: Names, pairing: Pairing }
+type Matcher {
+  likeness: Likeness,
+  names: Names,
+  // Whether many of the papers have equals, as on a short form with no name or number.
+  is_repetitive: Bool,
+  pairing: Pairing,
+}
 
 // Returns the likeliest pairs. No sheet is in two of them. `saved` has the sheets that a saved
 // review began with paired, which stay so even if they wouldn't be paired today.
@@ -51,6 +57,7 @@ fn Matcher.new(passes: Passes) -> Matcher {
   likeness = Likeness.new(passes)
   var matcher = Matcher {
     names: Names.new(likeness),
+    is_repetitive: has_many_equals(likeness.first_kinds) and has_many_equals(likeness.second_kinds),
     likeness,
     pairing: Pairing.new(passes.first.size, passes.second.size),
   }
@@ -63,7 +70,7 @@ fn Matcher.join_all(edit self) {
   @join_stretches()
   @join_around_swaps()
   @join_by_clues()
-  if has_many_equals(@likeness.first_kinds) and has_many_equals(@likeness.second_kinds) {
+  if @is_repetitive {
     // Any sheet is like many others, so likeness alone isn't enough to move one.
     @join_in_order(100, rivals: [])
     @join_best_first(@sure_links(swaps.other_halves(@likeness, @pairing)))
@@ -132,12 +139,14 @@ fn Matcher.join_by_clues(edit self) {
 }
 
 // Each clerk can make the same slip on a different sheet. Those two sheets then share something
-// unique, but agree just as well with the ones that stand in their places.
+// unique, but agree just as well with the ones that stand in their places. On a repetitive form,
+// two slips can even mirror each other, which `join_swaps` judges.
 fn Matcher.is_coincidence(self, pair: Pair, lineup: Lineup) -> Bool {
   (ours, theirs) = (lineup.places(:first, pair.first), lineup.places(:second, pair.second))
   if ours.has(pair) or theirs.has(pair) { return false }
+  by_chance = if @is_repetitive { 2 } else { 0 }
   ours.any(a => theirs.any(b => {
-    @pairing.can_join(a) and @pairing.can_join(b) and @likeness.gain_by_exchange(a, b) <= 0
+    @pairing.can_join(a) and @pairing.can_join(b) and @likeness.gain_by_exchange(a, b) <= by_chance
   }))
 }
 
