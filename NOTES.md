@@ -28,7 +28,7 @@ None.
 ## Other rules
 - Pairing sheets of different numbers is a realignment, so it has to be accepted. README.md gives the rule for which sheets are paired without asking. The sheets also have to differ in just one box, or have about a third of what's written on them line up.
 - A swap is suggested only if its sheets have fewer differences exchanged than where they are. A shifted run counts as one difference, plus the boxes that it's out by, and case is ignored.
-- Where the sheets have equals, two that differ in one box are called swapped only if the passes disagree in at most three places. Two that differ in two boxes are, only if at most eight places differ by two. Otherwise they're boxes to settle, since slips can mirror each other.
+- Where many sheets have equals, likeness alone doesn't move a sheet out of order. Two that differ in one box are called swapped only if the passes disagree in at most three places. Two that differ in two boxes are, only if at most eight places differ by two. Otherwise they're boxes to settle, since slips can mirror each other.
 - A saved review keeps the pairs that it began with. Sheets that a new review would pair without asking, and that it didn't, are suggested as "to pair".
 - The passes are typed one after the other. The second begins when the first is finished, which is what lets the program keep the first out of sight.
 - There are no accounts. Whoever opens the comparison page is the supervisor, and it opens only when both passes are finished. Anyone who can read the batch's folder with another program can read the passes.

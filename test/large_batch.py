@@ -58,6 +58,22 @@ save("unrelated/first.json", paper)
 save("unrelated/second.json", stack())
 timed("compare unrelated passes", lambda: type_into(["compare", "unrelated"], "q", "20000 to do"))
 
+# The second clerk gets halfway, and starts again.
+assert run("new", "again", *[f"Box {n}" for n in range(BOXES)]).returncode == 0
+save("again/first.json", paper)
+save("again/second.json", paper[: SHEETS // 2] + paper)
+timed("compare a restarted pass", lambda: type_into(["compare", "again"], "q", "5001 to do"))
+
+# On a form with no name or number, the second clerk swaps two sheets, and later misses 3,000.
+assert run("new", "survey", *"ABCDE").returncode == 0
+survey = [["NY"[int(value) % 2] for value in sheet[:5]] for sheet in paper]
+survey[10], survey[2000] = ["Y"] * 5, ["N"] * 5
+second = survey[:4000] + survey[7000:]
+second[10], second[2000] = second[2000], second[10]
+save("survey/first.json", survey)
+save("survey/second.json", second)
+timed("compare a survey", lambda: type_into(["compare", "survey"], "q", "3002 to do"))
+
 
 def set_rules(batch, lines):
     pathlib.Path("rules.csv").write_text("\n".join(lines))
