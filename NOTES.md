@@ -26,7 +26,7 @@ None.
 20. Before any decision, no sheet is listed as missed or typed twice while a sheet that equals it in every box is listed as either in the other pass.
 
 ## Other rules
-- Pairing sheets of different numbers is a realignment, so it has to be accepted. README.md gives the rule for which sheets are paired without asking. The sheets also have to differ in just one box, or have about a third of what's written on them line up.
+- Pairing sheets of different numbers is a realignment, so it has to be accepted. README.md gives the rule for which sheets are paired without asking.
 - A swap is suggested only if its sheets have fewer differences exchanged than where they are. A shifted run counts as one difference, plus the boxes that it's out by, and case is ignored.
 - Where many sheets have equals, likeness alone doesn't move a sheet out of order. Two that differ in one box are called swapped only if the passes disagree in at most three places. Two that differ in two boxes are, only if at most eight places differ by two. Otherwise they're boxes to settle, since slips can mirror each other.
 - A saved review keeps the pairs that it began with. Sheets that a new review would pair without asking, and that it didn't, are suggested as "to pair".
