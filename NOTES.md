@@ -4,26 +4,20 @@
 None.
 
 ## Rules that must always hold
-1. A value is verified only when both passes agree on it or the supervisor has settled it, and it isn't queried.
+1. A value is verified only when both passes agree on it or the supervisor has settled it, and it isn't queried. So no record has a value that breaks one of the batch's present rules, unless the supervisor allowed that very value there against that rule.
 2. Each sheet is paired with at most one sheet of the other pass.
-3. A suggested realignment changes nothing until it's accepted.
+3. A suggestion changes no pair, value or record until it's accepted, and a saved review gives the same records whatever would be suggested now.
 4. Both original passes are kept exactly as they were finished.
 5. The second clerk can't see the first clerk's work.
-6. No sheet goes missing: each is in one record, is still waiting, or was dropped by the supervisor.
-7. Work that was typed or decided isn't lost without a warning.
+6. No sheet goes missing: each is in one record, is still waiting, or was dropped by the supervisor. The printed records, tally and queries, and the page's count of records, all follow from the review.
+7. Work that was typed or decided isn't lost without a warning, and a screen never changes any batch but the one that it opened.
 8. Where just one sheet of a shifted pair has a blank among the run's boxes, in a box that's usually filled, that sheet is the one suggested for moving, whichever pass it's in.
 9. The page never calls a sheet a copy, or advises dropping it, unless every box equals another sheet's in the same pass, and that sheet hasn't been dropped.
-10. Advice changes no pair, value or record until the supervisor decides, and a saved review gives the same records whatever would be advised now.
+10. Before any decision, no sheet is listed as missed or typed twice while a sheet that equals it in every box is listed as either in the other pass.
 11. A key makes just the decision that the page shows, and undo gives back the review from before it.
-12. The printed records, tally and queries, and the page's count of records, follow from the review.
-13. Every undo is announced, and the notice is about the very decision that was taken back.
-14. Whatever a notice says that a box or a sheet is now, it is, for as long as the notice is shown.
-15. No record has a value that breaks one of the batch's present rules, unless the supervisor allowed that very value there against that rule.
-16. Rules and allowances never change a value, a pass or a pair, or which pairings and shifts are suggested. They only hold a sheet back or let it through.
-17. `A` allows exactly the boxes that the list of keys counted, and no other field or value.
-18. After `A`, the records, the queries and the tally are those that allowing each of those boxes would give.
-19. A screen never changes any batch but the one that it opened.
-20. Before any decision, no sheet is listed as missed or typed twice while a sheet that equals it in every box is listed as either in the other pass.
+12. Every undo is announced by a notice about the very decision that was taken back. What the notice says of a box or a sheet is true for as long as it's shown.
+13. Rules and allowances never change a value, a pass or a pair, or which pairings and shifts are suggested. They only hold a sheet back or let it through.
+14. `A` allows exactly the boxes that the list of keys counted, and no other field or value. The records, the queries and the tally are then those that `a` on each of those boxes would give.
 
 ## Other rules
 - Pairing sheets of different numbers is a realignment, so it has to be accepted. README.md gives the rule for which sheets are paired without asking.
