@@ -1,72 +1,14 @@
 import random
+import ./desks { Desk, down, escape, explored_keys, left, right, up }
 import ./form { Form }
 import ./history { History }
 import ./passes { Passes }
-import ./rules_file
 import ./samples {
-  last_visit, low_pulse, numbered_words, passes_of, sheet, trial, trial_fields, written,
-  visit_fields, visit_rules, visits, ward, ward_fields, ward_rules,
+  ann, bo, cy, last_visit, low_pulse, numbered_words, sheet, trial, trial_fields, visits, ward,
+  written,
 }
 
-const up = "\x1b[A"
-const down = "\x1b[B"
-const right = "\x1b[C"
-const left = "\x1b[D"
-const escape = "\x1b"
-
-const ann = "Ann,42,Leeds"
-const bo = "Bo,57,York"
-const cy = "Cy,19,Hull"
-
-type Desk { page: Page, session: ui.Session }
-
-// The first pass is always the same, and has no mistakes.
-fn Desk.new(second: Str, size: (Int, Int) = (80, 24)) -> Desk {
-  Desk.of("Name,Age,Town", "{ann} {bo} {cy}", second, size)
-}
-
-fn Desk.of(
-  fields: Str,
-  first: Str,
-  second: Str,
-  size: (Int, Int) = (80, 24),
-  rules: Str = "",
-) -> Desk {
-  form = Form.new(sheet(fields))
-  comparison = Comparison.new(form, passes_of(first, second), none, rules_file.parse(rules, form))
-  Desk { page: Page.new(comparison), session: ui.Session.new(size) }
-}
-
-// Types the keys, and returns what's on the screen, with single spaces between its words.
-fn Desk.press(edit self, keys: Str) -> Text {
-  @screen_after(keys).replace("│", "").words().list().join(" ")
-}
-
-fn Desk.screen_after(edit self, keys: Str) -> Text {
-  @session.send_keys(keys, uses_alt: false)
-  @session.render((edit provider) => with ui.View = edit provider { show(edit @page) }).text()
-}
-
-// Types the keys, and returns the notice as one line, which is empty if there's none.
-fn Desk.notice_after(edit self, keys: Str) -> Text { notice_lines(@screen_after(keys)).join(" ") }
-
-fn notice_lines(screen: Str) -> List<Text> {
-  above_panel = screen.cut_text("╭").0.lines()
-  start = above_panel.find_where(line => line.starts_with("Undid")) else return []
-  above_panel[start..].map(line => copy line.trim())
-}
-
-fn Desk.records(self) -> Text {
-  @page.comparison.review.records().map(record => record.values.join(",")).join(" ")
-}
-
-// Returns a line for each finding, with its sheets in each pass and its heading.
-fn Desk.listed(self) -> List<Text> {
-  @page.comparison.findings.map(finding => {
-    numbers = Side.all.map(side => wording.sheet_numbers(finding, side)).join(" | ")
-    "{numbers} | {headline(@page.comparison, finding)}"
-  })
-}
+pub fn has_dialog(page: Page) -> Bool { page.dialog is not :closed }
 
 test "a difference is settled by choosing a pass or typing the value" {
   var desk = Desk.new("Anne,24,Leeds {bo} Cy,19,Hul")
@@ -112,7 +54,7 @@ test "every word of a box can be read, however long it is and however small the 
   }
 
   comparison = Comparison.new(Form.new(["Name", "Comment"]), typed, none)
-  var desk = Desk { page: Page.new(comparison), session: ui.Session.new(each((80, 24), (50, 14))) }
+  var desk = Desk.showing(comparison, each((80, 24), (50, 14)))
   var seen = desk.press("v")
   for _ in 0..count / 3 { seen += desk.press(down) }
   expect (first + second).all(word => seen.contains(word))
@@ -164,7 +106,7 @@ test "a review that was saved with such sheets unpaired is asked about them" {
   saved = History { in_place: List.filled_by(20, at => Size(at)).filter(at => at is not 1 | 13) }
   comparison =
     Comparison.new(Form.new(sheet(trial_fields)), Passes { box_count: 5, first, second }, saved)
-  var desk = Desk { page: Page.new(comparison), session: ui.Session.new((80, 24)) }
+  var desk = Desk.showing(comparison)
   expect desk.listed() == ["2 | 2 | 1 sheet to pair", "14 | 14 | 1 sheet to pair"]
   expect desk.press("").contains("same number in both passes. Pair the first pass's 2 with")
   expect desk.press("y2y1").contains("Done") and desk.records() == written(trial(20))
@@ -430,27 +372,6 @@ fn selected_cells(screen: Str) -> List<Text> {
   cells[1..5]
 }
 
-const explored_keys: List<Text> = [
-  "y",
-  "y",
-  "n",
-  "o",
-  "t",
-  "1",
-  "2",
-  "a",
-  "A",
-  "s",
-  "k",
-  "d",
-  "u",
-  "p\r",
-  up,
-  down,
-  right,
-  left,
-]
-
 test "a key decides what the screen shows, and undo retraces every review" (seed: u16) {
   var rng = random.new(seed)
   some_rules = "A,date\nB,unique\nG,choice,u"
@@ -461,12 +382,11 @@ test "a key decides what the screen shows, and undo retraces every review" (seed
     "{alike} ,a,b,c,,d,e o,p,q,r,s,t,x",
     rules: rules,
   )
-  var earlier = List<review.Review>(), screen = desk.press("")
+  var earlier = List<review.Review>()
+  _ = desk.press("")
   for _ in 0..40 {
-    key = explored_keys[rng.below(explored_keys.size)]
-    (before, shown) = (copy desk.page.comparison, copy screen)
-    screen = desk.press(key)
-    if desk.page.dialog is not :closed { screen = desk.press(escape) }
+    (before, shown) = (copy desk.page.comparison, desk.words())
+    key = desk.press_one_of(explored_keys, edit rng)
     after = desk.page.comparison
     made =
       after.history.decisions[min(before.history.decisions.size, after.history.decisions.size)..]
@@ -530,12 +450,12 @@ const whitlock = "Whitlock,York,8,66,2005"
 const plots = "Okafor,Leeds,14,35,2019 {lindqvist} {haddad} {whitlock}"
 
 // Both passes have the plots, except that the second has `typed` in place of `written`.
-fn Desk.of_plots(written: Str, typed: Str, size: (Int, Int) = (80, 24)) -> Desk {
-  Desk.of(plot_fields, plots, plots.replace(written, typed), size)
+fn plots_with(written: Str, typed: Str) -> Desk {
+  Desk.of(plot_fields, plots, plots.replace(written, typed))
 }
 
 test "undoing a correction on a sheet that isn't listed says what became of the box" {
-  var desk = Desk.of_plots("Lindqvist", "Lindquist")
+  var desk = plots_with("Lindqvist", "Lindquist")
   said = "Undid settling Town on the first pass's sheet 1 and the second's sheet 1. "
     + `"Bath" was taken back, and "Leeds" is verified now.`
   expect desk.notice_after("\t{left}{down}eBath\r\t\tu") == said
@@ -546,7 +466,7 @@ test "undoing a correction on a sheet that isn't listed says what became of the 
 }
 
 test "undoing a drop says that the sheet is back, even when nothing is left to do" {
-  var desk = Desk.of_plots(whitlock, "")
+  var desk = plots_with(whitlock, "")
   expect desk.notice_after("k\t{right}{right}{right}d\t\tu")
     == "Undid dropping the first pass's sheet 4. It's now kept."
   expect desk.press("").contains("Done") and desk.records() == plots
@@ -561,11 +481,11 @@ test "a value that's taken back may be blank, or too long to show" {
   expect desk.notice_after("\t{right}{right}{down}{down}{down}e\ru") == "{start} (blank) {end}"
   said = desk.notice_after("e{"x".repeat(500)}\ru")
   expect said.starts_with("{start} \"xxx") and said.ends_with("x…\" {end}")
-  expect notice_lines(desk.screen_after("")).size <= 3
+  expect desk.notice_lines().size <= 3
 }
 
 test "undoing says that a pairing was accepted or rejected" {
-  var desk = Desk.of_plots("{lindqvist} {haddad}", "{haddad} {lindqvist}")
+  var desk = plots_with("{lindqvist} {haddad}", "{haddad} {lindqvist}")
   pairs = "2 pairs, starting with the first pass's sheet 2 and the second's sheet 3"
   expect desk.notice_after("yu") == "Undid pairing {pairs}."
   expect desk.notice_after("n") == ""
@@ -575,7 +495,7 @@ test "undoing says that a pairing was accepted or rejected" {
 }
 
 test "undoing says that a shift was accepted or rejected, or its sheets split" {
-  var desk = Desk.of_plots(haddad, "Haddad,,Hull,27,42")
+  var desk = plots_with(haddad, "Haddad,,Hull,27,42")
   sheets = "the first pass's sheet 3 and the second's sheet 3"
   expect desk.notice_after("yu") == "Undid accepting a shift on {sheets}."
   expect desk.notice_after("nu") == "Undid rejecting a shift on {sheets}."
@@ -593,7 +513,7 @@ test "a sheet may be dropped again by an undo, or kept because each of its boxes
 }
 
 test "saved decisions that no key makes are announced too" {
-  var desk = Desk.of_plots(whitlock, "")
+  var desk = plots_with(whitlock, "")
   lone = Row.lone(:first, 3)
   desk.page.comparison.decide(:rule(lone, :drop))
   desk.page.comparison.settle(lone, "Whit")
@@ -614,15 +534,14 @@ test "every undo is announced, and the notice is true until a new decision remov
   var undone: Decision? = none
   for _ in 0..40 {
     made = copy desk.page.comparison.history.decisions
-    var said = desk.notice_after(choices[rng.below(choices.size)])
-    if desk.page.dialog is not :closed { said = desk.notice_after(escape) }
+    _ = desk.press_one_of(choices, edit rng)
     count = desk.page.comparison.history.decisions.size
     if count < made.size { undone = made[count] }
     if count > made.size { undone = none }
     if undone is some(decision) {
-      expect_announced(said, decision, desk.page.comparison)
+      expect_announced(desk.notice(), decision, desk.page.comparison)
     } else {
-      expect said == ""
+      expect desk.notice() == ""
     }
   }
 }
@@ -689,13 +608,13 @@ test "a notice shortens only names and values, and takes no room from the boxes 
   var comparison = Comparison.new(Form.new([long, "B", "C", "D"]), typed, none)
   lone = Row.lone(:first, 1)
   comparison.settle(lone, long)
-  var desk = Desk { page: Page.new(comparison), session: ui.Session.new(size) }
+  var desk = Desk.showing(comparison, size)
   before = desk.screen_after(up)
   desk.page.comparison.settle(lone, "not {long}")
   after = desk.screen_after("u")
   expect after.cut_text("╭").1 == before.cut_text("╭").1
 
-  lines = notice_lines(after)
+  lines = desk.notice_lines()
   said = lines.join(" ")
   expect said.starts_with("Undid settling ") and said.contains(" on the first pass's sheet 2. ")
   expect said.contains(`" was taken back, and "`) and said.ends_with(`" is verified now.`)
@@ -734,14 +653,6 @@ test "each key of the page and its dialogs is whole, at every width that has roo
     screen = desk.screen_after("")
     for key in listed.split(',') { expect screen.contains(key) }
   }
-}
-
-fn Desk.of_visits(first: Str, second: Str, rules: Str = visit_rules) -> Desk {
-  Desk.of(visit_fields, first, second, rules: rules)
-}
-
-fn Desk.queries(self) -> Text {
-  reports.queries_csv(@page.comparison.form, @page.comparison.review).lines()[1..].join(" ")
 }
 
 test "a queried box says what its rule wants, until it's settled with a value that passes" {
@@ -871,10 +782,6 @@ test "the page opens with what the rule wants in view, even at the end of a long
     )
 }
 
-fn Desk.of_ward(first: Str = ward, second: Str = ward) -> Desk {
-  Desk.of(ward_fields, first, second, rules: ward_rules)
-}
-
 const ward_with_repeated_id =
   ward.replace("Okafor,ND", "Okafor,72").replace("S3,Haddad,ND", "S1,Haddad,72")
 
@@ -901,10 +808,6 @@ test "the next finding may be a suggestion, or a sheet that only the second pass
   var desk =
     Desk.of("Name,Age,Town", "{start} {cy} {di} {ed}", "{start} {rest}", rules: "Name,unique")
   expect desk.press("{right}eBo\r").contains(next)
-}
-
-fn Desk.ids(self) -> Text {
-  @page.comparison.review.records().map(record => record.values[0]).join(" ")
 }
 
 test "`A` allows a value all the way down its field, and goes on from the selected sheet" {
@@ -1002,8 +905,8 @@ test "`A` gives the review that `a` on each of the counted boxes would" (seed: u
   )
   choices = explored_keys + ["\t", "ex\r", "ey\r", "e\r"]
   for _ in 0..20 {
-    var screen = desk.press(choices[rng.below(choices.size)])
-    if desk.page.dialog is not :closed { screen = desk.press(escape) }
+    _ = desk.press_one_of(choices, edit rng)
+    screen = desk.words()
     var expected = copy desk.page.comparison.review
     if screen.contains("allow all") {
       finding = desk.page.comparison.current() else panic("a box is selected")

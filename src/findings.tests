@@ -2,7 +2,7 @@ import random
 import ./history { History }
 import ./passes { Sheet, Side }
 import ./review { Ruling }
-import ./samples { pair, passes_of, trial }
+import ./samples { differing_boxes, pair, passes_of, trial }
 
 fn open_after(first: Str, second: Str, take decisions: List<Decision>) -> List<Finding> {
   passes = passes_of(first, second)
@@ -99,7 +99,8 @@ fn rating_passes(edit rng: random.Rng) -> Passes {
   Passes { box_count: 11, first, second }
 }
 
-// The owner's rule, worked out the slow way.
+// A slow model of the telling blanks on one sheet: those from the top of the run to its bottom, in
+// boxes that aren't mostly blank.
 fn counted_blanks(passes: Passes, sheets: Pair, shift: Shift, side: Side) -> Int {
   typed = passes.first + passes.second
   run = List
@@ -171,12 +172,6 @@ fn muddled_passes(edit rng: random.Rng) -> Passes {
   Passes { box_count, first: typed[0], second: typed[1] }
 }
 
-fn differences(passes: Passes, first: Size, second: Size) -> Int {
-  List
-    .filled_by(passes.box_count, box => box)
-    .count(box => passes.first[first][box] != passes.second[second][box])
-}
-
 test "a swap is suggested only if the sheets agree better exchanged" (seed: u16, is_saved: Bool) {
   expect_swaps_agree_better(seed, is_saved)
 }
@@ -192,8 +187,10 @@ fn expect_swaps_agree_better(seed: u16, is_saved: Bool) {
     :realign(realignment) = finding else continue
     if realignment.cause is not :swapped { continue }
     [a, b] = realignment.pairs else panic("a swap has two pairs")
-    expect differences(passes, a.first, a.second) + differences(passes, b.first, b.second)
-      < differences(passes, a.first, b.second) + differences(passes, b.first, a.second)
+    (first_a, first_b) = (passes.first[a.first], passes.first[b.first])
+    (second_a, second_b) = (passes.second[a.second], passes.second[b.second])
+    expect differing_boxes(first_a, second_a).size + differing_boxes(first_b, second_b).size
+      < differing_boxes(first_a, second_b).size + differing_boxes(first_b, second_a).size
   }
 }
 

@@ -1,7 +1,7 @@
 import random
 import ./passes { Sheet }
 import ./realignments { Realignment }
-import ./samples { passes_of }
+import ./samples { differing_boxes, passes_of }
 
 fn pairs(passes: Passes) -> List<Pair> { Matcher.new(passes).pairing.pairs() }
 
@@ -30,6 +30,9 @@ test "on a form with one box, a wrong value is a difference" {
   expect matched("1 2 2 3", "1 1 2 3") == [(0, 0), (1, 1), (2, 2), (3, 3)]
   expect matched("Y Y Y Y", "Y N Y Y") == [(0, 0), (1, 1), (2, 2), (3, 3)]
 }
+
+// If two papers differ in just two boxes, one slip can leave a copy exactly as like both of them.
+const twin_boxes = 2
 
 type Paper = register | survey
 
@@ -80,13 +83,8 @@ fn expect_every_copy_found(seed: u16, paper: Paper, is_reversed: Bool) {
   expect found.size == order.size
   for pair in found {
     source = order[pair.second]
-    expect pair.first == source or are_twins(first[pair.first], first[source])
+    expect differing_boxes(first[pair.first], first[source]).size <= twin_boxes
   }
-}
-
-// If two papers differ in just two boxes, one slip can leave a copy exactly as like both of them.
-fn are_twins(a: [Text], b: [Text]) -> Bool {
-  List.filled_by(a.size, box => box).count(box => a[box] != b[box]) <= 2
 }
 
 table Questionnaire | box_count: Size | choices: Str {
@@ -126,8 +124,7 @@ test "two people's sheets aren't paired, unless they're almost identical" (
 
   if is_out_of_step { _ = second.remove(0) }
   for pair in pairs(Passes { box_count: form.box_count + 1, first, second }) {
-    (a, b) = (first[pair.first], second[pair.second])
-    expect a == b or are_twins(a, b)
+    expect differing_boxes(first[pair.first], second[pair.second]).size <= twin_boxes
   }
 }
 

@@ -27,7 +27,8 @@ fn some_sheets(edit rng: random.Rng) -> List<List<Text>> {
   List.filled_by(2, _ => List.filled_by(3, _ => copy values[rng.below(values.size)]))
 }
 
-// The ticket's list, worked out the slow way from a review that has no rules and no allowances.
+// A slow model of the queries: each box, value and rule that it breaks, in the order that they're
+// printed. It works from a review that has no rules and no allowances.
 fn breaches(plain: Review, samples: [Sample]) -> List<(Place, Text, Text)> {
   rows = plain.pairing.rows().filter(row => not plain.is_dropped(row))
   var found = List<(Place, Text, Text)>()

@@ -21,6 +21,17 @@ pub fn numbered_words(letter: Str, count: Size) -> List<Text> {
   List.filled_by(count, at => "{letter}{at}{letter}")
 }
 
+// The boxes in which two sheets differ.
+pub fn differing_boxes(a: [Text], b: [Text]) -> List<Int> {
+  List.filled_by(a.size, box => box).filter(box => a[box] != b[box])
+}
+
+// Sheets of a form whose fields are Name, Age and Town.
+pub const ann = "Ann,42,Leeds"
+pub const bo = "Bo,57,York"
+pub const cy = "Cy,19,Hull"
+pub const di = "Di,63,Bath"
+
 pub const visit_fields = "Id,Name,Seen,Pulse,Smoker"
 
 pub const visit_rules =

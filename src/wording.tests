@@ -1,40 +1,26 @@
 import random
-import ./comparison { Comparison }
+import ./desks { Desk }
 import ./passes { Passes, Sheet }
-import ./samples { pair, passes_of }
+import ./samples { ann, bo, cy, di, differing_boxes, pair, passes_of }
 
-// Returns a line for each finding, when the first pass is always the same.
-fn worded(second: Str, words: fn(Finding, Form, Review) -> Text) -> List<Text> {
-  (form, passes) = (Form.new(["Name", "Age", "Town"]), passes_of("{ann} {bo} {cy} {di}", second))
-  comparison = Comparison.new(form, passes, none)
-  comparison.findings.map(finding => words(finding, form, comparison.review))
-}
-
-fn listed(second: Str) -> List<Text> {
-  worded(second, (finding, form, review) => {
-    numbers = Side.all.map(side => sheet_numbers(finding, side)).join(" | ")
-    "{numbers} | {headline(finding, form, review)}"
-  })
-}
-
-const ann = "Ann,42,Leeds"
-const bo = "Bo,57,York"
-const cy = "Cy,19,Hull"
-const di = "Di,63,Bath"
+fn against_four(second: Str) -> Desk { Desk.of("Name,Age,Town", "{ann} {bo} {cy} {di}", second) }
 
 test "each kind of mistake is called by its name" {
-  expect listed("{ann} Bo,75,York {cy} {di}") == ["2 | 2 | 1 box to settle"]
-  expect listed("{ann} ,Bo,57 {cy} {di}") == ["2 | 2 | 2 values 1 box too low, from Name"]
-  expect listed("{ann} Bo,York, {cy} {di}") == ["2 | 2 | 2 boxes to settle"]
-  expect listed("{ann} {cy} {bo} {di}") == ["2, 3 | 3, 2 | Swapped sheets"]
-  expect listed("{di} {cy} {bo} {ann}") == ["1-4 | 4-1 | 4 sheets in reverse order"]
-  expect listed("{bo} {cy} {di}")
-    == ["1 | - | Missed by the second pass", "2-4 | 1-3 | 3 sheets out of step"]
-  expect listed("{ann} {bo} {cy} {di} {di}") == ["- | 5 | Typed twice in the second pass?"]
+  (second, listed): (Text, List<Text>) = each(
+    ("{ann} Bo,75,York {cy} {di}", ["2 | 2 | 1 box to settle"]),
+    ("{ann} ,Bo,57 {cy} {di}", ["2 | 2 | 2 values 1 box too low, from Name"]),
+    ("{ann} Bo,York, {cy} {di}", ["2 | 2 | 2 boxes to settle"]),
+    ("{ann} {cy} {bo} {di}", ["2, 3 | 3, 2 | Swapped sheets"]),
+    ("{di} {cy} {bo} {ann}", ["1-4 | 4-1 | 4 sheets in reverse order"]),
+    ("{bo} {cy} {di}", ["1 | - | Missed by the second pass", "2-4 | 1-3 | 3 sheets out of step"]),
+    ("{ann} {bo} {cy} {di} {di}", ["- | 5 | Typed twice in the second pass?"]),
+  )
+  expect against_four(second).listed() == listed
 }
 
 test "a realignment says what caused it" {
-  expect worded("{ann} {cy} {di}", explanation)[1]
+  comparison = against_four("{ann} {cy} {di}").page.comparison
+  expect explanation(comparison.findings[1], comparison.form, comparison.review)
     == "The second pass has no copy of the first's sheet 2. "
       + "Pair the first pass's 3, 4 with the second's 2, 3?"
 }
@@ -99,8 +85,8 @@ test "only a sheet that equals another in its own pass is called a copy, or advi
     words = "{heading} {advice}".lower_ascii()
     expect not words.contains("copy") and not words.contains("drop")
     if sheet.count(value => value != "") > 3
-        and others.first_where(at => differing(ours[at], sheet).size == 1) is some(near) {
-      field = form.fields[differing(ours[near], sheet)[0]]
+        and others.first_where(at => differing_boxes(ours[at], sheet).size == 1) is some(near) {
+      field = form.fields[differing_boxes(ours[near], sheet)[0]]
       expect heading == "Missed, or typed twice?"
       expect advice.contains("sheet {near + 1} in the same pass, but {field} is")
     } else {
@@ -130,8 +116,4 @@ test "dropping each sheet that's said to be typed twice never loses the last of 
   kept = review.records().map(record => record.values)
   expect not kept.is_empty()
   if not drops_near_matches { expect kept.sorted() == Set.of(ours).keys().sorted() }
-}
-
-fn differing(a: [Text], b: [Text]) -> List<Int> {
-  List.filled_by(a.size, box => box).filter(box => a[box] != b[box])
 }
