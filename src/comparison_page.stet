@@ -6,7 +6,7 @@ import ./findings { Finding }
 import ./key_list
 import ./keys
 import ./pairing { Pair, Row }
-import ./passes { Side }
+import ./passes
 import ./reports
 import ./review { Decision, Place }
 import ./sheet_table

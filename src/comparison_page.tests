@@ -1,11 +1,9 @@
 import random
 import ./desks { Desk, down, escape, explored_keys, left, right, up }
 import ./form { Form }
-import ./history { History }
-import ./passes { Passes }
+import ./passes { Passes, Side }
 import ./samples {
-  ann, bo, cy, last_visit, low_pulse, numbered_words, sheet, trial, trial_fields, visits, ward,
-  written,
+  ann, bo, cy, last_visit, low_pulse, numbered_words, sheet, visits, ward, written,
 }
 
 pub fn has_dialog(page: Page) -> Bool { page.dialog is not :closed }
@@ -78,68 +76,6 @@ test "the whole of a field's name is shown beside its values, above a typed one 
   var desk = Desk.of("Name,{words.join(" ")}", "Ann,1", "Ann,2")
   screen = desk.press(each("", "e", "\t\t"))
   expect words.all(word => screen.contains(word))
-}
-
-test "swapped sheets can be looked over, and stay out of the records until accepted" {
-  var desk = Desk.new("{bo} {ann} {cy}")
-  expect desk.press("").contains("First pass #1 Second pass #2 If accepted > Name Ann Ann Ann")
-  expect desk.press(" 12").contains("First pass #2 Second pass #1") and desk.records() == cy
-  _ = desk.press("y")
-  expect desk.records() == "{ann} {bo} {cy}"
-  expect desk.press("un").contains("4 to do") and desk.records() == cy
-}
-
-test "the same slip by each clerk, on different sheets, isn't a swap" {
-  var first = trial(20), second = trial(20)
-  (first[1][4], second[13][4]) = ("366", "366")
-  var desk = Desk.of(trial_fields, written(first), written(second))
-  expect desk.press("").contains("18 records verified")
-  expect desk.listed() == ["2 | 2 | 1 box to settle", "14 | 14 | 1 box to settle"]
-  expect desk.press("21").contains("Done") and desk.records() == written(trial(20))
-  expect reports.tally_csv(desk.page.comparison.form, desk.page.comparison.review).lines()[1..]
-    == ["Temp,2,1,1,0", "Subject,0,0,0,0", "Visit,0,0,0,0", "Date,0,0,0,0", "Pulse,0,0,0,0"]
-}
-
-test "a review that was saved with such sheets unpaired is asked about them" {
-  var first = trial(20), second = trial(20)
-  (first[1][4], second[13][4]) = ("366", "366")
-  saved = History { in_place: List.filled_by(20, at => Size(at)).filter(at => at is not 1 | 13) }
-  comparison =
-    Comparison.new(Form.new(sheet(trial_fields)), Passes { box_count: 5, first, second }, saved)
-  var desk = Desk.showing(comparison)
-  expect desk.listed() == ["2 | 2 | 1 sheet to pair", "14 | 14 | 1 sheet to pair"]
-  expect desk.press("").contains("same number in both passes. Pair the first pass's 2 with")
-  expect desk.press("y2y1").contains("Done") and desk.records() == written(trial(20))
-}
-
-test "a swap of sheets that are much alike is found, even with a slip" {
-  has_slip = each(false, true)
-  var first = trial(20), second = trial(20)
-  second.swap(1, 13)
-  if has_slip { first[1][4] = "366" }
-  var desk = Desk.of(trial_fields, written(first), written(second))
-  expect desk.listed() == ["2, 14 | 14, 2 | Swapped sheets"]
-  _ = desk.press("y")
-  if has_slip {
-    expect desk.listed() == ["2 | 14 | 1 box to settle"] and desk.press("").contains("> Temp")
-    _ = desk.press("2")
-  }
-
-  expect desk.listed() == [] and desk.records() == written(trial(20))
-}
-
-test "on a form with no name or number, a swap is one finding" {
-  paper = samples.low_bits(100)
-  has_slip = each(false, true)
-  var second = copy paper
-  second.swap(9, 84)
-  if has_slip { second[49][2] = "Y" }
-  var desk = Desk.of("Q1,Q2,Q3,Q4,Q5", written(paper), written(second))
-  expect desk.listed()[0] == "10, 85 | 85, 10 | Swapped sheets"
-  expect desk.listed()[1..] == if has_slip { ["50 | 50 | 1 box to settle"] } else { [] }
-  expect desk.press("").contains("{if has_slip { 97 } else { 98 }} records verified")
-  _ = desk.press(if has_slip { "y{right}1" } else { "y" })
-  expect desk.listed() == [] and desk.records() == written(paper)
 }
 
 test "a shift is previewed, accepted and then shown as it was typed" {

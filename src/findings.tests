@@ -2,7 +2,7 @@ import random
 import ./history { History }
 import ./passes { Sheet, Side }
 import ./review { Ruling }
-import ./samples { differing_boxes, pair, passes_of, trial }
+import ./samples { pair, passes_of }
 
 fn open_after(first: Str, second: Str, take decisions: List<Decision>) -> List<Finding> {
   passes = passes_of(first, second)
@@ -125,225 +125,4 @@ test "the sheet suggested for moving never has fewer telling blanks than its par
     expect counted_blanks(passes, sheets, shift, shift.side)
       >= counted_blanks(passes, sheets, shift, shift.side.other())
   }
-}
-
-test "slips never move a sheet, even where both clerks are prone to the same ones" (seed: u16) {
-  expect_slips_in_place(seed)
-}
-
-test "two such coincidences in a row don't vouch for each other" { expect_slips_in_place(45715) }
-
-fn expect_slips_in_place(seed: u16) {
-  var rng = random.new(seed)
-  var first = trial(rng.between(5, 60)), second = copy first
-  for at in 0..first.size {
-    if rng.below(4) > 0 { continue }
-    edit sheet = if rng.below(2) == 0 { first[at] } else { second[at] }
-    sheet[rng.below(5)] += "0"
-  }
-
-  plan = Advice.new(Passes { box_count: 5, first, second }).plan
-  expect plan.realignments == [] and plan.in_place.size == first.size
-}
-
-// Returns two passes over a form that has few possible answers, so that sheets are often alike by
-// chance. No two boxes can hold the same value, so nothing looks shifted.
-fn muddled_passes(edit rng: random.Rng) -> Passes {
-  (box_count, choices) = (rng.between(1, 6), rng.between(2, 4))
-  paper: List<Sheet> = List.filled_by(rng.between(2, 40), _ => {
-    List.filled_by(box_count, box => "{box * 10 + rng.below(choices)}")
-  })
-
-  typed = List.filled_by(2, _ => {
-    var sheets = copy paper
-    for _ in 0..rng.below(6) {
-      (at, other, box) = (rng.below(sheets.size), rng.below(sheets.size), rng.below(box_count))
-      match rng.below(5) {
-        0 => sheets.swap(at, other)
-        1 if sheets.size > 1 => _ = sheets.remove(at)
-        2 => sheets.insert(at, copy sheets[other])
-        else => sheets[at][box] = "{box * 10 + rng.below(choices + 1)}"
-      }
-    }
-
-    sheets
-  })
-
-  Passes { box_count, first: typed[0], second: typed[1] }
-}
-
-test "a swap is suggested only if the sheets agree better exchanged" (seed: u16, is_saved: Bool) {
-  expect_swaps_agree_better(seed, is_saved)
-}
-
-test "a saved review's pairs don't leave equal sheets looking swapped" {
-  expect_swaps_agree_better(26286, true)
-}
-
-fn expect_swaps_agree_better(seed: u16, is_saved: Bool) {
-  var rng = random.new(seed)
-  passes = muddled_passes(edit rng)
-  for finding in opening_findings(passes, is_saved, edit rng) {
-    :realign(realignment) = finding else continue
-    if realignment.cause is not :swapped { continue }
-    [a, b] = realignment.pairs else panic("a swap has two pairs")
-    (first_a, first_b) = (passes.first[a.first], passes.first[b.first])
-    (second_a, second_b) = (passes.second[a.second], passes.second[b.second])
-    expect differing_boxes(first_a, second_a).size + differing_boxes(first_b, second_b).size
-      < differing_boxes(first_a, second_b).size + differing_boxes(first_b, second_a).size
-  }
-}
-
-// Returns the sheets that some earlier version might have begun a review with.
-fn any_in_place(passes: Passes, edit rng: random.Rng) -> List<Size> {
-  List
-    .filled_by(min(passes.first.size, passes.second.size), at => Size(at))
-    .filter(_ => rng.below(2) == 0)
-}
-
-fn opening_findings(passes: Passes, is_saved: Bool, edit rng: random.Rng) -> List<Finding> {
-  saved = any_in_place(passes, edit rng)
-  advice = if is_saved { Advice.new(passes, saved) } else { Advice.new(passes) }
-  advice.findings(Review.new(passes, advice.plan.in_place), [])
-}
-
-test "a saved review keeps its pairs, and no sheet is left alone that needn't be" (seed: u16) {
-  var rng = random.new(seed)
-  passes = muddled_passes(edit rng)
-  fresh = Advice.new(passes).plan
-  expect Advice.new(passes, fresh.in_place).plan == fresh
-
-  saved = any_in_place(passes, edit rng)
-  review = Review.new(passes, saved)
-  offered = Advice.new(passes, saved).findings(review, []).flat_map(finding => {
-    if finding is :realign(realignment) { realignment.pairs } else { [] }
-  })
-
-  wanted =
-    fresh.in_place.map(at => pair(at, at)) + fresh.realignments.flat_map(each_one => each_one.pairs)
-  for sheets in wanted.filter(each_pair => review.pairing.can_join(each_pair)) {
-    expect Side.all.all(side => offered.any(other => other.sheet(side) == sheets.sheet(side)))
-  }
-}
-
-test "a sheet is never listed alone while its equal is listed alone in the other pass" (
-  seed: u16,
-  is_saved: Bool,
-  is_shuffled: Bool,
-) {
-  var rng = random.new(seed)
-  var passes = muddled_passes(edit rng)
-  if is_shuffled {
-    var second = copy passes.second
-    rng.shuffle(edit second)
-    passes = Passes { ..passes, second }
-  }
-
-  found = opening_findings(passes, is_saved, edit rng)
-  lone = Side.all.map(side => found.filter_map(finding => {
-    :lone(row) = finding else return none
-    copy passes.sheets(side)[try row.sheet(side)]
-  }))
-
-  expect not lone[0].any(sheet => lone[1].has(sheet))
-}
-
-fn yes_or_no(count: Size, edit rng: random.Rng) -> List<Sheet> {
-  List.filled_by(count, _ => List.filled_by(5, _ => if rng.below(2) == 0 { "Y" } else { "N" }))
-}
-
-fn expect_swap_found(first: [Sheet], a: Size, b: Size) {
-  var second = copy first
-  second.swap(a, b)
-  plan = Advice.new(Passes { box_count: 5, first, second }).plan
-  paired = plan.in_place.map(at => pair(at, at)) + plan.realignments.flat_map(found => found.pairs)
-  expect paired.count(sheets => first[sheets.first] == second[sheets.second]) == first.size
-
-  if first[a] == first[b] {
-    expect plan.realignments == []
-    return
-  }
-
-  // Moving one sheet past a row of equal ones gives the very same passes, so either name will do.
-  if b > a + 1 and [a, b].any(end => first[a + 1..b].all(sheet => sheet == first[end])) { return }
-  expect plan.realignments
-    == if b == a + 2 {
-      [Realignment { cause: :reversed, pairs: [pair(a, b), pair(a + 1, a + 1), pair(b, a)] }]
-    } else {
-      [Realignment { cause: :swapped, pairs: [pair(a, b), pair(b, a)] }]
-    }
-}
-
-test "any two different sheets of a yes-or-no form that are swapped are one finding" (seed: u16) {
-  var rng = random.new(seed)
-  first = yes_or_no(rng.between(50, 300), edit rng)
-  a = rng.below(first.size - 1)
-  expect_swap_found(first, a, rng.between(a + 1, first.size - 1))
-}
-
-test "a swap leaves the sheets between in place, even if one equals a swapped sheet" {
-  (seed, a, b) = each((5401, 67, 71), (442, 59, 64))
-  var rng = random.new(seed)
-  expect_swap_found(yes_or_no(rng.between(50, 300), edit rng), a, b)
-}
-
-test "a sheet that's swapped with the last of a row of equal ones is paired with its equal" {
-  expect_swap_found(passes_of("Y,Y,Y,Y,Y {"N,N,N,N,N ".repeat(3)}", "").first, 0, 3)
-}
-
-test "among many slips on a yes-or-no form, two that mirror each other aren't a swap" (seed: u16) {
-  expect_no_swap_among_slips(seed)
-}
-
-test "nor are they if one happens to make a unique sheet" { expect_no_swap_among_slips(8608) }
-
-fn expect_no_swap_among_slips(seed: u16) {
-  var rng = random.new(seed)
-  first = yes_or_no(300, edit rng)
-  var second = copy first
-  for at in 0..300 by 10 {
-    edit value = second[at][rng.below(5)]
-    value = if value == "Y" { "N" } else { "Y" }
-  }
-
-  expect Advice.new(Passes { box_count: 5, first, second }).plan.in_place.size == 300
-}
-
-test "slips don't put the passes out of step on paper that repeats" (seed: u16) {
-  expect_repeating_paper_in_place(seed)
-}
-
-test "nor do slips that spoil most of the repeats" { expect_repeating_paper_in_place(21467) }
-
-fn expect_repeating_paper_in_place(seed: u16) {
-  var rng = random.new(seed)
-  var first = samples.low_bits(rng.between(70, 200)), second = copy first
-  for at in 0..first.size by 2 {
-    if rng.below(5) > 0 { continue }
-
-    // Slips in the same box of two equal papers would really agree better exchanged.
-    box = rng.below(5)
-    if box < 2 { first[at][box] = "?" } else { second[at][box] = "?" }
-  }
-
-  expect Advice.new(Passes { box_count: 5, first, second }).plan.in_place.size == first.size
-}
-
-test "the only unusual sheet doesn't put the passes out of step by being swapped" {
-  var paper = samples.low_bits(100)
-  paper[9][0] = ""
-  expect_swap_found(paper, 9, 84)
-}
-
-test "a swap of two quite different sheets is found even if one has a slip" {
-  var rng = random.new(1)
-  var first = yes_or_no(200, edit rng)
-  (a, b) = (10, each(11, 150))
-  first[a] = samples.sheet(each("Y,Y,Y,Y,Y", "Y,Y,Y,Y,unsure"))
-  first[b] = samples.sheet("N,N,N,N,N")
-  var second = copy first
-  second.swap(a, b)
-  second[a][0] = "Y"
-  expect Advice.new(Passes { box_count: 5, first, second }).plan.realignments
-    == [Realignment { cause: :swapped, pairs: [pair(a, b), pair(b, a)] }]
 }

@@ -6,10 +6,7 @@ import server/scenarios {
   CommandResult, HostProcess, becomes_true, power_loss, read_file, run_command, set_disk_fault,
   start_command, wait, write_file,
 }
-import ./samples {
-  low_pulse, last_visit, passes_of, visit_fields, visit_rules, visits, ward, ward_fields,
-  ward_rules,
-}
+import ./samples { low_pulse, passes_of, visit_fields, visit_rules, ward, ward_fields, ward_rules }
 
 const finish_keys = "\x04y"
 

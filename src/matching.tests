@@ -1,7 +1,14 @@
 import random
-import ./passes { Sheet }
+import ./comparison { Comparison }
+import ./desks { Desk }
+import ./findings { Advice }
+import ./form { Form }
+import ./history { History }
+import ./passes { Sheet, Side }
+import ./random_passes { any_in_place, muddled_passes, opening_findings }
 import ./realignments { Realignment }
-import ./samples { differing_boxes, passes_of }
+import ./review { Review }
+import ./samples { differing_boxes, pair, passes_of, sheet, trial, trial_fields, written }
 
 fn pairs(passes: Passes) -> List<Pair> { Matcher.new(passes).pairing.pairs() }
 
@@ -179,4 +186,77 @@ test "a bundle of any size that's missed or typed again is one realignment" (
   expect found.size == min(first.size, second.size)
   expect found.count(pair => first[pair.first] != second[pair.second]) == 1
   expect plan(passes, none).realignments is [Realignment { cause: :out_of_step(_), .. }]
+}
+
+test "slips don't put the passes out of step on paper that repeats" (seed: u16) {
+  expect_repeating_paper_in_place(seed)
+}
+
+test "nor do slips that spoil most of the repeats" { expect_repeating_paper_in_place(21467) }
+
+fn expect_repeating_paper_in_place(seed: u16) {
+  var rng = random.new(seed)
+  var first = samples.low_bits(rng.between(70, 200)), second = copy first
+  for at in 0..first.size by 2 {
+    if rng.below(5) > 0 { continue }
+
+    // Slips in the same box of two equal papers would really agree better exchanged.
+    box = rng.below(5)
+    if box < 2 { first[at][box] = "?" } else { second[at][box] = "?" }
+  }
+
+  expect plan(Passes { box_count: 5, first, second }, none).in_place.size == first.size
+}
+
+test "a sheet is never listed alone while its equal is listed alone in the other pass" (
+  seed: u16,
+  is_saved: Bool,
+  is_shuffled: Bool,
+) {
+  var rng = random.new(seed)
+  var passes = muddled_passes(edit rng)
+  if is_shuffled {
+    var second = copy passes.second
+    rng.shuffle(edit second)
+    passes = Passes { ..passes, second }
+  }
+
+  found = opening_findings(passes, is_saved, edit rng)
+  lone = Side.all.map(side => found.filter_map(finding => {
+    :lone(row) = finding else return none
+    copy passes.sheets(side)[try row.sheet(side)]
+  }))
+
+  expect not lone[0].any(sheet => lone[1].has(sheet))
+}
+
+test "a saved review keeps its pairs, and no sheet is left alone that needn't be" (seed: u16) {
+  var rng = random.new(seed)
+  passes = muddled_passes(edit rng)
+  fresh = plan(passes, none)
+  expect plan(passes, fresh.in_place) == fresh
+
+  saved = any_in_place(passes, edit rng)
+  review = Review.new(passes, saved)
+  offered = Advice.new(passes, saved).findings(review, []).flat_map(finding => {
+    if finding is :realign(realignment) { realignment.pairs } else { [] }
+  })
+
+  wanted =
+    fresh.in_place.map(at => pair(at, at)) + fresh.realignments.flat_map(each_one => each_one.pairs)
+  for sheets in wanted.filter(each_pair => review.pairing.can_join(each_pair)) {
+    expect Side.all.all(side => offered.any(other => other.sheet(side) == sheets.sheet(side)))
+  }
+}
+
+test "a review that was saved with two slips unpaired is asked about those sheets" {
+  var first = trial(20), second = trial(20)
+  (first[1][4], second[13][4]) = ("366", "366")
+  saved = History { in_place: List.filled_by(20, at => Size(at)).filter(at => at is not 1 | 13) }
+  comparison =
+    Comparison.new(Form.new(sheet(trial_fields)), Passes { box_count: 5, first, second }, saved)
+  var desk = Desk.showing(comparison)
+  expect desk.listed() == ["2 | 2 | 1 sheet to pair", "14 | 14 | 1 sheet to pair"]
+  expect desk.press("").contains("same number in both passes. Pair the first pass's 2 with")
+  expect desk.press("y2y1").contains("Done") and desk.records() == written(trial(20))
 }
