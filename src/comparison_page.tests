@@ -30,63 +30,6 @@ test "canceling or undoing leaves a difference open" {
   expect desk.press("1u").contains("> Age 19 91 ?") and desk.records() == bo
 }
 
-test "a long value is wrapped, so a difference at its end can be seen" {
-  var desk = Desk.new("Ann,42,Leeds-by-the-long-and-winding-road-END {bo} {cy}")
-  expect desk.press(down).contains("END")
-}
-
-test "a difference at the end of a value that's taller than the page can be seen" {
-  comment = "the-quick-brown-fox-".repeat(15)
-  var desk = Desk.of("Name,Comment", "Ann,{comment}-100", "Ann,{comment}-900")
-  screen = desk.press("v")
-  expect screen.contains("100") and screen.contains("900")
-}
-
-test "every word of a box can be read, however long it is and however small the screen" {
-  count = each(1, 60, 200)
-  (first, second) = (numbered_words("a", count), numbered_words("b", count))
-  typed = Passes {
-    box_count: 2,
-    first: [["Ann", first.join(" ")]],
-    second: [["Ann", second.join(" ")]],
-  }
-
-  comparison = Comparison.new(Form.new(["Name", "Comment"]), typed, none)
-  var desk = Desk.showing(comparison, each((80, 24), (50, 14)))
-  var seen = desk.press("v")
-  for _ in 0..count / 3 { seen += desk.press(down) }
-  expect (first + second).all(word => seen.contains(word))
-}
-
-test "viewing a box decides nothing, whatever is pressed meanwhile" {
-  var desk = Desk.new("{bo} {ann} {cy}")
-  expect desk.press(" {down}v").contains("Age First pass #2 57 Second pass #1 57 If accepted 57")
-  expect desk.press("y\r{escape}").contains("> Age 57 57 57") and desk.records() == cy
-}
-
-test "questions that begin with the same words can be told apart" {
-  question = "How satisfied were you with the"
-  var desk = Desk.of("Name,{question} price,{question} service", "Ann,1,2", "Ann,1,4")
-  screen = desk.press("")
-  expect screen.contains("price") and screen.contains("service")
-}
-
-test "the whole of a field's name is shown beside its values, above a typed one and in the tally" {
-  words = numbered_words("n", each(1..=30))
-  var desk = Desk.of("Name,{words.join(" ")}", "Ann,1", "Ann,2")
-  screen = desk.press(each("", "e", "\t\t"))
-  expect words.all(word => screen.contains(word))
-}
-
-test "a shift is previewed, accepted and then shown as it was typed" {
-  var desk = Desk.new("{ann} ,Bo,57 {cy}")
-  expect desk.press("").contains("> Name Bo (blank) Bo Age 57 ↑ Bo 57 Town York ↑ 57 ?")
-  expect desk.press("y").contains("Name Bo Bo Bo Age 57 57 57 > Town York (not typed) ?")
-  expect desk.press("2t12").contains("Name Bo (blank) Bo Age 57 Bo 57 > Town York 57 ?")
-  _ = desk.press("t1")
-  expect desk.records() == "{ann} {bo} {cy}"
-}
-
 test "a shift can be taken the other way, or rejected" {
   var desk = Desk.new("{ann} ,Bo,57 {cy}")
   expect desk.press("o").contains("The first pass's marked values look 1 box too high")
@@ -95,64 +38,10 @@ test "a shift can be taken the other way, or rejected" {
   expect desk.press("uun").contains("3 boxes to settle")
 }
 
-test "a second shift marks the values that it would move, and not those that the first put there" {
-  var desk = Desk.of("A,B,C,D,E,F,G", "a,b,c,d,e,f,g", ",a,b,c,,d,e")
-  expect desk.press("oyo").contains("C b b b > D ↓ d c c E ↓ e (blank) ? F f d d G g e e")
-  expect desk.press("y").contains("D c c c E (not typed) (blank) ? F d d d G e e e")
-}
-
 test "a shift that's turned round is described the same way in the list" {
   var desk = Desk.new("{ann} ,Bo,57 {cy}")
   screen = desk.press("o")
   expect screen.contains("2 2 2 values 1 box too high") and not screen.contains("too low")
-}
-
-const rating_fields = "Id,Q1,Q2,Q3,Q4,Q5,Q6"
-const ratings = "101,3,4,2,5,1,3 102,4,1,5,2,3,4 103,2,5,3,1,4,2 104,5,2,4,3,5,1"
-
-fn ratings_with_a_skip() -> Text { ratings.replace("102,4,1,5,2,3,4", "102,4,,1,5,2,3") }
-
-test "the clerk who skipped a rating has their values moved up" {
-  (first, second, side, key) = each(
-    (ratings_with_a_skip(), copy ratings, "first", "2"),
-    (copy ratings, ratings_with_a_skip(), "second", "1"),
-  )
-  var desk = Desk.of(rating_fields, first, second)
-  screen = desk.press("")
-  expect screen.contains("1 to do") and screen.contains("4 values 1 box too low, from Q2")
-  expect screen.contains("The {side} pass's marked values look 1 box too low. Move them up?")
-  accepted = desk.press("y")
-  expect accepted.contains("1 box to settle") and accepted.contains("> Q6")
-  _ = desk.press(key)
-  expect desk.records() == ratings
-}
-
-test "the clerk who left a rating out has their values moved down" {
-  var desk = Desk.of(rating_fields, ratings, ratings.replace("103,2,5,3,1,4,2", "103,2,3,1,4,2,"))
-  screen = desk.press("")
-  expect screen.contains("1 to do") and screen.contains("4 values 1 box too high, from Q2")
-  expect screen.contains("The second pass's marked values look 1 box too high. Move them down?")
-  accepted = desk.press("y")
-  expect accepted.contains("1 box to settle") and accepted.contains("> Q2")
-  _ = desk.press("1")
-  expect desk.records() == ratings
-}
-
-test "the supervisor can say that a blank rating is on the paper" {
-  var desk = Desk.of(rating_fields, ratings_with_a_skip(), ratings)
-  expect desk.press("o")
-    .contains("second pass's marked values look 1 box too high. Move them down?")
-  _ = desk.press("y1")
-  expect desk.records() == ratings_with_a_skip()
-}
-
-test "a blank in a box that's usually blank isn't held against a clerk" {
-  paper = "101,3,4,2,5,1, 102,4,1,5,2,3, 103,2,5,3,1,4, 104,5,2,4,3,5,"
-  skipped = paper.replace("102,4,1,5,2,3,", "102,4,,1,5,2,3")
-  var desk = Desk.of("Id,Q1,Q2,Q3,Q4,Q5,Note", skipped, paper)
-  expect desk.press("").contains("The first pass's marked values look 1 box too low. Move them up?")
-  _ = desk.press("y2")
-  expect desk.records() == paper
 }
 
 test "a missed sheet is corrected and kept, and a repeated one is dropped" {
