@@ -32,6 +32,12 @@ pub const bo = "Bo,57,York"
 pub const cy = "Cy,19,Hull"
 pub const di = "Di,63,Bath"
 
+pub const plot_fields = "Name,Town,Plot,Rent,Year"
+pub const lindqvist = "Lindqvist,Otley,3,50,2021"
+pub const haddad = "Haddad,Hull,27,42,1998"
+pub const whitlock = "Whitlock,York,8,66,2005"
+pub const plots = "Okafor,Leeds,14,35,2019 {lindqvist} {haddad} {whitlock}"
+
 pub const visit_fields = "Id,Name,Seen,Pulse,Smoker"
 
 pub const visit_rules =
