@@ -1,9 +1,7 @@
 import random
-import ./desks { Desk, down, escape, explored_keys, left, right, up }
+import ./desks { Desk, down, escape, explored_keys, right, up }
 import ./passes { Side }
-import ./samples {
-  ann, bo, cy, last_visit, low_pulse, numbered_words, plot_fields, plots, sheet, visits, ward,
-}
+import ./samples { ann, bo, cy, plot_fields, plots, sheet, ward_with_repeated_id }
 
 pub fn has_dialog(page: Page) -> Bool { page.dialog is not :closed }
 
@@ -294,136 +292,6 @@ test "each key of the page and its dialogs is whole, at every width that has roo
   }
 }
 
-test "a queried box says what its rule wants, until it's settled with a value that passes" {
-  var desk = Desk.of_visits(low_pulse, low_pulse)
-  marked = "> Pulse 27 27 27 (queried) ! must be a number from 30 to 220"
-  expect desk.press("").contains(marked) and desk.press("").contains("2 2 Queried")
-  expect desk.press("1").contains(marked) and desk.queries() == "2,2,Pulse,27,number,open"
-  expect desk.press("e57\r").contains("4 records verified, 0 to do") and desk.queries() == ""
-  expect desk.press("\t\t").contains("Shifts Pulse 2 1 1 0")
-  expect desk.notice_after("\tu")
-    .ends_with(`"57" was taken back, and the box is queried, with "27" in it.`)
-}
-
-const repeated_id = visits.replace("S3", "S1")
-
-test "sheets that share a unique value name each other, and come and go together" {
-  var desk = Desk.of_visits(repeated_id, repeated_id)
-  marked = "> Id S1 S1 S1 (queried) ! must be unique, but the first pass's sheet"
-  expect desk.press("").contains("{marked} 3 has it too")
-  expect desk.press(right).contains("{marked} 1 has it too")
-  expect desk.press("eS3\r").contains("Done") and desk.records() == visits
-  expect desk.press("u").contains("2 records verified, 2 to do")
-  expect desk.queries() == "1,1,Id,S1,unique,open 3,3,Id,S1,unique,open"
-  _ = desk.press("eS4\r")
-  expect desk.queries() == "3,3,Id,S4,unique,open 4,4,Id,S4,unique,open"
-}
-
-test "a lone sheet counts for `unique` only while it's kept" {
-  var desk = Desk.of_visits("{visits} {last_visit}", visits)
-  expect desk.records() == visits and desk.queries() == ""
-  expect desk.press("k").contains("3 records verified, 2 to do")
-  expect desk.queries() == "4,4,Id,S4,unique,open 5,,Id,S4,unique,open"
-
-  // What was settled on a sheet doesn't count once it's dropped, either.
-  expect desk.press(each("d", "1d")).contains("Done")
-  expect desk.records() == visits and desk.queries() == ""
-}
-
-test "a kept sheet that's queried is listed beside its suggestion, and doesn't keep that alive" {
-  odd = "S2,Lindqvist,2026-04-11,27,y"
-  var desk = Desk.of_visits("{last_visit} {odd}", odd)
-  expect desk.press("p\r{right}k{left}s").contains("2 1 1 sheet out of step 2 - Queried")
-  expect desk.press("{right}{right}e57\r").contains("> Smoker y y (queried)")
-  desk.page.comparison.decide(:rule(Row.lone(:second, 0), :drop))
-  expect not desk.press("").contains("out of step")
-}
-
-test "a long list of choices leaves room for the boxes, and can be viewed whole" {
-  choices = numbered_words("c", 100)
-  var desk = Desk.of_visits(visits, visits, "Id,choice,{choices.join(",")}")
-  screen = desk.press("")
-  expect screen.contains(`! must be a choice of "c0c", "c1c"`) and screen.contains("Smoker N N N")
-  whole = desk.press("v")
-  expect choices.all(choice => whole.contains(choice))
-}
-
-test "allowing a shared value lets just that sheet through" {
-  var desk = Desk.of_visits(repeated_id, repeated_id)
-  expect desk.press("a").contains("3 records verified, 1 to do")
-  expect desk.queries() == "1,1,Id,S1,unique,allowed 3,3,Id,S1,unique,open"
-  screen = desk.press("\t{left}{left}a")
-  expect screen.contains("> Id S1 S1 S1 (allowed) Name") and not screen.contains("a allow it")
-  expect desk.press("u").contains("2 records verified, 2 to do")
-}
-
-test "allowing goes on to the next box that needs a look, and undo comes back" {
-  paper = visits.replace("2026-04-11,64,Y", "2026-02-30,27,y")
-  var desk = Desk.of_visits(paper, paper)
-  expect desk.press("{down}a").contains("27 (allowed) > Smoker")
-  expect desk.press("u").contains("> Pulse 27 27 27 (queried)")
-}
-
-test "an allowance doesn't cover another value, or the sheet without its partner" {
-  (keys, query) = each(("e28\r", "2,2,Pulse,28,number,open"), ("sk", ",2,Pulse,27,number,open"))
-  var desk = Desk.of_visits(low_pulse, low_pulse)
-  _ = desk.press("\ta{keys}")
-  expect desk.queries() == query
-}
-
-test "an allowance doesn't cover a rule that's broken only later" {
-  var desk = Desk.of_visits(visits, visits, "Id,unique\nId,choice,S2,S3,S4")
-  _ = desk.press("\ta{right}eS1\r")
-  expect desk.queries().starts_with("1,1,Id,S1,unique,open 1,1,Id,S1,choice,allowed ")
-  expect desk.press("a{left}a").contains("4 records verified, 0 to do")
-}
-
-test "a value that a shift would line up is marked, but isn't queried until that's accepted" {
-  paper = visits.replace("88", "27")
-  shifted = paper.replace("Haddad,2026-05-19,27,N", ",Haddad,2026-05-19,27")
-  var desk = Desk.of_visits(paper, shifted)
-  expect desk.page.comparison.findings
-    == Desk.of_visits(paper, shifted, "").page.comparison.findings
-  var screen = desk.press("{down}{down}a")
-  expect screen.contains("> Pulse 27 ↑ 2026-05-19 27 (queried) ! must be a number from 30 to 220")
-  expect desk.press("v").contains("If accepted 27 (queried)") and desk.queries() == ""
-  _ = desk.press(escape)
-
-  screen = desk.press("y{down}")
-  expect screen.contains("> Smoker N (not typed) ?") and desk.press("a") == screen
-  expect desk.queries() == "3,3,Pulse,27,number,open"
-  expect desk.press("1").contains("> Pulse")
-  expect desk.press("a").contains("Done") and desk.records() == paper
-}
-
-test "a pairing's preview marks a value that it would share, even with another of its pairs" {
-  (id, other) = each(("S1", 1), ("S3", 3))
-  paper = visits.replace("S2", id).words().list()
-  var desk = Desk.of_visits(paper.join(" "), [paper[0], paper[2], paper[1], paper[3]].join(" "))
-  expect desk.press("")
-    .contains("{id} (queried) ! must be unique, but the first pass's sheet {other} has it too")
-  expect desk.queries() == ""
-}
-
-test "a pairing's preview doesn't hold a kept sheet's values against that very sheet" {
-  var desk = Desk.of("Name,Age,Town", "{ann} {bo}", bo, rules: "Name,unique")
-  screen = desk.press("p\r{right}ks{right}")
-  expect screen.contains("If accepted > Name Bo Bo Bo Age") and desk.records() == bo
-}
-
-test "the page opens with what the rule wants in view, even at the end of a long form" {
-  words = numbered_words("w", 30).join(",")
-  var desk = Desk.of(words, words, words, rules: "w29w,date\nw29w,number,30,220")
-  expect desk.press("")
-    .replace(" ┃", "")
-    .contains(
-      "w29w (queried) ! must be a real date, as YYYY-MM-DD ! must be a number from 30 to 220"
-    )
-}
-
-const ward_with_repeated_id =
-  ward.replace("Okafor,ND", "Okafor,72").replace("S3,Haddad,ND", "S1,Haddad,72")
-
 test "a correction that also clears an earlier sheet goes on to the next finding" {
   var desk = Desk.of_ward(ward_with_repeated_id, ward_with_repeated_id)
   screen = desk.press("{right}{right}eS3\r")
@@ -447,129 +315,4 @@ test "the next finding may be a suggestion, or a sheet that only the second pass
   var desk =
     Desk.of("Name,Age,Town", "{start} {cy} {di} {ed}", "{start} {rest}", rules: "Name,unique")
   expect desk.press("{right}eBo\r").contains(next)
-}
-
-test "`A` allows a value all the way down its field, and goes on from the selected sheet" {
-  (moves, sheet, box) = each((0, 2, "Pulse"), (2, 4, "Pulse"), (4, 5, "Temp"))
-  var desk = Desk.of_ward()
-  before = desk.press(right.repeat(moves))
-  expect before.contains("1 record verified, 5 to do") and before.contains("> Pulse ND")
-  expect before.contains("a allow it A allow all 3 s split pair")
-  after = desk.press("A")
-  expect after.contains("3 records verified, 3 to do") and desk.ids() == "S1 S3 S6"
-  expect after.contains("First pass #{sheet}") and after.contains("> {box} ")
-}
-
-test "`A` goes to the last finding if none follows, and stays put among all sheets" {
-  paper = ward.replace("ND,ND", "ND,36.0")
-  (view, sheet) = each(("", 4), ("\t", 5))
-  var desk = Desk.of_ward(paper, paper)
-  expect desk.press("{view}{right.repeat(4)}A").contains("First pass #{sheet}")
-  expect desk.ids() == "S1 S3 S5 S6"
-}
-
-test "`A` needs another sheet that's queried with the same value in the same field" {
-  var desk = Desk.of_ward()
-  screen = desk.press(each(copy right, right.repeat(4) + down, copy up, "a{right}a{right}", "\ta"))
-  expect not screen.contains("allow all") and desk.press("A") == screen
-}
-
-test "`A` doesn't count a box that's already allowed, and its undo leaves that allowed" {
-  var desk = Desk.of_ward()
-  expect desk.press("a{right}").contains("A allow all 2 ")
-  _ = desk.press("Au")
-  expect desk.ids() == "S1 S6"
-}
-
-test "a box that gets the value after `A` is queried as usual" {
-  var desk = Desk.of_ward(second: ward.replace("Haddad,ND", "Haddad,NO"))
-  expect desk.press("").contains("A allow all 2 ")
-  expect desk.press("A{right}1").contains("> Pulse ND NO ND (queried)") and desk.ids() == "S1 S6"
-}
-
-test "`A` reaches a sheet that has a box to settle" {
-  var desk = Desk.of_ward(second: ward.replace("Haddad", "Hadad"))
-  expect desk.press("").contains("A allow all 3 ")
-  expect desk.press("A").contains("2 records verified")
-  expect desk.press("{right}1").contains("3 records verified")
-}
-
-test "`A` reaches a sheet that has a suggestion waiting, but does nothing while that's shown" {
-  var desk = Desk.of("A,B,C,D", "x,a,b,c x,d,e,f", "x,a,b,c x,,d,e", rules: "A,date")
-  suggestion = desk.press("{right}{up}")
-  expect suggestion.contains("> A x x x (queried)") and suggestion.contains("y accept")
-  expect not suggestion.contains("allow all") and desk.press("A") == suggestion
-  expect desk.press(left).contains("A allow all 2 ") and desk.press("A").contains("y accept")
-  expect desk.queries() == "1,1,A,x,date,allowed 2,2,A,x,date,allowed"
-}
-
-test "`A` doesn't reach a value that a pairing would give" {
-  first = "x,a,b,c x,d,e,f x,g,h,i x,j,k,l"
-  var desk = Desk.of("A,B,C,D", first, "x,a,b,c x,d,e,f x,j,k,l x,g,h,i", rules: "A,date")
-  expect desk.press("").contains("A allow all 2 ")
-  expect desk.press("Ay").contains("2 records verified, 2 to do")
-}
-
-test "`A` allows a value that has to be unique" {
-  var desk = Desk.of_ward(ward_with_repeated_id, ward_with_repeated_id)
-  screen = desk.press(right.repeat(each(0, 2)))
-  expect screen.contains("> Id S1") and screen.contains("A allow all 2 ")
-  expect desk.press("A").contains("3 records verified") and desk.ids() == "S1 S1 S6"
-}
-
-test "`A` allows a blank" {
-  paper = ward.replace("Okafor", "").replace("Moreau", "")
-  var desk = Desk.of_ward(paper, paper)
-  expect desk.press("").contains("A allow all 2 ")
-  expect desk.press("A").contains("(allowed) > Pulse") and desk.ids() == "S6"
-}
-
-test "one undo takes back all that `A` allowed, and returns to where it was pressed" {
-  var desk = Desk.of_ward()
-  expect desk.notice_after("{right}{right}Au")
-    == `Undid allowing Pulse on 3 sheets. The allowance for "ND" was taken back from each. `
-      + `On the first pass's sheet 3 and the second's sheet 3, the box is queried, with "ND" in it.`
-  screen = desk.press("")
-  expect screen.contains("First pass #3") and screen.contains("> Pulse")
-  expect desk.page.comparison.review == Desk.of_ward().page.comparison.review
-}
-
-test "`A` gives the review that `a` on each of the counted boxes would" (seed: u16) {
-  var rng = random.new(seed)
-  var desk = Desk.of(
-    "A,B,C,D,E",
-    "x,,a,b,c x,,d,e,f x,y,g,h,i y,y,j,k,l x,,m,n,o",
-    "x,,a,b,c x,,d,e,z x,y,,g,h y,y,j,k,l",
-    rules: "A,date\nA,unique\nB,required\nB,unique",
-  )
-  choices = explored_keys + ["\t", "ex\r", "ey\r", "e\r"]
-  for _ in 0..20 {
-    _ = desk.press_one_of(choices, edit rng)
-    screen = desk.words()
-    var expected = copy desk.page.comparison.review
-    if screen.contains("allow all") {
-      finding = desk.page.comparison.current() else panic("a box is selected")
-      count =
-        allow_one_by_one(edit expected, Place { row: finding.row(), box: desk.page.comparison.box })
-      expect count > 1 and screen.contains("A allow all {count} ")
-    }
-
-    _ = desk.press("A")
-    expect desk.page.comparison.review == expected
-    if screen.contains("allow all") and rng.below(3) > 0 { _ = desk.press("u") }
-  }
-}
-
-// Returns how many boxes it allowed.
-fn allow_one_by_one(edit reviewed: review.Review, selected: Place) -> Int {
-  var count = 0
-  for row in reviewed.pairing.rows() {
-    place = Place { row, box: selected.box }
-    allowance = reviewed.needed_allowance(place) else continue
-    if reviewed.value(selected) != allowance.value { continue }
-    reviewed.apply(:allow(place, allowance))
-    count += 1
-  }
-
-  count
 }

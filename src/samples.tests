@@ -58,6 +58,9 @@ pub const ward_rules = "Id,unique\nName,required\nPulse,number,30,220\nTemp,numb
 pub const ward = "S1,Okafor,ND,36.5 S2,Lindqvist,27,36.8 S3,Haddad,ND,37.1 "
   + "S4,Whitlock,nd,36.2 S5,Brandt,ND,ND S6,Moreau,72,36.9"
 
+pub const ward_with_repeated_id =
+  ward.replace("Okafor,ND", "Okafor,72").replace("S3,Haddad,ND", "S1,Haddad,72")
+
 pub const trial_fields = "Subject,Visit,Date,Pulse,Temp"
 
 // Each subject has four visits, so no one value says which sheet it's on.
