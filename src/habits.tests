@@ -3,7 +3,7 @@ import ./desks { Desk }
 import ./findings { Advice, open_after, shifted, stack, too_low }
 import ./passes { Sheet }
 import ./review { Review }
-import ./samples { pair }
+import ./samples { pair, rating_fields, ratings, ratings_with_a_skip }
 
 test "the pass whose values look out of place is the one to move" {
   expect open_after(shifted, stack, []) == [:shift(pair(1, 1), Shift { ..too_low, side: :first })]
@@ -23,15 +23,10 @@ test "a blank counts in a box that's blank on half of the sheets, and not on mor
   expect (shift.side == :first) == is_first_moved
 }
 
-const rating_fields = "Id,Q1,Q2,Q3,Q4,Q5,Q6"
-const ratings = "101,3,4,2,5,1,3 102,4,1,5,2,3,4 103,2,5,3,1,4,2 104,5,2,4,3,5,1"
-
-fn ratings_with_a_skip() -> Text { ratings.replace("102,4,1,5,2,3,4", "102,4,,1,5,2,3") }
-
 test "the clerk who skipped a rating has their values moved up" {
   (first, second, side, key) = each(
-    (ratings_with_a_skip(), copy ratings, "first", "2"),
-    (copy ratings, ratings_with_a_skip(), "second", "1"),
+    (copy ratings_with_a_skip, copy ratings, "first", "2"),
+    (copy ratings, copy ratings_with_a_skip, "second", "1"),
   )
   var desk = Desk.of(rating_fields, first, second)
   screen = desk.press("")
@@ -55,11 +50,11 @@ test "the clerk who left a rating out has their values moved down" {
 }
 
 test "the supervisor can say that a blank rating is on the paper" {
-  var desk = Desk.of(rating_fields, ratings_with_a_skip(), ratings)
+  var desk = Desk.of(rating_fields, ratings_with_a_skip, ratings)
   expect desk.press("o")
     .contains("second pass's marked values look 1 box too high. Move them down?")
   _ = desk.press("y1")
-  expect desk.records() == ratings_with_a_skip()
+  expect desk.records() == ratings_with_a_skip
 }
 
 test "a blank in a box that's usually blank isn't held against a clerk" {

@@ -6,7 +6,10 @@ import server/scenarios {
   CommandResult, HostProcess, becomes_true, power_loss, read_file, run_command, set_disk_fault,
   start_command, wait, write_file,
 }
-import ./samples { low_pulse, passes_of, visit_fields, visit_rules, ward, ward_fields, ward_rules }
+import ./samples {
+  low_pulse, passes_of, plot_fields, plots, rating_fields, ratings, ratings_with_a_skip,
+  visit_fields, visit_rules, ward, ward_fields, ward_rules,
+}
 
 const finish_keys = "\x04y"
 
@@ -33,16 +36,48 @@ fn press(app: HostProcess, keys: Str, expected: Str) {
   expect becomes_true(2s, () => screen_of(app).contains(expected))
 }
 
+// Types the keys, and waits for the screen to show these words, however they're wrapped.
+fn press_and_read(app: HostProcess, keys: Str, expected: Str) {
+  app.type_text(keys)
+  expect becomes_true(2s, () => screen_of(app).words().list().join(" ").contains(expected))
+}
+
 fn open_page(arguments: Str, expected: Str) -> HostProcess {
   app = start_command(arguments, has_terminal: true)
   expect becomes_true(2s, () => screen_of(app).contains(expected))
   app
 }
 
+// Types keys that have to close the screen, with no error.
+fn leave(app: HostProcess, keys: Str) {
+  app.type_text(keys)
+  expect app.wait_for_exit(2s) == 0
+}
+
 fn key_whole_pass(side: Side, keys: Str) {
-  clerk = open_page("{side.name} b", side.title)
-  clerk.type_text(keys + finish_keys)
-  expect clerk.wait_for_exit(2s) == 0
+  leave(open_page("{side.name} b", side.title), keys + finish_keys)
+}
+
+// Opens the comparison page, which has to show the text, and types the keys.
+fn decide_and_quit(keys: Str, shown: Str = "to do") {
+  leave(open_page("compare b", shown), "{keys}q")
+}
+
+fn write_form(fields: Str) {
+  write_file("b/form.json", json.encode(Form.new(samples.sheet(fields))))
+}
+
+// Writes two finished passes, which are given as they are to `samples.passes_of`.
+fn write_passes(first: Str, second: Str) {
+  typed = passes_of(first, second)
+  for side in Side.all {
+    write_file("b/{side.name}.json", `{"sheets":` + json.encode(typed.sheets(side)) + "}")
+  }
+}
+
+fn write_batch(fields: Str, first: Str, second: Str) {
+  write_form(fields)
+  write_passes(first, second)
 }
 
 test "a new batch never replaces another" with scenarios {
@@ -77,8 +112,7 @@ test "the second clerk never sees the first pass" with scenarios {
 test "typing survives Esc, Ctrl-C, a signal and a power cut" with scenarios {
   with_batch(() => {
     escaped = open_page("first b", "sheet 1 of 1")
-    escaped.type_text("Ann\x1b")
-    expect escaped.wait_for_exit(2s) == 0
+    leave(escaped, "Ann\x1b")
 
     interrupted = open_page("first b", "Ann")
     interrupted.type_text("Leeds\x03")
@@ -101,8 +135,7 @@ test "two clerks can't type over each other" with scenarios {
     clerk = open_page("first b", "sheet 1")
     press(clerk, "Ann", "Ann")
     expect run_command("first b") == refused("someone else has this batch open")
-    clerk.type_text(finish_keys)
-    expect clerk.wait_for_exit(2s) == 0
+    leave(clerk, finish_keys)
     expect read_file("b/first.json") == `{"sheets":[["Ann",""]]}`
   })
 }
@@ -135,11 +168,6 @@ test "what can't be opened is refused, and left alone" with scenarios {
   })
 }
 
-fn write_passes(first: Str, second: Str) {
-  write_file("b/first.json", `{"sheets":` + first + "}")
-  write_file("b/second.json", `{"sheets":` + second + "}")
-}
-
 test "nothing shows a pass before both are finished" with scenarios {
   with_batch(() => {
     key_whole_pass(:first, "Ann\rLeeds")
@@ -157,10 +185,7 @@ test "passes that agree need no supervisor" with scenarios {
 
 test "records leave out differences and unaccepted realignments, and say so" with scenarios {
   with_batch(() => {
-    write_passes(
-      `[["Ann","Leeds"],["Bo","York"],["Cy","Hull"],["Di","Bath"]]`,
-      `[["Ann","Leeds"],["Bo","Yrok"],["Di","Bath"],["Cy","Hull"]]`,
-    )
+    write_passes("Ann,Leeds Bo,York Cy,Hull Di,Bath", "Ann,Leeds Bo,Yrok Di,Bath Cy,Hull")
     expect run_command("records b") == CommandResult {
       exit_code: 3,
       stdout: "Name,Town\nAnn,Leeds\n",
@@ -171,7 +196,7 @@ test "records leave out differences and unaccepted realignments, and say so" wit
 
 test "one supervisor at a time settles differences, which outlast a power cut" with scenarios {
   with_batch(() => {
-    write_passes(`[["Ann","Leeds"],["Bo","York"]]`, `[["Ann","Leds"],["Bo","Yrok"]]`)
+    write_passes("Ann,Leeds Bo,York", "Ann,Leds Bo,Yrok")
     originals = (read_file("b/first.json"), read_file("b/second.json"))
     press(open_page("compare b", "2 to do"), "1", "1 to do")
     expect run_command("compare b") == refused("someone else has this batch open")
@@ -179,9 +204,7 @@ test "one supervisor at a time settles differences, which outlast a power cut" w
     expect run_command("records b").stdout == "Name,Town\nAnn,Leeds\n"
     power_loss()
 
-    supervisor = open_page("compare b", "1 to do")
-    supervisor.type_text("1q")
-    expect supervisor.wait_for_exit(2s) == 0
+    decide_and_quit("1", shown: "1 to do")
     expect run_command("records b") == CommandResult { stdout: "Name,Town\nAnn,Leeds\nBo,York\n" }
     expect run_command("tally b").stdout
       == "Field,Trouble,First wrong,Second wrong,Shifts\nTown,2,0,2,0\nName,0,0,0,0\n"
@@ -191,10 +214,8 @@ test "one supervisor at a time settles differences, which outlast a power cut" w
 
 // Leaves a batch whose one difference has been settled with the first pass's value.
 fn settle_one_difference() {
-  write_passes(`[["Ann","Leeds"]]`, `[["Ann","Leds"]]`)
-  supervisor = open_page("compare b", "1 to do")
-  supervisor.type_text("1q")
-  expect supervisor.wait_for_exit(2s) == 0
+  write_passes("Ann,Leeds", "Ann,Leds")
+  decide_and_quit("1", shown: "1 to do")
   expect run_command("records b") == CommandResult { stdout: "Name,Town\nAnn,Leeds\n" }
 }
 
@@ -232,11 +253,9 @@ test "a clerk goes on saving to a batch that's renamed, and not to the next" wit
     rename("b", "b2")
     expect run_command("new b Name Town") == CommandResult {}
     later = open_page("first b", "sheet 1")
-    later.type_text("Bo\rYork\r\rCy\rHull\x1b")
-    expect later.wait_for_exit(2s) == 0
+    leave(later, "Bo\rYork\r\rCy\rHull\x1b")
 
-    earlier.type_text("\r\rDi\rBath\x1b")
-    expect earlier.wait_for_exit(2s) == 0
+    leave(earlier, "\r\rDi\rBath\x1b")
     expect read_file("b/first.draft.json") == `{"sheets":[["Bo","York"],["Cy","Hull"]]}`
     expect read_file("b2/first.draft.json") == `{"sheets":[["Ann","Leeds"],["Di","Bath"]]}`
   })
@@ -249,8 +268,7 @@ test "a clerk finishes the batch that a link led to when it was opened" with sce
     point_at("b")
     clerk = open_page("first current", "sheet 1")
     point_at("c")
-    clerk.type_text("Ann\rLeeds{finish_keys}")
-    expect clerk.wait_for_exit(2s) == 0
+    leave(clerk, "Ann\rLeeds{finish_keys}")
     expect read_file("c/first.json") is none
     expect read_file("c/first.draft.json") == `{"sheets":[["Bo","York"]]}`
     expect read_file("b/first.json") == `{"sheets":[["Ann","Leeds"]]}`
@@ -262,12 +280,11 @@ test "a supervisor decides about the batch that a link led to when it was opened
     settle_one_difference()
     rename("b", "c")
     expect run_command("new b Name Town") == CommandResult {}
-    write_passes(`[["Bo","York"]]`, `[["Bo","Yrok"]]`)
+    write_passes("Bo,York", "Bo,Yrok")
     point_at("b")
     supervisor = open_page("compare current", "1 to do")
     point_at("c")
-    supervisor.type_text("1q")
-    expect supervisor.wait_for_exit(2s) == 0
+    leave(supervisor, "1q")
     expect run_command("records c") == CommandResult { stdout: "Name,Town\nAnn,Leeds\n" }
     expect run_command("records b") == CommandResult { stdout: "Name,Town\nBo,York\n" }
   })
@@ -278,33 +295,18 @@ test "a decision can be undone in a later session, and that's saved too" with sc
     settle_one_difference()
     supervisor = open_page("compare b", "0 to do")
     press(supervisor, "u", "1 to do")
-    supervisor.type_text("q")
-    expect supervisor.wait_for_exit(2s) == 0
+    leave(supervisor, "q")
     records = run_command("records b")
     expect records.exit_code == 3 and records.stdout == "Name,Town\n"
   })
 }
 
-// Types the keys, and waits for the screen to show these words, however they're wrapped.
-fn press_and_read(app: HostProcess, keys: Str, expected: Str) {
-  app.type_text(keys)
-  expect becomes_true(2s, () => screen_of(app).words().list().join(" ").contains(expected))
-}
-
-// The second pass has a slip in one name.
-fn write_plots() {
-  write_file("b/form.json", `{"fields":["Name","Town","Plot","Rent","Year"]}`)
-  paper = `[["Okafor","Leeds","14","35","2019"],["Lindqvist","Otley","3","50","2021"],`
-    + `["Haddad","Hull","27","42","1998"],["Whitlock","York","8","66","2005"]]`
-  write_passes(paper, paper.replace("Lindqvist", "Lindquist"))
-}
+const plots_with_a_slip = plots.replace("Lindqvist", "Lindquist")
 
 test "undoing an earlier session's work is announced, and a new page has no notice" with scenarios {
   with_batch(() => {
-    write_plots()
-    earlier = open_page("compare b", "1 to do")
-    earlier.type_text("2\t\x1b[C1q")
-    expect earlier.wait_for_exit(2s) == 0
+    write_batch(plot_fields, plots, plots_with_a_slip)
+    decide_and_quit("2\t\x1b[C1", shown: "1 to do")
 
     supervisor = open_page("compare b", "Done")
     expect not screen_of(supervisor).contains("Undid")
@@ -315,15 +317,14 @@ test "undoing an earlier session's work is announced, and a new page has no noti
     supervisor.type_text("u")
     wait(2s)
     expect screen_of(supervisor) == shown and run_command("records b").exit_code == 3
-    supervisor.type_text("q")
-    expect supervisor.wait_for_exit(2s) == 0
+    leave(supervisor, "q")
     expect not screen_of(open_page("compare b", "1 to do")).contains("Undid")
   })
 }
 
 test "a notice is shown along with the warning that saving has failed" with scenarios {
   with_batch(() => {
-    write_plots()
+    write_batch(plot_fields, plots, plots_with_a_slip)
     supervisor = open_page("compare b", "1 to do")
     set_disk_fault(:full)
     press(supervisor, "e{"x".repeat(500)}\ru", "Not saved")
@@ -339,15 +340,14 @@ test "a notice is shown along with the warning that saving has failed" with scen
 
 test "a supervisor can't quit while a decision is unsaved" with scenarios {
   with_batch(() => {
-    write_passes(`[["Ann","Leeds"]]`, `[["Ann","Leds"]]`)
+    write_passes("Ann,Leeds", "Ann,Leds")
     supervisor = open_page("compare b", "1 to do")
     set_disk_fault(:full)
     press(supervisor, "2q", "Not saved")
     wait(2s)
     expect supervisor.exit_code() is none
     set_disk_fault(:ok)
-    supervisor.type_text("q")
-    expect supervisor.wait_for_exit(2s) == 0
+    leave(supervisor, "q")
     expect run_command("records b") == CommandResult { stdout: "Name,Town\nAnn,Leds\n" }
   })
 }
@@ -384,17 +384,10 @@ const saved_review = `{"passes":"d4401a47c9cbf764887079edd6b38e4fb74f6ead4eab358
 test "a saved review gives the records that were decided, whatever would be suggested"
     with scenarios {
   with_batch(() => {
-    write_file("b/form.json", `{"fields":["Id","Q1","Q2","Q3","Q4","Q5","Q6"]}`)
-    write_passes(
-      `[["101","3","4","2","5","1","3"],["102","4","","1","5","2","3"],`
-        + `["103","2","5","3","1","4","2"],["104","5","2","4","3","5","1"]]`,
-      `[["101","3","4","2","5","1","3"],["102","4","1","5","2","3","4"],`
-        + `["103","2","5","3","1","4","2"],["104","5","2","4","3","5","1"]]`,
-    )
+    write_batch(rating_fields, ratings_with_a_skip, ratings)
     write_file("b/review.json", saved_review)
-    supervisor = open_page("compare b", "4 records verified, 0 to do")
-    supervisor.type_text("q")
-    expect supervisor.wait_for_exit(2s) == 0 and read_file("b/review.json") == saved_review
+    decide_and_quit("", shown: "4 records verified, 0 to do")
+    expect read_file("b/review.json") == saved_review
     expect run_command("records b") == CommandResult {
       stdout: "Id,Q1,Q2,Q3,Q4,Q5,Q6\n"
         + "101,3,4,2,5,1,3\n102,4,,1,5,2,3\n103,2,5,3,1,4,2\n104,5,2,4,3,5,1\n",
@@ -416,17 +409,11 @@ test "rules aren't replaced by a file with a bad line, or while a screen is open
     expect run_command("rules b missing.csv").exit_code == 1
 
     (command, shown) = each(("first", "sheet 1"), ("compare", "Done"))
-    if command == "compare" { write_passes(`[["Ann","Leeds"]]`, `[["Ann","Leeds"]]`) }
+    if command == "compare" { write_passes("Ann,Leeds", "Ann,Leeds") }
     _page = open_page("{command} b", shown)
     expect run_rules("Town,required") == refused("someone else has this batch open")
     expect saved is not none and read_file("b/rules.json") == saved
   })
-}
-
-fn write_visits(first: Str, second: Str, fields: Str = visit_fields) {
-  write_file("b/form.json", json.encode(Form.new(samples.sheet(fields))))
-  typed = passes_of(first, second)
-  write_passes(json.encode(typed.first), json.encode(typed.second))
 }
 
 // Returns the exit code that the reports share, the number of records, and the queries.
@@ -441,7 +428,7 @@ fn reported() -> (Int, Int, List<Text>) {
 
 test "a value that breaks a rule holds its sheet back, until the rule is removed" with scenarios {
   with_batch(() => {
-    write_visits(low_pulse, low_pulse)
+    write_batch(visit_fields, low_pulse, low_pulse)
     expect reported() == (0, 4, [])
     expect run_rules(visit_rules) == CommandResult {}
     expect reported() == (3, 3, ["2,2,Pulse,27,number,open"])
@@ -458,7 +445,7 @@ test "a value that breaks a rule holds its sheet back, until the rule is removed
 test "queries go by sheet, then by box, and then in the file's order" with scenarios {
   with_batch(() => {
     paper = ",Okafor,,,N S2,Lindqvist,2026-02-30,27,y ,Haddad,,88, S2,Whitlock,2026-06-23,95,Y"
-    write_visits(paper, paper)
+    write_batch(visit_fields, paper, paper)
     _ = run_rules("{visit_rules}Id,choice,S1")
     expect reported().2 == [
       "1,1,Id,,required,open",
@@ -474,15 +461,9 @@ test "queries go by sheet, then by box, and then in the file's order" with scena
   })
 }
 
-fn decide_and_quit(keys: Str) {
-  supervisor = open_page("compare b", "to do")
-  supervisor.type_text("{keys}q")
-  expect supervisor.wait_for_exit(2s) == 0
-}
-
 test "a queried value that's corrected counts against both clerks" with scenarios {
   with_batch(() => {
-    write_visits(low_pulse, low_pulse)
+    write_batch(visit_fields, low_pulse, low_pulse)
     _ = run_rules(visit_rules)
     decide_and_quit("1e57\r")
     expect reported() == (0, 4, [])
@@ -492,7 +473,7 @@ test "a queried value that's corrected counts against both clerks" with scenario
 
 test "an allowance is saved, and stands for as long as its rule is the same" with scenarios {
   with_batch(() => {
-    write_visits(low_pulse, low_pulse)
+    write_batch(visit_fields, low_pulse, low_pulse)
     _ = run_rules(visit_rules)
     decide_and_quit("a")
     allowed = reported()
@@ -515,7 +496,7 @@ test "an allowance is saved, and stands for as long as its rule is the same" wit
 
 test "what `A` allowed is saved, and stands for as long as its rule is the same" with scenarios {
   with_batch(() => {
-    write_visits(ward, ward, ward_fields)
+    write_batch(ward_fields, ward, ward)
     _ = run_rules(ward_rules)
     decide_and_quit("A")
     queries: List<Text> = [
@@ -544,14 +525,13 @@ test "what `A` allowed is saved, and stands for as long as its rule is the same"
 
 test "a pass that breaks rules is kept as typed, and marks nothing in the other" with scenarios {
   with_batch(() => {
-    write_file("b/form.json", json.encode(Form.new(samples.sheet(visit_fields))))
+    write_form(visit_fields)
     expect run_rules(visit_rules) == CommandResult {}
     typed = "S1,Okafor,2026-03-02,720,N S1,Lindqvist,2026-04-11,64,Y"
     keys = typed.replace(",", "\r").replace(" ", "\r\r")
     first = open_page("first b", "First pass")
     press(first, "{keys}\x04", "3 boxes break rules, first on sheet 1.")
-    first.type_text("y")
-    expect first.wait_for_exit(2s) == 0
+    leave(first, "y")
     expect read_file("b/first.json") == `{"sheets":` + json.encode(passes_of(typed, "").first) + "}"
 
     second = open_page("second b", "Second pass")

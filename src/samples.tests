@@ -38,6 +38,10 @@ pub const haddad = "Haddad,Hull,27,42,1998"
 pub const whitlock = "Whitlock,York,8,66,2005"
 pub const plots = "Okafor,Leeds,14,35,2019 {lindqvist} {haddad} {whitlock}"
 
+pub const rating_fields = "Id,Q1,Q2,Q3,Q4,Q5,Q6"
+pub const ratings = "101,3,4,2,5,1,3 102,4,1,5,2,3,4 103,2,5,3,1,4,2 104,5,2,4,3,5,1"
+pub const ratings_with_a_skip = ratings.replace("102,4,1,5,2,3,4", "102,4,,1,5,2,3")
+
 pub const visit_fields = "Id,Name,Seen,Pulse,Smoker"
 
 pub const visit_rules =
