@@ -1,23 +1,19 @@
 #!/usr/bin/env python3
 """Runs every command on a batch of 10,000 sheets of 20 boxes, and prints how long each took."""
 import collections
-import json
-import pathlib
 import random
 import time
 
-from terminal import run, type_into
+from batches import Batch, rows
 
 SHEETS, BOXES = 10_000, 20
+FIELDS = [f"Box {n}" for n in range(BOXES)]
+RIGHT = "\x1b[C"
 rng = random.Random(1)
 
 
 def stack():
     return [[str(rng.randrange(10**8)) for _ in range(BOXES)] for _ in range(SHEETS)]
-
-
-def save(path, sheets):
-    pathlib.Path(path).write_text(json.dumps({"sheets": sheets}))
 
 
 def timed(name, step):
@@ -27,100 +23,76 @@ def timed(name, step):
     return result
 
 
-for batch in ["b", "unrelated", "same", "broken"]:
-    assert run("new", batch, *[f"Box {n}" for n in range(BOXES)]).returncode == 0
-
 paper = stack()
-save("b/first.draft.json", paper[:-1])
-last_sheet = "\r" + "\r".join(paper[-1])
-timed("type the last sheet", lambda: type_into(["first", "b"], last_sheet + "\x04y", "First pass"))
+batch = Batch(FIELDS)
+batch.save("first.draft.json", paper[:-1])
+timed("type the last sheet", lambda: batch.finish_first_pass("\r" + "\r".join(paper[-1])))
 
 # The second clerk misses the first sheet, and makes a slip in every hundredth.
 second = [list(sheet) for sheet in paper[1:]]
 for sheet in second[::100]:
     sheet[3] += "0"
-save("b/second.json", second)
+batch.save("second.json", second)
 
-timed("open the comparison", lambda: type_into(["compare", "b"], "q", "2 to do"))
-keys = "k" "y" + "1" * 100 + "u1" "\t\t" "q"
-timed("settle 100 differences", lambda: type_into(["compare", "b"], keys, "2 to do"))
-records = timed("print the records", lambda: run("records", "b"))
-assert records.returncode == 0
-assert [line.split(",") for line in records.stdout.splitlines()[1:]] == paper
-assert run("tally", "b").stdout.splitlines()[1] == "Box 3,100,0,100,0"
+timed("open the comparison", lambda: batch.press("", "2 to do"))
+timed("settle 100 differences", lambda: batch.press("k" "y" + "1" * 100 + "u1" "\t\t", "2 to do"))
+timed("print the records", lambda: batch.gives(paper))
+assert rows(batch.report("tally"))[0] == ["Box 3", "100", "0", "100", "0"]
 
 # This leaves only the decision to keep the first sheet.
-timed("undo 101 decisions", lambda: type_into(["compare", "b"], "u" * 101 + "q", "0 to do"))
-assert run("records", "b").stdout.splitlines()[1:] == [",".join(paper[0])]
+timed("undo 101 decisions", lambda: batch.press("u" * 101, "0 to do"))
+assert rows(batch.report("records")) == [paper[0]]
 
 # With nothing in common to go by, the search for partners is at its widest.
-save("unrelated/first.json", paper)
-save("unrelated/second.json", stack())
-timed("compare unrelated passes", lambda: type_into(["compare", "unrelated"], "q", "20000 to do"))
+batch = Batch(FIELDS, paper, stack())
+timed("compare unrelated passes", lambda: batch.press("", "20000 to do"))
 
 # The second clerk gets halfway, and starts again.
-assert run("new", "again", *[f"Box {n}" for n in range(BOXES)]).returncode == 0
-save("again/first.json", paper)
-save("again/second.json", paper[: SHEETS // 2] + paper)
-timed("compare a restarted pass", lambda: type_into(["compare", "again"], "q", "5001 to do"))
+batch = Batch(FIELDS, paper, paper[: SHEETS // 2] + paper)
+timed("compare a restarted pass", lambda: batch.press("", "5001 to do"))
 
 # On a form with no name or number, the second clerk swaps two sheets, and later misses 3,000.
-assert run("new", "survey", *"ABCDE").returncode == 0
 survey = [["NY"[int(value) % 2] for value in sheet[:5]] for sheet in paper]
 survey[10], survey[2000] = ["Y"] * 5, ["N"] * 5
 second = survey[:4000] + survey[7000:]
 second[10], second[2000] = second[2000], second[10]
-save("survey/first.json", survey)
-save("survey/second.json", second)
-timed("compare a survey", lambda: type_into(["compare", "survey"], "q", "3002 to do"))
-
-
-def set_rules(batch, lines):
-    pathlib.Path("rules.csv").write_text("\n".join(lines))
-    assert run("rules", batch, "rules.csv").returncode == 0
-
+batch = Batch("ABCDE", survey, second)
+timed("compare a survey", lambda: batch.press("", "3002 to do"))
 
 # Every sheet has the same value in a box that has to be unique.
 same = [["1"] + sheet[1:] for sheet in paper]
-save("same/first.json", same)
-save("same/second.json", same)
-set_rules("same", ["Box 0,unique"])
-timed("open 10,000 queries", lambda: type_into(["compare", "same"], "q", "10000 to do"))
-timed("allow 100 of them", lambda: type_into(["compare", "same"], "a" * 100 + "q", "10000 to do"))
-assert len(run("records", "same").stdout.splitlines()) == 1 + 100
+batch = Batch(FIELDS, same, same)
+batch.set_rules(["Box 0,unique"])
+timed("open 10,000 queries", lambda: batch.press("", "10000 to do"))
+timed("allow 100 of them", lambda: batch.press("a" * 100, "10000 to do"))
+assert len(rows(batch.report("records"))) == 100
 
-timed("allow the rest at once", lambda: type_into(["compare", "same"], "Aq", "A allow all 9900"))
-assert len(run("records", "same").stdout.splitlines()) == 1 + SHEETS
+timed("allow the rest at once", lambda: batch.press("A", "A allow all 9900"))
+assert len(rows(batch.report("records"))) == SHEETS
 
 # Every pulse is "not done".
-assert run("new", "ward", "Id", "Name", "Pulse", "Temp").returncode == 0
 ward = [[f"S{n}", sheet[0], "ND", "36.5"] for n, sheet in enumerate(paper)]
-save("ward/first.json", ward)
-save("ward/second.json", ward)
-set_rules("ward", ["Id,unique", "Name,required", "Pulse,number,30,220", "Temp,number,34,42"])
-listed = "A allow all 10000"
-timed("allow 10,000 pulses", lambda: type_into(["compare", "ward"], "A", listed, done_within=1))
-timed("open them again", lambda: type_into(["compare", "ward"], "", "", done_within=5))
-records = run("records", "ward")
-assert records.returncode == 0
-assert [line.split(",") for line in records.stdout.splitlines()[1:]] == ward
-timed("undo them", lambda: type_into(["compare", "ward"], "uq", "Done"))
-assert run("queries", "ward").stdout.count(",open\n") == SHEETS
+batch = Batch(["Id", "Name", "Pulse", "Temp"], ward, ward)
+batch.set_rules(["Id,unique", "Name,required", "Pulse,number,30,220", "Temp,number,34,42"])
+timed("allow 10,000 pulses", lambda: batch.is_done_within(1, "A", "A allow all 10000"))
+timed("open them again", lambda: batch.is_done_within(5))
+batch.gives(ward)
+timed("undo them", lambda: batch.press("u", "Done"))
+assert batch.report("queries").stdout.count(",open\n") == SHEETS
 
 # Every box breaks three rules, and all but one of the sheets are in one suggestion.
 rules = ["unique", "date", "number,-9,-1", "choice,Y,N"]
-set_rules("broken", [f"Box {n},{rule}" for n in range(BOXES) for rule in rules])
-save("broken/first.draft.json", paper)
-timed("finish a broken pass", lambda: type_into(["first", "broken"], "\x04y", "First pass"))
-save("broken/second.json", paper[1:])
-keys = "k" "\x1b[C" + " " * 10 + "q"
-timed("preview 10 broken pairs", lambda: type_into(["compare", "broken"], keys, "2 to do"))
-keys = "\x1b[C" "y" + "a" * BOXES + "q"
-timed("allow 20 broken boxes", lambda: type_into(["compare", "broken"], keys, "2 to do"))
-queries = timed("print the queries", lambda: run("queries", "broken"))
+batch = Batch(FIELDS)
+batch.set_rules([f"{field},{rule}" for field in FIELDS for rule in rules])
+batch.save("first.draft.json", paper)
+timed("finish a broken pass", batch.finish_first_pass)
+batch.save("second.json", paper[1:])
+timed("preview 10 broken pairs", lambda: batch.press("k" + RIGHT + " " * 10, "2 to do"))
+timed("allow 20 broken boxes", lambda: batch.press(RIGHT + "y" + "a" * BOXES, "2 to do"))
+queries = timed("print the queries", lambda: batch.report("queries"))
 assert queries.returncode == 3 and queries.stdout.count(",allowed\n") == 3 * BOXES
 
 # A few of the random values are shared by chance, and so break the fourth rule too.
 times_typed = collections.Counter(cell for sheet in paper for cell in enumerate(sheet))
 shared = sum(count for count in times_typed.values() if count > 1)
-assert len(queries.stdout.splitlines()) == 1 + 3 * BOXES * SHEETS + shared
+assert len(rows(queries)) == 3 * BOXES * SHEETS + shared

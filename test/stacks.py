@@ -1,13 +1,11 @@
 #!/usr/bin/env python3
-"""The owner's stacks of paper, whose values come from hashes, are compared by the built program."""
+"""The built program compares long stacks of paper, in which sheets were missed or typed again.
+
+The values come from hashes, so they look random and are the same on every run.
+"""
 import hashlib
-import itertools
-import json
-import pathlib
 
-from terminal import run, type_into
-
-batch_numbers = itertools.count()
+from batches import Batch
 
 
 def answers(n, count):
@@ -17,26 +15,6 @@ def answers(n, count):
 
 def questions(count):
     return [f"Q{k}" for k in range(1, count + 1)]
-
-
-class Batch:
-    def __init__(self, fields, first, second):
-        self.name = f"b{next(batch_numbers)}"
-        assert run("new", self.name, *fields).returncode == 0
-        for side, sheets in [("first", first), ("second", second)]:
-            pathlib.Path(self.name, f"{side}.json").write_text(json.dumps({"sheets": sheets}))
-
-    def opens_with(self, *parts):
-        shown = type_into(["compare", self.name], "q", "to do")
-        assert all(part in shown for part in parts), shown
-
-    def press(self, keys):
-        type_into(["compare", self.name], keys + "q", "to do")
-
-    def gives(self, paper):
-        records = run("records", self.name)
-        assert records.returncode == 0
-        assert [line.split(",") for line in records.stdout.splitlines()[1:]] == paper
 
 
 def without(paper, first, last=None):
@@ -59,7 +37,7 @@ def numbered_questionnaire():
     )
     batch.press("kk")
     batch.gives(paper)
-    assert run("tally", batch.name).stdout.count(",0,0,0,0\n") == len(fields)
+    assert batch.report("tally").stdout.count(",0,0,0,0\n") == len(fields)
 
     batch = Batch(fields, paper, paper[:10] + [paper[9]] + paper[11:])
     batch.opens_with(
