@@ -1,9 +1,11 @@
 import file_details
 import sim
 import system { FakeDisk }
-import ./review { Decision, Place }
+import ./pairing { Row }
+import ./review { Allowance, Decision, Place }
 import ./rules_file
 import ./samples { pair }
+import ./shifts { Shift }
 
 with Fs, Disk, FileInfo, FileControl = FakeDisk.new()
 
@@ -25,6 +27,38 @@ test "any history reads back as it was saved" (history: History) {
   expect opened.history(fingerprint) is none
   opened.save_history(fingerprint, history)
   expect opened.history(fingerprint) == history
+}
+
+test "each kind of decision is saved under the name that it has always had" {
+  (sheets, lone) = (pair(0, 1), Row.lone(:second, 2))
+  place = Place { row: sheets.row(), box: 3 }
+  shift = Shift { side: :first, from: 1, to: 0, count: 2 }
+  allowance = Allowance { value: "x", rules: [:date] }
+
+  saved_pair = `{"first":0,"second":1}`
+  saved_place = `{"row":` + saved_pair + `,"box":3}`
+  saved_shift = `{"side":"first","from":1,"to":0,"count":2}`
+  saved_allowance = `{"value":"x","rules":["date"]}`
+  (decision, name, values) = each(
+    (Decision.join([sheets]), "join", "[{saved_pair}]"),
+    (Decision.split(sheets), "split", "{saved_pair}"),
+    (Decision.shift(sheets, shift), "shift", "[{saved_pair},{saved_shift}]"),
+    (Decision.settle(place, "x"), "settle", "[{saved_place},\"x\"]"),
+    (Decision.rule(lone, :keep), "rule", copy `[{"second":2},"keep"]`),
+    (Decision.rule(lone, :drop), "rule", copy `[{"second":2},"drop"]`),
+    (Decision.allow(place, allowance), "allow", "[{saved_place},{saved_allowance}]"),
+    (
+      Decision.allow_all(place, [place.row], allowance),
+      "allow_all",
+      "[{saved_place},[{saved_pair}],{saved_allowance}]",
+    ),
+    (Decision.reject_join([sheets]), "reject_join", "[{saved_pair}]"),
+    (Decision.reject_shift(sheets, shift), "reject_shift", "[{saved_pair},{saved_shift}]"),
+  )
+  opened = keyed("Ann", "Anne")
+  history = History { in_place: [], decisions: [decision] }
+  opened.save_history(Fingerprint.new(opened.passes()), history)
+  expect io.read_text("b/review.json").contains("\"decisions\":[\{\"{name}\":{values}}]")
 }
 
 test "rules read back as they were saved, and damaged ones are refused" {

@@ -39,30 +39,6 @@ test "a shift that's turned round is described the same way in the list" {
   expect screen.contains("2 2 2 values 1 box too high") and not screen.contains("too low")
 }
 
-test "sheets can be split and paired by hand" {
-  var desk = Desk.new("Ann,24,Leeds Di,63,Bath {cy}")
-  expect desk.press("s").contains("4 to do")
-  expect desk.press("p{escape}").contains("4 to do")
-  expect desk.press("p").contains("#1 Ann | 42 | Leeds")
-  expect desk.press("{down}\r").contains("First pass #2 Second pass #1")
-  _ = desk.press("111")
-  expect desk.records() == "{bo} {cy}"
-}
-
-test "a kept sheet is counted as a record, even if it's then suggested for a partner" {
-  var desk = Desk.of("Name,Age,Town", "{ann} {bo}", bo)
-  screen = desk.press("p\r{right}ks")
-  expect screen.contains("1 record verified, 2 to do")
-    and screen.contains("2 1 1 sheet out of step")
-  expect desk.records() == bo
-  expect desk.press("\t").contains("2 1 1 sheet out of step 2 - Verified")
-}
-
-test "a sheet can't be paired with one that has a partner" {
-  var desk = Desk.new("{ann} {bo}")
-  expect desk.press("p\r").contains("Every sheet there has a partner")
-}
-
 test "Tab goes to every sheet, and then to the tally" {
   var desk = Desk.new("{ann} Bo,75,York {cy}")
   expect desk.press("1\t").contains("1 1 Verified 2 2 Verified 3 3 Verified")

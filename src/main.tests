@@ -130,6 +130,17 @@ test "typing survives Esc, Ctrl-C, a signal and a power cut" with scenarios {
   })
 }
 
+test "a clerk resumes after their last value, and not where they left" with scenarios {
+  with_batch(() => {
+    write_form("Name,Town,Rent")
+    earlier = open_page("first b", "sheet 1 of 1")
+    press(earlier, "Ann\rLeeds\r\r\r", "sheet 2 of 2")
+    leave(earlier, "\x1b")
+    leave(open_page("first b", "First pass: sheet 1 of 1"), "Bo\x1b")
+    expect read_file("b/first.draft.json") == `{"sheets":[["Ann","Leeds","Bo"]]}`
+  })
+}
+
 test "two clerks can't type over each other" with scenarios {
   with_batch(() => {
     clerk = open_page("first b", "sheet 1")
@@ -219,14 +230,14 @@ fn settle_one_difference() {
   expect run_command("records b") == CommandResult { stdout: "Name,Town\nAnn,Leeds\n" }
 }
 
-// The simulated machine's `mv` and `ln`, which makes a symbolic link.
+// The simulated machine's `mv`, `rm` for a whole folder, and `ln` for a symbolic link.
 fn file_tools(name: Str) -> u8 {
-  [from, to] = Env.args() else return 2
   {
-    if name == "mv" {
-      io.rename("{from}", "{to}")
-    } else {
-      file_details.make_symlink("{from}", "{to}")
+    match (name, Env.args()) {
+      ("mv", [from, to]) => io.rename("{from}", "{to}")
+      ("rm", [folder]) => io.remove_tree("{folder}")
+      ("ln", [from, to]) => file_details.make_symlink("{from}", "{to}")
+      else => return 2
     }
   } catch _ {
     return 1
@@ -287,6 +298,35 @@ test "a supervisor decides about the batch that a link led to when it was opened
     leave(supervisor, "1q")
     expect run_command("records c") == CommandResult { stdout: "Name,Town\nAnn,Leeds\n" }
     expect run_command("records b") == CommandResult { stdout: "Name,Town\nBo,York\n" }
+  })
+}
+
+test "a clerk is warned if the batch is deleted, and it isn't made again" with scenarios {
+  with_batch(() => {
+    clerk = open_page("first b", "sheet 1")
+    press(clerk, "Ann\r", "Ann")
+    expect becomes_true(2s, () => read_file("b/first.draft.json") is not none)
+    expect run_command("b", program: "rm").exit_code == 0
+    press(clerk, "Leeds", "Not saved: the batch is no longer in its folder.")
+    clerk.type_text("\x1b")
+    wait(2s)
+    expect clerk.exit_code() is none
+    clerk.type_text("\x03")
+    expect clerk.wait_for_exit(2s) == 1
+
+    // A folder can't be moved if it isn't there.
+    expect run_command("b c", program: "mv").exit_code == 1
+  })
+}
+
+test "a pass that's a link is refused" with scenarios {
+  with_batch(() => {
+    write_passes("Ann,Leeds", "Ann,Leeds")
+    expect run_command("records b").exit_code == 0
+    rename("b/first.json", "good.json")
+    expect run_command("../good.json b/first.json", program: "ln").exit_code == 0
+    records = run_command("records b")
+    expect records.exit_code == 1 and records.stdout == ""
   })
 }
 
@@ -439,6 +479,29 @@ test "a value that breaks a rule holds its sheet back, until the rule is removed
     expect reported() == (3, 3, ["2,2,Pulse,27,number,open"])
     expect run_rules("") == CommandResult {}
     expect reported() == (0, 4, [])
+  })
+}
+
+test "a sheet that both clerks typed twice is two records, unless `unique` queries it"
+    with scenarios {
+  with_batch(() => {
+    typed = "Ann,Leeds,42 Bo,York,57 Bo,York,57 Cy,Hull,19"
+    write_batch("Name,Town,Rent", typed, typed)
+    expect run_command("records b")
+      == CommandResult { stdout: "Name,Town,Rent\n{typed.replace(" ", "\n")}\n" }
+    _ = run_rules("Name,unique")
+    expect run_command("records b").stdout == "Name,Town,Rent\nAnn,Leeds,42\nCy,Hull,19\n"
+    expect reported() == (3, 2, ["2,2,Name,Bo,unique,open", "3,3,Name,Bo,unique,open"])
+  })
+}
+
+test "`unique` goes by the exact text, even of a number" with scenarios {
+  with_batch(() => {
+    typed = "Ann,Leeds,14 Bo,York,014 Cy,Hull,14.0"
+    write_batch("Name,Town,Rent", typed, typed)
+    expect run_rules("Rent,unique\nRent,number,1,36") == CommandResult {}
+    expect reported() == (0, 3, [])
+    expect run_command("records b").stdout == "Name,Town,Rent\n{typed.replace(" ", "\n")}\n"
   })
 }
 
