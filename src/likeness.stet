@@ -10,11 +10,16 @@ pub type ValueId = Size
 // Sheets that have the same ids in every box are of the same kind.
 pub type Kind = Size
 
+// This many sheets may have equals in a pass of any size, without its counting as repetitive.
+const a_few_equals = 40
+
 pub type Likeness {
   pub readonly first: List<List<ValueId>>,
   pub readonly second: List<List<ValueId>>,
   pub readonly first_kinds: List<Kind>,
   pub readonly second_kinds: List<Kind>,
+  // Whether many of the papers have equals, as on a short form with no name or number.
+  pub readonly is_repetitive: Bool,
   spellings: List<Spelling>,
   // A rare value says more about which sheet it's on than a common one, and a blank says nothing.
   weights: List<Int>,
@@ -43,7 +48,15 @@ pub fn Likeness.new(passes: Passes) -> Likeness {
     }
   })
 
-  Likeness { first, second, first_kinds, second_kinds, spellings, weights }
+  is_repetitive = has_many_equals(first_kinds) and has_many_equals(second_kinds)
+  Likeness { first, second, first_kinds, second_kinds, is_repetitive, spellings, weights }
+}
+
+// Whether over a third of the sheets have an equal in their own pass, and that's more than a few.
+fn has_many_equals(kinds: [Kind]) -> Bool {
+  var counts = Map<Kind, Int>()
+  for kind in kinds { counts.increment(kind) }
+  kinds.count(kind => counts[kind] > 1) > max(kinds.size / 3, a_few_equals)
 }
 
 fn numbered(sheets: [Sheet], edit ids: Map<Spelling, ValueId>) -> List<List<ValueId>> {

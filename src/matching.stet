@@ -2,7 +2,9 @@
 // made first, and then say where to look for the rest, so that no sheet is compared with all
 // others.
 import ./chains { Link }
-import ./likeness { Kind, Likeness, ValueId }
+import ./clues
+import ./gaps { Gap }
+import ./likeness { Likeness }
 import ./lineup { Lineup }
 import ./pairing { Pair, Pairing }
 import ./passes { Passes }
@@ -17,19 +19,10 @@ const sure = 60
 // Sheets that are this alike are a pair if they're in the same part of both stacks.
 const plausible = 35
 
-// How many unmatched sheets are tried on each side of where a partner is expected.
-const reach = 40
-
 // This is too little to outweigh a difference. It only keeps a run of pairs in one piece.
 const unbroken_bonus = 1
 
-type Matcher {
-  likeness: Likeness,
-  names: Names,
-  // Whether many of the papers have equals, as on a short form with no name or number.
-  is_repetitive: Bool,
-  pairing: Pairing,
-}
+type Matcher { likeness: Likeness, names: Names, pairing: Pairing }
 
 // Returns the likeliest pairs. No sheet is in two of them. `saved` has the sheets that a saved
 // review began with paired, which stay so even if they wouldn't be paired today.
@@ -57,7 +50,6 @@ fn Matcher.new(passes: Passes) -> Matcher {
   likeness = Likeness.new(passes)
   var matcher = Matcher {
     names: Names.new(likeness),
-    is_repetitive: has_many_equals(likeness.first_kinds) and has_many_equals(likeness.second_kinds),
     likeness,
     pairing: Pairing.new(passes.first.size, passes.second.size),
   }
@@ -70,12 +62,12 @@ fn Matcher.join_all(edit self) {
   @join_stretches()
   @join_around_swaps()
   @join_by_clues()
-  if @is_repetitive {
+  if @likeness.is_repetitive {
     // Any sheet is like many others, so likeness alone isn't enough to move one.
     @join_in_order(100, rivals: [])
     @join_best_first(@sure_links(swaps.other_halves(@likeness, @pairing)))
   } else {
-    leftovers = @sure_links(@nearby_leftovers())
+    leftovers = @sure_links(gaps.nearby_leftovers(@pairing))
     @join_in_order(sure, rivals: leftovers)
     @join_best_first(leftovers)
   }
@@ -119,7 +111,7 @@ fn Matcher.join_stretches(edit self) {
 // If a gap's sheets are equal in all but two places, at worst those two were swapped. The rest stay
 // where they are, even if a swapped sheet has an equal among them.
 fn Matcher.join_around_swaps(edit self) {
-  for Gap { firsts, seconds } in @gaps() {
+  for Gap { firsts, seconds } in gaps.of(@pairing) {
     if firsts.size != seconds.size { continue }
     places = List.filled_by(firsts.size, at => Pair { first: firsts[at], second: seconds[at] })
     equal = places.filter(pair => @likeness.are_equal(pair))
@@ -129,7 +121,7 @@ fn Matcher.join_around_swaps(edit self) {
 
 // Equal sheets come first, so that they can say where the others belong.
 fn Matcher.join_by_clues(edit self) {
-  links = @sure_links(@share_something_unique().filter(pair => @pairing.can_join(pair)))
+  links = @sure_links(clues.pairs(@likeness).filter(pair => @pairing.can_join(pair)))
   for are_equal in [true, false] {
     lineup = Lineup.new(@pairing)
     @join_best_first(links.filter(link => {
@@ -144,7 +136,7 @@ fn Matcher.join_by_clues(edit self) {
 fn Matcher.is_coincidence(self, pair: Pair, lineup: Lineup) -> Bool {
   (ours, theirs) = (lineup.places(:first, pair.first), lineup.places(:second, pair.second))
   if ours.has(pair) or theirs.has(pair) { return false }
-  by_chance = if @is_repetitive { 2 } else { 0 }
+  by_chance = if @likeness.is_repetitive { 2 } else { 0 }
   ours.any(a => theirs.any(b => {
     @pairing.can_join(a) and @pairing.can_join(b) and @likeness.gain_by_exchange(a, b) <= by_chance
   }))
@@ -162,10 +154,9 @@ fn Matcher.join_swaps(edit self) {
 
 // Leaves no sheet alone while its equal is alone in the other pass.
 fn Matcher.join_equals(edit self) {
-  var waiting = free_sheets(@pairing.of_second, 0, @pairing.of_second.size)
-    .reversed()
-    .group_by(second => @likeness.second_kinds[second])
-  for first in free_sheets(@pairing.of_first, 0, @pairing.of_first.size) {
+  free = gaps.whole_stack(@pairing)
+  var waiting = free.seconds.reversed().group_by(second => @likeness.second_kinds[second])
+  for first in free.firsts {
     edit equals = waiting.get(@likeness.first_kinds[first]) else continue
     if equals.pop() is some(second) { @pairing.join(Pair { first, second }) }
   }
@@ -212,34 +203,6 @@ fn Matcher.join_best_first(edit self, links: [Link]) {
   }
 }
 
-// Returns the pairs that have a value, or all of their values, in common with no other sheet.
-fn Matcher.share_something_unique(self) -> List<Pair> {
-  in_second = sole_holders(@likeness.second)
-  var found = Set<Pair>()
-  for clue, holder in sole_holders(@likeness.first) {
-    if holder is some(first) and in_second.get(clue) is some(some(second)) {
-      found.add(Pair { first, second })
-    }
-  }
-
-  found.keys()
-}
-
-type Clue = value(ValueId) | sheet(List<ValueId>)
-
-// Gives the sheet that has each clue, or none if several have it.
-fn sole_holders(sheets: [List<ValueId>]) -> Map<Clue, Size?> {
-  var holders = Map<Clue, Size?>()
-  for at, sheet in sheets {
-    for clue in sheet.map(id => Clue.value(id)) + [Clue.sheet(sheet)] {
-      edit holder = holders.get_or_insert(clue, at)
-      if holder != at { holder = none }
-    }
-  }
-
-  holders
-}
-
 // Pairs the free sheets between each two pairs that are in order, without crossing. A chance
 // likeness mustn't take a sheet from its real partner, so a pair has to be as good as its `rivals`.
 fn Matcher.join_in_order(edit self, threshold: Int, rivals: [Link]) {
@@ -252,9 +215,9 @@ fn Matcher.join_in_order(edit self, threshold: Int, rivals: [Link]) {
   }
 
   var links = List<Link>()
-  for Gap { firsts, seconds } in @gaps() {
-    for at, first in firsts {
-      for second in worth_trying(seconds, at, firsts.size) {
+  for gap in gaps.of(@pairing) {
+    for at, first in gap.firsts {
+      for second in gap.worth_trying(at) {
         needed = max(needed_by_first[first], needed_by_second[second])
         if @link(Pair { first, second }, needed) is some(link) { links.push(link) }
       }
@@ -262,24 +225,6 @@ fn Matcher.join_in_order(edit self, threshold: Int, rivals: [Link]) {
   }
 
   for pair in chains.heaviest(links, unbroken_bonus) { @pairing.join(pair) }
-}
-
-// The free sheets between two pairs that are in order.
-data Gap { firsts: List<Size>, seconds: List<Size> }
-
-fn Matcher.gaps(self) -> List<Gap> {
-  end = Pair { first: @pairing.of_first.size, second: @pairing.of_second.size }
-  var gaps = List<Gap>(), from = Pair { first: 0, second: 0 }
-  for to in chains.longest(@pairing.pairs()) + [end] {
-    gaps.push(Gap {
-      firsts: free_sheets(@pairing.of_first, from.first, to.first),
-      seconds: free_sheets(@pairing.of_second, from.second, to.second),
-    })
-
-    from = to
-  }
-
-  gaps
 }
 
 // One difference is less trouble than two lone sheets, however unlike the values are. The weight is
@@ -297,47 +242,4 @@ fn Matcher.joined_neighbors(self, pair: Pair) -> Int {
     some(partner) => partner is some(second) and second == pair.second + step
     none => @pairing.of_second.get(pair.second + step) is none
   })
-}
-
-// Proposes, for each free sheet, the free ones near the partner of the sheet before it.
-fn Matcher.nearby_leftovers(self) -> List<Pair> {
-  seconds = free_sheets(@pairing.of_second, 0, @pairing.of_second.size)
-  var candidates = List<Pair>(), expected = 0
-  for first, partner in @pairing.of_first {
-    if partner is some(second) {
-      expected = seconds.partition_point(free => free < second)
-    } else {
-      for second in around(seconds, expected) { candidates.push(Pair { first, second }) }
-    }
-  }
-
-  candidates
-}
-
-// Whether over a third of the sheets have an equal in their own pass, and that's more than a few.
-fn has_many_equals(kinds: [Kind]) -> Bool {
-  var counts = Map<Kind, Int>()
-  for kind in kinds { counts.increment(kind) }
-  kinds.count(kind => counts[kind] > 1) > max(kinds.size / 3, reach)
-}
-
-fn free_sheets(partners: [Size?], start: Size, end: Size) -> List<Size> {
-  var free = List<Size>()
-  for sheet in start..end {
-    if partners[sheet] is none { free.push(sheet) }
-  }
-
-  free
-}
-
-// Returns the likely partners for the one at `at` among `count` free sheets. The passes may drift
-// apart evenly, or stay in step with either end of the gap because a whole bundle was missed.
-fn worth_trying(seconds: [Size], at: Size, count: Size) -> List<Size> {
-  evenly = at * seconds.size / count
-  in_step = [at, at + seconds.size - count].filter(other => (other - evenly).abs() > reach)
-  around(seconds, evenly) + in_step.filter_map(other => seconds.get(other))
-}
-
-fn around(sheets: [Size], middle: Int) -> [Size] {
-  sheets[max(middle - reach, 0)..min(middle + reach + 1, sheets.size)]
 }

@@ -11,7 +11,7 @@ const most_places = 3
 const most_double_slips = 8
 
 // How many places on each side are tried, of those that have the right sheet.
-const reach = 40
+const places_each_side = 40
 
 // Each of the two places is the sheets that stand there now.
 pub data Swap { places: [Pair; 2], gain: Int }
@@ -27,7 +27,9 @@ pub fn find(likeness: Likeness, pairing: Pairing) -> List<Swap> {
   for here in places {
     others = by_second.get(likeness.first_kinds[here.first]) else continue
     middle = others.partition_point(other => other.first < here.first)
-    for there in others[max(middle - reach, 0)..min(middle + reach, others.size)] {
+    for there in others[
+      max(middle - places_each_side, 0)..min(middle + places_each_side, others.size)
+    ] {
       gain = likeness.gain_by_exchange(here, there)
       is_mirrored = here.exchanged(there).all(pair => likeness.are_equal(pair))
       if gain >= least_gain or (is_mirrored and places.size <= most_places) {
