@@ -148,8 +148,3 @@ pub fn Likeness.differences(self, pair: Pair) -> Int {
 
   above[a.size]
 }
-
-// Returns how many fewer differences two pairs would have if they exchanged partners.
-pub fn Likeness.gain_by_exchange(self, a: Pair, b: Pair) -> Int {
-  @differences(a) + @differences(b) - a.exchanged(b).sum(pair => @differences(pair))
-}

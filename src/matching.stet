@@ -3,7 +3,7 @@
 // others.
 import ./chains { Link }
 import ./clues
-import ./gaps { Gap }
+import ./gaps
 import ./likeness { Likeness }
 import ./lineup { Lineup }
 import ./pairing { Pair, Pairing }
@@ -60,12 +60,12 @@ fn Matcher.new(passes: Passes) -> Matcher {
 
 fn Matcher.join_all(edit self) {
   @join_stretches()
-  @join_around_swaps()
+  swaps.pin_the_others(edit @pairing, @likeness)
   @join_by_clues()
   if @likeness.is_repetitive {
     // Any sheet is like many others, so likeness alone isn't enough to move one.
     @join_in_order(100, rivals: [])
-    @join_best_first(@sure_links(swaps.other_halves(@likeness, @pairing)))
+    @join_best_first(@sure_links(swaps.other_halves(@pairing, @likeness)))
   } else {
     leftovers = @sure_links(gaps.nearby_leftovers(@pairing))
     @join_in_order(sure, rivals: leftovers)
@@ -73,15 +73,18 @@ fn Matcher.join_all(edit self) {
   }
 
   @join_in_order(plausible, rivals: [])
-  @join_swaps()
+  swaps.exchange(edit @pairing, @likeness, pair => {
+    percent_if_pairable(@likeness, @names, pair, plausible) is not none
+  })
+
   @tidy_around([])
 }
 
 // Joins the `fixed` pairs, and then puts right what must never be suggested for the others.
 fn Matcher.tidy_around(edit self, fixed: [Pair]) {
-  @join_instead(fixed)
+  @pairing.join_instead(fixed)
   @join_equals()
-  @undo_needless_swaps(Set.of(fixed))
+  swaps.put_back_needless(edit @pairing, @likeness, Set.of(fixed))
 }
 
 // The sheets at the top come first, so that if a clerk starts again, the later copies are left
@@ -108,47 +111,15 @@ fn Matcher.join_stretches(edit self) {
   }
 }
 
-// If a gap's sheets are equal in all but two places, at worst those two were swapped. The rest stay
-// where they are, even if a swapped sheet has an equal among them.
-fn Matcher.join_around_swaps(edit self) {
-  for Gap { firsts, seconds } in gaps.of(@pairing) {
-    if firsts.size != seconds.size { continue }
-    places = List.filled_by(firsts.size, at => Pair { first: firsts[at], second: seconds[at] })
-    equal = places.filter(pair => @likeness.are_equal(pair))
-    if places.size - equal.size <= 2 { @join_instead(equal) }
-  }
-}
-
 // Equal sheets come first, so that they can say where the others belong.
 fn Matcher.join_by_clues(edit self) {
   links = @sure_links(clues.pairs(@likeness).filter(pair => @pairing.can_join(pair)))
   for are_equal in [true, false] {
     lineup = Lineup.new(@pairing)
     @join_best_first(links.filter(link => {
-      @likeness.are_equal(link.pair) == are_equal and not @is_coincidence(link.pair, lineup)
+      @likeness.are_equal(link.pair) == are_equal
+        and not swaps.is_coincidence(link.pair, @pairing, lineup, @likeness)
     }))
-  }
-}
-
-// Each clerk can make the same slip on a different sheet. Those two sheets then share something
-// unique, but agree just as well with the ones that stand in their places. On a repetitive form,
-// two slips can even mirror each other, which `join_swaps` judges.
-fn Matcher.is_coincidence(self, pair: Pair, lineup: Lineup) -> Bool {
-  (ours, theirs) = (lineup.places(:first, pair.first), lineup.places(:second, pair.second))
-  if ours.has(pair) or theirs.has(pair) { return false }
-  by_chance = if @likeness.is_repetitive { 2 } else { 0 }
-  ours.any(a => theirs.any(b => {
-    @pairing.can_join(a) and @pairing.can_join(b) and @likeness.gain_by_exchange(a, b) <= by_chance
-  }))
-}
-
-fn Matcher.join_swaps(edit self) {
-  for swap in swaps.find(@likeness, @pairing) {
-    exchanged = swap.places[0].exchanged(swap.places[1])
-    if swap.places.all(place => swaps.is_open(@pairing, place))
-        and exchanged.all(pair => @link(pair, plausible) is not none) {
-      @join_instead(exchanged)
-    }
   }
 }
 
@@ -159,33 +130,6 @@ fn Matcher.join_equals(edit self) {
   for first in free.firsts {
     edit equals = waiting.get(@likeness.first_kinds[first]) else continue
     if equals.pop() is some(second) { @pairing.join(Pair { first, second }) }
-  }
-}
-
-// A swap stands only if its sheets agree better exchanged. Putting one back can leave others that
-// look swapped, but each time fewer pairs cross.
-fn Matcher.undo_needless_swaps(edit self, fixed: Set<Pair>) {
-  var is_done = false
-  while not is_done {
-    is_done = true
-    for suggested in realignments.plan(@pairing.pairs()).realignments {
-      if suggested.cause is :swapped
-          and suggested.pairs is [a, b]
-          and not (fixed.has(a) or fixed.has(b))
-          and @likeness.gain_by_exchange(a, b) >= 0 {
-        @join_instead(a.exchanged(b))
-        is_done = false
-      }
-    }
-  }
-}
-
-// Takes these sheets from any partners that they have.
-fn Matcher.join_instead(edit self, wanted: [Pair]) {
-  for pair in wanted {
-    if @pairing.of_first[pair.first] is some(second) { @pairing.split(Pair { ..pair, second }) }
-    if @pairing.of_second[pair.second] is some(first) { @pairing.split(Pair { ..pair, first }) }
-    @pairing.join(pair)
   }
 }
 
@@ -227,12 +171,17 @@ fn Matcher.join_in_order(edit self, threshold: Int, rivals: [Link]) {
   for pair in chains.heaviest(links, unbroken_bonus) { @pairing.join(pair) }
 }
 
-// One difference is less trouble than two lone sheets, however unlike the values are. The weight is
-// a square so that one good pair beats two poor ones.
+// Returns how alike two sheets are, if that's enough for them to be partners. One difference is
+// less trouble than two lone sheets, however unlike the values are.
+fn percent_if_pairable(likeness: Likeness, names: Names, pair: Pair, threshold: Int) -> Int? {
+  percent = likeness.percent(pair)
+  if percent < threshold and not likeness.differ_in_one_box_at_most(pair) { return none }
+  if names.are_strangers(likeness, pair) { none } else { percent }
+}
+
+// The weight is a square so that one good pair beats two poor ones.
 fn Matcher.link(self, pair: Pair, threshold: Int) -> Link? {
-  percent = @likeness.percent(pair)
-  if percent < threshold and not @likeness.differ_in_one_box_at_most(pair) { return none }
-  if @are_strangers(pair) { return none }
+  percent = try percent_if_pairable(@likeness, @names, pair, threshold)
   Link { pair, weight: percent * percent + 1 + unbroken_bonus * @joined_neighbors(pair) }
 }
 

@@ -98,6 +98,15 @@ pub fn Pairing.split(edit self, pair: Pair) {
   @of_second[pair.second] = none
 }
 
+// Joins each pair, after taking its sheets from any partners that they have.
+pub fn Pairing.join_instead(edit self, wanted: [Pair]) {
+  for pair in wanted {
+    if @of_first[pair.first] is some(second) { @split(Pair { ..pair, second }) }
+    if @of_second[pair.second] is some(first) { @split(Pair { ..pair, first }) }
+    @join(pair)
+  }
+}
+
 // Lists the rows in the order of the first pass. A sheet that the first pass missed comes after the
 // one that was typed before it.
 pub fn Pairing.rows(self) -> List<Row> {
