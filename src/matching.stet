@@ -1,6 +1,6 @@
-// Works out which sheets of the two passes are copies of the same piece of paper. Sure matches are
-// made first, and then say where to look for the rest, so that no sheet is compared with all
-// others.
+// Works out which sheets of the two passes are copies of the same piece of paper. It only proposes
+// pairs, which realignments.stet then explains as mistakes. `Matcher.join_all` gives its stages in
+// order.
 import ./chains { Link }
 import ./clues
 import ./gaps
@@ -13,7 +13,10 @@ import ./strangers { Names }
 import ./stretches
 import ./swaps
 
-// Sheets that are this alike, in percent, are a pair wherever they are.
+// Likeness is in percent.
+const complete = 100
+
+// Sheets that are this alike are a pair wherever they are.
 const sure = 60
 
 // Sheets that are this alike are a pair if they're in the same part of both stacks.
@@ -25,73 +28,77 @@ const unbroken_bonus = 1
 type Matcher { likeness: Likeness, names: Names, pairing: Pairing }
 
 // Returns the likeliest pairs. No sheet is in two of them. `saved` has the sheets that a saved
-// review began with paired, which stay so even if they wouldn't be paired today.
+// review began with paired.
 pub fn plan(passes: Passes, saved: [Size]?) -> Plan {
   var matcher = Matcher.new(passes)
-
-  // A review that names a sheet which isn't there is refused when it's replayed.
-  shorter = min(passes.first.size, passes.second.size)
-  in_place = (saved else matcher.sure_in_place()).filter(sheet => sheet < shorter)
-  matcher.tidy_around(in_place.map(sheet => Pair { first: sheet, second: sheet }))
-  var found = realignments.plan(matcher.pairing.pairs())
-  found.begin_with(in_place)
-  found
+  matcher.join_all()
+  matcher.fit_to_review(saved else matcher.paired_without_asking())
 }
-
-// Returns the sheets that are paired without asking. Putting a swap back can join strangers.
-fn Matcher.sure_in_place(self) -> List<Size> {
-  realignments.plan(@pairing.pairs()).in_place
-    .filter(sheet => not @are_strangers(Pair { first: sheet, second: sheet }))
-}
-
-fn Matcher.are_strangers(self, pair: Pair) -> Bool { @names.are_strangers(@likeness, pair) }
 
 fn Matcher.new(passes: Passes) -> Matcher {
   likeness = Likeness.new(passes)
-  var matcher = Matcher {
+  Matcher {
     names: Names.new(likeness),
     likeness,
     pairing: Pairing.new(passes.first.size, passes.second.size),
   }
-
-  matcher.join_all()
-  matcher
 }
 
+// The stages go from the strongest evidence to the weakest. The first three only join sheets that
+// are still free, so a weak match can't take a sheet from a strong one. The last two may part
+// pairs, since what they look for only shows once the stacks are lined up.
 fn Matcher.join_all(edit self) {
+  // Equal sheets in the same order say where each other sheet's place is.
   @join_stretches()
   swaps.pin_the_others(edit @pairing, @likeness)
-  @join_by_clues()
-  if @likeness.is_repetitive {
-    // Any sheet is like many others, so likeness alone isn't enough to move one.
-    @join_in_order(100, rivals: [])
-    @join_best_first(@sure_links(swaps.other_halves(@pairing, @likeness)))
-  } else {
-    leftovers = @sure_links(gaps.nearby_leftovers(@pairing))
-    @join_in_order(sure, rivals: leftovers)
-    @join_best_first(leftovers)
-  }
 
-  @join_in_order(plausible, rivals: [])
+  // A clue can move a sheet any distance, so it's checked against those places.
+  @join_by_clues()
+
+  // This compares many sheets, so it waits until the gaps are as small as they can be.
+  @join_by_likeness()
+
+  // On a short form, that can pair each of two swapped sheets with the one in its place.
   swaps.exchange(edit @pairing, @likeness, pair => {
     percent_if_pairable(@likeness, @names, pair, plausible) is not none
   })
 
-  @tidy_around([])
+  // Any earlier stage can leave a false finding, so this one is last.
+  @rule_out_false_findings()
 }
 
-// Joins the `fixed` pairs, and then puts right what must never be suggested for the others.
-fn Matcher.tidy_around(edit self, fixed: [Pair]) {
+// Returns the sheets that a new review begins with paired. Putting a swap back can join strangers,
+// and the supervisor has to be asked about those.
+fn Matcher.paired_without_asking(self) -> List<Size> {
+  realignments.plan(@pairing.pairs()).in_place
+    .filter(sheet => not @are_strangers(Pair.in_place(sheet)))
+}
+
+// Returns the plan for a review that begins with just these sheets paired. A saved review may have
+// been begun by an earlier version, so it can have pairs that the matcher didn't make, and lack
+// some that it did.
+fn Matcher.fit_to_review(edit self, begun_with: [Size]) -> Plan {
+  // A review that names a sheet which isn't there is refused when it's replayed.
+  shorter = min(@pairing.of_first.size, @pairing.of_second.size)
+  in_place = begun_with.filter(sheet => sheet < shorter)
+
+  // The review's pairs stand, and the sheets that they displace are judged again.
+  fixed = in_place.map(sheet => Pair.in_place(sheet))
   @pairing.join_instead(fixed)
-  @join_equals()
-  swaps.put_back_needless(edit @pairing, @likeness, Set.of(fixed))
+  @rule_out_false_findings(Set.of(fixed))
+
+  // The pairs that it lacks are suggested.
+  found = realignments.plan(@pairing.pairs())
+  paired = Set.of(in_place)
+  lacking = realignments.unpaired(found.in_place.filter(sheet => not paired.has(sheet)))
+  Plan { in_place, realignments: found.realignments + lacking }
 }
 
 // The sheets at the top come first, so that if a clerk starts again, the later copies are left
 // over.
 fn Matcher.join_stretches(edit self) {
   for at in 0..@likeness.first_kinds.common_prefix(@likeness.second_kinds).size {
-    @pairing.join(Pair { first: at, second: at })
+    @pairing.join(Pair.in_place(at))
   }
 
   // If the paper repeats, a stretch can turn up in the wrong place. So it has to outweigh the
@@ -99,7 +106,7 @@ fn Matcher.join_stretches(edit self) {
   found = stretches.pairs(@likeness)
   var candidates = copy found
   for at in 0..min(@pairing.of_first.size, @pairing.of_second.size) {
-    candidates.add(Pair { first: at, second: at })
+    candidates.add(Pair.in_place(at))
   }
 
   links = candidates.filter_map(pair => {
@@ -123,8 +130,30 @@ fn Matcher.join_by_clues(edit self) {
   }
 }
 
-// Leaves no sheet alone while its equal is alone in the other pass.
-fn Matcher.join_equals(edit self) {
+// Sure matches come first, so that they can narrow the gaps for the ones that are only plausible.
+fn Matcher.join_by_likeness(edit self) {
+  if @likeness.is_repetitive {
+    // Any sheet is like many others, so likeness alone isn't enough to move one.
+    @join_in_order(complete, rivals: [])
+    @join_best_first(@sure_links(swaps.other_halves(@pairing, @likeness)))
+  } else {
+    leftovers = @sure_links(gaps.nearby_leftovers(@pairing))
+    @join_in_order(sure, rivals: leftovers)
+    @join_best_first(leftovers)
+  }
+
+  @join_in_order(plausible, rivals: [])
+}
+
+// No sheet may be called missed while its equal is alone in the other pass, and no swap may be
+// suggested that gains nothing. Joining equals can make such a swap, so that comes first. The
+// `fixed` pairs are left as they are.
+fn Matcher.rule_out_false_findings(edit self, fixed: Set<Pair> = Set()) {
+  @join_lone_equals()
+  swaps.put_back_needless(edit @pairing, @likeness, fixed)
+}
+
+fn Matcher.join_lone_equals(edit self) {
   free = gaps.whole_stack(@pairing)
   var waiting = free.seconds.reversed().group_by(second => @likeness.second_kinds[second])
   for first in free.firsts {
@@ -132,6 +161,8 @@ fn Matcher.join_equals(edit self) {
     if equals.pop() is some(second) { @pairing.join(Pair { first, second }) }
   }
 }
+
+fn Matcher.are_strangers(self, pair: Pair) -> Bool { @names.are_strangers(@likeness, pair) }
 
 // Each link's weight is how alike its sheets are.
 fn Matcher.sure_links(self, candidates: [Pair]) -> List<Link> {

@@ -10,7 +10,11 @@ import ./realignments { Realignment }
 import ./review { Review }
 import ./samples { differing_boxes, pair, passes_of, sheet, trial, trial_fields, written }
 
-fn pairs(passes: Passes) -> List<Pair> { Matcher.new(passes).pairing.pairs() }
+fn pairs(passes: Passes) -> List<Pair> {
+  var matcher = Matcher.new(passes)
+  matcher.join_all()
+  matcher.pairing.pairs()
+}
 
 fn matched(first: Str, second: Str) -> List<(Size, Size)> {
   pairs(passes_of(first, second)).map(pair => (pair.first, pair.second))

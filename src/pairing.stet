@@ -7,6 +7,9 @@ pub data Pair { first: Size, second: Size }
 // One piece of paper: a pair of sheets, or a sheet that only one pass has.
 pub data Row { first: Size?, second: Size? }
 
+// The two sheets that have this number.
+pub fn Pair.in_place(sheet: Size) -> Pair { Pair { first: sheet, second: sheet } }
+
 pub fn Pair.row(self) -> Row { Row { first: @first, second: @second } }
 
 pub fn Pair.sheet(self, side: Side) -> Size {

@@ -37,12 +37,10 @@ pub fn plan(pairs: [Pair]) -> Plan {
   plan
 }
 
-// Makes the plan fit a review that begins with just these sheets paired.
-pub fn Plan.begin_with(edit self, take in_place: List<Size>) {
-  paired = Set.of(in_place)
-  rest = @in_place.filter(sheet => not paired.has(sheet)).map(at => Pair { first: at, second: at })
-  for run in runs(rest, (a, b) => b.first == a.first + 1) { @suggest(:unpaired, run) }
-  @in_place = in_place
+// Suggests pairing each of these sheets with the one that has the same number, a run at a time.
+pub fn unpaired(sheets: [Size]) -> List<Realignment> {
+  runs(sheets.map(sheet => Pair.in_place(sheet)), (a, b) => b.first == a.first + 1)
+    .map(run => Realignment { cause: :unpaired, pairs: run })
 }
 
 fn Plan.suggest(edit self, take cause: Cause, take pairs: List<Pair>) {

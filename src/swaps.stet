@@ -125,7 +125,7 @@ fn is_open(pairing: Pairing, place: Pair) -> Bool {
 // However two pairs came to cross, they may be suggested as a swap only if they agree better that
 // way. This puts back any others, unless one is `fixed`. Doing so can leave more that look swapped,
 // but each time fewer pairs cross.
-pub fn put_back_needless(edit pairing: Pairing, likeness: Likeness, fixed: Set<Pair> = Set()) {
+pub fn put_back_needless(edit pairing: Pairing, likeness: Likeness, fixed: Set<Pair>) {
   var is_done = false
   while not is_done {
     is_done = true
