@@ -4,7 +4,7 @@ import ./form { Form }
 import ./history { History }
 import ./pairing { Pair, Row }
 import ./passes { Passes }
-import ./review { Allowance, Decision, Place, Review }
+import ./review { Decision, Place, Review }
 import ./rules { Rules }
 
 pub type Comparison {
@@ -37,7 +37,7 @@ pub type Comparison {
   claim is_counted(@review, @findings, @open_count, @record_count)
 
   // Finding, listing and looking at suggestions changes nothing.
-  claim every method except [decide, settle, allow, allow_all, undo] {
+  claim every method except [decide, undo] {
     identical(@review, old @review) and identical(@history, old @history)
   }
 
@@ -45,7 +45,7 @@ pub type Comparison {
 
   // An undo's notice is about sheets and boxes that are there, and stays until the next change.
   claim if @undone is some(decision) { @review.fits(decision) }
-  claim every method except [decide, settle, allow, allow_all, undo] { @undone == old @undone }
+  claim every method except [decide, undo] { @undone == old @undone }
 
   // Only a save makes a decision count as saved.
   claim every method except [mark_saved] {
@@ -130,9 +130,8 @@ pub fn Comparison.decide(edit self, take decision: Decision) {
   claim @has_decided(old self, old decision)
 
   @review.apply(decision) catch _ { panic("the page offered a decision that doesn't fit") }
-  row = subject(decision)
-  goes_down_the_stack =
-    decision is :settle(_, _) | :allow(_, _) | :allow_all(_, _, _) | :rule(_, :drop)
+  (row, place) = (decision.row(), decision.place())
+  goes_down_the_stack = place is not none or decision is :rule(_, :drop)
   @history.decisions.push(decision)
   @undone = none
   @is_unsaved = true
@@ -141,6 +140,7 @@ pub fn Comparison.decide(edit self, take decision: Decision) {
   // Earlier sheets may have left the list too, so the old position can't be relied on.
   if goes_down_the_stack and row is some(decided) { @selected = @position_after(decided) }
   @follow(row)
+  if place is some(decided) { @go_on_from(decided) }
 }
 
 // Whether just this decision has been made since `before`, and is waiting to be saved.
@@ -155,34 +155,6 @@ pub spec fn Comparison.has_decided(self, before: Comparison, decision: Decision)
 }
 
 pub fn Comparison.mark_saved(edit self) { @is_unsaved = false }
-
-// Settles the selected box of this row, and goes on down the sheet.
-pub fn Comparison.settle(edit self, row: Row, take value: Text) {
-  claim @has_decided(old self, :settle(Place { row, box: old @box }, old value))
-
-  place = Place { row, box: @box }
-  @decide(:settle(place, value))
-  @go_on_from(place)
-}
-
-pub fn Comparison.allow(edit self, place: Place, take allowance: Allowance) {
-  claim @has_decided(old self, :allow(place, old allowance))
-
-  @decide(:allow(place, allowance))
-  @go_on_from(place)
-}
-
-pub fn Comparison.allow_all(
-  edit self,
-  place: Place,
-  take rows: List<Row>,
-  take allowance: Allowance,
-) {
-  claim @has_decided(old self, :allow_all(place, old rows, old allowance))
-
-  @decide(:allow_all(place, rows, allowance))
-  @go_on_from(place)
-}
 
 // Selects the next box that needs a look, if the sheet is still shown.
 fn Comparison.go_on_from(edit self, place: Place) {
@@ -222,11 +194,8 @@ pub fn Comparison.undo(edit self) {
   @undone = undone
   @is_unsaved = true
   (@findings, @open_count, @record_count) = listing(@advice, @review, @history, @lists_all)
-  @follow(subject(undone))
-  if undone is :settle(place, _) | :allow(place, _) | :allow_all(place, _, _)
-      and @current()?.row() == place.row {
-    @box = place.box
-  }
+  @follow(undone.row())
+  if undone.place() is some(place) and @current()?.row() == place.row { @box = place.box }
 }
 
 // Whether the latest decision, if there was one, has been forgotten since `before`, and is the one
@@ -257,15 +226,6 @@ pub proof fn undo_gives_back(
 
   claim identical(undone.review, before.review) and undone.history == before.history
   claim undone.undone == decision
-}
-
-fn subject(decision: Decision) -> Row? {
-  match decision {
-    :join(pairs) | :reject_join(pairs) => pairs.first()?.row()
-    :split(pair) | :shift(pair, _) | :reject_shift(pair, _) => pair.row()
-    :settle(place, _) | :allow(place, _) | :allow_all(place, _, _) => place.row
-    :rule(row, _) => row
-  }
 }
 
 // Returns the findings to list, how many are open, and how many records there are.

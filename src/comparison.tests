@@ -10,21 +10,26 @@ fn with_slips() -> Comparison {
   comparison_of("Ann,Leeds,42 Bo,York,57 Cy,Hull,19", "Anne,Leeds,24 Bo,York,57 Cy,Hul,19")
 }
 
+// Settles the selected box of this row, as the page does.
+pub fn settle(edit comparison: Comparison, row: Row, value: Str) {
+  comparison.decide(:settle(Place { row, box: comparison.box }, value))
+}
+
 test "settling goes on to the next difference, and then to the next sheet" {
   var comparison = with_slips()
   expect (comparison.open_count, comparison.record_count, comparison.box) == (2, 1, 0)
-  comparison.settle(pair(0, 0).row(), "Ann")
+  settle(edit comparison, pair(0, 0).row(), "Ann")
   expect comparison.current() == :differences(pair(0, 0), 1) and comparison.box == 2
-  comparison.settle(pair(0, 0).row(), "42")
+  settle(edit comparison, pair(0, 0).row(), "42")
   expect comparison.current() == :differences(pair(2, 2), 1) and comparison.box == 1
-  comparison.settle(pair(2, 2).row(), "Hull")
+  settle(edit comparison, pair(2, 2).row(), "Hull")
   expect comparison.current() is none and comparison.record_count == 3
 }
 
 test "undoing goes back to the box that was settled" {
   var comparison = with_slips()
-  comparison.settle(pair(0, 0).row(), "Ann")
-  comparison.settle(pair(0, 0).row(), "42")
+  settle(edit comparison, pair(0, 0).row(), "Ann")
+  settle(edit comparison, pair(0, 0).row(), "42")
   comparison.undo()
   expect comparison.current() == :differences(pair(0, 0), 1) and comparison.box == 2
   comparison.undo()
@@ -37,7 +42,7 @@ test "undoing a correction on a sheet that isn't listed leaves another sheet's o
   comparison.list_all(true)
   comparison.select(1)
   comparison.box = 1
-  comparison.settle(pair(1, 1).row(), "Yorke")
+  settle(edit comparison, pair(1, 1).row(), "Yorke")
   comparison.list_all(false)
   comparison.select(0)
   comparison.undo()
@@ -51,7 +56,7 @@ test "undo selects the box that was settled, or else one that's waiting" (seed: 
     (sheet, box) = (rng.below(3), rng.below(3))
     comparison.select(sheet)
     comparison.box = box
-    comparison.settle(pair(sheet, sheet).row(), "x")
+    settle(edit comparison, pair(sheet, sheet).row(), "x")
     places.push(Place { row: pair(sheet, sheet).row(), box })
   }
 
@@ -120,7 +125,7 @@ fn supervise(edit comparison: Comparison, finding: Finding, paper: [Sheet], cler
       comparison.decide(:rule(row, :drop))
     }
     :lone(_) => comparison.decide(:rule(row, :keep))
-    else => comparison.settle(row, paper[source][comparison.box])
+    else => settle(edit comparison, row, paper[source][comparison.box])
   }
 }
 

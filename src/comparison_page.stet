@@ -44,16 +44,7 @@ pub fn show(edit page: Page) {
       and page.comparison.undone == old page.comparison.undone
   }
 
-  claim never uses Comparison.decide except [
-    Page.press,
-    Comparison.settle,
-    Comparison.allow,
-    Comparison.allow_all,
-    pairing_dialog,
-  ]
-  claim never uses Comparison.settle except [Page.press, value_dialog]
-  claim never uses Comparison.allow except [Page.press]
-  claim never uses Comparison.allow_all except [Page.press]
+  claim never uses Comparison.decide except [Page.press, value_dialog, pairing_dialog]
   claim never uses Comparison.undo except [Page.press]
   claim never uses Page.press except [review_keys]
 
@@ -267,9 +258,6 @@ fn Page.press(edit self, key: Char) {
   offer = keys.offer(@comparison, key) else return
   match take offer.action {
     :decide(decision) => @comparison.decide(decision)
-    :settle(row, value) => @comparison.settle(row, value)
-    :allow(place, allowance) => @comparison.allow(place, allowance)
-    :allow_all(place, rows, allowance) => @comparison.allow_all(place, rows, allowance)
     :undo => @comparison.undo()
     :show_pair(position) => @comparison.shown_pair = position
     :turn_round => @comparison.is_flipped = not @comparison.is_flipped
@@ -335,11 +323,9 @@ fn movement_keys(edit comparison: Comparison) {
 }
 
 fn dialog(edit page: Page) {
-  // A typed value settles the selected box, and only at Enter.
-  claim before Comparison.settle(comparison, row, _) {
-    last ui.text_input returned true
-      and (old page.comparison).current()?.row() == row
-      and comparison.box == old page.comparison.box
+  // A value is typed for the selected box.
+  claim before value_dialog(_, place, _) {
+    (old page.comparison).current()?.row() == place.row and place.box == old page.comparison.box
   }
 
   finding = page.comparison.current() else return
@@ -347,7 +333,7 @@ fn dialog(edit page: Page) {
   match page.dialog {
     :closed => {}
     :viewing => box_dialog(edit page, finding)
-    :typing(value) => value_dialog(edit page, row, value)
+    :typing(value) => value_dialog(edit page, Place { row, box: page.comparison.box }, value)
     :pairing(candidates, selected) => pairing_dialog(edit page, row, candidates, selected)
   }
 }
@@ -360,13 +346,18 @@ fn box_dialog(edit page: Page, finding: Finding) {
   })
 }
 
-fn value_dialog(edit page: Page, row: Row, take value: Text) {
-  field = page.comparison.form.fields[page.comparison.box]
+fn value_dialog(edit page: Page, place: Place, take value: Text) {
+  // It only settles that box, and only at Enter.
+  claim before Comparison.decide(_, decision) {
+    last ui.text_input returned true and decision is :settle(settled, _) and settled == place
+  }
+
+  field = page.comparison.form.fields[place.box]
   ui.dialog("value", "What does the paper say?", gap: 1, () => {
     ui.text(field)
     is_entered = ui.text_input("value", edit value, placeholder: "(blank)")
     page.dialog = :typing(value)
-    if is_entered { page.comparison.settle(row, passes.tidy(value)) }
+    if is_entered { page.comparison.decide(:settle(place, passes.tidy(value))) }
     if is_entered or ui.is_pressed(:escape) { page.dialog = :closed }
     key_list.show([("Enter", "settle"), ("Esc", "cancel")])
   })

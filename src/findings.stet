@@ -35,6 +35,23 @@ pub fn Finding.listed_at(self) -> Row {
   if self is :realign(realignment) { Row.lone(:first, realignment.pairs[0].first) } else { @row() }
 }
 
+// The decision that accepts it, if it's a suggestion.
+pub fn Finding.acceptance(self) -> Decision? {
+  match self {
+    :realign(realignment) => :join(realignment.pairs)
+    :shift(pair, shift) => :shift(pair, shift)
+    else => none
+  }
+}
+
+pub fn Finding.rejection(self) -> Decision? {
+  match self {
+    :realign(realignment) => :reject_join(realignment.pairs)
+    :shift(pair, shift) => :reject_shift(pair, shift)
+    else => none
+  }
+}
+
 // Whether what the finding says is so. A shift can be accepted either way round, and is suggested
 // the way that the blanks choose.
 pub spec fn Finding.is_true_of(self, review: Review) -> Bool {

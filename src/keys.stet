@@ -3,7 +3,7 @@ import ./comparison { Comparison }
 import ./findings { Finding }
 import ./pairing { Row }
 import ./passes { Side }
-import ./review { Allowance, Decision, Place }
+import ./review { Decision, Place, Review }
 
 // In the order that they're listed on the page.
 pub const all: List<Char> = [
@@ -12,9 +12,6 @@ pub const all: List<Char> = [
 
 pub type Action =
   | decide(Decision)
-  | settle(Row, Text)
-  | allow(Place, Allowance)
-  | allow_all(Place, List<Row>, Allowance)
   | undo
   | show_pair(Size)
   | turn_round
@@ -36,17 +33,31 @@ pub fn listed(comparison: Comparison) -> List<(Text, Text)> {
 // Returns none if the key does nothing here.
 pub fn offer(comparison: Comparison, key: Char) -> Offer? {
   // The count that's listed is of the very rows that would be allowed.
-  claim if result is some(offered) and offered.action is :allow_all(place, rows, _) {
+  claim if result is some(offered) and offered.action is :decide(:allow_all(place, rows, _)) {
     offered.help == "allow all {rows.size}" and rows == comparison.review.queried_alike(place)
   }
 
   if key == 'u' and not comparison.history.decisions.is_empty() { return Offer("undo", :undo) }
   finding = try comparison.current()
+  (row, place) = (finding.row(), selected_box(comparison, finding))
+  review = comparison.review
   match key {
-    'y' | 'n' | ' ' | 'o' => for_suggestion(comparison, finding, key)
-    '1' | '2' | 'e' | 'a' | 'A' => for_box(comparison, finding, key)
-    's' | 'k' | 'd' | 'p' => for_sheet(finding, key)
-    't' if not comparison.review.shifts_on(finding.row()).is_empty() => {
+    'y' => Offer("accept", :decide(try finding.acceptance()))
+    'n' => Offer("reject", :decide(try finding.rejection()))
+    ' ' => next_pair(comparison, finding)
+    'o' if finding is :shift(_, _) => Offer("move the other pass", :turn_round)
+    '1' => use_pass(comparison, try place, :first)
+    '2' => use_pass(comparison, try place, :second)
+    'e' if place is not none => Offer("type it", :ask_for_value)
+    'a' => allow(review, try place)
+    'A' => allow_all(review, try place)
+    's' if finding is not :realign(_) => Offer("split pair", :decide(:split(try row.pair())))
+    'k' if finding is :lone(_) | :dropped(_) => Offer("keep sheet", :decide(:rule(row, :keep)))
+    'd' if row.pair() is none and finding is not :dropped(_) => {
+      Offer("drop sheet", :decide(:rule(row, :drop)))
+    }
+    'p' if row.pair() is none => Offer("pair it", :ask_for_partner(row))
+    't' if not review.shifts_on(row).is_empty() => {
       help = if comparison.shows_as_typed { "show as moved" } else { "show as typed" }
       Offer(help, :show_as_typed(not comparison.shows_as_typed))
     }
@@ -57,51 +68,31 @@ pub fn offer(comparison: Comparison, key: Char) -> Offer? {
 
 fn Offer.new(help: Str, take action: Action) -> Offer { Offer { help, action } }
 
-fn for_suggestion(comparison: Comparison, finding: Finding, key: Char) -> Offer? {
-  match (finding, key) {
-    (:realign(realignment), 'y') => Offer("accept", :decide(:join(realignment.pairs)))
-    (:realign(realignment), 'n') => Offer("reject", :decide(:reject_join(realignment.pairs)))
-    (:realign(realignment), ' ') if realignment.pairs.size > 1 => {
-      Offer("next pair", :show_pair((comparison.shown_pair + 1) % realignment.pairs.size))
-    }
-    (:shift(pair, shift), 'y') => Offer("accept", :decide(:shift(pair, shift)))
-    (:shift(pair, shift), 'n') => Offer("reject", :decide(:reject_shift(pair, shift)))
-    (:shift(_, _), 'o') => Offer("move the other pass", :turn_round)
-    else => none
-  }
-}
-
-fn for_box(comparison: Comparison, finding: Finding, key: Char) -> Offer? {
+// Nothing can be decided about a box of a suggestion or a dropped sheet.
+fn selected_box(comparison: Comparison, finding: Finding) -> Place? {
   if finding is not :differences(_, _) | :lone(_) | :queried(_) | :verified(_) { return none }
-  if key == 'e' { return Offer("type it", :ask_for_value) }
-  place = Place { row: finding.row(), box: comparison.box }
-  if key == 'a' {
-    return Offer("allow it", :allow(place, try comparison.review.needed_allowance(place)))
-  }
-
-  if key == 'A' {
-    allowance = try comparison.review.needed_allowance(place)
-    rows = comparison.review.queried_alike(place)
-    if rows.size < 2 { return none }
-    return Offer("allow all {rows.size}", :allow_all(place, rows, allowance))
-  }
-
-  // These keys choose a value as it's been moved, so they're off while that isn't what's shown.
-  if comparison.shows_as_typed { return none }
-  side = if key == '1' { Side.first } else { Side.second }
-  value = try comparison.review.reading(place, side)
-  Offer("use {side.name}", :settle(finding.row(), value))
+  Place { row: finding.row(), box: comparison.box }
 }
 
-fn for_sheet(finding: Finding, key: Char) -> Offer? {
-  if finding is :realign(_) { return none }
-  row = finding.row()
-  match (row.pair(), key) {
-    (some(pair), 's') => Offer("split pair", :decide(:split(pair)))
-    (none, 'k') if finding is not :queried(_) | :verified(_) =>
-      Offer("keep sheet", :decide(:rule(row, :keep)))
-    (none, 'd') if finding is not :dropped(_) => Offer("drop sheet", :decide(:rule(row, :drop)))
-    (none, 'p') => Offer("pair it", :ask_for_partner(row))
-    else => none
-  }
+fn next_pair(comparison: Comparison, finding: Finding) -> Offer? {
+  :realign(realignment) = finding else return none
+  if realignment.pairs.size < 2 { return none }
+  Offer("next pair", :show_pair((comparison.shown_pair + 1) % realignment.pairs.size))
+}
+
+// This chooses a value as it's been moved, so it's off while that isn't what's shown.
+fn use_pass(comparison: Comparison, place: Place, side: Side) -> Offer? {
+  if comparison.shows_as_typed { return none }
+  Offer("use {side.name}", :decide(:settle(place, try comparison.review.reading(place, side))))
+}
+
+fn allow(review: Review, place: Place) -> Offer? {
+  Offer("allow it", :decide(:allow(place, try review.needed_allowance(place))))
+}
+
+fn allow_all(review: Review, place: Place) -> Offer? {
+  allowance = try review.needed_allowance(place)
+  rows = review.queried_alike(place)
+  if rows.size < 2 { return none }
+  Offer("allow all {rows.size}", :decide(:allow_all(place, rows, allowance)))
 }

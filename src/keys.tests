@@ -1,6 +1,5 @@
 import random
 import ./desks { Desk, explored_keys, right }
-import ./review { Review }
 import ./samples { ann, bo, cy, plot_fields, plots }
 
 test "each kind of finding lists just the keys that work on it" {

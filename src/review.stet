@@ -31,6 +31,21 @@ pub type Decision =
   | reject_join(List<Pair>)
   | reject_shift(Pair, Shift)
 
+// The box that was selected, if the decision is about a box.
+pub fn Decision.place(self) -> Place? {
+  if self is :settle(place, _) | :allow(place, _) | :allow_all(place, _, _) { place } else { none }
+}
+
+// The piece of paper that the decision is about, or the first of them.
+pub fn Decision.row(self) -> Row? {
+  match self {
+    :join(pairs) | :reject_join(pairs) => pairs.first()?.row()
+    :split(pair) | :shift(pair, _) | :reject_shift(pair, _) => pair.row()
+    :rule(row, _) => row
+    else => @place()?.row
+  }
+}
+
 // The decision is about a row or a box that isn't there, or would use a sheet or a value twice.
 pub data Misfit {}
 

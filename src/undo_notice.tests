@@ -1,5 +1,5 @@
 import random
-import ./comparison { Comparison }
+import ./comparison { Comparison, settle }
 import ./desks { Desk, down, explored_keys, left, right, up }
 import ./passes { Passes, Sheet, Side }
 import ./review { Allowance }
@@ -73,7 +73,7 @@ test "saved decisions that no key makes are announced too" {
   var desk = plots_with(whitlock, "")
   lone = Row.lone(:first, 3)
   desk.page.comparison.decide(:rule(lone, :drop))
-  desk.page.comparison.settle(lone, "Whit")
+  settle(edit desk.page.comparison, lone, "Whit")
   desk.page.comparison.decide(:join([]))
   expect desk.notice_after("u") == "Undid pairing no sheets."
   expect desk.notice_after("u").ends_with(`"Whit" was taken back, and the sheet is dropped.`)
@@ -164,10 +164,10 @@ test "a notice shortens only names and values, and takes no room from the boxes 
   typed = Passes { box_count: 4, first: [original, [long, "b", "c", "d"]], second: [original] }
   var comparison = Comparison.new(Form.new([long, "B", "C", "D"]), typed, none)
   lone = Row.lone(:first, 1)
-  comparison.settle(lone, long)
+  settle(edit comparison, lone, long)
   var desk = Desk.showing(comparison, size)
   before = desk.screen_after(up)
-  desk.page.comparison.settle(lone, "not {long}")
+  settle(edit desk.page.comparison, lone, "not {long}")
   after = desk.screen_after("u")
   expect after.cut_text("╭").1 == before.cut_text("╭").1
 
