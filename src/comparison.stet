@@ -2,6 +2,7 @@
 import ./findings { Advice, Finding }
 import ./form { Form }
 import ./history { History }
+import ./listing { Listing }
 import ./pairing { Pair, Row }
 import ./passes { Passes }
 import ./review { Decision, Place, Review }
@@ -12,11 +13,9 @@ pub type Comparison {
   advice: Advice,
   pub readonly history: History,
   pub readonly review: Review,
-  pub readonly findings: List<Finding> = [],
-  // Whether `findings` also has the sheets that need nothing more.
+  pub readonly listing: Listing,
+  // Whether the listing also has the sheets that need nothing more.
   pub readonly lists_all: Bool = false,
-  pub readonly open_count: Size = 0,
-  pub readonly record_count: Size = 0,
   pub readonly selected: Size = 0,
   pub box: Size = 0,
   // Whether the selected shift is being shown the other way round from how it was suggested.
@@ -33,8 +32,8 @@ pub type Comparison {
   claim @history.leads_to(@review)
 
   claim @advice.is_about(@review.passes)
-  claim every finding in @findings { finding.is_true_of(@review) }
-  claim is_counted(@review, @findings, @open_count, @record_count)
+  claim every finding in @listing.findings { finding.is_true_of(@review) }
+  claim @listing.is_counted(@review)
 
   // Finding, listing and looking at suggestions changes nothing.
   claim every method except [decide, undo] {
@@ -51,14 +50,6 @@ pub type Comparison {
   claim every method except [mark_saved] {
     if old @is_unsaved { @is_unsaved }
   }
-
-// The header's count of records is right, and the page says that all is done only if it is.
-spec fn is_counted(review: Review, found: [Finding], open_count: Int, record_count: Int) -> Bool {
-  record_count == review.pairing.rows().count(row => review.has_record(row))
-    and if open_count == 0 or found.is_empty() {
-      every row in review.pairing.rows() { not review.is_waiting(row) }
-    }
-}
 
 // `saved` is none for a batch that hasn't been reviewed yet.
 pub fn Comparison.new(
@@ -78,28 +69,19 @@ pub fn Comparison.new(
   advice = Advice.new(passes, saved?.in_place)
   history = saved else History { in_place: advice.plan.in_place }
   replayed = history.replay(passes, rules)
-  (found, open_count, record_count) = listing(advice, replayed, history, false)
-  var comparison = Comparison {
-    form,
-    advice,
-    history,
-    review: replayed,
-    findings: found,
-    open_count,
-    record_count,
-  }
-
+  listing = Listing.new(advice, replayed, history, lists_all: false)
+  var comparison = Comparison { form, advice, history, review: replayed, listing }
   comparison.select(0)
   comparison
 }
 
 // Returns the selected finding as it's shown, or none if the list is empty.
 pub fn Comparison.current(self) -> Finding? {
-  if @selected < @findings.size { @shown(@selected) } else { none }
+  if @selected < @listing.findings.size { @shown(@selected) } else { none }
 }
 
 pub fn Comparison.shown(self, position: Size) -> Finding {
-  finding = @findings[position]
+  finding = @listing.findings[position]
   if @is_flipped and position == @selected and finding is :shift(pair, shift) {
     :shift(pair, shift.other_way())
   } else {
@@ -110,7 +92,7 @@ pub fn Comparison.shown(self, position: Size) -> Finding {
 // Starts at the first box that needs a look.
 pub fn Comparison.select(edit self, position: Size) {
   (@selected, @shown_pair, @is_flipped, @shows_as_typed) = (position, 0, false, false)
-  @box = match @findings.get(position) {
+  @box = match @listing.findings.get(position) {
     some(:shift(_, shift)) => min(shift.from, shift.to)
     some(:differences(pair, _)) => @review.open_boxes(pair.row())[0]
     some(:queried(row)) => @review.open_boxes(row)[0]
@@ -121,7 +103,7 @@ pub fn Comparison.select(edit self, position: Size) {
 pub fn Comparison.list_all(edit self, lists_all: Bool) {
   row = @current()?.row()
   @lists_all = lists_all
-  (@findings, @open_count, @record_count) = listing(@advice, @review, @history, @lists_all)
+  @listing = Listing.new(@advice, @review, @history, @lists_all)
   @follow(row)
 }
 
@@ -135,7 +117,7 @@ pub fn Comparison.decide(edit self, take decision: Decision) {
   @history.decisions.push(decision)
   @undone = none
   @is_unsaved = true
-  (@findings, @open_count, @record_count) = listing(@advice, @review, @history, @lists_all)
+  @listing = Listing.new(@advice, @review, @history, @lists_all)
 
   // Earlier sheets may have left the list too, so the old position can't be relied on.
   if goes_down_the_stack and row is some(decided) { @selected = @position_after(decided) }
@@ -193,7 +175,7 @@ pub fn Comparison.undo(edit self) {
 
   @undone = undone
   @is_unsaved = true
-  (@findings, @open_count, @record_count) = listing(@advice, @review, @history, @lists_all)
+  @listing = Listing.new(@advice, @review, @history, @lists_all)
   @follow(undone.row())
   if undone.place() is some(place) and @current()?.row() == place.row { @box = place.box }
 }
@@ -228,33 +210,16 @@ pub proof fn undo_gives_back(
   claim undone.undone == decision
 }
 
-// Returns the findings to list, how many are open, and how many records there are.
-fn listing(
-  advice: Advice,
-  review: Review,
-  history: History,
-  lists_all: Bool,
-) -> (List<Finding>, Size, Size) {
-  claim if advice.is_about(review.passes) {
-    every finding in result.0 { finding.is_true_of(review) }
-  }
-
-  claim is_counted(review, result.0, result.1, result.2)
-
-  all = advice.findings(review, history.decisions)
-  open_count = all.count(finding => finding.is_open())
-  record_count = all.count(finding => finding is :verified(_))
-  (if lists_all { all } else { all.filter(finding => finding.is_open()) }, open_count, record_count)
-}
-
 // Selects the finding about `wanted`, or if that's gone, the one that has taken its place.
 fn Comparison.follow(edit self, wanted: Row?) {
   claim @is_unsaved == old @is_unsaved
 
   // A kept sheet's queries come before a suggestion that it's part of.
-  found = @findings.find_where(finding => finding is :queried(row) and wanted == row)
-    else @findings.find_where(finding => wanted is some(row) and finding.row().shares_sheet(row))
-  @select(found else min(@selected, max(@findings.size - 1, 0)))
+  found = @listing.findings.find_where(finding => finding is :queried(row) and wanted == row)
+    else @listing.findings.find_where(
+      finding => wanted is some(row) and finding.row().shares_sheet(row)
+    )
+  @select(found else min(@selected, max(@listing.findings.size - 1, 0)))
 }
 
 // Returns where the findings after this row begin, which is the list's end if there are none.
@@ -262,5 +227,5 @@ fn Comparison.position_after(self, row: Row) -> Size {
   rows = @review.pairing.rows()
   at = rows.find(row) else panic("the row is one of the review's")
   passed = Set.of(rows[..at + 1])
-  @findings.partition_point(finding => passed.has(finding.listed_at()))
+  @listing.findings.partition_point(finding => passed.has(finding.listed_at()))
 }

@@ -17,13 +17,14 @@ pub fn settle(edit comparison: Comparison, row: Row, value: Str) {
 
 test "settling goes on to the next difference, and then to the next sheet" {
   var comparison = with_slips()
-  expect (comparison.open_count, comparison.record_count, comparison.box) == (2, 1, 0)
+  expect (comparison.listing.open_count, comparison.listing.record_count, comparison.box)
+    == (2, 1, 0)
   settle(edit comparison, pair(0, 0).row(), "Ann")
   expect comparison.current() == :differences(pair(0, 0), 1) and comparison.box == 2
   settle(edit comparison, pair(0, 0).row(), "42")
   expect comparison.current() == :differences(pair(2, 2), 1) and comparison.box == 1
   settle(edit comparison, pair(2, 2).row(), "Hull")
-  expect comparison.current() is none and comparison.record_count == 3
+  expect comparison.current() is none and comparison.listing.record_count == 3
 }
 
 test "undoing goes back to the box that was settled" {
@@ -73,7 +74,7 @@ test "listing every sheet keeps the selection" {
   var comparison = with_slips()
   comparison.select(1)
   comparison.list_all(true)
-  expect comparison.findings.size == 3 and comparison.selected == 2
+  expect comparison.listing.findings.size == 3 and comparison.selected == 2
 }
 
 // One clerk's pass over the paper: what was typed, and which paper each sheet came from.

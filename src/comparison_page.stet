@@ -83,13 +83,13 @@ fn header(page: Page) {
     }
 
     ui.spacer()
-    records = page.comparison.record_count.with_noun("record", "records")
-    ui.label("{records} verified, {page.comparison.open_count} to do")
+    records = page.comparison.listing.record_count.with_noun("record", "records")
+    ui.label("{records} verified, {page.comparison.listing.open_count} to do")
   })
 }
 
 fn body(edit page: Page) {
-  if page.tab is :tally or page.comparison.findings.is_empty() {
+  if page.tab is :tally or page.comparison.listing.findings.is_empty() {
     return in_spare_rows(() => {
       notice(page.comparison)
       if page.tab is :tally { tally_table(edit page) } else { done_panel() }
@@ -189,7 +189,7 @@ fn finding_list(edit comparison: Comparison) {
   selected = ui.table_list(
     "findings",
     finding_columns,
-    comparison.findings.size,
+    comparison.listing.findings.size,
     comparison.selected,
     takes_focus: false,
     (row, column) => {
@@ -314,7 +314,7 @@ pub proof fn shown_decisions_fit(comparison: Comparison, key: Char) {
 fn movement_keys(edit comparison: Comparison) {
   (selected, box) = (comparison.selected, comparison.box)
   if ui.is_pressed(:left) and selected > 0 { comparison.select(selected - 1) }
-  if ui.is_pressed(:right) and selected + 1 < comparison.findings.size {
+  if ui.is_pressed(:right) and selected + 1 < comparison.listing.findings.size {
     comparison.select(selected + 1)
   }
 

@@ -69,8 +69,8 @@ test "any keys on any screen leave a history that rebuilds the same review" (
 
   comparison = desk.page.comparison
   expect comparison.history.replay(originals, comparison.review.rules) == comparison.review
-  expect comparison.record_count == comparison.review.records().size
-  expect (comparison.open_count == 0) == (comparison.review.waiting_count() == 0)
+  expect comparison.listing.record_count == comparison.review.records().size
+  expect (comparison.listing.open_count == 0) == (comparison.review.waiting_count() == 0)
 }
 
 test "a correction that also clears an earlier sheet goes on to the next finding" {

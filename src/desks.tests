@@ -120,7 +120,7 @@ pub fn Desk.notice_lines(self) -> List<Text> {
 // Returns a line for each finding, with its sheets in each pass and its heading.
 pub fn Desk.listed(self) -> List<Text> {
   comparison = @page.comparison
-  comparison.findings.map(finding => {
+  comparison.listing.findings.map(finding => {
     numbers = Side.all.map(side => wording.sheet_numbers(finding, side)).join(" | ")
     "{numbers} | {wording.headline(finding, comparison.form, comparison.review)}"
   })

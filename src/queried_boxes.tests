@@ -91,8 +91,8 @@ test "a value that a shift would line up is marked, but isn't queried until that
   paper = visits.replace("88", "27")
   shifted = paper.replace("Haddad,2026-05-19,27,N", ",Haddad,2026-05-19,27")
   var desk = Desk.of_visits(paper, shifted)
-  expect desk.page.comparison.findings
-    == Desk.of_visits(paper, shifted, "").page.comparison.findings
+  expect desk.page.comparison.listing.findings
+    == Desk.of_visits(paper, shifted, "").page.comparison.listing.findings
   var screen = desk.press("{down}{down}a")
   expect screen.contains("> Pulse 27 ↑ 2026-05-19 27 (queried) ! must be a number from 30 to 220")
   expect desk.press("v").contains("If accepted 27 (queried)") and desk.queries() == ""

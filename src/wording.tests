@@ -18,7 +18,7 @@ test "each kind of mistake is called by its name" {
 
 test "a realignment says what caused it" {
   comparison = against_four("{ann} {cy} {di}").page.comparison
-  expect explanation(comparison.findings[1], comparison.form, comparison.review)
+  expect explanation(comparison.listing.findings[1], comparison.form, comparison.review)
     == "The second pass has no copy of the first's sheet 2. "
       + "Pair the first pass's 3, 4 with the second's 2, 3?"
 }
