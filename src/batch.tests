@@ -44,8 +44,8 @@ test "each kind of decision is saved under the name that it has always had" {
     (Decision.split(sheets), "split", "{saved_pair}"),
     (Decision.shift(sheets, shift), "shift", "[{saved_pair},{saved_shift}]"),
     (Decision.settle(place, "x"), "settle", "[{saved_place},\"x\"]"),
-    (Decision.rule(lone, :keep), "rule", copy `[{"second":2},"keep"]`),
-    (Decision.rule(lone, :drop), "rule", copy `[{"second":2},"drop"]`),
+    (Decision.keep_or_drop(lone, :keep), "rule", copy `[{"second":2},"keep"]`),
+    (Decision.keep_or_drop(lone, :drop), "rule", copy `[{"second":2},"drop"]`),
     (Decision.allow(place, allowance), "allow", "[{saved_place},{saved_allowance}]"),
     (
       Decision.allow_all(place, [place.row], allowance),

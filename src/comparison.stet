@@ -113,7 +113,7 @@ pub fn Comparison.decide(edit self, take decision: Decision) {
 
   @review.apply(decision) catch _ { panic("the page offered a decision that doesn't fit") }
   (row, place) = (decision.row(), decision.place())
-  goes_down_the_stack = place is not none or decision is :rule(_, :drop)
+  goes_down_the_stack = place is not none or decision is :keep_or_drop(_, :drop)
   @history.decisions.push(decision)
   @undone = none
   @is_unsaved = true

@@ -123,9 +123,9 @@ fn supervise(edit comparison: Comparison, finding: Finding, paper: [Sheet], cler
       comparison.decide(:shift(sheets, if is_wrong { shift } else { shift.other_way() }))
     }
     :lone(_) if clerks[Int(row.holder().other())].papers.has(source) => {
-      comparison.decide(:rule(row, :drop))
+      comparison.decide(:keep_or_drop(row, :drop))
     }
-    :lone(_) => comparison.decide(:rule(row, :keep))
+    :lone(_) => comparison.decide(:keep_or_drop(row, :keep))
     else => settle(edit comparison, row, paper[source][comparison.box])
   }
 }

@@ -295,8 +295,9 @@ spec fn shown_decision(comparison: Comparison, key: Char) -> Decision? {
     }
     ('s', :shift(pair, _) | :differences(pair, _)) => :split(pair)
     ('s', :queried(row) | :verified(row)) => :split(try row.pair())
-    ('k', :lone(row) | :dropped(row)) => :rule(row, :keep)
-    ('d', :lone(row) | :queried(row) | :verified(row)) if row.pair() is none => :rule(row, :drop)
+    ('k', :lone(row) | :dropped(row)) => :keep_or_drop(row, :keep)
+    ('d', :lone(row) | :queried(row) | :verified(row)) if row.pair() is none =>
+      :keep_or_drop(row, :drop)
     else => none
   }
 }

@@ -96,7 +96,7 @@ fn Answered.new(decisions: [Decision]) -> Answered {
       :join(_)
         | :shift(_, _)
         | :settle(_, _)
-        | :rule(_, _)
+        | :keep_or_drop(_, _)
         | :allow(_, _)
         | :allow_all(_, _, _) => {}
     }

@@ -1,5 +1,5 @@
 import ./history { History }
-import ./review { Ruling }
+import ./review { Fate }
 import ./samples { pair, passes_of }
 
 pub fn open_after(first: Str, second: Str, take decisions: List<Decision>) -> List<Finding> {
@@ -36,11 +36,11 @@ test "a pair that was split isn't suggested again" {
 }
 
 test "a pair isn't suggested once both of its sheets are kept or dropped" {
-  ruling = each(Ruling.all)
+  fate = each(Fate.all)
   (first, second) = (Row.lone(:first, 1), Row.lone(:second, 0))
-  one: List<Decision> = [:rule(Row.lone(:first, 0), :keep), :rule(first, ruling)]
+  one: List<Decision> = [:keep_or_drop(Row.lone(:first, 0), :keep), :keep_or_drop(first, fate)]
   expect open_after("Ann,42 Bo,57", "Bo,57", one) is [:realign(_)]
-  expect open_after("Ann,42 Bo,57", "Bo,57", one + [:rule(second, :keep)]) == []
+  expect open_after("Ann,42 Bo,57", "Bo,57", one + [:keep_or_drop(second, :keep)]) == []
 }
 
 test "a shifted run is a single finding until that's answered" {

@@ -52,9 +52,10 @@ pub fn offer(comparison: Comparison, key: Char) -> Offer? {
     'a' => allow(review, try place)
     'A' => allow_all(review, try place)
     's' if finding is not :realign(_) => Offer("split pair", :decide(:split(try row.pair())))
-    'k' if finding is :lone(_) | :dropped(_) => Offer("keep sheet", :decide(:rule(row, :keep)))
+    'k' if finding is :lone(_) | :dropped(_) =>
+      Offer("keep sheet", :decide(:keep_or_drop(row, :keep)))
     'd' if row.pair() is none and finding is not :dropped(_) => {
-      Offer("drop sheet", :decide(:rule(row, :drop)))
+      Offer("drop sheet", :decide(:keep_or_drop(row, :drop)))
     }
     'p' if row.pair() is none => Offer("pair it", :ask_for_partner(row))
     't' if not review.shifts_on(row).is_empty() => {

@@ -117,7 +117,7 @@ fn expect_shown(screen: Str, key: Str, decision: Decision, before: Comparison, a
         expect before.review.is_queried(alike) and after.review.verified(alike) == allowance.value
       }
     }
-    :rule(_, ruling) => expect screen.contains("{key} {ruling.name} sheet")
+    :keep_or_drop(_, fate) => expect screen.contains("{key} {fate.name} sheet")
     :split(_) => expect key == "s"
     :join(_) => expect key == "p\r" or (key == "y" and screen.contains("Pair the first pass's"))
     :reject_join(_) | :reject_shift(_, _) => expect key == "n" and after.review == before.review

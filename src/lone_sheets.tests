@@ -86,7 +86,7 @@ test "a missed serial number isn't a copy of the one with the same results" {
 
 test "a sheet that was dropped and then paired can have a copy again" {
   var review = Review.new(passes_of("{ann} {ann}", ann))
-  review.apply(:rule(Row.lone(:first, 0), :drop))
+  review.apply(:keep_or_drop(Row.lone(:first, 0), :drop))
   review.apply(:join([pair(0, 0)]))
   expect headline(:lone(Row.lone(:first, 1)), Form.new(["Name", "Age", "Town"]), review)
     == "Typed twice in the first pass?"
@@ -149,7 +149,7 @@ test "dropping each sheet that's said to be typed twice never loses the last of 
     heading = headline(:lone(row), form, review)
     is_dropped = heading.starts_with("Typed twice")
       or (drops_near_matches and heading == "Missed, or typed twice?")
-    review.apply(:rule(row, if is_dropped { :drop } else { :keep }))
+    review.apply(:keep_or_drop(row, if is_dropped { :drop } else { :keep }))
   }
 
   kept = review.records().map(record => record.values)

@@ -44,7 +44,7 @@ test "a kept sheet that's queried is listed beside its suggestion, and doesn't k
   var desk = Desk.of_visits("{last_visit} {odd}", odd)
   expect desk.press("p\r{right}k{left}s").contains("2 1 1 sheet out of step 2 - Queried")
   expect desk.press("{right}{right}e57\r").contains("> Smoker y y (queried)")
-  desk.page.comparison.decide(:rule(Row.lone(:second, 0), :drop))
+  desk.page.comparison.decide(:keep_or_drop(Row.lone(:second, 0), :drop))
   expect not desk.press("").contains("out of step")
 }
 

@@ -340,7 +340,7 @@ pub spec fn Review.is_like(self, other: Review) -> Bool {
     and identical(@pairing, other.pairing)
     and identical(@shifts, other.shifts)
     and identical(@settled, other.settled)
-    and identical(@rulings, other.rulings)
+    and identical(@fates, other.fates)
 }
 
 // Rules and allowances change no value. They only hold a sheet back or let it through.

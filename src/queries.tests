@@ -57,8 +57,8 @@ fn some_decision(place: Place, edit rng: random.Rng) -> Decision {
   match rng.below(6) {
     0 => if place.row.pair() is none { :join([pair]) } else { :split(pair) }
     1 => :shift(pair, Shift { side: :second, from: 1, to: 0, count: 2 })
-    2 => :rule(place.row, :keep)
-    3 => :rule(place.row, :drop)
+    2 => :keep_or_drop(place.row, :keep)
+    3 => :keep_or_drop(place.row, :drop)
     else => :settle(place, values[rng.below(values.size)])
   }
 }

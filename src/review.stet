@@ -2,6 +2,7 @@
 // A review changes only by a Decision.
 part queries
 
+import json { Json }
 import ./history
 import ./pairing { Pair, Pairing, Row }
 import ./passes { Passes, Side }
@@ -13,7 +14,7 @@ import ./shifts { Shift }
 pub data Place { row: Row, box: Size }
 
 // What becomes of a sheet that only one pass has. `keep` settles its values as they were typed.
-pub type Ruling = keep | drop
+pub type Fate = keep | drop
 
 // The paper really has this value, though it breaks these rules.
 pub data Allowance { value: Text, rules: List<Rule> }
@@ -23,13 +24,16 @@ pub type Decision =
   | split(Pair)
   | shift(Pair, Shift)
   | settle(Place, Text)
-  | rule(Row, Ruling)
+  | keep_or_drop(Row, Fate)
   | allow(Place, Allowance)
   // The box that was selected, and every row on which that field's value is allowed.
   | allow_all(Place, List<Row>, Allowance)
   // These are kept only so that the suggestion isn't made again.
   | reject_join(List<Pair>)
   | reject_shift(Pair, Shift)
+
+// Saved reviews use this name.
+pub Decision is Json { keep_or_drop as "rule" }
 
 // The box that was selected, if the decision is about a box.
 pub fn Decision.place(self) -> Place? {
@@ -41,7 +45,7 @@ pub fn Decision.row(self) -> Row? {
   match self {
     :join(pairs) | :reject_join(pairs) => pairs.first()?.row()
     :split(pair) | :shift(pair, _) | :reject_shift(pair, _) => pair.row()
-    :rule(row, _) => row
+    :keep_or_drop(row, _) => row
     else => @place()?.row
   }
 }
@@ -61,14 +65,14 @@ pub type Review {
   pub readonly pairing: Pairing,
   pub readonly shifts: Map<Row, List<Shift>> = Map(),
   pub readonly settled: Map<Place, Text> = Map(),
-  pub readonly rulings: Map<Row, Ruling> = Map(),
+  pub readonly fates: Map<Row, Fate> = Map(),
   pub readonly allowances: Map<Place, List<Allowance>> = Map(),
 }
   claim @pairing.of_first.size == @passes.first.size
   claim @pairing.of_second.size == @passes.second.size
 
   // Only a sheet that has no partner is ever kept on one clerk's word, or dropped.
-  claim every row, _ in @rulings { row.first is none or row.second is none }
+  claim every row, _ in @fates { row.first is none or row.second is none }
 
   claim every _, accepted in @shifts { shifts.can_stand_together(accepted, @passes.box_count) }
 
@@ -97,7 +101,7 @@ pub fn Review.new(
 
 pub spec fn is_as_typed(review: Review) -> Bool {
   review.settled.is_empty()
-    and review.rulings.is_empty()
+    and review.fates.is_empty()
     and review.shifts.is_empty()
     and review.allowances.is_empty()
     and every sheet, partner in review.pairing.of_first {
@@ -119,7 +123,7 @@ pub spec fn Review.fits(self, decision: Decision) -> Bool {
       and every accepted in @shifts_on(pair.row()) { shifts.are_apart(accepted, shift) }
     :settle(place, _) | :allow(place, _) => @has(place)
     :allow_all(place, rows, _) => @has(place) and every row in rows { @pairing.has(row) }
-    :rule(row, _) => @pairing.has(row) and (row.first is none or row.second is none)
+    :keep_or_drop(row, _) => @pairing.has(row) and (row.first is none or row.second is none)
     :reject_join(_) | :reject_shift(_, _) => true
   }
 }
@@ -139,11 +143,11 @@ pub fn Review.apply(edit self, decision: Decision) {
   }
 
   claim every row: Row {
-    @rulings.get(row)
-      == if succeeds and decision is :rule(at, ruling) and at == row {
-        some(ruling)
+    @fates.get(row)
+      == if succeeds and decision is :keep_or_drop(at, fate) and at == row {
+        some(fate)
       } else {
-        (old @rulings).get(row)
+        (old @fates).get(row)
       }
   }
 
@@ -202,9 +206,9 @@ pub fn Review.apply(edit self, decision: Decision) {
       if not @has(place) { fail Misfit {} }
       @settled[place] = value
     }
-    :rule(row, ruling) => {
+    :keep_or_drop(row, fate) => {
       if not @pairing.has(row) or row.pair() is not none { fail Misfit {} }
-      @rulings[row] = ruling
+      @fates[row] = fate
     }
     :allow(place, allowance) => {
       if not @has(place) { fail Misfit {} }
@@ -224,12 +228,12 @@ pub fn Review.has(self, place: Place) -> Bool {
   @pairing.has(place.row) and place.box < @passes.box_count
 }
 
-pub fn Review.is_dropped(self, row: Row) -> Bool { @rulings.get(row) == :drop }
+pub fn Review.is_dropped(self, row: Row) -> Bool { @fates.get(row) == :drop }
 
 // A sheet that was dropped and then given a partner is back in the records.
 pub fn Review.has_dropped(self, side: Side, sheet: Size) -> Bool {
   claim every row: Row {
-    if @pairing.has(row) and row.sheet(side) == sheet { result == (@rulings.get(row) == :drop) }
+    if @pairing.has(row) and row.sheet(side) == sheet { result == (@fates.get(row) == :drop) }
   }
 
   @pairing.has(Row.lone(side, sheet)) and @is_dropped(Row.lone(side, sheet))
@@ -300,13 +304,13 @@ pub fn Review.value(self, place: Place) -> Str? {
       }
   } else {
     typed = @reading(place, if place.row.first is none { :second } else { :first })
-    result == if @rulings.get(place.row) == :keep { typed } else { none }
+    result == if @fates.get(place.row) == :keep { typed } else { none }
   }
 
   if @settled.get(place) is some(value) { return value }
   first = @reading(place, :first)
   second = @reading(place, :second)
-  if @rulings.get(place.row) == :keep { return first else second }
+  if @fates.get(place.row) == :keep { return first else second }
   if first == second { first } else { none }
 }
 
@@ -323,7 +327,7 @@ pub fn Review.verified(self, place: Place) -> Str? {
 // the accepted shifts carry to this place. With no shifts, that's the place's own box.
 pub proof fn both_clerks_typed_it(review: Review, place: Place, side: Side) {
   require review.has(place)
-  require not review.settled.has(place) and review.rulings.get(place.row) != :keep
+  require not review.settled.has(place) and review.fates.get(place.row) != :keep
 
   claim if review.verified(place) is some(value) {
     place.row.sheet(side) is some(sheet) and any box, typed in review.passes.sheets(side)[sheet] {
@@ -407,25 +411,25 @@ pub fn Review.is_waiting(self, row: Row) -> Bool { not @has_record(row) and not 
 pub fn Review.waiting_count(self) -> Size {
   // No sheet goes missing: each piece of paper is a record, was dropped, or is counted here.
   claim if @records() returns records {
-    result + records.size + @pairing.rows().count(row => @rulings.get(row) == :drop)
+    result + records.size + @pairing.rows().count(row => @fates.get(row) == :drop)
       == @pairing.rows().size
   }
 
   queried = @queried_rows()
-  proof each_row_has_one_fate(self, @pairing.rows(), queried)
+  proof each_row_is_counted_once(self, @pairing.rows(), queried)
   @pairing.rows().count(row => @is_held_back(row, queried))
 }
 
-proof fn each_row_has_one_fate(review: Review, rows: [Row], queried: Set<Row>) {
+proof fn each_row_is_counted_once(review: Review, rows: [Row], queried: Set<Row>) {
   require every row: Row { queried.has(row) == review.has_queried_box(row) }
 
   claim rows.count(row => review.is_held_back(row, queried))
       + rows.count(row => review.has_record(row))
-      + rows.count(row => review.rulings.get(row) == :drop)
+      + rows.count(row => review.fates.get(row) == :drop)
     == rows.size
 
   if rows.size > 0 {
-    each_row_has_one_fate(review, rows[..rows.size - 1], queried)
+    each_row_is_counted_once(review, rows[..rows.size - 1], queried)
   }
 }
 

@@ -15,21 +15,21 @@ test "a record is held back until its difference is settled" {
   expect review.lines() == ["Ann,Leek", "Bo,York"]
 }
 
-test "a sheet that only one pass has needs a ruling, even for its blank boxes" {
+test "a sheet that only one pass has has to be kept, even for its blank boxes" {
   var review = review_of("Ann,", "Bo,York", [])
   review.apply(:settle(Place { row: Row.lone(:first, 0), box: 0 }, "Anne"))
   expect review.lines().is_empty()
-  review.apply(:rule(Row.lone(:first, 0), :keep))
-  review.apply(:rule(Row.lone(:second, 0), :keep))
+  review.apply(:keep_or_drop(Row.lone(:first, 0), :keep))
+  review.apply(:keep_or_drop(Row.lone(:second, 0), :keep))
   expect review.lines() == ["Bo,York", "Anne,"]
-  review.apply(:rule(Row.lone(:first, 0), :drop))
+  review.apply(:keep_or_drop(Row.lone(:first, 0), :drop))
   expect review.lines() == ["Bo,York"]
 }
 
-test "what was settled or ruled doesn't follow a sheet to another partner" {
+test "what was settled or kept doesn't follow a sheet to another partner" {
   var review = review_of("Ann", "Anne Bo", [pair(0, 0)])
   review.apply(:settle(Place { row: pair(0, 0).row(), box: 0 }, "Ann"))
-  review.apply(:rule(Row.lone(:second, 1), :keep))
+  review.apply(:keep_or_drop(Row.lone(:second, 1), :keep))
   review.apply(:split(pair(0, 0)))
   review.apply(:join([pair(0, 1)]))
   expect review.lines().is_empty()
@@ -63,8 +63,8 @@ test "a decision that doesn't fit is refused" {
       [pair(0, 0).row(), pair(1, 1).row()],
       allowance,
     ),
-    Decision.rule(pair(0, 0).row(), :drop),
-    Decision.rule(Row.lone(:first, 0), :keep),
+    Decision.keep_or_drop(pair(0, 0).row(), :drop),
+    Decision.keep_or_drop(Row.lone(:first, 0), :keep),
   )
   expect review.apply(decision) fails Misfit {}
 }

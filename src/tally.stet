@@ -79,7 +79,7 @@ spec fn overruled_in(settled: SpecMap<Place, Text>, review: Review, box: Int, si
 
 pub spec fn overrules(review: Review, place: Place, value: Str, side: Side) -> Bool {
   review.has(place)
-    and review.rulings.get(place.row) != :drop
+    and review.fates.get(place.row) != :drop
     and review.reading(place, side) is some(typed)
     and typed != value
 }

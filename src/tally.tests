@@ -26,6 +26,6 @@ test "sheets that were split or dropped no longer count" {
   settle(edit review, 0, 1, "c")
   review.apply(:split(pair(0, 0)))
   review.apply(:settle(Place { row: Row.lone(:first, 0), box: 0 }, "x"))
-  review.apply(:rule(Row.lone(:first, 0), :drop))
+  review.apply(:keep_or_drop(Row.lone(:first, 0), :drop))
   expect of(review) == [Trouble { box: 0 }, Trouble { box: 1 }]
 }

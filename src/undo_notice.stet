@@ -34,7 +34,7 @@ fn line_count(text: Str, columns: Size) -> Size { tui.wrap([Run { text }], colum
 // `review` is the one that the undo gave back. Names and values are shortened to `width` columns.
 fn words(undone: Decision, form: Form, review: Review, width: Size) -> Text {
   // What it says of a lone sheet is what the records have.
-  claim if undone is :rule(row, _) {
+  claim if undone is :keep_or_drop(row, _) {
     result.ends_with("now kept.") == review.has_record(row)
       and result.ends_with("now dropped.") == review.is_dropped(row)
       and result.ends_with("now waiting.") == review.is_waiting(row)
@@ -68,8 +68,9 @@ fn words(undone: Decision, form: Form, review: Review, width: Size) -> Text {
         + "The allowance for {quoted(allowance.value, width)} was taken back from each. "
         + "On {sheets(place.row)}, {box_state(review, place, width)}."
     }
-    :rule(row, :keep) => "Undid keeping {sheets(row)}. It's now {sheet_state(review, row)}."
-    :rule(row, :drop) => "Undid dropping {sheets(row)}. It's now {sheet_state(review, row)}."
+    :keep_or_drop(row, :keep) => "Undid keeping {sheets(row)}. It's now {sheet_state(review, row)}."
+    :keep_or_drop(row, :drop) =>
+      "Undid dropping {sheets(row)}. It's now {sheet_state(review, row)}."
     :split(pair) => "Undid splitting {sheets(pair.row())}."
     :join(pairs) => "Undid pairing {paired_sheets(pairs)}."
     :reject_join(pairs) => "Undid rejecting a pairing of {paired_sheets(pairs)}."

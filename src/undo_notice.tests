@@ -72,7 +72,7 @@ test "a sheet may be dropped again by an undo, or kept because each of its boxes
 test "saved decisions that no key makes are announced too" {
   var desk = plots_with(whitlock, "")
   lone = Row.lone(:first, 3)
-  desk.page.comparison.decide(:rule(lone, :drop))
+  desk.page.comparison.decide(:keep_or_drop(lone, :drop))
   settle(edit desk.page.comparison, lone, "Whit")
   desk.page.comparison.decide(:join([]))
   expect desk.notice_after("u") == "Undid pairing no sheets."
@@ -107,8 +107,8 @@ fn expect_announced(said: Str, undone: Decision, now: Comparison) {
   (kind, row) = match undone {
     :settle(place, _) => ("settling", place.row)
     :allow(place, _) | :allow_all(place, _, _) => ("allowing", place.row)
-    :rule(lone, :keep) => ("keeping", lone)
-    :rule(lone, :drop) => ("dropping", lone)
+    :keep_or_drop(lone, :keep) => ("keeping", lone)
+    :keep_or_drop(lone, :drop) => ("dropping", lone)
     :split(pair) => ("splitting", pair.row())
     :join(pairs) => ("pairing", pairs[0].row())
     :reject_join(pairs) => ("rejecting a pairing", pairs[0].row())
@@ -136,7 +136,7 @@ fn expect_announced(said: Str, undone: Decision, now: Comparison) {
         expect plain.ends_with("the box is waiting again.")
       }
     }
-    :rule(_, _) => {
+    :keep_or_drop(_, _) => {
       is_a_record = now.review.records().any(record => record.row == row)
       expect said.ends_with("now kept.") == is_a_record
       expect said.ends_with("now dropped.") == now.review.is_dropped(row)
