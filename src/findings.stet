@@ -167,12 +167,17 @@ fn what_is_left(planned: Realignment, review: Review, answered: Answered) -> Rea
   pairs = planned.pairs.filter(pair => {
     review.pairing.can_join(pair)
       and not answered.pairs.has(pair)
-      and Side.all.any(side => review.lacks_values(Row.lone(side, pair.sheet(side))))
+      and Side.all.any(side => is_undecided(review, Row.lone(side, pair.sheet(side))))
   })
 
   if pairs.is_empty() { return none }
   is_half_a_swap = planned.cause is :swapped and pairs.size == 1
   Realignment { cause: if is_half_a_swap { :moved } else { planned.cause }, pairs }
+}
+
+// Queries don't count here, since rules mustn't change what's suggested.
+fn is_undecided(review: Review, lone: Row) -> Bool {
+  not review.is_dropped(lone) and not review.is_complete(lone)
 }
 
 fn Advice.about(self, review: Review, row: Row, answered: Answered, is_queried: Bool) -> Finding {

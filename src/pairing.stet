@@ -69,6 +69,18 @@ pub fn Pairing.has(self, row: Row) -> Bool {
   row.second is some(second) and second < @of_second.size and @of_second[second] is none
 }
 
+// The piece of paper that a sheet is, as the sheets are paired now.
+pub fn Pairing.row_of(self, side: Side, sheet: Size) -> Row {
+  require sheet < if side is :first { @of_first.size } else { @of_second.size }
+
+  claim @has(result) and result.sheet(side) == sheet
+
+  match side {
+    :first => Row { first: sheet, second: @of_first[sheet] }
+    :second => Row { first: @of_second[sheet], second: sheet }
+  }
+}
+
 // No sheet is in two rows, so none has two partners, and none is both paired and alone.
 pub proof fn no_sheet_is_in_two_rows(pairing: Pairing, a: Row, b: Row, side: Side) {
   require pairing.has(a) and pairing.has(b)

@@ -91,19 +91,24 @@ fn Review.shared_places(self) -> Map<Place, Row> {
 pub fn Review.queries_at(self, place: Place) -> List<Query> {
   claim result.any(query => query.is_open) == @is_queried(place)
 
-  @queries_given(place, @other_holder(place) is not none)
+  @queries_at_given(place, @other_holder(place) is not none)
 }
 
-fn Review.queries_given(self, place: Place, is_shared: Bool) -> List<Query> {
+fn Review.queries_at_given(self, place: Place, is_shared: Bool) -> List<Query> {
   claim if is_shared == @is_shared(place) {
-    every query in result { @bears_out(query) }
+    every query in result { query.is_true_of(self) }
   }
 
   @rules.on(place.box).filter_map(rule => {
     value = try @judged(place)
     if not rule.is_broken_by(value, is_shared) { return none }
-    Query { place, value, rule, is_open: not @allows(place, value, rule) }
+    @query(place, value, rule)
   })
+}
+
+// `rule` is one that the box's value breaks. No other code decides whether a query is open.
+fn Review.query(self, place: Place, value: Str, rule: Rule) -> Query {
+  Query { place, value, rule, is_open: not @allows(place, value, rule) }
 }
 
 fn Review.allows(self, place: Place, value: Str, rule: Rule) -> Bool {
@@ -146,14 +151,14 @@ pub fn Review.queried_alike(self, place: Place) -> List<Row> {
   prove every row in @pairing.rows() {
     @is_queried_like(Place { row, box: place.box }, place)
       == (@judged(Place { row, box: place.box }) == value
-        and broken.any(rule => not @allows(Place { row, box: place.box }, value, rule)))
+        and broken.any(rule => @query(Place { row, box: place.box }, value, rule).is_open))
   } by {
     equal_values_are_shared_alike(self, Place { row, box: place.box }, place)
   }
 
   @pairing.rows().filter(row => {
     alike = Place { row, box: place.box }
-    @judged(alike) == value and broken.any(rule => not @allows(alike, value, rule))
+    @judged(alike) == value and broken.any(rule => @query(alike, value, rule).is_open)
   })
 }
 
@@ -189,32 +194,33 @@ fn Review.is_queried_given(self, place: Place, is_shared: Bool) -> Bool {
 
   value = @judged(place) else return false
   @rules.on(place.box)
-    .any(rule => rule.is_broken_by(value, is_shared) and not @allows(place, value, rule))
+    .any(rule => rule.is_broken_by(value, is_shared) and @query(place, value, rule).is_open)
 }
 
 // Lists every query, by sheet as the records go, and then by box.
 pub fn Review.queries(self) -> List<Query> {
-  claim every query in result { @bears_out(query) }
+  claim every query in result { query.is_true_of(self) }
 
   shared = @shared_places()
   var found = List<Query>()
   for row in @pairing.rows() {
-    invariant every query in found { @bears_out(query) }
+    invariant every query in found { query.is_true_of(self) }
 
     for box in 0..@passes.box_count {
       place = Place { row, box }
-      found.append(@queries_given(place, shared.has(place)))
+      found.append(@queries_at_given(place, shared.has(place)))
     }
   }
 
   found
 }
 
-spec fn Review.bears_out(self, query: Query) -> Bool {
-  @judged(query.place) == query.value
-    and @rules.on(query.place.box).has(query.rule)
-    and query.rule.is_broken_by(query.value, @is_shared(query.place))
-    and query.is_open != @allows(query.place, query.value, query.rule)
+// Whether the box's value does break the rule, and the query is open unless that was allowed.
+spec fn Query.is_true_of(self, review: Review) -> Bool {
+  review.judged(@place) == @value
+    and review.rules.on(@place.box).has(@rule)
+    and @rule.is_broken_by(@value, review.is_shared(@place))
+    and @is_open != review.allows(@place, @value, @rule)
 }
 
 pub fn Review.queried_rows(self) -> Set<Row> {
@@ -260,8 +266,8 @@ pub proof fn no_record_breaks_a_rule(
   box: Size,
   rule: Rule,
 ) {
-  require review.is_record(record) and review.has_record(record.row)
-  require review.is_record(other) and review.has_record(other.row)
+  require record.is_true_of(review) and review.has_record(record.row)
+  require other.is_true_of(review) and review.has_record(other.row)
   require box < review.passes.box_count and review.rules.on(box).has(rule)
 
   spec value = record.values[box]

@@ -228,17 +228,6 @@ pub fn Review.has(self, place: Place) -> Bool {
   @pairing.has(place.row) and place.box < @passes.box_count
 }
 
-pub fn Review.is_dropped(self, row: Row) -> Bool { @fates.get(row) == :drop }
-
-// A sheet that was dropped and then given a partner is back in the records.
-pub fn Review.has_dropped(self, side: Side, sheet: Size) -> Bool {
-  claim every row: Row {
-    if @pairing.has(row) and row.sheet(side) == sheet { result == (@fates.get(row) == :drop) }
-  }
-
-  @pairing.has(Row.lone(side, sheet)) and @is_dropped(Row.lone(side, sheet))
-}
-
 pub fn Review.shifts_on(self, row: Row) -> [Shift] {
   if @shifts.get(row) is some(accepted) { accepted } else { [] }
 }
@@ -378,35 +367,40 @@ pub fn Review.open_boxes(self, row: Row) -> List<Size> {
   open
 }
 
-// Returns a record for each row that wasn't dropped, and whose values are all verified.
-pub fn Review.records(self) -> List<Record> {
-  claim result.map(record => record.row) == @pairing.rows().filter(row => @has_record(row))
-  claim every record in result { @is_record(record) }
-
-  queried = @queried_rows()
-  @pairing.rows()
-    .filter(row => not @is_dropped(row) and not @is_held_back(row, queried))
-    .map(row => @record(row))
-}
-
-// This is `is_waiting`, for a caller that has the `queried_rows`.
-fn Review.is_held_back(self, row: Row, queried: Set<Row>) -> Bool {
-  claim if queried.has(row) == @has_queried_box(row) { result == @is_waiting(row) }
-
-  @lacks_values(row) or queried.has(row)
-}
-
-// Whether a row would be waiting even if the batch had no rules.
-pub fn Review.lacks_values(self, row: Row) -> Bool {
-  not @is_dropped(row) and not (@pairing.has(row) and @is_complete(row))
-}
+// Each piece of paper is exactly one of these three: dropped, a record, or waiting. A drop belongs
+// to the lone row, so a sheet that's dropped and then given a partner is back in the records.
+pub fn Review.is_dropped(self, row: Row) -> Bool { @fates.get(row) == :drop }
 
 pub fn Review.has_record(self, row: Row) -> Bool {
   @pairing.has(row) and not @is_dropped(row) and @is_verified(row)
 }
 
-// Whether a sheet or a pair of sheets is neither a record nor dropped.
 pub fn Review.is_waiting(self, row: Row) -> Bool { not @has_record(row) and not @is_dropped(row) }
+
+// Whether the record has just the verified values of its row.
+spec fn Record.is_true_of(self, review: Review) -> Bool {
+  review.pairing.has(@row)
+    and @values.size == review.passes.box_count
+    and every box in 0..@values.size { review.verified(Place { row: @row, box }) == @values[box] }
+}
+
+// Returns a record for each row that wasn't dropped, and whose values are all verified.
+pub fn Review.records(self) -> List<Record> {
+  claim result.map(record => record.row) == @pairing.rows().filter(row => @has_record(row))
+  claim every record in result { record.is_true_of(self) }
+
+  queried = @queried_rows()
+  @pairing.rows()
+    .filter(row => not @is_dropped(row) and not @is_waiting_given(row, queried))
+    .map(row => @record(row))
+}
+
+fn Review.is_waiting_given(self, row: Row, queried: Set<Row>) -> Bool {
+  claim if queried.has(row) == @has_queried_box(row) { result == @is_waiting(row) }
+
+  if @is_dropped(row) { return false }
+  not (@pairing.has(row) and @is_complete(row)) or queried.has(row)
+}
 
 pub fn Review.waiting_count(self) -> Size {
   // No sheet goes missing: each piece of paper is a record, was dropped, or is counted here.
@@ -417,13 +411,13 @@ pub fn Review.waiting_count(self) -> Size {
 
   queried = @queried_rows()
   proof each_row_is_counted_once(self, @pairing.rows(), queried)
-  @pairing.rows().count(row => @is_held_back(row, queried))
+  @pairing.rows().count(row => @is_waiting_given(row, queried))
 }
 
 proof fn each_row_is_counted_once(review: Review, rows: [Row], queried: Set<Row>) {
   require every row: Row { queried.has(row) == review.has_queried_box(row) }
 
-  claim rows.count(row => review.is_held_back(row, queried))
+  claim rows.count(row => review.is_waiting_given(row, queried))
       + rows.count(row => review.has_record(row))
       + rows.count(row => review.fates.get(row) == :drop)
     == rows.size
@@ -433,18 +427,10 @@ proof fn each_row_is_counted_once(review: Review, rows: [Row], queried: Set<Row>
   }
 }
 
-spec fn Review.is_record(self, record: Record) -> Bool {
-  @pairing.has(record.row)
-    and record.values.size == @passes.box_count
-    and every box in 0..record.values.size {
-      @verified(Place { row: record.row, box }) == record.values[box]
-    }
-}
-
 fn Review.record(self, row: Row) -> Record {
   proved require @has_record(row)
 
-  claim result.row == row and @is_record(result)
+  claim result.row == row and result.is_true_of(self)
 
   values = List.filled_by(@passes.box_count, box => {
     copy (@value(Place { row, box }) else panic("every box is verified"))

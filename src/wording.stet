@@ -63,7 +63,9 @@ pub fn explanation(finding: Finding, form: Form, review: Review) -> Text {
   claim if finding is :lone(row) and result.starts_with("This looks like a copy") {
     sheets = review.passes.sheets(row.holder())
     row.sheet(row.holder()) is some(lone) and any at, other in sheets {
-      at != lone and other == sheets[lone] and not review.has_dropped(row.holder(), at)
+      at != lone
+        and other == sheets[lone]
+        and not review.is_dropped(review.pairing.row_of(row.holder(), at))
     }
   }
 
@@ -129,7 +131,9 @@ pub spec fn is_repeat(finding: Finding, review: Review) -> Bool {
   sheets = if row.first is none { review.passes.second } else { review.passes.first }
   lone = (row.first else row.second) else return false
   lone < sheets.size and any at, other in sheets {
-    at != lone and other == sheets[lone] and not review.has_dropped(row.holder(), at)
+    at != lone
+      and other == sheets[lone]
+      and not review.is_dropped(review.pairing.row_of(row.holder(), at))
   }
 }
 
@@ -168,17 +172,23 @@ fn twin(review: Review, row: Row) -> Size? {
   claim if row.sheet(row.holder()) is some(lone) {
     sheets = review.passes.sheets(row.holder())
     (if result is some(at) {
-      at != lone and sheets[at] == sheets[lone] and not review.has_dropped(row.holder(), at)
+      at != lone
+        and sheets[at] == sheets[lone]
+        and not review.is_dropped(review.pairing.row_of(row.holder(), at))
     })
       and every at in 0..(result else sheets.size) {
-        at == lone or sheets[at] != sheets[lone] or review.has_dropped(row.holder(), at)
+        at == lone
+          or sheets[at] != sheets[lone]
+          or review.is_dropped(review.pairing.row_of(row.holder(), at))
       }
   }
 
   sheets = review.passes.sheets(row.holder())
   lone = try row.sheet(row.holder())
   for at, other in sheets {
-    if at != lone and other == sheets[lone] and not review.has_dropped(row.holder(), at) {
+    if at != lone
+        and other == sheets[lone]
+        and not review.is_dropped(review.pairing.row_of(row.holder(), at)) {
       return at
     }
   }
@@ -195,7 +205,7 @@ fn near_twin(review: Review, row: Row) -> NearTwin? {
   claim if result is some(near) {
     sheets = review.passes.sheets(row.holder())
     row.sheet(row.holder()) is some(lone)
-      and not review.has_dropped(row.holder(), near.sheet)
+      and not review.is_dropped(review.pairing.row_of(row.holder(), near.sheet))
       and near.there == sheets[near.sheet][near.box]
       and near.here == sheets[lone][near.box]
       and every box, value in sheets[lone] {
@@ -210,7 +220,8 @@ fn near_twin(review: Review, row: Row) -> NearTwin? {
   if lone.count(value => not value.is_empty()) <= 3 { return none }
   for sheet, other in sheets {
     (box, matching_below) = slips.common_ends(other, lone)
-    if box + matching_below == lone.size - 1 and not review.has_dropped(row.holder(), sheet) {
+    if box + matching_below == lone.size - 1
+        and not review.is_dropped(review.pairing.row_of(row.holder(), sheet)) {
       return NearTwin { sheet, box, there: other[box], here: lone[box] }
     }
   }
