@@ -1,6 +1,10 @@
 // The two passes, what the supervisor has decided about them, and which values that makes verified.
 // A review changes only by a Decision.
-part queries
+//
+// This file and queries.stet define what one box or one row is. sweeps.stet has the fast ways to
+// ask about all of them. A function whose name ends in `_given` answers as the one without that
+// ending does, for a caller that has already worked out the slow part.
+part queries, rule_lemmas, sweeps
 
 import json { Json }
 import ./history
@@ -224,6 +228,15 @@ pub fn Review.apply(edit self, decision: Decision) {
   }
 }
 
+// Whether two reviews differ in nothing but their rules and allowances.
+pub spec fn Review.is_like(self, other: Review) -> Bool {
+  identical(@passes, other.passes)
+    and identical(@pairing, other.pairing)
+    and identical(@shifts, other.shifts)
+    and identical(@settled, other.settled)
+    and identical(@fates, other.fates)
+}
+
 pub fn Review.has(self, place: Place) -> Bool {
   @pairing.has(place.row) and place.box < @passes.box_count
 }
@@ -303,6 +316,7 @@ pub fn Review.value(self, place: Place) -> Str? {
   if first == second { first } else { none }
 }
 
+// A box's value, unless that's queried.
 pub fn Review.verified(self, place: Place) -> Str? {
   require @has(place)
 
@@ -382,59 +396,4 @@ spec fn Record.is_true_of(self, review: Review) -> Bool {
   review.pairing.has(@row)
     and @values.size == review.passes.box_count
     and every box in 0..@values.size { review.verified(Place { row: @row, box }) == @values[box] }
-}
-
-// Returns a record for each row that wasn't dropped, and whose values are all verified.
-pub fn Review.records(self) -> List<Record> {
-  claim result.map(record => record.row) == @pairing.rows().filter(row => @has_record(row))
-  claim every record in result { record.is_true_of(self) }
-
-  queried = @queried_rows()
-  @pairing.rows()
-    .filter(row => not @is_dropped(row) and not @is_waiting_given(row, queried))
-    .map(row => @record(row))
-}
-
-fn Review.is_waiting_given(self, row: Row, queried: Set<Row>) -> Bool {
-  claim if queried.has(row) == @has_queried_box(row) { result == @is_waiting(row) }
-
-  if @is_dropped(row) { return false }
-  not (@pairing.has(row) and @is_complete(row)) or queried.has(row)
-}
-
-pub fn Review.waiting_count(self) -> Size {
-  // No sheet goes missing: each piece of paper is a record, was dropped, or is counted here.
-  claim if @records() returns records {
-    result + records.size + @pairing.rows().count(row => @fates.get(row) == :drop)
-      == @pairing.rows().size
-  }
-
-  queried = @queried_rows()
-  proof each_row_is_counted_once(self, @pairing.rows(), queried)
-  @pairing.rows().count(row => @is_waiting_given(row, queried))
-}
-
-proof fn each_row_is_counted_once(review: Review, rows: [Row], queried: Set<Row>) {
-  require every row: Row { queried.has(row) == review.has_queried_box(row) }
-
-  claim rows.count(row => review.is_waiting_given(row, queried))
-      + rows.count(row => review.has_record(row))
-      + rows.count(row => review.fates.get(row) == :drop)
-    == rows.size
-
-  if rows.size > 0 {
-    each_row_is_counted_once(review, rows[..rows.size - 1], queried)
-  }
-}
-
-fn Review.record(self, row: Row) -> Record {
-  proved require @has_record(row)
-
-  claim result.row == row and result.is_true_of(self)
-
-  values = List.filled_by(@passes.box_count, box => {
-    copy (@value(Place { row, box }) else panic("every box is verified"))
-  })
-
-  Record { row, values }
 }
