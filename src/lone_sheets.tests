@@ -1,11 +1,8 @@
-// Whether a sheet that only one pass has is called missed, or typed twice.
 import random
 import ./desks { Desk }
 import ./findings { Finding }
 import ./form { Form }
-import ./pairing { Row }
-import ./passes { Passes, Sheet, Side }
-import ./review { Review }
+import ./passes { Passes, Sheet }
 import ./samples { ann, bo, cy, differing_boxes, pair, passes_of }
 import ./wording { explanation, headline }
 

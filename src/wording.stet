@@ -1,13 +1,12 @@
 // Findings in a supervisor's words. On the screen, sheets are numbered from 1.
 import ./findings { Finding }
 import ./form { Form }
-import ./pairing { Row }
+import ./lone_sheets
 import ./passes { Side }
 import ./realignments { Realignment }
 import ./review { Query, Review }
 import ./rule_marks
 import ./shifts { Shift }
-import ./slips
 
 // The finding's sheets in one pass, such as "7", "5-40" or "3, 9".
 pub fn sheet_numbers(finding: Finding, side: Side) -> Text {
@@ -40,12 +39,10 @@ pub fn headline(finding: Finding, form: Form, review: Review) -> Text {
       "{shift.count.with_noun("value", "values")} {displacement(shift)}, from {start}"
     }
     :differences(_, count) => "{count.with_noun("box", "boxes")} to settle"
-    :lone(row) => if twin(review, row) is not none {
-      "Typed twice in the {row.holder().name} pass?"
-    } else if near_twin(review, row) is not none {
-      "Missed, or typed twice?"
-    } else {
-      "Missed by the {row.holder().other().name} pass"
+    :lone(row) => match lone_sheets.diagnose(review, row) {
+      :copy_of(_) => "Typed twice in the {row.holder().name} pass?"
+      :near_copy_of(_) => "Missed, or typed twice?"
+      :missed => "Missed by the {row.holder().other().name} pass"
     }
     :queried(_) => "Queried"
     :verified(_) => "Verified"
@@ -55,7 +52,7 @@ pub fn headline(finding: Finding, form: Form, review: Review) -> Text {
 
 pub fn explanation(finding: Finding, form: Form, review: Review) -> Text {
   claim result.starts_with("This looks like a copy") == is_repeat(finding, review)
-  claim if finding is :lone(row) and twin(review, row) is some(sheet) {
+  claim if finding is :lone(row) and lone_sheets.diagnose(review, row) is :copy_of(sheet) {
     result.starts_with("This looks like a copy of sheet {sheet + 1} in")
   }
 
@@ -63,15 +60,13 @@ pub fn explanation(finding: Finding, form: Form, review: Review) -> Text {
   claim if finding is :lone(row) and result.starts_with("This looks like a copy") {
     sheets = review.passes.sheets(row.holder())
     row.sheet(row.holder()) is some(lone) and any at, other in sheets {
-      at != lone
-        and other == sheets[lone]
-        and not review.is_dropped(review.pairing.row_of(row.holder(), at))
+      at != lone and other == sheets[lone] and not lone_sheets.is_left_out(review, row.holder(), at)
     }
   }
 
   // The advice for any other lone sheet is only ever to check the paper.
   claim if finding is :lone(row) and not is_repeat(finding, review) {
-    if near_twin(review, row) is some(near) {
+    if lone_sheets.diagnose(review, row) is :near_copy_of(near) {
       result
         == "Check the paper. This matches sheet {near.sheet + 1} in the same pass, "
           + "but {form.fields[near.box]} is {quoted(near.there)} there and {quoted(near.here)} here."
@@ -101,13 +96,19 @@ pub fn explanation(finding: Finding, form: Form, review: Review) -> Text {
         + "Check the paper, since it may be the {shift.side.other().name} pass that's out."
     }
     :differences(_, _) => "Check the paper, and settle each box that's marked with a ?."
-    :lone(row) => if twin(review, row) is some(sheet) {
-      "This looks like a copy of sheet {sheet + 1} in the same pass. Drop it unless the paper has both."
-    } else if near_twin(review, row) is some(near) {
-      "Check the paper. This matches sheet {near.sheet + 1} in the same pass, "
-        + "but {form.fields[near.box]} is {quoted(near.there)} there and {quoted(near.here)} here."
-    } else {
-      "Only the {row.holder().name} pass has this sheet. Check every box against the paper before you keep it."
+    :lone(row) => match lone_sheets.diagnose(review, row) {
+      :copy_of(sheet) => {
+        "This looks like a copy of sheet {sheet + 1} in the same pass. "
+          + "Drop it unless the paper has both."
+      }
+      :near_copy_of(near) => {
+        "Check the paper. This matches sheet {near.sheet + 1} in the same pass, "
+          + "but {form.fields[near.box]} is {quoted(near.there)} there and {quoted(near.here)} here."
+      }
+      :missed => {
+        "Only the {row.holder().name} pass has this sheet. "
+          + "Check every box against the paper before you keep it."
+      }
     }
     :queried(_) => "Correct each queried box, or allow its value if the paper really says so."
     :verified(_) => "This sheet is in the records."
@@ -131,14 +132,14 @@ pub spec fn is_repeat(finding: Finding, review: Review) -> Bool {
   sheets = if row.first is none { review.passes.second } else { review.passes.first }
   lone = (row.first else row.second) else return false
   lone < sheets.size and any at, other in sheets {
-    at != lone
-      and other == sheets[lone]
-      and not review.is_dropped(review.pairing.row_of(row.holder(), at))
+    at != lone and other == sheets[lone] and not lone_sheets.is_left_out(review, row.holder(), at)
   }
 }
 
 fn cause(realignment: Realignment) -> Text {
-  claim result.size >= 4 and not result.starts_with("This")
+  // A realignment's advice begins with its cause, and `explanation` claims that only a copy's
+  // advice begins "This looks like a copy". The size keeps what follows from completing the word.
+  claim result.size >= "This".size and not result.starts_with("This")
 
   match realignment.cause {
     :swapped => "These two sheets changed places."
@@ -163,68 +164,4 @@ fn displacement(shift: Shift) -> Text {
 
 fn quoted(value: Str) -> Text {
   if value.is_empty() { "blank" } else { "\"{value}\"" }
-}
-
-// Returns the sheet of the same pass that this lone one is called a copy of.
-fn twin(review: Review, row: Row) -> Size? {
-  // Nothing is called a copy but a sheet that equals another in every box, and the earliest that
-  // hasn't been dropped is named.
-  claim if row.sheet(row.holder()) is some(lone) {
-    sheets = review.passes.sheets(row.holder())
-    (if result is some(at) {
-      at != lone
-        and sheets[at] == sheets[lone]
-        and not review.is_dropped(review.pairing.row_of(row.holder(), at))
-    })
-      and every at in 0..(result else sheets.size) {
-        at == lone
-          or sheets[at] != sheets[lone]
-          or review.is_dropped(review.pairing.row_of(row.holder(), at))
-      }
-  }
-
-  sheets = review.passes.sheets(row.holder())
-  lone = try row.sheet(row.holder())
-  for at, other in sheets {
-    if at != lone
-        and other == sheets[lone]
-        and not review.is_dropped(review.pairing.row_of(row.holder(), at)) {
-      return at
-    }
-  }
-
-  none
-}
-
-// A sheet that differs from a lone one in just this box, which holds `there` in place of `here`.
-data NearTwin { sheet: Size, box: Size, there: Text, here: Text }
-
-// Returns the earliest in the same pass that hasn't been dropped. The lone sheet may be a repeat of
-// it with a slip, or someone else's with the same answers.
-fn near_twin(review: Review, row: Row) -> NearTwin? {
-  claim if result is some(near) {
-    sheets = review.passes.sheets(row.holder())
-    row.sheet(row.holder()) is some(lone)
-      and not review.is_dropped(review.pairing.row_of(row.holder(), near.sheet))
-      and near.there == sheets[near.sheet][near.box]
-      and near.here == sheets[lone][near.box]
-      and every box, value in sheets[lone] {
-        (sheets[near.sheet][box] != value) == (box == near.box)
-      }
-  }
-
-  sheets = review.passes.sheets(row.holder())
-  lone = sheets[try row.sheet(row.holder())]
-
-  // With so few values, it's no surprise that the others match.
-  if lone.count(value => not value.is_empty()) <= 3 { return none }
-  for sheet, other in sheets {
-    (box, matching_below) = slips.common_ends(other, lone)
-    if box + matching_below == lone.size - 1
-        and not review.is_dropped(review.pairing.row_of(row.holder(), sheet)) {
-      return NearTwin { sheet, box, there: other[box], here: lone[box] }
-    }
-  }
-
-  none
 }
