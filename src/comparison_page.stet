@@ -5,6 +5,7 @@ import ./comparison { Comparison }
 import ./findings { Finding }
 import ./key_list
 import ./keys
+import ./numbering
 import ./pairing { Pair, Row }
 import ./passes
 import ./reports
@@ -380,7 +381,7 @@ fn pairing_dialog(edit page: Page, row: Row, candidates: [Pair], selected: Size)
 
     chosen = ui.list("sheets", candidates.size, selected, height: :at_most(10), at => {
       sheet = candidates[at].sheet(side)
-      ui.label("#{sheet + 1}  {sheets[sheet].join(" | ")}")
+      ui.label("#{numbering.number(sheet)}  {sheets[sheet].join(" | ")}")
     })
 
     is_entered = not candidates.is_empty() and ui.is_pressed(:enter)

@@ -1,6 +1,7 @@
 // The records, the tally and the queries, as CSV.
 import csv
 import ./form { Form }
+import ./numbering
 import ./review { Query, Review }
 import ./tally
 
@@ -55,17 +56,13 @@ pub fn queries_csv(form: Form, review: Review) -> Text {
 
 fn query_row(form: Form, query: Query) -> List<Text> {
   [
-    sheet_number(query.place.row.first),
-    sheet_number(query.place.row.second),
+    numbering.in_pass(query.place.row, :first) else "",
+    numbering.in_pass(query.place.row, :second) else "",
     form.fields[query.place.box],
     query.value,
     query.rule.kind(),
     if query.is_open { "open" } else { "allowed" },
   ]
-}
-
-fn sheet_number(sheet: Size?) -> Text {
-  if sheet is some(at) { "{at + 1}" } else { "" }
 }
 
 // The values are written exactly as they are, with nothing added for a spreadsheet.

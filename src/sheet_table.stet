@@ -5,6 +5,7 @@ import extra/tui { Run, Style }
 import ./comparison { Comparison }
 import ./findings { Finding }
 import ./history
+import ./numbering
 import ./pairing { Pair, Row }
 import ./passes { Side }
 import ./review { Decision, Place, Query, Review }
@@ -83,7 +84,8 @@ fn outcome_title(finding: Finding) -> Text {
 }
 
 fn column_title(row: Row, side: Side) -> Text {
-  if row.sheet(side) is some(sheet) { "{side.title} #{sheet + 1}" } else { "{side.title}: none" }
+  number = numbering.in_pass(row, side) else return "{side.title}: none"
+  "{side.title} #{number}"
 }
 
 // A cell, marked where it would move or where it differs from the other pass's.

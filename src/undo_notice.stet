@@ -2,6 +2,7 @@
 import extra/term_ui as ui
 import extra/tui { Run, Style }
 import ./form { Form }
+import ./numbering { all_sheets }
 import ./pairing { Pair, Row }
 import ./review { Decision, Place, Review }
 
@@ -56,26 +57,27 @@ fn words(undone: Decision, form: Form, review: Review, width: Size) -> Text {
 
   match undone {
     :settle(place, value) => {
-      "Undid settling {shortened(form.fields[place.box], width)} on {sheets(place.row)}. "
+      "Undid settling {shortened(form.fields[place.box], width)} on {all_sheets(place.row)}. "
         + "{quoted(value, width)} was taken back, and {box_state(review, place, width)}."
     }
     :allow(place, allowance) => {
-      "Undid allowing {shortened(form.fields[place.box], width)} on {sheets(place.row)}. "
+      "Undid allowing {shortened(form.fields[place.box], width)} on {all_sheets(place.row)}. "
         + "The allowance for {quoted(allowance.value, width)} was taken back, and {box_state(review, place, width)}."
     }
     :allow_all(place, rows, allowance) => {
       "Undid allowing {shortened(form.fields[place.box], width)} on {rows.size.with_noun("sheet", "sheets")}. "
         + "The allowance for {quoted(allowance.value, width)} was taken back from each. "
-        + "On {sheets(place.row)}, {box_state(review, place, width)}."
+        + "On {all_sheets(place.row)}, {box_state(review, place, width)}."
     }
-    :keep_or_drop(row, :keep) => "Undid keeping {sheets(row)}. It's now {sheet_state(review, row)}."
+    :keep_or_drop(row, :keep) =>
+      "Undid keeping {all_sheets(row)}. It's now {sheet_state(review, row)}."
     :keep_or_drop(row, :drop) =>
-      "Undid dropping {sheets(row)}. It's now {sheet_state(review, row)}."
-    :split(pair) => "Undid splitting {sheets(pair.row())}."
+      "Undid dropping {all_sheets(row)}. It's now {sheet_state(review, row)}."
+    :split(pair) => "Undid splitting {all_sheets(pair.row())}."
     :join(pairs) => "Undid pairing {paired_sheets(pairs)}."
     :reject_join(pairs) => "Undid rejecting a pairing of {paired_sheets(pairs)}."
-    :shift(pair, _) => "Undid accepting a shift on {sheets(pair.row())}."
-    :reject_shift(pair, _) => "Undid rejecting a shift on {sheets(pair.row())}."
+    :shift(pair, _) => "Undid accepting a shift on {all_sheets(pair.row())}."
+    :reject_shift(pair, _) => "Undid rejecting a shift on {all_sheets(pair.row())}."
   }
 }
 
@@ -101,20 +103,11 @@ fn sheet_state(review: Review, row: Row) -> Text {
   }
 }
 
-fn sheets(row: Row) -> Text {
-  if row.pair() is some(pair) {
-    return "the first pass's sheet {pair.first + 1} and the second's sheet {pair.second + 1}"
-  }
-
-  sheet = row.sheet(row.holder()) else panic("every row has a sheet")
-  "the {row.holder().name} pass's sheet {sheet + 1}"
-}
-
 fn paired_sheets(pairs: [Pair]) -> Text {
   match pairs {
     [] => "no sheets"
-    [pair] => sheets(pair.row())
-    [pair, ..] => "{pairs.size} pairs, starting with {sheets(pair.row())}"
+    [pair] => all_sheets(pair.row())
+    [pair, ..] => "{pairs.size} pairs, starting with {all_sheets(pair.row())}"
   }
 }
 

@@ -1,7 +1,8 @@
-// Findings in a supervisor's words. On the screen, sheets are numbered from 1.
+// Findings in a supervisor's words.
 import ./findings { Finding }
 import ./form { Form }
 import ./lone_sheets
+import ./numbering
 import ./passes { Side }
 import ./realignments { Realignment }
 import ./review { Query, Review }
@@ -10,13 +11,13 @@ import ./shifts { Shift }
 
 // The finding's sheets in one pass, such as "7", "5-40" or "3, 9".
 pub fn sheet_numbers(finding: Finding, side: Side) -> Text {
-  :realign(realignment) = finding else {
-    return if finding.row().sheet(side) is some(sheet) { "{sheet + 1}" } else { "-" }
+  :realign(realignment) = finding else return numbering.in_pass(finding.row(), side) else "-"
+  sheets = realignment.pairs.map(pair => pair.sheet(side))
+  if sheets.size <= 2 {
+    return sheets.map(sheet => numbering.number(sheet)).join(", ")
   }
 
-  numbers = realignment.pairs.map(pair => pair.sheet(side) + 1)
-  if numbers.size <= 2 { return numbers.map(number => "{number}").join(", ") }
-  "{numbers[0]}-{numbers[numbers.size - 1]}"
+  "{numbering.number(sheets[0])}-{numbering.number(sheets[sheets.size - 1])}"
 }
 
 pub fn headline(finding: Finding, form: Form, review: Review) -> Text {
@@ -98,11 +99,11 @@ pub fn explanation(finding: Finding, form: Form, review: Review) -> Text {
     :differences(_, _) => "Check the paper, and settle each box that's marked with a ?."
     :lone(row) => match lone_sheets.diagnose(review, row) {
       :copy_of(sheet) => {
-        "This looks like a copy of sheet {sheet + 1} in the same pass. "
+        "This looks like a copy of sheet {numbering.number(sheet)} in the same pass. "
           + "Drop it unless the paper has both."
       }
       :near_copy_of(near) => {
-        "Check the paper. This matches sheet {near.sheet + 1} in the same pass, "
+        "Check the paper. This matches sheet {numbering.number(near.sheet)} in the same pass, "
           + "but {form.fields[near.box]} is {quoted(near.there)} there and {quoted(near.here)} here."
       }
       :missed => {
@@ -121,8 +122,7 @@ pub fn complaint(query: Query, review: Review) -> Text {
   wanted = rule_marks.wants(query.rule)
   if query.rule is not :unique { return wanted }
   other = review.other_holder(query.place) else panic("the value is shared")
-  side = other.holder()
-  "{wanted}, but the {side.name} pass's sheet {sheet_numbers(:queried(other), side)} has it too"
+  "{wanted}, but {numbering.one_sheet(other)} has it too"
 }
 
 // Whether the finding is a lone sheet that equals another of its own pass in every box, and that
@@ -149,7 +149,7 @@ fn cause(realignment: Realignment) -> Text {
     :out_of_step([]) => "A sheet that's out of order has changed the numbering."
     :out_of_step([row]) => {
       side = row.holder()
-      "The {side.other().name} pass has no copy of the {side.name}'s sheet {sheet_numbers(:lone(row), side)}."
+      "The {side.other().name} pass has no copy of the {side.name}'s sheet {numbering.in_holder(row)}."
     }
     :out_of_step(rows) => "{rows.size} sheets before these are in one pass only."
   }
