@@ -33,12 +33,10 @@ pub fn show(edit comparison: Comparison, finding: Finding) {
     ui.label(outcome_title(finding), width: :fill)
   })
 
-  review = comparison.review
-  accepted = preview(review, finding)
-  judged = accepted else review
+  outcomes = Outcomes.new(comparison.review, finding)
   box = ui.list("boxes", fields.size, comparison.box, takes_focus: false, at => {
     place = Place { row, box: at }
-    queries = judged.queries_at(place)
+    outcome = outcomes.at(place)
     ui.row(gap: 1, () => {
       ui.label(if at == comparison.box { ">" } else { "" }, width: :fixed(1))
       ui.styled_text([Run { text: fields[at] }], width: label_width)
@@ -46,12 +44,10 @@ pub fn show(edit comparison: Comparison, finding: Finding) {
         ui.styled_text(marked(comparison, finding, place, side), width: :fill)
       }
 
-      ui.styled_text(outcome(review, finding, place, queries), width: :fill)
+      ui.styled_text(outcome.value, width: :fill)
     })
 
-    for words in complaints(queries, judged) {
-      ui.column(padding: (2, 0), () => rule_marks.show(words))
-    }
+    for words in outcome.complaints { ui.column(padding: (2, 0), () => rule_marks.show(words)) }
   })
 
   comparison.box = box
@@ -66,12 +62,10 @@ pub fn show_box(comparison: Comparison, finding: Finding) {
     ui.styled_text(marked(comparison, finding, place, side))
   }
 
-  accepted = preview(comparison.review, finding)
-  judged = accepted else comparison.review
-  queries = judged.queries_at(place)
+  outcome = Outcomes.new(comparison.review, finding).at(place)
   ui.label(outcome_title(finding), style: muted)
-  ui.styled_text(outcome(comparison.review, finding, place, queries))
-  for words in complaints(queries, judged) { ui.text(words, style: rule_marks.style) }
+  ui.styled_text(outcome.value)
+  for words in outcome.complaints { ui.text(words, style: rule_marks.style) }
 }
 
 fn shown_row(comparison: Comparison, finding: Finding) -> Row {
@@ -155,8 +149,36 @@ fn compared(text: Str?, other: Str?) -> List<Run> {
   ]
 }
 
+// What the last column shows for a box, and what each rule wants that it's queried for.
+data Outcome { value: List<Run>, complaints: List<Text> }
+
+// Works out the last column for a finding. The rules judge a suggestion's boxes in `accepted`,
+// which is a copy of the review that has accepted it. That's none if the review itself will do.
+type Outcomes { review: read Review, finding: read Finding, accepted: Review? }
+
+fn Outcomes.new(review: Review, finding: Finding) -> Outcomes {
+  accepted = if not review.rules.is_empty() and finding.acceptance() is some(decision) {
+    history.applied(review, decision)
+  } else {
+    none
+  }
+
+  Outcomes { review, finding, accepted }
+}
+
+fn Outcomes.at(self, place: Place) -> Outcome {
+  judged = @accepted else @review
+  queries = judged.queries_at(place)
+  Outcome {
+    value: outcome_value(@review, @finding, place, queries),
+    complaints: queries
+      .filter(query => query.is_open)
+      .map(query => wording.complaint(query, judged)),
+  }
+}
+
 // The box's value, or for a suggestion, what the passes would then agree on.
-fn outcome(review: Review, finding: Finding, place: Place, queries: [Query]) -> List<Run> {
+fn outcome_value(review: Review, finding: Finding, place: Place, queries: [Query]) -> List<Run> {
   open: List<Run> = [Run { text: "?", style: Style { color: :yellow, bold: true } }]
   if finding is :dropped(_) { return [Run { text: "(dropped)", style: muted }] }
   if queries.first_where(query => query.is_open) is some(query) {
@@ -175,21 +197,6 @@ fn outcome(review: Review, finding: Finding, place: Place, queries: [Query]) -> 
 
 fn vouched_for(text: Str, how: Str) -> List<Run> {
   plain(text, Style { color: :green, bold: true }) + [Run { text: " ({how})", style: muted }]
-}
-
-// A suggestion's boxes are judged in a copy of the review that has accepted it. Returns none if the
-// review itself will do.
-fn preview(review: Review, finding: Finding) -> Review? {
-  if review.rules.is_empty() { return none }
-  match finding {
-    :realign(realignment) => history.applied(review, :join(realignment.pairs))
-    :shift(pair, shift) => history.applied(review, :shift(pair, shift))
-    else => none
-  }
-}
-
-fn complaints(queries: [Query], review: Review) -> List<Text> {
-  queries.filter(query => query.is_open).map(query => wording.complaint(query, review))
 }
 
 fn would_agree(review: Review, finding: Finding, place: Place) -> Text? {
