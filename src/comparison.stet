@@ -93,7 +93,7 @@ pub fn Comparison.shown(self, position: Size) -> Finding {
 pub fn Comparison.select(edit self, position: Size) {
   (@selected, @shown_pair, @is_flipped, @shows_as_typed) = (position, 0, false, false)
   @box = match @listing.findings.get(position) {
-    some(:shift(_, shift)) => min(shift.from, shift.to)
+    some(:shift(_, shift)) => shift.top()
     some(:differences(pair, _)) => @review.open_boxes(pair.row())[0]
     some(:queried(row)) => @review.open_boxes(row)[0]
     else => 0

@@ -1,5 +1,6 @@
 // What each box usually holds, for guessing which of two clerks has a run of values in the right
-// boxes.
+// boxes. A clerk who gets out of step usually leaves a *telling blank*, which is one among the
+// run's boxes, in a box that's usually filled.
 import unicode
 import ./pairing { Pair }
 import ./passes { Passes, Side }
@@ -58,7 +59,7 @@ pub fn Habits.likelier(self, passes: Passes, pair: Pair, shift: Shift) -> Shift 
   claim if @knows_the_blanks(passes) { follows_the_blanks(passes, pair, result) }
 
   other = shift.other_way()
-  lead = @telling_blanks(passes, pair, shift) - @telling_blanks(passes, pair, other)
+  lead = @count_telling_blanks(passes, pair, shift) - @count_telling_blanks(passes, pair, other)
   if lead != 0 {
     return if lead > 0 { shift } else { other }
   }
@@ -66,17 +67,18 @@ pub fn Habits.likelier(self, passes: Passes, pair: Pair, shift: Shift) -> Shift 
   if @fit(passes, pair, other) < @fit(passes, pair, shift) { other } else { shift }
 }
 
-// Counts the blanks in usually filled boxes on the sheet that this shift would move, as it was
-// typed, from the run's highest box on either sheet to its lowest.
-fn Habits.telling_blanks(self, passes: Passes, pair: Pair, shift: Shift) -> Size {
+// Counts those on the sheet that this shift would move, as it was typed.
+fn Habits.count_telling_blanks(self, passes: Passes, pair: Pair, shift: Shift) -> Size {
   require pair.first < passes.first.size and pair.second < passes.second.size
   require shift.fits(passes.box_count)
 
-  claim if @knows_the_blanks(passes) { result == gap_count(passes, pair, shift, shift.side) }
+  claim if @knows_the_blanks(passes) {
+    result == telling_blank_count(passes, pair, shift, shift.side)
+  }
 
   sheet = passes.sheets(shift.side)[pair.sheet(shift.side)]
   var count = 0
-  for box in min(shift.from, shift.to)..max(shift.from, shift.to) + shift.count {
+  for box in shift.top()..=shift.bottom() {
     if sheet[box].is_empty() and not @is_mostly_blank[box] { count += 1 }
   }
 
@@ -99,49 +101,45 @@ pub spec fn follows_the_blanks(passes: Passes, pair: Pair, shift: Shift) -> Bool
   pair.first < passes.first.size
     and pair.second < passes.second.size
     and shift.fits(passes.box_count)
-    and gap_count(passes, pair, shift, shift.side)
-      >= gap_count(passes, pair, shift, shift.side.other())
+    and telling_blank_count(passes, pair, shift, shift.side)
+      >= telling_blank_count(passes, pair, shift, shift.side.other())
 }
 
-// Where just one sheet has a blank among a run's boxes, in a box that's usually filled, that sheet
-// is the one suggested for moving, whichever pass it's in.
-pub proof fn a_gap_decides(passes: Passes, pair: Pair, suggested: Shift, side: Side) {
+// Where just one sheet has a telling blank, that sheet is the one suggested for moving, whichever
+// pass it's in.
+pub proof fn a_telling_blank_decides(passes: Passes, pair: Pair, suggested: Shift, side: Side) {
   require follows_the_blanks(passes, pair, suggested)
-  require has_gap(passes, pair, suggested, side)
-    and not has_gap(passes, pair, suggested, side.other())
+  require has_telling_blank(passes, pair, suggested, side)
+    and not has_telling_blank(passes, pair, suggested, side.other())
 
   claim suggested.side == side
 
-  gaps_are_counted(passes, pair, suggested, side)
+  telling_blanks_are_counted(passes, pair, suggested, side)
 }
 
-proof fn gaps_are_counted(passes: Passes, pair: Pair, shift: Shift, side: Side) {
+proof fn telling_blanks_are_counted(passes: Passes, pair: Pair, shift: Shift, side: Side) {
   require pair.first < passes.first.size and pair.second < passes.second.size
   require shift.fits(passes.box_count)
 
-  claim has_gap(passes, pair, shift, side) == (gap_count(passes, pair, shift, side) > 0)
-
-  (start, end) = (min(shift.from, shift.to), max(shift.from, shift.to) + shift.count)
-  sheet = passes.sheets(side)[pair.sheet(side)]
-  prove every box in start..end {
-    if sheet[box].is_empty() and is_usually_filled(passes, box) {
-      gap_count(passes, pair, shift, side) > 0
-    }
-  } by {
-    prove range_list(start, end)[box - start] == box
-  }
+  claim has_telling_blank(passes, pair, shift, side)
+    == (telling_blank_count(passes, pair, shift, side) > 0)
 }
 
-spec fn gap_count(passes: Passes, pair: Pair, shift: Shift, side: Side) -> Int {
-  range_list(min(shift.from, shift.to), max(shift.from, shift.to) + shift.count).count(box => {
-    passes.sheets(side)[pair.sheet(side)][box].is_empty() and is_usually_filled(passes, box)
-  })
+spec fn telling_blank_count(passes: Passes, pair: Pair, shift: Shift, side: Side) -> Int {
+  run_boxes(shift).count(box => is_telling_blank(passes, pair, side, box))
 }
 
-spec fn has_gap(passes: Passes, pair: Pair, shift: Shift, side: Side) -> Bool {
-  any box in min(shift.from, shift.to)..max(shift.from, shift.to) + shift.count {
-    passes.sheets(side)[pair.sheet(side)][box].is_empty() and is_usually_filled(passes, box)
-  }
+spec fn has_telling_blank(passes: Passes, pair: Pair, shift: Shift, side: Side) -> Bool {
+  any box in run_boxes(shift) { is_telling_blank(passes, pair, side, box) }
+}
+
+// The boxes from the run's top to its bottom.
+spec fn run_boxes(shift: Shift) -> [Int] {
+  range_list(min(shift.from, shift.to), max(shift.from, shift.to) + shift.count)
+}
+
+spec fn is_telling_blank(passes: Passes, pair: Pair, side: Side, box: Size) -> Bool {
+  passes.sheets(side)[pair.sheet(side)][box].is_empty() and is_usually_filled(passes, box)
 }
 
 pub spec fn Habits.knows_the_blanks(self, passes: Passes) -> Bool {

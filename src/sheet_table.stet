@@ -131,7 +131,7 @@ fn plain(text: Str?, style: Style = Style {}) -> List<Run> {
 }
 
 fn moving(text: Str?, shift: Shift) -> List<Run> {
-  arrow = Run { text: if shift.from > shift.to { "↑ " } else { "↓ " }, style: suggested }
+  arrow = Run { text: if shift.direction() is :up { "↑ " } else { "↓ " }, style: suggested }
   [arrow] + plain(text, suggested)
 }
 

@@ -11,6 +11,21 @@ const offsets: List<Int> = List.filled_by(farthest, at => at + 1).flat_map(boxes
 // On one pass's sheet, the `count` values that begin in box `from` belong in the boxes from `to`.
 pub data Shift { side: Side, from: Size, to: Size, count: Size }
 
+// The way that a shift moves its values on the sheet.
+pub type Direction = up | down
+
+pub fn Shift.direction(self) -> Direction {
+  if @to < @from { :up } else { :down }
+}
+
+// How many boxes the values move by.
+pub fn Shift.distance(self) -> Size { (@from - @to).abs() }
+
+// The highest and the lowest box that the run occupies, before or after it's moved. Claims spell
+// these and the direction out from `from` and `to`, so that they check them too.
+pub fn Shift.top(self) -> Size { min(@from, @to) }
+pub fn Shift.bottom(self) -> Int { max(@from, @to) + @count - 1 }
+
 pub fn Shift.fits(self, box_count: Size) -> Bool {
   @count > 0 and @from != @to and max(@from, @to) + @count <= box_count
 }

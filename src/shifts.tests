@@ -6,6 +6,12 @@ fn found(first: Str, second: Str) -> List<(Size, Size, Size)> {
   find(sheet(first), sheet(second)).map(shift => (shift.from, shift.to, shift.count))
 }
 
+test "a shift has the same top and bottom whichever way it's taken" {
+  shift = Shift { side: :second, from: 4, to: 2, count: 3 }
+  (taken, direction) = each((shift, Direction.up), (shift.other_way(), Direction.down))
+  expect (taken.top(), taken.bottom(), taken.distance(), taken.direction()) == (2, 6, 2, direction)
+}
+
 test "a run that's a box too low or too high is one shift" {
   expect found("a,b,c,d,e", "a,,b,c,d") == [(2, 1, 3)]
   expect found("a,b,c,d,e", "a,c,d,e,") == [(1, 2, 3)]

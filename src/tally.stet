@@ -59,7 +59,7 @@ pub fn of(review: Review) -> List<Trouble> {
         trouble.shifts == before[box].shifts + begun_at(accepted[..at], box)
       }
 
-      tally[min(shift.from, shift.to)].shifts += 1
+      tally[shift.top()].shifts += 1
     }
   }
 

@@ -36,7 +36,7 @@ pub fn headline(finding: Finding, form: Form, review: Review) -> Text {
       }
     }
     :shift(_, shift) => {
-      start = form.fields[min(shift.from, shift.to)]
+      start = form.fields[shift.top()]
       "{shift.count.with_noun("value", "values")} {displacement(shift)}, from {start}"
     }
     :differences(_, count) => "{count.with_noun("box", "boxes")} to settle"
@@ -92,7 +92,7 @@ pub fn explanation(finding: Finding, form: Form, review: Review) -> Text {
       "{cause(realignment)} Pair the first pass's {first} with the second's {second}?"
     }
     :shift(_, shift) => {
-      direction = if shift.from > shift.to { "up" } else { "down" }
+      direction = shift.direction().name
       "The {shift.side.name} pass's marked values look {displacement(shift)}. Move them {direction}? "
         + "Check the paper, since it may be the {shift.side.other().name} pass that's out."
     }
@@ -158,8 +158,8 @@ fn cause(realignment: Realignment) -> Text {
 fn displacement(shift: Shift) -> Text {
   claim result.ends_with(if shift.to < shift.from { " too low" } else { " too high" })
 
-  boxes = (shift.from - shift.to).abs().with_noun("box", "boxes")
-  "{boxes} too {if shift.from > shift.to { "low" } else { "high" }}"
+  boxes = shift.distance().with_noun("box", "boxes")
+  "{boxes} too {if shift.direction() is :up { "low" } else { "high" }}"
 }
 
 fn quoted(value: Str) -> Text {
