@@ -78,7 +78,7 @@ fn Habits.count_telling_blanks(self, passes: Passes, pair: Pair, shift: Shift) -
 
   sheet = passes.sheets(shift.side)[pair.sheet(shift.side)]
   var count = 0
-  for box in shift.top()..=shift.bottom() {
+  for box in shift.top()..shift.bottom() + 1 {
     if sheet[box].is_empty() and not @is_mostly_blank[box] { count += 1 }
   }
 
@@ -123,22 +123,33 @@ proof fn telling_blanks_are_counted(passes: Passes, pair: Pair, shift: Shift, si
 
   claim has_telling_blank(passes, pair, shift, side)
     == (telling_blank_count(passes, pair, shift, side) > 0)
+
+  (top, end) = run_span(shift)
+  prove every box in top..end {
+    if is_telling_blank(passes, pair, side, box) {
+      telling_blank_count(passes, pair, shift, side) > 0
+    }
+  } by {
+    prove range_list(top, end)[box - top] == box
+  }
 }
 
 spec fn telling_blank_count(passes: Passes, pair: Pair, shift: Shift, side: Side) -> Int {
-  run_boxes(shift).count(box => is_telling_blank(passes, pair, side, box))
+  (top, end) = run_span(shift)
+  range_list(top, end).count(box => is_telling_blank(passes, pair, side, box))
 }
 
 spec fn has_telling_blank(passes: Passes, pair: Pair, shift: Shift, side: Side) -> Bool {
-  any box in run_boxes(shift) { is_telling_blank(passes, pair, side, box) }
+  (top, end) = run_span(shift)
+  any box in top..end { is_telling_blank(passes, pair, side, box) }
 }
 
-// The boxes from the run's top to its bottom.
-spec fn run_boxes(shift: Shift) -> [Int] {
-  range_list(min(shift.from, shift.to), max(shift.from, shift.to) + shift.count)
+// The run's top box, and the one just below its bottom.
+spec fn run_span(shift: Shift) -> (Int, Int) {
+  (min(shift.from, shift.to), max(shift.from, shift.to) + shift.count)
 }
 
-spec fn is_telling_blank(passes: Passes, pair: Pair, side: Side, box: Size) -> Bool {
+spec fn is_telling_blank(passes: Passes, pair: Pair, side: Side, box: Int) -> Bool {
   passes.sheets(side)[pair.sheet(side)][box].is_empty() and is_usually_filled(passes, box)
 }
 
