@@ -1,5 +1,5 @@
 #!/usr/bin/env python3
-"""Two clerks and a supervisor use the built program, and then the README's demo is worked through."""
+"""Two clerks and a supervisor use the built program, and then README.md's examples are followed."""
 import pathlib
 import shutil
 
@@ -21,6 +21,17 @@ records = run("records", "b")
 assert records.returncode == 0
 assert records.stdout == "Name,Age,Town\nAnn,42,Leeds\nBo,57,York\nZoë,19,Hull\nDi,63,Bath\n"
 assert run("tally", "b").stdout.splitlines()[1:] == ["Name,1,0,0,1", "Age,1,0,1,0", "Town,0,0,0,0"]
+
+assert run("new", "plots", "Surname", "Town", "Plot").returncode == 0
+type_into(["first", "plots"], "Okafor\rLeeds\r14\r" + FINISH, "First pass")
+type_into(["second", "plots"], "Okafor\rLeds\r14\r" + FINISH, "Second pass")
+type_into(["compare", "plots"], "1q", "1 to do")
+assert run("records", "plots").stdout == "Surname,Town,Plot\nOkafor,Leeds,14\n"
+tally = run("tally", "plots").stdout.splitlines()[1:]
+assert tally == ["Town,1,0,1,0", "Surname,0,0,0,0", "Plot,0,0,0,0"], tally
+pathlib.Path("rules.csv").write_text("Plot,number,1,12\n")
+assert run("rules", "plots", "rules.csv").returncode == 0
+assert run("queries", "plots").stdout.splitlines()[1:] == ["1,1,Plot,14,number,open"]
 
 shutil.copytree(pathlib.Path(__file__).parent.parent / "demo", "try")
 type_into(["compare", "try"], "21" "y1" "a" "k" "y" "ya" "1" "q", "6 to do")
