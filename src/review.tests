@@ -15,7 +15,7 @@ test "a record is held back until its difference is settled" {
   expect review.lines() == ["Ann,Leek", "Bo,York"]
 }
 
-test "a sheet that only one pass has has to be kept, even for its blank boxes" {
+test "a lone sheet waits to be kept, even if its only open box is blank" {
   var review = review_of("Ann,", "Bo,York", [])
   review.apply(:settle(Place { row: Row.lone(:first, 0), box: 0 }, "Anne"))
   expect review.lines().is_empty()
